@@ -1,0 +1,14 @@
+# Notes
+
+## Open questions about the spec
+- **Is a constant color that the display can't show speckled?** The spec only exempts one that it can show. It is speckled here, or a visible step would appear where a slow ramp runs into its padding.
+- **Which 8-bit colors can a display "show exactly"?** Hardware widens a level to 8 bits by scaling and rounding, or by repeating its bits, and the two sometimes differ by one. Both results count as exact.
+- **How slow is a slow ramp?** Here it's one whose bands would be two or more pixels wide, judged for each channel.
+
+## Rules that must always hold
+1. A pixel gets the same value however its row is split into runs.
+2. Two stops at one position make a hard edge, and no pixel on one side takes any color from the other.
+3. A stretch of constant color that the display can show exactly has no speckle.
+4. A slow ramp shows no bands, and a fast one has no speckle.
+5. Every pixel is one of the two levels next to the gradient's true color there, give or take a small fraction of a level.
+6. Filling a run never divides or allocates, and never crashes on a gradient that was accepted.

@@ -1,0 +1,2 @@
+# gradient
+Fills runs of pixels with linear, radial and sweeping gradients, dithered where bands would show.

@@ -1,0 +1,3 @@
+// Fills runs of pixels with linear, radial and sweeping gradients, dithered where bands would show.
+
+pub module
