@@ -1,0 +1,151 @@
+// The color ramp, which says what shade lies at each position along a gradient.
+//
+// It's a list of segments and not a table of samples, so a hard edge stays exactly where its stops
+// put it, and a long gradient gains no steps of its own.
+
+import ./display { Color, Display, Shade, shade_of }
+
+// A color, and where it lies, from 0 at the gradient's start to 1 at its end.
+pub data Stop { at: F64, color: Color }
+
+// What lies beyond the gradient's ends: its end colors, more copies, or mirrored copies.
+pub type Spread = pad | repeat | reflect
+
+// Each case that has a number gives the stop's index.
+pub type BadStops = no_stops | outside_gradient(Size) | out_of_order(Size)
+
+BadStops is Shown {
+  fn text(self) -> Text {
+    match self {
+      :no_stops => "a gradient needs at least one stop"
+      :outside_gradient(index) => "stop {index} isn't between 0 and 1"
+      :out_of_order(index) => "stop {index} lies before the stop that it follows"
+    }
+  }
+}
+
+const far = 1 << 60
+
+// How far along a gradient something is. The geometry chooses the unit.
+pub type Position = Int where -far < it < far
+pub type Length = Int where 0 < it < far
+
+pub const fraction_bits = 30
+
+// The positions in start..end, over which the shade moves evenly from `from` to `to`.
+pub type Segment {
+  pub readonly start: Int,
+  pub readonly end: Int,
+  pub readonly from: Shade,
+  pub readonly to: Shade,
+  // These two divide by the segment's length with a shift and a multiplication.
+  shift: Int where 0 <= it < 63,
+  reciprocal: u64,
+}
+
+fn Segment.new(start: Int, end: Int, from: Shade, to: Shade) -> Segment {
+  require start < end
+
+  shift = 63 - (end - start).bit_width()
+  reciprocal = u64((i128(1) << (64 + fraction_bits)) / ((end - start) << shift))
+  Segment { start, end, from, to, shift, reciprocal }
+}
+
+// How much of the segment lies before an offset into it, with `fraction_bits` bits.
+pub inline fn Segment.fraction(self, offset: Int) -> Int {
+  Int((u64(offset) << @shift).mul_high(@reciprocal))
+}
+
+pub inline fn Segment.level(self, channel: Int, fraction: Int) -> Int {
+  @from[channel] + (((@to[channel] - @from[channel]) * fraction) >> fraction_bits)
+}
+
+// Takes remainders without dividing, by Barrett's method.
+type Period {
+  length: Int,
+  reciprocal: u64,
+  bias: Int,  // A multiple of the length that makes every position positive.
+}
+
+fn Period.new(length: Int) -> Period {
+  require 0 < length < 2 * far
+
+  Period { length, reciprocal: u64.max_value() / u64(length), bias: far.round_up(length) }
+}
+
+inline fn Period.remainder(self, position: Position) -> Int {
+  biased = position + @bias
+  rest = biased - Int(u64(biased).mul_high(@reciprocal)) * @length
+  if rest >= @length { rest - @length } else { rest }
+}
+
+// The segments are in order, with no gaps. They cover one period, or else every position.
+pub type Ramp { pub readonly segments: List<Segment>, period: Period? }
+
+// One appearance of a segment, at the positions in start..end.
+pub data Stretch { index: Size, start: Int, end: Int }
+
+pub inline fn Stretch.has(self, position: Int) -> Bool { @start <= position < @end }
+
+pub fn Ramp.new(stops: [Stop], length: Length, spread: Spread, display: Display) -> Ramp
+    fails BadStops {
+  check_stops(stops)
+  match spread {
+    :pad => Ramp { segments: segments_of(stops, length, -far, far, display), period: none }
+    :repeat => Ramp {
+      segments: segments_of(stops, length, 0, length, display),
+      period: Period(length),
+    }
+    :reflect => {
+      forward = segments_of(stops, length, 0, length, display)
+      backward = forward.reversed().map(segment => {
+        Segment(2 * length - segment.end, 2 * length - segment.start, segment.to, segment.from)
+      })
+
+      Ramp { segments: forward + backward, period: Period(2 * length) }
+    }
+  }
+}
+
+// Finds the stretch that holds a position. One that's exactly on a stop belongs to what follows.
+pub fn Ramp.locate(self, position: Position) -> Stretch {
+  wrapped = if @period is some(period) { period.remainder(position) } else { position }
+  index = @segments.partition_point(segment => segment.end <= wrapped)
+  origin = position - wrapped
+  Stretch { index, start: origin + @segments[index].start, end: origin + @segments[index].end }
+}
+
+fn check_stops(stops: [Stop]) fails BadStops {
+  if stops.is_empty() { fail :no_stops }
+  for index, stop in stops {
+    if not (0.0 <= stop.at <= 1.0) { fail :outside_gradient(index) }
+    if index > 0 and stop.at < stops[index - 1].at { fail :out_of_order(index) }
+  }
+}
+
+// Covers low..high. Stops at one position get no segment between them, which makes a hard edge.
+fn segments_of(
+  stops: [Stop],
+  length: Length,
+  low: Int,
+  high: Int,
+  display: Display,
+) -> List<Segment> {
+  require not stops.is_empty()
+
+  var segments = List<Segment>(), start = low, from = shade_of(stops[0].color, display)
+  for stop in stops {
+    (end, to) = (position_of(stop.at, length), shade_of(stop.color, display))
+    if start < end { segments.push(Segment(start, end, from, to)) }
+    (start, from) = (end, to)
+  }
+
+  if start < high { segments.push(Segment(start, high, from, from)) }
+  segments
+}
+
+// The nearest position. The product is taken in integers, since a float can't hold every length.
+fn position_of(at: F64, length: Length) -> Int {
+  scaled = at.ldexp(62).to_int() else panic("the stops were checked")
+  Int((i128(scaled) * length + (1 << 61)) >> 62)
+}
