@@ -23,8 +23,8 @@ pub type Shift = Int where 0 <= it <= 16
 // Where the channels lie in a pixel, and how many bits they take in all.
 pub data Layout { red_shift: Shift, green_shift: Shift, bits: Int }
 
-pub fn Display.layout(self) -> Layout {
-  match self {
+pub fn layout_of(display: Display) -> Layout {
+  match display {
     :rgb(red, green, blue) => Layout {
       red_shift: green + blue,
       green_shift: blue,

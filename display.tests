@@ -35,6 +35,6 @@ test "a shade has the channels in order" {
   expect shade_of(0x00_ff_00, :gray(8)) == [0, 0, 150 * one_level]
 }
 
-expect Display.rgb(5, 6, 5).layout().pack(31, 0, 1) == 0xf801
-expect Display.rgb(3, 3, 2).layout().pack(0, 7, 0) == 0b000_111_00
-expect Display.gray(4).layout().pack(0, 0, 9) == 9
+expect layout_of(:rgb(5, 6, 5)).pack(31, 0, 1) == 0xf801
+expect layout_of(:rgb(3, 3, 2)).pack(0, 7, 0) == 0b000_111_00
+expect layout_of(:gray(4)).pack(0, 0, 9) == 9

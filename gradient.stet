@@ -1,3 +1,47 @@
 // Fills runs of pixels with linear, radial and sweeping gradients, dithered where bands would show.
 
 pub module
+
+import ./display
+import ./geometry
+import ./ramp
+import ./span
+
+pub type Color = display.Color
+pub type Depth = display.Depth
+pub type Display = display.Display
+pub type Stop = ramp.Stop
+pub type Spread = ramp.Spread
+pub type Point = geometry.Point
+pub type Geometry = geometry.Geometry
+pub type Coordinate = geometry.Coordinate
+pub type BadStops = ramp.BadStops
+pub type BadGeometry = geometry.BadGeometry
+
+pub const max_coordinate = geometry.max_coordinate
+
+// One gradient, prepared for one display. Filling doesn't change it, so runs can come in any order.
+pub type Painter { plan: span.Plan }
+
+// The stops have to be in order. Two at one position make a hard edge.
+pub fn Painter.new(
+  stops: [Stop],
+  shape: Geometry,
+  target: Display,
+  spread: Spread = :pad,
+) -> Painter fails BadStops | BadGeometry {
+  field = geometry.Field(shape)
+  Painter { plan: span.Plan(field, ramp.Ramp(stops, field.length, spread, target), target) }
+}
+
+// How many bits of each pixel are used.
+pub fn Painter.pixel_bits(self) -> Int { @plan.layout.bits }
+
+// Fills `run` with the pixels of row y, from column x onward. Its items may be u8, u16 or u32, and
+// have to be wide enough for the display.
+pub fn Painter.fill<P: span.Pixel>(self, x: Coordinate, y: Coordinate, edit run: [P]) {
+  require @pixel_bits() <= P.bits
+  require x + run.size <= max_coordinate + 1
+
+  @plan.paint(x, y, edit run)
+}

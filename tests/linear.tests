@@ -1,0 +1,54 @@
+import gradient { Geometry, Painter }
+import ./model { Scene, point, stops }
+
+fn across(length: F64) -> Geometry { :linear(point(0.0, 0.0), point(length, 0.0)) }
+
+test "a ramp is sampled at the centers of pixels" {
+  scene = Scene {
+    stops: stops([(0.0, 0), (1.0, 0x50_50_50)]),
+    geometry: across(4.0),
+    display: :gray(8),
+  }
+
+  expect scene.row(-1, 0, 6) == [0, 10, 30, 50, 70, 80]
+  expect Scene { ..scene, spread: :repeat }.row(-1, 9, 6) == [70, 10, 30, 50, 70, 10]
+  expect Scene { ..scene, spread: :reflect }.row(-1, 9, 6) == [10, 10, 30, 50, 70, 70]
+}
+
+test "diagonal stripes haven't drifted a million pixels away" {
+  scene = Scene {
+    stops: stops([(0.5, 0), (0.5, 0xff_ff_ff)]),
+    geometry: :linear(point(0.0, 0.0), point(3.0, 3.0)),
+    display: :gray(1),
+    spread: :repeat,
+  }
+
+  (x, y) = (each(-1_000_000, 0, 999_701), each(-1_000_000, 0, 1_000_000))
+  expect scene.row(x, y, 300) == List.filled_by(300, i => u32((x + i + y + 1).floor_mod(6) / 3))
+}
+
+test "pixels of each width get the same values" {
+  painter = Painter(stops([(0.0, 0xff_00_00), (1.0, 0x00_80_ff)]), across(90.0), :rgb(3, 3, 2))
+  var narrow = [u8(0); 99], middle = [u16(0); 99], wide = [u32(0); 99]
+  painter.fill(-3, 0, edit narrow)
+  painter.fill(-3, 0, edit middle)
+  painter.fill(-3, 0, edit wide)
+  expect narrow.map(pixel => u32(pixel)) == wide.list()
+    and middle.map(pixel => u32(pixel)) == wide.list()
+  expect wide[0] == 0b111_000_00
+}
+
+test "an empty run is allowed" {
+  expect Scene { stops: stops([(0.0, 0)]), geometry: across(1.0), display: :gray(1) }.row(5, 5, 0)
+    == []
+}
+
+test "bad geometry is refused" {
+  black = stops([(0.0, 0)])
+  expect Painter(black, across(each(0.0, 0.001)), :gray(1)) fails :empty
+  expect Painter(
+    black,
+    across(each(1_000_001.0, F64.nan(), -F64.infinity())),
+    :gray(1),
+  ) fails :out_of_range
+}

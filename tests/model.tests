@@ -1,0 +1,153 @@
+// A slow, plain painter in floats, which shares no code with the package, and scenes to try it on.
+
+import gradient { Display, Geometry, Painter, Point, Spread, Stop }
+import sim
+
+pub data Scene { stops: List<Stop>, geometry: Geometry, display: Display, spread: Spread = :pad }
+
+pub fn point(x: F64, y: F64) -> Point { Point { x, y } }
+
+pub fn stops(pairs: [(F64, Int)]) -> List<Stop> { pairs.map(((at, color)) => Stop { at, color }) }
+
+// What the package paints.
+pub fn Scene.row(self, x: Int, y: Int, size: Size) -> List<u32> {
+  var run = List.filled(size, u32(0xdead_beef))
+  Painter(@stops, @geometry, @display, @spread).fill(x, y, edit run)
+  run
+}
+
+pub fn Scene.depths(self) -> List<Int> {
+  match @display {
+    :rgb(red, green, blue) => [red, green, blue]
+    :gray(depth) => [depth]
+  }
+}
+
+pub fn Scene.unpack(self, pixel: u32) -> List<Int> {
+  var rest = Int(pixel), levels = List<Int>()
+  for depth in reverse @depths() {
+    levels.insert(0, rest % (1 << depth))
+    rest = rest >> depth
+  }
+
+  if rest != 0 { panic("the pixel has bits that the display doesn't use") }
+  levels
+}
+
+// A color in the display's levels, with fractions.
+pub fn Scene.levels_of(self, color: Int) -> List<F64> {
+  (red, green, blue) = (color / 65_536, color / 256 % 256, color % 256)
+  match @display {
+    :rgb(r, g, b) => [true_level(red, r), true_level(green, g), true_level(blue, b)]
+    :gray(depth) => [true_level((299 * red + 587 * green + 114 * blue + 500) / 1000, depth)]
+  }
+}
+
+fn true_level(value: Int, depth: Int) -> F64 {
+  top = F64((1 << depth) - 1)
+  exact = F64(value) * top / 255.0
+  level = exact.round()
+  repeated = level.to_int_clamped().to_radix(2, depth).repeat(8)[..8].parse_digits(2)
+  if (level * 255.0 / top).round() == F64(value) or repeated == u64(value) { level } else { exact }
+}
+
+// How far along the gradient a pixel's center is, and how far the package may be from that.
+pub fn Scene.place(self, x: Int, y: Int) -> (F64, F64) {
+  (px, py) = (F64(x) + 0.5, F64(y) + 0.5)
+  match @geometry {
+    :linear(from, to) => {
+      (dx, dy) = (to.x - from.x, to.y - from.y)
+      squared = dx * dx + dy * dy
+      t = ((px - from.x) * dx + (py - from.y) * dy) / squared
+      (t, 1.0 / (65_536.0 * squared) + 1e-14 * (1.0 + t.abs()))
+    }
+  }
+}
+
+fn Scene.levels_at(self, t: F64) -> List<F64> {
+  folded = match @spread {
+    :pad => t
+    :repeat => t - t.floor()
+    :reflect => 1.0 - (t.floor_mod(2.0) - 1.0).abs()
+  }
+
+  next = @stops.find_where(stop => stop.at > folded)
+    else return @levels_of(@stops[@stops.size - 1].color)
+
+  if next == 0 { return @levels_of(@stops[0].color) }
+  (before, after) = (@stops[next - 1], @stops[next])
+  (from, to) = (@levels_of(before.color), @levels_of(after.color))
+  share = (folded - before.at) / (after.at - before.at)
+  List.filled_by(from.size, c => from[c] + (to[c] - from[c]) * share)
+}
+
+// The least and the most that each channel's true level can be, given the doubt about its place.
+pub fn Scene.true_levels(self, x: Int, y: Int) -> List<(F64, F64)> {
+  (t, doubt) = @place(x, y)
+  var candidates = [@levels_at(t - doubt), @levels_at(t + doubt)].list()
+  for stop in @stops {
+    is_near = match @spread {
+      :pad => (t - stop.at).abs() <= doubt
+      :repeat => is_near_multiple(t - stop.at, 1.0, doubt)
+      :reflect =>
+        is_near_multiple(t - stop.at, 2.0, doubt) or is_near_multiple(t + stop.at, 2.0, doubt)
+    }
+
+    if is_near { candidates.push(@levels_of(stop.color)) }
+  }
+
+  List.filled_by(@depths().size, c => {
+    var least = 255.0, most = 0.0
+    for levels in candidates {
+      (least, most) = (min(least, levels[c]), max(most, levels[c]))
+    }
+
+    (least, most)
+  })
+}
+
+fn is_near_multiple(value: F64, step: F64, doubt: F64) -> Bool {
+  (value - (value / step).round() * step).abs() <= doubt
+}
+
+// A number within `reach` of 0 that needs no rounding. Whole and half pixels are common, for ties.
+fn any_number(reach: Int) -> F64 {
+  parts = sim.one_of([1, 2, 256])
+  F64(Sim.below(2 * reach * parts + 1) - reach * parts) / F64(parts)
+}
+
+pub fn any_geometry(reach: Int) -> Geometry {
+  origin = point(any_number(reach), any_number(reach))
+  end = point(any_number(reach), sim.one_of([origin.y, any_number(reach)]))
+  :linear(origin, if end == origin { point(origin.x, origin.y + 1.0 / 256.0) } else { end })
+}
+
+pub fn any_display() -> Display {
+  depths = List.filled_by(3, _ => 1 + Sim.below(8))
+  sim.one_of([
+    Display.rgb(5, 6, 5),
+    :rgb(8, 8, 8),
+    :rgb(depths[0], depths[1], depths[2]),
+    :gray(depths[0]),
+  ])
+}
+
+// A scene, and the start of a run in it. Most lie near the origin, and some reach the limits.
+pub fn any_scene(run_size: Size) -> (Scene, Int, Int) {
+  reach = sim.one_of([1, 20, 300, 300, 4000, 999_999])
+  places = List.filled_by(1 + Sim.below(6), _ => sim.one_of([0, 500, 1000, Sim.below(1001)]))
+  pairs = places.sorted().map(place => {
+    (F64(place) / 1000.0, sim.one_of([0, 0xff_ff_ff, Sim.below(1 << 24), Sim.below(1 << 24)]))
+  })
+
+  scene = Scene {
+    stops: stops(pairs),
+    geometry: any_geometry(reach),
+    display: any_display(),
+    spread: sim.one_of(Spread.all),
+  }
+
+  view = sim.one_of([reach, reach, reach, 1_000_000])
+  x = (Sim.below(2 * view + 1) - view - run_size / 2).clamp(-1_000_000, 1_000_001 - run_size)
+  (scene, x, Sim.below(2 * view + 1) - view)
+}
