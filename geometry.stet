@@ -68,6 +68,13 @@ pub inline fn Field.position(self, x: Coordinate, y: Coordinate) -> Position {
   }
 }
 
+// Whether a band that takes this many positions is at least `pixels` wide.
+pub fn Field.is_wider(self, positions: F64, pixels: F64) -> Bool {
+  match @shape {
+    :linear(_, _) => positions >= pixels * F64(subpixels) * F64(@length).sqrt()
+  }
+}
+
 inline fn offset(pixel: Coordinate, origin: Subpixel) -> Offset {
   pixel * subpixels + subpixels / 2 - origin
 }

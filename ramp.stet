@@ -3,7 +3,7 @@
 // It's a list of segments and not a table of samples, so a hard edge stays exactly where its stops
 // put it, and a long gradient gains no steps of its own.
 
-import ./display { Color, Display, Shade, shade_of }
+import ./display { Color, Display, Shade, one_level, shade_of }
 
 // A color, and where it lies, from 0 at the gradient's start to 1 at its end.
 pub data Stop { at: F64, color: Color }
@@ -58,6 +58,11 @@ pub inline fn Segment.fraction(self, offset: Int) -> Int {
 
 pub inline fn Segment.level(self, channel: Int, fraction: Int) -> Int {
   @from[channel] + (((@to[channel] - @from[channel]) * fraction) >> fraction_bits)
+}
+
+// How many levels a channel moves from one position to the next.
+pub fn Segment.slope(self, channel: Int) -> F64 {
+  F64((@to[channel] - @from[channel]).abs()) / F64(one_level) / F64(@end - @start)
 }
 
 // Takes remainders without dividing, by Barrett's method.

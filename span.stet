@@ -1,6 +1,7 @@
 // Paints a run of pixels.
 
-import ./display { Display, Layout, layout_of, level_bits, one_level }
+import ./display { Display, Layout, layout_of }
+import ./dither { quantize, slow_channels, threshold }
 import ./geometry { Coordinate, Field, max_coordinate }
 import ./ramp { Ramp, Stretch }
 
@@ -26,10 +27,16 @@ u32 is Pixel {
 }
 
 // All that painting needs to know, worked out beforehand.
-pub type Plan { field: Field, ramp: Ramp, pub readonly layout: Layout }
+pub type Plan {
+  field: Field,
+  ramp: Ramp,
+  dithers: List<[Bool; 3]>,  // There's one for each of the ramp's segments.
+  pub readonly layout: Layout,
+}
 
 pub fn Plan.new(field: Field, take ramp: Ramp, display: Display) -> Plan {
-  Plan { field, ramp, layout: layout_of(display) }
+  dithers = ramp.segments.map(segment => slow_channels(segment, field))
+  Plan { field, ramp, dithers, layout: layout_of(display) }
 }
 
 pub fn Plan.paint<P: Pixel>(self, x: Coordinate, y: Coordinate, edit run: [P]) {
@@ -43,7 +50,8 @@ pub fn Plan.paint<P: Pixel>(self, x: Coordinate, y: Coordinate, edit run: [P]) {
     fraction = segment.fraction(position - stretch.start)
     var levels = [u32(0); 3]
     for channel in 0..3 {
-      levels[channel] = u32((segment.level(channel, fraction) + one_level / 2) >> level_bits)
+      added = threshold(x + i, y, @dithers[stretch.index][channel])
+      levels[channel] = quantize(u32(segment.level(channel, fraction)), added)
     }
 
     run[i] = P.from_bits(@layout.pack(levels[0], levels[1], levels[2]))

@@ -34,6 +34,18 @@ pub fn Scene.unpack(self, pixel: u32) -> List<Int> {
   levels
 }
 
+// A color that the display can show exactly, and the pixel that shows it.
+pub fn Scene.any_exact_color(self) -> (Int, u32) {
+  var color = 0, pixel = 0
+  for depth in @depths() {
+    top = (1 << depth) - 1
+    level = Sim.below(top + 1)
+    (color, pixel) = (color * 256 + (510 * level + top) / (2 * top), (pixel << depth) + level)
+  }
+
+  (if @display is :gray(_) { color * 0x01_01_01 } else { color }, u32(pixel))
+}
+
 // A color in the display's levels, with fractions.
 pub fn Scene.levels_of(self, color: Int) -> List<F64> {
   (red, green, blue) = (color / 65_536, color / 256 % 256, color % 256)
@@ -64,13 +76,16 @@ pub fn Scene.place(self, x: Int, y: Int) -> (F64, F64) {
   }
 }
 
-fn Scene.levels_at(self, t: F64) -> List<F64> {
-  folded = match @spread {
+pub fn Scene.fold(self, t: F64) -> F64 {
+  match @spread {
     :pad => t
     :repeat => t - t.floor()
     :reflect => 1.0 - (t.floor_mod(2.0) - 1.0).abs()
   }
+}
 
+fn Scene.levels_at(self, t: F64) -> List<F64> {
+  folded = @fold(t)
   next = @stops.find_where(stop => stop.at > folded)
     else return @levels_of(@stops[@stops.size - 1].color)
 

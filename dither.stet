@@ -1,0 +1,56 @@
+// Ordered dither, and where it's needed.
+//
+// A threshold is added to a level before its fraction is dropped. It never moves a position, so it
+// can't carry color across an edge, and it's less than one level, so it can't change a whole one.
+
+import ./display { level_bits, one_level }
+import ./geometry { Field }
+import ./ramp { Segment }
+
+// Bands that are narrower than this many pixels aren't seen as stripes.
+const visible_band = 2.0
+
+// Each row of the 8 by 8 Bayer matrix.
+const thresholds: [[u32; 8]; 8] = bayer_thresholds()
+
+fn bayer_thresholds() -> [[u32; 8]; 8] {
+  var rows = [[u32(0); 8]; 8]
+  for y in 0..8 {
+    for x in 0..8 {
+      var rank = 0
+      for bit in 0..3 {
+        rank = 4 * rank + 2 * (((x ^ y) >> bit) & 1) + ((y >> bit) & 1)
+      }
+
+      rows[y][x] = u32((2 * rank + 1) * one_level / 128)
+    }
+  }
+
+  rows
+}
+
+// What to add to a channel at a pixel. Without dither, it rounds to the nearest level.
+pub inline fn threshold(x: Int, y: Int, is_dithered: Bool) -> u32 {
+  if is_dithered { thresholds[y & 7][x & 7] } else { one_level / 2 }
+}
+
+pub inline fn quantize(level: u32, added: u32) -> u32 { (level +% added) >> level_bits }
+
+// Which of a segment's channels are dithered.
+pub fn slow_channels(segment: Segment, field: Field) -> [Bool; 3] {
+  var is_slow = [false; 3], is_flat = true
+  for channel in 0..3 {
+    if segment.slope(channel) == 0.0 { continue }
+    is_slow[channel] = field.is_wider(1.0 / segment.slope(channel), visible_band)
+    is_flat = false
+  }
+
+  // A constant channel makes no bands, so it's only dithered where there's speckle anyway. But a
+  // flat segment always is, or a step would show where a slow one runs into it.
+  is_speckled = is_flat or is_slow.has(true)
+  for channel in 0..3 {
+    if segment.slope(channel) == 0.0 { is_slow[channel] = is_speckled }
+  }
+
+  is_slow
+}
