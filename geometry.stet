@@ -11,7 +11,9 @@ pub type Coordinate = Int where -max_coordinate <= it <= max_coordinate
 // A place in pixels. x grows to the right, and y grows downward.
 pub data Point { x: F64, y: F64 }
 
-pub type Geometry = linear(Point, Point)
+pub type Geometry =
+  | linear(Point, Point)  // From one point to another.
+  | radial(Point, F64)    // From a center out to a radius.
 
 pub type BadGeometry = out_of_range | empty
 
@@ -19,7 +21,7 @@ BadGeometry is Shown {
   fn text(self) -> Text {
     match self {
       :out_of_range => "a gradient's geometry must be numbers within {max_coordinate} of 0"
-      :empty => "the gradient ends where it starts"
+      :empty => "the gradient has no length"
     }
   }
 }
@@ -30,8 +32,10 @@ pub const subpixels = 256
 type Subpixel = Int where -max_coordinate * subpixels <= it <= max_coordinate * subpixels
 type Offset = Int where -(1 << 29) < it < 1 << 29
 
-// A linear position is the dot product with this axis. That's exact, so repeats never drift.
-type Shape = linear(Offset, Offset)
+// What a position is. Each has a unit in which the length is whole, so repeats never drift.
+type Shape =
+  | linear(Offset, Offset)  // The dot product with this axis.
+  | radial                  // The distance from the origin in subpixels, rounded down.
 
 // A geometry in integers. The gradient runs from position 0 to position `length`.
 pub type Field { origin_x: Subpixel, origin_y: Subpixel, shape: Shape, pub readonly length: Length }
@@ -43,6 +47,7 @@ pub fn Field.new(geometry: Geometry) -> Field fails BadGeometry {
       dy = to_subpixels(to.y) - to_subpixels(from.y)
       field_at(from, :linear(dx, dy), dx * dx + dy * dy)
     }
+    :radial(center, radius) => field_at(center, :radial, to_subpixels(radius))
   }
 }
 
@@ -65,6 +70,7 @@ pub inline fn Field.position(self, x: Coordinate, y: Coordinate) -> Position {
   (dx, dy) = (offset(x, @origin_x), offset(y, @origin_y))
   match @shape {
     :linear(axis_x, axis_y) => dx * axis_x + dy * axis_y
+    :radial => (dx * dx + dy * dy).isqrt()
   }
 }
 
@@ -72,6 +78,7 @@ pub inline fn Field.position(self, x: Coordinate, y: Coordinate) -> Position {
 pub fn Field.is_wider(self, positions: F64, pixels: F64) -> Bool {
   match @shape {
     :linear(_, _) => positions >= pixels * F64(subpixels) * F64(@length).sqrt()
+    :radial => positions >= pixels * F64(subpixels)
   }
 }
 

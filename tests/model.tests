@@ -73,6 +73,7 @@ pub fn Scene.place(self, x: Int, y: Int) -> (F64, F64) {
       t = ((px - from.x) * dx + (py - from.y) * dy) / squared
       (t, 1.0 / (65_536.0 * squared) + 1e-14 * (1.0 + t.abs()))
     }
+    :radial(center, radius) => ((px - center.x).hypot(py - center.y) / radius, 2.0 / 256.0 / radius)
   }
 }
 
@@ -133,6 +134,10 @@ fn any_number(reach: Int) -> F64 {
 
 pub fn any_geometry(reach: Int) -> Geometry {
   origin = point(any_number(reach), any_number(reach))
+  if Sim.below(2) == 0 {
+    return :radial(origin, max(any_number(reach).abs(), 1.0 / 256.0))
+  }
+
   end = point(any_number(reach), sim.one_of([origin.y, any_number(reach)]))
   :linear(origin, if end == origin { point(origin.x, origin.y + 1.0 / 256.0) } else { end })
 }
