@@ -1,0 +1,35 @@
+import math { tau }
+import sim
+
+// Each bit width is as likely as any other.
+fn any_side() -> Offset { Sim.below(1 << Sim.below(30)) }
+
+test "a ratio is the true quotient" (_seed: u64) {
+  (a, b) = (any_side(), max(any_side(), 1))
+  (small, large) = (min(a, b), max(a, b))
+  expect ratio(small, large) == (small << ratio_bits) / large
+}
+
+test "a ratio is right at both ends of each entry in the table" {
+  for entry in 256..512 {
+    for large in [entry << 20, ((entry + 1) << 20) - 1] {
+      for small in [0, 1, large / 3, large - 1, large] {
+        expect ratio(small, large) == (small << ratio_bits) / large
+      }
+    }
+  }
+}
+
+test "an angle is close to the true one" (_seed: u64) {
+  (x, y) = (any_side() * sim.one_of([-1, 1]), any_side() * sim.one_of([-1, 1]))
+  expect (F64(angle_of(x, y)) * tau / F64(turn) - F64(y).atan2(F64(x)).floor_mod(tau)).abs() < 1e-7
+}
+
+test "the axes and diagonals are exact" {
+  n = each(1, 77, (1 << 29) - 1)
+  rays = [(n, 0), (n, n), (0, n), (-n, n), (-n, 0), (-n, -n), (0, -n), (n, -n)]
+  for i, (x, y) in rays { expect angle_of(x, y) == i * 45 * degree }
+}
+
+expect angle_of((1 << 29) - 1, -1) == turn - 1
+expect angle_of(0, 0) == 0
