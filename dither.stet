@@ -4,7 +4,7 @@
 // can't carry color across an edge, and it's less than one level, so it can't change a whole one.
 
 import ./display { level_bits, one_level }
-import ./geometry { Field }
+import ./geometry { Field, Reach, unreachable }
 import ./ramp { Segment }
 
 // Bands that are narrower than this many pixels aren't seen as stripes.
@@ -36,21 +36,20 @@ pub inline fn threshold(x: Int, y: Int, is_dithered: Bool) -> u32 {
 
 pub inline fn quantize(level: u32, added: u32) -> u32 { (level +% added) >> level_bits }
 
-// Which of a segment's channels are dithered.
-pub fn slow_channels(segment: Segment, field: Field) -> [Bool; 3] {
-  var is_slow = [false; 3], is_flat = true
+// For each of a segment's channels, the least reach at which it's dithered.
+pub fn dither_reaches(segment: Segment, field: Field) -> [Reach; 3] {
+  var reaches: [Reach; 3] = [0; 3], nearest: Reach? = none
   for channel in 0..3 {
     if segment.slope(channel) == 0.0 { continue }
-    is_slow[channel] = field.is_wider(1.0 / segment.slope(channel), visible_band)
-    is_flat = false
+    reaches[channel] = field.wider_from(1.0 / segment.slope(channel), visible_band)
+    nearest = min(nearest else unreachable, reaches[channel])
   }
 
   // A constant channel makes no bands, so it's only dithered where there's speckle anyway. But a
   // flat segment always is, or a step would show where a slow one runs into it.
-  is_speckled = is_flat or is_slow.has(true)
   for channel in 0..3 {
-    if segment.slope(channel) == 0.0 { is_slow[channel] = is_speckled }
+    if segment.slope(channel) == 0.0 { reaches[channel] = nearest else 0 }
   }
 
-  is_slow
+  reaches
 }

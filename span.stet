@@ -1,8 +1,8 @@
 // Paints a run of pixels.
 
 import ./display { Display, Layout, layout_of }
-import ./dither { quantize, slow_channels, threshold }
-import ./geometry { Coordinate, Field, max_coordinate }
+import ./dither { quantize, dither_reaches, threshold }
+import ./geometry { Coordinate, Field, Reach, max_coordinate }
 import ./ramp { Ramp, Stretch }
 
 // A type that a frame buffer keeps its pixels in.
@@ -30,12 +30,12 @@ u32 is Pixel {
 pub type Plan {
   field: Field,
   ramp: Ramp,
-  dithers: List<[Bool; 3]>,  // There's one for each of the ramp's segments.
+  dithers: List<[Reach; 3]>,  // There's one for each of the ramp's segments.
   pub readonly layout: Layout,
 }
 
 pub fn Plan.new(field: Field, take ramp: Ramp, display: Display) -> Plan {
-  dithers = ramp.segments.map(segment => slow_channels(segment, field))
+  dithers = ramp.segments.map(segment => dither_reaches(segment, field))
   Plan { field, ramp, dithers, layout: layout_of(display) }
 }
 
@@ -50,7 +50,7 @@ pub fn Plan.paint<P: Pixel>(self, x: Coordinate, y: Coordinate, edit run: [P]) {
     fraction = segment.fraction(position - stretch.start)
     var levels = [u32(0); 3]
     for channel in 0..3 {
-      added = threshold(x + i, y, @dithers[stretch.index][channel])
+      added = threshold(x + i, y, @field.reach(x + i, y) >= @dithers[stretch.index][channel])
       levels[channel] = quantize(u32(segment.level(channel, fraction)), added)
     }
 

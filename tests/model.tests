@@ -74,6 +74,13 @@ pub fn Scene.place(self, x: Int, y: Int) -> (F64, F64) {
       (t, 1.0 / (65_536.0 * squared) + 1e-14 * (1.0 + t.abs()))
     }
     :radial(center, radius) => ((px - center.x).hypot(py - center.y) / radius, 2.0 / 256.0 / radius)
+    :sweep(center, from, to) => {
+      angle = (py - center.y).atan2(px - center.x).to_degrees()
+      (
+        ((angle - from) * (to - from).sign()).floor_mod(360.0) / (to - from).abs(),
+        6e-6 / (to - from).abs(),
+      )
+    }
   }
 }
 
@@ -101,12 +108,15 @@ fn Scene.levels_at(self, t: F64) -> List<F64> {
 pub fn Scene.true_levels(self, x: Int, y: Int) -> List<(F64, F64)> {
   (t, doubt) = @place(x, y)
   var candidates = [@levels_at(t - doubt), @levels_at(t + doubt)].list()
+
+  // A stop right at the end of the range has to count, whichever way the floats round.
+  margin = doubt * 1.01
   for stop in @stops {
     is_near = match @spread {
-      :pad => (t - stop.at).abs() <= doubt
-      :repeat => is_near_multiple(t - stop.at, 1.0, doubt)
+      :pad => (t - stop.at).abs() <= margin
+      :repeat => is_near_multiple(t - stop.at, 1.0, margin)
       :reflect =>
-        is_near_multiple(t - stop.at, 2.0, doubt) or is_near_multiple(t + stop.at, 2.0, doubt)
+        is_near_multiple(t - stop.at, 2.0, margin) or is_near_multiple(t + stop.at, 2.0, margin)
     }
 
     if is_near { candidates.push(@levels_of(stop.color)) }
@@ -134,6 +144,13 @@ fn any_number(reach: Int) -> F64 {
 
 pub fn any_geometry(reach: Int) -> Geometry {
   origin = point(any_number(reach), any_number(reach))
+  if Sim.below(3) == 0 {
+    from = sim.one_of([0.0, 45.0, -90.0, any_number(400)])
+    extent = sim.one_of([360.0, 360.0, 60.0, max(any_number(500).abs(), 1.0 / 256.0)])
+    center = sim.one_of([origin, point(origin.x.floor() + 0.5, origin.y.floor() + 0.5)])
+    return :sweep(center, from, from + extent * sim.one_of([1.0, -1.0]))
+  }
+
   if Sim.below(2) == 0 {
     return :radial(origin, max(any_number(reach).abs(), 1.0 / 256.0))
   }
