@@ -10,13 +10,13 @@ import ./ramp { Segment }
 // Bands that are narrower than this many pixels aren't seen as stripes.
 const visible_band = 2.0
 
-// Each row of the 8 by 8 Bayer matrix.
-const thresholds: [[u32; 8]; 8] = bayer_thresholds()
+// Each row of the 8 by 8 Bayer matrix, twice over, so that 8 in a row can be read from any column.
+const thresholds: [[u32; 16]; 8] = bayer_thresholds()
 
-fn bayer_thresholds() -> [[u32; 8]; 8] {
-  var rows = [[u32(0); 8]; 8]
+fn bayer_thresholds() -> [[u32; 16]; 8] {
+  var rows = [[u32(0); 16]; 8]
   for y in 0..8 {
-    for x in 0..8 {
+    for x in 0..16 {
       var rank = 0
       for bit in 0..3 {
         rank = 4 * rank + 2 * (((x ^ y) >> bit) & 1) + ((y >> bit) & 1)
@@ -32,6 +32,13 @@ fn bayer_thresholds() -> [[u32; 8]; 8] {
 // What to add to a channel at a pixel. Without dither, it rounds to the nearest level.
 pub inline fn threshold(x: Int, y: Int, is_dithered: Bool) -> u32 {
   if is_dithered { thresholds[y & 7][x & 7] } else { one_level / 2 }
+}
+
+// The same for 8 pixels, from x onward. They hold for every later 8 too.
+pub inline fn eight_thresholds(x: Int, y: Int, is_dithered: Bool) -> [u32; 8] {
+  var added = [u32(0); 8]
+  for k in 0..8 { added[k] = thresholds[y & 7][(x & 7) + k] }
+  if is_dithered { added } else { [u32(one_level / 2); 8] }
 }
 
 pub inline fn quantize(level: u32, added: u32) -> u32 { (level +% added) >> level_bits }

@@ -2,13 +2,17 @@
 
 import math { tau }
 import ./angle { Angle, Offset, angle_of, degree, turn }
-import ./ramp { Length, Position }
+import ./cell { Cell }
+import ./ramp { Length, Position, Stretch }
 
 // This is as far as a product of two distances, in subpixels, safely fits in an Int.
 pub const max_coordinate = 1_000_000
 
 // A pixel's column or row. The pixel at (0, 0) has its center at the point (0.5, 0.5).
 pub type Coordinate = Int where -max_coordinate <= it <= max_coordinate
+
+// A column that may be a little out of range, as the ends of a cell can be.
+pub type Column = Int where -max_coordinate - 1024 <= it <= max_coordinate + 1024
 
 // A place in pixels. x grows to the right, and y grows downward.
 pub data Point { x: F64, y: F64 }
@@ -80,7 +84,7 @@ fn to_angle_units(degrees: F64) -> Int fails BadGeometry {
 }
 
 // The position of a pixel's center.
-pub inline fn Field.position(self, x: Coordinate, y: Coordinate) -> Position {
+pub inline fn Field.position(self, x: Column, y: Coordinate) -> Position {
   (dx, dy) = (offset(x, @origin_x), offset(y, @origin_y))
   match @shape {
     :linear(axis_x, axis_y) => dx * axis_x + dy * axis_y
@@ -99,9 +103,43 @@ pub type Reach = Int where 0 <= it <= unreachable
 // No pixel is this far away.
 pub const unreachable = 1 << 60
 
-pub inline fn Field.reach(self, x: Coordinate, y: Coordinate) -> Reach {
+pub inline fn Field.reach(self, x: Column, y: Coordinate) -> Reach {
   (dx, dy) = (offset(x, @origin_x), offset(y, @origin_y))
   dx * dx + dy * dy
+}
+
+// The least and the greatest reach between two columns of a row.
+pub inline fn Field.reaches(self, left: Column, right: Column, y: Coordinate) -> (Reach, Reach) {
+  (first, last, dy) = (offset(left, @origin_x), offset(right, @origin_x), offset(y, @origin_y))
+  (near, far) = (max(0, max(first, -last)), max(-first, last))
+  (near * near + dy * dy, far * far + dy * dy)
+}
+
+// Whether a stretch that holds the positions at both ends of a cell holds all those in between.
+pub inline fn Field.stays_in(self, stretch: Stretch, cell: Cell, y: Coordinate) -> Bool {
+  match @shape {
+    :linear(_, _) => true
+    // The distance falls and then rises again where a row passes the center.
+    :radial => {
+      passes_center = offset(cell.left, @origin_x) < 0 and offset(cell.right(), @origin_x) > 0
+      not passes_center or stretch.has(offset(y, @origin_y).abs())
+    }
+    // A cell only seems to take half a turn or more if it crosses the seam or the center.
+    :sweep(_, _) => (cell.last - cell.first).abs() < turn / 2
+  }
+}
+
+// The least reach at which a parabola through the ends and the middle of `width` pixels stays
+// within `error` of their true positions.
+pub fn Field.smooth_from(self, width: Int, error: F64) -> Reach {
+  // It's out by at most this much times the third derivative, which for a distance r is under
+  // 1.16 / r^2, and for an angle is at most 2 / r^3.
+  factor = F64(width * subpixels).powi(3) / 124.0
+  match @shape {
+    :linear(_, _) => 0
+    :radial => reach_of((1.16 * factor / error).sqrt())
+    :sweep(_, _) => reach_of((2.0 * factor / (error * tau / F64(turn))).cbrt())
+  }
 }
 
 // The least reach at which a band of this many positions is at least `pixels` wide. Only a sweep's
@@ -117,6 +155,6 @@ pub fn Field.wider_from(self, positions: F64, pixels: F64) -> Reach {
 
 fn reach_of(distance: F64) -> Reach { (distance * distance).ceil().to_int_clamped(0, unreachable) }
 
-inline fn offset(pixel: Coordinate, origin: Subpixel) -> Offset {
+inline fn offset(pixel: Column, origin: Subpixel) -> Offset {
   pixel * subpixels + subpixels / 2 - origin
 }

@@ -1,9 +1,17 @@
 // Paints a run of pixels.
+//
+// A row is cut into cells. In most, only the ends and the middle are measured, and the pixels are
+// stepped along a parabola through those. A cell that can't be stepped, because it holds a stop or
+// bends too much, is halved, and the narrowest are painted a pixel at a time.
+//
+// The cuts depend only on the row, and stepping is exact, so no pixel depends on where a run
+// starts.
 
+import ./cell { Cell, Parabola, Scale, narrowest, widest }
 import ./display { Display, Layout, layout_of }
-import ./dither { quantize, dither_reaches, threshold }
+import ./dither { dither_reaches, eight_thresholds, quantize, threshold }
 import ./geometry { Coordinate, Field, Reach, max_coordinate }
-import ./ramp { Ramp, Stretch }
+import ./ramp { Position, Ramp, Segment, Stretch }
 
 // A type that a frame buffer keeps its pixels in.
 pub trait Pixel: Plain {
@@ -26,34 +34,167 @@ u32 is Pixel {
   fn from_bits(packed: u32) -> u32 { packed }
 }
 
-// All that painting needs to know, worked out beforehand.
-pub type Plan {
-  field: Field,
-  ramp: Ramp,
-  dithers: List<[Reach; 3]>,  // There's one for each of the ramp's segments.
-  pub readonly layout: Layout,
+// How far a parabola may stray from the true color, in the display's levels.
+const tolerance = 1.0 / 32.0
+
+// How to paint one of the ramp's segments.
+type Style {
+  dither_from: [Reach; 3],         // For each channel.
+  step_from: [Reach; widest + 1],  // For each scale of cell.
 }
+
+fn Style.new(segment: Segment, field: Field) -> Style {
+  steepest = max(segment.slope(0), max(segment.slope(1), segment.slope(2)))
+  var step_from: [Reach; widest + 1] = [0; widest + 1]
+  if steepest > 0.0 {
+    for scale, edit reach in step_from {
+      reach = field.smooth_from(1 << scale, tolerance / steepest)
+    }
+  }
+
+  Style { dither_from: dither_reaches(segment, field), step_from }
+}
+
+// All that painting needs to know, worked out beforehand.
+pub type Plan { field: Field, ramp: Ramp, styles: List<Style>, pub readonly layout: Layout }
 
 pub fn Plan.new(field: Field, take ramp: Ramp, display: Display) -> Plan {
-  dithers = ramp.segments.map(segment => dither_reaches(segment, field))
-  Plan { field, ramp, dithers, layout: layout_of(display) }
+  styles = ramp.segments.map(segment => Style(segment, field))
+  Plan { field, ramp, styles, layout: layout_of(display) }
 }
 
-pub fn Plan.paint<P: Pixel>(self, x: Coordinate, y: Coordinate, edit run: [P]) {
+pub simd fn Plan.paint<P: Pixel>(self, x: Coordinate, y: Coordinate, edit run: [P]) {
   require x + run.size <= max_coordinate + 1
 
-  var stretch = Stretch { index: 0, start: 0, end: 0 }
-  for i in 0..run.size {
+  end = x + run.size
+  start = x & -(1 << widest)
+  var cell = @cell_at(start, @field.position(start, y), y)
+  var stretch = Stretch { index: 0, start: 0, end: 0 }, at = x
+  while at < end {
+    if at == cell.right() { cell = @cell_at(at, cell.last, y) }
+    if not stretch.has(cell.first) { stretch = @ramp.locate(cell.first) }
+    middle = @field.position(cell.middle(), y)
+    stop = min(cell.right(), end)
+    if @can_step(cell, middle, stretch, y) {
+      @step(cell, middle, stretch, at, y, edit run[at - x..stop - x])
+    } else if cell.scale > narrowest {
+      cell = cell.half_with(at, middle)
+      continue
+    } else {
+      @paint_each(edit stretch, at, y, edit run[at - x..stop - x])
+    }
+
+    at = stop
+  }
+}
+
+// The widest cell that starts at a column, whose position is known.
+inline fn Plan.cell_at(self, left: Int, first: Position, y: Coordinate) -> Cell {
+  scale: Scale = (left | (1 << widest)).trailing_zeros()
+  Cell { left, scale, first, last: @field.position(left + (1 << scale), y) }
+}
+
+// The stretch is the one that holds the cell's first position.
+inline fn Plan.can_step(
+  self,
+  cell: Cell,
+  middle: Position,
+  stretch: Stretch,
+  y: Coordinate,
+) -> Bool {
+  if not stretch.has(cell.last) or not @field.stays_in(stretch, cell, y) { return false }
+
+  // A parabola stays between its ends and its control point, so then it can't overshoot a stop.
+  twice_control = 4 * middle - cell.first - cell.last
+  if not (2 * stretch.start <= twice_control <= 2 * stretch.end) { return false }
+
+  style = @styles[stretch.index]
+  (nearest, farthest) = @field.reaches(cell.left, cell.right(), y)
+  nearest >= style.step_from[cell.scale]
+    and not style.dither_from.any(reach => nearest < reach <= farthest)
+}
+
+// Paints part of a cell, from column x onward, 8 pixels at a time.
+inline fn Plan.step<P: Pixel>(
+  self,
+  cell: Cell,
+  middle: Position,
+  stretch: Stretch,
+  x: Int,
+  y: Coordinate,
+  edit run: [P],
+) {
+  segment = @ramp.segments[stretch.index]
+  (first, last) =
+    (segment.fraction(cell.first - stretch.start), segment.fraction(cell.last - stretch.start))
+  halfway = segment.fraction(middle - stretch.start)
+  reach = @field.reach(x, y)
+
+  // The sums wrap, since a difference may be negative, and so may a lane beyond the run's end.
+  var levels = [[u32(0); 8]; 3], differences = [[u32(0); 8]; 3], second_differences = [u32(0); 3]
+  for c in 0..3 {
+    curve = Parabola(
+      segment.level(c, first),
+      segment.level(c, halfway),
+      segment.level(c, last),
+      cell.scale,
+    )
+    added = eight_thresholds(x, y, reach >= @styles[stretch.index].dither_from[c])
+    for k in 0..8 {
+      i = u32.wrap(x - cell.left) +% u32.wrap(k)
+      levels[c][k] = curve.at(i) +% added[k]
+      differences[c][k] = curve.difference(i)
+    }
+
+    second_differences[c] = curve.second_difference()
+  }
+
+  layout = @layout
+  var done: Size = 0
+  loop {
+    var packed = [u32(0); 8]
+    for k in 0..8 {
+      packed[k] = layout.pack(whole(levels[0][k]), whole(levels[1][k]), whole(levels[2][k]))
+    }
+
+    if done + 8 > run.size {
+      for k, edit pixel in run[done..] { pixel = P.from_bits(packed[k]) }
+      return
+    }
+
+    for k in 0..8 { run[done + k] = P.from_bits(packed[k]) }
+    for c in 0..3 {
+      for k in 0..8 {
+        levels[c][k] = levels[c][k] +% differences[c][k]
+        differences[c][k] = differences[c][k] +% second_differences[c]
+      }
+    }
+
+    done += 8
+  }
+}
+
+inline fn whole(level: u32) -> u32 { quantize(level, 0) }
+
+inline fn Plan.paint_each<P: Pixel>(
+  self,
+  edit stretch: Stretch,
+  x: Int,
+  y: Coordinate,
+  edit run: [P],
+) {
+  for i, edit pixel in run {
     position = @field.position(x + i, y)
     if not stretch.has(position) { stretch = @ramp.locate(position) }
     segment = @ramp.segments[stretch.index]
     fraction = segment.fraction(position - stretch.start)
+    reach = @field.reach(x + i, y)
     var levels = [u32(0); 3]
-    for channel in 0..3 {
-      added = threshold(x + i, y, @field.reach(x + i, y) >= @dithers[stretch.index][channel])
-      levels[channel] = quantize(u32(segment.level(channel, fraction)), added)
+    for c in 0..3 {
+      added = threshold(x + i, y, reach >= @styles[stretch.index].dither_from[c])
+      levels[c] = quantize(u32(segment.level(c, fraction)), added)
     }
 
-    run[i] = P.from_bits(@layout.pack(levels[0], levels[1], levels[2]))
+    pixel = P.from_bits(@layout.pack(levels[0], levels[1], levels[2]))
   }
 }

@@ -17,10 +17,13 @@ test "a pixel is the same however its row is split" (_seed: u64) {
 test "every pixel is a level next to the true color" (_seed: u64) {
   (scene, x, y) = any_scene(200)
   trace((scene, x, y))
+
+  // Stepping along a curve may add 1/32 of a level.
+  leeway = if scene.geometry is :linear(_, _) { 1.0 } else { 1.0 + 1.0 / 32.0 }
   for i, pixel in scene.row(x, y, 200) {
     levels = scene.unpack(pixel)
     for channel, (least, most) in scene.true_levels(x + i, y) {
-      expect least - 1.0 < F64(levels[channel]) < most + 1.0
+      expect least - leeway < F64(levels[channel]) < most + leeway
     }
   }
 }
