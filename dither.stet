@@ -3,7 +3,7 @@
 // A threshold is added to a level before its fraction is dropped. It never moves a position, so it
 // can't carry color across an edge, and it's less than one level, so it can't change a whole one.
 
-import ./display { level_bits, one_level }
+import ./display { one_level }
 import ./geometry { Field, Reach, unreachable }
 import ./ramp { Segment }
 
@@ -40,8 +40,6 @@ pub inline fn eight_thresholds(x: Int, y: Int, is_dithered: Bool) -> [u32; 8] {
   for k in 0..8 { added[k] = thresholds[y & 7][(x & 7) + k] }
   if is_dithered { added } else { [u32(one_level / 2); 8] }
 }
-
-pub inline fn quantize(level: u32, added: u32) -> u32 { (level +% added) >> level_bits }
 
 // For each of a segment's channels, the least reach at which it's dithered.
 pub fn dither_reaches(segment: Segment, field: Field) -> [Reach; 3] {

@@ -6,5 +6,5 @@ test "a tile has each of 64 evenly spaced thresholds once" {
 
 test "half a level makes a checkerboard" {
   (x, y) = (each(0..8), each(0..8))
-  expect quantize(one_level / 2, threshold(x, y, true)) == u32((x + y) % 2)
+  expect (one_level / 2 + Int(threshold(x, y, true))) / one_level == (x + y) % 2
 }

@@ -30,7 +30,10 @@ const far = 1 << 60
 pub type Position = Int where -far < it < far
 pub type Length = Int where 0 < it < far
 
-pub const fraction_bits = 30
+const fraction_bits = 30
+
+// A share of a segment, from none of it to all.
+pub type Fraction = Int where 0 <= it <= 1 << fraction_bits
 
 // The positions in start..end, over which the shade moves evenly from `from` to `to`.
 pub type Segment {
@@ -51,18 +54,20 @@ fn Segment.new(start: Int, end: Int, from: Shade, to: Shade) -> Segment {
   Segment { start, end, from, to, shift, reciprocal }
 }
 
-// How much of the segment lies before an offset into it, with `fraction_bits` bits.
-pub inline fn Segment.fraction(self, offset: Int) -> Int {
+inline fn Segment.length(self) -> Int { @end - @start }
+
+// How much of the segment lies before an offset into it.
+pub inline fn Segment.fraction(self, offset: Int) -> Fraction {
   Int((u64(offset) << @shift).mul_high(@reciprocal))
 }
 
-pub inline fn Segment.level(self, channel: Int, fraction: Int) -> Int {
+pub inline fn Segment.level(self, channel: Int, fraction: Fraction) -> Int {
   @from[channel] + (((@to[channel] - @from[channel]) * fraction) >> fraction_bits)
 }
 
 // How many levels a channel moves from one position to the next.
 pub fn Segment.slope(self, channel: Int) -> F64 {
-  F64((@to[channel] - @from[channel]).abs()) / F64(one_level) / F64(@end - @start)
+  F64((@to[channel] - @from[channel]).abs()) / F64(one_level) / F64(@length())
 }
 
 // Takes remainders without dividing, by Barrett's method.
@@ -118,6 +123,23 @@ pub fn Ramp.locate(self, position: Position) -> Stretch {
   index = @segments.partition_point(segment => segment.end <= wrapped)
   origin = position - wrapped
   Stretch { index, start: origin + @segments[index].start, end: origin + @segments[index].end }
+}
+
+// The same, but quicker if the position lies in a stretch that's already known, or next to it.
+pub inline fn Ramp.locate_near(self, known: Stretch, position: Position) -> Stretch {
+  if known.has(position) { return known }
+  neighbor = if position < known.start { @before(known) } else { @after(known) }
+  if neighbor.has(position) { neighbor } else { @locate(position) }
+}
+
+inline fn Ramp.before(self, stretch: Stretch) -> Stretch {
+  index = (if stretch.index == 0 { @segments.size } else { stretch.index }) - 1
+  Stretch { index, start: stretch.start - @segments[index].length(), end: stretch.start }
+}
+
+inline fn Ramp.after(self, stretch: Stretch) -> Stretch {
+  index = if stretch.index + 1 == @segments.size { 0 } else { stretch.index + 1 }
+  Stretch { index, start: stretch.end, end: stretch.end + @segments[index].length() }
 }
 
 fn check_stops(stops: [Stop]) fails BadStops {

@@ -57,3 +57,15 @@ test "every position lies in a stretch" (
   stops = (places + [128]).sorted().map(place => (F64(place) / 255.0, Int(place)))
   expect gray_ramp(stops, length, spread).locate(position).has(position)
 }
+
+test "a nearby stretch is the one that a search finds" (
+  places: List<u8>,
+  length: u8,
+  spread: Spread,
+  from: i16,
+  step: i8,
+) {
+  stops = (places + [128]).sorted().map(place => (F64(place) / 255.0, Int(place)))
+  ramp = gray_ramp(stops, Int(length) + 1, spread)
+  expect ramp.locate_near(ramp.locate(from), Int(from) + step) == ramp.locate(Int(from) + step)
+}

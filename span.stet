@@ -8,8 +8,8 @@
 // starts.
 
 import ./cell { Cell, Parabola, Scale, narrowest, widest }
-import ./display { Display, Layout, layout_of }
-import ./dither { dither_reaches, eight_thresholds, quantize, threshold }
+import ./display { Display, Layout, layout_of, level_bits }
+import ./dither { dither_reaches, eight_thresholds, threshold }
 import ./geometry { Coordinate, Field, Reach, max_coordinate }
 import ./ramp { Position, Ramp, Segment, Stretch }
 
@@ -69,10 +69,10 @@ pub simd fn Plan.paint<P: Pixel>(self, x: Coordinate, y: Coordinate, edit run: [
   end = x + run.size
   start = x & -(1 << widest)
   var cell = @cell_at(start, @field.position(start, y), y)
-  var stretch = Stretch { index: 0, start: 0, end: 0 }, at = x
+  var stretch = @ramp.locate(cell.first), at = x
   while at < end {
     if at == cell.right() { cell = @cell_at(at, cell.last, y) }
-    if not stretch.has(cell.first) { stretch = @ramp.locate(cell.first) }
+    stretch = @ramp.locate_near(stretch, cell.first)
     middle = @field.position(cell.middle(), y)
     stop = min(cell.right(), end)
     if @can_step(cell, middle, stretch, y) {
@@ -152,11 +152,7 @@ inline fn Plan.step<P: Pixel>(
   layout = @layout
   var done: Size = 0
   loop {
-    var packed = [u32(0); 8]
-    for k in 0..8 {
-      packed[k] = layout.pack(whole(levels[0][k]), whole(levels[1][k]), whole(levels[2][k]))
-    }
-
+    packed = pack_eight(levels, layout)
     if done + 8 > run.size {
       for k, edit pixel in run[done..] { pixel = P.from_bits(packed[k]) }
       return
@@ -174,8 +170,6 @@ inline fn Plan.step<P: Pixel>(
   }
 }
 
-inline fn whole(level: u32) -> u32 { quantize(level, 0) }
-
 inline fn Plan.paint_each<P: Pixel>(
   self,
   edit stretch: Stretch,
@@ -183,18 +177,36 @@ inline fn Plan.paint_each<P: Pixel>(
   y: Coordinate,
   edit run: [P],
 ) {
-  for i, edit pixel in run {
-    position = @field.position(x + i, y)
-    if not stretch.has(position) { stretch = @ramp.locate(position) }
-    segment = @ramp.segments[stretch.index]
-    fraction = segment.fraction(position - stretch.start)
-    reach = @field.reach(x + i, y)
-    var levels = [u32(0); 3]
-    for c in 0..3 {
-      added = threshold(x + i, y, reach >= @styles[stretch.index].dither_from[c])
-      levels[c] = quantize(u32(segment.level(c, fraction)), added)
-    }
+  require run.size <= 8
 
-    pixel = P.from_bits(@layout.pack(levels[0], levels[1], levels[2]))
+  // Measuring has a loop of its own, so that the processor can overlap the pixels.
+  var positions: [Position; 8] = [0; 8], levels = [[u32(0); 8]; 3]
+  for k in 0..run.size { positions[k] = @field.position(x + k, y) }
+
+  for k in 0..run.size {
+    stretch = @ramp.locate_near(stretch, positions[k])
+    segment = @ramp.segments[stretch.index]
+    style = @styles[stretch.index]
+    fraction = segment.fraction(positions[k] - stretch.start)
+    reach = @field.reach(x + k, y)
+    for c in 0..3 {
+      added = threshold(x + k, y, reach >= style.dither_from[c])
+      levels[c][k] = u32.wrap(segment.level(c, fraction)) +% added
+    }
   }
+
+  packed = pack_eight(levels, @layout)
+  for k, edit pixel in run { pixel = P.from_bits(packed[k]) }
 }
+
+// The levels have had their thresholds added.
+inline fn pack_eight(levels: [[u32; 8]; 3], layout: Layout) -> [u32; 8] {
+  var packed = [u32(0); 8]
+  for k in 0..8 {
+    packed[k] = layout.pack(whole(levels[0][k]), whole(levels[1][k]), whole(levels[2][k]))
+  }
+
+  packed
+}
+
+inline fn whole(level: u32) -> u32 { level >> level_bits }

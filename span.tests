@@ -1,4 +1,4 @@
-import ./display { level_bits, one_level }
+import ./display { one_level }
 import ./tests/model { Scene, any_scene, point, stops }
 
 // The plain version, which measures every pixel. For each channel it gives the least and the
