@@ -69,3 +69,14 @@ test "a fast ramp stays clean between two slow ones" {
   expect is_speckled(scene, 0, 0, 90) and is_speckled(scene, 0, 100, 100)
   expect not is_speckled(scene, 0, 90, 10)
 }
+
+test "slow radial and sweeping ramps average to their true colors too" {
+  center = point(-150.0, -90.0)
+  scene = Scene {
+    stops: stops([(0.0, 0x20_30_58), (1.0, 0x3c_4a_40)]),
+    geometry: each(:radial(center, 900.0), :sweep(center, 0.0, 90.0)),
+    display: each(Display.rgb(5, 6, 5), :gray(2)),
+  }
+
+  for left in 0..600 by 47 { expect has_true_mean(scene, left, left / 3) }
+}
