@@ -1,4 +1,4 @@
-import ./display { Level, one_level }
+import ./display { one_level }
 
 test "a parabola passes through its three levels" (
   first: Level,

@@ -17,6 +17,7 @@ pub type Level = Int where 0 <= it <= 255 * one_level
 
 // Red, green and blue. A gray display uses only the last, and the others stay at 0.
 pub type Shade = [Level; 3]
+pub type Channel = Int where 0 <= it < 3
 
 pub type Shift = Int where 0 <= it <= 16
 
@@ -57,6 +58,16 @@ fn luma(red: u8, green: u8, blue: u8) -> u8 {
 
 // A value that the display can show gets a whole level, which leaves nothing for dither to spread.
 pub fn level_of(value: u8, depth: Depth) -> Level {
+  claim every level in 0..1 << depth {
+    if is_shown_as(level, depth, value) { result == level * one_level }
+  } by {
+    cases depth
+  }
+
+  // Any value lands within half a level of where it belongs, and never above the top one.
+  claim (255 * result - value * ((1 << depth) - 1) * one_level).abs() <= 255 * one_level / 2
+  claim result <= ((1 << depth) - 1) * one_level
+
   top = (1 << depth) - 1
   nearest = (Int(value) * top + 127) / 255
   scaled = (nearest * 255 + top / 2) / top
@@ -64,4 +75,17 @@ pub fn level_of(value: u8, depth: Depth) -> Level {
   if value == scaled or value == repeated { return nearest * one_level }
 
   Int(value) * top * one_level / 255
+}
+
+// Whether a display may show a level as this 8-bit value, by scaling it or by repeating its bits.
+spec fn is_shown_as(level: Int, depth: Depth, value: u8) -> Bool {
+  top = (1 << depth) - 1
+  repeated = match depth {
+    1 => level * 0b1111_1111
+    2 => level * 0b0101_0101
+    3 => level * 0b100_100 + level / 2
+    else => level * (1 << (8 - depth)) + level / (1 << (2 * depth - 8))
+  }
+
+  2 * (value * top - level * 255).abs() < top or value == repeated
 }

@@ -29,13 +29,22 @@ fn bayer_thresholds() -> [[u32; 16]; 8] {
   rows
 }
 
+// It leaves a whole level as it is, even one that's out by a little either way.
+spec fn is_safe_threshold(added: u32) -> Bool {
+  one_level / 128 <= added <= one_level - one_level / 128
+}
+
 // What to add to a channel at a pixel. Without dither, it rounds to the nearest level.
 pub inline fn threshold(x: Int, y: Int, is_dithered: Bool) -> u32 {
+  claim is_safe_threshold(result)
+
   if is_dithered { thresholds[y & 7][x & 7] } else { one_level / 2 }
 }
 
 // The same for 8 pixels, from x onward. They hold for every later 8 too.
 pub inline fn eight_thresholds(x: Int, y: Int, is_dithered: Bool) -> [u32; 8] {
+  claim every k in 0..8 { is_safe_threshold(result[k]) }
+
   var added = [u32(0); 8]
   for k in 0..8 { added[k] = thresholds[y & 7][(x & 7) + k] }
   if is_dithered { added } else { [u32(one_level / 2); 8] }

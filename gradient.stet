@@ -42,6 +42,7 @@ pub fn Painter.pixel_bits(self) -> Int { @plan.layout.bits }
 pub fn Painter.fill<P: span.Pixel>(self, x: Coordinate, y: Coordinate, edit run: [P]) {
   require @pixel_bits() <= P.bits
   require x + run.size <= max_coordinate + 1
+  claim never allocates
 
   @plan.paint(x, y, edit run)
 }

@@ -3,7 +3,7 @@
 // It's a list of segments and not a table of samples, so a hard edge stays exactly where its stops
 // put it, and a long gradient gains no steps of its own.
 
-import ./display { Color, Display, Shade, one_level, shade_of }
+import ./display { Channel, Color, Display, Shade, one_level, shade_of }
 
 // A color, and where it lies, from 0 at the gradient's start to 1 at its end.
 pub data Stop { at: F64, color: Color }
@@ -61,12 +61,14 @@ pub inline fn Segment.fraction(self, offset: Int) -> Fraction {
   Int((u64(offset) << @shift).mul_high(@reciprocal))
 }
 
-pub inline fn Segment.level(self, channel: Int, fraction: Fraction) -> Int {
+pub inline fn Segment.level(self, channel: Channel, fraction: Fraction) -> Int {
+  claim min(@from[channel], @to[channel]) <= result <= max(@from[channel], @to[channel])
+
   @from[channel] + (((@to[channel] - @from[channel]) * fraction) >> fraction_bits)
 }
 
 // How many levels a channel moves from one position to the next.
-pub fn Segment.slope(self, channel: Int) -> F64 {
+pub fn Segment.slope(self, channel: Channel) -> F64 {
   F64((@to[channel] - @from[channel]).abs()) / F64(one_level) / F64(@length())
 }
 
