@@ -11,4 +11,15 @@
 3. A stretch of constant color that the display can show exactly has no speckle.
 4. A slow ramp shows no bands, and a fast one has no speckle.
 5. Every pixel is one of the two levels next to the gradient's true color there, give or take a small fraction of a level.
-6. Filling a run never divides or allocates, and never crashes on a gradient that was accepted.
+6. Filling a run never divides or allocates, and no gradient that was accepted can make it crash.
+
+## Other rules
+- A pixel whose center is exactly on a hard edge takes the color that comes next, going the way that the gradient goes. That holds in a mirrored copy too, so stripes keep their widths.
+- Of three or more stops at one position, only the first and the last are seen.
+- The first and last colors fill the room between their stops and the gradient's ends, in every repeat.
+- A sweep starts again at its first angle after one turn, whatever its spread. The pixel at its very center counts as lying to the right.
+- A sweep's bands widen as they go out, so its dither starts at some distance from the center.
+- In a ramp, a channel that doesn't change is dithered only where one that changes is.
+- The dither's pattern is fixed to the pixels' coordinates, and doesn't move with the gradient.
+- Colors are opaque. They're mixed and dithered as they're encoded, with no gamma correction.
+- A gray display shows each stop's brightness, by the weights of Rec. 601.

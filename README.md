@@ -1,2 +1,58 @@
 # gradient
-Fills runs of pixels with linear, radial and sweeping gradients, dithered where bands would show.
+Fills runs of pixels with linear, radial and sweeping gradients. It steps through a color ramp by integer differences, and adds an 8 by 8 ordered dither only where the display would show bands.
+
+Add it to a project with `stet add DIR paint/gradient`, where DIR is this folder.
+
+```stet
+import paint/gradient { Painter, Point, Stop }
+
+fn main() {
+  stops = [
+    Stop { at: 0.0, color: 0x141e50 },
+    Stop { at: 0.7, color: 0xffb45a },
+    Stop { at: 0.7, color: 0x000000 },  // A second stop at 0.7 makes a hard edge.
+  ]
+
+  glow = Painter(stops, :radial(Point { x: 160.0, y: 120.0 }, 150.0), :rgb(5, 6, 5))
+
+  var row = [u16(0); 320]
+  glow.fill(0, 100, edit row)  // This is row 100, from column 0.
+  Console.print("{row[0].hex(4)} {row[160].hex(4)}")  // 0000 39ca
+}
+```
+
+`Painter(stops, shape, target, spread = :pad)` prepares a gradient once, and `fill(x, y, edit run)` paints any run of it, in any order.
+
+| Argument | What it can be |
+|-|-|
+| `stops` | One or more, in order, each with a position from 0 to 1 and a color as 0xRRGGBB |
+| `shape` | `:linear(from, to)`, `:radial(center, radius)` or `:sweep(center, from, to)`. A sweep's angles are in degrees, clockwise from the right, and it goes counterclockwise if `to` is the smaller |
+| `target` | `:rgb(red, green, blue)` or `:gray(bits)`, with 1 to 8 bits in a channel. Blue takes a pixel's lowest bits, then green, and then red |
+| `spread` | What lies beyond the ends: `:pad`, `:repeat` or `:reflect` |
+| `run` | A slice of u8, u16 or u32, with one item for each pixel |
+
+The pixel at (0, 0) has its center at the point (0.5, 0.5), and y grows downward. Points and radii are rounded to 1/256 of a pixel. So that the arithmetic fits in 64 bits, coordinates, radii and angles have to be within 1,000,000 of 0.
+
+`Painter` fails with `BadStops` or `BadGeometry` if it's given no stops, stops that are out of order, a number that's out of range or a gradient with no length. `fill` panics if the run leaves that range, or if its items have fewer bits than `pixel_bits()`.
+
+## The demo and the benchmark
+    stet build demo/main.stet -o tmp/demo && tmp/demo     # saves gradients.bmp
+    stet build bench/main.stet -o tmp/bench && tmp/bench
+
+The demo paints five gradients on four displays. The benchmark paints 1920 by 1080 pixels of 16 bits. On one core of a server with AVX2, smooth gradients take 0.4 to 0.7 ns a pixel, or about 1 ms a frame. Where stops are only a few pixels apart, or runs are only a few pixels long, it's 5 to 14 ns a pixel.
+
+## What's proved
+These are parts of the painter. That it puts them together rightly is only tested.
+- A channel's value that the display can show becomes exactly that level, and the dither only ever adds between 1/128 and 127/128 of a level, which is too little to change a whole one.
+- Between two stops, a measured level never goes beyond either of theirs. A constant level stays constant as it's stepped.
+- Stepping 8 pixels along a curve gives exactly what starting there would.
+- `fill` never allocates.
+
+## What's tested
+Generated scenes are compared with a model in floats (tests/model.tests), and with a plain version that measures every pixel (span.tests).
+- A pixel is the same however its row is split, up to the longest run that there can be.
+- A hard edge mixes no colors, and a constant color that the display can show has no speckle.
+- A pixel is less than one level from the true color, plus 1/32 of a level in a radial or sweeping gradient. The true color is taken within 1/128 of a pixel of its center, or in a sweep within 0.000006 degrees.
+- On chosen examples, a slow ramp averages to its true color over 8 by 8 pixels, and a fast one has no speckle.
+
+Many of the indexes and sums in `fill` are checked at run time, and it isn't proved that none of those checks can fail. That it has no division was seen in its machine code, and no test watches that.
