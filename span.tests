@@ -62,3 +62,14 @@ test "stepping keeps up with the bends around a center" {
 
   for y in [0, 1, -2, 5, 17, -40, 81, 120] { expect agrees_with_plain(scene, -130, y, 400) }
 }
+
+// A sweep of several turns has room for a parabola that leaps the seam.
+test "stepping doesn't cross a sweep's seam" {
+  scene = Scene {
+    stops: stops([(0.0, 0), (1.0, 0xff_ff_ff)]),
+    geometry: :sweep(point(each(20.0, 100.0), 0.0), 90.0, 90.0 + each(360.0, 1080.0, -1080.0)),
+    display: :gray(8),
+  }
+
+  for y in [30, 300, 3000] { expect agrees_with_plain(scene, 0, y, 128) }
+}

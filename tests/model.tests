@@ -146,7 +146,7 @@ pub fn any_geometry(reach: Int) -> Geometry {
   origin = point(any_number(reach), any_number(reach))
   if Sim.below(3) == 0 {
     from = sim.one_of([0.0, 45.0, -90.0, any_number(400)])
-    extent = sim.one_of([360.0, 360.0, 60.0, max(any_number(500).abs(), 1.0 / 256.0)])
+    extent = sim.one_of([360.0, 360.0, 60.0, max(any_number(1500).abs(), 1.0 / 256.0)])
     center = sim.one_of([origin, point(origin.x.floor() + 0.5, origin.y.floor() + 0.5)])
     return :sweep(center, from, from + extent * sim.one_of([1.0, -1.0]))
   }
