@@ -1,0 +1,123 @@
+// Every pixel is exactly the plain version's, whichever way the package paints it.
+
+import gradient { Display, Geometry, Painter, Spread, Stop }
+import sim
+import ./model { Scene, any_display, any_scene, point, stops }
+import ./plain { plain_row }
+
+// The run is painted in each type of pixel that's wide enough.
+fn is_exact(scene: Scene, x: Int, y: Int, size: Size) -> Bool {
+  expected = plain_row(scene, x, y, size)
+  painter = Painter(scene.stops, scene.geometry, scene.display, scene.spread)
+  var wide = List.filled(size, u32(7))
+  painter.fill(x, y, edit wide)
+  if painter.pixel_bits() <= 16 {
+    var middle = List.filled(size, u16(7))
+    painter.fill(x, y, edit middle)
+    if middle.map(pixel => u32(pixel)) != expected { return false }
+  }
+
+  if painter.pixel_bits() <= 8 {
+    var narrow = List.filled(size, u8(7))
+    painter.fill(x, y, edit narrow)
+    if narrow.map(pixel => u32(pixel)) != expected { return false }
+  }
+
+  wide == expected
+}
+
+// Round places and colors put levels exactly on thresholds, where the least error would show.
+fn any_stops() -> List<Stop> {
+  count = sim.one_of([2, 2, 3, 2 + Sim.below(7), 2 + Sim.below(7), 1 + Sim.below(40)])
+  (parts, spacing) = (sim.one_of([4, 16, 1000]), Sim.below(3))
+  places = List.filled_by(count, i => {
+    if spacing == 0 {
+      F64(i) / F64(max(count - 1, 1))
+    } else {
+      F64(Sim.below(parts + 1)) / F64(parts)
+    }
+  })
+
+  mask = sim.one_of([0xff_ff_ff, 0xff_ff_ff, 0xe0_e0_e0, 0x1f_00_0f])
+  places.sorted().map(at => Stop {
+    at,
+    color: sim.one_of([0xff_ff_ff, Sim.below(1 << 24) & mask, Sim.below(1 << 24) & mask]),
+  })
+}
+
+// A number of pixels up to `most`, which is often whole.
+fn any_distance(most: Int) -> F64 {
+  parts = sim.one_of([1, 1, 2, 256])
+  F64(1 + Sim.below(most * parts)) / F64(parts)
+}
+
+fn any_sign() -> F64 { sim.one_of([1.0, -1.0]) }
+
+// The kind of gradient that an interface has, and a run that passes through it or near it.
+fn is_any_widget_exact(shape_at: fn(F64, F64, Int) -> Geometry) -> Bool {
+  span = sim.one_of([12, 40, 120, 120, 400, 2000, 5000])
+  (left, top) = (any_distance(2000) - 500.0, any_distance(2000) - 500.0)
+  scene = Scene {
+    stops: any_stops(),
+    geometry: shape_at(left, top, span),
+    display: any_display(),
+    spread: sim.one_of([Spread.pad, :pad, :repeat, :reflect]),
+  }
+
+  size = 1 + Sim.below(sim.one_of([12, 40, 150, 600]))
+  x = left.to_int_clamped() + Sim.below(2 * span) - span - size / 2
+  down = sim.one_of([2, span, span])
+  y = top.to_int_clamped() + Sim.below(2 * down) - down
+  trace((scene, x, y, size))
+  is_exact(scene, x, y, size)
+}
+
+test "any scene is exact" (_seed: u64) {
+  (scene, x, y) = any_scene(200)
+  trace((scene, x, y))
+  expect is_exact(scene, x, y, 200)
+}
+
+test "linear widgets are exact" (_seed: u64) {
+  expect is_any_widget_exact((x, y, span) => {
+    (a, b) = (any_distance(span) * any_sign(), any_distance(span) * any_sign())
+    (across, down) =
+      sim.one_of([(a, 0.0), (a, 0.0), (0.0, b), (a, b), (a, b), (a, a), (b / 256.0, b)])
+    :linear(point(x, y), point(x + across, y + down))
+  })
+}
+
+test "radial widgets are exact" (_seed: u64) {
+  expect is_any_widget_exact((x, y, span) => :radial(point(x, y), any_distance(span)))
+}
+
+test "sweeping widgets are exact" (_seed: u64) {
+  expect is_any_widget_exact((x, y, _) => {
+    from = sim.one_of([0.0, 45.0, -90.0, any_distance(360)])
+    extent = sim.one_of([360.0, 360.0, 270.0, any_distance(30), any_distance(400)])
+    :sweep(point(x, y), from, from + extent * any_sign())
+  })
+}
+
+test "a ramp whose every level lies on a threshold is exact" {
+  (across, down) = each((255.0, 0.0), (-255.0, 0.0), (127.5, 127.5), (8160.0, 8160.0))
+  scene = Scene {
+    stops: stops([(0.0, 0), (1.0, 0xff_ff_ff)]),
+    geometry: :linear(point(0.0, 0.5), point(across, 0.5 + down)),
+    display: :rgb(8, 8, 8),
+    spread: each(Spread.all),
+  }
+
+  for y in 0..3 { expect is_exact(scene, -270, y, 560) }
+}
+
+test "a color scale of 256 stops is exact" {
+  scale = List.filled_by(256, i => Stop { at: F64(i) / 255.0, color: i * i * 251 })
+  scene = Scene {
+    stops: scale,
+    geometry: :linear(point(3.0, 0.0), each(point(515.0, 0.0), point(515.0, 256.0))),
+    display: each(Display.rgb(5, 6, 5), :rgb(8, 8, 8)),
+  }
+
+  expect is_exact(scene, -5, 77, 530)
+}
