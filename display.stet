@@ -31,7 +31,7 @@ pub fn layout_of(display: Display) -> Layout {
       green_shift: blue,
       bits: red + green + blue,
     }
-    :gray(depth) => Layout { red_shift: 0, green_shift: 0, bits: depth }
+    :gray(depth) => Layout { red_shift: depth, green_shift: depth, bits: depth }
   }
 }
 

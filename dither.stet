@@ -5,28 +5,35 @@
 
 import ./display { one_level }
 import ./geometry { Field, Reach, unreachable }
+import ./lanes { Lanes, lane_count, lanes }
 import ./ramp { Segment }
 
 // Bands that are narrower than this many pixels aren't seen as stripes.
 const visible_band = 2.0
 
-// Each row of the 8 by 8 Bayer matrix, twice over, so that 8 in a row can be read from any column.
-const thresholds: [[u32; 16]; 8] = bayer_thresholds()
+// Each row of the 8 by 8 Bayer matrix, repeated so that 16 in a row can be read from any column.
+// They come after a row that rounds to the nearest level.
+const row_size = 24
+const thresholds: [u32; 9 * row_size] = bayer_thresholds()
 
-fn bayer_thresholds() -> [[u32; 16]; 8] {
-  var rows = [[u32(0); 16]; 8]
+fn bayer_thresholds() -> [u32; 9 * row_size] {
+  var rows = [u32(one_level / 2); 9 * row_size]
   for y in 0..8 {
-    for x in 0..16 {
+    for x in 0..row_size {
       var rank = 0
       for bit in 0..3 {
         rank = 4 * rank + 2 * (((x ^ y) >> bit) & 1) + ((y >> bit) & 1)
       }
 
-      rows[y][x] = u32((2 * rank + 1) * one_level / 128)
+      rows[(y + 1) * row_size + x] = u32((2 * rank + 1) * one_level / 128)
     }
   }
 
   rows
+}
+
+inline fn place_of(x: Int, y: Int, is_dithered: Bool) -> Int {
+  if is_dithered { ((y & 7) + 1) * row_size + (x & 7) } else { 0 }
 }
 
 // It leaves a whole level as it is, even one that's out by a little either way.
@@ -38,16 +45,25 @@ spec fn is_safe_threshold(added: u32) -> Bool {
 pub inline fn threshold(x: Int, y: Int, is_dithered: Bool) -> u32 {
   claim is_safe_threshold(result)
 
-  if is_dithered { thresholds[y & 7][x & 7] } else { one_level / 2 }
+  thresholds[place_of(x, y, is_dithered)]
 }
 
 // The same for 8 pixels, from x onward. They hold for every later 8 too.
 pub inline fn eight_thresholds(x: Int, y: Int, is_dithered: Bool) -> [u32; 8] {
   claim every k in 0..8 { is_safe_threshold(result[k]) }
 
+  place = place_of(x, y, is_dithered)
   var added = [u32(0); 8]
-  for k in 0..8 { added[k] = thresholds[y & 7][(x & 7) + k] }
-  if is_dithered { added } else { [u32(one_level / 2); 8] }
+  for k in 0..8 { added[k] = thresholds[place + k] }
+  added
+}
+
+// The same for 16.
+pub inline fn lane_thresholds(x: Int, y: Int, is_dithered: Bool) -> Lanes {
+  claim every k in 0..lane_count { is_safe_threshold(result[k]) }
+
+  place = place_of(x, y, is_dithered)
+  lanes(k => thresholds[place + k])
 }
 
 // For each of a segment's channels, the least reach at which it's dithered.

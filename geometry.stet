@@ -41,13 +41,18 @@ pub const subpixels = 256
 type Subpixel = Int where -max_coordinate * subpixels <= it <= max_coordinate * subpixels
 
 // What a position is. Each has a unit in which the length is whole, so repeats never drift.
-type Shape =
+pub type Shape =
   | linear(Offset, Offset)  // The dot product with this axis.
   | radial                  // The distance from the origin in subpixels, rounded down.
   | sweep(Angle, Bool)      // How far it is from this angle, clockwise if true.
 
 // A geometry in integers. The gradient runs from position 0 to position `length`.
-pub type Field { origin_x: Subpixel, origin_y: Subpixel, shape: Shape, pub readonly length: Length }
+pub type Field {
+  origin_x: Subpixel,
+  origin_y: Subpixel,
+  pub readonly shape: Shape,
+  pub readonly length: Length,
+}
 
 pub fn Field.new(geometry: Geometry) -> Field fails BadGeometry {
   match geometry {
@@ -87,7 +92,7 @@ fn to_angle_units(degrees: F64) -> Int fails BadGeometry {
 pub inline fn Field.position(self, x: Column, y: Coordinate) -> Position {
   (dx, dy) = (offset(x, @origin_x), offset(y, @origin_y))
   match @shape {
-    :linear(axis_x, axis_y) => dx * axis_x + dy * axis_y
+    :linear(axis_x, axis_y) => @along(axis_x, axis_y, x, y)
     :radial => (dx * dx + dy * dy).isqrt()
     :sweep(start, is_clockwise) => {
       angle = angle_of(dx, dy)
@@ -95,6 +100,17 @@ pub inline fn Field.position(self, x: Column, y: Coordinate) -> Position {
       if swept < 0 { swept + turn } else { swept }
     }
   }
+}
+
+// The same, for a caller who knows that the shape is linear with this axis.
+pub inline fn Field.along(
+  self,
+  axis_x: Offset,
+  axis_y: Offset,
+  x: Column,
+  y: Coordinate,
+) -> Position {
+  offset(x, @origin_x) * axis_x + offset(y, @origin_y) * axis_y
 }
 
 // The square of a distance from the origin, in subpixels.

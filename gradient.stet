@@ -2,8 +2,11 @@
 
 pub module
 
+import ./angle
 import ./display
 import ./geometry
+import ./lanes
+import ./linear
 import ./ramp
 import ./span
 
@@ -21,7 +24,18 @@ pub type BadGeometry = geometry.BadGeometry
 pub const max_coordinate = geometry.max_coordinate
 
 // One gradient, prepared for one display. Filling doesn't change it, so runs can come in any order.
-pub type Painter { plan: span.Plan }
+pub type Painter { plan: span.Plan, method: Method }
+
+// The quickest way to paint a gradient. They all give the pixels that `general` does.
+type Method = general | vertical(angle.Offset) | slanted(linear.Slant)
+
+fn method_for(plan: span.Plan) -> Method {
+  match plan.field.shape {
+    :linear(0, axis_y) => :vertical(axis_y)
+    :linear(axis_x, axis_y) => :slanted(linear.Slant(plan, axis_x, axis_y))
+    :radial | :sweep(_, _) => :general
+  }
+}
 
 // The stops have to be in order. Two at one position make a hard edge.
 pub fn Painter.new(
@@ -31,7 +45,9 @@ pub fn Painter.new(
   spread: Spread = :pad,
 ) -> Painter fails BadStops | BadGeometry {
   field = geometry.Field(shape)
-  Painter { plan: span.Plan(field, ramp.Ramp(stops, field.length, spread, target), target) }
+  plan = span.Plan(field, ramp.Ramp(stops, field.length, spread, target), target)
+  method = method_for(plan)
+  Painter { plan, method }
 }
 
 // How many bits of each pixel are used.
@@ -44,5 +60,10 @@ pub fn Painter.fill<P: span.Pixel>(self, x: Coordinate, y: Coordinate, edit run:
   require x + run.size <= max_coordinate + 1
   claim never allocates
 
-  @plan.paint(x, y, edit run)
+  match @method {
+    :general => @plan.paint(x, y, edit run)
+    :vertical(axis_y) => linear.paint_vertical(@plan, axis_y, x, y, edit run)
+    :slanted(slant) if run.size <= lanes.lane_count => slant.paint_short(@plan, x, y, edit run)
+    :slanted(slant) => slant.paint(@plan, x, y, edit run)
+  }
 }

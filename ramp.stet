@@ -30,6 +30,9 @@ const far = 1 << 60
 pub type Position = Int where -far < it < far
 pub type Length = Int where 0 < it < far
 
+// Where a segment starts or ends. A reflected ramp is twice as long as its gradient.
+type Bound = Int where -far <= it <= 2 * far
+
 const fraction_bits = 30
 
 // A share of a segment, from none of it to all.
@@ -37,12 +40,12 @@ pub type Fraction = Int where 0 <= it <= 1 << fraction_bits
 
 // The positions in start..end, over which the shade moves evenly from `from` to `to`.
 pub type Segment {
-  pub readonly start: Int,
-  pub readonly end: Int,
+  pub readonly start: Bound,
+  pub readonly end: Bound,
   pub readonly from: Shade,
   pub readonly to: Shade,
-  // These two divide by the segment's length with a shift and a multiplication.
-  shift: Int where 0 <= it < 63,
+  // These two divide by the segment's length with two multiplications.
+  scale: u64,
   reciprocal: u64,
 }
 
@@ -51,14 +54,14 @@ fn Segment.new(start: Int, end: Int, from: Shade, to: Shade) -> Segment {
 
   shift = 63 - (end - start).bit_width()
   reciprocal = u64((i128(1) << (64 + fraction_bits)) / ((end - start) << shift))
-  Segment { start, end, from, to, shift, reciprocal }
+  Segment { start, end, from, to, scale: u64(1) << shift, reciprocal }
 }
 
-inline fn Segment.length(self) -> Int { @end - @start }
+pub inline fn Segment.length(self) -> Int { @end - @start }
 
 // How much of the segment lies before an offset into it.
 pub inline fn Segment.fraction(self, offset: Int) -> Fraction {
-  Int((u64(offset) << @shift).mul_high(@reciprocal))
+  Int((u64(offset) * @scale).mul_high(@reciprocal))
 }
 
 pub inline fn Segment.level(self, channel: Channel, fraction: Fraction) -> Int {
@@ -121,10 +124,23 @@ pub fn Ramp.new(stops: [Stop], length: Length, spread: Spread, display: Display)
 
 // Finds the stretch that holds a position. One that's exactly on a stop belongs to what follows.
 pub fn Ramp.locate(self, position: Position) -> Stretch {
-  wrapped = if @period is some(period) { period.remainder(position) } else { position }
-  index = @segments.partition_point(segment => segment.end <= wrapped)
-  origin = position - wrapped
-  Stretch { index, start: origin + @segments[index].start, end: origin + @segments[index].end }
+  (index, offset) = @place(position)
+  start = position - offset
+  Stretch { index, start, end: start + @segments[index].length() }
+}
+
+// The same, as a segment's index and the offset into it.
+pub inline fn Ramp.place(self, position: Position) -> (Size, Int) {
+  wrapped: Bound = if @period is some(period) { period.remainder(position) } else { position }
+
+  // One run is usually near the last, so the processor guesses where a scan will stop.
+  var index: Size = 0
+  if @segments.size > 12 {
+    index = @segments.partition_point(segment => segment.end <= wrapped)
+  }
+
+  while @segments[index].end <= wrapped { index += 1 }
+  (index, wrapped - @segments[index].start)
 }
 
 // The same, but quicker if the position lies in a stretch that's already known, or next to it.

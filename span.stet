@@ -11,6 +11,7 @@ import ./cell { Cell, Parabola, Scale, narrowest, widest }
 import ./display { Display, Layout, layout_of, level_bits }
 import ./dither { dither_reaches, eight_thresholds, threshold }
 import ./geometry { Coordinate, Field, Reach, max_coordinate }
+import ./lanes { Packer }
 import ./ramp { Position, Ramp, Segment, Stretch }
 
 // A type that a frame buffer keeps its pixels in.
@@ -38,7 +39,7 @@ u32 is Pixel {
 const tolerance = 1.0 / 32.0
 
 // How to paint one of the ramp's segments.
-type Style {
+pub data Style {
   dither_from: [Reach; 3],         // For each channel.
   step_from: [Reach; widest + 1],  // For each scale of cell.
 }
@@ -56,11 +57,12 @@ fn Style.new(segment: Segment, field: Field) -> Style {
 }
 
 // All that painting needs to know, worked out beforehand.
-pub type Plan { field: Field, ramp: Ramp, styles: List<Style>, pub readonly layout: Layout }
+pub data Plan { field: Field, ramp: Ramp, styles: List<Style>, layout: Layout, packer: Packer }
 
 pub fn Plan.new(field: Field, take ramp: Ramp, display: Display) -> Plan {
   styles = ramp.segments.map(segment => Style(segment, field))
-  Plan { field, ramp, styles, layout: layout_of(display) }
+  layout = layout_of(display)
+  Plan { field, ramp, styles, layout, packer: Packer(layout) }
 }
 
 pub simd fn Plan.paint<P: Pixel>(self, x: Coordinate, y: Coordinate, edit run: [P]) {

@@ -1,0 +1,60 @@
+// Sixteen numbers side by side, which the compiler keeps in vector registers.
+//
+// Some lanes may lie beyond a run's end, or in a cell that's rejected. They hold nonsense that's
+// never stored, which is why arithmetic on lanes wraps.
+
+import masks { Lane16 }
+import ./display { Layout, level_bits }
+import ./span { Pixel }
+
+pub const lane_count = 16
+
+pub type Lanes = [u32; lane_count]
+
+pub inline fn lanes(value_in: fn(Lane16) -> u32) -> Lanes {
+  var values = [u32(0); lane_count]
+  for k in 0..lane_count { values[k] = value_in(k) }
+  values
+}
+
+// A Layout in the form that packs lanes in the fewest instructions.
+pub data Packer { red_drop: u32, green_drop: u32, red_bits: u32, blue_bits: u32 }
+
+pub fn Packer.new(layout: Layout) -> Packer {
+  Packer {
+    red_drop: u32(level_bits - layout.red_shift),
+    green_drop: u32(level_bits - layout.green_shift),
+    red_bits: u32.max_value() <<% layout.red_shift,
+    blue_bits: (u32(1) << layout.green_shift) - 1,
+  }
+}
+
+// The levels have had their thresholds added. Each channel's fraction is covered by the next.
+pub inline fn Packer.pack(self, levels: [Lanes; 3]) -> Lanes {
+  (red_drop, green_drop) = (lanes(_ => @red_drop), lanes(_ => @green_drop))
+  lanes(k => {
+    (red, green) = (levels[0][k] >> Int(red_drop[k] & 31), levels[1][k] >> Int(green_drop[k] & 31))
+    upper = (red & @red_bits) | (green & ~@red_bits)
+    (upper & ~@blue_bits) | (levels[2][k] >> level_bits)
+  })
+}
+
+// Fills a run of up to 16 pixels from the first lanes.
+pub inline fn store<P: Pixel>(packed: Lanes, edit run: [P]) {
+  require run.size <= lane_count
+
+  var pixels = [P.from_bits(0); lane_count]
+  for k in 0..lane_count { pixels[k] = P.from_bits(packed[k]) }
+  run.copy_from(pixels[..run.size])
+}
+
+// A widget's rows are far apart in memory, so the processor doesn't see them coming. Asking for the
+// start of a run lets it arrive while the colors are worked out.
+pub inline fn prefetch<P: Pixel>(run: [P]) {
+  (line, end) = (512 / P.bits, min(run.size, 512))
+  var at: Size = 0
+  while at < end {
+    for i in 0..2 { run.prefetch(at + i * line) }
+    at += 2 * line
+  }
+}
