@@ -113,6 +113,12 @@ pub inline fn Field.along(
   offset(x, @origin_x) * axis_x + offset(y, @origin_y) * axis_y
 }
 
+// The columns just outside the two ends of a horizontal axis, with the leftmost first.
+pub fn Field.columns_of(self, axis_x: Offset) -> (Int, Int) {
+  (left, right) = (@origin_x + min(axis_x, 0), @origin_x + max(axis_x, 0))
+  (left.floor_div(subpixels) - 1, right.floor_div(subpixels) + 1)
+}
+
 // The square of a distance from the origin, in subpixels.
 pub type Reach = Int where 0 <= it <= unreachable
 

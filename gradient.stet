@@ -9,6 +9,7 @@ import ./lanes
 import ./linear
 import ./ramp
 import ./span
+import ./strip
 
 pub type Color = display.Color
 pub type Depth = display.Depth
@@ -27,12 +28,19 @@ pub const max_coordinate = geometry.max_coordinate
 pub type Painter { plan: span.Plan, method: Method }
 
 // The quickest way to paint a gradient. They all give the pixels that `general` does.
-type Method = general | vertical(angle.Offset) | slanted(linear.Slant)
+type Method = general | vertical(angle.Offset) | horizontal(strip.Strip) | slanted(linear.Slant)
 
-fn method_for(plan: span.Plan) -> Method {
+fn method_for(plan: span.Plan, spread: Spread) -> Method {
   match plan.field.shape {
     :linear(0, axis_y) => :vertical(axis_y)
-    :linear(axis_x, axis_y) => :slanted(linear.Slant(plan, axis_x, axis_y))
+    :linear(axis_x, axis_y) => {
+      slant = linear.Slant(plan, axis_x, axis_y)
+      if axis_y != 0 or spread is not :pad { return :slanted(slant) }
+      (first, last) = plan.field.columns_of(axis_x)
+      painted =
+        strip.Strip.between(first, last, (x, y, edit run) => slant.paint(plan, x, y, edit run))
+      if painted is some(rows) { :horizontal(rows) } else { :slanted(slant) }
+    }
     :radial | :sweep(_, _) => :general
   }
 }
@@ -46,7 +54,7 @@ pub fn Painter.new(
 ) -> Painter fails BadStops | BadGeometry {
   field = geometry.Field(shape)
   plan = span.Plan(field, ramp.Ramp(stops, field.length, spread, target), target)
-  method = method_for(plan)
+  method = method_for(plan, spread)
   Painter { plan, method }
 }
 
@@ -63,6 +71,7 @@ pub fn Painter.fill<P: span.Pixel>(self, x: Coordinate, y: Coordinate, edit run:
   match @method {
     :general => @plan.paint(x, y, edit run)
     :vertical(axis_y) => linear.paint_vertical(@plan, axis_y, x, y, edit run)
+    :horizontal(rows) => rows.paint(x, y, edit run)
     :slanted(slant) if run.size <= lanes.lane_count => slant.paint_short(@plan, x, y, edit run)
     :slanted(slant) => slant.paint(@plan, x, y, edit run)
   }

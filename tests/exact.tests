@@ -121,3 +121,18 @@ test "a color scale of 256 stops is exact" {
 
   expect is_exact(scene, -5, 77, 530)
 }
+
+test "a horizontal gradient is exact at its ends, beyond them and at the edge of the plane" {
+  (from, length) =
+    each((0.5, 7.0), (3.0, -1980.0), (-8.0, 2100.0), (999_900.0, 100.0), (-999_990.0, -9.5))
+  scene = Scene {
+    stops: stops([(0.0, 0x12_34_56), (0.0, 0xff_00_00), (1.0, 0x00_80_ff), (1.0, 0x65_43_21)]),
+    geometry: :linear(point(from, 0.0), point(from + length, 0.0)),
+    display: :rgb(5, 6, 5),
+  }
+
+  for near in [from, from + length, -1e6, 1e6] {
+    x = (near - 61.0).to_int_clamped(-1_000_000, 1_000_001 - 130)
+    expect is_exact(scene, x, x % 11, 130)
+  }
+}
