@@ -33,3 +33,22 @@ test "the axes and diagonals are exact" {
 
 expect angle_of((1 << 29) - 1, -1) == turn - 1
 expect angle_of(0, 0) == 0
+
+// Each bit width up to 20 is as likely as any other.
+fn any_short_side() -> Offset { Sim.below(1 << Sim.below(21)) * sim.one_of([-1, 1]) }
+
+test "angles in lanes are the same as one at a time" (_seed: u64) {
+  (y, xs) = (any_short_side(), List.filled_by(16, _ => any_short_side()))
+  for k, angle in angles_of(lanes(k => u32.wrap(xs[k])), y) { expect angle == angle_of(xs[k], y) }
+}
+
+test "ratios in lanes are right for the divisors whose reciprocals start furthest out" {
+  for large in [1, 2, 3, 1 << 19, 379_625 * 2, 3 << 18, (1 << 20) - 1] {
+    for first in 0..large by 16 + large / 50 {
+      small = lanes(k => u32(min(first + k, large)))
+      for k, found in ratios(small, lanes(_ => u32(large))) {
+        expect found == (Int(small[k]) << ratio_bits) / large
+      }
+    }
+  }
+}

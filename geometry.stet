@@ -119,6 +119,10 @@ pub fn Field.columns_of(self, axis_x: Offset) -> (Int, Int) {
   (left.floor_div(subpixels) - 1, right.floor_div(subpixels) + 1)
 }
 
+// How far a pixel's center is from the origin, in subpixels.
+pub inline fn Field.across(self, x: Column) -> Offset { offset(x, @origin_x) }
+pub inline fn Field.down(self, y: Coordinate) -> Offset { offset(y, @origin_y) }
+
 // The square of a distance from the origin, in subpixels.
 pub type Reach = Int where 0 <= it <= unreachable
 

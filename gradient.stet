@@ -4,6 +4,8 @@ pub module
 
 import ./angle
 import ./display
+import ./curved
+import ./gauge
 import ./geometry
 import ./lanes
 import ./linear
@@ -28,7 +30,12 @@ pub const max_coordinate = geometry.max_coordinate
 pub type Painter { plan: span.Plan, method: Method }
 
 // The quickest way to paint a gradient. They all give the pixels that `general` does.
-type Method = general | vertical(angle.Offset) | horizontal(strip.Strip) | slanted(linear.Slant)
+type Method =
+  | general
+  | vertical(angle.Offset)
+  | horizontal(strip.Strip)
+  | slanted(linear.Slant)
+  | curved(Box<gauge.Gauge>)
 
 fn method_for(plan: span.Plan, spread: Spread) -> Method {
   match plan.field.shape {
@@ -41,7 +48,11 @@ fn method_for(plan: span.Plan, spread: Spread) -> Method {
         strip.Strip.between(first, last, (x, y, edit run) => slant.paint(plan, x, y, edit run))
       if painted is some(rows) { :horizontal(rows) } else { :slanted(slant) }
     }
-    :radial | :sweep(_, _) => :general
+    :radial | :sweep(_, _) => if gauge.Gauge.of(plan) is some(found) {
+      :curved(Box.of(found))
+    } else {
+      :general
+    }
   }
 }
 
@@ -71,6 +82,7 @@ pub fn Painter.fill<P: span.Pixel>(self, x: Coordinate, y: Coordinate, edit run:
   match @method {
     :general => @plan.paint(x, y, edit run)
     :vertical(axis_y) => linear.paint_vertical(@plan, axis_y, x, y, edit run)
+    :curved(found) => curved.paint(found, @plan, x, y, edit run)
     :horizontal(rows) => rows.paint(x, y, edit run)
     :slanted(slant) if run.size <= lanes.lane_count => slant.paint_short(@plan, x, y, edit run)
     :slanted(slant) => slant.paint(@plan, x, y, edit run)

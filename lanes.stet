@@ -17,6 +17,19 @@ pub inline fn lanes(value_in: fn(Lane16) -> u32) -> Lanes {
   values
 }
 
+// Each lane picks a lane of the table, by the lowest 4 bits of its index.
+pub inline fn pick(table: Lanes, indexes: Lanes) -> Lanes {
+  lanes(k => table[Int(indexes[k] & 15)])
+}
+
+// The upper half of a product.
+pub inline fn high_product(a: u32, b: u32) -> u32 { u32((u64(a) * u64(b)) >> 32) }
+
+// A lane that holds a negative number holds it modulo 2^32.
+pub inline fn signed(n: u32) -> i32 { i32.wrap(n) }
+
+pub inline fn magnitude(n: u32) -> u32 { u32.wrap(max(signed(n), signed(0 -% n))) }
+
 // A Layout in the form that packs lanes in the fewest instructions.
 pub data Packer { red_drop: u32, green_drop: u32, red_bits: u32, blue_bits: u32 }
 

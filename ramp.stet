@@ -46,7 +46,7 @@ pub type Segment {
   pub readonly to: Shade,
   // These two divide by the segment's length with two multiplications.
   scale: u64,
-  reciprocal: u64,
+  pub readonly reciprocal: u64,
 }
 
 fn Segment.new(start: Int, end: Int, from: Shade, to: Shade) -> Segment {
@@ -96,6 +96,8 @@ inline fn Period.remainder(self, position: Position) -> Int {
 
 // The segments are in order, with no gaps. They cover one period, or else every position.
 pub type Ramp { pub readonly segments: List<Segment>, period: Period? }
+
+pub fn Ramp.period_length(self) -> Int? { @period?.length }
 
 // One appearance of a segment, at the positions in start..end.
 pub data Stretch { index: Size, start: Int, end: Int }

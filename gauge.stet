@@ -1,0 +1,177 @@
+// Measures 16 points of a radial or sweeping gradient at once, exactly as one at a time would.
+//
+// It works in 32 bits, with a lane for each of the ramp's segments. So it takes ramps of up to 16
+// segments, and points within `range` of the center.
+
+import ./angle { Offset, angles_of, turn }
+import ./cell { Scale, narrowest, widest }
+import ./geometry { Field, Reach, Shape, subpixels, unreachable }
+import ./lanes { Lanes, high_product, lane_count, lanes, pick, signed }
+import ./span { Plan }
+
+pub const range = 4000 * subpixels
+
+pub const scale_count = widest - narrowest + 1
+
+// Each table has a lane for each segment.
+pub data Gauge {
+  starts: Lanes,
+  lengths: Lanes,
+  shifts: Lanes,  // With the reciprocals, these turn an offset into a fraction.
+  reciprocals: Lanes,
+  from: [Lanes; 3],
+  twice_change: [Lanes; 3],
+  dither_from: [Lanes; 3],  // These two are ranks.
+  step_from: [Lanes; scale_count],
+  // The least of each `step_from`, leaving out flat segments, which look the same in any cells.
+  least_step_from: [Reach; scale_count],
+  count: Int,
+  period: u32,  // This is 0 if no position lies beyond the first period.
+  period_reciprocal: u32,
+  shape: Shape,
+}
+
+pub fn Gauge.of(plan: Plan) -> Gauge? {
+  if plan.field.length > turn { return none }
+
+  period = u32(if plan.ramp.period_length() is some(length) and length < turn { length } else { 0 })
+  zeros = [u32(0); lane_count]
+  var gauge = Gauge {
+    starts: [u32.max_value(); lane_count],
+    lengths: zeros,
+    shifts: zeros,
+    reciprocals: zeros,
+    from: [zeros; 3],
+    twice_change: [zeros; 3],
+    dither_from: [zeros; 3],
+    step_from: [zeros; scale_count],
+    least_step_from: [unreachable; scale_count],
+    count: 0,
+    period,
+    period_reciprocal: u32.max_value() / max(period, 1),
+    shape: plan.field.shape,
+  }
+
+  // Every position lies in 0..turn, so the padding can be cut to that.
+  for index, segment in plan.ramp.segments {
+    if segment.end <= 0 or segment.start >= turn { continue }
+    if gauge.count == lane_count { return none }
+    (k, style, is_flat) = (gauge.count, plan.styles[index], segment.from == segment.to)
+    gauge.count += 1
+    gauge.starts[k] = u32(max(segment.start, 0))
+    if is_flat {
+      gauge.lengths[k] = u32(min(segment.end, turn)) - gauge.starts[k]
+    } else {
+      // Only the reciprocal of a power of two takes 33 bits, and that one can be halved exactly.
+      excess = Int(segment.reciprocal >> 32)
+      gauge.lengths[k] = u32(segment.length())
+      gauge.shifts[k] = u32(31 - segment.length().bit_width() + excess)
+      gauge.reciprocals[k] = u32(segment.reciprocal >> excess)
+    }
+
+    for c in 0..3 {
+      gauge.from[c][k] = u32(segment.from[c])
+      gauge.twice_change[c][k] = u32.wrap(2 * (segment.to[c] - segment.from[c]))
+      gauge.dither_from[c][k] = least_rank(style.dither_from[c], plan.field)
+    }
+
+    for i in 0..scale_count {
+      reach = style.step_from[narrowest + i]
+      gauge.step_from[i][k] = least_rank(reach, plan.field)
+      if not is_flat {
+        gauge.least_step_from[i] = min(gauge.least_step_from[i], reach)
+      }
+    }
+  }
+
+  gauge
+}
+
+// A reach takes 40 bits, so lanes compare ranks instead. Pixels are 256 subpixels apart, so the
+// lowest 9 bits of `across` squared are the same for all of them, and so are those of `down`
+// squared. A rank drops those, and keeps one bit to tell a pixel from its row's nearest point.
+pub inline fn ranks(across: Lanes, down: Offset) -> Lanes {
+  lanes(k => {
+    squares = high_product(across[k] <<% 12, across[k] <<% 11) +% u32.wrap((down * down) >> 9)
+    2 *% squares +% min(across[k], 1)
+  })
+}
+
+// The least rank of a point that has at least this reach.
+fn least_rank(reach: Reach, field: Field) -> u32 {
+  (across, down) = (field.across(0), field.down(0))
+  rest = max(reach - ((down * down) & 511), 0)
+  (squares, low) = (rest >> 9, rest & 511)
+  u32(min(2 * squares + Int(low > 0) + Int(low > ((across * across) & 511)), Int(u32.max_value())))
+}
+
+// What lies at 16 points.
+pub data Sample { positions: Lanes, segments: Lanes, offsets: Lanes, levels: [Lanes; 3] }
+
+// The points are given in subpixels from the center.
+pub inline fn Gauge.measure(self, across: Lanes, down: Offset) -> Sample {
+  positions = @positions(across, down)
+  var wrapped = positions
+  if @period != 0 {
+    wrapped = lanes(k => {
+      rest = positions[k] -% high_product(positions[k], @period_reciprocal) *% @period
+      min(rest, rest -% @period)
+    })
+  }
+
+  segments = @search(wrapped)
+  starts = pick(@starts, segments)
+  offsets = lanes(k => wrapped[k] -% starts[k])
+  (shifts, reciprocals) = (pick(@shifts, segments), pick(@reciprocals, segments))
+  twice_fractions =
+    lanes(k => 2 *% high_product(offsets[k] <<% Int(shifts[k] & 31), reciprocals[k]))
+
+  var levels = [lanes(_ => 0); 3]
+  for c in 0..3 {
+    (from, change) = (pick(@from[c], segments), pick(@twice_change[c], segments))
+    levels[c] = lanes(k => {
+      from[k] +% u32.wrap((Int(signed(change[k])) * Int(signed(twice_fractions[k]))) >> 32)
+    })
+  }
+
+  Sample { positions, segments, offsets, levels }
+}
+
+inline fn Gauge.positions(self, across: Lanes, down: Offset) -> Lanes {
+  :sweep(start, is_clockwise) = @shape else return distances(across, down)
+  angles = angles_of(across, down)
+  swept = if is_clockwise {
+    lanes(k => angles[k] -% u32(start))
+  } else {
+    lanes(k => u32(start) -% angles[k])
+  }
+
+  lanes(k => min(swept[k], swept[k] +% u32(turn)))
+}
+
+// Each is rounded down. A float finds the nearest, and the low bits of the squares say which side.
+inline fn distances(across: Lanes, down: Offset) -> Lanes {
+  lanes(k => {
+    side = F32(signed(across[k]))
+    nearest = u32((side.mul_add(side, F32(down * down)).sqrt() + 0.5).to_int_clamped(0, 1 << 30))
+    excess = across[k] *% across[k] +% u32.wrap(down * down) -% nearest *% nearest
+    nearest -% (excess >> 31)
+  })
+}
+
+// The last segment that starts at or before each position.
+inline fn Gauge.search(self, positions: Lanes) -> Lanes {
+  var found = lanes(k => if positions[k] >= @starts[4] { 4 } else { 0 })
+  if @count > 8 {
+    found = lanes(k => if positions[k] >= @starts[8] { 8 } else { found[k] })
+    found = lanes(k => if positions[k] >= @starts[12] { 12 } else { found[k] })
+  }
+
+  for i in 0..2 {
+    later = lanes(k => found[k] +% (u32(2) >> i))
+    starts = pick(@starts, later)
+    found = lanes(k => if positions[k] >= starts[k] { later[k] } else { found[k] })
+  }
+
+  found
+}
