@@ -4,7 +4,6 @@ import hint
 import masks
 import ./angle { Offset }
 import ./cell { narrowest, widest }
-import ./display { one_level }
 import ./dither { lane_thresholds }
 import ./gauge { Gauge, Sample, range, ranks, scale_count }
 import ./geometry { Coordinate, max_coordinate, subpixels }
@@ -224,14 +223,6 @@ inline fn finish<P: Pixel>(
     rank = ranks(lanes(k => magnitude(across[k])), row.down)
   }
 
-  added = lane_thresholds(x, row.y, true)
-  var sums = [lanes(_ => 0); 3]
-  for c in 0..3 {
-    dither_from = pick(gauge.dither_from[c], segments)
-    sums[c] = lanes(
-      k => levels[c][k] +% (if rank[k] >= dither_from[k] { added[k] } else { u32(one_level / 2) })
-    )
-  }
-
+  sums = gauge.dither(levels, segments, rank, lane_thresholds(x, row.y, true))
   store(row.packer.pack(sums), edit run)
 }

@@ -5,6 +5,7 @@
 
 import ./angle { Offset, angles_of, turn }
 import ./cell { Scale, narrowest, widest }
+import ./display { one_level }
 import ./geometry { Field, Reach, Shape, subpixels, unreachable }
 import ./lanes { Lanes, high_product, lane_count, lanes, pick, signed }
 import ./span { Plan }
@@ -119,6 +120,11 @@ pub inline fn Gauge.measure(self, across: Lanes, down: Offset) -> Sample {
     })
   }
 
+  @sample(positions, wrapped)
+}
+
+// `wrapped` has the same positions, brought into the first period.
+pub inline fn Gauge.sample(self, positions: Lanes, wrapped: Lanes) -> Sample {
   segments = @search(wrapped)
   starts = pick(@starts, segments)
   offsets = lanes(k => wrapped[k] -% starts[k])
@@ -135,6 +141,25 @@ pub inline fn Gauge.measure(self, across: Lanes, down: Offset) -> Sample {
   }
 
   Sample { positions, segments, offsets, levels }
+}
+
+// Adds a margin to each level, and its threshold if it's dithered at that rank, or else a half.
+pub inline fn Gauge.dither(
+  self,
+  levels: [Lanes; 3],
+  segments: Lanes,
+  rank: Lanes,
+  thresholds: Lanes,
+  margin: u32 = 0,
+) -> [Lanes; 3] {
+  (added, half) = (lanes(k => thresholds[k] +% margin), u32(one_level / 2) +% margin)
+  var sums = [lanes(_ => 0); 3]
+  for c in 0..3 {
+    dither_from = pick(@dither_from[c], segments)
+    sums[c] = lanes(k => levels[c][k] +% (if rank[k] >= dither_from[k] { added[k] } else { half }))
+  }
+
+  sums
 }
 
 inline fn Gauge.positions(self, across: Lanes, down: Offset) -> Lanes {

@@ -2,16 +2,17 @@
 
 pub module
 
-import ./angle
-import ./display
+import ./angle { Offset }
 import ./curved
-import ./gauge
+import ./display
+import ./gauge { Gauge }
 import ./geometry
-import ./lanes
-import ./linear
+import ./lanes { lane_count }
+import ./linear { Slant }
 import ./ramp
 import ./span
-import ./strip
+import ./strip { Strip }
+import ./stripes { Stripes }
 
 pub type Color = display.Color
 pub type Depth = display.Depth
@@ -32,27 +33,46 @@ pub type Painter { plan: span.Plan, method: Method }
 // The quickest way to paint a gradient. They all give the pixels that `general` does.
 type Method =
   | general
-  | vertical(angle.Offset)
-  | horizontal(strip.Strip)
-  | slanted(linear.Slant)
-  | curved(Box<gauge.Gauge>)
+  | vertical(Offset)
+  | horizontal(Strip)
+  | slanted(Slant)
+  | striped(Box<Stripes>)
+  | curved(Box<Gauge>)
 
-fn method_for(plan: span.Plan, spread: Spread) -> Method {
-  match plan.field.shape {
-    :linear(0, axis_y) => :vertical(axis_y)
-    :linear(axis_x, axis_y) => {
-      slant = linear.Slant(plan, axis_x, axis_y)
-      if axis_y != 0 or spread is not :pad { return :slanted(slant) }
-      (first, last) = plan.field.columns_of(axis_x)
-      painted =
-        strip.Strip.between(first, last, (x, y, edit run) => slant.paint(plan, x, y, edit run))
-      if painted is some(rows) { :horizontal(rows) } else { :slanted(slant) }
-    }
-    :radial | :sweep(_, _) => if gauge.Gauge.of(plan) is some(found) {
-      :curved(Box.of(found))
-    } else {
-      :general
-    }
+fn method_for(plan: span.Plan) -> Method {
+  :linear(axis_x, axis_y) = plan.field.shape else {
+    return if Gauge.of(plan) is some(gauge) { :curved(Box.of(gauge)) } else { :general }
+  }
+
+  if axis_x == 0 { return :vertical(axis_y) }
+  method: Method = if Stripes.of(plan, axis_x, axis_y) is some(stripes) {
+    :striped(Box.of(stripes))
+  } else {
+    :slanted(Slant(plan, axis_x, axis_y))
+  }
+
+  if axis_y != 0 { return method }
+  strip = Strip.of(plan, axis_x, (x, y, edit run) => method.paint(plan, x, y, edit run))
+  if strip is some(rows) { :horizontal(rows) } else { method }
+}
+
+inline fn Method.paint<P: span.Pixel>(
+  self,
+  plan: span.Plan,
+  x: Coordinate,
+  y: Coordinate,
+  edit run: [P],
+) {
+  require x + run.size <= max_coordinate + 1
+
+  match self {
+    :general => plan.paint(x, y, edit run)
+    :vertical(axis_y) => linear.paint_vertical(plan, axis_y, x, y, edit run)
+    :horizontal(strip) => strip.paint(x, y, edit run)
+    :slanted(slant) if run.size <= lane_count => slant.paint_short(plan, x, y, edit run)
+    :slanted(slant) => slant.paint(plan, x, y, edit run)
+    :striped(stripes) => stripes.paint(plan, x, y, edit run)
+    :curved(gauge) => curved.paint(gauge, plan, x, y, edit run)
   }
 }
 
@@ -65,7 +85,7 @@ pub fn Painter.new(
 ) -> Painter fails BadStops | BadGeometry {
   field = geometry.Field(shape)
   plan = span.Plan(field, ramp.Ramp(stops, field.length, spread, target), target)
-  method = method_for(plan, spread)
+  method = method_for(plan)
   Painter { plan, method }
 }
 
@@ -79,12 +99,5 @@ pub fn Painter.fill<P: span.Pixel>(self, x: Coordinate, y: Coordinate, edit run:
   require x + run.size <= max_coordinate + 1
   claim never allocates
 
-  match @method {
-    :general => @plan.paint(x, y, edit run)
-    :vertical(axis_y) => linear.paint_vertical(@plan, axis_y, x, y, edit run)
-    :curved(found) => curved.paint(found, @plan, x, y, edit run)
-    :horizontal(rows) => rows.paint(x, y, edit run)
-    :slanted(slant) if run.size <= lanes.lane_count => slant.paint_short(@plan, x, y, edit run)
-    :slanted(slant) => slant.paint(@plan, x, y, edit run)
-  }
+  @method.paint(@plan, x, y, edit run)
 }

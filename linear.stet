@@ -49,7 +49,7 @@ pub simd fn paint_vertical<P: Pixel>(
 
 // A level here and in span.stet differ by less than this, in units of 2^-22 levels. A parabola
 // strays from the true level by up to 77, and the stepping here by 11, plus a half at each step.
-const doubt = 128
+pub const doubt = 128
 
 // So the levels are measured afresh after this many pixels.
 const longest_piece = 1024
@@ -120,9 +120,26 @@ pub simd fn Slant.paint<P: Pixel>(self, plan: Plan, x: Coordinate, y: Coordinate
   hint.no_inline()
 
   prefetch(run)
+  paint_around_doubts(
+    plan,
+    x,
+    y,
+    edit run,
+    (at, edit rest) => @paint_while_sure(plan, at, y, edit rest),
+  )
+}
+
+// `paint_while_sure` paints from a column until it's in doubt, and returns how many pixels it did.
+pub inline fn paint_around_doubts<P: Pixel>(
+  plan: Plan,
+  x: Coordinate,
+  y: Coordinate,
+  edit run: [P],
+  paint_while_sure: fn(Coordinate, edit [P]) -> Size,
+) {
   var done: Size = 0
   while done < run.size {
-    done += @paint_while_sure(plan, x + done, y, edit run[done..])
+    done += paint_while_sure(x + done, edit run[done..])
     if done == run.size { return }
 
     // Doubtful pixels may come thick and fast, so the rest of their cell goes with them.
@@ -190,7 +207,7 @@ inline fn Leg.levels(self, offset: Int, x: Int, y: Int) -> [Lanes; 3] {
 }
 
 // A level is in doubt if what was added may have carried it past a whole level.
-inline fn is_sure(levels: [Lanes; 3]) -> Bool {
+pub inline fn is_sure(levels: [Lanes; 3]) -> Bool {
   bits = u32(one_level - 2 * doubt)
   sure = masks.bitmask_x16(k => {
     ((levels[0][k] & bits) != 0) & ((levels[1][k] & bits) != 0) & ((levels[2][k] & bits) != 0)

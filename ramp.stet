@@ -131,9 +131,14 @@ pub fn Ramp.locate(self, position: Position) -> Stretch {
   Stretch { index, start, end: start + @segments[index].length() }
 }
 
-// The same, as a segment's index and the offset into it.
+// Brings a position into the first period, if the ramp repeats.
+pub inline fn Ramp.wrap(self, position: Position) -> Bound {
+  if @period is some(period) { period.remainder(position) } else { position }
+}
+
+// The same as `locate`, as a segment's index and the offset into it.
 pub inline fn Ramp.place(self, position: Position) -> (Size, Int) {
-  wrapped: Bound = if @period is some(period) { period.remainder(position) } else { position }
+  wrapped = @wrap(position)
 
   // One run is usually near the last, so the processor guesses where a scan will stop.
   var index: Size = 0

@@ -1,9 +1,10 @@
 // Paints a horizontal gradient by copying. Its rows differ only in their dither, so 8 of them are
 // painted beforehand, as far along as the color changes.
 
+import ./angle { Offset }
 import ./geometry { Coordinate, max_coordinate }
 import ./lanes { lane_count, lanes, prefetch, store }
-import ./span { Pixel }
+import ./span { Pixel, Plan }
 
 // A wider gradient is stepped, since its strip would be slow to make and crowd the cache.
 const most_columns = 2048
@@ -18,12 +19,14 @@ pub type Strip {
   pixels: List<u32>,
 }
 
-// `first` and `last` are columns on either side of all the change, and `paint` fills a run.
-pub fn Strip.between(
-  first: Int,
-  last: Int,
+// `paint` fills a run some other way.
+pub fn Strip.of(
+  plan: Plan,
+  axis_x: Offset,
   paint: fn(Coordinate, Coordinate, edit [u32]),
 ) -> Strip? {
+  if plan.ramp.period_length() is not none { return none }
+  (first, last) = plan.field.columns_of(axis_x)
   (left, right) = ((first & -8) - margin, ((last + 8) & -8) + margin)
   width = right - left
   if width > most_columns or left < -max_coordinate or right > max_coordinate { return none }
