@@ -8,7 +8,7 @@ import arrays
 import hint
 import masks
 import ./angle { Offset }
-import ./cell { widest }
+import ./cell { narrowest, widest }
 import ./display { one_level }
 import ./dither { lane_thresholds }
 import ./geometry { Coordinate, max_coordinate, subpixels }
@@ -53,6 +53,21 @@ pub const doubt = 128
 
 // So the levels are measured afresh after this many pixels.
 const longest_piece = 1024
+
+// The width of the widest cell that span.stet could step, leaving out flat segments, which look
+// the same in any cells. Pixels are `stride` positions apart.
+pub fn widest_cell(plan: Plan, stride: Int) -> Int? {
+  var longest = 0
+  for segment in plan.ramp.segments {
+    if segment.from != segment.to { longest = max(longest, segment.length()) }
+  }
+
+  for scale in reverse narrowest..=widest {
+    if stride << scale < longest { return 1 << scale }
+  }
+
+  none
+}
 
 // A segment, and how its channels change along a row, modulo 2^32.
 type Leg { segment: Segment, each_pixel: [u32; 3], each_step: [u32; 3], is_dithered: [Bool; 3] }

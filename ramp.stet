@@ -76,19 +76,19 @@ pub fn Segment.slope(self, channel: Channel) -> F64 {
 }
 
 // Takes remainders without dividing, by Barrett's method.
-type Period {
-  length: Int,
+pub type Period {
+  pub readonly length: Int,
   reciprocal: u64,
   bias: Int,  // A multiple of the length that makes every position positive.
 }
 
-fn Period.new(length: Int) -> Period {
+pub fn Period.new(length: Int) -> Period {
   require 0 < length < 2 * far
 
   Period { length, reciprocal: u64.max_value() / u64(length), bias: far.round_up(length) }
 }
 
-inline fn Period.remainder(self, position: Position) -> Int {
+pub inline fn Period.remainder(self, position: Position) -> Int {
   biased = position + @bias
   rest = biased - Int(u64(biased).mul_high(@reciprocal)) * @length
   if rest >= @length { rest - @length } else { rest }

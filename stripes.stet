@@ -8,7 +8,7 @@ import ./dither { lane_thresholds }
 import ./gauge { Gauge }
 import ./geometry { Coordinate, max_coordinate, subpixels }
 import ./lanes { Lanes, lane_count, lanes, prefetch, store }
-import ./linear { doubt, is_sure, paint_around_doubts }
+import ./linear { doubt, is_sure, paint_around_doubts, widest_cell }
 import ./span { Pixel, Plan }
 
 // Stepping is quicker if the average stretch is wider than this many pixels.
@@ -36,9 +36,7 @@ pub fn Stripes.of(plan: Plan, axis_x: Offset, axis_y: Offset) -> Stripes? {
     axis_y,
     lane_offsets: lanes(k => u32((k * stride).floor_mod(period))),
     step_offset: u32((lane_count * stride).floor_mod(period)),
-    has_cells: plan.ramp.segments.any(segment => {
-      segment.from != segment.to and segment.length() > stride.abs() << narrowest
-    }),
+    has_cells: widest_cell(plan, stride.abs()) is not none,
   }
 }
 

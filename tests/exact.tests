@@ -136,3 +136,19 @@ test "a horizontal gradient is exact at its ends, beyond them and at the edge of
     expect is_exact(scene, x, x % 11, 130)
   }
 }
+
+test "stripes are exact, even where their levels lie on thresholds" {
+  (period, slant) = (each(1.0, 8.0, 10.5, 17.0, -24.0, 39.0, 64.0), each(0.0, 1.0))
+  scene = Scene {
+    stops: stops(each([(0.0, 0), (1.0, 0xff_33_c0)].list(), [
+      (0.0, 0),
+      (0.5, 0x55),
+      (0.5, 0xff_00_00),
+    ])),
+    geometry: :linear(point(0.0, 0.5), point(period, 0.5 + slant * period)),
+    display: :rgb(8, 8, 8),
+    spread: each(Spread.repeat, :reflect),
+  }
+
+  expect is_exact(scene, -1001, 3, 150) and is_exact(scene, 999_851, -4, 150)
+}
