@@ -7,7 +7,7 @@ import ./angle { Offset, angles_of, turn }
 import ./cell { Scale, narrowest, widest }
 import ./display { one_level }
 import ./geometry { Field, Reach, Shape, subpixels, unreachable }
-import ./lanes { Lanes, high_product, lane_count, lanes, pick, signed }
+import ./lanes { Lanes, high_product, lane_count, lanes, magnitude, pick, signed }
 import ./span { Plan }
 
 pub const range = 4000 * subpixels
@@ -106,25 +106,42 @@ fn least_rank(reach: Reach, field: Field) -> u32 {
   u32(min(2 * squares + Int(low > 0) + Int(low > ((across * across) & 511)), Int(u32.max_value())))
 }
 
-// What lies at 16 points.
-pub data Sample { positions: Lanes, segments: Lanes, offsets: Lanes, levels: [Lanes; 3] }
-
-// The points are given in subpixels from the center.
-pub inline fn Gauge.measure(self, across: Lanes, down: Offset) -> Sample {
-  positions = @positions(across, down)
-  var wrapped = positions
-  if @period != 0 {
-    wrapped = lanes(k => {
-      rest = positions[k] -% high_product(positions[k], @period_reciprocal) *% @period
-      min(rest, rest -% @period)
-    })
-  }
-
-  @sample(positions, wrapped)
+// The same for one point.
+pub inline fn rank_of(across: Int, down: Offset) -> u32 {
+  u32(2 * (((across * across) >> 9) + ((down * down) >> 9)) + min(across, 1))
 }
 
-// `wrapped` has the same positions, brought into the first period.
-pub inline fn Gauge.sample(self, positions: Lanes, wrapped: Lanes) -> Sample {
+// What lies at 16 points of a row. `across` says how far they are from the center, in subpixels.
+pub data Sample {
+  across: Lanes,
+  positions: Lanes,
+  segments: Lanes,
+  offsets: Lanes,
+  levels: [Lanes; 3],
+}
+
+pub inline fn Gauge.measure(self, across: Lanes, down: Offset) -> Sample {
+  positions = @positions(across, down)
+  @sample(across, positions, @wrap(positions))
+}
+
+// The two take turns, so that the processor can overlap them.
+pub inline fn Gauge.measure_two(self, one: Lanes, other: Lanes, down: Offset) -> (Sample, Sample) {
+  (first, second) = (@positions(one, down), @positions(other, down))
+  (first_wrapped, second_wrapped) = (@wrap(first), @wrap(second))
+  (@sample(one, first, first_wrapped), @sample(other, second, second_wrapped))
+}
+
+// Brings positions into the first period.
+inline fn Gauge.wrap(self, positions: Lanes) -> Lanes {
+  if @period == 0 { return positions }
+  lanes(k => {
+    rest = positions[k] -% high_product(positions[k], @period_reciprocal) *% @period
+    min(rest, rest -% @period)
+  })
+}
+
+pub inline fn Gauge.sample(self, across: Lanes, positions: Lanes, wrapped: Lanes) -> Sample {
   segments = @search(wrapped)
   starts = pick(@starts, segments)
   offsets = lanes(k => wrapped[k] -% starts[k])
@@ -140,7 +157,12 @@ pub inline fn Gauge.sample(self, positions: Lanes, wrapped: Lanes) -> Sample {
     })
   }
 
-  Sample { positions, segments, offsets, levels }
+  Sample { across, positions, segments, offsets, levels }
+}
+
+// The ranks that say whether pixels are dithered. Only a sweep's dither depends on them.
+pub inline fn Gauge.dither_ranks(self, across: Lanes, down: Offset) -> Lanes {
+  if @shape is :radial { lanes(_ => 0) } else { ranks(lanes(k => magnitude(across[k])), down) }
 }
 
 // Adds a margin to each level, and its threshold if it's dithered at that rank, or else a half.

@@ -3,6 +3,7 @@
 import math { tau }
 import ./angle { Angle, Offset, angle_of, degree, turn }
 import ./cell { Cell }
+import ./lanes { Lanes, lanes }
 import ./ramp { Length, Position, Stretch }
 
 // This is as far as a product of two distances, in subpixels, safely fits in an Int.
@@ -122,6 +123,11 @@ pub fn Field.columns_of(self, axis_x: Offset) -> (Int, Int) {
 // How far a pixel's center is from the origin, in subpixels.
 pub inline fn Field.across(self, x: Column) -> Offset { offset(x, @origin_x) }
 pub inline fn Field.down(self, y: Coordinate) -> Offset { offset(y, @origin_y) }
+
+// `across` for 16 columns, from x onward, that are `spacing` apart.
+pub inline fn Field.lanes_across(self, x: Column, spacing: Int) -> Lanes {
+  lanes(k => u32.wrap(@across(x)) +% u32(k * spacing * subpixels))
+}
 
 // The square of a distance from the origin, in subpixels.
 pub type Reach = Int where 0 <= it <= unreachable
