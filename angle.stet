@@ -1,7 +1,7 @@
 // The direction of a vector, in integers and with no division.
 
 import cpu/simd
-import ./lanes { Lanes, high_product, lanes, magnitude, signed }
+import ./lanes { Lanes, high_product, lane_count, lanes, magnitude, signed }
 
 // A degree is a whole number of units, so that 3 or 6 repeats of a sweep close exactly.
 pub const degree = 1 << 22
@@ -13,6 +13,9 @@ pub type Angle = Int where 0 <= it < turn
 pub type Offset = Int where -(1 << 29) < it < 1 << 29
 
 const ratio_bits = 30
+
+// The bits of a ratio that lie between two entries of the table.
+const rest_bits = ratio_bits - 10
 
 // The arctangents of 0 to 1 in 1,024 steps, and one more so that 1 has a next entry too.
 const arctangents: [u32; 1026] = arctangent_table()
@@ -53,7 +56,6 @@ pub inline fn angle_of(x: Offset, y: Offset) -> Angle {
 }
 
 inline fn arctangent(tangent: Int) -> Int {
-  rest_bits = ratio_bits - 10
   (index, rest) = (tangent >> rest_bits, tangent & ((1 << rest_bits) - 1))
   (low, high) = (Int(arctangents[index]), Int(arctangents[index + 1]))
   low + (((high - low) * rest) >> rest_bits)
@@ -80,11 +82,14 @@ inline fn ratio(small: Offset, large: Offset) -> Int {
 pub inline fn angles_of(xs: Lanes, y: Offset) -> Lanes {
   simd.enable_gathers()
   (across, down) = (lanes(k => magnitude(xs[k])), u32(y.abs()))
-  tangents = ratios(lanes(k => min(across[k], down)), lanes(k => max(across[k], max(down, 1))))
-  steps = lanes(k => min(tangents[k] >> (ratio_bits - 10), 1024))
-  (low, high) = (lanes(k => arctangents[steps[k]]), lanes(k => arctangents[steps[k] + 1]))
+  (steps, rests) =
+    ratios(lanes(k => min(across[k], down)), lanes(k => max(across[k], max(down, 1))))
+
+  // Only lanes that hold nonsense can lie beyond the table.
+  entries = lanes(k => min(steps[k], 1024))
+  (low, high) = (lanes(k => arctangents[entries[k]]), lanes(k => arctangents[1..][entries[k]]))
   in_half = lanes(k => {
-    in_octant = low[k] +% high_product(high[k] -% low[k], tangents[k] <<% (42 - ratio_bits))
+    in_octant = low[k] +% high_product(high[k] -% low[k], rests[k] <<% (32 - rest_bits))
     in_quadrant = if down > across[k] { u32(turn / 4) -% in_octant } else { in_octant }
     if signed(xs[k]) < 0 { u32(turn / 2) -% in_quadrant } else { in_quadrant }
   })
@@ -92,27 +97,33 @@ pub inline fn angles_of(xs: Lanes, y: Offset) -> Lanes {
   if y < 0 { lanes(k => u32(turn) -% max(in_half[k], 1)) } else { in_half }
 }
 
-// `ratio` for numbers under 2^20, by long division with two digits of 15 bits. A rough reciprocal
-// guesses each digit to within 1, and the remainders are small enough to be exact in floats.
-inline fn ratios(small: Lanes, large: Lanes) -> Lanes {
-  lanes(k => {
+// `ratio` for numbers under 2^20, as its upper 10 bits and its lower 20. Those are the two digits
+// of a long division, so the table can be read while the second is still being found.
+inline fn ratios(small: Lanes, large: Lanes) -> (Lanes, Lanes) {
+  var steps = lanes(_ => 0), rests = lanes(_ => 0)
+  for k in 0..lane_count {
     (dividend, divisor) = (F32(signed(small[k])), F32(signed(large[k])))
 
-    // Negating a float's bits nearly inverts it. Newton's steps take that from 5% out to 0.0007%.
-    var reciprocal = F32.from_bits(0x7ef3_11c7 -% divisor.bits())
-    for _ in 0..2 { reciprocal *= (-divisor).mul_add(reciprocal, 2.0) }
+    // Negating a float's bits nearly inverts it, and each of Newton's steps squares the 5% error.
+    var rough = F32.from_bits(0x7ef3_11c7 -% divisor.bits())
+    for _ in 0..2 { rough *= (-divisor).mul_add(rough, 2.0) }
+    fine = rough.mul_add((-divisor).mul_add(rough, 1.0), rough)
 
-    (upper, rest) = next_digit(dividend, divisor, reciprocal)
-    (lower, remainder) = next_digit(rest, divisor, reciprocal)
-    (whole_digit(upper) <<% 15) +% whole_digit(lower) -% (if remainder < 0.0 { 1 } else { 0 })
-  })
+    (step, remainder) = divide(dividend * 1024.0, divisor, rough)
+    steps[k] = step
+    rests[k] = divide(remainder * F32(1 << rest_bits), divisor, fine).0
+  }
+
+  (steps, rests)
 }
 
-// The digit and the remainder may be negative.
-inline fn next_digit(rest: F32, divisor: F32, reciprocal: F32) -> (F32, F32) {
-  shifted = rest * 32_768.0
-  digit = (shifted * reciprocal).round_half_even()
-  (digit, (-digit).mul_add(divisor, shifted))
+// The quotient and the remainder of two whole numbers. The reciprocal has to give the quotient to
+// within a half, and then the remainder is small enough for a float to hold exactly.
+inline fn divide(dividend: F32, divisor: F32, reciprocal: F32) -> (u32, F32) {
+  // Floats from 2^23 up are whole, so adding that rounds a number and leaves it in the lowest bits.
+  shift = F32(1 << 23)
+  shifted = dividend.mul_add(reciprocal, shift)
+  (nearest, remainder) =
+    (shifted.bits() -% shift.bits(), (shift - shifted).mul_add(divisor, dividend))
+  if remainder < 0.0 { (nearest -% 1, remainder + divisor) } else { (nearest, remainder) }
 }
-
-inline fn whole_digit(digit: F32) -> u32 { u32.wrap(digit.to_int_clamped(-65_536, 65_536)) }

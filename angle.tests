@@ -42,12 +42,24 @@ test "angles in lanes are the same as one at a time" (_seed: u64) {
   for k, angle in angles_of(lanes(k => u32.wrap(xs[k])), y) { expect angle == angle_of(xs[k], y) }
 }
 
-test "ratios in lanes are right for the divisors whose reciprocals start furthest out" {
-  for large in [1, 2, 3, 1 << 19, 379_625 * 2, 3 << 18, (1 << 20) - 1] {
-    for first in 0..large by 16 + large / 50 {
+// The guesses are furthest out where the digits are largest, so the dividend is one less.
+test "ratios in lanes are right for every divisor" {
+  for first in 1..1 << 20 by 16 {
+    large = lanes(k => u32(min(first + k, (1 << 20) - 1)))
+    (steps, rests) = ratios(lanes(k => large[k] - 1), large)
+    for k, step in steps {
+      expect (Int(step) << rest_bits) + rests[k] == ((Int(large[k]) - 1) << ratio_bits) / large[k]
+    }
+  }
+}
+
+test "ratios in lanes are right for all small numbers" {
+  for large in 1..200 {
+    for first in 0..=large by 16 {
       small = lanes(k => u32(min(first + k, large)))
-      for k, found in ratios(small, lanes(_ => u32(large))) {
-        expect found == (Int(small[k]) << ratio_bits) / large
+      (steps, rests) = ratios(small, lanes(_ => u32(large)))
+      for k, step in steps {
+        expect (Int(step) << rest_bits) + rests[k] == (Int(small[k]) << ratio_bits) / large
       }
     }
   }

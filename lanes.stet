@@ -30,25 +30,27 @@ pub inline fn signed(n: u32) -> i32 { i32.wrap(n) }
 
 pub inline fn magnitude(n: u32) -> u32 { u32.wrap(max(signed(n), signed(0 -% n))) }
 
-// A Layout in the form that packs lanes in the fewest instructions.
-pub data Packer { red_drop: u32, green_drop: u32, red_bits: u32, blue_bits: u32 }
+// A Layout in the form that packs lanes in the fewest instructions: how far to shift each level
+// down, and the bits of a pixel that lie above green and above blue.
+pub data Packer { red_drop: Drop, green_drop: Drop, above_green: u32, above_blue: u32 }
+
+type Drop = u32 where it <= level_bits
 
 pub fn Packer.new(layout: Layout) -> Packer {
   Packer {
     red_drop: u32(level_bits - layout.red_shift),
     green_drop: u32(level_bits - layout.green_shift),
-    red_bits: u32.max_value() <<% layout.red_shift,
-    blue_bits: (u32(1) << layout.green_shift) - 1,
+    above_green: u32.max_value() <<% layout.red_shift,
+    above_blue: u32.max_value() <<% layout.green_shift,
   }
 }
 
 // The levels have had their thresholds added. Each channel's fraction is covered by the next.
 pub inline fn Packer.pack(self, levels: [Lanes; 3]) -> Lanes {
-  (red_drop, green_drop) = (lanes(_ => @red_drop), lanes(_ => @green_drop))
   lanes(k => {
-    (red, green) = (levels[0][k] >> Int(red_drop[k] & 31), levels[1][k] >> Int(green_drop[k] & 31))
-    upper = (red & @red_bits) | (green & ~@red_bits)
-    (upper & ~@blue_bits) | (levels[2][k] >> level_bits)
+    (red, green) = (levels[0][k] >> Int(@red_drop), levels[1][k] >> Int(@green_drop))
+    upper = green ^ ((red ^ green) & @above_green)
+    (upper & @above_blue) | (levels[2][k] >> level_bits)
   })
 }
 
