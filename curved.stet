@@ -7,7 +7,7 @@ import ./cell { Scale, narrowest, widest }
 import ./dither { lane_thresholds }
 import ./gauge { Gauge, range, rank_of }
 import ./geometry { Coordinate, Reach, max_coordinate, subpixels }
-import ./lanes { lane_count, lanes, pick, prefetch, store }
+import ./lanes { lane_count, lanes, pick, prefetch, prefetch_ahead, store }
 import ./short
 import ./span { Pixel, Plan }
 import ./survey { Cells, Parabolas, no_parabolas }
@@ -107,7 +107,7 @@ simd fn paint_widest_cells<P: Pixel>(
   var done: Size = 0
   for cell in 0..15 {
     (at, end) = (x + done, min(run.size, left + (cell + 1) * block_width - x))
-    for i in 0..block_width by 512 / P.bits { run.prefetch(done + 4 * block_width + i) }
+    for i in 0..block_width by 512 / P.bits { prefetch_ahead(run, done + i) }
     if marks[cell] == 0 {
       block.paint(gauge, plan, widest, at, y, edit run[done..end])
     } else {

@@ -6,7 +6,6 @@
 import ./display { one_level }
 import ./geometry { Field, Reach, unreachable }
 import ./lanes { Lanes, lane_count, lanes }
-import ./ramp { Segment }
 
 // Bands that are narrower than this many pixels aren't seen as stripes.
 const visible_band = 2.0
@@ -66,19 +65,19 @@ pub inline fn lane_thresholds(x: Int, y: Int, is_dithered: Bool) -> Lanes {
   lanes(k => thresholds[place + k])
 }
 
-// For each of a segment's channels, the least reach at which it's dithered.
-pub fn dither_reaches(segment: Segment, field: Field) -> [Reach; 3] {
+// For each of a segment's channels, given their slopes, the least reach at which it's dithered.
+pub fn dither_reaches(slopes: [F64; 3], field: Field) -> [Reach; 3] {
   var reaches: [Reach; 3] = [0; 3], nearest: Reach? = none
   for channel in 0..3 {
-    if segment.slope(channel) == 0.0 { continue }
-    reaches[channel] = field.wider_from(1.0 / segment.slope(channel), visible_band)
+    if slopes[channel] == 0.0 { continue }
+    reaches[channel] = field.wider_from(1.0 / slopes[channel], visible_band)
     nearest = min(nearest else unreachable, reaches[channel])
   }
 
   // A constant channel makes no bands, so it's only dithered where there's speckle anyway. But a
   // flat segment always is, or a step would show where a slow one runs into it.
   for channel in 0..3 {
-    if segment.slope(channel) == 0.0 { reaches[channel] = nearest else 0 }
+    if slopes[channel] == 0.0 { reaches[channel] = nearest else 0 }
   }
 
   reaches

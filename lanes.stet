@@ -63,13 +63,21 @@ pub inline fn store<P: Pixel>(packed: Lanes, edit run: [P]) {
   run.copy_from(pixels[..run.size])
 }
 
+// How many pixels are asked for before they're painted.
+const lookahead = 512
+
 // A widget's rows are far apart in memory, so the processor doesn't see them coming. Asking for the
 // start of a run lets it arrive while the colors are worked out.
 pub inline fn prefetch<P: Pixel>(run: [P]) {
-  (line, end) = (512 / P.bits, min(run.size, 512))
+  (line, end) = (512 / P.bits, min(run.size, lookahead))
   var at: Size = 0
   while at < end {
     for i in 0..2 { run.prefetch(at + i * line) }
     at += 2 * line
   }
+}
+
+// A long run keeps asking as it goes. Past its end is most likely the next row.
+pub inline fn prefetch_ahead<P: Pixel>(run: [P], done: Size) {
+  if run.size > lookahead { run.prefetch(done + lookahead) }
 }

@@ -12,7 +12,7 @@ import ./cell { narrowest, widest }
 import ./display { one_level }
 import ./dither { lane_thresholds }
 import ./geometry { Coordinate, max_coordinate, subpixels }
-import ./lanes { Lanes, lane_count, lanes, prefetch, store }
+import ./lanes { Lanes, lane_count, lanes, prefetch, prefetch_ahead, store }
 import ./ramp { Segment }
 import ./span { Pixel, Plan }
 
@@ -40,6 +40,7 @@ pub simd fn paint_vertical<P: Pixel>(
   packed = plan.packer.pack(levels)
   var done: Size = 0
   while run.size - done > lane_count {
+    prefetch_ahead(run, done)
     store(packed, edit run[done..done + lane_count])
     done += lane_count
   }
@@ -182,6 +183,7 @@ inline fn Slant.paint_while_sure<P: Pixel>(
     var levels = leg.levels(offset, x + done, y)
     steps = arrays.map(leg.each_step, step => lanes(_ => step))
     while end - done > lane_count {
+      prefetch_ahead(run, done)
       if not is_sure(levels) { return done }
       store(packer.pack(levels), edit run[done..done + lane_count])
       for c in 0..3 { levels[c] = lanes(k => levels[c][k] +% steps[c][k]) }

@@ -186,6 +186,7 @@ fn segments_of(
   require not stops.is_empty()
 
   var segments = List<Segment>(), start = low, from = shade_of(stops[0].color, display)
+  segments.reserve(stops.size + 1)
   for stop in stops {
     (end, to) = (position_of(stop.at, length), shade_of(stop.color, display))
     if start < end { segments.push(Segment(start, end, from, to)) }

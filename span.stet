@@ -45,15 +45,16 @@ pub data Style {
 }
 
 fn Style.new(segment: Segment, field: Field) -> Style {
-  steepest = max(segment.slope(0), max(segment.slope(1), segment.slope(2)))
+  slopes = [segment.slope(0), segment.slope(1), segment.slope(2)]
+  steepest = max(slopes[0], max(slopes[1], slopes[2]))
   var step_from: [Reach; widest + 1] = [0; widest + 1]
-  if steepest > 0.0 {
-    for scale, edit reach in step_from {
-      reach = field.smooth_from(1 << scale, tolerance / steepest)
+  if steepest > 0.0 and field.shape is not :linear(_, _) {
+    for scale in narrowest..=widest {
+      step_from[scale] = field.smooth_from(1 << scale, tolerance / steepest)
     }
   }
 
-  Style { dither_from: dither_reaches(segment, field), step_from }
+  Style { dither_from: dither_reaches(slopes, field), step_from }
 }
 
 // All that painting needs to know, worked out beforehand.

@@ -26,6 +26,23 @@ fn time(name: Str, stops: [Stop], shape: Geometry, spread: Spread = :pad, run_si
   )
 }
 
+// Prepares a gradient just to paint one pixel, which is the worst case for preparing.
+fn time_one_pixel(name: Str, stops: [Stop], shape: Geometry, spread: Spread = :pad) {
+  var pixel = [u16(0)], checksum = 0, best = 1h
+  for _ in 0..15 {
+    start = Clock.monotonic()
+    for x in 0..1000 {
+      Painter(stops, shape, :rgb(5, 6, 5), spread).fill(x, 7, edit pixel)
+      checksum += pixel[0]
+    }
+
+    best = min(best, Clock.monotonic() - start)
+  }
+
+  each = (best.float_seconds() * 1e3).to_fixed(2)
+  Console.print("{name.pad_end(28)}{each.pad_start(6)} us in all   (sum {checksum})")
+}
+
 fn main() {
   (corner, center) = (Point { x: 0.0, y: 0.0 }, Point { x: 960.0, y: 540.0 })
   diagonal: Geometry = :linear(corner, Point { x: 1920.0, y: 1080.0 })
@@ -44,4 +61,19 @@ fn main() {
   time("sweep, 360 spokes", dusk, :sweep(center, 0.0, 1.0), :repeat)
   time("linear, in runs of 5", dusk, diagonal, run_size: 5)
   time("sweep, in runs of 5", dusk, :sweep(center, 0.0, 360.0), run_size: 5)
+  time("radial, in runs of 1", dusk, :radial(center, 1100.0), run_size: 1)
+  time("radial, 256 stops", many, :radial(center, 1100.0))
+  time("radial, small and padded", dusk, :radial(center, 40.0))
+  time("radial, far from its center", dusk, :radial(Point { x: -9000.0, y: 0.0 }, 12_000.0))
+  time("linear, finer than a pixel", dusk, :linear(corner, Point { x: 0.1, y: 0.2 }), :repeat)
+
+  // Every other level of this one lies exactly on a threshold.
+  ties = [Stop { at: 0.0, color: 0 }, Stop { at: 1.0, color: 0xffffff }]
+  time("linear, all in doubt", ties, :linear(corner, Point { x: 1984.0, y: 1984.0 }))
+  time("stripes, all in doubt", ties, :linear(corner, Point { x: 31.0, y: 31.0 }), :reflect)
+
+  time_one_pixel("one slanted pixel", dusk, diagonal)
+  time_one_pixel("one horizontal pixel", dusk, :linear(corner, Point { x: 1920.0, y: 0.0 }))
+  time_one_pixel("one radial pixel", dusk, :radial(center, 1100.0))
+  time_one_pixel("one sweeping pixel", dusk, :sweep(center, 0.0, 360.0))
 }
