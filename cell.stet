@@ -30,7 +30,7 @@ pub inline fn Cell.half_with(self, x: Int, halfway: Position) -> Cell {
 // A channel's level at the i-th pixel of a cell is start + slope * i + bend * i^2, modulo 2^32.
 // Rounding those leaves it within 1/500 of a level, which is less than any threshold of the dither,
 // so a level at either end of its range can't spill over.
-pub type Parabola { start: u32, slope: u32, bend: u32 }
+pub data Parabola { start: u32, slope: u32, bend: u32 }
 
 pub inline fn Parabola.new(first: Int, halfway: Int, last: Int, scale: Scale) -> Parabola {
   Parabola {

@@ -1,16 +1,20 @@
 // Paints radial and sweeping gradients, in the same cells as span.stet but many at a time.
 
+import arrays
 import hint
-import masks { Lane16 }
 import ./block { block_width }
-import ./cell { Scale, narrowest, widest }
+import ./ramp { Stretch }
+import ./cell { Cell, Parabola, Scale, narrowest, widest }
 import ./dither { lane_thresholds }
 import ./gauge { Gauge, range, rank_of }
 import ./geometry { Coordinate, Reach, max_coordinate, subpixels }
-import ./lanes { lane_count, lanes, pick, prefetch, prefetch_ahead, store }
+import ./lanes { Packer, lane_count, lanes, pick, prefetch, prefetch_ahead, store }
 import ./short
 import ./span { Pixel, Plan }
 import ./survey { Cells, Parabolas, no_parabolas }
+
+// A short run is likely to lie inside one cell of this scale or more.
+const wide = 6
 
 pub fn paint<P: Pixel>(gauge: Gauge, plan: Plan, x: Coordinate, y: Coordinate, edit run: [P]) {
   require x + run.size <= max_coordinate + 1
@@ -24,13 +28,13 @@ pub fn paint<P: Pixel>(gauge: Gauge, plan: Plan, x: Coordinate, y: Coordinate, e
   } else if run.size <= 64 and reach < gauge.least_step_from[0] {
     measure_all(gauge, plan, x, y, edit run)
   } else if (x & 15) + run.size <= short.window {
-    short.paint(gauge, plan, x, y, edit run)
+    if reach < gauge.least_step_from[wide - narrowest]
+        or not paint_in_wide_cell(plan, gauge.widest_at(reach), x, y, edit run) {
+      short.paint(gauge, plan, x, y, edit run)
+    }
   } else {
     prefetch(run)
-
-    // No cell in the run has a wider scale than this.
-    var most = narrowest
-    for i in 1..gauge.least_step_from.size { most += Int(gauge.least_step_from[i] <= reach) }
+    most = gauge.widest_at(reach)
     var done: Size = 0
     while done < run.size {
       at = x + done
@@ -68,6 +72,54 @@ simd fn measure_all<P: Pixel>(
   )
   store(plan.packer.pack(sums), edit run[..size])
   if run.size > size { measure_all(gauge, plan, x + size, y, edit run[size..]) }
+}
+
+// Paints the run if it lies in one wide cell that can be stepped, and says whether it did. That
+// takes so few points that it's quicker to measure them one at a time.
+simd fn paint_in_wide_cell<P: Pixel>(
+  plan: Plan,
+  most: Scale,
+  x: Coordinate,
+  y: Coordinate,
+  edit run: [P],
+) -> Bool {
+  hint.no_inline()
+
+  left = x & -(1 << most)
+  if x + run.size > left + (1 << most) { return false }
+  var cell = Cell {
+    left,
+    scale: most,
+    first: plan.field.position(left, y),
+    last: plan.field.position(left + (1 << most), y),
+  }
+
+  loop {
+    middle = plan.field.position(cell.middle(), y)
+    (index, offset) = plan.ramp.place(cell.first)
+    segment = plan.ramp.segments[index]
+    start = cell.first - offset
+    if plan.can_step(cell, middle, Stretch { index, start, end: start + segment.length() }, y) {
+      fractions =
+        arrays.map([cell.first, middle, cell.last], position => segment.fraction(position - start))
+      curves = arrays.map([0, 1, 2], c => {
+        Parabola(
+          segment.level(c, fractions[0]),
+          segment.level(c, fractions[1]),
+          segment.level(c, fractions[2]),
+          cell.scale,
+        )
+      })
+
+      reach = plan.field.reach(x, y)
+      is_dithered = arrays.map(plan.styles[index].dither_from, least => reach >= least)
+      step(plan.packer, curves, is_dithered, x - cell.left, x, y, edit run)
+      return true
+    }
+
+    if cell.scale <= wide - 1 or x < cell.middle() < x + run.size { return false }
+    cell = cell.half_with(x, middle)
+  }
 }
 
 // Tries up to 15 cells of 128 pixels at once, which is all that most of a large gradient needs.
@@ -111,7 +163,17 @@ simd fn paint_widest_cells<P: Pixel>(
     if marks[cell] == 0 {
       block.paint(gauge, plan, widest, at, y, edit run[done..end])
     } else {
-      step(gauge, plan, curves, cell, Int(middles.segments[cell] & 15), at, y, edit run[done..end])
+      parabolas = arrays.map([0, 1, 2], c => {
+        Parabola {
+          start: curves[c].starts[cell],
+          slope: curves[c].slopes[cell],
+          bend: curves[c].bends[cell],
+        }
+      })
+
+      (rank, segment) = (rank_of(plan.field.across(at).abs(), down), Int(middles.segments[cell]))
+      is_dithered = arrays.map([0, 1, 2], c => rank >= gauge.dither_from[c][segment])
+      step(plan.packer, parabolas, is_dithered, at & (block_width - 1), at, y, edit run[done..end])
     }
 
     if end == run.size { return }
@@ -119,32 +181,29 @@ simd fn paint_widest_cells<P: Pixel>(
   }
 }
 
-// Paints part of one of those cells, by its differences.
+// Paints part of a cell by its differences, from column x, which is `inset` columns into it.
 inline fn step<P: Pixel>(
-  gauge: Gauge,
-  plan: Plan,
-  curves: [Parabolas; 3],
-  cell: Lane16,
-  segment: Lane16,
+  packer: Packer,
+  curves: [Parabola; 3],
+  is_dithered: [Bool; 3],
+  inset: Int,
   x: Coordinate,
   y: Coordinate,
   edit run: [P],
 ) {
-  i = lanes(k => u32(x & (block_width - 1)) +% u32(k))
-  rank = rank_of(plan.field.across(x).abs(), plan.field.down(y))
+  i = lanes(k => u32(inset) +% u32(k))
   var levels = [lanes(_ => 0); 3]
   var differences = [lanes(_ => 0); 3]
   var second_differences = [lanes(_ => 0); 3]
   for c in 0..3 {
-    (start, slope, bend) = (curves[c].starts[cell], curves[c].slopes[cell], curves[c].bends[cell])
-    added = lane_thresholds(x, y, rank >= gauge.dither_from[c][segment])
+    (start, slope, bend) = (curves[c].start, curves[c].slope, curves[c].bend)
+    added = lane_thresholds(x, y, is_dithered[c])
     bent = lanes(k => i[k] *% bend)
     levels[c] = lanes(k => start +% added[k] +% i[k] *% (slope +% bent[k]))
     differences[c] = lanes(k => 16 *% slope +% 256 *% bend +% 32 *% bent[k])
     second_differences[c] = lanes(_ => 512 *% bend)
   }
 
-  packer = plan.packer
   var done: Size = 0
   while run.size - done > lane_count {
     store(packer.pack(levels), edit run[done..done + lane_count])

@@ -88,6 +88,13 @@ pub fn Gauge.of(plan: Plan) -> Gauge? {
   gauge
 }
 
+// No wider cell that holds a pixel with this reach needs to be tried.
+pub inline fn Gauge.widest_at(self, reach: Reach) -> Scale {
+  var most = narrowest
+  for i in 1..scale_count { most += Int(@least_step_from[i] <= reach) }
+  most
+}
+
 // A reach takes 40 bits, so lanes compare ranks instead. Pixels are 256 subpixels apart, so the
 // lowest 9 bits of `across` squared are the same for all of them, and so are those of `down`
 // squared. A rank drops those, and keeps one bit to tell a pixel from its row's nearest point.

@@ -98,7 +98,7 @@ inline fn Plan.cell_at(self, left: Int, first: Position, y: Coordinate) -> Cell 
 }
 
 // The stretch is the one that holds the cell's first position.
-inline fn Plan.can_step(
+pub inline fn Plan.can_step(
   self,
   cell: Cell,
   middle: Position,
