@@ -26,7 +26,10 @@ pub fn paint<P: Pixel>(gauge: Gauge, plan: Plan, x: Coordinate, y: Coordinate, e
   if beyond * beyond + down * down > range * range {
     plan.paint(x, y, edit run)
   } else if run.size <= 64 and reach < gauge.least_step_from[0] {
-    measure_all(gauge, plan, x, y, edit run)
+    // It's so near the center that no cell can be stepped.
+    for done in 0..run.size by lane_count {
+      measure_each(gauge, plan, x + done, y, edit run[done..min(done + lane_count, run.size)])
+    }
   } else if (x & 15) + run.size <= short.window {
     if reach < gauge.least_step_from[wide - narrowest]
         or not paint_in_wide_cell(plan, gauge.widest_at(reach), x, y, edit run) {
@@ -51,17 +54,17 @@ pub fn paint<P: Pixel>(gauge: Gauge, plan: Plan, x: Coordinate, y: Coordinate, e
   }
 }
 
-// This is for runs so near the center that no cell can be stepped.
-simd fn measure_all<P: Pixel>(
+simd fn measure_each<P: Pixel>(
   gauge: Gauge,
   plan: Plan,
   x: Coordinate,
   y: Coordinate,
   edit run: [P],
 ) {
+  require run.size <= lane_count
+
   hint.no_inline()
 
-  size = min(run.size, lane_count)
   (across, down) = (plan.field.lanes_across(x, 1), plan.field.down(y))
   pixels = gauge.measure(across, down)
   sums = gauge.dither(
@@ -70,8 +73,7 @@ simd fn measure_all<P: Pixel>(
     gauge.dither_ranks(across, down),
     lane_thresholds(x, y, true),
   )
-  store(plan.packer.pack(sums), edit run[..size])
-  if run.size > size { measure_all(gauge, plan, x + size, y, edit run[size..]) }
+  store(plan.packer.pack(sums), edit run)
 }
 
 // Paints the run if it lies in one wide cell that can be stepped, and says whether it did. That

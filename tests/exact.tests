@@ -152,3 +152,52 @@ test "stripes are exact, even where their levels lie on thresholds" {
 
   expect is_exact(scene, -1001, 3, 150) and is_exact(scene, 999_851, -4, 150)
 }
+
+const dusk = [(0.0, 0x14_1e_50), (0.6, 0xa0_48_78), (0.6, 0x21_b0_33), (1.0, 0xff_b4_5a)]
+
+test "rows of a whole screen are exact" {
+  center = point(1100.25, 540.0)
+  scene = Scene {
+    stops: stops(dusk),
+    geometry: each(
+      :linear(point(0.0, 0.0), point(2500.0, 1080.0)),
+      :linear(point(2500.0, 0.0), point(0.0, 0.0)),
+      :radial(center, 1100.0),
+      :sweep(center, 20.0, 380.0),
+    ),
+    display: each(Display.rgb(5, 6, 5), :rgb(8, 8, 8)),
+  }
+
+  for y in [3, 539] { expect is_exact(scene, -77, y, 2400) }
+}
+
+test "curved gradients are exact on both sides of the range that lanes can measure" {
+  center = point(0.3, 0.6)
+  scene = Scene {
+    stops: stops(dusk),
+    geometry: each(:radial(center, 900.0), :sweep(center, 0.0, 7.0)),
+    display: :rgb(8, 8, 8),
+    spread: :reflect,
+  }
+
+  for distance in 3700..4200 by 33 {
+    expect is_exact(scene, distance, 5, 70) and is_exact(scene, -distance, -900, 9)
+    expect is_exact(scene, -35, distance, 70)
+  }
+}
+
+test "ramps are exact whether or not their segments fit in lanes" {
+  (count, center) = (each(15..=18), point(0.0, 0.0))
+  scene = Scene {
+    stops: List.filled_by(count, i => Stop { at: F64(i) / F64(count - 1), color: i * 0x0d_07_0b }),
+    geometry: each(
+      :radial(center, 90.0),
+      :sweep(center, 0.0, 360.0),
+      :linear(center, point(30.0, 9.0)),
+    ),
+    display: :rgb(5, 6, 5),
+    spread: each(Spread.pad, :repeat),
+  }
+
+  for y in [-4, 30] { expect is_exact(scene, -100, y, 200) }
+}
