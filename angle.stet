@@ -1,6 +1,5 @@
 // The direction of a vector, in integers and with no division.
 
-import cpu/simd
 import ./lanes { Lanes, high_product, lane_count, lanes, magnitude, signed }
 
 // A degree is a whole number of units, so that 3 or 6 repeats of a sweep close exactly.
@@ -80,7 +79,6 @@ inline fn ratio(small: Offset, large: Offset) -> Int {
 
 // `angle_of` for 16 vectors that share a y. Their sides have to be under 2^20.
 pub inline fn angles_of(xs: Lanes, y: Offset) -> Lanes {
-  simd.enable_gathers()
   (across, down) = (lanes(k => magnitude(xs[k])), u32(y.abs()))
   (steps, rests) =
     ratios(lanes(k => min(across[k], down)), lanes(k => max(across[k], max(down, 1))))

@@ -3,12 +3,10 @@
 // Each lane finds the widest cell around its slot that can be stepped, and all 16 step together.
 // The slots that have no such cell are then measured a pixel at a time.
 
-import arrays
-import hint
 import masks
 import ./angle { Offset }
 import ./cell { Scale, narrowest, widest }
-import ./display { one_level }
+import ./display { channels, one_level }
 import ./dither { lane_thresholds, threshold }
 import ./gauge { Gauge, Sample }
 import ./geometry { Column, Coordinate, subpixels }
@@ -37,8 +35,6 @@ pub simd fn paint<P: Pixel>(
 ) {
   require (x & ((1 << most) - 1)) + run.size <= block_width
 
-  hint.no_inline()
-
   (inset, down) = (x & ((1 << most) - 1), plan.field.down(y))
   left = x - inset
   (edges, middles) = gauge.measure_two(
@@ -54,7 +50,7 @@ pub simd fn paint<P: Pixel>(
     (index, offset) = plan.ramp.place(position)
     segment = plan.ramp.segments[index]
     end_position = u32(position)
-    end_levels = arrays.map([0, 1, 2], c => u32(segment.level(c, segment.fraction(offset))))
+    end_levels = channels(c => u32(segment.level(c, segment.fraction(offset))))
   }
 
   scales = choose_scales(gauge, edges, middles, end_position, most, down)
@@ -192,8 +188,6 @@ simd fn measure_slots<P: Pixel>(
   y: Coordinate,
   edit pixels: [P; block_width + lane_count],
 ) {
-  hint.no_inline()
-
   (origin, down) = (u32.wrap(plan.field.across(left)), plan.field.down(y))
   added = lane_thresholds(0, y, true)
   var rest = slots

@@ -1,14 +1,13 @@
 // Paints radial and sweeping gradients, in the same cells as span.stet but many at a time.
 
-import arrays
-import hint
 import ./block { block_width }
-import ./ramp { Stretch }
 import ./cell { Cell, Parabola, Scale, narrowest, widest }
+import ./display { channels }
 import ./dither { lane_thresholds }
 import ./gauge { Gauge, range, rank_of }
-import ./geometry { Coordinate, Reach, max_coordinate, subpixels }
+import ./geometry { Coordinate, max_coordinate, subpixels }
 import ./lanes { Packer, lane_count, lanes, pick, prefetch, prefetch_ahead, store }
+import ./ramp { Stretch }
 import ./short
 import ./span { Pixel, Plan }
 import ./survey { Cells, Parabolas, no_parabolas }
@@ -63,8 +62,6 @@ simd fn measure_each<P: Pixel>(
 ) {
   require run.size <= lane_count
 
-  hint.no_inline()
-
   (across, down) = (plan.field.lanes_across(x, 1), plan.field.down(y))
   pixels = gauge.measure(across, down)
   sums = gauge.dither(
@@ -85,8 +82,6 @@ simd fn paint_in_wide_cell<P: Pixel>(
   y: Coordinate,
   edit run: [P],
 ) -> Bool {
-  hint.no_inline()
-
   left = x & -(1 << most)
   if x + run.size > left + (1 << most) { return false }
   var cell = Cell {
@@ -102,24 +97,24 @@ simd fn paint_in_wide_cell<P: Pixel>(
     segment = plan.ramp.segments[index]
     start = cell.first - offset
     if plan.can_step(cell, middle, Stretch { index, start, end: start + segment.length() }, y) {
-      fractions =
-        arrays.map([cell.first, middle, cell.last], position => segment.fraction(position - start))
-      curves = arrays.map([0, 1, 2], c => {
+      (first, last) = (segment.fraction(offset), segment.fraction(cell.last - start))
+      halfway = segment.fraction(middle - start)
+      curves = channels(c => {
         Parabola(
-          segment.level(c, fractions[0]),
-          segment.level(c, fractions[1]),
-          segment.level(c, fractions[2]),
+          segment.level(c, first),
+          segment.level(c, halfway),
+          segment.level(c, last),
           cell.scale,
         )
       })
 
       reach = plan.field.reach(x, y)
-      is_dithered = arrays.map(plan.styles[index].dither_from, least => reach >= least)
+      is_dithered = channels(c => reach >= plan.styles[index].dither_from[c])
       step(plan.packer, curves, is_dithered, x - cell.left, x, y, edit run)
       return true
     }
 
-    if cell.scale <= wide - 1 or x < cell.middle() < x + run.size { return false }
+    if cell.scale < wide or x < cell.middle() < x + run.size { return false }
     cell = cell.half_with(x, middle)
   }
 }
@@ -133,8 +128,6 @@ simd fn paint_widest_cells<P: Pixel>(
   edit run: [P],
 ) {
   require (x & (block_width - 1)) + run.size <= 15 * block_width
-
-  hint.no_inline()
 
   (left, down) = (x & -block_width, plan.field.down(y))
   (edges, middles) = gauge.measure_two(
@@ -165,7 +158,7 @@ simd fn paint_widest_cells<P: Pixel>(
     if marks[cell] == 0 {
       block.paint(gauge, plan, widest, at, y, edit run[done..end])
     } else {
-      parabolas = arrays.map([0, 1, 2], c => {
+      parabolas = channels(c => {
         Parabola {
           start: curves[c].starts[cell],
           slope: curves[c].slopes[cell],
@@ -174,7 +167,7 @@ simd fn paint_widest_cells<P: Pixel>(
       })
 
       (rank, segment) = (rank_of(plan.field.across(at).abs(), down), Int(middles.segments[cell]))
-      is_dithered = arrays.map([0, 1, 2], c => rank >= gauge.dither_from[c][segment])
+      is_dithered = channels(c => rank >= gauge.dither_from[c][segment])
       step(plan.packer, parabolas, is_dithered, at & (block_width - 1), at, y, edit run[done..end])
     }
 

@@ -19,6 +19,10 @@ pub type Level = Int where 0 <= it <= 255 * one_level
 pub type Shade = [Level; 3]
 pub type Channel = Int where 0 <= it < 3
 
+pub inline fn channels<T: Plain>(value_in: fn(Channel) -> T) -> [T; 3] {
+  [value_in(0), value_in(1), value_in(2)]
+}
+
 pub type Shift = Int where 0 <= it <= 16
 
 // Where the channels lie in a pixel, and how many bits they take in all.

@@ -4,12 +4,10 @@
 // differently from span.stet, which only matters where a level all but touches a threshold. Those
 // few pixels are handed back to it, so that every pixel is the same either way.
 
-import arrays
-import hint
 import masks
 import ./angle { Offset }
 import ./cell { narrowest, widest }
-import ./display { one_level }
+import ./display { channels, one_level }
 import ./dither { lane_thresholds }
 import ./geometry { Coordinate, max_coordinate, subpixels }
 import ./lanes { Lanes, lane_count, lanes, prefetch, prefetch_ahead, store }
@@ -84,12 +82,12 @@ pub fn Slant.new(plan: Plan, axis_x: Offset, axis_y: Offset) -> Slant {
 
     // A segment that's narrower than a pixel is never stepped.
     share = if stride.abs() < segment.length() { F64(stride) / F64(segment.length()) } else { 0.0 }
-    changes = arrays.map([0, 1, 2], c => F64(segment.to[c] - segment.from[c]) * share)
+    changes = channels(c => F64(segment.to[c] - segment.from[c]) * share)
     Leg {
       segment,
-      each_pixel: arrays.map(changes, change => nearest(change)),
-      each_step: arrays.map(changes, change => nearest(change * F64(lane_count))),
-      is_dithered: arrays.map(plan.styles[index].dither_from, reach => reach == 0),
+      each_pixel: channels(c => nearest(changes[c])),
+      each_step: channels(c => nearest(changes[c] * F64(lane_count))),
+      is_dithered: channels(c => plan.styles[index].dither_from[c] == 0),
     }
   })
 
@@ -132,8 +130,6 @@ pub simd fn Slant.paint_short<P: Pixel>(
 
 pub simd fn Slant.paint<P: Pixel>(self, plan: Plan, x: Coordinate, y: Coordinate, edit run: [P]) {
   require x + run.size <= max_coordinate + 1
-
-  hint.no_inline()
 
   prefetch(run)
   paint_around_doubts(
@@ -181,7 +177,7 @@ inline fn Slant.paint_while_sure<P: Pixel>(
     size: Size = min(min(run.size - done, longest_piece), @pixels_left(leg, offset))
     end = done + size
     var levels = leg.levels(offset, x + done, y)
-    steps = arrays.map(leg.each_step, step => lanes(_ => step))
+    steps = channels(c => lanes(_ => leg.each_step[c]))
     while end - done > lane_count {
       prefetch_ahead(run, done)
       if not is_sure(levels) { return done }

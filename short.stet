@@ -5,8 +5,6 @@
 // lanes 4 and 5 hold their own, and lanes 6 to 11 hold those of the wider cells around each. Every
 // cell's ends are among those points, or else are multiples of 128, which lanes 12 to 14 hold.
 
-import arrays
-import hint
 import masks
 import ./dither { lane_thresholds }
 import ./cell { narrowest, widest }
@@ -25,8 +23,13 @@ const parents: Lanes = [4, 4, 5, 5, 6, 7, 8, 9, 10, 11, 10, 11, 12, 13, 14, 15]
 data Points { across: Lanes, firsts: Lanes, lasts: Lanes }
 
 // For each place that a window can start at in a cell of 128.
-const layouts: [Points; 8] =
-  arrays.map([0, 16, 32, 48, 64, 80, 96, 112], start => points_from(start))
+const layouts: [Points; 8] = all_layouts()
+
+fn all_layouts() -> [Points; 8] {
+  var all = [points_from(0); 8]
+  for i, edit points in all { points = points_from(16 * i) }
+  all
+}
 
 fn points_from(start: Int) -> Points {
   var columns = List.filled_by(12, k => {
@@ -53,8 +56,6 @@ fn end_of(columns: [Int], lane: Int, side: Int) -> u32 {
 // The window starts at the multiple of 16 that's at or before x.
 pub simd fn paint<P: Pixel>(gauge: Gauge, plan: Plan, x: Coordinate, y: Coordinate, edit run: [P]) {
   require (x & 15) + run.size <= window
-
-  hint.no_inline()
 
   (layout, left, down) = (layouts[(x >> 4) & 7], plan.field.across(x & -16), plan.field.down(y))
   points = gauge.measure(lanes(k => u32.wrap(left) +% layout.across[k]), down)
