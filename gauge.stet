@@ -1,4 +1,4 @@
-// Measures 16 points of a radial or sweeping gradient at once, exactly as one at a time would.
+// Measures 16 points of a gradient at once, exactly as one at a time would.
 //
 // It works in 32 bits, with a lane for each of the ramp's segments. So it takes ramps of up to 16
 // segments, and points within `range` of the center.

@@ -1,4 +1,5 @@
-// Paints a run of pixels.
+// The general painter, which paints a run of any gradient. The quicker ones give the same pixels,
+// and hand it whatever they can't do.
 //
 // A row is cut into cells. In most, only the ends and the middle are measured, and the pixels are
 // stepped along a parabola through those. A cell that can't be stepped, because it holds a stop or

@@ -67,7 +67,7 @@ inline fn Stripes.paint_while_sure<P: Pixel>(
   added = lane_thresholds(x, y, true)
   while done < run.size {
     wrapped = lanes(k => min(positions[k], positions[k] -% period))
-    pixels = @gauge.sample(wrapped, wrapped, wrapped)
+    pixels = @gauge.sample(lanes(_ => 0), wrapped, wrapped)
     levels = @gauge.dither(pixels.levels, pixels.segments, lanes(_ => 0), added, margin)
     if @has_cells and not is_sure(levels) { break }
 

@@ -67,10 +67,10 @@ fn main() {
   time("radial, far from its center", dusk, :radial(Point { x: -9000.0, y: 0.0 }, 12_000.0))
   time("linear, finer than a pixel", dusk, :linear(corner, Point { x: 0.1, y: 0.2 }), :repeat)
 
-  // Every other level of this one lies exactly on a threshold.
+  // Many levels of these lie exactly on a threshold.
   ties = [Stop { at: 0.0, color: 0 }, Stop { at: 1.0, color: 0xffffff }]
-  time("linear, all in doubt", ties, :linear(corner, Point { x: 1984.0, y: 1984.0 }))
-  time("stripes, all in doubt", ties, :linear(corner, Point { x: 31.0, y: 31.0 }), :reflect)
+  time("linear, often in doubt", ties, :linear(corner, Point { x: 1984.0, y: 1984.0 }))
+  time("stripes, often in doubt", ties, :linear(corner, Point { x: 31.0, y: 31.0 }), :reflect)
 
   time_one_pixel("one slanted pixel", dusk, diagonal)
   time_one_pixel("one horizontal pixel", dusk, :linear(corner, Point { x: 1920.0, y: 0.0 }))
