@@ -35,24 +35,49 @@ The pixel at (0, 0) has its center at the point (0.5, 0.5), and y grows downward
 
 `Painter` fails with `BadStops` or `BadGeometry` if it's given no stops, stops that are out of order, a number that's out of range or a gradient with no length. `fill` panics if the run leaves that range, or if its items have fewer bits than `pixel_bits()`.
 
-## The demo and the benchmark
+## The demo and the benchmarks
     stet build demo/main.stet -o tmp/demo && tmp/demo     # saves gradients.bmp
+    stet build bench/interface.stet -o tmp/interface && tmp/interface
     stet build bench/main.stet -o tmp/bench && tmp/bench
 
-The demo paints five gradients on four displays. The benchmark paints 1920 by 1080 pixels of 16 bits. On one core of a server with AVX2, smooth gradients take 0.4 to 0.7 ns a pixel, or about 1 ms a frame. Where stops are only a few pixels apart, or runs are only a few pixels long, it's 5 to 14 ns a pixel.
+The demo paints five gradients on four displays. The first benchmark paints an animated interface of 1920 by 1080 pixels, with a background, 300 widgets, lettering and a color scale. The second times one gradient at a time, in RGB565. These times are from one core of a 2.3 GHz server.
+
+| | With AVX-512 | With AVX2 |
+|-|-|-|
+| A frame of the interface, in RGB565 | 6.3 ms | 11 ms |
+| The same in RGB888 | 6.9 ms | 13 ms |
+| A pixel of a smooth gradient | 0.2 to 0.5 ns | 0.5 to 0.9 ns |
+| A pixel where stops are a few pixels apart | 1.3 to 4.4 ns | 1.8 to 7.7 ns |
+| A run of 5 pixels, linear or sweeping | 15 or 76 ns | 21 or 90 ns |
+
+Preparing a gradient of a few stops takes under 1 µs and 3 KB. A horizontal one also paints 8 rows beforehand, which takes up to 64 KB, and about 5 µs for a smooth one that crosses the screen.
+
+## How it paints
+span.stet is the general painter. It cuts a row into cells of 8 to 128 pixels, and steps along a parabola in each. The others give exactly its pixels, 16 at a time.
+
+| Gradient | Module | Method |
+|-|-|-|
+| Vertical | linear | Repeats one pattern along the row |
+| Horizontal | strip | Copies from the 8 rows, if they're at most 2,048 pixels long, or repeat within 512 |
+| Slanted | linear | Steps straight from stop to stop |
+| Narrow stripes | stripes | Steps the positions, and looks up a color in each lane |
+| Radial and sweeping | curved, block, short | Measures and judges many cells at once, by gauge and survey |
+
+The general painter takes the few linear pixels whose rounding is in doubt. It also takes a radial or sweeping gradient that has over 16 segments between its stops, sweeps more than one turn, or is painted nearly 4,000 pixels or more from its center. Those take about 0.6 ns a pixel if they're smooth, and 13 ns if they're busy.
 
 ## What's proved
-These are parts of the painter. That it puts them together rightly is only tested.
-- A channel's value that the display can show becomes exactly that level, and the dither only ever adds between 1/128 and 127/128 of a level, which is too little to change a whole one.
-- Between two stops, a measured level never goes beyond either of theirs. A constant level stays constant as it's stepped.
-- Stepping 8 pixels along a curve gives exactly what starting there would.
+These are parts of the painter. That it puts them together rightly is only tested, and so is all the arithmetic that's done 16 lanes at a time.
+- A channel's value that the display can show becomes exactly that level, and each of the dither's thresholds is between 1/128 and 127/128 of a level, which is too little to change a whole one.
+- Between two stops, a level that's measured by itself never goes beyond either of theirs.
+- In the general painter, a constant level stays constant as it's stepped, and stepping 8 pixels along a curve gives exactly what starting there would.
 - `fill` never allocates.
 
 ## What's tested
-Generated scenes are compared with a model in floats (tests/model.tests), and with a plain version that measures every pixel (span.tests).
+Generated scenes are compared with a model in floats (tests/model.tests), with a version that measures every pixel (span.tests), and with a plain version that says exactly what each pixel is (tests/plain.tests).
+- Every method gives exactly the plain version's pixels, as u8, u16 and u32.
 - A pixel is the same however its row is split, up to the longest run that there can be.
 - A hard edge mixes no colors, and a constant color that the display can show has no speckle.
 - A pixel is less than one level from the true color, plus 1/32 of a level in a radial or sweeping gradient. The true color is taken within 1/128 of a pixel of its center, or in a sweep within 0.000006 degrees.
 - On chosen examples, a slow ramp averages to its true color over 8 by 8 pixels, and a fast one has no speckle.
 
-Many of the indexes and sums in `fill` are checked at run time, and it isn't proved that none of those checks can fail. That it has no division was seen in its machine code, and no test watches that.
+Many of the indexes and sums in `fill` are checked at run time, and it isn't proved that none of those checks can fail. Sums in lanes wrap, and aren't checked. That it has no division was seen in its machine code, and no test watches that.
