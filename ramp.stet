@@ -3,7 +3,10 @@
 // It's a list of segments and not a table of samples, so a hard edge stays exactly where its stops
 // put it, and a long gradient gains no steps of its own.
 
+part proofs/ramp
+
 import ./display { Channel, Color, Display, Shade, one_level, shade_of }
+import ./numbers { modulo, modulo_is, quotient_is_close }
 
 // A color, and where it lies, from 0 at the gradient's start to 1 at its end.
 pub data Stop { at: F64, color: Color }
@@ -48,9 +51,16 @@ pub type Segment {
   scale: u64,
   pub readonly reciprocal: u64,
 }
+  claim @start < @end
+  // The scale is the power of two that brings the length up to 63 bits.
+  claim @scale == 1 << (63 - (@end - @start).bit_width())
+  claim 1 << 62 <= (@end - @start) * @scale < 1 << 63
+  claim @reciprocal == (1 << (64 + fraction_bits)) / ((@end - @start) * @scale)
 
-fn Segment.new(start: Int, end: Int, from: Shade, to: Shade) -> Segment {
+fn Segment.new(start: Bound, end: Bound, from: Shade, to: Shade) -> Segment {
   require start < end
+  claim result.start == start, result.end == end, result.from == from, result.to == to
+  claim never panics
 
   shift = 63 - (end - start).bit_width()
   reciprocal = u64((i128(1) << (64 + fraction_bits)) / ((end - start) << shift))
@@ -61,13 +71,42 @@ pub inline fn Segment.length(self) -> Int { @end - @start }
 
 // How much of the segment lies before an offset into it.
 pub inline fn Segment.fraction(self, offset: Int) -> Fraction {
+  require 0 <= offset < @length()
+  claim result == @fraction_at(offset)
+  claim never panics
+
+  proof @fraction_is_close(offset)
   Int((u64(offset) * @scale).mul_high(@reciprocal))
+}
+
+pub spec fn Segment.fraction_at(self, offset: Int) -> Int {
+  opaque
+  offset * @scale * @reciprocal / (1 << 64)
 }
 
 pub inline fn Segment.level(self, channel: Channel, fraction: Fraction) -> Int {
   claim min(@from[channel], @to[channel]) <= result <= max(@from[channel], @to[channel])
+  claim result == @level_by(channel, fraction)
 
   @from[channel] + (((@to[channel] - @from[channel]) * fraction) >> fraction_bits)
+}
+
+pub spec fn Segment.level_by(self, channel: Channel, fraction: Int) -> Int {
+  opaque
+  @from[channel] + (((@to[channel] - @from[channel]) * fraction) >> fraction_bits)
+}
+
+// The level that's measured at an offset into the segment.
+pub spec fn Segment.level_at(self, channel: Channel, offset: Int) -> Int {
+  @level_by(channel, @fraction_at(offset))
+}
+
+pub spec fn Segment.least(self, channel: Channel) -> Int { min(@from[channel], @to[channel]) }
+pub spec fn Segment.most(self, channel: Channel) -> Int { max(@from[channel], @to[channel]) }
+
+// How far a level is above the true one at an offset, times the length, which keeps it whole.
+pub spec fn Segment.error(self, channel: Channel, offset: Int, level: Int) -> Int {
+  (level - @from[channel]) * @length() - (@to[channel] - @from[channel]) * offset
 }
 
 // How many levels a channel moves from one position to the next.
@@ -81,16 +120,31 @@ pub type Period {
   reciprocal: u64,
   bias: Int,  // A multiple of the length that makes every position positive.
 }
+  claim 0 < @length < 2 * far
+  claim @reciprocal == u64.max_value() / @length
+  claim far <= @bias < far + @length, @bias % @length == 0
 
 pub fn Period.new(length: Int) -> Period {
   require 0 < length < 2 * far
+  claim result.length == length
 
   Period { length, reciprocal: u64.max_value() / u64(length), bias: far.round_up(length) }
 }
 
 pub inline fn Period.remainder(self, position: Position) -> Int {
+  claim result == modulo(position, @length)
+  claim never panics
+
   biased = position + @bias
-  rest = biased - Int(u64(biased).mul_high(@reciprocal)) * @length
+  guess = Int(u64(biased).mul_high(@reciprocal))
+  proof quotient_is_close(biased, @length, 1 << 64, @reciprocal, guess)
+  rest = biased - guess * @length
+  proof if rest >= @length {
+    modulo_is(position, @length, guess + 1 - @bias / @length, rest - @length)
+  } else {
+    modulo_is(position, @length, guess - @bias / @length, rest)
+  }
+
   if rest >= @length { rest - @length } else { rest }
 }
 

@@ -1,0 +1,47 @@
+// Facts about whole numbers that the proofs share. Nothing here runs.
+
+// The remainder that's never negative.
+pub spec fn modulo(n: Int, divisor: Int) -> Int {
+  opaque
+
+  require divisor > 0
+  claim 0 <= result < divisor
+
+  if n % divisor < 0 { n % divisor + divisor } else { n % divisor }
+}
+
+// The quotient that goes with it.
+pub spec fn quotient(n: Int, divisor: Int) -> Int {
+  opaque
+
+  require divisor > 0
+  claim n == result * divisor + modulo(n, divisor)
+
+  if n % divisor < 0 { n / divisor - 1 } else { n / divisor }
+}
+
+pub proof fn modulo_is(n: Int, divisor: Int, times: Int, rest: Int) {
+  require 0 <= rest < divisor, n == times * divisor + rest
+  claim modulo(n, divisor) == rest
+
+  other = quotient(n, divisor)
+  if times < other { mul_monotonic(times + 1, other, divisor) }
+  if other < times { mul_monotonic(other + 1, times, divisor) }
+  prove times == other
+}
+
+// Barrett's method: multiplying by a reciprocal gives the quotient, or one less.
+pub proof fn quotient_is_close(n: Int, divisor: Int, word: Int, reciprocal: Int, guess: Int) {
+  require 0 <= n <= word, 0 < divisor, 0 < word, 0 <= reciprocal
+  require word - divisor <= reciprocal * divisor <= word
+  require guess * word <= n * reciprocal < (guess + 1) * word
+  claim 0 <= n - guess * divisor < 2 * divisor
+
+  mul_monotonic(reciprocal * divisor, word, n)
+  mul_monotonic(word - divisor, reciprocal * divisor, n)
+  mul_monotonic(guess * word, n * reciprocal, divisor)
+  mul_monotonic(n * reciprocal + 1, (guess + 1) * word, divisor)
+  mul_monotonic(n, word, divisor)
+  if n < guess * divisor { mul_monotonic(n + 1, guess * divisor, word) }
+  if n >= (guess + 2) * divisor { mul_monotonic((guess + 2) * divisor, n, word) }
+}
