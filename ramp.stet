@@ -6,7 +6,7 @@
 part proofs/ramp
 
 import ./display { Channel, Color, Display, Shade, one_level, shade_of }
-import ./numbers { modulo, modulo_is, quotient_is_close }
+import ./numbers { modulo, modulo_is, quotient, quotient_is_close }
 
 // A color, and where it lies, from 0 at the gradient's start to 1 at its end.
 pub data Stop { at: F64, color: Color }
@@ -27,7 +27,7 @@ BadStops is Shown {
   }
 }
 
-const far = 1 << 60
+pub const far = 1 << 60
 
 // How far along a gradient something is. The geometry chooses the unit.
 pub type Position = Int where -far < it < far
@@ -149,17 +149,62 @@ pub inline fn Period.remainder(self, position: Position) -> Int {
 }
 
 // The segments are in order, with no gaps. They cover one period, or else every position.
-pub type Ramp { pub readonly segments: List<Segment>, period: Period? }
+pub type Ramp { pub readonly segments: List<Segment>, pub readonly period: Period? }
+  claim covers(@segments, if @period is not none { 0 } else { -far }, @period?.length else far)
+
+// Whether each position in low..high lies in one of the segments, and no other does.
+pub spec fn covers(segments: [Segment], low: Int, high: Int) -> Bool {
+  segments.size > 0
+    and segments[0].start == low
+    and segments[segments.size - 1].end == high
+    and every i in 1..segments.size { segments[i - 1].end == segments[i].start }
+}
 
 pub fn Ramp.period_length(self) -> Int? { @period?.length }
+
+pub spec fn Ramp.wrapped(self, position: Int) -> Int {
+  if @period is some(period) { modulo(position, period.length) } else { position }
+}
+
+// Which segment holds a position.
+pub spec fn Ramp.index_at(self, position: Int) -> Int {
+  opaque
+
+  claim 0 <= result < @segments.size
+
+  @segments.find_where(segment => @wrapped(position) < segment.end) else 0
+}
+
+pub spec fn Ramp.segment_at(self, position: Int) -> Segment { @segments[@index_at(position)] }
+
+pub spec fn Ramp.offset_at(self, position: Int) -> Int {
+  opaque
+  @wrapped(position) - @segment_at(position).start
+}
+
+// The level that's measured at a position.
+pub spec fn Ramp.level_at(self, channel: Channel, position: Int) -> Int {
+  @segment_at(position).level_at(channel, @offset_at(position))
+}
 
 // One appearance of a segment, at the positions in start..end.
 pub data Stretch { index: Size, start: Int, end: Int }
 
 pub inline fn Stretch.has(self, position: Int) -> Bool { @start <= position < @end }
 
+pub spec fn Ramp.is_stretch(self, stretch: Stretch) -> Bool {
+  stretch.index < @segments.size
+    and stretch.end - stretch.start == @segments[stretch.index].length()
+    and @wrapped(stretch.start) == @segments[stretch.index].start
+    and stretch.start < far
+    and stretch.end > -far
+}
+
 pub fn Ramp.new(stops: [Stop], length: Length, spread: Spread, display: Display) -> Ramp
     fails BadStops {
+  claim succeeds == are_in_order(stops)
+  claim never panics
+
   check_stops(stops)
   match spread {
     :pad => Ramp { segments: segments_of(stops, length, -far, far, display), period: none }
@@ -169,29 +214,64 @@ pub fn Ramp.new(stops: [Stop], length: Length, spread: Spread, display: Display)
     }
     :reflect => {
       forward = segments_of(stops, length, 0, length, display)
-      backward = forward.reversed().map(segment => {
-        Segment(2 * length - segment.end, 2 * length - segment.start, segment.to, segment.from)
-      })
-
-      Ramp { segments: forward + backward, period: Period(2 * length) }
+      Ramp { segments: with_mirror_image(forward, length), period: Period(2 * length) }
     }
   }
 }
 
+fn with_mirror_image(forward: [Segment], length: Length) -> List<Segment> {
+  proved require covers(forward, 0, length)
+  claim result.size == 2 * forward.size, covers(result, 0, 2 * length)
+  claim every i in 0..forward.size { result[i] == forward[i] }
+  claim every i in 0..forward.size { result[result.size - 1 - i].mirrors(forward[i], length) }
+  claim never panics
+
+  prove every i in 0..forward.size { 0 <= forward[i].start and forward[i].end <= length } by {
+    are_ordered(forward, 0, length, 0, i)
+    are_ordered(forward, 0, length, i, forward.size - 1)
+  }
+
+  List.filled_by(2 * forward.size, i => {
+    if i < forward.size { return forward[i] }
+    segment = forward[2 * forward.size - 1 - i]
+    Segment(2 * length - segment.end, 2 * length - segment.start, segment.to, segment.from)
+  })
+}
+
+spec fn Segment.mirrors(self, other: Segment, length: Int) -> Bool {
+  @start == 2 * length - other.end
+    and @end == 2 * length - other.start
+    and @from == other.to
+    and @to == other.from
+}
+
 // Finds the stretch that holds a position. One that's exactly on a stop belongs to what follows.
 pub fn Ramp.locate(self, position: Position) -> Stretch {
+  claim @is_stretch(result), result.has(position)
+  claim never panics
+  claim terminates
+
   (index, offset) = @place(position)
+  proof @stretch_starts(position)
   start = position - offset
   Stretch { index, start, end: start + @segments[index].length() }
 }
 
 // Brings a position into the first period, if the ramp repeats.
 pub inline fn Ramp.wrap(self, position: Position) -> Bound {
+  claim result == @wrapped(position)
+  claim never panics
+
   if @period is some(period) { period.remainder(position) } else { position }
 }
 
 // The same as `locate`, as a segment's index and the offset into it.
 pub inline fn Ramp.place(self, position: Position) -> (Size, Int) {
+  claim result.0 == @index_at(position), result.1 == @offset_at(position)
+  claim 0 <= result.1 < @segments[result.0].length()
+  claim never panics
+  claim terminates
+
   wrapped = @wrap(position)
 
   // One run is usually near the last, so the processor guesses where a scan will stop.
@@ -200,28 +280,56 @@ pub inline fn Ramp.place(self, position: Position) -> (Size, Int) {
     index = @segments.partition_point(segment => segment.end <= wrapped)
   }
 
-  while @segments[index].end <= wrapped { index += 1 }
+  while @segments[index].end <= wrapped {
+    invariant index < @segments.size and @segments[index].start <= wrapped
+
+    index += 1
+  }
+
+  proof @is_found(position, index)
   (index, wrapped - @segments[index].start)
 }
 
 // The same, but quicker if the position lies in a stretch that's already known, or next to it.
 pub inline fn Ramp.locate_near(self, known: Stretch, position: Position) -> Stretch {
+  claim if @is_stretch(known) { @is_stretch(result) and result.has(position) }
+
   if known.has(position) { return known }
   neighbor = if position < known.start { @before(known) } else { @after(known) }
   if neighbor.has(position) { neighbor } else { @locate(position) }
 }
 
 inline fn Ramp.before(self, stretch: Stretch) -> Stretch {
+  claim if @is_stretch(stretch) and stretch.start > -far { @is_stretch(result) }
+
+  proof if @is_stretch(stretch) and stretch.start > -far {
+    @has_one_before(stretch.start, stretch.index)
+  }
+
   index = (if stretch.index == 0 { @segments.size } else { stretch.index }) - 1
   Stretch { index, start: stretch.start - @segments[index].length(), end: stretch.start }
 }
 
 inline fn Ramp.after(self, stretch: Stretch) -> Stretch {
+  claim if @is_stretch(stretch) and stretch.end < far { @is_stretch(result) }
+
+  proof if @is_stretch(stretch) and stretch.end < far {
+    @has_one_after(stretch.start, stretch.index)
+  }
+
   index = if stretch.index + 1 == @segments.size { 0 } else { stretch.index + 1 }
   Stretch { index, start: stretch.end, end: stretch.end + @segments[index].length() }
 }
 
+pub spec fn are_in_order(stops: [Stop]) -> Bool {
+  stops.size > 0
+    and (every i in 0..stops.size { 0.0 <= stops[i].at <= 1.0 })
+    and (every i in 1..stops.size { stops[i - 1].at <= stops[i].at })
+}
+
 fn check_stops(stops: [Stop]) fails BadStops {
+  claim succeeds == are_in_order(stops)
+
   if stops.is_empty() { fail :no_stops }
   for index, stop in stops {
     if not (0.0 <= stop.at <= 1.0) { fail :outside_gradient(index) }
@@ -233,16 +341,22 @@ fn check_stops(stops: [Stop]) fails BadStops {
 fn segments_of(
   stops: [Stop],
   length: Length,
-  low: Int,
-  high: Int,
+  low: Bound,
+  high: Bound,
   display: Display,
 ) -> List<Segment> {
-  require not stops.is_empty()
+  proved require are_in_order(stops), low <= 0, length <= high
+  claim covers(result, low, high)
+  claim never panics
 
   var segments = List<Segment>(), start = low, from = shade_of(stops[0].color, display)
   segments.reserve(stops.size + 1)
-  for stop in stops {
+  for i, stop in stops {
+    invariant start == if i == 0 { low } else { position_of(stops[i - 1].at, length) }
+    invariant if segments.is_empty() { start == low } else { covers(segments, low, start) }
+
     (end, to) = (position_of(stop.at, length), shade_of(stop.color, display))
+    proof if i > 0 { positions_keep_order(stops[i - 1].at, stop.at, length) }
     if start < end { segments.push(Segment(start, end, from, to)) }
     (start, from) = (end, to)
   }
@@ -252,7 +366,12 @@ fn segments_of(
 }
 
 // The nearest position. The product is taken in integers, since a float can't hold every length.
-fn position_of(at: F64, length: Length) -> Int {
-  scaled = at.ldexp(62).to_int() else panic("the stops were checked")
+pub fn position_of(at: F64, length: Length) -> Int {
+  require 0.0 <= at <= 1.0
+  claim 0 <= result <= length
+  claim never panics
+
+  scaled = at.ldexp(62).to_int() else never
+  proof mul_monotonic(scaled, 1 << 62, length)
   Int((i128(scaled) * length + (1 << 61)) >> 62)
 }

@@ -56,3 +56,116 @@ proof fn share_is_close(change: Int, offset: Int, length: Int, fraction: Int, sh
   mul_monotonic(change, 1 << 30, shortfall)
   mul_monotonic(-(1 << 30), change, shortfall)
 }
+
+proof fn positions_keep_order(first: F64, second: F64, length: Length) {
+  require 0.0 <= first <= second <= 1.0
+  claim position_of(first, length) <= position_of(second, length)
+
+  prove 0.0 <= first.ldexp(62) <= second.ldexp(62) <= 5e18
+
+  (less, more) = (first.ldexp(62).to_int() else 0, second.ldexp(62).to_int() else 0)
+  prove less <= more
+  mul_monotonic(less, more, length)
+}
+
+pub proof fn are_ordered(segments: [Segment], low: Int, high: Int, i: Int, j: Int) {
+  require covers(segments, low, high), 0 <= i <= j < segments.size
+  decreases j
+  claim i == j or segments[i].end <= segments[j].start
+
+  if i < j { are_ordered(segments, low, high, i, j - 1) }
+}
+
+pub proof fn Ramp.is_ordered(self, i: Int, j: Int) {
+  require 0 <= i <= j < @segments.size
+  claim i == j or @segments[i].end <= @segments[j].start
+
+  are_ordered(@segments, @segments[0].start, @segments[@segments.size - 1].end, i, j)
+}
+
+// Every position lies in its segment.
+pub proof fn Ramp.holds(self, position: Int) {
+  require -far < position < far
+  claim @offset_at(position) == @wrapped(position) - @segment_at(position).start
+  claim 0 <= @offset_at(position) < @segment_at(position).length()
+
+  prove @wrapped(position) < @segments[@segments.size - 1].end
+
+  unfold @index_at(position)
+  index = @index_at(position)
+  if index > 0 { prove @segments[index - 1].end <= @wrapped(position) }
+}
+
+// And it lies in no other.
+pub proof fn Ramp.is_found(self, position: Int, index: Int) {
+  require -far < position < far, 0 <= index < @segments.size
+  require @segments[index].start <= @wrapped(position) < @segments[index].end
+  claim @index_at(position) == index
+  claim @offset_at(position) == @wrapped(position) - @segments[index].start
+
+  @holds(position)
+  @is_ordered(min(index, @index_at(position)), max(index, @index_at(position)))
+}
+
+// A step that ends in a segment wraps to that place.
+proof fn Ramp.wraps_along(self, position: Int, step: Int, index: Int) {
+  require 0 <= index < @segments.size
+  require @segments[index].start <= @wrapped(position) + step < @segments[index].end
+  claim @wrapped(position + step) == @wrapped(position) + step
+
+  @is_ordered(0, index)
+  @is_ordered(index, @segments.size - 1)
+  if @period is some(period) {
+    times = quotient(position, period.length)
+    modulo_is(position + step, period.length, times, @wrapped(position) + step)
+  }
+}
+
+// The stretch around a position starts where its segment does.
+pub proof fn Ramp.stretch_starts(self, position: Int) {
+  require -far < position < far
+  claim 0 <= @offset_at(position) < @segment_at(position).length()
+  claim @wrapped(position - @offset_at(position)) == @segment_at(position).start
+
+  @holds(position)
+  @wraps_along(position, -@offset_at(position), @index_at(position))
+}
+
+// All the positions in a stretch lie in its segment.
+pub proof fn Ramp.lies_in(self, start: Int, index: Int, position: Int) {
+  require 0 <= index < @segments.size, @wrapped(start) == @segments[index].start
+  require -far < position < far, 0 <= position - start < @segments[index].length()
+  claim @index_at(position) == index, @offset_at(position) == position - start
+
+  @wraps_along(start, position - start, index)
+  @is_found(position, index)
+}
+
+pub proof fn Ramp.has_one_after(self, start: Int, index: Int) {
+  require 0 <= index < @segments.size, @wrapped(start) == @segments[index].start
+  require start + @segments[index].length() < far
+  claim @wrapped(start + @segments[index].length())
+    == @segments[if index + 1 == @segments.size { 0 } else { index + 1 }].start
+
+  length = @segments[index].length()
+  if index + 1 < @segments.size {
+    @wraps_along(start, length, index + 1)
+  } else if @period is some(period) {
+    modulo_is(start + length, period.length, quotient(start, period.length) + 1, 0)
+  }
+}
+
+pub proof fn Ramp.has_one_before(self, start: Int, index: Int) {
+  require 0 <= index < @segments.size, @wrapped(start) == @segments[index].start, start > -far
+
+  spec previous = @segments[(if index == 0 { @segments.size } else { index }) - 1]
+  claim @wrapped(start - previous.length()) == previous.start
+
+  if index > 0 {
+    @wraps_along(start, -previous.length(), index - 1)
+  } else if @period is some(period) {
+    @is_ordered(0, @segments.size - 1)
+    times = quotient(start, period.length) - 1
+    modulo_is(start - previous.length(), period.length, times, previous.start)
+  }
+}
