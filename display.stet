@@ -26,9 +26,46 @@ pub inline fn channels<T: Plain>(value_in: fn(Channel) -> T) -> [T; 3] {
 pub type Shift = Int where 0 <= it <= 16
 
 // Where the channels lie in a pixel, and how many bits they take in all.
-pub data Layout { red_shift: Shift, green_shift: Shift, bits: Int }
+pub type Layout {
+  pub readonly red_shift: Shift,
+  pub readonly green_shift: Shift,
+  pub readonly bits: Int,
+}
+  claim 0 < @green_shift <= 8, 0 <= @red_shift - @green_shift <= 8, 0 <= @bits - @red_shift <= 8
+
+pub spec fn Layout.shift(self, channel: Channel) -> Int {
+  if channel == 0 { @red_shift } else if channel == 1 { @green_shift } else { 0 }
+}
+
+// A channel's highest level.
+pub spec fn Layout.top(self, channel: Channel) -> Int {
+  opaque
+
+  claim 0 <= result <= 255
+
+  (1 << ((if channel == 0 { @bits } else { @shift(channel - 1) }) - @shift(channel))) - 1
+}
+
+pub spec fn Layout.holds(self, shade: Shade) -> Bool {
+  every channel in 0..3 { shade[channel] <= @top(channel) * one_level }
+}
+
+// The level that a display shows for a pixel.
+pub spec fn Layout.unpack(self, pixel: u32, channel: Channel) -> Int {
+  (Int(pixel) >> @shift(channel)) & @top(channel)
+}
 
 pub fn layout_of(display: Display) -> Layout {
+  claim if display is :rgb(red, green, blue) {
+    result.top(0) == (1 << red) - 1
+      and result.top(1) == (1 << green) - 1
+      and result.top(2) == (1 << blue) - 1
+  }
+
+  claim if display is :gray(depth) {
+    result.top(0) == 0 and result.top(1) == 0 and result.top(2) == (1 << depth) - 1
+  }
+
   match display {
     :rgb(red, green, blue) => Layout {
       red_shift: green + blue,
@@ -43,7 +80,23 @@ pub inline fn Layout.pack(self, red: u32, green: u32, blue: u32) -> u32 {
   (red <<% @red_shift) | (green <<% @green_shift) | blue
 }
 
+// Levels that fit their channels don't spill into each other, or beyond the pixel.
+pub proof fn Layout.packs_apart(self, red: u32, green: u32, blue: u32) {
+  require red <= @top(0), green <= @top(1), blue <= @top(2)
+
+  spec pixel = @pack(red, green, blue)
+  claim @unpack(pixel, 0) == red, @unpack(pixel, 1) == green, @unpack(pixel, 2) == blue
+  claim pixel < 1 << @bits
+
+  unfold @top(0)
+  unfold @top(1)
+  unfold @top(2)
+}
+
 pub fn shade_of(color: Color, display: Display) -> Shade {
+  claim layout_of(display).holds(result)
+  claim never panics
+
   (red, green, blue) = (u8(color >> 16), u8.wrap(color >> 8), u8.wrap(color))
   match display {
     :rgb(red_depth, green_depth, blue_depth) => {

@@ -5,7 +5,7 @@
 
 part proofs/ramp
 
-import ./display { Channel, Color, Display, Shade, one_level, shade_of }
+import ./display { Channel, Color, Display, Layout, Shade, layout_of, one_level, shade_of }
 import ./numbers { modulo, modulo_is, quotient, quotient_is_close }
 
 // A color, and where it lies, from 0 at the gradient's start to 1 at its end.
@@ -200,9 +200,77 @@ pub spec fn Ramp.is_stretch(self, stretch: Stretch) -> Bool {
     and stretch.end > -far
 }
 
+pub spec fn Ramp.fits(self, layout: Layout) -> Bool { all_fit(@segments, layout) }
+
+spec fn all_fit(segments: [Segment], layout: Layout) -> Bool {
+  every i in 0..segments.size {
+    layout.holds(segments[i].from) and layout.holds(segments[i].to)
+  }
+}
+
+// Gap i lies between stops i - 1 and i. The first and the last gap reach to `low` and `high`.
+pub spec fn gap_start(stops: [Stop], length: Length, low: Int, gap: Int) -> Int {
+  require are_in_order(stops), 0 <= gap <= stops.size
+
+  if gap == 0 { low } else { position_of(stops[gap - 1].at, length) }
+}
+
+pub spec fn gap_end(stops: [Stop], length: Length, high: Int, gap: Int) -> Int {
+  require are_in_order(stops), 0 <= gap <= stops.size
+
+  if gap == stops.size { high } else { position_of(stops[gap].at, length) }
+}
+
+// Whether each gap that isn't empty is a segment, with the shades of its own two stops.
+spec fn has_gaps(
+  segments: [Segment],
+  stops: [Stop],
+  length: Length,
+  low: Int,
+  high: Int,
+  display: Display,
+  count: Int,
+) -> Bool {
+  require are_in_order(stops), 0 <= count <= stops.size + 1
+
+  every gap in 0..count {
+    if gap_start(stops, length, low, gap) < gap_end(stops, length, high, gap) {
+      any i in 0..segments.size {
+        segments[i].start == gap_start(stops, length, low, gap)
+          and segments[i].end == gap_end(stops, length, high, gap)
+          and segments[i].from == shade_of(stops[max(gap - 1, 0)].color, display)
+          and segments[i].to == shade_of(stops[min(gap, stops.size - 1)].color, display)
+      }
+    }
+  }
+}
+
+pub spec fn Ramp.follows(
+  self,
+  stops: [Stop],
+  length: Length,
+  spread: Spread,
+  display: Display,
+) -> Bool {
+  are_in_order(stops) and match spread {
+    :pad =>
+      @period is none and has_gaps(@segments, stops, length, -far, far, display, stops.size + 1)
+    :repeat => @period?.length == length
+      and has_gaps(@segments, stops, length, 0, length, display, stops.size + 1)
+    :reflect => @period is some(period)
+      and period.length == 2 * length
+      and has_gaps(@segments, stops, length, 0, length, display, stops.size + 1)
+      and every i in 0..@segments.size {
+        @segments[@segments.size - 1 - i].mirrors(@segments[i], length)
+      }
+  }
+}
+
 pub fn Ramp.new(stops: [Stop], length: Length, spread: Spread, display: Display) -> Ramp
     fails BadStops {
   claim succeeds == are_in_order(stops)
+  claim if succeeds { result.fits(layout_of(display)) }
+  claim if succeeds { result.follows(stops, length, spread, display) }
   claim never panics
 
   check_stops(stops)
@@ -223,7 +291,7 @@ fn with_mirror_image(forward: [Segment], length: Length) -> List<Segment> {
   proved require covers(forward, 0, length)
   claim result.size == 2 * forward.size, covers(result, 0, 2 * length)
   claim every i in 0..forward.size { result[i] == forward[i] }
-  claim every i in 0..forward.size { result[result.size - 1 - i].mirrors(forward[i], length) }
+  claim every i in 0..result.size { result[result.size - 1 - i].mirrors(result[i], length) }
   claim never panics
 
   prove every i in 0..forward.size { 0 <= forward[i].start and forward[i].end <= length } by {
@@ -243,6 +311,30 @@ spec fn Segment.mirrors(self, other: Segment, length: Int) -> Bool {
     and @end == 2 * length - other.start
     and @from == other.to
     and @to == other.from
+}
+
+// Where a position lies in the gradient itself, once its repeats are taken away.
+pub spec fn folded(position: Int, length: Length, spread: Spread) -> Int {
+  match spread {
+    :pad => position
+    :repeat => modulo(position, length)
+    :reflect => min(modulo(position, 2 * length), 2 * length - 1 - modulo(position, 2 * length))
+  }
+}
+
+// Whether a position lies in a gap, or in any repeat of it.
+pub spec fn is_in_gap(
+  position: Int,
+  stops: [Stop],
+  length: Length,
+  spread: Spread,
+  gap: Int,
+) -> Bool {
+  require are_in_order(stops), 0 <= gap <= stops.size
+
+  gap_start(stops, length, -far, gap)
+    <= folded(position, length, spread)
+    < gap_end(stops, length, far, gap)
 }
 
 // Finds the stretch that holds a position. One that's exactly on a stop belongs to what follows.
@@ -346,13 +438,17 @@ fn segments_of(
   display: Display,
 ) -> List<Segment> {
   proved require are_in_order(stops), low <= 0, length <= high
-  claim covers(result, low, high)
+  claim covers(result, low, high), all_fit(result, layout_of(display))
+  claim has_gaps(result, stops, length, low, high, display, stops.size + 1)
   claim never panics
 
   var segments = List<Segment>(), start = low, from = shade_of(stops[0].color, display)
   segments.reserve(stops.size + 1)
   for i, stop in stops {
-    invariant start == if i == 0 { low } else { position_of(stops[i - 1].at, length) }
+    invariant start == gap_start(stops, length, low, i)
+    invariant from == shade_of(stops[max(i - 1, 0)].color, display)
+    invariant all_fit(segments, layout_of(display))
+    invariant has_gaps(segments, stops, length, low, high, display, i)
     invariant if segments.is_empty() { start == low } else { covers(segments, low, start) }
 
     (end, to) = (position_of(stop.at, length), shade_of(stop.color, display))

@@ -169,3 +169,36 @@ pub proof fn Ramp.has_one_before(self, start: Int, index: Int) {
     modulo_is(start - previous.length(), period.length, times, previous.start)
   }
 }
+
+// A position between two stops lies in a segment that has those two shades.
+pub proof fn Ramp.has_shades_of_gap(
+  self,
+  stops: [Stop],
+  length: Length,
+  spread: Spread,
+  display: Display,
+  position: Position,
+  gap: Int,
+) {
+  require @follows(stops, length, spread, display), 0 <= gap <= stops.size
+  require is_in_gap(position, stops, length, spread, gap)
+
+  spec before = shade_of(stops[max(gap - 1, 0)].color, display)
+  spec after = shade_of(stops[min(gap, stops.size - 1)].color, display)
+  spec segment = @segment_at(position)
+  claim segment.from == before and segment.to == after
+    or segment.from == after and segment.to == before
+
+  (low, high) = if spread is :pad { (-far, far) } else { (0, length) }
+  (start, end) = (gap_start(stops, length, low, gap), gap_end(stops, length, high, gap))
+  prove start <= folded(position, length, spread) < end
+  prove @segments.any(s => s.start == start and s.end == end and s.from == before and s.to == after)
+  index = @segments.find_where(
+    s => s.start == start and s.end == end and s.from == before and s.to == after
+  ) else 0
+  if @wrapped(position) == folded(position, length, spread) {
+    @is_found(position, index)
+  } else {
+    @is_found(position, @segments.size - 1 - index)
+  }
+}
