@@ -1,7 +1,10 @@
 // The pieces that a row is cut into, and the curve that's stepped across each.
 
-import ./display { Level }
+part proofs/cell
+
+import ./display { Level, one_level }
 import ./geometry { Column }
+import ./numbers { wrapped }
 import ./ramp { Position }
 
 // A cell is 2^scale pixels wide. Any wider, and a Parabola's rounding would grow too large.
@@ -28,11 +31,36 @@ pub inline fn Cell.half_with(self, x: Int, halfway: Position) -> Cell {
 }
 
 // A channel's level at the i-th pixel of a cell is start + slope * i + bend * i^2, modulo 2^32.
-// Rounding those leaves it within 1/500 of a level, which is less than any threshold of the dither,
-// so a level at either end of its range can't spill over.
 pub data Parabola { start: u32, slope: u32, bend: u32 }
 
-pub inline fn Parabola.new(first: Int, halfway: Int, last: Int, scale: Scale) -> Parabola {
+// Rounding a parabola may carry it this far beyond its levels. That's less than any threshold of
+// the dither, so a level at either end of its range can't spill over.
+pub const overshoot = one_level / 500
+
+// The same in numbers that don't wrap, for the parabola through a cell's ends and its middle.
+pub spec fn curve_at(first: Int, halfway: Int, last: Int, scale: Scale, i: Int) -> Int {
+  opaque
+  first + slope_of(first, halfway, last, scale) * i + bend_of(first, halfway, last, scale) * i * i
+}
+
+pub spec fn slope_of(first: Int, halfway: Int, last: Int, scale: Scale) -> Int {
+  (4 * halfway - 3 * first - last + (1 << (scale - 1))) >> scale
+}
+
+pub spec fn bend_of(first: Int, halfway: Int, last: Int, scale: Scale) -> Int {
+  (first - 2 * halfway + last + (1 << (2 * scale - 2))) >> (2 * scale - 1)
+}
+
+pub spec fn Parabola.is_through(self, first: Int, halfway: Int, last: Int, scale: Scale) -> Bool {
+  @start == wrapped(first)
+    and @slope == wrapped(slope_of(first, halfway, last, scale))
+    and @bend == wrapped(bend_of(first, halfway, last, scale))
+}
+
+pub inline fn Parabola.new(first: Level, halfway: Level, last: Level, scale: Scale) -> Parabola {
+  claim result.is_through(first, halfway, last, scale)
+  claim never panics
+
   Parabola {
     start: u32.wrap(first),
     slope: u32.wrap(rounded_shift(4 * halfway - 3 * first - last, scale)),

@@ -20,6 +20,9 @@ pub spec fn quotient(n: Int, divisor: Int) -> Int {
   if n % divisor < 0 { n / divisor - 1 } else { n / divisor }
 }
 
+// What 32 bits keep of a number.
+pub spec fn wrapped(n: Int) -> u32 { u32(n & 0xffff_ffff) }
+
 pub proof fn modulo_is(n: Int, divisor: Int, times: Int, rest: Int) {
   require 0 <= rest < divisor, n == times * divisor + rest
   claim modulo(n, divisor) == rest

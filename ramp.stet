@@ -5,7 +5,7 @@
 
 part proofs/ramp
 
-import ./display { Channel, Color, Display, Layout, Shade, layout_of, one_level, shade_of }
+import ./display { Channel, Color, Display, Layout, Level, Shade, layout_of, one_level, shade_of }
 import ./numbers { modulo, modulo_is, quotient, quotient_is_close }
 
 // A color, and where it lies, from 0 at the gradient's start to 1 at its end.
@@ -84,7 +84,7 @@ pub spec fn Segment.fraction_at(self, offset: Int) -> Int {
   offset * @scale * @reciprocal / (1 << 64)
 }
 
-pub inline fn Segment.level(self, channel: Channel, fraction: Fraction) -> Int {
+pub inline fn Segment.level(self, channel: Channel, fraction: Fraction) -> Level {
   claim min(@from[channel], @to[channel]) <= result <= max(@from[channel], @to[channel])
   claim result == @level_by(channel, fraction)
 
