@@ -1,6 +1,9 @@
 // The direction of a vector, in integers and with no division.
 
+part proofs/angle
+
 import ./lanes { Lanes, high_product, lane_count, lanes, magnitude, signed }
+import ./numbers { size_of }
 
 // A degree is a whole number of units, so that 3 or 6 repeats of a sweep close exactly.
 pub const degree = 1 << 22
@@ -23,7 +26,7 @@ fn arctangent_table() -> [u32; 1026] {
   var angles = [u32(0); 1026]
   for i, edit angle in angles {
     units = (F64(i) / 1024.0).atan().to_degrees() * F64(degree)
-    angle = u32(units.round().to_int() else panic("an arctangent is finite"))
+    angle = u32(units.round().to_int_clamped(0, turn))
   }
 
   angles
@@ -38,9 +41,51 @@ fn reciprocal_table() -> [u32; 256] {
   guesses
 }
 
+// What `angle_of` gives, written with division.
+pub spec fn angle_at(x: Int, y: Int) -> Int {
+  opaque
+  if y == 0 {
+    return if x < 0 { turn / 2 } else { 0 }
+  }
+
+  in_quadrant = quadrant_angle(size_of(x), size_of(y))
+  in_half = if x < 0 { turn / 2 - in_quadrant } else { in_quadrant }
+  if y < 0 { turn - max(in_half, 1) } else { in_half }
+}
+
+spec fn quadrant_angle(across: Int, down: Int) -> Int {
+  require 0 <= across, 0 < down
+
+  in_octant = arctangent_of(ratio_of(min(across, down), max(across, down)))
+  if down > across { turn / 4 - in_octant } else { in_octant }
+}
+
+spec fn arctangent_of(tangent: Int) -> Int {
+  opaque
+
+  require 0 <= tangent <= 1 << ratio_bits
+
+  (low, high) = (arctangents[tangent >> rest_bits], arctangents[(tangent >> rest_bits) + 1])
+  low + (((high - low) * (tangent % (1 << rest_bits))) >> rest_bits)
+}
+
+spec fn ratio_of(small: Int, large: Int) -> Int {
+  opaque
+
+  require 0 <= small <= large, 0 < large
+  claim 0 <= result <= 1 << ratio_bits
+
+  small * (1 << ratio_bits) / large
+}
+
 // The angle from the x axis toward the y axis, to within 1e-7 radians. It's exact at multiples of
 // 45 degrees, and the same all along a ray. The zero vector's is 0.
 pub inline fn angle_of(x: Offset, y: Offset) -> Angle {
+  claim result == angle_at(x, y)
+  claim never panics
+
+  proof angle_turns_one_way(x, x, y)
+  proof unfold angle_at(x, y)
   (across, down) = (x.abs(), y.abs())
   if down == 0 {
     return if x < 0 { turn / 2 } else { 0 }
@@ -55,6 +100,12 @@ pub inline fn angle_of(x: Offset, y: Offset) -> Angle {
 }
 
 inline fn arctangent(tangent: Int) -> Int {
+  require 0 <= tangent <= 1 << ratio_bits
+  claim result == arctangent_of(tangent), 0 <= result <= turn / 8
+  claim never panics
+
+  proof arctangent_is_between(tangent)
+  proof unfold arctangent_of(tangent)
   (index, rest) = (tangent >> rest_bits, tangent & ((1 << rest_bits) - 1))
   (low, high) = (Int(arctangents[index]), Int(arctangents[index + 1]))
   low + (((high - low) * rest) >> rest_bits)
@@ -63,18 +114,43 @@ inline fn arctangent(tangent: Int) -> Int {
 // small / large with `ratio_bits` bits of fraction, rounded down.
 inline fn ratio(small: Offset, large: Offset) -> Int {
   require 0 <= small <= large, 0 < large
+  claim result == ratio_of(small, large), 0 <= result <= 1 << ratio_bits
+  claim never panics
 
   shift = 31 - large.bit_width()
   (dividend, divisor) = (small << shift, large << shift)
 
+  prove 1 << 30 <= divisor < 1 << 31
+  proof mul_monotonic(small, large, 1 << shift)
+  proof guess_is_close(divisor)
+
   // Each of Newton's steps doubles the bits that are right, and stays below the true reciprocal.
   var reciprocal = Int(reciprocals[(divisor >> 22) - 256])
-  for _ in 0..2 {
+  for _step in 0..2 {
+    spec most = if _step == 0 {
+      1 << 54
+    } else if _step == 1 {
+      (1 << 46) + (1 << 32)
+    } else {
+      (1 << 32) - 1
+    }
+
+    invariant 0 <= reciprocal, 0 <= shortfall(divisor, reciprocal) <= most
+
+    proof if _step == 0 {
+      newton_improves(divisor, reciprocal, 1 << 54)
+    } else {
+      newton_improves(divisor, reciprocal, (1 << 46) + (1 << 32))
+    }
+
     reciprocal += (reciprocal * (((1 << 62) - divisor * reciprocal) >> 24)) >> 38
   }
 
+  proof estimate_is_close(dividend, divisor, reciprocal)
   estimate = (dividend * reciprocal) >> 32
-  estimate + Int((estimate + 1) * divisor <= dividend << ratio_bits)
+  exact = estimate + Int((estimate + 1) * divisor <= dividend << ratio_bits)
+  proof ratio_is(small, large, 1 << shift, exact)
+  exact
 }
 
 // `angle_of` for 16 vectors that share a y. Their sides have to be under 2^20.

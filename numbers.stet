@@ -20,6 +20,8 @@ pub spec fn quotient(n: Int, divisor: Int) -> Int {
   if n % divisor < 0 { n / divisor - 1 } else { n / divisor }
 }
 
+pub spec fn size_of(n: Int) -> Int { max(n, -n) }
+
 // What 32 bits keep of a number.
 pub spec fn wrapped(n: Int) -> u32 { u32(n & 0xffff_ffff) }
 
