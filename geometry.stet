@@ -1,10 +1,13 @@
 // A gradient's geometry, which gives each pixel a position along the ramp.
 
+part proofs/geometry
+
 import math { tau }
-import ./angle { Angle, Offset, angle_of, degree, turn }
-import ./cell { Cell }
+import ./angle { Angle, Offset, angle_at, angle_of, angle_turns_one_way, degree, turn }
+import ./cell { Cell, widest }
 import ./lanes { Lanes, lanes }
-import ./ramp { Length, Position, Stretch }
+import ./numbers { size_of }
+import ./ramp { Length, Position, Stretch, far }
 
 // This is as far as a product of two distances, in subpixels, safely fits in an Int.
 pub const max_coordinate = 1_000_000
@@ -56,6 +59,8 @@ pub type Field {
 }
 
 pub fn Field.new(geometry: Geometry) -> Field fails BadGeometry {
+  claim never panics
+
   match geometry {
     :linear(from, to) => {
       dx = to_subpixels(to.x) - to_subpixels(from.x)
@@ -85,13 +90,38 @@ fn to_subpixels(pixels: F64) -> Subpixel fails BadGeometry {
 }
 
 fn to_angle_units(degrees: F64) -> Int fails BadGeometry {
+  claim if succeeds { size_of(result) <= max_coordinate * degree }
+
   limit = max_coordinate * degree
   (degrees * F64(degree)).round().to_int(-limit, limit) else fail :out_of_range
 }
 
 // The position of a pixel's center.
+pub spec fn Field.position_at(self, x: Column, y: Coordinate) -> Int {
+  opaque
+
+  claim -far / 2 < result < far / 2
+  claim @shape is :linear(_, _) or 0 <= result < turn
+
+  (dx, dy) = (@across(x), @down(y))
+  proof angle_turns_one_way(dx, dx, dy)
+  match @shape {
+    :linear(axis_x, axis_y) => dx * axis_x + dy * axis_y
+    :radial => @reach_at(x, y).isqrt()
+    :sweep(start, is_clockwise) => {
+      ((if is_clockwise { angle_at(dx, dy) - start } else { start - angle_at(dx, dy) }) + turn)
+        % turn
+    }
+  }
+}
+
 pub inline fn Field.position(self, x: Column, y: Coordinate) -> Position {
+  claim result == @position_at(x, y)
+  claim never panics
+
+  proof unfold @position_at(x, y)
   (dx, dy) = (offset(x, @origin_x), offset(y, @origin_y))
+  prove dx * dx + dy * dy == @reach_at(x, y)
   match @shape {
     :linear(axis_x, axis_y) => @along(axis_x, axis_y, x, y)
     :radial => (dx * dx + dy * dy).isqrt()
@@ -111,6 +141,8 @@ pub inline fn Field.along(
   x: Column,
   y: Coordinate,
 ) -> Position {
+  claim if @shape == :linear(axis_x, axis_y) { result == @position_at(x, y) }
+
   offset(x, @origin_x) * axis_x + offset(y, @origin_y) * axis_y
 }
 
@@ -135,20 +167,84 @@ pub type Reach = Int where 0 <= it <= unreachable
 // No pixel is this far away.
 pub const unreachable = 1 << 60
 
+pub spec fn Field.reach_at(self, x: Column, y: Coordinate) -> Int { @reach_across(@across(x), y) }
+
+pub spec fn Field.reach_across(self, across: Offset, y: Coordinate) -> Int {
+  opaque
+
+  claim 0 <= result < unreachable / 2
+
+  proof squares_keep_order(across, (1 << 29) - 1)
+  proof squares_keep_order(@down(y), (1 << 29) - 1)
+
+  across * across + @down(y) * @down(y)
+}
+
+// How near to the origin's column, and how far from it, a row comes between two columns.
+pub spec fn Field.nearest(self, left: Column, right: Column) -> Int {
+  max(0, max(@across(left), -@across(right)))
+}
+
+pub spec fn Field.farthest(self, left: Column, right: Column) -> Int {
+  max(-@across(left), @across(right))
+}
+
+pub spec fn Field.nearest_reach(self, left: Column, right: Column, y: Coordinate) -> Int {
+  @reach_across(@nearest(left, right), y)
+}
+
+pub spec fn Field.farthest_reach(self, left: Column, right: Column, y: Coordinate) -> Int {
+  @reach_across(@farthest(left, right), y)
+}
+
 pub inline fn Field.reach(self, x: Column, y: Coordinate) -> Reach {
+  claim result == @reach_at(x, y)
+  claim never panics
+
+  proof unfold @reach_across(@across(x), y)
   (dx, dy) = (offset(x, @origin_x), offset(y, @origin_y))
   dx * dx + dy * dy
 }
 
 // The least and the greatest reach between two columns of a row.
 pub inline fn Field.reaches(self, left: Column, right: Column, y: Coordinate) -> (Reach, Reach) {
+  claim result.0 == @nearest_reach(left, right, y), result.1 == @farthest_reach(left, right, y)
+  claim never panics
+
+  proof unfold @reach_across(@nearest(left, right), y)
+  proof unfold @reach_across(@farthest(left, right), y)
   (first, last, dy) = (offset(left, @origin_x), offset(right, @origin_x), offset(y, @origin_y))
-  (near, far) = (max(0, max(first, -last)), max(-first, last))
-  (near * near + dy * dy, far * far + dy * dy)
+  (near, away) = (max(0, max(first, -last)), max(-first, last))
+  (near * near + dy * dy, away * away + dy * dy)
 }
 
 // Whether a stretch that holds the positions at both ends of a cell holds all those in between.
+pub spec fn Field.keeps_to(
+  self,
+  start: Int,
+  end: Int,
+  left: Column,
+  right: Column,
+  y: Coordinate,
+) -> Bool {
+  match @shape {
+    :linear(_, _) => true
+    :radial => @across(left) >= 0 or @across(right) <= 0 or start <= size_of(@down(y)) < end
+    :sweep(_, _) => size_of(@position_at(right, y) - @position_at(left, y)) < turn / 2
+  }
+}
+
+pub spec fn Field.has_cell(self, cell: Cell, y: Coordinate) -> Bool {
+  -max_coordinate - 512 <= cell.left <= max_coordinate + 512
+    and cell.first == @position_at(cell.left, y)
+    and cell.last == @position_at(cell.left + (1 << cell.scale), y)
+}
+
 pub inline fn Field.stays_in(self, stretch: Stretch, cell: Cell, y: Coordinate) -> Bool {
+  claim if @has_cell(cell, y) {
+    result == @keeps_to(stretch.start, stretch.end, cell.left, cell.left + (1 << cell.scale), y)
+  }
+
   match @shape {
     :linear(_, _) => true
     // The distance falls and then rises again where a row passes the center.
@@ -164,6 +260,8 @@ pub inline fn Field.stays_in(self, stretch: Stretch, cell: Cell, y: Coordinate) 
 // The least reach at which a parabola through the ends and the middle of `width` pixels stays
 // within `error` of their true positions.
 pub fn Field.smooth_from(self, width: Int, error: F64) -> Reach {
+  require 0 < width <= 1 << widest
+
   // It's out by at most this much times the third derivative, which for a distance r is under
   // 1.16 / r^2, and for an angle is at most 2 / r^3.
   factor = F64(width * subpixels).powi(3) / 124.0
@@ -177,6 +275,8 @@ pub fn Field.smooth_from(self, width: Int, error: F64) -> Reach {
 // The least reach at which a band of this many positions is at least `pixels` wide. Only a sweep's
 // bands widen as they go out.
 pub fn Field.wider_from(self, positions: F64, pixels: F64) -> Reach {
+  claim @shape is :sweep(_, _) or result == 0 or result == unreachable
+
   width = pixels * F64(subpixels)
   match @shape {
     :linear(_, _) => if positions >= width * F64(@length).sqrt() { 0 } else { unreachable }
