@@ -41,8 +41,44 @@ spec fn is_safe_threshold(added: u32) -> Bool {
 }
 
 // What to add to a channel at a pixel. Without dither, it rounds to the nearest level.
+pub spec fn threshold_at(x: Int, y: Int, is_dithered: Bool) -> u32 {
+  claim is_safe_threshold(result)
+
+  if is_dithered { threshold_of(x & 7, y & 7) } else { u32(one_level / 2) }
+}
+
+spec fn threshold_of(column: Int, row: Int) -> u32 {
+  opaque
+
+  require 0 <= column < 8, 0 <= row < 8
+  claim is_safe_threshold(result)
+
+  thresholds[(row + 1) * row_size + column]
+}
+
+proof fn rows_repeat(x: Int, y: Int, is_dithered: Bool, k: Int) {
+  require 0 <= k < lane_count,
+    Int.min_value() <= x <= Int.max_value(),
+    Int.min_value() <= y <= Int.max_value()
+  claim thresholds[place_of(x, y, is_dithered) + k] == threshold_at(x + k, y, is_dithered)
+
+  if is_dithered {
+    table_repeats((x & 7) + k, y & 7)
+    prove (x + k) & 7 == ((x & 7) + k) % 8
+    unfold threshold_of((x + k) & 7, y & 7)
+  }
+}
+
+proof fn table_repeats(column: Int, row: Int) {
+  require 0 <= column < row_size, 0 <= row < 8
+  claim thresholds[(row + 1) * row_size + column] == thresholds[(row + 1) * row_size + column % 8]
+
+  cases row, column
+}
+
 pub inline fn threshold(x: Int, y: Int, is_dithered: Bool) -> u32 {
   claim is_safe_threshold(result)
+  claim result == threshold_at(x, y, is_dithered) by { rows_repeat(x, y, is_dithered, 0) }
 
   thresholds[place_of(x, y, is_dithered)]
 }
@@ -50,6 +86,9 @@ pub inline fn threshold(x: Int, y: Int, is_dithered: Bool) -> u32 {
 // The same for 8 pixels, from x onward. They hold for every later 8 too.
 pub inline fn eight_thresholds(x: Int, y: Int, is_dithered: Bool) -> [u32; 8] {
   claim every k in 0..8 { is_safe_threshold(result[k]) }
+  claim every k in 0..8 { result[k] == threshold_at(x + k, y, is_dithered) } by {
+    rows_repeat(x, y, is_dithered, k)
+  }
 
   place = place_of(x, y, is_dithered)
   var added = [u32(0); 8]
@@ -60,6 +99,9 @@ pub inline fn eight_thresholds(x: Int, y: Int, is_dithered: Bool) -> [u32; 8] {
 // The same for 16.
 pub inline fn lane_thresholds(x: Int, y: Int, is_dithered: Bool) -> Lanes {
   claim every k in 0..lane_count { is_safe_threshold(result[k]) }
+  claim every k in 0..lane_count { result[k] == threshold_at(x + k, y, is_dithered) } by {
+    rows_repeat(x, y, is_dithered, k)
+  }
 
   place = place_of(x, y, is_dithered)
   lanes(k => thresholds[place + k])
@@ -67,6 +109,9 @@ pub inline fn lane_thresholds(x: Int, y: Int, is_dithered: Bool) -> Lanes {
 
 // For each of a segment's channels, given their slopes, the least reach at which it's dithered.
 pub fn dither_reaches(slopes: [F64; 3], field: Field) -> [Reach; 3] {
+  claim field.shape is :sweep(_, _)
+    or every c in 0..3 { result[c] == 0 or result[c] == unreachable }
+
   var reaches: [Reach; 3] = [0; 3], nearest: Reach? = none
   for channel in 0..3 {
     if slopes[channel] == 0.0 { continue }

@@ -37,6 +37,8 @@ pub data Packer { red_drop: Drop, green_drop: Drop, above_green: u32, above_blue
 type Drop = u32 where it <= level_bits
 
 pub fn Packer.new(layout: Layout) -> Packer {
+  claim never panics
+
   Packer {
     red_drop: u32(level_bits - layout.red_shift),
     green_drop: u32(level_bits - layout.green_shift),

@@ -11,7 +11,7 @@
 import ./cell { Cell, Parabola, Scale, narrowest, widest }
 import ./display { Display, Layout, layout_of, level_bits }
 import ./dither { dither_reaches, eight_thresholds, threshold }
-import ./geometry { Coordinate, Field, Reach, max_coordinate }
+import ./geometry { Coordinate, Field, Reach, max_coordinate, unreachable }
 import ./lanes { Packer }
 import ./ramp { Position, Ramp, Segment, Stretch }
 
@@ -45,7 +45,16 @@ pub data Style {
   step_from: [Reach; widest + 1],  // For each scale of cell.
 }
 
+// Only a sweep's dither starts partway out, and a straight line never bends too much.
+pub spec fn Style.suits(self, field: Field) -> Bool {
+  (field.shape is :sweep(_, _)
+      or every c in 0..3 { @dither_from[c] == 0 or @dither_from[c] == unreachable })
+    and (field.shape is not :linear(_, _) or every scale in 0..=widest { @step_from[scale] == 0 })
+}
+
 fn Style.new(segment: Segment, field: Field) -> Style {
+  claim result.suits(field)
+
   slopes = [segment.slope(0), segment.slope(1), segment.slope(2)]
   steepest = max(slopes[0], max(slopes[1], slopes[2]))
   var step_from: [Reach; widest + 1] = [0; widest + 1]
@@ -59,9 +68,22 @@ fn Style.new(segment: Segment, field: Field) -> Style {
 }
 
 // All that painting needs to know, worked out beforehand.
-pub data Plan { field: Field, ramp: Ramp, styles: List<Style>, layout: Layout, packer: Packer }
+pub type Plan {
+  pub readonly field: Field,
+  pub readonly ramp: Ramp,
+  pub readonly styles: List<Style>,
+  pub readonly layout: Layout,
+  pub readonly packer: Packer,
+}
+  claim @styles.size == @ramp.segments.size
+  claim every i in 0..@styles.size { @styles[i].suits(@field) }
+  claim @ramp.fits(@layout), @packer == Packer(@layout)
 
 pub fn Plan.new(field: Field, take ramp: Ramp, display: Display) -> Plan {
+  proved require ramp.fits(layout_of(display))
+  claim result.field == field, identical(result.ramp, ramp), result.layout == layout_of(display)
+  claim never panics
+
   styles = ramp.segments.map(segment => Style(segment, field))
   layout = layout_of(display)
   Plan { field, ramp, styles, layout, packer: Packer(layout) }
