@@ -70,10 +70,29 @@ pub inline fn Parabola.new(first: Level, halfway: Level, last: Level, scale: Sca
 
 inline fn rounded_shift(n: Int, bits: Int) -> Int { (n + (1 << (bits - 1))) >> bits }
 
-pub inline fn Parabola.at(self, i: u32) -> u32 { @start +% i *% @slope +% (i *% i) *% @bend }
+pub spec fn Parabola.value(self, i: Int) -> u32 {
+  opaque
+  wrapped(@start + @slope * i + @bend * i * i)
+}
+
+// How much the level changes from pixel i to pixel i + n.
+pub spec fn Parabola.gain(self, i: Int, n: Int) -> u32 {
+  opaque
+  wrapped(@slope * n + @bend * n * (2 * i + n))
+}
+
+pub inline fn Parabola.at(self, i: u32) -> u32 {
+  claim result == @value(i) by { unfold @value(i) }
+
+  @start +% i *% @slope +% (i *% i) *% @bend
+}
 
 // How much the level changes from pixel i to pixel i + 8.
-pub inline fn Parabola.difference(self, i: u32) -> u32 { 8 *% @slope +% (16 *% i +% 64) *% @bend }
+pub inline fn Parabola.difference(self, i: u32) -> u32 {
+  claim result == @gain(i, 8) by { unfold @gain(i, 8) }
+
+  8 *% @slope +% (16 *% i +% 64) *% @bend
+}
 
 // How much that difference changes in 8 pixels.
 pub inline fn Parabola.second_difference(self) -> u32 { 128 *% @bend }

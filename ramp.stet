@@ -384,7 +384,9 @@ pub inline fn Ramp.place(self, position: Position) -> (Size, Int) {
 
 // The same, but quicker if the position lies in a stretch that's already known, or next to it.
 pub inline fn Ramp.locate_near(self, known: Stretch, position: Position) -> Stretch {
-  claim if @is_stretch(known) { @is_stretch(result) and result.has(position) }
+  proved require @is_stretch(known)
+  claim @is_stretch(result), result.has(position)
+  claim never panics
 
   if known.has(position) { return known }
   neighbor = if position < known.start { @before(known) } else { @after(known) }
@@ -392,23 +394,19 @@ pub inline fn Ramp.locate_near(self, known: Stretch, position: Position) -> Stre
 }
 
 inline fn Ramp.before(self, stretch: Stretch) -> Stretch {
-  claim if @is_stretch(stretch) and stretch.start > -far { @is_stretch(result) }
+  proved require @is_stretch(stretch), stretch.start > -far
+  claim result.end == stretch.start, @is_stretch(result)
 
-  proof if @is_stretch(stretch) and stretch.start > -far {
-    @has_one_before(stretch.start, stretch.index)
-  }
-
+  proof @has_one_before(stretch.start, stretch.index)
   index = (if stretch.index == 0 { @segments.size } else { stretch.index }) - 1
   Stretch { index, start: stretch.start - @segments[index].length(), end: stretch.start }
 }
 
 inline fn Ramp.after(self, stretch: Stretch) -> Stretch {
-  claim if @is_stretch(stretch) and stretch.end < far { @is_stretch(result) }
+  proved require @is_stretch(stretch), stretch.end < far
+  claim result.start == stretch.end, @is_stretch(result)
 
-  proof if @is_stretch(stretch) and stretch.end < far {
-    @has_one_after(stretch.start, stretch.index)
-  }
-
+  proof @has_one_after(stretch.start, stretch.index)
   index = if stretch.index + 1 == @segments.size { 0 } else { stretch.index + 1 }
   Stretch { index, start: stretch.end, end: stretch.end + @segments[index].length() }
 }

@@ -8,16 +8,25 @@
 // The cuts depend only on the row, and stepping is exact, so no pixel depends on where a run
 // starts.
 
+part proofs/span
+
 import ./cell { Cell, Parabola, Scale, narrowest, widest }
-import ./display { Display, Layout, layout_of, level_bits }
-import ./dither { dither_reaches, eight_thresholds, threshold }
+import ./display { Channel, Display, Layout, layout_of, level_bits }
+import ./dither { dither_reaches, eight_thresholds, threshold, threshold_at }
 import ./geometry { Coordinate, Field, Reach, max_coordinate, unreachable }
 import ./lanes { Packer }
+import ./pixel {
+  cell_is_uniform, index_at, is_chosen, is_dithered_at, is_painted, is_widest_from, left_of,
+  measured_at, none_wider, none_wider_in_cell, none_wider_in_next, parabola_of, pieces_join,
+  pixel_at, steps, sum_at, sum_is_measured, sum_is_stepped,
+}
 import ./ramp { Position, Ramp, Segment, Stretch }
+
+type PixelBits = Int where 8 <= it <= 32
 
 // A type that a frame buffer keeps its pixels in.
 pub trait Pixel: Plain {
-  const bits: Int
+  const bits: PixelBits
   from_bits(packed: u32) -> Self uses nothing
 }
 
@@ -91,36 +100,79 @@ pub fn Plan.new(field: Field, take ramp: Ramp, display: Display) -> Plan {
 
 pub simd fn Plan.paint<P: Pixel>(self, x: Coordinate, y: Coordinate, edit run: [P]) {
   require x + run.size <= max_coordinate + 1
+  claim is_painted(self, x, y, run)
+  claim never panics
+  claim terminates
 
   end = x + run.size
   start = x & -(1 << widest)
+  proof unfold none_wider(self, start, widest, y)
   var cell = @cell_at(start, @field.position(start, y), y)
   var stretch = @ramp.locate(cell.first), at = x
   while at < end {
-    if at == cell.right() { cell = @cell_at(at, cell.last, y) }
+    invariant x <= at <= end, is_painted(self, x, y, run[..at - x])
+    invariant @field.has_cell(cell, y), @ramp.is_stretch(stretch)
+    invariant left_of(cell.left, cell.scale) == cell.left,
+      none_wider(self, cell.left, cell.scale, y)
+    invariant cell.left <= at <= cell.left + (1 << cell.scale)
+    decreases (end - at, if at == cell.left + (1 << cell.scale) { widest + 1 } else { cell.scale })
+
+    if at == cell.right() {
+      spec before = cell
+      prove at % 8 == 0 by { cases cell.scale }
+      cell = @cell_at(at, cell.last, y)
+      proof none_wider_in_next(self, before.left, before.scale, cell.scale, y)
+    }
+
     stretch = @ramp.locate_near(stretch, cell.first)
     middle = @field.position(cell.middle(), y)
     stop = min(cell.right(), end)
     if @can_step(cell, middle, stretch, y) {
       @step(cell, middle, stretch, at, y, edit run[at - x..stop - x])
     } else if cell.scale > narrowest {
+      spec whole_cell = cell
       cell = cell.half_with(at, middle)
+      prove left_of(cell.left, cell.scale) == cell.left by { cases whole_cell.scale }
+      proof none_wider_in_cell(self, whole_cell.left, whole_cell.scale, cell.left, y)
       continue
     } else {
+      prove every column in at..stop { none_wider(self, column, narrowest - 1, y) } by {
+        none_wider_in_cell(self, cell.left, cell.scale, column, y)
+      }
+
       @paint_each(edit stretch, at, y, edit run[at - x..stop - x])
     }
 
+    proof pieces_join(self, x, y, run, at - x, stop - x)
     at = stop
   }
 }
 
 // The widest cell that starts at a column, whose position is known.
 inline fn Plan.cell_at(self, left: Int, first: Position, y: Coordinate) -> Cell {
+  proved require -max_coordinate - 128 <= left <= max_coordinate, left % 8 == 0
+  claim result.left == left, result.first == first, is_widest_from(left, result.scale)
+  claim result.last == @field.position_at(left + (1 << result.scale), y)
+  claim never panics
+
   scale: Scale = (left | (1 << widest)).trailing_zeros()
   Cell { left, scale, first, last: @field.position(left + (1 << scale), y) }
 }
 
-// The stretch is the one that holds the cell's first position.
+// Whether these are the cell's own measurements, and the stretch that holds its first position.
+pub spec fn Plan.has_measured(
+  self,
+  cell: Cell,
+  middle: Int,
+  stretch: Stretch,
+  y: Coordinate,
+) -> Bool {
+  @field.has_cell(cell, y)
+    and middle == @field.position_at(cell.left + (1 << (cell.scale - 1)), y)
+    and @ramp.is_stretch(stretch)
+    and stretch.has(cell.first)
+}
+
 pub inline fn Plan.can_step(
   self,
   cell: Cell,
@@ -128,6 +180,15 @@ pub inline fn Plan.can_step(
   stretch: Stretch,
   y: Coordinate,
 ) -> Bool {
+  claim if @has_measured(cell, middle, stretch, y) {
+    result == steps(self, cell.left, cell.scale, y)
+  }
+
+  proof if @has_measured(cell, middle, stretch, y) {
+    @ramp.lies_in(stretch.start, stretch.index, cell.first)
+    unfold steps(self, cell.left, cell.scale, y)
+  }
+
   if not stretch.has(cell.last) or not @field.stays_in(stretch, cell, y) { return false }
 
   // A parabola stays between its ends and its control point, so then it can't overshoot a stop.
@@ -146,10 +207,19 @@ inline fn Plan.step<P: Pixel>(
   cell: Cell,
   middle: Position,
   stretch: Stretch,
-  x: Int,
+  x: Coordinate,
   y: Coordinate,
   edit run: [P],
 ) {
+  proved require @has_measured(cell, middle, stretch, y), is_chosen(self, cell.left, cell.scale, y)
+  proved require cell.left <= x,
+    x + run.size <= min(cell.left + (1 << cell.scale), max_coordinate + 1)
+  claim is_painted(self, x, y, run)
+  claim never panics
+  claim terminates
+
+  proof @points_lie_in(cell, middle, stretch, y)
+  proof cell_is_uniform(self, cell.left, cell.scale, x, y)
   segment = @ramp.segments[stretch.index]
   (first, last) =
     (segment.fraction(cell.first - stretch.start), segment.fraction(cell.last - stretch.start))
@@ -159,37 +229,109 @@ inline fn Plan.step<P: Pixel>(
   // The sums wrap, since a difference may be negative, and so may a lane beyond the run's end.
   var levels = [[u32(0); 8]; 3], differences = [[u32(0); 8]; 3], second_differences = [u32(0); 3]
   for c in 0..3 {
+    invariant every b in 0..c {
+      @has_stepped(cell, x, y, b, 0, levels[b], differences[b], second_differences[b])
+    }
+
     curve = Parabola(
       segment.level(c, first),
       segment.level(c, halfway),
       segment.level(c, last),
       cell.scale,
     )
+    prove curve == parabola_of(self, cell.left, cell.scale, y, c) by {
+      unfold parabola_of(self, cell.left, cell.scale, y, c)
+    }
+
     added = eight_thresholds(x, y, reach >= @styles[stretch.index].dither_from[c])
+    spec (levels_before, differences_before) = (levels, differences)
     for k in 0..8 {
+      invariant every b in 0..c {
+        levels[b] == levels_before[b] and differences[b] == differences_before[b]
+      }
+
+      invariant every j in 0..k {
+        levels[c][j] == curve.value(x + j - cell.left) +% added[j]
+          and differences[c][j] == curve.gain(x + j - cell.left, 8)
+      }
+
       i = u32.wrap(x - cell.left) +% u32.wrap(k)
+      prove i == x + k - cell.left
       levels[c][k] = curve.at(i) +% added[k]
       differences[c][k] = curve.difference(i)
     }
 
     second_differences[c] = curve.second_difference()
+    prove @has_stepped(cell, x, y, c, 0, levels[c], differences[c], second_differences[c])
   }
 
   layout = @layout
   var done: Size = 0
   loop {
+    invariant done <= run.size, done % 8 == 0, is_painted(self, x, y, run[..done])
+    invariant every c in 0..3 {
+      @has_stepped(cell, x, y, c, done, levels[c], differences[c], second_differences[c])
+    }
+
+    decreases run.size - done
+
     packed = pack_eight(levels, layout)
+    prove every k in 0..min(8, run.size - done) {
+      packed[k] == pixel_at(self, x + done + k, y)
+    } by {
+      unfold pixel_at(self, x + done + k, y)
+      sum_is_stepped(self, cell.left, cell.scale, x + done + k, y, 0)
+      sum_is_stepped(self, cell.left, cell.scale, x + done + k, y, 1)
+      sum_is_stepped(self, cell.left, cell.scale, x + done + k, y, 2)
+    }
+
     if done + 8 > run.size {
       for k, edit pixel in run[done..] { pixel = P.from_bits(packed[k]) }
       return
     }
 
     for k in 0..8 { run[done + k] = P.from_bits(packed[k]) }
+    spec (levels_before, differences_before) = (levels, differences)
     for c in 0..3 {
+      invariant every b in c..3 {
+        levels[b] == levels_before[b] and differences[b] == differences_before[b]
+      }
+
+      invariant every b in 0..c {
+        @has_stepped(cell, x, y, b, done + 8, levels[b], differences[b], second_differences[b])
+      }
+
+      spec (levels_so_far, differences_so_far) = (levels, differences)
       for k in 0..8 {
+        invariant every b in 0..3 {
+          b == c or levels[b] == levels_so_far[b] and differences[b] == differences_so_far[b]
+        }
+
+        invariant every j in k..8 {
+          levels[c][j] == levels_before[c][j] and differences[c][j] == differences_before[c][j]
+        }
+
+        invariant every j in 0..k {
+          levels[c][j] == levels_before[c][j] +% differences_before[c][j]
+            and differences[c][j] == differences_before[c][j] +% second_differences[c]
+        }
+
         levels[c][k] = levels[c][k] +% differences[c][k]
         differences[c][k] = differences[c][k] +% second_differences[c]
       }
+
+      proof @steps_on(
+        cell,
+        x,
+        y,
+        c,
+        done,
+        levels_before[c],
+        differences_before[c],
+        second_differences[c],
+        levels[c],
+        differences[c],
+      )
     }
 
     done += 8
@@ -199,34 +341,53 @@ inline fn Plan.step<P: Pixel>(
 inline fn Plan.paint_each<P: Pixel>(
   self,
   edit stretch: Stretch,
-  x: Int,
+  x: Coordinate,
   y: Coordinate,
   edit run: [P],
 ) {
   require run.size <= 8
+  proved require x + run.size <= max_coordinate + 1, @ramp.is_stretch(stretch)
+  proved require every column in x..x + run.size { none_wider(self, column, narrowest - 1, y) }
+  claim is_painted(self, x, y, run), @ramp.is_stretch(stretch)
+  claim never panics
 
   // Measuring has a loop of its own, so that the processor can overlap the pixels.
   var positions: [Position; 8] = [0; 8], levels = [[u32(0); 8]; 3]
   for k in 0..run.size { positions[k] = @field.position(x + k, y) }
 
   for k in 0..run.size {
+    invariant @ramp.is_stretch(stretch)
+    invariant every j in 0..k {
+      every c in 0..3 { levels[c][j] == sum_at(self, x + j, y, c) }
+    }
+
     stretch = @ramp.locate_near(stretch, positions[k])
+    proof @ramp.lies_in(stretch.start, stretch.index, positions[k])
     segment = @ramp.segments[stretch.index]
     style = @styles[stretch.index]
     fraction = segment.fraction(positions[k] - stretch.start)
     reach = @field.reach(x + k, y)
     for c in 0..3 {
+      proof sum_is_measured(self, x + k, y, c)
       added = threshold(x + k, y, reach >= style.dither_from[c])
       levels[c][k] = u32.wrap(segment.level(c, fraction)) +% added
     }
   }
 
   packed = pack_eight(levels, @layout)
+  prove every k in 0..run.size { packed[k] == pixel_at(self, x + k, y) } by {
+    unfold pixel_at(self, x + k, y)
+  }
+
   for k, edit pixel in run { pixel = P.from_bits(packed[k]) }
 }
 
 // The levels have had their thresholds added.
 inline fn pack_eight(levels: [[u32; 8]; 3], layout: Layout) -> [u32; 8] {
+  claim every k in 0..8 {
+    result[k] == layout.pack(whole(levels[0][k]), whole(levels[1][k]), whole(levels[2][k]))
+  }
+
   var packed = [u32(0); 8]
   for k in 0..8 {
     packed[k] = layout.pack(whole(levels[0][k]), whole(levels[1][k]), whole(levels[2][k]))

@@ -1,9 +1,10 @@
 part of cell
 
-pub proof fn Parabola.is_curve(self, first: Int, halfway: Int, last: Int, scale: Scale, i: u32) {
+pub proof fn Parabola.is_curve(self, first: Int, halfway: Int, last: Int, scale: Scale, i: Int) {
   require @is_through(first, halfway, last, scale)
-  claim @at(i) == wrapped(curve_at(first, halfway, last, scale, i))
+  claim @value(i) == wrapped(curve_at(first, halfway, last, scale, i))
 
+  unfold @value(i)
   unfold curve_at(first, halfway, last, scale, i)
   wraps_as_polynomial(
     first,
@@ -13,8 +14,19 @@ pub proof fn Parabola.is_curve(self, first: Int, halfway: Int, last: Int, scale:
   )
 }
 
-proof fn wraps_as_polynomial(a: Int, b: Int, c: Int, i: u32) {
-  claim wrapped(a) +% i *% wrapped(b) +% (i *% i) *% wrapped(c) == wrapped(a + b * i + c * i * i)
+proof fn wraps_as_polynomial(a: Int, b: Int, c: Int, i: Int) {
+  claim wrapped(wrapped(a) + wrapped(b) * i + wrapped(c) * i * i) == wrapped(a + b * i + c * i * i)
+}
+
+// Stepping by differences, any number of pixels at a time, gives what starting afresh would.
+pub proof fn Parabola.steps_by(self, i: Int, n: Int, added: u32) {
+  claim @value(i) +% added +% @gain(i, n) == @value(i + n) +% added
+  claim @gain(i, n) +% wrapped(2 * n * n * @bend) == @gain(i + n, n)
+
+  unfold @value(i)
+  unfold @value(i + n)
+  unfold @gain(i, n)
+  unfold @gain(i + n, n)
 }
 
 // If the ends and the control point of a parabola lie between two levels, then so does all of it,

@@ -252,7 +252,7 @@ pub proof fn sum_is_stepped(
 ) {
   require is_chosen(plan, left, scale, y), left <= x < left + (1 << scale)
   claim sum_at(plan, x, y, c)
-    == parabola_of(plan, left, scale, y, c).at(u32(x - left))
+    == parabola_of(plan, left, scale, y, c).value(x - left)
       +% threshold_at(x, y, is_dithered_at(plan, left, y, c))
 
   cell_is_uniform(plan, left, scale, x, y)
@@ -275,7 +275,7 @@ pub proof fn sum_is_stepped(
     measured_at(plan, left + (1 << (scale - 1)), y, c),
     measured_at(plan, left + (1 << scale), y, c),
     scale,
-    u32(x - left),
+    x - left,
   )
 }
 
@@ -292,5 +292,42 @@ pub proof fn sum_is_measured(plan: Plan, x: Coordinate, y: Coordinate, c: Channe
     unfold none_wider(plan, x, narrowest - 1, y)
     unfold scale_at(plan, x, y)
     unfold level_at(plan, x, y, c)
+  }
+}
+
+// When a cell ends, the wider cells around the next are among those that were around it.
+pub proof fn none_wider_in_next(plan: Plan, left: Left, scale: Scale, next: Scale, y: Coordinate) {
+  spec right = left + (1 << scale)
+
+  require left_of(left, scale) == left, none_wider(plan, left, scale, y), right <= max_coordinate
+  require is_widest_from(right, next)
+
+  claim none_wider(plan, right, next, y)
+
+  unfold none_wider(plan, left, scale, y)
+  unfold none_wider(plan, right, next, y)
+  cases scale, next
+}
+
+// Whether this is the scale of the widest cell that starts at a column.
+pub spec fn is_widest_from(left: Int, scale: Scale) -> Bool {
+  left_of(left, scale) == left and (scale == widest or left_of(left, scale + 1) != left)
+}
+
+// Painting one piece after another paints the whole.
+pub proof fn pieces_join<P: Pixel>(
+  plan: Plan,
+  x: Int,
+  y: Coordinate,
+  run: [P],
+  cut: Int,
+  end: Int,
+) {
+  require 0 <= cut <= end <= run.size
+  require is_painted(plan, x, y, run[..cut]), is_painted(plan, x + cut, y, run[cut..end])
+  claim is_painted(plan, x, y, run[..end])
+
+  prove every k in cut..end { identical(run[k], P.from_bits(pixel_at(plan, x + k, y))) } by {
+    prove identical(run[cut..end][k - cut], P.from_bits(pixel_at(plan, x + cut + (k - cut), y)))
   }
 }
