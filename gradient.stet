@@ -9,6 +9,7 @@ import ./gauge { Gauge }
 import ./geometry
 import ./lanes { lane_count }
 import ./linear { Slant }
+import ./pixel { is_painted }
 import ./ramp
 import ./span
 import ./strip { Strip }
@@ -29,6 +30,7 @@ pub const max_coordinate = geometry.max_coordinate
 
 // One gradient, prepared for one display. Filling doesn't change it, so runs can come in any order.
 pub type Painter { plan: span.Plan, method: Method }
+  claim @method.suits(@plan)
 
 // The quickest way to paint a gradient. They all give the pixels that `general` does.
 type Method =
@@ -39,7 +41,19 @@ type Method =
   | striped(Box<Stripes>)
   | curved(Box<Gauge>)
 
+spec fn Method.suits(self, plan: span.Plan) -> Bool {
+  match self {
+    :vertical(axis_y) => plan.field.shape == :linear(0, axis_y)
+    else => true
+  }
+}
+
+// The methods whose pixels are proved.
+spec fn Method.is_proved(self) -> Bool { self is :general | :vertical(_) }
+
 fn method_for(plan: span.Plan) -> Method {
+  claim result.suits(plan)
+
   :linear(axis_x, axis_y) = plan.field.shape else {
     return if Gauge.of(plan) is some(gauge) { :curved(Box.of(gauge)) } else { :general }
   }
@@ -64,6 +78,8 @@ inline fn Method.paint<P: span.Pixel>(
   edit run: [P],
 ) {
   require x + run.size <= max_coordinate + 1
+  proved require @suits(plan)
+  claim if @is_proved() { is_painted(plan, x, y, run) }
 
   match self {
     :general => plan.paint(x, y, edit run)
@@ -97,6 +113,7 @@ pub fn Painter.pixel_bits(self) -> Int { @plan.layout.bits }
 pub fn Painter.fill<P: span.Pixel>(self, x: Coordinate, y: Coordinate, edit run: [P]) {
   require @pixel_bits() <= P.bits
   require x + run.size <= max_coordinate + 1
+  claim if @method.is_proved() { is_painted(@plan, x, y, run) }
   claim never allocates
 
   @method.paint(@plan, x, y, edit run)

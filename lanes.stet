@@ -12,6 +12,8 @@ pub const lane_count = 16
 pub type Lanes = [u32; lane_count]
 
 pub inline fn lanes(value_in: fn(Lane16) -> u32) -> Lanes {
+  claim every k in 0..lane_count { result[k] == value_in(k) }
+
   var values = [u32(0); lane_count]
   for k in 0..lane_count { values[k] = value_in(k) }
   values
@@ -49,6 +51,10 @@ pub fn Packer.new(layout: Layout) -> Packer {
 
 // The levels have had their thresholds added. Each channel's fraction is covered by the next.
 pub inline fn Packer.pack(self, levels: [Lanes; 3]) -> Lanes {
+  claim every k in 0..lane_count {
+    result[k] == @packed(levels[0][k], levels[1][k], levels[2][k])
+  }
+
   lanes(k => {
     (red, green) = (levels[0][k] >> Int(@red_drop), levels[1][k] >> Int(@green_drop))
     upper = green ^ ((red ^ green) & @above_green)
@@ -56,9 +62,27 @@ pub inline fn Packer.pack(self, levels: [Lanes; 3]) -> Lanes {
   })
 }
 
+pub spec fn Packer.packed(self, red: u32, green: u32, blue: u32) -> u32 {
+  opaque
+  (high, middle) = (red >> Int(@red_drop), green >> Int(@green_drop))
+  ((middle ^ ((high ^ middle) & @above_green)) & @above_blue) | (blue >> level_bits)
+}
+
+// It gives the layout's own pixel, if green fits its bits.
+pub proof fn packs_as_layout(layout: Layout, red: u32, green: u32, blue: u32) {
+  require green >> level_bits <= layout.top(1)
+  claim Packer(layout).packed(red, green, blue)
+    == layout.pack(red >> level_bits, green >> level_bits, blue >> level_bits)
+
+  unfold Packer(layout).packed(red, green, blue)
+  unfold layout.top(1)
+  cases layout.red_shift, layout.green_shift
+}
+
 // Fills a run of up to 16 pixels from the first lanes.
 pub inline fn store<P: Pixel>(packed: Lanes, edit run: [P]) {
   require run.size <= lane_count
+  claim every k in 0..run.size { identical(run[k], P.from_bits(packed[k])) }
 
   var pixels = [P.from_bits(0); lane_count]
   for k in 0..lane_count { pixels[k] = P.from_bits(packed[k]) }
@@ -74,6 +98,8 @@ pub inline fn prefetch<P: Pixel>(run: [P]) {
   (line, end) = (512 / P.bits, min(run.size, lookahead))
   var at: Size = 0
   while at < end {
+    decreases end - at
+
     for i in 0..2 { run.prefetch(at + i * line) }
     at += 2 * line
   }

@@ -4,13 +4,20 @@
 // differently from span.stet, which only matters where a level all but touches a threshold. Those
 // few pixels are handed back to it, so that every pixel is the same either way.
 
+part proofs/linear
+
 import masks
 import ./angle { Offset }
 import ./cell { narrowest, widest }
-import ./display { channels, one_level }
-import ./dither { lane_thresholds }
+import ./display { Channel, channels, level_bits, one_level }
+import ./dither { lane_thresholds, threshold_at }
 import ./geometry { Coordinate, max_coordinate, subpixels }
 import ./lanes { Lanes, lane_count, lanes, prefetch, prefetch_ahead, store }
+import ./pixel {
+  dither_is_by_segment, flat_curve_is_level, is_dithered_at, is_painted, lanes_pack_as_pixels,
+  left_of, level_at, measured_at, packs_as_pixel, pieces_join, pixel_at, scale_at, sum_at,
+  sum_is_between,
+}
 import ./ramp { Segment }
 import ./span { Pixel, Plan }
 
@@ -22,6 +29,11 @@ pub simd fn paint_vertical<P: Pixel>(
   y: Coordinate,
   edit run: [P],
 ) {
+  proved require plan.field.shape == :linear(0, axis_y), x + run.size <= max_coordinate + 1
+  claim is_painted(plan, x, y, run)
+  claim never panics
+  claim terminates
+
   if run.size > lane_count { prefetch(run) }
   (index, offset) = plan.ramp.place(plan.field.along(0, axis_y, x, y))
   segment = plan.ramp.segments[index]
@@ -30,14 +42,33 @@ pub simd fn paint_vertical<P: Pixel>(
 
   var levels = [lanes(_ => 0); 3]
   for c in 0..3 {
+    invariant every b in 0..c {
+      every k in 0..lane_count {
+        levels[b][k]
+          == measured_at(plan, x, y, b) + threshold_at(x + k, y, is_dithered_at(plan, x, y, b))
+      }
+    }
+
+    proof dither_is_by_segment(plan, x, y, c)
     level = u32(segment.level(c, fraction))
     added = lane_thresholds(x, y, style.dither_from[c] == 0)
     levels[c] = lanes(k => level +% added[k])
   }
 
   packed = plan.packer.pack(levels)
+  prove every k in 0..run.size { packed[k % lane_count] == pixel_at(plan, x + k, y) } by {
+    row_is_level(plan, axis_y, x, x + k, y, 0)
+    row_is_level(plan, axis_y, x, x + k, y, 1)
+    row_is_level(plan, axis_y, x, x + k, y, 2)
+    lane = k % lane_count
+    prove (x + lane) & 7 == (x + k) & 7
+    packs_as_pixel(plan, x + k, y, levels[0][lane], levels[1][lane], levels[2][lane])
+  }
+
   var done: Size = 0
   while run.size - done > lane_count {
+    invariant done <= run.size, done % lane_count == 0, is_painted(plan, x, y, run[..done])
+
     prefetch_ahead(run, done)
     store(packed, edit run[done..done + lane_count])
     done += lane_count

@@ -102,7 +102,7 @@ proof fn stepped_is_between(
   if segment.from[c] == segment.to[c] { flat_curve_is_level(first, scale, i) }
 }
 
-proof fn flat_curve_is_level(level: Int, scale: Scale, i: Int) {
+pub proof fn flat_curve_is_level(level: Int, scale: Scale, i: Int) {
   claim curve_at(level, level, level, scale, i) == level
 
   unfold curve_at(level, level, level, scale, i)
@@ -330,4 +330,57 @@ pub proof fn pieces_join<P: Pixel>(
   prove every k in cut..end { identical(run[k], P.from_bits(pixel_at(plan, x + k, y))) } by {
     prove identical(run[cut..end][k - cut], P.from_bits(pixel_at(plan, x + cut + (k - cut), y)))
   }
+}
+
+// Whether the first lanes have the same whole levels as the pixels from column x onward.
+pub spec fn is_in_lanes(plan: Plan, x: Int, y: Coordinate, levels: [Lanes; 3], count: Int) -> Bool {
+  -max_coordinate <= x
+    and x + count <= max_coordinate + 1
+    and count <= lane_count
+    and every c in 0..3 {
+      every k in 0..count {
+        levels[c][k] >> level_bits == sum_at(plan, x + k, y, c) >> level_bits
+      }
+    }
+}
+
+pub proof fn packs_as_pixel(
+  plan: Plan,
+  x: Coordinate,
+  y: Coordinate,
+  red: u32,
+  green: u32,
+  blue: u32,
+) {
+  require red >> level_bits == sum_at(plan, x, y, 0) >> level_bits
+  require green >> level_bits == sum_at(plan, x, y, 1) >> level_bits
+  require blue >> level_bits == sum_at(plan, x, y, 2) >> level_bits
+  claim plan.packer.packed(red, green, blue) == pixel_at(plan, x, y)
+
+  unfold pixel_at(plan, x, y)
+  sum_is_between(plan, x, y, 1)
+  packs_as_layout(plan.layout, red, green, blue)
+}
+
+pub proof fn lanes_pack_as_pixels(
+  plan: Plan,
+  x: Int,
+  y: Coordinate,
+  levels: [Lanes; 3],
+  count: Int,
+) {
+  require is_in_lanes(plan, x, y, levels, count)
+  claim every k in 0..count {
+    plan.packer.packed(levels[0][k], levels[1][k], levels[2][k]) == pixel_at(plan, x + k, y)
+  } by {
+    packs_as_pixel(plan, x + k, y, levels[0][k], levels[1][k], levels[2][k])
+  }
+}
+
+// Outside a sweep, a channel is dithered all through its segment, or nowhere in it.
+pub proof fn dither_is_by_segment(plan: Plan, x: Column, y: Coordinate, c: Channel) {
+  require plan.field.shape is not :sweep(_, _)
+  claim is_dithered_at(plan, x, y, c) == (plan.styles[index_at(plan, x, y)].dither_from[c] == 0)
+
+  prove plan.styles[index_at(plan, x, y)].suits(plan.field)
 }
