@@ -44,12 +44,13 @@ type Method =
 spec fn Method.suits(self, plan: span.Plan) -> Bool {
   match self {
     :vertical(axis_y) => plan.field.shape == :linear(0, axis_y)
+    :slanted(slant) => slant.suits(plan)
     else => true
   }
 }
 
 // The methods whose pixels are proved.
-spec fn Method.is_proved(self) -> Bool { self is :general | :vertical(_) }
+spec fn Method.is_proved(self) -> Bool { self is :general | :vertical(_) | :slanted(_) }
 
 fn method_for(plan: span.Plan) -> Method {
   claim result.suits(plan)

@@ -19,6 +19,23 @@ pub inline fn lanes(value_in: fn(Lane16) -> u32) -> Lanes {
   values
 }
 
+pub inline fn added_lanes(levels: [Lanes; 3], changes: [Lanes; 3]) -> [Lanes; 3] {
+  claim every c in 0..3 {
+    every k in 0..lane_count { result[c][k] == levels[c][k] +% changes[c][k] }
+  }
+
+  var sums = levels
+  for c in 0..3 {
+    invariant every b in 0..c {
+      every k in 0..lane_count { sums[b][k] == levels[b][k] +% changes[b][k] }
+    }
+
+    sums[c] = lanes(k => levels[c][k] +% changes[c][k])
+  }
+
+  sums
+}
+
 // Each lane picks a lane of the table, by the lowest 4 bits of its index.
 pub inline fn pick(table: Lanes, indexes: Lanes) -> Lanes {
   lanes(k => table[Int(indexes[k] & 15)])

@@ -8,7 +8,7 @@ import ./dither { lane_thresholds }
 import ./gauge { Gauge }
 import ./geometry { Coordinate, max_coordinate, subpixels }
 import ./lanes { Lanes, lane_count, lanes, prefetch, store }
-import ./linear { doubt, is_sure, paint_around_doubts, widest_cell }
+import ./linear { doubt, is_sure, paint_doubtful, widest_cell }
 import ./span { Pixel, Plan }
 
 // Stepping is quicker if the average stretch is wider than this many pixels.
@@ -44,13 +44,11 @@ pub simd fn Stripes.paint<P: Pixel>(self, plan: Plan, x: Coordinate, y: Coordina
   require x + run.size <= max_coordinate + 1
 
   prefetch(run)
-  paint_around_doubts(
-    plan,
-    x,
-    y,
-    edit run,
-    (at, edit rest) => @paint_while_sure(plan, at, y, edit rest),
-  )
+  var done: Size = 0
+  while done < run.size {
+    done += @paint_while_sure(plan, x + done, y, edit run[done..])
+    done = paint_doubtful(plan, x, y, done, edit run)
+  }
 }
 
 // Returns how many pixels it painted.

@@ -53,7 +53,7 @@ pub proof fn curve_stays_between(
   stays_above(-high - 16, -first, -halfway, -last, width, -slope, -bend, i)
 }
 
-proof fn is_rounded(first: Int, halfway: Int, last: Int, scale: Scale) {
+pub proof fn is_rounded(first: Int, halfway: Int, last: Int, scale: Scale) {
   spec width = 1 << scale
   claim -width
     <= 2 * (slope_of(first, halfway, last, scale) * width - (4 * halfway - 3 * first - last))
