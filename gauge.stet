@@ -3,11 +3,16 @@
 // It works in 32 bits, with a lane for each of the ramp's segments. So it takes ramps of up to 16
 // segments, and points within `range` of the center.
 
+part proofs/gauge
+
+import masks { Lane16 }
 import ./angle { Offset, angles_of, turn }
 import ./cell { Scale, narrowest, widest }
-import ./display { one_level }
+import ./display { Channel, one_level }
 import ./geometry { Field, Reach, Shape, subpixels, unreachable }
 import ./lanes { Lanes, high_product, lane_count, lanes, magnitude, pick, signed }
+import ./numbers { modulo_is }
+import ./ramp { Position, Segment }
 import ./span { Plan }
 
 pub const range = 4000 * subpixels
@@ -33,6 +38,9 @@ pub data Gauge {
 }
 
 pub fn Gauge.of(plan: Plan) -> Gauge? {
+  claim if result is some(gauge) { gauge.suits(plan) }
+  claim never panics
+
   if plan.field.length > turn { return none }
 
   period = u32(if plan.ramp.period_length() is some(length) and length < turn { length } else { 0 })
@@ -55,37 +63,76 @@ pub fn Gauge.of(plan: Plan) -> Gauge? {
 
   // Every position lies in 0..turn, so the padding can be cut to that.
   for index, segment in plan.ramp.segments {
+    invariant gauge.has_lanes(plan), gauge.is_wrapping(plan)
+    invariant index_in(plan, gauge.count) <= max(index, index_in(plan, 0))
+    invariant index_in(plan, gauge.count) >= index
+      or plan.ramp.segments[index_in(plan, gauge.count)].start >= turn
+
+    proof comes_before_zero(plan, index)
+    proof if index_in(plan, gauge.count) < index {
+      plan.ramp.is_ordered(index_in(plan, gauge.count), index)
+    }
+
     if segment.end <= 0 or segment.start >= turn { continue }
     if gauge.count == lane_count { return none }
-    (k, style, is_flat) = (gauge.count, plan.styles[index], segment.from == segment.to)
-    gauge.count += 1
-    gauge.starts[k] = u32(max(segment.start, 0))
-    if is_flat {
-      gauge.lengths[k] = u32(min(segment.end, turn)) - gauge.starts[k]
-    } else {
-      // Only the reciprocal of a power of two takes 33 bits, and that one can be halved exactly.
-      excess = Int(segment.reciprocal >> 32)
-      gauge.lengths[k] = u32(segment.length())
-      gauge.shifts[k] = u32(31 - segment.length().bit_width() + excess)
-      gauge.reciprocals[k] = u32(segment.reciprocal >> excess)
-    }
-
-    for c in 0..3 {
-      gauge.from[c][k] = u32(segment.from[c])
-      gauge.twice_change[c][k] = u32.wrap(2 * (segment.to[c] - segment.from[c]))
-      gauge.dither_from[c][k] = least_rank(style.dither_from[c], plan.field)
-    }
-
-    for i in 0..scale_count {
-      reach = style.step_from[narrowest + i]
-      gauge.step_from[i][k] = least_rank(reach, plan.field)
-      if not is_flat {
-        gauge.least_step_from[i] = min(gauge.least_step_from[i], reach)
-      }
-    }
+    gauge.add(plan, index)
   }
 
+  // A wider cell has to lie farther out. The floats agree, but `widest_at` shouldn't rest on them.
+  spec filled = gauge
+  for i in reverse 1..scale_count {
+    invariant gauge == Gauge { ..filled, least_step_from: gauge.least_step_from }
+    invariant every j in 0..scale_count { gauge.least_step_from[j] <= filled.least_step_from[j] }
+    invariant every j in i..scale_count { gauge.least_step_from[j - 1] <= gauge.least_step_from[j] }
+
+    gauge.least_step_from[i - 1] = min(gauge.least_step_from[i - 1], gauge.least_step_from[i])
+  }
+
+  proof comes_before_zero(plan, index_in(plan, 0))
+  prove every k in 0..lane_count { gauge.entry(k) == filled.entry(k) }
+  proof unfold gauge.suits(plan)
   gauge
+}
+
+// Puts a segment in the next lane.
+inline fn Gauge.add(edit self, plan: Plan, index: Size) {
+  proved require plan.field.length <= turn, @has_lanes(plan), @count < lane_count
+  proved require index == index_in(plan, @count), index < plan.styles.size
+  proved require plan.ramp.segments[index].end > 0, plan.ramp.segments[index].start < turn
+  claim @count == old @count + 1, @has_lanes(plan)
+  claim @shape == old @shape, @period == old @period, @period_reciprocal == old @period_reciprocal
+  claim never panics
+
+  (k, segment, style) = (@count, plan.ramp.segments[index], plan.styles[index])
+  is_flat = segment.from == segment.to
+  @count += 1
+  @starts[k] = u32(max(segment.start, 0))
+  if is_flat {
+    @lengths[k] = u32(min(segment.end, turn)) - @starts[k]
+  } else {
+    // Only the reciprocal of a power of two takes 33 bits, and that one can be halved exactly.
+    proof reciprocal_fits(segment)
+    excess = Int(segment.reciprocal >> 32)
+    @lengths[k] = u32(segment.length())
+    @shifts[k] = u32(31 - segment.length().bit_width() + excess)
+    @reciprocals[k] = u32(segment.reciprocal >> excess)
+  }
+
+  for c in 0..3 {
+    @from[c][k] = u32(segment.from[c])
+    @twice_change[c][k] = u32.wrap(2 * (segment.to[c] - segment.from[c]))
+    @dither_from[c][k] = least_rank(style.dither_from[c], plan.field)
+  }
+
+  for i in 0..scale_count {
+    reach = style.step_from[narrowest + i]
+    @step_from[i][k] = least_rank(reach, plan.field)
+    if not is_flat { @least_step_from[i] = min(@least_step_from[i], reach) }
+  }
+
+  prove @entry(k).is_for(plan, index) by { unfold @entry(k).is_for(plan, index) }
+  prove every j in 0..k { @entry(j) == (old self).entry(j) }
+  prove every i in 0..scale_count { @least_step_from[i] <= (old self).least_step_from[i] }
 }
 
 // No wider cell that holds a pixel with this reach needs to be tried.
@@ -107,6 +154,9 @@ pub inline fn ranks(across: Lanes, down: Offset) -> Lanes {
 
 // The least rank of a point that has at least this reach.
 fn least_rank(reach: Reach, field: Field) -> u32 {
+  claim result == least_rank_of(reach, field) by { unfold least_rank_of(reach, field) }
+  claim never panics
+
   (across, down) = (field.across(0), field.down(0))
   rest = max(reach - ((down * down) & 511), 0)
   (squares, low) = (rest >> 9, rest & 511)
@@ -149,6 +199,9 @@ inline fn Gauge.wrap(self, positions: Lanes) -> Lanes {
 }
 
 pub inline fn Gauge.sample(self, across: Lanes, positions: Lanes, wrapped: Lanes) -> Sample {
+  claim result.across == across, result.positions == positions
+  claim every k in 0..lane_count { result.is_of(self, k, wrapped[k]) }
+
   segments = @search(wrapped)
   starts = pick(@starts, segments)
   offsets = lanes(k => wrapped[k] -% starts[k])
@@ -158,10 +211,18 @@ pub inline fn Gauge.sample(self, across: Lanes, positions: Lanes, wrapped: Lanes
 
   var levels = [lanes(_ => 0); 3]
   for c in 0..3 {
+    invariant every b in 0..c {
+      every k in 0..lane_count { levels[b][k] == @entry(segments[k]).level(b, offsets[k]) }
+    }
+
     (from, change) = (pick(@from[c], segments), pick(@twice_change[c], segments))
     levels[c] = lanes(k => {
       from[k] +% u32.wrap((Int(signed(change[k])) * Int(signed(twice_fractions[k]))) >> 32)
     })
+
+    prove every k in 0..lane_count { levels[c][k] == @entry(segments[k]).level(c, offsets[k]) } by {
+      unfold @entry(segments[k]).level(c, offsets[k])
+    }
   }
 
   Sample { across, positions, segments, offsets, levels }
@@ -181,6 +242,19 @@ pub inline fn Gauge.dither(
   thresholds: Lanes,
   margin: u32 = 0,
 ) -> [Lanes; 3] {
+  claim every c in 0..3 {
+    every k in 0..lane_count {
+      result[c][k]
+        == levels[c][k]
+          +% (if rank[k] >= @dither_from[c][segments[k] & 15] {
+            thresholds[k]
+          } else {
+            u32(one_level / 2)
+          })
+          +% margin
+    }
+  }
+
   (added, half) = (lanes(k => thresholds[k] +% margin), u32(one_level / 2) +% margin)
   var sums = [lanes(_ => 0); 3]
   for c in 0..3 {
@@ -215,6 +289,10 @@ inline fn distances(across: Lanes, down: Offset) -> Lanes {
 
 // The last segment that starts at or before each position.
 inline fn Gauge.search(self, positions: Lanes) -> Lanes {
+  claim every k in 0..lane_count { result[k] == @lane_of(positions[k]) } by {
+    unfold @lane_of(positions[k])
+  }
+
   var found = lanes(k => if positions[k] >= @starts[4] { 4 } else { 0 })
   if @count > 8 {
     found = lanes(k => if positions[k] >= @starts[8] { 8 } else { found[k] })

@@ -38,6 +38,8 @@ pub inline fn added_lanes(levels: [Lanes; 3], changes: [Lanes; 3]) -> [Lanes; 3]
 
 // Each lane picks a lane of the table, by the lowest 4 bits of its index.
 pub inline fn pick(table: Lanes, indexes: Lanes) -> Lanes {
+  claim every k in 0..lane_count { result[k] == table[indexes[k] & 15] }
+
   lanes(k => table[Int(indexes[k] & 15)])
 }
 

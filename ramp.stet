@@ -48,7 +48,7 @@ pub type Segment {
   pub readonly from: Shade,
   pub readonly to: Shade,
   // These two divide by the segment's length with two multiplications.
-  scale: u64,
+  pub readonly scale: u64,
   pub readonly reciprocal: u64,
 }
   claim @start < @end
@@ -200,11 +200,17 @@ pub spec fn Ramp.is_stretch(self, stretch: Stretch) -> Bool {
     and stretch.end > -far
 }
 
-pub spec fn Ramp.fits(self, layout: Layout) -> Bool { all_fit(@segments, layout) }
+// Whether its shades suit a display, and only flat segments are padding.
+pub spec fn Ramp.fits(self, layout: Layout, length: Int) -> Bool {
+  all_fit(@segments, layout, length)
+}
 
-spec fn all_fit(segments: [Segment], layout: Layout) -> Bool {
+spec fn all_fit(segments: [Segment], layout: Layout, length: Int) -> Bool {
   every i in 0..segments.size {
-    layout.holds(segments[i].from) and layout.holds(segments[i].to)
+    layout.holds(segments[i].from)
+      and layout.holds(segments[i].to)
+      and (segments[i].from == segments[i].to
+        or 0 <= segments[i].start and segments[i].length() <= length)
   }
 }
 
@@ -269,7 +275,7 @@ pub spec fn Ramp.follows(
 pub fn Ramp.new(stops: [Stop], length: Length, spread: Spread, display: Display) -> Ramp
     fails BadStops {
   claim succeeds == are_in_order(stops)
-  claim if succeeds { result.fits(layout_of(display)) }
+  claim if succeeds { result.fits(layout_of(display), length) }
   claim if succeeds { result.follows(stops, length, spread, display) }
   claim never panics
 
@@ -436,7 +442,7 @@ fn segments_of(
   display: Display,
 ) -> List<Segment> {
   proved require are_in_order(stops), low <= 0, length <= high
-  claim covers(result, low, high), all_fit(result, layout_of(display))
+  claim covers(result, low, high), all_fit(result, layout_of(display), length)
   claim has_gaps(result, stops, length, low, high, display, stops.size + 1)
   claim never panics
 
@@ -445,7 +451,7 @@ fn segments_of(
   for i, stop in stops {
     invariant start == gap_start(stops, length, low, i)
     invariant from == shade_of(stops[max(i - 1, 0)].color, display)
-    invariant all_fit(segments, layout_of(display))
+    invariant all_fit(segments, layout_of(display), length)
     invariant has_gaps(segments, stops, length, low, high, display, i)
     invariant if segments.is_empty() { start == low } else { covers(segments, low, start) }
 

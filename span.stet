@@ -86,10 +86,10 @@ pub type Plan {
 }
   claim @styles.size == @ramp.segments.size
   claim every i in 0..@styles.size { @styles[i].suits(@field) }
-  claim @ramp.fits(@layout), @packer == Packer(@layout)
+  claim @ramp.fits(@layout, @field.length), @packer == Packer(@layout)
 
 pub fn Plan.new(field: Field, take ramp: Ramp, display: Display) -> Plan {
-  proved require ramp.fits(layout_of(display))
+  proved require ramp.fits(layout_of(display), field.length)
   claim result.field == field, identical(result.ramp, ramp), result.layout == layout_of(display)
   claim never panics
 
