@@ -45,12 +45,15 @@ spec fn Method.suits(self, plan: span.Plan) -> Bool {
   match self {
     :vertical(axis_y) => plan.field.shape == :linear(0, axis_y)
     :slanted(slant) => slant.suits(plan)
+    :striped(stripes) => stripes.suits(plan)
     else => true
   }
 }
 
 // The methods whose pixels are proved.
-spec fn Method.is_proved(self) -> Bool { self is :general | :vertical(_) | :slanted(_) }
+spec fn Method.is_proved(self) -> Bool {
+  self is :general | :vertical(_) | :slanted(_) | :striped(_)
+}
 
 fn method_for(plan: span.Plan) -> Method {
   claim result.suits(plan)

@@ -15,10 +15,10 @@ import ./geometry { Column, Coordinate, max_coordinate, subpixels }
 import ./lanes { Lanes, added_lanes, lane_count, lanes, prefetch, prefetch_ahead, signed, store }
 import ./numbers { quotient_is_close, size_of, wrapped }
 import ./pixel {
-  Left, cell_is_uniform, index_at, measured_is_close, offset_at, scale_steps, segment_at, steps,
-  pieces_join, dither_is_by_segment, flat_curve_is_level, is_dithered_at, is_painted,
-  lanes_pack_as_pixels, left_of, level_at, measured_at, packs_as_pixel, pieces_join, pixel_at,
-  scale_at, sum_at, sum_is_between,
+  is_flat_at, Left, cell_is_uniform, index_at, measured_is_close, offset_at, scale_steps,
+  segment_at, steps, pieces_join, dither_is_by_segment, flat_curve_is_level, is_dithered_at,
+  is_painted, lanes_pack_as_pixels, left_of, level_at, measured_at, packs_as_pixel, pieces_join,
+  pixel_at, scale_at, sum_at, sum_is_between,
 }
 import ./ramp { Segment, far }
 import ./span { Pixel, Plan }
@@ -96,8 +96,18 @@ const longest_piece = 1024
 // The width of the widest cell that span.stet could step, leaving out flat segments, which look
 // the same in any cells. Pixels are `stride` positions apart.
 pub fn widest_cell(plan: Plan, stride: Int) -> Int? {
+  require 0 < stride < 1 << 40
+  claim result is none | some(8 | 16 | 32 | 64 | 128),
+    has_no_wider_cell(plan, stride, result else 0)
+  claim never panics
+
   var longest = 0
-  for segment in plan.ramp.segments {
+  for _index, segment in plan.ramp.segments {
+    invariant every i in 0.._index {
+      plan.ramp.segments[i].from == plan.ramp.segments[i].to
+        or plan.ramp.segments[i].length() <= longest
+    }
+
     if segment.from != segment.to { longest = max(longest, segment.length()) }
   }
 
@@ -106,6 +116,12 @@ pub fn widest_cell(plan: Plan, stride: Int) -> Int? {
   }
 
   none
+}
+
+pub spec fn has_no_wider_cell(plan: Plan, stride: Int, width: Int) -> Bool {
+  width == 1 << widest or every segment in plan.ramp.segments {
+    segment.from == segment.to or segment.length() <= stride * max(2 * width, 1 << narrowest)
+  }
 }
 
 // A segment, and how its channels change along a row, modulo 2^32.
@@ -274,9 +290,10 @@ pub inline fn paint_doubtful<P: Pixel>(
   done: Size,
   edit run: [P],
 ) -> Size {
-  proved require x + run.size <= max_coordinate + 1, done <= run.size
-  claim min(done + 1, run.size) <= result <= run.size
-  claim if is_painted(plan, x, y, (old run)[..done]) { is_painted(plan, x, y, run[..result]) }
+  proved require x + run.size <= max_coordinate + 1,
+    done <= run.size,
+    is_painted(plan, x, y, run[..done])
+  claim min(done + 1, run.size) <= result <= run.size, is_painted(plan, x, y, run[..result])
   claim never panics
   claim terminates
 
@@ -285,7 +302,7 @@ pub inline fn paint_doubtful<P: Pixel>(
   // Doubtful pixels may come thick and fast, so the rest of their cell goes with them.
   end = min((x + done + lane_count).round_up(1 << widest) - x, run.size)
   plan.paint(x + done, y, edit run[done..end])
-  proof if is_painted(plan, x, y, (old run)[..done]) { pieces_join(plan, x, y, run, done, end) }
+  proof pieces_join(plan, x, y, run, done, end)
   end
 }
 

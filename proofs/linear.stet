@@ -109,6 +109,33 @@ pub proof fn offsets_move_evenly(
   plan.field.moves_evenly(axis_x, axis_y, left, x, y)
 }
 
+pub proof fn wide_cell_is_flat(
+  plan: Plan,
+  axis_x: Offset,
+  axis_y: Offset,
+  width: Int,
+  scale: Scale,
+  x: Coordinate,
+  y: Coordinate,
+) {
+  require plan.field.shape == :linear(axis_x, axis_y), 1 << scale >= 2 * width
+  require has_no_wider_cell(plan, size_of(axis_x * subpixels), width)
+  claim is_flat_at(plan, x, y) or not steps(plan, left_of(x, scale), scale, y)
+
+  left = left_of(x, scale)
+  if steps(plan, left, scale, y) {
+    cell_is_uniform(plan, left, scale, x, y)
+    offsets_move_evenly(plan, axis_x, axis_y, left, scale, left + (1 << scale), y)
+    measured_is_close(plan, left, y, 0)
+    measured_is_close(plan, left + (1 << scale), y, 0)
+    prove size_of(axis_x * subpixels) * (1 << scale) < segment_at(plan, x, y).length() by {
+      cases scale
+    }
+
+    mul_monotonic(max(2 * width, 1 << narrowest), 1 << scale, size_of(axis_x * subpixels))
+  }
+}
+
 spec fn is_measured(segment: Segment, c: Channel, offset: Int, level: Int) -> Bool {
   -5 * segment.length() <= 2 * segment.error(c, offset, level) <= 3 * segment.length()
 }
