@@ -57,6 +57,7 @@ pub type Field {
   pub readonly shape: Shape,
   pub readonly length: Length,
 }
+  claim if @shape is :linear(axis_x, axis_y) { @length == axis_x * axis_x + axis_y * axis_y }
 
 pub fn Field.new(geometry: Geometry) -> Field fails BadGeometry {
   claim never panics
@@ -76,6 +77,8 @@ pub fn Field.new(geometry: Geometry) -> Field fails BadGeometry {
 }
 
 fn field_at(origin: Point, shape: Shape, length: Int) -> Field fails BadGeometry {
+  proved require if shape is :linear(axis_x, axis_y) { length == axis_x * axis_x + axis_y * axis_y }
+
   Field {
     origin_x: to_subpixels(origin.x),
     origin_y: to_subpixels(origin.y),

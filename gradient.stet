@@ -12,7 +12,7 @@ import ./linear { Slant }
 import ./pixel { is_painted }
 import ./ramp
 import ./span
-import ./strip { Strip }
+import ./strip { Outline, Strip, has_rows }
 import ./stripes { Stripes }
 
 pub type Color = display.Color
@@ -46,14 +46,13 @@ spec fn Method.suits(self, plan: span.Plan) -> Bool {
     :vertical(axis_y) => plan.field.shape == :linear(0, axis_y)
     :slanted(slant) => slant.suits(plan)
     :striped(stripes) => stripes.suits(plan)
+    :horizontal(strip) => strip.suits(plan)
     else => true
   }
 }
 
 // The methods whose pixels are proved.
-spec fn Method.is_proved(self) -> Bool {
-  self is :general | :vertical(_) | :slanted(_) | :striped(_)
-}
+spec fn Method.is_proved(self) -> Bool { self is not :curved(_) }
 
 fn method_for(plan: span.Plan) -> Method {
   claim result.suits(plan)
@@ -70,8 +69,29 @@ fn method_for(plan: span.Plan) -> Method {
   }
 
   if axis_y != 0 { return method }
-  strip = Strip.of(plan, axis_x, (x, y, edit run) => method.paint(plan, x, y, edit run))
-  if strip is some(rows) { :horizontal(rows) } else { method }
+  outline = Outline.of(plan, axis_x) else return method
+  :horizontal(method.paint_strip(plan, outline))
+}
+
+fn Method.paint_strip(self, plan: span.Plan, outline: Outline) -> Strip {
+  proved require @suits(plan), @is_proved(), outline.suits(plan)
+  claim result.suits(plan)
+
+  (left, width) = (outline.left(), outline.width)
+  var pixels = List.filled(8 * width, u32(0))
+  for y in 0..8 {
+    invariant pixels.size == 8 * width and has_rows(plan, outline, pixels, y)
+
+    spec before = pixels
+    @paint(plan, left, y, edit pixels[y * width..(y + 1) * width])
+    prove every row in 0..y {
+      pixels[row * width..(row + 1) * width] == before[row * width..(row + 1) * width]
+    } by {
+      mul_monotonic(row + 1, y, width)
+    }
+  }
+
+  Strip { outline, pixels }
 }
 
 inline fn Method.paint<P: span.Pixel>(
@@ -88,7 +108,7 @@ inline fn Method.paint<P: span.Pixel>(
   match self {
     :general => plan.paint(x, y, edit run)
     :vertical(axis_y) => linear.paint_vertical(plan, axis_y, x, y, edit run)
-    :horizontal(strip) => strip.paint(x, y, edit run)
+    :horizontal(strip) => strip.paint(plan, x, y, edit run)
     :slanted(slant) if run.size <= lane_count => slant.paint_short(plan, x, y, edit run)
     :slanted(slant) => slant.paint(plan, x, y, edit run)
     :striped(stripes) => stripes.paint(plan, x, y, edit run)

@@ -202,7 +202,10 @@ pub spec fn Ramp.is_stretch(self, stretch: Stretch) -> Bool {
 
 // Whether its shades suit a display, and only flat segments are padding.
 pub spec fn Ramp.fits(self, layout: Layout, length: Int) -> Bool {
+  last = @segments[@segments.size - 1]
   all_fit(@segments, layout, length)
+    and (@period is not none
+      or @segments[0].end >= 0 and last.start <= length and last.from == last.to)
 }
 
 spec fn all_fit(segments: [Segment], layout: Layout, length: Int) -> Bool {
@@ -443,6 +446,8 @@ fn segments_of(
 ) -> List<Segment> {
   proved require are_in_order(stops), low <= 0, length <= high
   claim covers(result, low, high), all_fit(result, layout_of(display), length)
+  claim result[0].end >= 0, result[result.size - 1].start <= length
+  claim high == length or result[result.size - 1].from == result[result.size - 1].to
   claim has_gaps(result, stops, length, low, high, display, stops.size + 1)
   claim never panics
 
@@ -451,6 +456,7 @@ fn segments_of(
   for i, stop in stops {
     invariant start == gap_start(stops, length, low, i)
     invariant from == shade_of(stops[max(i - 1, 0)].color, display)
+    invariant every segment in segments { 0 <= segment.end and segment.start <= length }
     invariant all_fit(segments, layout_of(display), length)
     invariant has_gaps(segments, stops, length, low, high, display, i)
     invariant if segments.is_empty() { start == low } else { covers(segments, low, start) }
