@@ -65,7 +65,8 @@ spec fn arctangent_of(tangent: Int) -> Int {
 
   require 0 <= tangent <= 1 << ratio_bits
 
-  (low, high) = (arctangents[tangent >> rest_bits], arctangents[(tangent >> rest_bits) + 1])
+  (low, high) =
+    (Int(arctangents[tangent >> rest_bits]), Int(arctangents[(tangent >> rest_bits) + 1]))
   low + (((high - low) * (tangent % (1 << rest_bits))) >> rest_bits)
 }
 
@@ -155,6 +156,14 @@ inline fn ratio(small: Offset, large: Offset) -> Int {
 
 // `angle_of` for 16 vectors that share a y. Their sides have to be under 2^20.
 pub inline fn angles_of(xs: Lanes, y: Offset) -> Lanes {
+  claim every k in 0..lane_count {
+    if ratios_are_exact() and size_of(signed(xs[k])) < 1 << 20 and size_of(y) < 1 << 20 {
+      result[k] == angle_at(signed(xs[k]), y)
+    }
+  }
+
+  claim never panics
+
   (across, down) = (lanes(k => magnitude(xs[k])), u32(y.abs()))
   (steps, rests) =
     ratios(lanes(k => min(across[k], down)), lanes(k => max(across[k], max(down, 1))))
@@ -168,27 +177,68 @@ pub inline fn angles_of(xs: Lanes, y: Offset) -> Lanes {
     if signed(xs[k]) < 0 { u32(turn / 2) -% in_quadrant } else { in_quadrant }
   })
 
+  prove every k in 0..lane_count { in_half[k] == half_angle(xs[k], down, steps[k], rests[k]) } by {
+    unfold half_angle(xs[k], down, steps[k], rests[k])
+  }
+
+  prove every k in 0..lane_count {
+    if ratios_are_exact() and size_of(signed(xs[k])) < 1 << 20 and size_of(y) < 1 << 20 {
+      angle_at(signed(xs[k]), y) == if y < 0 { u32(turn) -% max(in_half[k], 1) } else { in_half[k] }
+    }
+  } by {
+    half_angle_is_exact(xs[k], y, steps[k], rests[k])
+  }
+
   if y < 0 { lanes(k => u32(turn) -% max(in_half[k], 1)) } else { in_half }
 }
 
 // `ratio` for numbers under 2^20, as its upper 10 bits and its lower 20. Those are the two digits
 // of a long division, so the table can be read while the second is still being found.
-inline fn ratios(small: Lanes, large: Lanes) -> (Lanes, Lanes) {
+pub inline fn ratios(small: Lanes, large: Lanes) -> (Lanes, Lanes) {
+  claim every k in 0..lane_count { (result.0[k], result.1[k]) == digits_of(small[k], large[k]) }
+
   var steps = lanes(_ => 0), rests = lanes(_ => 0)
   for k in 0..lane_count {
-    (dividend, divisor) = (F32(signed(small[k])), F32(signed(large[k])))
+    invariant every j in 0..k { (steps[j], rests[j]) == digits_of(small[j], large[j]) }
 
-    // Negating a float's bits nearly inverts it, and each of Newton's steps squares the 5% error.
-    var rough = F32.from_bits(0x7ef3_11c7 -% divisor.bits())
-    for _ in 0..2 { rough *= (-divisor).mul_add(rough, 2.0) }
-    fine = rough.mul_add((-divisor).mul_add(rough, 1.0), rough)
-
-    (step, remainder) = divide(dividend * 1024.0, divisor, rough)
+    proof unfold digits_of(small[k], large[k])
+    (step, rest) = lane_ratio(small[k], large[k])
     steps[k] = step
-    rests[k] = divide(remainder * F32(1 << rest_bits), divisor, fine).0
+    rests[k] = rest
   }
 
   (steps, rests)
+}
+
+// The prover can't follow the floats in `lane_ratio`, so the claims about a sweep's lanes suppose
+// this. slow/every_ratio.stet tries it on every pair.
+pub spec fn ratios_are_exact() -> Bool {
+  opaque
+  every small: u32 {
+    every large: u32 {
+      if small <= large and 0 < large < 1 << 20 {
+        is_exact_ratio(small, large, digits_of(small, large))
+      }
+    }
+  }
+}
+
+spec fn is_exact_ratio(small: u32, large: u32, digits: (u32, u32)) -> Bool {
+  large > 0
+    and digits.1 < 1 << rest_bits
+    and (Int(digits.0) << rest_bits) + digits.1 == (Int(small) << ratio_bits) / large
+}
+
+inline fn lane_ratio(small: u32, large: u32) -> (u32, u32) {
+  (dividend, divisor) = (F32(signed(small)), F32(signed(large)))
+
+  // Negating a float's bits nearly inverts it, and each of Newton's steps squares the 5% error.
+  var rough = F32.from_bits(0x7ef3_11c7 -% divisor.bits())
+  for _ in 0..2 { rough *= (-divisor).mul_add(rough, 2.0) }
+  fine = rough.mul_add((-divisor).mul_add(rough, 1.0), rough)
+
+  (step, remainder) = divide(dividend * 1024.0, divisor, rough)
+  (step, divide(remainder * F32(1 << rest_bits), divisor, fine).0)
 }
 
 // The quotient and the remainder of two whole numbers. The reciprocal has to give the quotient to

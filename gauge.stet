@@ -6,12 +6,14 @@
 part proofs/gauge
 
 import masks { Lane16 }
-import ./angle { Offset, angles_of, turn }
+import ./angle { Offset, angle_at, angle_turns_one_way, angles_of, ratios_are_exact, turn }
 import ./cell { Scale, narrowest, widest }
 import ./display { Channel, one_level }
-import ./geometry { Field, Reach, Shape, subpixels, unreachable }
+import ./geometry {
+  Coordinate, Field, Reach, Shape, max_coordinate, squares_keep_order, subpixels, unreachable,
+}
 import ./lanes { Lanes, high_product, lane_count, lanes, magnitude, pick, signed }
-import ./numbers { modulo_is }
+import ./numbers { modulo_is, quotient_is_close, size_of, wrapped }
 import ./ramp { Position, Segment }
 import ./span { Plan }
 
@@ -178,12 +180,23 @@ pub data Sample {
 }
 
 pub inline fn Gauge.measure(self, across: Lanes, down: Offset) -> Sample {
+  claim result.across == across, every k in 0..lane_count { result.segments[k] < lane_count }
+  claim result.is_measured(self, down) by { unfold result.is_measured(self, down) }
+  claim never panics
+
   positions = @positions(across, down)
   @sample(across, positions, @wrap(positions))
 }
 
 // The two take turns, so that the processor can overlap them.
 pub inline fn Gauge.measure_two(self, one: Lanes, other: Lanes, down: Offset) -> (Sample, Sample) {
+  claim result.0.across == one,
+    result.1.across == other,
+    every k in 0..lane_count { result.1.segments[k] < lane_count }
+  claim result.0.is_measured(self, down) by { unfold result.0.is_measured(self, down) }
+  claim result.1.is_measured(self, down) by { unfold result.1.is_measured(self, down) }
+  claim never panics
+
   (first, second) = (@positions(one, down), @positions(other, down))
   (first_wrapped, second_wrapped) = (@wrap(first), @wrap(second))
   (@sample(one, first, first_wrapped), @sample(other, second, second_wrapped))
@@ -191,6 +204,10 @@ pub inline fn Gauge.measure_two(self, one: Lanes, other: Lanes, down: Offset) ->
 
 // Brings positions into the first period.
 inline fn Gauge.wrap(self, positions: Lanes) -> Lanes {
+  claim every k in 0..lane_count { result[k] == @wrapping(positions[k]) } by {
+    unfold @wrapping(positions[k])
+  }
+
   if @period == 0 { return positions }
   lanes(k => {
     rest = positions[k] -% high_product(positions[k], @period_reciprocal) *% @period
@@ -198,13 +215,13 @@ inline fn Gauge.wrap(self, positions: Lanes) -> Lanes {
   })
 }
 
-pub inline fn Gauge.sample(self, across: Lanes, positions: Lanes, wrapped: Lanes) -> Sample {
+pub inline fn Gauge.sample(self, across: Lanes, positions: Lanes, folded: Lanes) -> Sample {
   claim result.across == across, result.positions == positions
-  claim every k in 0..lane_count { result.is_of(self, k, wrapped[k]) }
+  claim every k in 0..lane_count { result.is_of(self, k, folded[k]) }
 
-  segments = @search(wrapped)
+  segments = @search(folded)
   starts = pick(@starts, segments)
-  offsets = lanes(k => wrapped[k] -% starts[k])
+  offsets = lanes(k => folded[k] -% starts[k])
   (shifts, reciprocals) = (pick(@shifts, segments), pick(@reciprocals, segments))
   twice_fractions =
     lanes(k => 2 *% high_product(offsets[k] <<% Int(shifts[k] & 31), reciprocals[k]))
@@ -266,6 +283,11 @@ pub inline fn Gauge.dither(
 }
 
 inline fn Gauge.positions(self, across: Lanes, down: Offset) -> Lanes {
+  claim every k in 0..lane_count { @is_position(across[k], down, result[k]) } by {
+    unfold @is_position(across[k], down, result[k])
+    angle_turns_one_way(signed(across[k]), signed(across[k]), down)
+  }
+
   :sweep(start, is_clockwise) = @shape else return distances(across, down)
   angles = angles_of(across, down)
   swept = if is_clockwise {
@@ -277,14 +299,28 @@ inline fn Gauge.positions(self, across: Lanes, down: Offset) -> Lanes {
   lanes(k => min(swept[k], swept[k] +% u32(turn)))
 }
 
-// Each is rounded down. A float finds the nearest, and the low bits of the squares say which side.
 inline fn distances(across: Lanes, down: Offset) -> Lanes {
-  lanes(k => {
-    side = F32(signed(across[k]))
-    nearest = u32((side.mul_add(side, F32(down * down)).sqrt() + 0.5).to_int_clamped(0, 1 << 30))
-    excess = across[k] *% across[k] +% u32.wrap(down * down) -% nearest *% nearest
-    nearest -% (excess >> 31)
-  })
+  claim every k in 0..lane_count { is_distance(across[k], down, result[k]) }
+
+  lanes(k => distance(across[k], down))
+}
+
+// It's rounded down. A float finds the nearest, and the low bits of the squares say which side.
+inline fn distance(across: u32, down: Offset) -> u32 {
+  claim is_distance(across, down, result) by { unfold is_distance(across, down, result) }
+
+  side = F32(signed(across))
+  nearest = u32((side.mul_add(side, F32(down * down)).sqrt() + 0.5).to_int_clamped(0, 1 << 30))
+  spec sum = signed(across) * signed(across) + down * down
+  proof if sum < 1 << 40 {
+    sides_are_short(signed(across), down)
+    rough_root_is_close(signed(across), down * down, sum)
+    nearest_is_close(rough_root(signed(across), down * down), sum)
+    excess_decides(across, down * down, sum, nearest)
+  }
+
+  excess = across *% across +% u32.wrap(down * down) -% nearest *% nearest
+  nearest -% (excess >> 31)
 }
 
 // The last segment that starts at or before each position.

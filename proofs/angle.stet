@@ -190,3 +190,65 @@ pub proof fn angle_turns_one_way(left: Int, right: Int, y: Int) {
     )
   }
 }
+
+spec fn digits_of(small: u32, large: u32) -> (u32, u32) {
+  opaque
+  lane_ratio(small, large)
+}
+
+proof fn digits_are_exact(small: u32, large: u32) {
+  require ratios_are_exact(), small <= large, 0 < large < 1 << 20
+  claim digits_of(small, large).0 == ratio_of(small, large) >> rest_bits
+  claim digits_of(small, large).1 == ratio_of(small, large) % (1 << rest_bits)
+
+  unfold ratios_are_exact()
+  unfold ratio_of(small, large)
+  prove is_exact_ratio(small, large, digits_of(small, large))
+}
+
+// What `angles_of` does in one lane, once it has the ratio's digits.
+spec fn half_angle(x: u32, down: u32, step: u32, rest: u32) -> u32 {
+  opaque
+  (low, high) = (arctangents[min(step, 1024)], arctangents[min(step, 1024) + 1])
+  in_octant = low +% high_product(high -% low, rest <<% (32 - rest_bits))
+  in_quadrant = if down > magnitude(x) { u32(turn / 4) -% in_octant } else { in_octant }
+  if signed(x) < 0 { u32(turn / 2) -% in_quadrant } else { in_quadrant }
+}
+
+proof fn interpolates_in_lanes(tangent: Int, step: u32, rest: u32) {
+  require 0 <= tangent <= 1 << ratio_bits,
+    step == tangent >> rest_bits,
+    rest == tangent % (1 << rest_bits)
+
+  spec (low, high) = (arctangents[step], arctangents[step + 1])
+  claim low +% high_product(high -% low, rest <<% (32 - rest_bits)) == arctangent_of(tangent)
+
+  table_steps_up(step)
+  arctangent_is_between(tangent)
+  unfold arctangent_of(tangent)
+  prove high -% low == high - low, rest <<% (32 - rest_bits) == rest * 4096
+  prove high_product(high -% low, rest <<% (32 - rest_bits))
+    == ((Int(high) - low) * Int(rest)) >> rest_bits
+}
+
+proof fn half_angle_is_exact(x: u32, y: Offset, step: u32, rest: u32) {
+  spec (across, down) = (magnitude(x), u32(size_of(y)))
+
+  require ratios_are_exact(), size_of(signed(x)) < 1 << 20, size_of(y) < 1 << 20
+  require (step, rest) == digits_of(min(across, down), max(across, max(down, 1)))
+
+  spec in_half = half_angle(x, down, step, rest)
+  claim angle_at(signed(x), y) == if y < 0 { u32(turn) -% max(in_half, 1) } else { in_half }
+
+  prove across == size_of(signed(x))
+  (small, large) = (min(across, down), max(across, max(down, 1)))
+  digits_are_exact(small, large)
+  interpolates_in_lanes(ratio_of(small, large), step, rest)
+  arctangent_is_between(ratio_of(small, large))
+  unfold half_angle(x, down, step, rest)
+  unfold angle_at(signed(x), y)
+  if y == 0 {
+    unfold ratio_of(0, large)
+    unfold arctangent_of(0)
+  }
+}

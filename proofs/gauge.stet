@@ -159,10 +159,10 @@ spec fn Entry.level(self, c: Channel, offset: u32) -> u32 {
   @from[c] +% u32.wrap((Int(signed(@twice_change[c])) * Int(signed(twice_fraction))) >> 32)
 }
 
-pub spec fn Sample.is_of(self, gauge: Gauge, k: Lane16, wrapped: u32) -> Bool {
-  lane = gauge.lane_of(wrapped)
+pub spec fn Sample.is_of(self, gauge: Gauge, k: Lane16, folded: u32) -> Bool {
+  lane = gauge.lane_of(folded)
   @segments[k] == lane
-    and @offsets[k] == wrapped -% gauge.starts[lane]
+    and @offsets[k] == folded -% gauge.starts[lane]
     and every c in 0..3 { @levels[c][k] == gauge.entry(lane).level(c, @offsets[k]) }
 }
 
@@ -212,20 +212,20 @@ proof fn Gauge.finds_lane(self, position: u32, lane: Int) {
   cases lane
 }
 
-proof fn Entry.has_level(self, plan: Plan, index: Int, c: Channel, wrapped: Int) {
-  require 0 <= index < plan.styles.size, @is_for(plan, index), 0 <= wrapped < turn
+proof fn Entry.has_level(self, plan: Plan, index: Int, c: Channel, folded: Int) {
+  require 0 <= index < plan.styles.size, @is_for(plan, index), 0 <= folded < turn
 
   spec segment = plan.ramp.segments[index]
 
-  require segment.start <= wrapped < segment.end
+  require segment.start <= folded < segment.end
 
-  claim @start <= wrapped
-    and @level(c, u32(wrapped - @start)) == segment.level_at(c, wrapped - segment.start)
+  claim @start <= folded
+    and @level(c, u32(folded - @start)) == segment.level_at(c, folded - segment.start)
 
   unfold @is_for(plan, index)
-  offset = wrapped - @start
+  offset = folded - @start
   unfold @level(c, u32(offset))
-  segment.level_is_close(c, wrapped - segment.start)
+  segment.level_is_close(c, folded - segment.start)
   if segment.from != segment.to {
     segment.fraction_is_close(offset)
     fraction = segment.fraction_at(offset)
@@ -261,11 +261,11 @@ proof fn fraction_fits_lanes(
   prove offset * factor == offset * (1 << shift) * reciprocal * (1 << 32)
 }
 
-// A lane's level is exactly what measuring one position gives, so nothing in it has wrapped.
+// A lane's level is exactly what measuring one position gives, so nothing in it has folded.
 pub proof fn Sample.is_exact(self, gauge: Gauge, plan: Plan, k: Lane16, position: Position) {
-  spec wrapped = plan.ramp.wrapped(position)
+  spec folded = plan.ramp.wrapped(position)
 
-  require gauge.suits(plan), 0 <= wrapped < turn and @is_of(gauge, k, u32(wrapped))
+  require gauge.suits(plan), 0 <= folded < turn and @is_of(gauge, k, u32(folded))
 
   claim @is_at(gauge, plan, k, position)
 
@@ -273,16 +273,16 @@ pub proof fn Sample.is_exact(self, gauge: Gauge, plan: Plan, k: Lane16, position
   gauge.has_lane(plan, position)
   index = plan.ramp.index_at(position)
   lane = index - index_in(plan, 0)
-  prove every j in 0..lane_count { (wrapped >= gauge.starts[j]) == (j <= lane) } by {
+  prove every j in 0..lane_count { (folded >= gauge.starts[j]) == (j <= lane) } by {
     gauge.starts_in_order(plan, position, j)
   }
 
-  gauge.finds_lane(u32(wrapped), lane)
+  gauge.finds_lane(u32(folded), lane)
   gauge.has_entry(plan, lane)
   plan.ramp.holds(position)
-  gauge.entry(lane).has_level(plan, index, 0, wrapped)
-  gauge.entry(lane).has_level(plan, index, 1, wrapped)
-  gauge.entry(lane).has_level(plan, index, 2, wrapped)
+  gauge.entry(lane).has_level(plan, index, 0, folded)
+  gauge.entry(lane).has_level(plan, index, 1, folded)
+  gauge.entry(lane).has_level(plan, index, 2, folded)
 }
 
 // What `least_rank` gives.
@@ -308,4 +308,188 @@ pub proof fn Gauge.dithers_by_segment(self, plan: Plan, lane: Lane16, c: Channel
   @has_entry(plan, lane)
   unfold @entry(lane).is_for(plan, index_in(plan, lane))
   prove plan.styles[index_in(plan, lane)].suits(plan.field)
+}
+
+proof fn square_is_below(n: Int, square: Int) {
+  require 0 <= n <= 1 << 21, 0 <= square < 1 << 40, F64(n) <= F64(square).sqrt() - 0.05
+  claim n * n <= square
+
+  prove F64(n) * F64(n) <= F64(square) + 0.5
+}
+
+proof fn square_is_above(n: Int, square: Int) {
+  require 0 <= n <= 1 << 21, 0 <= square < 1 << 40, F64(square).sqrt() <= F64(n) - 0.05
+  claim square < n * n
+
+  prove F64(n) >= 0.04
+  prove n >= 1
+  prove F64(square) <= F64(n) * F64(n) - 0.01
+}
+
+spec fn rough_root(side: i32, square: Int) -> F32 {
+  F32(side).mul_add(F32(side), F32(square)).sqrt() + 0.5
+}
+
+proof fn rough_root_is_close(side: i32, square: Int, sum: Int) {
+  require -(1 << 20) < side < 1 << 20,
+    0 <= square < 1 << 40,
+    sum == side * side + square,
+    0 <= sum < 1 << 40
+  claim (F64(rough_root(side, square)) - F64(sum).sqrt() - 0.5).abs() <= 0.42
+
+  prove (F64(rough_root(side, square)) - (F64(side) * F64(side) + F64(square)).sqrt() - 0.5).abs()
+    <= 0.35
+  prove (F64(side) * F64(side) + F64(square) - F64(sum)).abs() <= 0.002
+  prove ((F64(side) * F64(side) + F64(square)).sqrt() - F64(sum).sqrt()).abs() <= 0.06
+}
+
+// A float comes within one of the root, which is close enough for the squares' low bits to decide.
+proof fn nearest_is_close(root: F32, sum: Int) {
+  require 0 <= sum < 1 << 40, (F64(root) - F64(sum).sqrt() - 0.5).abs() <= 0.42
+
+  spec nearest = root.to_int_clamped(0, 1 << 30)
+  claim nearest <= (1 << 20) + 1, sum < (nearest + 1) * (nearest + 1)
+  claim nearest == 0 or (nearest - 1) * (nearest - 1) <= sum
+
+  prove 0.0 <= F64(sum).sqrt() <= 1048576.01
+  prove 0.0 <= F64(root) <= 1048577.0
+  prove F64(nearest) <= F64(root) <= F64(nearest) + 1.0
+  prove nearest <= (1 << 20) + 1
+  square_is_above(nearest + 1, sum)
+  if nearest > 0 { square_is_below(nearest - 1, sum) }
+}
+
+proof fn excess_decides(across: u32, square: Int, sum: Int, nearest: u32) {
+  require 0 <= square < 1 << 40, sum == signed(across) * signed(across) + square, 0 <= sum < 1 << 40
+  require nearest <= (1 << 20) + 1, sum < (nearest + 1) * (nearest + 1)
+  require nearest == 0 or (nearest - 1) * (nearest - 1) <= sum
+  claim nearest -% ((across *% across +% u32.wrap(square) -% nearest *% nearest) >> 31)
+    == sum.isqrt()
+
+  excess = sum - nearest * nearest
+  prove size_of(excess) < 1 << 23
+  prove across *% across +% u32.wrap(square) -% nearest *% nearest == wrapped(excess)
+  root = if excess < 0 { nearest - 1 } else { Int(nearest) }
+  prove 0 <= root and root * root <= sum < (root + 1) * (root + 1)
+  if root < sum.isqrt() { squares_keep_order(root + 1, sum.isqrt()) }
+  if root > sum.isqrt() { squares_keep_order(sum.isqrt() + 1, root) }
+}
+
+// Whether a lane that's this far across holds its distance from the center.
+spec fn is_distance(across: u32, down: Offset, found: u32) -> Bool {
+  opaque
+  sum = signed(across) * signed(across) + down * down
+  sum < 0 or sum >= 1 << 40 or found == sum.isqrt()
+}
+
+pub proof fn sides_are_short(across: Int, down: Int) {
+  require across * across + down * down < 1 << 40
+  claim size_of(across) < 1 << 20, size_of(down) < 1 << 20, 0 <= across * across, 0 <= down * down
+
+  squares_keep_order(0, across)
+  squares_keep_order(0, down)
+  if size_of(across) >= 1 << 20 { squares_keep_order(1 << 20, across) }
+  if size_of(down) >= 1 << 20 { squares_keep_order(1 << 20, down) }
+}
+
+// Whether lanes can measure the point at column x.
+pub spec fn is_in_range(plan: Plan, x: Int, y: Coordinate) -> Bool {
+  size_of(x) <= max_coordinate + 512 and plan.field.reach_at(x, y) <= range * range
+}
+
+pub proof fn has_short_sides(plan: Plan, x: Int, y: Coordinate) {
+  require is_in_range(plan, x, y)
+
+  spec (across, down) = (plan.field.across(x), plan.field.down(y))
+  claim plan.field.reach_at(x, y) == across * across + down * down
+  claim size_of(across) < 1 << 20, size_of(down) < 1 << 20, signed(wrapped(across)) == across
+
+  unfold plan.field.reach_across(across, y)
+  sides_are_short(across, down)
+}
+
+// What `positions` finds for one point.
+spec fn Gauge.is_position(self, across: u32, down: Offset, found: u32) -> Bool {
+  opaque
+  :sweep(start, is_clockwise) = @shape else return is_distance(across, down, found)
+  angle = angle_at(signed(across), down)
+  not ratios_are_exact()
+    or size_of(signed(across)) >= 1 << 20
+    or size_of(down) >= 1 << 20
+    or found == ((if is_clockwise { angle - start } else { start - angle }) + turn) % turn
+}
+
+// What `wrap` gives for one position.
+spec fn Gauge.wrapping(self, position: u32) -> u32 {
+  opaque
+  if @period == 0 { return position }
+  rest = position -% high_product(position, @period_reciprocal) *% @period
+  min(rest, rest -% @period)
+}
+
+proof fn Gauge.wraps_exactly(self, plan: Plan, position: u32) {
+  require @is_wrapping(plan), position < turn
+  claim @wrapping(position) == plan.ramp.wrapped(position), @wrapping(position) < turn
+
+  unfold @wrapping(position)
+  if @period != 0 {
+    guess = high_product(position, @period_reciprocal)
+    quotient_is_close(position, @period, 1 << 32, @period_reciprocal, guess)
+    rest = position - guess * @period
+    prove position -% guess *% @period == rest
+    if rest < @period {
+      modulo_is(position, @period, guess, rest)
+    } else {
+      modulo_is(position, @period, guess + 1, rest - @period)
+    }
+  } else if plan.ramp.period is some(period) {
+    modulo_is(position, period.length, 0, position)
+  }
+}
+
+pub spec fn Sample.is_measured(self, gauge: Gauge, down: Offset) -> Bool {
+  opaque
+  every k in 0..lane_count {
+    gauge.is_position(@across[k], down, @positions[k])
+      and @is_of(gauge, k, gauge.wrapping(@positions[k]))
+  }
+}
+
+// Whether the proofs cover a curved gradient's lanes.
+pub spec fn is_trusted(plan: Plan) -> Bool {
+  plan.field.shape is :radial or plan.field.shape is :sweep(_, _) and ratios_are_exact()
+}
+
+// Whether a lane holds the point at column x.
+pub spec fn Sample.has_point(
+  self,
+  gauge: Gauge,
+  plan: Plan,
+  k: Lane16,
+  x: Int,
+  y: Coordinate,
+) -> Bool {
+  is_in_range(plan, x, y)
+    and @across[k] == wrapped(plan.field.across(x))
+    and @positions[k] == plan.field.position_at(x, y)
+    and @is_at(gauge, plan, k, plan.field.position_at(x, y))
+}
+
+pub proof fn Sample.measures(self, gauge: Gauge, plan: Plan, k: Lane16, x: Int, y: Coordinate) {
+  require gauge.suits(plan), is_trusted(plan), @is_measured(gauge, plan.field.down(y))
+  require is_in_range(plan, x, y) and @across[k] == wrapped(plan.field.across(x))
+  claim @has_point(gauge, plan, k, x, y)
+
+  down = plan.field.down(y)
+  gauge.wraps_as_ramp(plan)
+  has_short_sides(plan, x, y)
+  unfold @is_measured(gauge, down)
+  prove @positions[k] == plan.field.position_at(x, y) by {
+    unfold gauge.is_position(@across[k], down, @positions[k])
+    unfold is_distance(@across[k], down, @positions[k])
+    unfold plan.field.position_at(x, y)
+  }
+
+  gauge.wraps_exactly(plan, @positions[k])
+  @is_exact(gauge, plan, k, plan.field.position_at(x, y))
 }

@@ -2,7 +2,7 @@ part of geometry
 
 proof fn product_fits(a: Offset, b: Offset) { claim -(1 << 58) < a * b < 1 << 58 }
 
-proof fn squares_keep_order(less: Int, more: Int) {
+pub proof fn squares_keep_order(less: Int, more: Int) {
   require size_of(less) <= size_of(more)
   claim 0 <= less * less <= more * more
 
