@@ -9,11 +9,16 @@ import masks { Lane16 }
 import ./angle { Offset, angle_at, angle_turns_one_way, angles_of, ratios_are_exact, turn }
 import ./cell { Scale, narrowest, widest }
 import ./display { Channel, one_level }
+import ./dither { threshold_at }
 import ./geometry {
   Coordinate, Field, Reach, Shape, max_coordinate, squares_keep_order, subpixels, unreachable,
 }
 import ./lanes { Lanes, high_product, lane_count, lanes, magnitude, pick, signed }
 import ./numbers { modulo_is, quotient_is_close, size_of, wrapped }
+import ./pixel {
+  cell_is_uniform, dither_is_by_segment, index_at, is_dithered_at, is_flat_at, is_settled, left_of,
+  none_wider, packs_as_pixel, pixel_at, steps, sum_at, sum_is_measured,
+}
 import ./ramp { Position, Segment }
 import ./span { Plan }
 
@@ -139,6 +144,12 @@ inline fn Gauge.add(edit self, plan: Plan, index: Size) {
 
 // No wider cell that holds a pixel with this reach needs to be tried.
 pub inline fn Gauge.widest_at(self, reach: Reach) -> Scale {
+  claim if every i in 1..scale_count { @least_step_from[i - 1] <= @least_step_from[i] } {
+    result == widest or reach < @least_step_from[result + 1 - narrowest]
+  }
+
+  claim never panics
+
   var most = narrowest
   for i in 1..scale_count { most += Int(@least_step_from[i] <= reach) }
   most
@@ -148,6 +159,10 @@ pub inline fn Gauge.widest_at(self, reach: Reach) -> Scale {
 // lowest 9 bits of `across` squared are the same for all of them, and so are those of `down`
 // squared. A rank drops those, and keeps one bit to tell a pixel from its row's nearest point.
 pub inline fn ranks(across: Lanes, down: Offset) -> Lanes {
+  claim every k in 0..lane_count { result[k] == lane_rank(across[k], down) } by {
+    unfold lane_rank(across[k], down)
+  }
+
   lanes(k => {
     squares = high_product(across[k] <<% 12, across[k] <<% 11) +% u32.wrap((down * down) >> 9)
     2 *% squares +% min(across[k], 1)
@@ -166,7 +181,9 @@ fn least_rank(reach: Reach, field: Field) -> u32 {
 }
 
 // The same for one point.
-pub inline fn rank_of(across: Int, down: Offset) -> u32 {
+pub inline fn rank_of(across: Offset, down: Offset) -> u32 {
+  claim if across >= 0 { result == rank_at(across, down) } by { unfold rank_at(across, down) }
+
   u32(2 * (((across * across) >> 9) + ((down * down) >> 9)) + min(across, 1))
 }
 
@@ -247,6 +264,8 @@ pub inline fn Gauge.sample(self, across: Lanes, positions: Lanes, folded: Lanes)
 
 // The ranks that say whether pixels are dithered. Only a sweep's dither depends on them.
 pub inline fn Gauge.dither_ranks(self, across: Lanes, down: Offset) -> Lanes {
+  claim every k in 0..lane_count { result[k] == @dither_rank(across[k], down) }
+
   if @shape is :radial { lanes(_ => 0) } else { ranks(lanes(k => magnitude(across[k])), down) }
 }
 

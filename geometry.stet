@@ -5,8 +5,8 @@ part proofs/geometry
 import math { tau }
 import ./angle { Angle, Offset, angle_at, angle_of, angle_turns_one_way, degree, turn }
 import ./cell { Cell, widest }
-import ./lanes { Lanes, lanes }
-import ./numbers { size_of }
+import ./lanes { Lanes, lane_count, lanes }
+import ./numbers { size_of, wrapped }
 import ./ramp { Length, Position, Stretch, far }
 
 // This is as far as a product of two distances, in subpixels, safely fits in an Int.
@@ -161,6 +161,9 @@ pub inline fn Field.down(self, y: Coordinate) -> Offset { offset(y, @origin_y) }
 
 // `across` for 16 columns, from x onward, that are `spacing` apart.
 pub inline fn Field.lanes_across(self, x: Column, spacing: Int) -> Lanes {
+  require 0 < spacing <= 1 << widest
+  claim every k in 0..lane_count { result[k] == wrapped(@across(x) + k * spacing * subpixels) }
+
   lanes(k => u32.wrap(@across(x)) +% u32(k * spacing * subpixels))
 }
 

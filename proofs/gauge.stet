@@ -493,3 +493,192 @@ pub proof fn Sample.measures(self, gauge: Gauge, plan: Plan, k: Lane16, x: Int, 
   gauge.wraps_exactly(plan, @positions[k])
   @is_exact(gauge, plan, k, plan.field.position_at(x, y))
 }
+
+// The rank of a point, whose sides are given.
+pub spec fn rank_at(across: Int, down: Int) -> Int {
+  opaque
+  2 * (across * across / 512 + down * down / 512) + min(across, 1)
+}
+
+// What `ranks` gives for one point.
+pub spec fn lane_rank(across: u32, down: Offset) -> u32 {
+  opaque
+  2 *% (high_product(across <<% 12, across <<% 11) +% u32.wrap((down * down) >> 9))
+    +% min(across, 1)
+}
+
+pub proof fn rank_fits(across: Int, down: Offset) {
+  require 0 <= across, across * across + down * down <= range * range
+  claim across < 1 << 20,
+    0 <= across * across,
+    0 <= down * down,
+    0 <= rank_at(across, down) < u32.max_value()
+  claim lane_rank(wrapped(across), down) == rank_at(across, down)
+
+  sides_are_short(across, down)
+  unfold rank_at(across, down)
+  unfold lane_rank(wrapped(across), down)
+  side = wrapped(across)
+  prove side <<% 12 == across * 4096, side <<% 11 == across * 2048
+  prove high_product(side <<% 12, side <<% 11) == across * across / 512
+}
+
+// Whether a side is a whole number of pixels from this one, on either side of the center.
+pub spec fn is_on_grid(side: Int, other: Int) -> Bool {
+  (side - other) % subpixels == 0 or (side + other) % subpixels == 0
+}
+
+proof fn low_bits_agree(side: Int, other: Int) {
+  require is_on_grid(side, other)
+  claim side * side % 512 == other * other % 512
+
+  near = if (side - other) % subpixels == 0 { other } else { -other }
+  pixels = (side - near) / subpixels
+  prove side == near + pixels * subpixels
+  prove side * side == other * other + 512 * (near * pixels + 128 * pixels * pixels)
+  squares_keep_order(0, side)
+  squares_keep_order(0, other)
+}
+
+// Ranks compare as reaches do, at any pixel of a row, and at the row's nearest point.
+pub proof fn rank_compares(field: Field, across: Offset, y: Coordinate, reach: Reach) {
+  require 0 <= across, across == 0 or is_on_grid(across, field.across(0))
+  require field.reach_across(across, y) <= range * range
+  claim (lane_rank(wrapped(across), field.down(y)) >= least_rank_of(reach, field))
+    == (field.reach_across(across, y) >= reach)
+
+  down = field.down(y)
+  unfold field.reach_across(across, y)
+  rank_fits(across, down)
+  low_bits_agree(down, field.down(0))
+  if across != 0 { low_bits_agree(across, field.across(0)) }
+  unfold least_rank_of(reach, field)
+  unfold rank_at(across, down)
+  squares_keep_order(0, field.across(0))
+  squares_keep_order(0, field.down(0))
+}
+
+// What `dither_ranks` gives for one point.
+pub spec fn Gauge.dither_rank(self, across: u32, down: Offset) -> u32 {
+  if @shape is :radial { 0 } else { lane_rank(magnitude(across), down) }
+}
+
+pub proof fn Gauge.ranks_dither(self, plan: Plan, x: Int, y: Coordinate, lane: Lane16, c: Channel) {
+  require @suits(plan),
+    is_in_range(plan, x, y) and lane < @count and index_in(plan, lane) == index_at(plan, x, y)
+
+  spec (across, down) = (plan.field.across(x), plan.field.down(y))
+  claim (@dither_rank(wrapped(across), down) >= @dither_from[c][lane])
+    == is_dithered_at(plan, x, y, c)
+  claim (rank_at(size_of(across), down) >= @dither_from[c][lane]) == is_dithered_at(plan, x, y, c)
+
+  @wraps_as_ramp(plan)
+  @has_entry(plan, lane)
+  unfold @entry(lane).is_for(plan, index_in(plan, lane))
+  has_short_sides(plan, x, y)
+  unfold plan.field.reach_across(size_of(across), y)
+  prove size_of(across) * size_of(across) == across * across
+  prove magnitude(wrapped(across)) == wrapped(size_of(across))
+  rank_fits(size_of(across), down)
+  rank_compares(plan.field, size_of(across), y, plan.styles[index_at(plan, x, y)].dither_from[c])
+  if @shape is :radial {
+    @dithers_by_segment(plan, lane, c)
+    dither_is_by_segment(plan, x, y, c)
+  }
+}
+
+// Whether `dither` added to these levels what the pixels from each lane's column need.
+pub spec fn Gauge.is_dithering(
+  self,
+  sum: u32,
+  level: u32,
+  c: Channel,
+  segment: u32,
+  across: u32,
+  down: Offset,
+  threshold: u32,
+) -> Bool {
+  sum
+    == level
+      +% if @dither_rank(across, down) >= @dither_from[c][segment & 15] {
+        threshold
+      } else {
+        u32(one_level / 2)
+      }
+}
+
+// A pixel that no cell steps is just what its lane measured.
+pub proof fn Sample.gives_pixel(
+  self,
+  gauge: Gauge,
+  plan: Plan,
+  k: Lane16,
+  x: Coordinate,
+  y: Coordinate,
+  sums: [Lanes; 3],
+) {
+  require gauge.suits(plan), is_trusted(plan), @is_measured(gauge, plan.field.down(y))
+  require is_in_range(plan, x, y),
+    @across[k] == wrapped(plan.field.across(x)),
+    is_settled(plan, x, narrowest - 1, y)
+  require every c in 0..3 {
+    gauge.is_dithering(
+      sums[c][k],
+      @levels[c][k],
+      c,
+      @segments[k],
+      @across[k],
+      plan.field.down(y),
+      threshold_at(x, y, true),
+    )
+  }
+
+  claim plan.packer.packed(sums[0][k], sums[1][k], sums[2][k]) == pixel_at(plan, x, y)
+
+  @measures(gauge, plan, k, x, y)
+  prove every c in 0..3 { sums[c][k] == sum_at(plan, x, y, c) } by {
+    gauge.ranks_dither(plan, x, y, @segments[k], c)
+    sum_is_measured(plan, x, y, c)
+  }
+
+  packs_as_pixel(plan, x, y, sums[0][k], sums[1][k], sums[2][k])
+}
+
+// A cell that has a pixel too near the center can only be stepped if it's flat.
+proof fn Gauge.near_cell_is_flat(self, plan: Plan, x: Coordinate, y: Coordinate, scale: Scale) {
+  require @suits(plan), plan.field.shape is not :linear(_, _)
+  require plan.field.reach_at(x, y) < @least_step_from[scale - narrowest]
+  claim is_flat_at(plan, x, y) or not steps(plan, left_of(x, scale), scale, y)
+
+  (left, position) = (left_of(x, scale), plan.field.position_at(x, y))
+  if steps(plan, left, scale, y) {
+    cell_is_uniform(plan, left, scale, x, y)
+    unfold steps(plan, left, scale, y)
+    plan.field.reach_is_between(left, x, left + (1 << scale), y)
+    @wraps_as_ramp(plan)
+    @wraps_exactly(plan, u32(position))
+    @has_lane(plan, position)
+    @has_entry(plan, index_at(plan, x, y) - index_in(plan, 0))
+  }
+}
+
+pub proof fn Gauge.settles(self, plan: Plan, x: Coordinate, y: Coordinate, most: Int) {
+  require @suits(plan), plan.field.shape is not :linear(_, _), narrowest - 1 <= most <= widest
+  require most == widest or plan.field.reach_at(x, y) < @least_step_from[most + 1 - narrowest]
+  claim is_settled(plan, x, most, y)
+
+  @wraps_as_ramp(plan)
+  prove every scale in most + 1..=widest {
+    is_flat_at(plan, x, y) or not steps(plan, left_of(x, scale), scale, y)
+  } by {
+    prove @least_step_from[0]
+      <= @least_step_from[1]
+      <= @least_step_from[2]
+      <= @least_step_from[3]
+      <= @least_step_from[4]
+    prove plan.field.reach_at(x, y) < @least_step_from[scale - narrowest] by { cases scale, most }
+    @near_cell_is_flat(plan, x, y, scale)
+  }
+
+  unfold none_wider(plan, x, most, y)
+}

@@ -218,6 +218,11 @@ pub spec fn is_flat_at(plan: Plan, x: Column, y: Coordinate) -> Bool {
   segment_at(plan, x, y).from == segment_at(plan, x, y).to
 }
 
+// Whether no cell around column x that's wider than this scale makes any difference to its pixel.
+pub spec fn is_settled(plan: Plan, x: Coordinate, scale: Int, y: Coordinate) -> Bool {
+  none_wider(plan, x, scale, y) or is_flat_at(plan, x, y)
+}
+
 // Whether stepping this cell gives its pixels. A flat segment looks the same in any cells.
 pub spec fn is_chosen(plan: Plan, left: Left, scale: Scale, y: Coordinate) -> Bool {
   left_of(left, scale) == left
