@@ -427,7 +427,7 @@ spec fn Gauge.wrapping(self, position: u32) -> u32 {
   min(rest, rest -% @period)
 }
 
-proof fn Gauge.wraps_exactly(self, plan: Plan, position: u32) {
+pub proof fn Gauge.wraps_exactly(self, plan: Plan, position: u32) {
   require @is_wrapping(plan), position < turn
   claim @wrapping(position) == plan.ramp.wrapped(position), @wrapping(position) < turn
 
@@ -556,6 +556,21 @@ pub proof fn rank_compares(field: Field, across: Offset, y: Coordinate, reach: R
   unfold rank_at(across, down)
   squares_keep_order(0, field.across(0))
   squares_keep_order(0, field.down(0))
+}
+
+pub proof fn Gauge.has_ranks(self, plan: Plan, lane: Lane16, scale: Scale) {
+  require @suits(plan), lane < @count
+
+  spec index = index_in(plan, lane)
+  claim index < plan.styles.size
+    and @entry(lane).step_from[scale - narrowest]
+      == least_rank_of(plan.styles[index].step_from[scale], plan.field)
+    and every c in 0..3 {
+      @entry(lane).dither_from[c] == least_rank_of(plan.styles[index].dither_from[c], plan.field)
+    }
+
+  @has_entry(plan, lane)
+  unfold @entry(lane).is_for(plan, index)
 }
 
 // What `dither_ranks` gives for one point.

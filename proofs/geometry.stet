@@ -109,3 +109,21 @@ pub proof fn Field.distance_grows(self, near: Column, away: Column, y: Coordinat
   roots_keep_order(@down(y) * @down(y), @reach_at(near, y))
   roots_keep_order(@reach_at(near, y), @reach_at(away, y))
 }
+
+pub proof fn Field.farthest_is_an_end(self, left: Column, right: Column, y: Coordinate) {
+  claim @farthest_reach(left, right, y) <= max(@reach_at(left, y), @reach_at(right, y))
+
+  unfold @reach_across(-@across(left), y)
+  unfold @reach_across(@across(left), y)
+}
+
+pub proof fn Field.distance_is_short(self, x: Column, y: Coordinate) {
+  require @shape is :radial, @reach_at(x, y) < 1 << 40
+  claim @position_at(x, y) <= 1 << 20
+  claim @across(x) != 0 or @position_at(x, y) == size_of(@down(y))
+
+  unfold @position_at(x, y)
+  unfold @reach_across(@across(x), y)
+  root_of_square(@down(y))
+  if @position_at(x, y) > 1 << 20 { squares_keep_order(1 << 20, @position_at(x, y)) }
+}

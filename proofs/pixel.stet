@@ -62,22 +62,17 @@ proof fn share_is_between(change: Int, length: Int, place: Int, share: Int) {
   if share < 2 * min(change, 0) - 32 { mul_monotonic(share, 2 * min(change, 0) - 32, length) }
 }
 
-proof fn stepped_is_between(
-  plan: Plan,
-  left: Left,
-  scale: Scale,
-  y: Coordinate,
-  c: Channel,
-  i: Int,
-) {
-  require steps(plan, left, scale, y), 0 <= i < 1 << scale
+pub proof fn points_are_in_range(plan: Plan, left: Left, scale: Scale, y: Coordinate, c: Channel) {
+  require steps(plan, left, scale, y)
 
+  spec (middle, right) = (left + (1 << (scale - 1)), left + (1 << scale))
+  spec (first, halfway, last) =
+    (measured_at(plan, left, y, c), measured_at(plan, middle, y, c), measured_at(plan, right, y, c))
   spec segment = segment_at(plan, left, y)
-  spec level = stepped_at(plan, left, scale, y, c, i)
-  claim segment.least(c) - overshoot <= level <= segment.most(c) + overshoot
-  claim if segment.from[c] == segment.to[c] { level == segment.from[c] }
+  spec (least, most) = (segment.least(c), segment.most(c))
+  claim least <= first <= most, least <= halfway <= most, least <= last <= most
+  claim 2 * least - 32 <= 4 * halfway - first - last <= 2 * most + 32
 
-  (middle, right) = (left + (1 << (scale - 1)), left + (1 << scale))
   cell_is_uniform(plan, left, scale, middle, y)
   cell_is_uniform(plan, left, scale, right, y)
   measured_is_close(plan, left, y, c)
@@ -96,6 +91,25 @@ proof fn stepped_is_between(
     offset_at(plan, middle, y),
     offset_at(plan, right, y),
   )
+}
+
+proof fn stepped_is_between(
+  plan: Plan,
+  left: Left,
+  scale: Scale,
+  y: Coordinate,
+  c: Channel,
+  i: Int,
+) {
+  require steps(plan, left, scale, y), 0 <= i < 1 << scale
+
+  spec segment = segment_at(plan, left, y)
+  spec level = stepped_at(plan, left, scale, y, c, i)
+  claim segment.least(c) - overshoot <= level <= segment.most(c) + overshoot
+  claim if segment.from[c] == segment.to[c] { level == segment.from[c] }
+
+  (middle, right) = (left + (1 << (scale - 1)), left + (1 << scale))
+  points_are_in_range(plan, left, scale, y, c)
   (first, halfway, last) =
     (measured_at(plan, left, y, c), measured_at(plan, middle, y, c), measured_at(plan, right, y, c))
   curve_stays_between(segment.least(c), segment.most(c), first, halfway, last, scale, i)
