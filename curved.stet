@@ -1,22 +1,39 @@
 // Paints radial and sweeping gradients, in the same cells as span.stet but many at a time.
 
+part proofs/curved
+
 import ./block { block_width }
 import ./cell { Cell, Parabola, Scale, narrowest, widest }
 import ./display { channels }
-import ./dither { lane_thresholds }
-import ./gauge { Gauge, range, rank_of }
+import ./dither { lane_thresholds, threshold_at }
+import ./gauge {
+  Gauge, Sample, has_short_sides, is_in_range, is_trusted, range, rank_at, rank_fits, rank_of,
+}
 import ./geometry { Coordinate, max_coordinate, subpixels }
-import ./lanes { Packer, lane_count, lanes, pick, prefetch, prefetch_ahead, store }
+import ./lanes {
+  Lanes, Packer, added_lanes, lane_count, lanes, pick, prefetch, prefetch_ahead, store,
+}
+import ./numbers { size_of, wrapped }
+import ./pixel {
+  Left, cell_is_uniform, is_dithered_at, is_in_cell, is_painted, is_settled, left_of, none_wider,
+  parabola_of, pieces_join, pixel_at, steps,
+}
 import ./ramp { Stretch }
 import ./short
 import ./span { Pixel, Plan }
-import ./survey { Cells, Parabolas, no_parabolas }
+import ./survey {
+  Cells, Parabolas, can_survey, is_fitted, keeps, keeps_rightly, lane_parabola, no_parabolas,
+  parabola_fits_lanes, settled_is_chosen, settles_down, stepped_pixel, stepped_pixel_is_right,
+}
 
 // A short run is likely to lie inside one cell of this scale or more.
 const wide = 6
 
 pub fn paint<P: Pixel>(gauge: Gauge, plan: Plan, x: Coordinate, y: Coordinate, edit run: [P]) {
   require x + run.size <= max_coordinate + 1
+  proved require gauge.suits(plan), plan.field.shape is not :linear(_, _)
+  claim if is_trusted(plan) { is_painted(plan, x, y, run) }
+  claim terminates
 
   // The run's cells may stick out of it.
   (across, down) = (plan.field.across(x), plan.field.down(y))
@@ -24,12 +41,26 @@ pub fn paint<P: Pixel>(gauge: Gauge, plan: Plan, x: Coordinate, y: Coordinate, e
   (reach, beyond) = (far * far + down * down, far + block_width * subpixels)
   if beyond * beyond + down * down > range * range {
     plan.paint(x, y, edit run)
-  } else if run.size <= 64 and reach < gauge.least_step_from[0] {
+    return
+  }
+
+  proof is_all_in_range(plan, x, y, run.size, beyond)
+  proof gauge.wraps_as_ramp(plan)
+  prove can_survey(gauge, plan, x, y, run.size)
+  if run.size <= 64 and reach < gauge.least_step_from[0] {
     // It's so near the center that no cell can be stepped.
-    for done in 0..run.size by lane_count {
-      measure_each(gauge, plan, x + done, y, edit run[done..min(done + lane_count, run.size)])
+    proof run_settles(gauge, plan, x, y, run.size, far, narrowest - 1)
+    var done: Size = 0
+    while done < run.size {
+      invariant done <= run.size, if is_trusted(plan) { is_painted(plan, x, y, run[..done]) }
+
+      end = min(done + lane_count, run.size)
+      measure_each(gauge, plan, x + done, y, edit run[done..end])
+      proof if is_trusted(plan) { pieces_join(plan, x, y, run, done, end) }
+      done = end
     }
   } else if (x & 15) + run.size <= short.window {
+    proof run_settles(gauge, plan, x, y, run.size, far, gauge.widest_at(reach))
     if reach < gauge.least_step_from[wide - narrowest]
         or not paint_in_wide_cell(plan, gauge.widest_at(reach), x, y, edit run) {
       short.paint(gauge, plan, x, y, edit run)
@@ -37,16 +68,24 @@ pub fn paint<P: Pixel>(gauge: Gauge, plan: Plan, x: Coordinate, y: Coordinate, e
   } else {
     prefetch(run)
     most = gauge.widest_at(reach)
+    proof run_settles(gauge, plan, x, y, run.size, far, most)
     var done: Size = 0
     while done < run.size {
+      invariant done <= run.size, if is_trusted(plan) { is_painted(plan, x, y, run[..done]) }
+      decreases run.size - done
+
       at = x + done
       if run.size - done > (if most == widest { 2 } else { 4 }) * block_width {
         end = min(run.size, done + 15 * block_width - (at & (block_width - 1)))
         paint_widest_cells(gauge, plan, at, y, edit run[done..end])
+        proof if is_trusted(plan) { pieces_join(plan, x, y, run, done, end) }
         done = end
       } else {
         end = min(run.size, done + block_width - (at & ((1 << most) - 1)))
+        prove 0 <= at & ((1 << most) - 1) < block_width by { cases most }
+        prove if is_trusted(plan) { block.is_ready(gauge, plan, most, at, y, end - done) }
         block.paint(gauge, plan, most, at, y, edit run[done..end])
+        proof if is_trusted(plan) { pieces_join(plan, x, y, run, done, end) }
         done = end
       }
     }
@@ -61,6 +100,9 @@ simd fn measure_each<P: Pixel>(
   edit run: [P],
 ) {
   require run.size <= lane_count
+  proved require can_survey(gauge, plan, x, y, run.size),
+    is_all_settled(plan, x, y, run.size, narrowest - 1)
+  claim if is_trusted(plan) { is_painted(plan, x, y, run) }
 
   (across, down) = (plan.field.lanes_across(x, 1), plan.field.down(y))
   pixels = gauge.measure(across, down)
@@ -70,6 +112,13 @@ simd fn measure_each<P: Pixel>(
     gauge.dither_ranks(across, down),
     lane_thresholds(x, y, true),
   )
+  prove every k in 0..run.size {
+    not is_trusted(plan)
+      or plan.packer.packed(sums[0][k], sums[1][k], sums[2][k]) == pixel_at(plan, x + k, y)
+  } by {
+    pixels.gives_pixel(gauge, plan, k, x + k, y, sums)
+  }
+
   store(plan.packer.pack(sums), edit run)
 }
 
@@ -82,7 +131,12 @@ simd fn paint_in_wide_cell<P: Pixel>(
   y: Coordinate,
   edit run: [P],
 ) -> Bool {
+  proved require is_all_settled(plan, x, y, run.size, most)
+  claim if result { is_painted(plan, x, y, run) }
+  claim terminates
+
   left = x & -(1 << most)
+  prove left == left_of(x, most) by { cases most }
   if x + run.size > left + (1 << most) { return false }
   var cell = Cell {
     left,
@@ -92,11 +146,22 @@ simd fn paint_in_wide_cell<P: Pixel>(
   }
 
   loop {
+    invariant plan.field.has_cell(cell, y),
+      cell.left == left_of(x, cell.scale),
+      x + run.size <= cell.left + (1 << cell.scale)
+    invariant run.size == 0 or is_settled(plan, x, cell.scale, y)
+    decreases cell.scale
+
     middle = plan.field.position(cell.middle(), y)
     (index, offset) = plan.ramp.place(cell.first)
     segment = plan.ramp.segments[index]
     start = cell.first - offset
-    if plan.can_step(cell, middle, Stretch { index, start, end: start + segment.length() }, y) {
+    stretch = Stretch { index, start, end: start + segment.length() }
+    proof plan.ramp.stretch_starts(cell.first)
+    prove plan.has_measured(cell, middle, stretch, y)
+    if plan.can_step(cell, middle, stretch, y) {
+      proof plan.points_lie_in(cell, middle, stretch, y)
+      proof cell_is_uniform(plan, cell.left, cell.scale, x, y)
       (first, last) = (segment.fraction(offset), segment.fraction(cell.last - start))
       halfway = segment.fraction(middle - start)
       curves = channels(c => {
@@ -108,14 +173,26 @@ simd fn paint_in_wide_cell<P: Pixel>(
         )
       })
 
+      prove every c in 0..3 { curves[c] == parabola_of(plan, cell.left, cell.scale, y, c) } by {
+        unfold parabola_of(plan, cell.left, cell.scale, y, c)
+      }
+
       reach = plan.field.reach(x, y)
       is_dithered = channels(c => reach >= plan.styles[index].dither_from[c])
       step(plan.packer, curves, is_dithered, x - cell.left, x, y, edit run)
+      proof if run.size > 0 {
+        settled_is_chosen(plan, x, cell.scale, y)
+        stepped_is_painted(plan, cell.left, cell.scale, x, y, curves, is_dithered, run)
+      }
+
       return true
     }
 
     if cell.scale < wide or x < cell.middle() < x + run.size { return false }
+    proof if run.size > 0 { settles_down(plan, x, y, cell.scale, cell.scale - 1) }
+    spec whole_cell = cell
     cell = cell.half_with(x, middle)
+    prove cell.left == left_of(x, cell.scale) by { cases whole_cell.scale }
   }
 }
 
@@ -128,6 +205,9 @@ simd fn paint_widest_cells<P: Pixel>(
   edit run: [P],
 ) {
   require (x & (block_width - 1)) + run.size <= 15 * block_width
+  proved require run.size > 0, can_survey(gauge, plan, x, y, run.size)
+  claim if is_trusted(plan) { is_painted(plan, x, y, run) }
+  claim terminates
 
   (left, down) = (x & -block_width, plan.field.down(y))
   (edges, middles) = gauge.measure_two(
@@ -148,14 +228,39 @@ simd fn paint_widest_cells<P: Pixel>(
   marks = cells.keep_steppable(gauge, down, scales)
   var curves = [no_parabolas; 3]
   for c in 0..3 {
+    invariant every b in 0..c {
+      every k in 0..15 {
+        curves[b].lane(k) == lane_parabola(
+          edges.levels[b][k],
+          middles.levels[b][k],
+          edges.levels[b][k + 1],
+          u32(widest),
+        )
+      }
+    }
+
     curves[c] = Parabolas(edges.levels[c], middles.levels[c], pick(edges.levels[c], next), scales)
   }
 
+  prove are_widest_cells(gauge, plan, left, y, edges, middles, marks, curves) by {
+    unfold are_widest_cells(gauge, plan, left, y, edges, middles, marks, curves)
+  }
+
+  prove left == x - (x & (block_width - 1)), left % block_width == 0
   var done: Size = 0
   for cell in 0..15 {
+    invariant done < run.size, done == max(left + cell * block_width - x, 0)
+    invariant if is_trusted(plan) { is_painted(plan, x, y, run[..done]) }
+
     (at, end) = (x + done, min(run.size, left + (cell + 1) * block_width - x))
     for i in 0..block_width by 512 / P.bits { prefetch_ahead(run, done + i) }
+    prove at & (block_width - 1) == at - (left + cell * block_width)
     if marks[cell] == 0 {
+      prove every column in at..x + end { none_wider(plan, column, widest, y) } by {
+        unfold none_wider(plan, column, widest, y)
+      }
+
+      prove if is_trusted(plan) { block.is_ready(gauge, plan, widest, at, y, end - done) }
       block.paint(gauge, plan, widest, at, y, edit run[done..end])
     } else {
       parabolas = channels(c => {
@@ -166,11 +271,30 @@ simd fn paint_widest_cells<P: Pixel>(
         }
       })
 
+      proof has_short_sides(plan, at, y)
+      prove size_of(plan.field.across(at)) * size_of(plan.field.across(at))
+        == plan.field.across(at) * plan.field.across(at)
       (rank, segment) = (rank_of(plan.field.across(at).abs(), down), Int(middles.segments[cell]))
       is_dithered = channels(c => rank >= gauge.dither_from[c][segment])
       step(plan.packer, parabolas, is_dithered, at & (block_width - 1), at, y, edit run[done..end])
+      proof if is_trusted(plan) {
+        widest_cell_is_fitted(
+          gauge, plan, left, y, edges, middles, marks, curves, cell, at, parabolas, is_dithered,
+        )
+        stepped_is_painted(
+          plan,
+          left + cell * block_width,
+          widest,
+          at,
+          y,
+          parabolas,
+          is_dithered,
+          run[done..end],
+        )
+      }
     }
 
+    proof if is_trusted(plan) { pieces_join(plan, x, y, run, done, end) }
     if end == run.size { return }
     done = end
   }
@@ -186,25 +310,69 @@ inline fn step<P: Pixel>(
   y: Coordinate,
   edit run: [P],
 ) {
+  proved require 0 <= inset < block_width
+  claim is_stepped(packer, curves, is_dithered, inset, x, y, run)
+
   i = lanes(k => u32(inset) +% u32(k))
   var levels = [lanes(_ => 0); 3]
   var differences = [lanes(_ => 0); 3]
   var second_differences = [lanes(_ => 0); 3]
   for c in 0..3 {
+    invariant every b in 0..c {
+      is_in_step(curves[b], is_dithered[b], inset, x, y, levels[b], differences[b])
+    }
+
+    invariant every b in 0..c {
+      every k in 0..lane_count { second_differences[b][k] == 512 *% curves[b].bend }
+    }
+
     (start, slope, bend) = (curves[c].start, curves[c].slope, curves[c].bend)
     added = lane_thresholds(x, y, is_dithered[c])
     bent = lanes(k => i[k] *% bend)
     levels[c] = lanes(k => start +% added[k] +% i[k] *% (slope +% bent[k]))
     differences[c] = lanes(k => 16 *% slope +% 256 *% bend +% 32 *% bent[k])
     second_differences[c] = lanes(_ => 512 *% bend)
+    prove every k in 0..lane_count {
+      levels[c][k] == curves[c].value(inset + k) +% added[k]
+        and differences[c][k] == curves[c].gain(inset + k, lane_count)
+    } by {
+      starts_in_step(curves[c], i[k], added[k])
+    }
   }
 
   var done: Size = 0
   while run.size - done > lane_count {
+    invariant done <= run.size, is_stepped(packer, curves, is_dithered, inset, x, y, run[..done])
+    invariant every c in 0..3 {
+      is_in_step(curves[c], is_dithered[c], inset + done, x + done, y, levels[c], differences[c])
+    }
+
     store(packer.pack(levels), edit run[done..done + lane_count])
-    for c in 0..3 {
-      levels[c] = lanes(k => levels[c][k] +% differences[c][k])
-      differences[c] = lanes(k => differences[c][k] +% second_differences[c][k])
+    spec (levels_before, differences_before) = (levels, differences)
+    levels = added_lanes(levels, differences)
+    differences = added_lanes(differences, second_differences)
+    prove every c in 0..3 {
+      is_in_step(
+        curves[c],
+        is_dithered[c],
+        inset + done + lane_count,
+        x + done + lane_count,
+        y,
+        levels[c],
+        differences[c],
+      )
+    } by {
+      stays_in_step(
+        curves[c],
+        is_dithered[c],
+        inset + done,
+        x + done,
+        y,
+        levels_before[c],
+        differences_before[c],
+        levels[c],
+        differences[c],
+      )
     }
 
     done += lane_count

@@ -182,8 +182,12 @@ fn least_rank(reach: Reach, field: Field) -> u32 {
 
 // The same for one point.
 pub inline fn rank_of(across: Offset, down: Offset) -> u32 {
-  claim if across >= 0 { result == rank_at(across, down) } by { unfold rank_at(across, down) }
+  proved require 0 <= across, across * across + down * down <= range * range
+  claim result == rank_at(across, down)
+  claim never panics
 
+  proof rank_fits(across, down)
+  proof unfold rank_at(across, down)
   u32(2 * (((across * across) >> 9) + ((down * down) >> 9)) + min(across, 1))
 }
 

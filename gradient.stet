@@ -2,7 +2,7 @@
 
 pub module
 
-import ./angle { Offset }
+import ./angle { Offset, ratios_are_exact }
 import ./curved
 import ./display
 import ./gauge { Gauge }
@@ -47,12 +47,15 @@ spec fn Method.suits(self, plan: span.Plan) -> Bool {
     :slanted(slant) => slant.suits(plan)
     :striped(stripes) => stripes.suits(plan)
     :horizontal(strip) => strip.suits(plan)
-    else => true
+    :curved(gauge) => gauge.suits(plan) and plan.field.shape is not :linear(_, _)
+    :general => true
   }
 }
 
-// The methods whose pixels are proved.
-spec fn Method.is_proved(self) -> Bool { self is not :curved(_) }
+// The proof for a sweep that's painted in lanes supposes that their ratios are exact.
+spec fn is_proved(plan: span.Plan) -> Bool {
+  plan.field.shape is not :sweep(_, _) or ratios_are_exact()
+}
 
 fn method_for(plan: span.Plan) -> Method {
   claim result.suits(plan)
@@ -74,7 +77,7 @@ fn method_for(plan: span.Plan) -> Method {
 }
 
 fn Method.paint_strip(self, plan: span.Plan, outline: Outline) -> Strip {
-  proved require @suits(plan), @is_proved(), outline.suits(plan)
+  proved require @suits(plan), is_proved(plan), outline.suits(plan)
   claim result.suits(plan)
 
   (left, width) = (outline.left(), outline.width)
@@ -103,7 +106,7 @@ inline fn Method.paint<P: span.Pixel>(
 ) {
   require x + run.size <= max_coordinate + 1
   proved require @suits(plan)
-  claim if @is_proved() { is_painted(plan, x, y, run) }
+  claim if is_proved(plan) { is_painted(plan, x, y, run) }
 
   match self {
     :general => plan.paint(x, y, edit run)
@@ -137,7 +140,7 @@ pub fn Painter.pixel_bits(self) -> Int { @plan.layout.bits }
 pub fn Painter.fill<P: span.Pixel>(self, x: Coordinate, y: Coordinate, edit run: [P]) {
   require @pixel_bits() <= P.bits
   require x + run.size <= max_coordinate + 1
-  claim if @method.is_proved() { is_painted(@plan, x, y, run) }
+  claim if is_proved(@plan) { is_painted(@plan, x, y, run) }
   claim never allocates
 
   @method.paint(@plan, x, y, edit run)
