@@ -58,6 +58,7 @@ pub simd fn paint<P: Pixel>(
   edit run: [P],
 ) {
   require (x & ((1 << most) - 1)) + run.size <= block_width
+  proved require plan.field.shape is not :linear(_, _)
   claim if is_ready(gauge, plan, most, x, y, run.size) { is_painted(plan, x, y, run) }
   claim terminates
 
@@ -454,6 +455,9 @@ simd fn measure_slots<P: Pixel>(
     for k in 0..lane_count { both[k] = P.from_bits(packed[k]) }
     prove every k in 0..slot_width { is_measured_pixel(gauge, plan, left + a + k, y, both[k]) } by {
       prove (left + a + k) & 7 == k & 7
+      prove across[k] == wrapped(plan.field.across(left + a + k))
+      prove added[k] == threshold_at(left + a + k, y, true)
+      prove identical(both[k], P.from_bits(packed[k]))
       lane_is_pixel(gauge, plan, sample, sums, k, left + a + k, y, both[k])
     }
 

@@ -2,6 +2,7 @@
 
 part proofs/curved
 
+import masks { Lane16 }
 import ./block { block_width }
 import ./cell { Cell, Parabola, Scale, narrowest, widest }
 import ./display { channels }
@@ -274,7 +275,8 @@ simd fn paint_widest_cells<P: Pixel>(
       proof has_short_sides(plan, at, y)
       prove size_of(plan.field.across(at)) * size_of(plan.field.across(at))
         == plan.field.across(at) * plan.field.across(at)
-      (rank, segment) = (rank_of(plan.field.across(at).abs(), down), Int(middles.segments[cell]))
+      rank = rank_of(plan.field.across(at).abs(), down)
+      segment: Lane16 = Int(middles.segments[cell])
       is_dithered = channels(c => rank >= gauge.dither_from[c][segment])
       step(plan.packer, parabolas, is_dithered, at & (block_width - 1), at, y, edit run[done..end])
       proof if is_trusted(plan) {

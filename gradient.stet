@@ -2,6 +2,8 @@
 
 pub module
 
+must not panic
+
 import ./angle { Offset, ratios_are_exact }
 import ./curved
 import ./display
@@ -126,6 +128,8 @@ pub fn Painter.new(
   target: Display,
   spread: Spread = :pad,
 ) -> Painter fails BadStops | BadGeometry {
+  claim terminates
+
   field = geometry.Field(shape)
   plan = span.Plan(field, ramp.Ramp(stops, field.length, spread, target), target)
   method = method_for(plan)
@@ -141,6 +145,8 @@ pub fn Painter.fill<P: span.Pixel>(self, x: Coordinate, y: Coordinate, edit run:
   require @pixel_bits() <= P.bits
   require x + run.size <= max_coordinate + 1
   claim if is_proved(@plan) { is_painted(@plan, x, y, run) }
+  claim never panics
+  claim terminates
   claim never allocates
 
   @method.paint(@plan, x, y, edit run)

@@ -78,6 +78,7 @@ fn lane_at(start: Int, column: Int) -> u32 {
 // The window starts at the multiple of 16 that's at or before x.
 pub simd fn paint<P: Pixel>(gauge: Gauge, plan: Plan, x: Coordinate, y: Coordinate, edit run: [P]) {
   require (x & 15) + run.size <= window
+  proved require x + run.size <= max_coordinate + 1
   claim if is_trusted(plan) and can_survey(gauge, plan, x, y, run.size) {
     is_painted(plan, x, y, run)
   }

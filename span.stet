@@ -28,6 +28,8 @@ type PixelBits = Int where 8 <= it <= 32
 pub trait Pixel: Plain {
   const bits: PixelBits
   from_bits(packed: u32) -> Self uses nothing
+    claim never panics
+    claim terminates
 }
 
 u8 is Pixel {
@@ -180,15 +182,12 @@ pub inline fn Plan.can_step(
   stretch: Stretch,
   y: Coordinate,
 ) -> Bool {
-  claim if @has_measured(cell, middle, stretch, y) {
-    result == steps(self, cell.left, cell.scale, y)
-  }
+  proved require @has_measured(cell, middle, stretch, y)
+  claim result == steps(self, cell.left, cell.scale, y)
+  claim never panics
 
-  proof if @has_measured(cell, middle, stretch, y) {
-    @ramp.lies_in(stretch.start, stretch.index, cell.first)
-    unfold steps(self, cell.left, cell.scale, y)
-  }
-
+  proof @ramp.lies_in(stretch.start, stretch.index, cell.first)
+  proof unfold steps(self, cell.left, cell.scale, y)
   if not stretch.has(cell.last) or not @field.stays_in(stretch, cell, y) { return false }
 
   // A parabola stays between its ends and its control point, so then it can't overshoot a stop.

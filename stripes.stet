@@ -49,9 +49,11 @@ pub spec fn Stripes.suits(self, plan: Plan) -> Bool {
     and (@has_cells or has_no_wider_cell(plan, size_of(@stride()), 0))
 }
 
+type ShortPeriod = Int where 0 < it < turn
+
 // How far some pixels move a position, within its period.
-fn offset_of(pixels: Int, stride: Int, period: Int) -> u32 {
-  require 0 <= pixels <= lane_count, -(1 << 40) < stride < 1 << 40, 0 < period < turn
+fn offset_of(pixels: Int, stride: Int, period: ShortPeriod) -> u32 {
+  require 0 <= pixels <= lane_count, -(1 << 40) < stride < 1 << 40
   claim result == modulo(pixels * stride, period) by { unfold modulo(pixels * stride, period) }
 
   u32((pixels * stride).floor_mod(period))
@@ -70,13 +72,14 @@ pub fn Stripes.of(plan: Plan, axis_x: Offset, axis_y: Offset) -> Stripes? {
   gauge = try Gauge.of(plan)
   proof gauge.wraps_as_ramp(plan)
   if gauge.period == 0 { return none }
+  short: ShortPeriod = period
 
   Stripes {
     gauge,
     axis_x,
     axis_y,
-    lane_offsets: lanes(k => offset_of(k, stride, period)),
-    step_offset: offset_of(lane_count, stride, period),
+    lane_offsets: lanes(k => offset_of(k, stride, short)),
+    step_offset: offset_of(lane_count, stride, short),
     has_cells: widest_cell(plan, stride.abs()) is not none,
   }
 }
