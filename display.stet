@@ -146,3 +146,22 @@ spec fn is_shown_as(level: Int, depth: Depth, value: u8) -> Bool {
 
   2 * (value * top - level * 255).abs() < top or value == repeated
 }
+
+// Whether a display shows one channel of a color exactly, by this level.
+pub spec fn shows_exactly(display: Display, color: Color, channel: Channel, level: Int) -> Bool {
+  values = [u8(color / 65_536), u8(color / 256 % 256), u8(color % 256)]
+  (depth, value) = match display {
+    :rgb(red, green, blue) => ([red, green, blue][channel], values[channel])
+    :gray(bits) => (bits, luma(values[0], values[1], values[2]))
+  }
+
+  if display is :gray(_) and channel < 2 { return level == 0 }
+  0 <= level < 1 << depth and is_shown_as(level, depth, value)
+}
+
+pub proof fn exact_is_whole(display: Display, color: Color, channel: Channel, level: Int) {
+  require shows_exactly(display, color, channel, level)
+  claim shade_of(color, display)[channel] == level * one_level
+
+  cases channel
+}

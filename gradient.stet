@@ -128,6 +128,12 @@ pub fn Painter.new(
   target: Display,
   spread: Spread = :pad,
 ) -> Painter fails BadStops | BadGeometry {
+  claim if succeeds {
+    geometry.Field(shape) returns field and result.field() == field
+  }
+
+  claim if succeeds { result.prepared().is_for(stops, target, spread) }
+  claim if ramp.are_in_order(stops) and geometry.Field(shape) returns _ { succeeds }
   claim terminates
 
   field = geometry.Field(shape)
@@ -135,6 +141,11 @@ pub fn Painter.new(
   method = method_for(plan)
   Painter { plan, method }
 }
+
+// What the claims say of a painter.
+internal spec fn Painter.prepared(self) -> span.Plan { @plan }
+internal spec fn Painter.field(self) -> geometry.Field { @plan.field }
+internal spec fn Painter.is_proved(self) -> Bool { is_proved(@plan) }
 
 // How many bits of each pixel are used.
 pub fn Painter.pixel_bits(self) -> Int { @plan.layout.bits }

@@ -331,6 +331,12 @@ pub spec fn folded(position: Int, length: Length, spread: Spread) -> Int {
   }
 }
 
+// The same, but exact in a mirrored copy, where `folded` is one less so as to keep edges in place.
+pub spec fn place_of(position: Int, length: Length, spread: Spread) -> Int {
+  is_mirrored = spread is :reflect and modulo(position, 2 * length) >= length
+  folded(position, length, spread) + Int(is_mirrored)
+}
+
 // Whether a position lies in a gap, or in any repeat of it.
 pub spec fn is_in_gap(
   position: Int,

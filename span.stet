@@ -20,7 +20,7 @@ import ./pixel {
   measured_at, none_wider, none_wider_in_cell, none_wider_in_next, parabola_of, pieces_join,
   pixel_at, steps, sum_at, sum_is_measured, sum_is_stepped,
 }
-import ./ramp { Position, Ramp, Segment, Stretch }
+import ./ramp { Position, Ramp, Segment, Spread, Stop, Stretch }
 
 type PixelBits = Int where 8 <= it <= 32
 
@@ -89,6 +89,10 @@ pub type Plan {
   claim @styles.size == @ramp.segments.size
   claim every i in 0..@styles.size { @styles[i].suits(@field) }
   claim @ramp.fits(@layout, @field.length), @packer == Packer(@layout)
+
+pub spec fn Plan.is_for(self, stops: [Stop], display: Display, spread: Spread) -> Bool {
+  @ramp.follows(stops, @field.length, spread, display) and @layout == layout_of(display)
+}
 
 pub fn Plan.new(field: Field, take ramp: Ramp, display: Display) -> Plan {
   proved require ramp.fits(layout_of(display), field.length)

@@ -202,3 +202,40 @@ pub proof fn Ramp.has_shades_of_gap(
     @is_found(position, @segments.size - 1 - index)
   }
 }
+
+// And that segment's straight line is the one between the stops.
+pub proof fn Ramp.has_line_of_gap(
+  self,
+  stops: [Stop],
+  length: Length,
+  spread: Spread,
+  display: Display,
+  position: Position,
+  gap: Int,
+  c: Channel,
+  level: Int,
+) {
+  require @follows(stops, length, spread, display), 0 < gap < stops.size
+  require is_in_gap(position, stops, length, spread, gap)
+
+  spec (before, after) =
+    (shade_of(stops[gap - 1].color, display), shade_of(stops[gap].color, display))
+  spec (start, end) = (gap_start(stops, length, 0, gap), gap_end(stops, length, 0, gap))
+  claim @segment_at(position).length() == end - start
+  claim @segment_at(position).error(c, @offset_at(position), level)
+    == (level - before[c]) * (end - start)
+      - (after[c] - before[c]) * (place_of(position, length, spread) - start)
+
+  prove @segments.any(s => s.start == start and s.end == end and s.from == before and s.to == after)
+  index = @segments.find_where(
+    s => s.start == start and s.end == end and s.from == before and s.to == after
+  ) else 0
+  if @wrapped(position) == folded(position, length, spread) {
+    @is_found(position, index)
+    prove @offset_at(position) == place_of(position, length, spread) - start
+  } else {
+    @is_found(position, @segments.size - 1 - index)
+    prove @offset_at(position) == end - place_of(position, length, spread)
+    prove @segment_at(position).from == after, @segment_at(position).to == before
+  }
+}
