@@ -3,7 +3,7 @@
 part proofs/cell
 
 import ./display { Level, one_level }
-import ./geometry { Column }
+import ./geometry { Column, max_column }
 import ./numbers { wrapped }
 import ./ramp { Position }
 
@@ -15,6 +15,7 @@ pub type Scale = Int where narrowest <= it <= widest
 // The columns from `left`, which is a multiple of the width, with the positions there and at
 // `right()`. That's the next cell's first column, so neighbors share a measurement.
 pub data Cell { left: Column, scale: Scale, first: Position, last: Position }
+  where left + (1 << scale) <= max_column
 
 pub inline fn Cell.middle(self) -> Column { @left + (1 << (@scale - 1)) }
 pub inline fn Cell.right(self) -> Column { @left + (1 << @scale) }

@@ -16,7 +16,9 @@ pub const max_coordinate = 1_000_000
 pub type Coordinate = Int where -max_coordinate <= it <= max_coordinate
 
 // A column that may be a little out of range, as the ends of a cell can be.
-pub type Column = Int where -max_coordinate - 1024 <= it <= max_coordinate + 1024
+pub type Column = Int where -max_column <= it <= max_column
+
+pub const max_column = max_coordinate + 1024
 
 // A place in pixels. x grows to the right, and y grows downward.
 pub data Point { x: F64, y: F64 }
