@@ -1,7 +1,8 @@
 // Dither appears where bands would show, and nowhere else.
 
-import gradient { Display, Stop }
-import ./model { Scene, point, stops }
+import gradient { Display, Geometry, Point, Spread, Stop }
+import sim
+import ./model { Scene, any_display, point, stops }
 
 fn across(length: F64, colors: List<Stop>, display: Display) -> Scene {
   Scene { stops: colors, geometry: :linear(point(0.0, 0.0), point(length, 0.0)), display }
@@ -79,4 +80,96 @@ test "slow radial and sweeping ramps average to their true colors too" {
   }
 
   for left in 0..600 by 47 { expect has_true_mean(scene, left, left / 3) }
+}
+
+// The rest judge generated scenes by the rule's own words. A band's width is measured on the true
+// colors around a pixel, and speckle is seen by sliding the gradient under the dither.
+
+// The run at the origin, 64 times, as the gradient and the run are moved together over a tile.
+fn slid_rows(scene: Scene, size: Size) -> List<List<List<Int>>> {
+  List.filled_by(64, i => {
+    (dx, dy) = (F64(i % 8), F64(i / 8))
+    geometry: Geometry = match scene.geometry {
+      :linear(from, to) => :linear(point(from.x + dx, from.y + dy), point(to.x + dx, to.y + dy))
+      :radial(center, radius) => :radial(point(center.x + dx, center.y + dy), radius)
+      :sweep(center, from, to) => :sweep(point(center.x + dx, center.y + dy), from, to)
+    }
+
+    Scene { ..scene, geometry }.row(i % 8, i / 8, size).map(pixel => scene.unpack(pixel))
+  })
+}
+
+// How many levels each channel crosses in a pixel's width, or none beside a stop or a center.
+fn speeds_at(scene: Scene, x: F64, y: F64) -> List<F64>? {
+  step = 1.0 / 32.0
+  here = scene.levels_near(x, y)
+  (left, right) = (scene.levels_near(x - step, y), scene.levels_near(x + step, y))
+  (up, down) = (scene.levels_near(x, y - step), scene.levels_near(x, y + step))
+  var speeds = List<F64>()
+  for c, level in here {
+    change = (right[c] - left[c]).hypot(down[c] - up[c])
+    kink = (left[c] + right[c] - 2.0 * level).hypot(up[c] + down[c] - 2.0 * level)
+    if kink > change / 200.0 { return none }
+    speeds.push(change / (2.0 * step))
+  }
+
+  speeds
+}
+
+// A scene whose bands near the origin are about two pixels wide, or else of any width.
+fn any_banded_scene() -> Scene {
+  colors =
+    List.filled_by(3, _ => Sim.below(1 << 24) & sim.one_of([0xff_ff_ff, 0xff_ff_ff, 0xff_00_ff]))
+  second = sim.one_of([colors[1], colors[1], colors[1] | 0x4d00, colors[0]])
+  blank = across(1.0, stops([(0.0, colors[0]), (0.5, second), (1.0, colors[2])]), any_display())
+  channel = Sim.below(blank.depths().size)
+  levels = (blank.levels_of(second)[channel] - blank.levels_of(colors[0])[channel]).abs()
+  band = sim.one_of([1.9, 2.1, F64(150 + Sim.below(100)) / 100.0, F64(1 + Sim.below(200)) / 10.0])
+  length = (2.0 * levels * band).clamp(4.0, 1500.0)
+
+  // The first half of the gradient crosses the origin, going any way.
+  degrees = sim.one_of([0.0, 90.0, 180.0, F64(Sim.below(360)), F64(Sim.below(360))])
+  geometry: Geometry = match Sim.below(3) {
+    0 => :linear(toward(degrees, -length / 4.0), toward(degrees, length * 0.75))
+    1 => :radial(toward(degrees, -length / 4.0), length.round())
+    else => {
+      extent = sim.one_of([40.0, 180.0, -180.0, 360.0, 720.0])
+      from = degrees - extent / 4.0
+      :sweep(toward(degrees, -length / extent.abs().to_radians()), from, from + extent)
+    }
+  }
+
+  Scene { ..blank, geometry, spread: sim.one_of(Spread.all) }
+}
+
+// A point that needs no rounding.
+fn toward(degrees: F64, distance: F64) -> Point {
+  (x, y) = (distance * degrees.to_radians().cos(), distance * degrees.to_radians().sin())
+  point((x * 256.0).round() / 256.0, (y * 256.0).round() / 256.0)
+}
+
+test "wide bands are dithered away, and narrow ones get no speckle" (_seed: u64) {
+  scene = any_banded_scene()
+  trace(scene)
+  rows = slid_rows(scene, 20)
+  for x in 0..20 {
+    speeds = speeds_at(scene, F64(x) + 0.5, 0.5) else continue
+    for c, truth in scene.levels_near(F64(x) + 0.5, 0.5) {
+      // A channel that doesn't change goes with the slowest that does, if there is one.
+      slowest = speeds.filter(speed => speed > 0.0).min() else 0.0
+      band = 1.0 / if speeds[c] > 0.0 { speeds[c] } else { slowest }
+      curve_error = if scene.geometry is :linear(_, _) {
+        0.0
+      } else {
+        1.0 / 32.0 + speeds[c] / 128.0
+      }
+
+      shown = rows.map(row => F64(row[x][c]))
+      if band > 2.02 {
+        expect (shown.sum() / 64.0 - truth).abs() <= 1.0 / 128.0 + curve_error + 0.0001
+      } else if band < 1.98 {
+        expect shown.all(level => (level - truth).abs() <= 0.5 + curve_error + 0.0001)
+      }
+    }
+  }
 }
