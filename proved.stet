@@ -40,6 +40,34 @@ pub fn fill_two_runs<P: Pixel>(
   painter.fill(other_x, y, edit other)
 }
 
+// A narrow pixel loses no bits, so what's proved of u32 pixels holds for the others. These calls
+// also have `fill` proved for each type, which a generic function only is if something uses it.
+pub fn fill_each_type(
+  painter: Painter,
+  x: Coordinate,
+  y: Coordinate,
+  edit narrow: [u8],
+  edit middle: [u16],
+  edit wide: [u32],
+) {
+  require narrow.size == wide.size, middle.size == wide.size, x + wide.size <= max_coordinate + 1
+  claim if painter.is_proved() {
+    every k in 0..wide.size {
+      (painter.pixel_bits() > 8 or narrow[k] == wide[k])
+        and (painter.pixel_bits() > 16 or middle[k] == wide[k])
+    }
+  }
+
+  painter.fill(x, y, edit wide)
+  if painter.pixel_bits() <= 16 { painter.fill(x, y, edit middle) }
+  if painter.pixel_bits() <= 8 { painter.fill(x, y, edit narrow) }
+  prove every k in 0..wide.size {
+    pixel_at(painter.prepared(), x + k, y) < 1 << painter.pixel_bits()
+  } by {
+    pixel_shows_sums(painter.prepared(), x + k, y)
+  }
+}
+
 // Rules 2, 3 and 5, for every pixel of any run.
 pub fn prepare_and_fill(
   stops: [Stop],
