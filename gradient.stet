@@ -134,6 +134,7 @@ pub fn Painter.new(
 
   claim if succeeds { result.prepared().is_for(stops, target, spread) }
   claim if ramp.are_in_order(stops) and geometry.Field(shape) returns _ { succeeds }
+  claim never panics
   claim terminates
 
   field = geometry.Field(shape)
