@@ -1,0 +1,29 @@
+// A program that fills runs of each type, for test/never_divides.stet to read the machine code of.
+
+import gradient { Geometry, Painter, Point, Stop }
+
+// It's `simd` so that it stays a function of its own, apart from the preparing.
+simd fn fill_each_type(painter: Painter, x: Int, y: Int, size: Size) -> Int {
+  var narrow = [u8(0); 4096], middle = [u16(0); 4096], wide = [u32(0); 4096]
+  painter.fill(x, y, edit narrow[..size])
+  painter.fill(x, y, edit middle[..size])
+  painter.fill(x, y, edit wide[..size])
+  narrow[size / 2] + Int(middle[size / 2]) + wide[size / 2]
+}
+
+// Everything is drawn at random, so that the compiler can leave no method out.
+fn main() {
+  (from, to) = (any_point(), any_point())
+  shapes: List<Geometry> = [:linear(from, to), :radial(from, to.x), :sweep(from, to.x, to.y)]
+  stops = [Stop { at: 0.0, color: 0 }, Stop { at: 1.0, color: 0xffffff }]
+  for shape in shapes {
+    painter = Painter(stops, shape, :rgb(3, 3, 2))
+    Console.print(
+      "{fill_each_type(painter, Random.below(999), Random.below(999), Random.below(999))}"
+    )
+  }
+}
+
+fn any_point() -> Point {
+  Point { x: F64(1 + Random.below(999)), y: F64(Random.below(999)) }
+}
