@@ -109,6 +109,7 @@ pub fn shade_of(color: Color, display: Display) -> Shade {
 // The brightness of a color, by the weights of Rec. 601.
 fn luma(red: u8, green: u8, blue: u8) -> u8 {
   claim if red == green and green == blue { result == red }
+  claim -500 < 1000 * result - (299 * red + 587 * green + 114 * blue) <= 500
 
   u8((299 * Int(red) + 587 * Int(green) + 114 * Int(blue) + 500) / 1000)
 }
@@ -124,6 +125,12 @@ pub fn level_of(value: u8, depth: Depth) -> Level {
   // Any value lands within half a level of where it belongs, and never above the top one.
   claim (255 * result - value * ((1 << depth) - 1) * one_level).abs() <= 255 * one_level / 2
   claim result <= ((1 << depth) - 1) * one_level
+
+  // One that the display can't show keeps its fraction of a level, for dither to spread.
+  claim result == value * ((1 << depth) - 1) * one_level / 255
+      or result % one_level == 0 and is_shown_as(result / one_level, depth, value) by {
+    cases depth
+  }
 
   top = (1 << depth) - 1
   nearest = (Int(value) * top + 127) / 255

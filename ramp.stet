@@ -6,7 +6,7 @@
 part proofs/ramp
 
 import ./display { Channel, Color, Display, Layout, Level, Shade, layout_of, one_level, shade_of }
-import ./numbers { modulo, modulo_is, quotient, quotient_is_close }
+import ./numbers { modulo, modulo_is, quotient, quotient_is_close, size_of }
 
 // A color, and where it lies, from 0 at the gradient's start to 1 at its end.
 pub data Stop { at: F64, color: Color }
@@ -481,6 +481,10 @@ fn segments_of(
 pub fn position_of(at: F64, length: Length) -> Int {
   require 0.0 <= at <= 1.0
   claim 0 <= result <= length
+
+  // To the nearest position, it's the stop's share of the length, taken with 62 bits of fraction.
+  claim (at * F64(1 << 62)).to_int() is some(share)
+    and size_of(result * (1 << 62) - share * length) <= 1 << 61
   claim never panics
 
   scaled = at.ldexp(62).to_int() else never
