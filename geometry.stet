@@ -61,13 +61,64 @@ pub type Field {
 }
   claim if @shape is :linear(axis_x, axis_y) { @length == axis_x * axis_x + axis_y * axis_y }
 
+// Whether it's the user's own geometry, with each number rounded to the nearest unit.
+pub spec fn Field.follows(self, geometry: Geometry) -> Bool {
+  match geometry {
+    :linear(from, to) => @starts_at(from)
+      and @shape is :linear(axis_x, axis_y)
+      and is_nearest_subpixel(@origin_x + axis_x, to.x)
+      and is_nearest_subpixel(@origin_y + axis_y, to.y)
+    :radial(center, radius) =>
+      @starts_at(center) and @shape is :radial and is_nearest_subpixel(@length, radius)
+    :sweep(center, from, to) => @starts_at(center)
+      and @shape is :sweep(start, is_clockwise)
+      and any first: Int {
+        (first - start) % turn == 0
+          and is_nearest_unit(first, from)
+          and is_nearest_unit(if is_clockwise { first + @length } else { first - @length }, to)
+      }
+  }
+}
+
+spec fn Field.starts_at(self, point: Point) -> Bool {
+  is_nearest_subpixel(@origin_x, point.x) and is_nearest_subpixel(@origin_y, point.y)
+}
+
+// These leave a little room for the rounding of their own floats.
+spec fn is_nearest_subpixel(n: Int, pixels: F64) -> Bool {
+  size_of(n) < 1 << 53 and (F64(n) - pixels * 256.0).abs() <= 0.500_001
+}
+
+spec fn is_nearest_unit(n: Int, degrees: F64) -> Bool {
+  size_of(n) < 1 << 53 and (F64(n) - degrees * F64(degree)).abs() <= 0.51
+}
+
+// A geometry like this is never refused.
+pub spec fn is_paintable(geometry: Geometry) -> Bool {
+  match geometry {
+    :linear(from, to) => is_on_plane(from)
+      and is_on_plane(to)
+      and ((to.x - from.x).abs() >= 0.004 or (to.y - from.y).abs() >= 0.004)
+    :radial(center, radius) => is_on_plane(center) and is_in_range(radius) and radius >= 0.004
+    :sweep(center, from, to) =>
+      is_on_plane(center) and is_in_range(from) and is_in_range(to) and (to - from).abs() >= 1e-6
+  }
+}
+
+spec fn is_on_plane(point: Point) -> Bool { is_in_range(point.x) and is_in_range(point.y) }
+spec fn is_in_range(number: F64) -> Bool { number.abs() <= 1_000_000.0 }
+
 pub fn Field.new(geometry: Geometry) -> Field fails BadGeometry {
+  claim if succeeds { result.follows(geometry) }
+  claim if is_paintable(geometry) { succeeds }
   claim never panics
 
   match geometry {
     :linear(from, to) => {
       dx = to_subpixels(to.x) - to_subpixels(from.x)
       dy = to_subpixels(to.y) - to_subpixels(from.y)
+      prove if is_paintable(geometry) { dx != 0 or dy != 0 }
+      prove dx == 0 and dy == 0 or 0 < dx * dx + dy * dy < far
       field_at(from, :linear(dx, dy), dx * dx + dy * dy)
     }
     :radial(center, radius) => field_at(center, :radial, to_subpixels(radius))
@@ -90,12 +141,18 @@ fn field_at(origin: Point, shape: Shape, length: Int) -> Field fails BadGeometry
 }
 
 fn to_subpixels(pixels: F64) -> Subpixel fails BadGeometry {
+  claim if is_in_range(pixels) { succeeds }
+  claim if succeeds { is_nearest_subpixel(result, pixels) }
+
   limit = max_coordinate * subpixels
   (pixels * F64(subpixels)).round().to_int(-limit, limit) else fail :out_of_range
 }
 
 fn to_angle_units(degrees: F64) -> Int fails BadGeometry {
-  claim if succeeds { size_of(result) <= max_coordinate * degree }
+  claim if is_in_range(degrees) { succeeds }
+  claim if succeeds {
+    size_of(result) <= max_coordinate * degree and is_nearest_unit(result, degrees)
+  }
 
   limit = max_coordinate * degree
   (degrees * F64(degree)).round().to_int(-limit, limit) else fail :out_of_range

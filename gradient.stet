@@ -132,8 +132,10 @@ pub fn Painter.new(
     geometry.Field(shape) returns field and result.field() == field
   }
 
+  claim if succeeds { result.field().follows(shape) }
   claim if succeeds { result.prepared().is_for(stops, target, spread) }
   claim if ramp.are_in_order(stops) and geometry.Field(shape) returns _ { succeeds }
+  claim if ramp.are_in_order(stops) and geometry.is_paintable(shape) { succeeds }
   claim never panics
   claim terminates
 

@@ -6,7 +6,7 @@ import ./display {
   Channel, Color, Display, exact_is_whole, layout_of, level_bits, one_level, shade_of,
   shows_exactly,
 }
-import ./geometry { Coordinate, Field, Geometry, max_coordinate }
+import ./geometry { Coordinate, Field, Geometry, is_paintable, max_coordinate }
 import ./gradient { Painter }
 import ./linear { level_is_on_line, cell_error, is_near }
 import ./numbers { size_of }
@@ -79,6 +79,8 @@ pub fn prepare_and_fill(
   edit run: [u32],
 ) -> Painter {
   require x + run.size <= max_coordinate + 1
+  claim if are_in_order(stops) and is_paintable(shape) { succeeds }
+  claim if succeeds { result.field().follows(shape) }
   claim if succeeds and result.is_proved() {
     every k in 0..run.size {
       keeps_rules(stops, result.field(), target, spread, x + k, y, run[k])
