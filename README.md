@@ -66,18 +66,30 @@ span.stet is the general painter. It cuts a row into cells of 8 to 128 pixels, a
 The general painter takes the few linear pixels whose rounding is in doubt. It also takes a radial or sweeping gradient that has over 16 segments between its stops, sweeps more than one turn, or is painted nearly 4,000 pixels or more from its center. Those take about 0.6 ns a pixel if they're smooth, and 13 ns if they're busy.
 
 ## What's proved
-These are parts of the painter. That it puts them together rightly is only tested, and so is all the arithmetic that's done 16 lanes at a time.
-- A channel's value that the display can show becomes exactly that level, and each of the dither's thresholds is between 1/128 and 127/128 of a level, which is too little to change a whole one.
-- Between two stops, a level that's measured by itself never goes beyond either of theirs.
-- In the general painter, a constant level stays constant as it's stepped, and stepping 8 pixels along a curve gives exactly what starting there would.
-- `fill` never allocates.
+The rules are numbered as in NOTES.md. They're proved of what `fill` writes, by every method, for any gradient and for runs of u8, u16 and u32. proved.stet states them, pixel.stet says what each pixel is, and proofs/ has the lemmas.
+- **Split runs (rule 1).** Two runs of a row agree wherever they overlap. A u8 or u16 run gets the same values as a u32 one.
+- **Hard edges (rule 2).** Each channel of a pixel keeps within the whole levels around those of the two stops that its center lies between, or of the one stop that it lies beyond. So it takes nothing from across an edge. No channel wraps from black to white, or spills into the next.
+- **No speckle (rule 3).** If the display shows a channel of those stops exactly, by the same level, the pixel has that level.
+- **True colors (rule 5), for linear gradients.** Each channel is less than one level from the straight line between the two stops.
+- **No crash (rule 6).** `Painter` and `fill` always finish, and never panic. The exceptions are the two misuses of `fill` above, which are checked on every call. `fill` never allocates, which the compiler checks for native code.
+- **What's accepted.** Stops that are missing, out of range or out of order are refused. Good ones are accepted with any geometry that's in range and spans 0.004 of a pixel across or down, or 0.000001 degrees. Its points, radius and angles are only rounded, to the nearest unit.
+
+The proofs stop in these places.
+- **For a sweep, rules 1 to 3 suppose that a division in floats is exact** (`ratios` in angle.stet). The prover can't follow it, so slow/every_ratio.stet tries every pair that it can be given. The tests only try a sample, so run that after any change to it. It takes about 3 minutes on 4 cores:
+
+      stet build slow/every_ratio.stet -o tmp/every_ratio && tmp/every_ratio
+
+- **Where a pixel's center lies** is worked out by the package's own formulas, in `Field.position_at`. That those are the true projection, distance and angle is only tested.
+- **Between its stops,** how near a radial or sweeping gradient is to its true color is only tested.
+- **Which pixels are dithered, and by what pattern (rule 4),** is only tested.
+
+`stet prove` takes about 8 minutes on 4 cores the first time, and about one after a small edit.
 
 ## What's tested
 Generated scenes are compared with a model in floats (tests/model.tests), with a version that measures every pixel (span.tests), and with a plain version that says exactly what each pixel is (tests/plain.tests).
-- Every method gives exactly the plain version's pixels, as u8, u16 and u32.
-- A pixel is the same however its row is split, up to the longest run that there can be.
-- A hard edge mixes no colors, and a constant color that the display can show has no speckle.
-- A pixel is less than one level from the true color, plus 1/32 of a level in a radial or sweeping gradient. The true color is taken within 1/128 of a pixel of its center, or in a sweep within 0.000006 degrees.
-- On chosen examples, a slow ramp averages to its true color over 8 by 8 pixels, and a fast one has no speckle.
-
-Many of the indexes and sums in `fill` are checked at run time, and it isn't proved that none of those checks can fail. Sums in lanes wrap, and aren't checked. That it has no division was seen in its machine code, and no test watches that.
+- Every method gives exactly the plain version's pixels, as u8, u16 and u32, and each kind of gradient gets its quick method.
+- Rules 1 to 3 are tested as well as proved, on sweeps too, and rule 1 up to the longest run that there can be.
+- Where a channel's true bands are over two pixels wide, it averages to its true level across the dither's 64 places. Where they're narrower, it has the nearest level (rule 4). The widths are measured on the model, and a curved gradient is allowed about 1/32 of a level more.
+- A pixel is less than one level from the true color, plus 1/32 of a level in a radial or sweeping gradient (rule 5). The true color is taken within 1/128 of a pixel of its center, or in a sweep within 0.000006 degrees.
+- `fill` never divides (rule 6). test/never_divides.stet reads all the machine code that a fill can reach. It needs objdump and x86-64, and is skipped without them.
+- Bad geometry is refused, and each refusal has the right failure.
