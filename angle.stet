@@ -85,8 +85,6 @@ pub inline fn angle_of(x: Offset, y: Offset) -> Angle {
   claim result == angle_at(x, y)
   claim never panics
 
-  proof angle_turns_one_way(x, x, y)
-  proof unfold angle_at(x, y)
   (across, down) = (x.abs(), y.abs())
   if down == 0 {
     return if x < 0 { turn / 2 } else { 0 }
@@ -106,7 +104,6 @@ inline fn arctangent(tangent: Int) -> Int {
   claim never panics
 
   proof arctangent_is_between(tangent)
-  proof unfold arctangent_of(tangent)
   (index, rest) = (tangent >> rest_bits, tangent & ((1 << rest_bits) - 1))
   (low, high) = (Int(arctangents[index]), Int(arctangents[index + 1]))
   low + (((high - low) * rest) >> rest_bits)
@@ -121,8 +118,6 @@ inline fn ratio(small: Offset, large: Offset) -> Int {
   shift = 31 - large.bit_width()
   (dividend, divisor) = (small << shift, large << shift)
 
-  prove 1 << 30 <= divisor < 1 << 31
-  proof mul_monotonic(small, large, 1 << shift)
   proof guess_is_close(divisor)
 
   // Each of Newton's steps doubles the bits that are right, and stays below the true reciprocal.
@@ -177,10 +172,6 @@ pub inline fn angles_of(xs: Lanes, y: Offset) -> Lanes {
     if signed(xs[k]) < 0 { u32(turn / 2) -% in_quadrant } else { in_quadrant }
   })
 
-  prove every k in 0..lane_count { in_half[k] == half_angle(xs[k], down, steps[k], rests[k]) } by {
-    unfold half_angle(xs[k], down, steps[k], rests[k])
-  }
-
   prove every k in 0..lane_count {
     if ratios_are_exact() and size_of(signed(xs[k])) < 1 << 20 and size_of(y) < 1 << 20 {
       angle_at(signed(xs[k]), y) == if y < 0 { u32(turn) -% max(in_half[k], 1) } else { in_half[k] }
@@ -199,9 +190,6 @@ pub inline fn ratios(small: Lanes, large: Lanes) -> (Lanes, Lanes) {
 
   var steps = lanes(_ => 0), rests = lanes(_ => 0)
   for k in 0..lane_count {
-    invariant every j in 0..k { (steps[j], rests[j]) == digits_of(small[j], large[j]) }
-
-    proof unfold digits_of(small[k], large[k])
     (step, rest) = lane_ratio(small[k], large[k])
     steps[k] = step
     rests[k] = rest

@@ -64,9 +64,7 @@ pub simd fn paint<P: Pixel>(
 
   (inset, down) = (x & ((1 << most) - 1), plan.field.down(y))
   left = x - inset
-  prove 0 <= inset < block_width and left_of(left, most) == left and left % slot_width == 0 by {
-    cases most
-  }
+  prove 0 <= inset < block_width and left_of(left, most) == left and left % slot_width == 0
 
   (edges, middles) = gauge.measure_two(
     plan.field.lanes_across(left, slot_width),
@@ -129,8 +127,6 @@ inline fn copy_out<P: Pixel>(pixels: [P; block_width + lane_count], inset: Size,
 
   var done: Size = 0
   while run.size - done > lane_count {
-    invariant done <= run.size, every k in 0..done { identical(run[k], pixels[inset + k]) }
-
     run[done..done + lane_count].copy_from(pixels[inset + done..][..lane_count])
     done += lane_count
   }
@@ -164,9 +160,7 @@ inline fn step_slots(
   (halfway, last) = (lanes(k => first[k] +% (spans[k] >> 1)), lanes(k => first[k] +% spans[k]))
   i = lanes(k => (u32(k) -% first[k]) *% u32(slot_width))
 
-  prove every k in 0..lane_count { i[k] == inset_of(k, scales[k]) } by {
-    unfold inset_of(k, scales[k])
-  }
+  prove every k in 0..lane_count { i[k] == inset_of(k, scales[k]) }
 
   rank = gauge.dither_ranks(edges.across, down)
   var levels = [lanes(_ => 0); 3]
@@ -192,9 +186,7 @@ inline fn step_slots(
       scales,
     )
 
-    prove every k in 0..lane_count { curve.lane(k) == points.curve(k, scales[k], c) } by {
-      unfold points.curve(k, scales[k], c)
-    }
+    prove every k in 0..lane_count { curve.lane(k) == points.curve(k, scales[k], c) }
 
     dither_from[c] = pick(gauge.dither_from[c], edges.segments)
     bent = lanes(k => i[k] *% curve.bends[k])
@@ -233,25 +225,6 @@ inline fn step_slots(
 
   var columns = [lanes(_ => 0); slot_width]
   for column in 0..slot_width {
-    invariant every c in 0..3 {
-      points.have_come(
-        gauge,
-        down,
-        scales,
-        c,
-        column,
-        levels[c],
-        differences[c],
-        second_differences[c],
-      )
-    }
-
-    invariant every before in 0..column {
-      every k in 0..lane_count {
-        columns[before][k] == points.pixel(gauge, packer, down, y, k, scales[k], before)
-      }
-    }
-
     added = threshold(column, y, true)
     var sums = [lanes(_ => 0); 3]
     for c in 0..3 {
@@ -344,11 +317,6 @@ inline fn choose_scales(
   allowed = lanes(k => if wider_scales[k] <= u32(most) { wider_scales[k] } else { 0 })
   marks = wider.keep_steppable(gauge, down, allowed)
   var best = slots.keep_steppable(gauge, down, slots.scales)
-  prove every k in 0..lane_count {
-    best[k] == mark_of(gauge, edges, middles, end_position, down, most, k, narrowest)
-  } by {
-    unfold mark_of(gauge, edges, middles, end_position, down, most, k, narrowest)
-  }
 
   for doubling in 0..4 {
     invariant every k in 0..lane_count {
@@ -376,8 +344,6 @@ inline fn choose_scales(
 inline fn transpose(columns: [Lanes; 8]) -> [Lanes; 8] {
   claim every g in 0..8 {
     every k in 0..lane_count { result[g][k] == columns[k % 8][2 * g + k / 8] }
-  } by {
-    cases g
   }
 
   interleave(interleave(interleave(columns)))
@@ -391,10 +357,6 @@ inline fn interleave(rows: [Lanes; 8]) -> [Lanes; 8] {
 
   var mixed = [lanes(_ => 0); 8]
   for r in 0..8 {
-    invariant every q in 0..r {
-      every k in 0..lane_count { mixed[q][k] == rows[q / 2 + k % 2 * 4][q % 2 * 8 + k / 2] }
-    }
-
     (a, b) = (rows[r / 2], rows[r / 2 + 4])
     mixed[r] = lanes(k => if k % 2 == 0 { a[r % 2 * 8 + k / 2] } else { b[r % 2 * 8 + k / 2] })
   }
@@ -454,18 +416,13 @@ simd fn measure_slots<P: Pixel>(
     var both = [P.from_bits(0); lane_count]
     for k in 0..lane_count { both[k] = P.from_bits(packed[k]) }
     prove every k in 0..slot_width { is_measured_pixel(gauge, plan, left + a + k, y, both[k]) } by {
-      prove (left + a + k) & 7 == k & 7
-      prove across[k] == wrapped(plan.field.across(left + a + k))
       prove added[k] == threshold_at(left + a + k, y, true)
-      prove identical(both[k], P.from_bits(packed[k]))
       lane_is_pixel(gauge, plan, sample, sums, k, left + a + k, y, both[k])
     }
 
     prove every k in 0..slot_width {
       is_measured_pixel(gauge, plan, left + b + k, y, both[slot_width + k])
     } by {
-      prove (left + b + k) & 7 == (slot_width + k) & 7
-      prove across[slot_width + k] == wrapped(plan.field.across(left + b + k))
       prove added[slot_width + k] == threshold_at(left + b + k, y, true)
       prove identical(both[slot_width + k], P.from_bits(packed[slot_width + k]))
       lane_is_pixel(
@@ -480,17 +437,7 @@ simd fn measure_slots<P: Pixel>(
       )
     }
 
-    spec before = pixels
     pixels[a..a + slot_width].copy_from(both[..slot_width])
     pixels[b..b + slot_width].copy_from(both[slot_width..])
-    prove every j in 0..block_width {
-      if j / slot_width == b / slot_width {
-        identical(pixels[j], both[slot_width + j - b])
-      } else if j / slot_width == a / slot_width {
-        identical(pixels[j], both[j - a])
-      } else {
-        identical(pixels[j], before[j])
-      }
-    }
   }
 }

@@ -83,14 +83,14 @@ pub spec fn Parabola.gain(self, i: Int, n: Int) -> u32 {
 }
 
 pub inline fn Parabola.at(self, i: u32) -> u32 {
-  claim result == @value(i) by { unfold @value(i) }
+  claim result == @value(i)
 
   @start +% i *% @slope +% (i *% i) *% @bend
 }
 
 // How much the level changes from pixel i to pixel i + 8.
 pub inline fn Parabola.difference(self, i: u32) -> u32 {
-  claim result == @gain(i, 8) by { unfold @gain(i, 8) }
+  claim result == @gain(i, 8)
 
   8 *% @slope +% (16 *% i +% 64) *% @bend
 }

@@ -7,17 +7,15 @@ import ./block { block_width }
 import ./cell { Cell, Parabola, Scale, narrowest, widest }
 import ./display { channels }
 import ./dither { lane_thresholds, threshold_at }
-import ./gauge {
-  Gauge, Sample, has_short_sides, is_in_range, is_trusted, range, rank_at, rank_fits, rank_of,
-}
+import ./gauge { Gauge, Sample, has_short_sides, is_in_range, is_trusted, range, rank_at, rank_of }
 import ./geometry { Coordinate, max_coordinate, subpixels }
 import ./lanes {
   Lanes, Packer, added_lanes, lane_count, lanes, pick, prefetch, prefetch_ahead, store,
 }
 import ./numbers { size_of, wrapped }
 import ./pixel {
-  Left, cell_is_uniform, is_dithered_at, is_in_cell, is_painted, is_settled, left_of, none_wider,
-  parabola_of, pieces_join, pixel_at, steps,
+  Left, cell_is_uniform, is_dithered_at, is_painted, is_settled, left_of, none_wider, parabola_of,
+  pieces_join, pixel_at,
 }
 import ./ramp { Stretch }
 import ./short
@@ -46,8 +44,6 @@ pub fn paint<P: Pixel>(gauge: Gauge, plan: Plan, x: Coordinate, y: Coordinate, e
   }
 
   proof is_all_in_range(plan, x, y, run.size, beyond)
-  proof gauge.wraps_as_ramp(plan)
-  prove can_survey(gauge, plan, x, y, run.size)
   if run.size <= 64 and reach < gauge.least_step_from[0] {
     // It's so near the center that no cell can be stepped.
     proof run_settles(gauge, plan, x, y, run.size, far, narrowest - 1)
@@ -57,7 +53,6 @@ pub fn paint<P: Pixel>(gauge: Gauge, plan: Plan, x: Coordinate, y: Coordinate, e
 
       end = min(done + lane_count, run.size)
       measure_each(gauge, plan, x + done, y, edit run[done..end])
-      proof if is_trusted(plan) { pieces_join(plan, x, y, run, done, end) }
       done = end
     }
   } else if (x & 15) + run.size <= short.window {
@@ -79,14 +74,10 @@ pub fn paint<P: Pixel>(gauge: Gauge, plan: Plan, x: Coordinate, y: Coordinate, e
       if run.size - done > (if most == widest { 2 } else { 4 }) * block_width {
         end = min(run.size, done + 15 * block_width - (at & (block_width - 1)))
         paint_widest_cells(gauge, plan, at, y, edit run[done..end])
-        proof if is_trusted(plan) { pieces_join(plan, x, y, run, done, end) }
         done = end
       } else {
         end = min(run.size, done + block_width - (at & ((1 << most) - 1)))
-        prove 0 <= at & ((1 << most) - 1) < block_width by { cases most }
-        prove if is_trusted(plan) { block.is_ready(gauge, plan, most, at, y, end - done) }
         block.paint(gauge, plan, most, at, y, edit run[done..end])
-        proof if is_trusted(plan) { pieces_join(plan, x, y, run, done, end) }
         done = end
       }
     }
@@ -150,7 +141,6 @@ simd fn paint_in_wide_cell<P: Pixel>(
     invariant plan.field.has_cell(cell, y),
       cell.left == left_of(x, cell.scale),
       x + run.size <= cell.left + (1 << cell.scale)
-    invariant run.size == 0 or is_settled(plan, x, cell.scale, y)
     decreases cell.scale
 
     middle = plan.field.position(cell.middle(), y)
@@ -159,7 +149,6 @@ simd fn paint_in_wide_cell<P: Pixel>(
     start = cell.first - offset
     stretch = Stretch { index, start, end: start + segment.length() }
     proof plan.ramp.stretch_starts(cell.first)
-    prove plan.has_measured(cell, middle, stretch, y)
     if plan.can_step(cell, middle, stretch, y) {
       proof plan.points_lie_in(cell, middle, stretch, y)
       proof cell_is_uniform(plan, cell.left, cell.scale, x, y)
@@ -174,9 +163,7 @@ simd fn paint_in_wide_cell<P: Pixel>(
         )
       })
 
-      prove every c in 0..3 { curves[c] == parabola_of(plan, cell.left, cell.scale, y, c) } by {
-        unfold parabola_of(plan, cell.left, cell.scale, y, c)
-      }
+      prove every c in 0..3 { curves[c] == parabola_of(plan, cell.left, cell.scale, y, c) }
 
       reach = plan.field.reach(x, y)
       is_dithered = channels(c => reach >= plan.styles[index].dither_from[c])
@@ -191,9 +178,8 @@ simd fn paint_in_wide_cell<P: Pixel>(
 
     if cell.scale < wide or x < cell.middle() < x + run.size { return false }
     proof if run.size > 0 { settles_down(plan, x, y, cell.scale, cell.scale - 1) }
-    spec whole_cell = cell
     cell = cell.half_with(x, middle)
-    prove cell.left == left_of(x, cell.scale) by { cases whole_cell.scale }
+    prove cell.left == left_of(x, cell.scale)
   }
 }
 
@@ -243,25 +229,16 @@ simd fn paint_widest_cells<P: Pixel>(
     curves[c] = Parabolas(edges.levels[c], middles.levels[c], pick(edges.levels[c], next), scales)
   }
 
-  prove are_widest_cells(gauge, plan, left, y, edges, middles, marks, curves) by {
-    unfold are_widest_cells(gauge, plan, left, y, edges, middles, marks, curves)
-  }
-
   prove left == x - (x & (block_width - 1)), left % block_width == 0
   var done: Size = 0
   for cell in 0..15 {
     invariant done < run.size, done == max(left + cell * block_width - x, 0)
-    invariant if is_trusted(plan) { is_painted(plan, x, y, run[..done]) }
 
     (at, end) = (x + done, min(run.size, left + (cell + 1) * block_width - x))
     for i in 0..block_width by 512 / P.bits { prefetch_ahead(run, done + i) }
-    prove at & (block_width - 1) == at - (left + cell * block_width)
     if marks[cell] == 0 {
-      prove every column in at..x + end { none_wider(plan, column, widest, y) } by {
-        unfold none_wider(plan, column, widest, y)
-      }
+      prove every column in at..x + end { none_wider(plan, column, widest, y) }
 
-      prove if is_trusted(plan) { block.is_ready(gauge, plan, widest, at, y, end - done) }
       block.paint(gauge, plan, widest, at, y, edit run[done..end])
     } else {
       parabolas = channels(c => {
@@ -273,8 +250,6 @@ simd fn paint_widest_cells<P: Pixel>(
       })
 
       proof has_short_sides(plan, at, y)
-      prove size_of(plan.field.across(at)) * size_of(plan.field.across(at))
-        == plan.field.across(at) * plan.field.across(at)
       rank = rank_of(plan.field.across(at).abs(), down)
       segment: Lane16 = Int(middles.segments[cell])
       is_dithered = channels(c => rank >= gauge.dither_from[c][segment])

@@ -87,10 +87,6 @@ pub proof fn Layout.packs_apart(self, red: u32, green: u32, blue: u32) {
   spec pixel = @pack(red, green, blue)
   claim @unpack(pixel, 0) == red, @unpack(pixel, 1) == green, @unpack(pixel, 2) == blue
   claim pixel < 1 << @bits
-
-  unfold @top(0)
-  unfold @top(1)
-  unfold @top(2)
 }
 
 pub fn shade_of(color: Color, display: Display) -> Shade {
@@ -128,9 +124,7 @@ pub fn level_of(value: u8, depth: Depth) -> Level {
 
   // One that the display can't show keeps its fraction of a level, for dither to spread.
   claim result == value * ((1 << depth) - 1) * one_level / 255
-      or result % one_level == 0 and is_shown_as(result / one_level, depth, value) by {
-    cases depth
-  }
+    or result % one_level == 0 and is_shown_as(result / one_level, depth, value)
 
   top = (1 << depth) - 1
   nearest = (Int(value) * top + 127) / 255
@@ -169,6 +163,4 @@ pub spec fn shows_exactly(display: Display, color: Color, channel: Channel, leve
 pub proof fn exact_is_whole(display: Display, color: Color, channel: Channel, level: Int) {
   require shows_exactly(display, color, channel, level)
   claim shade_of(color, display)[channel] == level * one_level
-
-  cases channel
 }

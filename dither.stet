@@ -62,23 +62,17 @@ proof fn rows_repeat(x: Int, y: Int, is_dithered: Bool, k: Int) {
     Int.min_value() <= y <= Int.max_value()
   claim thresholds[place_of(x, y, is_dithered) + k] == threshold_at(x + k, y, is_dithered)
 
-  if is_dithered {
-    table_repeats((x & 7) + k, y & 7)
-    prove (x + k) & 7 == ((x & 7) + k) % 8
-    unfold threshold_of((x + k) & 7, y & 7)
-  }
+  if is_dithered { table_repeats((x & 7) + k, y & 7) }
 }
 
 proof fn table_repeats(column: Int, row: Int) {
   require 0 <= column < row_size, 0 <= row < 8
   claim thresholds[(row + 1) * row_size + column] == thresholds[(row + 1) * row_size + column % 8]
-
-  cases row, column
 }
 
 pub inline fn threshold(x: Int, y: Int, is_dithered: Bool) -> u32 {
   claim is_safe_threshold(result)
-  claim result == threshold_at(x, y, is_dithered) by { rows_repeat(x, y, is_dithered, 0) }
+  claim result == threshold_at(x, y, is_dithered)
 
   thresholds[place_of(x, y, is_dithered)]
 }
@@ -99,9 +93,7 @@ pub inline fn eight_thresholds(x: Int, y: Int, is_dithered: Bool) -> [u32; 8] {
 // The same for 16.
 pub inline fn lane_thresholds(x: Int, y: Int, is_dithered: Bool) -> Lanes {
   claim every k in 0..lane_count { is_safe_threshold(result[k]) }
-  claim every k in 0..lane_count { result[k] == threshold_at(x + k, y, is_dithered) } by {
-    rows_repeat(x, y, is_dithered, k)
-  }
+  claim every k in 0..lane_count { result[k] == threshold_at(x + k, y, is_dithered) }
 
   place = place_of(x, y, is_dithered)
   lanes(k => thresholds[place + k])

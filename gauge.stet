@@ -6,18 +6,16 @@
 part proofs/gauge
 
 import masks { Lane16 }
-import ./angle { Offset, angle_at, angle_turns_one_way, angles_of, ratios_are_exact, turn }
+import ./angle { Offset, angle_at, angles_of, ratios_are_exact, turn }
 import ./cell { Scale, narrowest, widest }
 import ./display { Channel, one_level }
 import ./dither { threshold_at }
-import ./geometry {
-  Coordinate, Field, Reach, Shape, max_coordinate, squares_keep_order, subpixels, unreachable,
-}
+import ./geometry { Coordinate, Field, Reach, Shape, max_coordinate, subpixels, unreachable }
 import ./lanes { Lanes, high_product, lane_count, lanes, magnitude, pick, signed }
 import ./numbers { modulo_is, quotient_is_close, size_of, wrapped }
 import ./pixel {
-  cell_is_uniform, dither_is_by_segment, index_at, is_dithered_at, is_flat_at, is_settled, left_of,
-  none_wider, packs_as_pixel, pixel_at, steps, sum_at, sum_is_measured,
+  cell_is_uniform, index_at, is_dithered_at, is_flat_at, is_settled, left_of, packs_as_pixel,
+  pixel_at, steps, sum_at, sum_is_measured,
 }
 import ./ramp { Position, Segment }
 import ./span { Plan }
@@ -76,9 +74,6 @@ pub fn Gauge.of(plan: Plan) -> Gauge? {
       or plan.ramp.segments[index_in(plan, gauge.count)].start >= turn
 
     proof comes_before_zero(plan, index)
-    proof if index_in(plan, gauge.count) < index {
-      plan.ramp.is_ordered(index_in(plan, gauge.count), index)
-    }
 
     if segment.end <= 0 or segment.start >= turn { continue }
     if gauge.count == lane_count { return none }
@@ -86,18 +81,11 @@ pub fn Gauge.of(plan: Plan) -> Gauge? {
   }
 
   // A wider cell has to lie farther out. The floats agree, but `widest_at` shouldn't rest on them.
-  spec filled = gauge
   for i in reverse 1..scale_count {
-    invariant gauge == Gauge { ..filled, least_step_from: gauge.least_step_from }
-    invariant every j in 0..scale_count { gauge.least_step_from[j] <= filled.least_step_from[j] }
-    invariant every j in i..scale_count { gauge.least_step_from[j - 1] <= gauge.least_step_from[j] }
-
     gauge.least_step_from[i - 1] = min(gauge.least_step_from[i - 1], gauge.least_step_from[i])
   }
 
   proof comes_before_zero(plan, index_in(plan, 0))
-  prove every k in 0..lane_count { gauge.entry(k) == filled.entry(k) }
-  proof unfold gauge.suits(plan)
   gauge
 }
 
@@ -137,9 +125,8 @@ inline fn Gauge.add(edit self, plan: Plan, index: Size) {
     if not is_flat { @least_step_from[i] = min(@least_step_from[i], reach) }
   }
 
-  prove @entry(k).is_for(plan, index) by { unfold @entry(k).is_for(plan, index) }
+  prove @entry(k).is_for(plan, index)
   prove every j in 0..k { @entry(j) == (old self).entry(j) }
-  prove every i in 0..scale_count { @least_step_from[i] <= (old self).least_step_from[i] }
 }
 
 // No wider cell that holds a pixel with this reach needs to be tried.
@@ -159,9 +146,7 @@ pub inline fn Gauge.widest_at(self, reach: Reach) -> Scale {
 // lowest 9 bits of `across` squared are the same for all of them, and so are those of `down`
 // squared. A rank drops those, and keeps one bit to tell a pixel from its row's nearest point.
 pub inline fn ranks(across: Lanes, down: Offset) -> Lanes {
-  claim every k in 0..lane_count { result[k] == lane_rank(across[k], down) } by {
-    unfold lane_rank(across[k], down)
-  }
+  claim every k in 0..lane_count { result[k] == lane_rank(across[k], down) }
 
   lanes(k => {
     squares = high_product(across[k] <<% 12, across[k] <<% 11) +% u32.wrap((down * down) >> 9)
@@ -171,7 +156,7 @@ pub inline fn ranks(across: Lanes, down: Offset) -> Lanes {
 
 // The least rank of a point that has at least this reach.
 fn least_rank(reach: Reach, field: Field) -> u32 {
-  claim result == least_rank_of(reach, field) by { unfold least_rank_of(reach, field) }
+  claim result == least_rank_of(reach, field)
   claim never panics
 
   (across, down) = (field.across(0), field.down(0))
@@ -186,8 +171,6 @@ pub inline fn rank_of(across: Offset, down: Offset) -> u32 {
   claim result == rank_at(across, down)
   claim never panics
 
-  proof rank_fits(across, down)
-  proof unfold rank_at(across, down)
   u32(2 * (((across * across) >> 9) + ((down * down) >> 9)) + min(across, 1))
 }
 
@@ -202,7 +185,7 @@ pub data Sample {
 
 pub inline fn Gauge.measure(self, across: Lanes, down: Offset) -> Sample {
   claim result.across == across, every k in 0..lane_count { result.segments[k] < lane_count }
-  claim result.is_measured(self, down) by { unfold result.is_measured(self, down) }
+  claim result.is_measured(self, down)
   claim never panics
 
   positions = @positions(across, down)
@@ -214,8 +197,8 @@ pub inline fn Gauge.measure_two(self, one: Lanes, other: Lanes, down: Offset) ->
   claim result.0.across == one,
     result.1.across == other,
     every k in 0..lane_count { result.1.segments[k] < lane_count }
-  claim result.0.is_measured(self, down) by { unfold result.0.is_measured(self, down) }
-  claim result.1.is_measured(self, down) by { unfold result.1.is_measured(self, down) }
+  claim result.0.is_measured(self, down)
+  claim result.1.is_measured(self, down)
   claim never panics
 
   (first, second) = (@positions(one, down), @positions(other, down))
@@ -225,9 +208,7 @@ pub inline fn Gauge.measure_two(self, one: Lanes, other: Lanes, down: Offset) ->
 
 // Brings positions into the first period.
 inline fn Gauge.wrap(self, positions: Lanes) -> Lanes {
-  claim every k in 0..lane_count { result[k] == @wrapping(positions[k]) } by {
-    unfold @wrapping(positions[k])
-  }
+  claim every k in 0..lane_count { result[k] == @wrapping(positions[k]) }
 
   if @period == 0 { return positions }
   lanes(k => {
@@ -258,9 +239,7 @@ pub inline fn Gauge.sample(self, across: Lanes, positions: Lanes, folded: Lanes)
       from[k] +% u32.wrap((Int(signed(change[k])) * Int(signed(twice_fractions[k]))) >> 32)
     })
 
-    prove every k in 0..lane_count { levels[c][k] == @entry(segments[k]).level(c, offsets[k]) } by {
-      unfold @entry(segments[k]).level(c, offsets[k])
-    }
+    prove every k in 0..lane_count { levels[c][k] == @entry(segments[k]).level(c, offsets[k]) }
   }
 
   Sample { across, positions, segments, offsets, levels }
@@ -306,10 +285,7 @@ pub inline fn Gauge.dither(
 }
 
 inline fn Gauge.positions(self, across: Lanes, down: Offset) -> Lanes {
-  claim every k in 0..lane_count { @is_position(across[k], down, result[k]) } by {
-    unfold @is_position(across[k], down, result[k])
-    angle_turns_one_way(signed(across[k]), signed(across[k]), down)
-  }
+  claim every k in 0..lane_count { @is_position(across[k], down, result[k]) }
 
   :sweep(start, is_clockwise) = @shape else return distances(across, down)
   angles = angles_of(across, down)
@@ -330,14 +306,13 @@ inline fn distances(across: Lanes, down: Offset) -> Lanes {
 
 // It's rounded down. A float finds the nearest, and the low bits of the squares say which side.
 inline fn distance(across: u32, down: Offset) -> u32 {
-  claim is_distance(across, down, result) by { unfold is_distance(across, down, result) }
+  claim is_distance(across, down, result)
 
   side = F32(signed(across))
   nearest = u32((side.mul_add(side, F32(down * down)).sqrt() + 0.5).to_int_clamped(0, 1 << 30))
   spec sum = signed(across) * signed(across) + down * down
   proof if sum < 1 << 40 {
     sides_are_short(signed(across), down)
-    rough_root_is_close(signed(across), down * down, sum)
     nearest_is_close(rough_root(signed(across), down * down), sum)
     excess_decides(across, down * down, sum, nearest)
   }
@@ -348,9 +323,7 @@ inline fn distance(across: u32, down: Offset) -> u32 {
 
 // The last segment that starts at or before each position.
 inline fn Gauge.search(self, positions: Lanes) -> Lanes {
-  claim every k in 0..lane_count { result[k] == @lane_of(positions[k]) } by {
-    unfold @lane_of(positions[k])
-  }
+  claim every k in 0..lane_count { result[k] == @lane_of(positions[k]) }
 
   var found = lanes(k => if positions[k] >= @starts[4] { 4 } else { 0 })
   if @count > 8 {

@@ -183,7 +183,6 @@ pub inline fn Field.position(self, x: Column, y: Coordinate) -> Position {
 
   proof unfold @position_at(x, y)
   (dx, dy) = (offset(x, @origin_x), offset(y, @origin_y))
-  prove dx * dx + dy * dy == @reach_at(x, y)
   match @shape {
     :linear(axis_x, axis_y) => @along(axis_x, axis_y, x, y)
     :radial => (dx * dx + dy * dy).isqrt()
@@ -266,7 +265,6 @@ pub inline fn Field.reach(self, x: Column, y: Coordinate) -> Reach {
   claim result == @reach_at(x, y)
   claim never panics
 
-  proof unfold @reach_across(@across(x), y)
   (dx, dy) = (offset(x, @origin_x), offset(y, @origin_y))
   dx * dx + dy * dy
 }
@@ -276,8 +274,6 @@ pub inline fn Field.reaches(self, left: Column, right: Column, y: Coordinate) ->
   claim result.0 == @nearest_reach(left, right, y), result.1 == @farthest_reach(left, right, y)
   claim never panics
 
-  proof unfold @reach_across(@nearest(left, right), y)
-  proof unfold @reach_across(@farthest(left, right), y)
   (first, last, dy) = (offset(left, @origin_x), offset(right, @origin_x), offset(y, @origin_y))
   (near, away) = (max(0, max(first, -last)), max(-first, last))
   (near * near + dy * dy, away * away + dy * dy)

@@ -14,7 +14,7 @@ import ./linear { Slant }
 import ./pixel { is_painted }
 import ./ramp
 import ./span
-import ./strip { Outline, Strip, has_rows }
+import ./strip { Outline, Strip }
 import ./stripes { Stripes }
 
 pub type Color = display.Color
@@ -85,15 +85,7 @@ fn Method.paint_strip(self, plan: span.Plan, outline: Outline) -> Strip {
   (left, width) = (outline.left(), outline.width)
   var pixels = List.filled(8 * width, u32(0))
   for y in 0..8 {
-    invariant pixels.size == 8 * width and has_rows(plan, outline, pixels, y)
-
-    spec before = pixels
     @paint(plan, left, y, edit pixels[y * width..(y + 1) * width])
-    prove every row in 0..y {
-      pixels[row * width..(row + 1) * width] == before[row * width..(row + 1) * width]
-    } by {
-      mul_monotonic(row + 1, y, width)
-    }
   }
 
   Strip { outline, pixels }

@@ -25,13 +25,7 @@ pub inline fn added_lanes(levels: [Lanes; 3], changes: [Lanes; 3]) -> [Lanes; 3]
   }
 
   var sums = levels
-  for c in 0..3 {
-    invariant every b in 0..c {
-      every k in 0..lane_count { sums[b][k] == levels[b][k] +% changes[b][k] }
-    }
-
-    sums[c] = lanes(k => levels[c][k] +% changes[c][k])
-  }
+  for c in 0..3 { sums[c] = lanes(k => levels[c][k] +% changes[c][k]) }
 
   sums
 }
@@ -93,9 +87,7 @@ pub proof fn packs_as_layout(layout: Layout, red: u32, green: u32, blue: u32) {
   claim Packer(layout).packed(red, green, blue)
     == layout.pack(red >> level_bits, green >> level_bits, blue >> level_bits)
 
-  unfold Packer(layout).packed(red, green, blue)
   unfold layout.top(1)
-  cases layout.red_shift, layout.green_shift
 }
 
 // Fills a run of up to 16 pixels from the first lanes.

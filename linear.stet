@@ -8,17 +8,16 @@ part proofs/linear
 
 import masks
 import ./angle { Offset }
-import ./cell { Scale, bend_of, curve_at, is_rounded, narrowest, slope_of, widest }
+import ./cell { Scale, curve_at, narrowest, slope_of, widest }
 import ./display { Channel, channels, level_bits, one_level }
 import ./dither { lane_thresholds, threshold_at }
 import ./geometry { Column, Coordinate, max_coordinate, subpixels }
 import ./lanes { Lanes, added_lanes, lane_count, lanes, prefetch, prefetch_ahead, signed, store }
 import ./numbers { quotient_is_close, size_of, wrapped }
 import ./pixel {
-  is_flat_at, Left, cell_is_uniform, index_at, measured_is_close, offset_at, scale_steps,
-  segment_at, steps, pieces_join, dither_is_by_segment, flat_curve_is_level, is_dithered_at,
-  is_painted, lanes_pack_as_pixels, left_of, level_at, measured_at, packs_as_pixel, pieces_join,
-  pixel_at, scale_at, sum_at, sum_is_between,
+  Left, cell_is_uniform, dither_is_by_segment, flat_curve_is_level, index_at, is_dithered_at,
+  is_flat_at, is_painted, left_of, level_at, measured_at, measured_is_close, offset_at,
+  packs_as_pixel, pieces_join, pixel_at, scale_at, segment_at, steps, sum_at, sum_is_between,
 }
 import ./ramp { Segment, far }
 import ./span { Pixel, Plan }
@@ -51,7 +50,6 @@ pub simd fn paint_vertical<P: Pixel>(
       }
     }
 
-    proof dither_is_by_segment(plan, x, y, c)
     level = u32(segment.level(c, fraction))
     added = lane_thresholds(x, y, style.dither_from[c] == 0)
     levels[c] = lanes(k => level +% added[k])
@@ -193,7 +191,6 @@ fn change_over(segment: Segment, c: Channel, share: Int) -> u32 {
       share,
       (change * share + (1 << (share_bits - 1))) >> share_bits,
     )
-    unfold is_change_over(segment, c, distance, result)
   }
 
   claim never panics
@@ -251,7 +248,6 @@ pub simd fn Slant.paint_short<P: Pixel>(
 
   (index, offset) = plan.ramp.place(plan.field.along(@axis_x, @axis_y, x, y))
   leg = @legs[index]
-  prove leg.suits(plan, index, @stride())
   levels = leg.levels(offset, x, y)
   if 0 <= offset + (run.size - 1) * @stride() < leg.segment.length() and is_sure(levels) {
     proof leg.starts_near(offset, @stride(), x, y, run.size, levels)
@@ -276,7 +272,6 @@ pub simd fn Slant.paint<P: Pixel>(self, plan: Plan, x: Coordinate, y: Coordinate
     decreases run.size - done
 
     sure = @paint_while_sure(plan, x + done, y, edit run[done..])
-    proof pieces_join(plan, x, y, run, done, done + sure)
     done = paint_doubtful(plan, x, y, done + sure, edit run)
   }
 }
@@ -302,7 +297,6 @@ pub inline fn paint_doubtful<P: Pixel>(
   // Doubtful pixels may come thick and fast, so the rest of their cell goes with them.
   end = min((x + done + lane_count).round_up(1 << widest) - x, run.size)
   plan.paint(x + done, y, edit run[done..end])
-  proof pieces_join(plan, x, y, run, done, end)
   end
 }
 
@@ -342,8 +336,14 @@ inline fn Slant.paint_while_sure<P: Pixel>(
     changes = channels(c => lanes(_ => leg.each_step[c]))
     while end - done > lane_count {
       invariant first <= done < end, is_painted(plan, x, y, run[..done])
+
+      // Each step adds one rounding to the error, so a piece ends before that outgrows the doubt.
       invariant lane_count * (error - first_error) == rounding_error * (done - first)
+
+      // The lanes are still in the leg.
       invariant @is_at(plan, index, here, x + done, y, end - done)
+
+      // Each is within that error of its true level.
       invariant every c in 0..3 {
         leg.is_in_row(c, here, stride, x + done, y, levels[c], end - done, error)
       }
@@ -352,7 +352,6 @@ inline fn Slant.paint_while_sure<P: Pixel>(
       if not is_sure(levels) { return done }
       proof @lanes_are_right(plan, index, here, x + done, y, end - done, levels, error)
       store(packer.pack(levels), edit run[done..done + lane_count])
-      proof pieces_join(plan, x, y, run, done, done + lane_count)
       spec before = levels
       levels = added_lanes(levels, changes)
       prove every c in 0..3 {
@@ -412,8 +411,6 @@ inline fn Leg.levels(self, offset: Int, x: Int, y: Int) -> [Lanes; 3] {
   fraction = @segment.fraction(offset)
   var levels = [lanes(_ => 0); 3]
   for c in 0..3 {
-    invariant every b in 0..c { @is_first_row(b, offset, x, y, levels[b]) }
-
     first = u32(@segment.level(c, fraction) + doubt)
     added = lane_thresholds(x, y, @is_dithered[c])
     levels[c] = lanes(k => first +% (u32(k) *% @each_pixel[c] +% added[k]))

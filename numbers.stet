@@ -28,11 +28,6 @@ pub spec fn wrapped(n: Int) -> u32 { u32(n & 0xffff_ffff) }
 pub proof fn modulo_is(n: Int, divisor: Int, times: Int, rest: Int) {
   require 0 <= rest < divisor, n == times * divisor + rest
   claim modulo(n, divisor) == rest
-
-  other = quotient(n, divisor)
-  if times < other { mul_monotonic(times + 1, other, divisor) }
-  if other < times { mul_monotonic(other + 1, times, divisor) }
-  prove times == other
 }
 
 pub proof fn modulo_of_sum(a: Int, b: Int, divisor: Int) {
@@ -55,12 +50,4 @@ pub proof fn quotient_is_close(n: Int, divisor: Int, word: Int, reciprocal: Int,
   require word - divisor <= reciprocal * divisor <= word
   require guess * word <= n * reciprocal < (guess + 1) * word
   claim 0 <= n - guess * divisor < 2 * divisor
-
-  mul_monotonic(reciprocal * divisor, word, n)
-  mul_monotonic(word - divisor, reciprocal * divisor, n)
-  mul_monotonic(guess * word, n * reciprocal, divisor)
-  mul_monotonic(n * reciprocal + 1, (guess + 1) * word, divisor)
-  mul_monotonic(n, word, divisor)
-  if n < guess * divisor { mul_monotonic(n + 1, guess * divisor, word) }
-  if n >= (guess + 2) * divisor { mul_monotonic((guess + 2) * divisor, n, word) }
 }

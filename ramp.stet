@@ -387,11 +387,7 @@ pub inline fn Ramp.place(self, position: Position) -> (Size, Int) {
     index = @segments.partition_point(segment => segment.end <= wrapped)
   }
 
-  while @segments[index].end <= wrapped {
-    invariant index < @segments.size and @segments[index].start <= wrapped
-
-    index += 1
-  }
+  while @segments[index].end <= wrapped { index += 1 }
 
   proof @is_found(position, index)
   (index, wrapped - @segments[index].start)
@@ -462,8 +458,6 @@ fn segments_of(
   for i, stop in stops {
     invariant start == gap_start(stops, length, low, i)
     invariant from == shade_of(stops[max(i - 1, 0)].color, display)
-    invariant every segment in segments { 0 <= segment.end and segment.start <= length }
-    invariant all_fit(segments, layout_of(display), length)
     invariant has_gaps(segments, stops, length, low, high, display, i)
     invariant if segments.is_empty() { start == low } else { covers(segments, low, start) }
 

@@ -16,9 +16,8 @@ import ./geometry { Coordinate, max_coordinate, subpixels }
 import ./lanes { Lanes, lane_count, lanes, pick, store }
 import ./numbers { size_of, wrapped }
 import ./pixel {
-  Left, cell_is_uniform, index_at, is_dithered_at, is_painted, is_settled, left_of, none_wider,
-  packs_as_pixel, parabola_of, pieces_join, pixel_at, steps, sum_at, sum_is_measured,
-  sum_is_stepped,
+  Left, cell_is_uniform, index_at, is_dithered_at, is_painted, is_settled, left_of, packs_as_pixel,
+  parabola_of, pixel_at, steps, sum_at, sum_is_measured, sum_is_stepped,
 }
 import ./span { Pixel, Plan }
 import ./survey {
@@ -94,8 +93,6 @@ pub simd fn paint<P: Pixel>(gauge: Gauge, plan: Plan, x: Coordinate, y: Coordina
   spec own = marks
   prove every k in 0..lane_count {
     (((u32(1) << Int(scales[k])) - 1) << 4) | u32(k) == mark_for(k, scales[k])
-  } by {
-    cases k
   }
 
   marks = inherit(marks)
@@ -123,10 +120,6 @@ pub simd fn paint<P: Pixel>(gauge: Gauge, plan: Plan, x: Coordinate, y: Coordina
     is_lane_surveyed(gauge, left, down, layout, points, own, curves, k)
   }
 
-  prove is_surveyed(gauge, plan, x, y, points, own, curves) by {
-    unfold is_surveyed(gauge, plan, x, y, points, own, curves)
-  }
-
   prove x & -16 == x - (x & 15)
   spec is_covered = is_trusted(plan) and can_survey(gauge, plan, x, y, run.size)
   prove if is_covered {
@@ -141,15 +134,9 @@ pub simd fn paint<P: Pixel>(gauge: Gauge, plan: Plan, x: Coordinate, y: Coordina
     }
   }
 
-  prove if is_covered { found.covers(gauge, plan, x, x & 15, y, size) }
   found.paint(gauge, plan, x, x & 15, y, edit run[..size])
   if run.size > lane_count {
-    prove if is_covered {
-      found.covers(gauge, plan, x + lane_count, (x & 15) + lane_count, y, run.size - lane_count)
-    }
-
     found.paint(gauge, plan, x + lane_count, (x & 15) + lane_count, y, edit run[lane_count..])
-    proof if is_covered { pieces_join(plan, x, y, run, lane_count, run.size) }
   }
 }
 
@@ -217,15 +204,12 @@ inline fn Found.paint<P: Pixel>(
       }
     } by {
       prove marks[k] == @marks[(inset + k) / 8], u32.wrap(x) +% u32(k) == u32.wrap(x + k)
-      unfold @leads_to(gauge, plan, (inset + k) / 8, x + k, y)
     }
   }
 
   (across, down) = (plan.field.lanes_across(x, 1), plan.field.down(y))
   gaps = masks.bitmask_x16(k => marks[k] == 0)
-  prove every k in 0..lane_count { k >= Int(gaps).trailing_zeros() or marks[k] != 0 } by {
-    first_gap_is_lowest(gaps, k)
-  }
+  prove every k in 0..lane_count { k >= Int(gaps).trailing_zeros() or marks[k] != 0 }
 
   if Int(gaps).trailing_zeros() < run.size {
     spec stepped = levels

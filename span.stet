@@ -191,7 +191,6 @@ pub inline fn Plan.can_step(
   claim never panics
 
   proof @ramp.lies_in(stretch.start, stretch.index, cell.first)
-  proof unfold steps(self, cell.left, cell.scale, y)
   if not stretch.has(cell.last) or not @field.stays_in(stretch, cell, y) { return false }
 
   // A parabola stays between its ends and its control point, so then it can't overshoot a stop.
@@ -247,19 +246,13 @@ inline fn Plan.step<P: Pixel>(
     }
 
     added = eight_thresholds(x, y, reach >= @styles[stretch.index].dither_from[c])
-    spec (levels_before, differences_before) = (levels, differences)
     for k in 0..8 {
-      invariant every b in 0..c {
-        levels[b] == levels_before[b] and differences[b] == differences_before[b]
-      }
-
       invariant every j in 0..k {
         levels[c][j] == curve.value(x + j - cell.left) +% added[j]
           and differences[c][j] == curve.gain(x + j - cell.left, 8)
       }
 
       i = u32.wrap(x - cell.left) +% u32.wrap(k)
-      prove i == x + k - cell.left
       levels[c][k] = curve.at(i) +% added[k]
       differences[c][k] = curve.difference(i)
     }
@@ -282,7 +275,6 @@ inline fn Plan.step<P: Pixel>(
     prove every k in 0..min(8, run.size - done) {
       packed[k] == pixel_at(self, x + done + k, y)
     } by {
-      unfold pixel_at(self, x + done + k, y)
       sum_is_stepped(self, cell.left, cell.scale, x + done + k, y, 0)
       sum_is_stepped(self, cell.left, cell.scale, x + done + k, y, 1)
       sum_is_stepped(self, cell.left, cell.scale, x + done + k, y, 2)
@@ -304,12 +296,7 @@ inline fn Plan.step<P: Pixel>(
         @has_stepped(cell, x, y, b, done + 8, levels[b], differences[b], second_differences[b])
       }
 
-      spec (levels_so_far, differences_so_far) = (levels, differences)
       for k in 0..8 {
-        invariant every b in 0..3 {
-          b == c or levels[b] == levels_so_far[b] and differences[b] == differences_so_far[b]
-        }
-
         invariant every j in k..8 {
           levels[c][j] == levels_before[c][j] and differences[c][j] == differences_before[c][j]
         }
@@ -359,7 +346,6 @@ inline fn Plan.paint_each<P: Pixel>(
   for k in 0..run.size { positions[k] = @field.position(x + k, y) }
 
   for k in 0..run.size {
-    invariant @ramp.is_stretch(stretch)
     invariant every j in 0..k {
       every c in 0..3 { levels[c][j] == sum_at(self, x + j, y, c) }
     }
@@ -378,9 +364,7 @@ inline fn Plan.paint_each<P: Pixel>(
   }
 
   packed = pack_eight(levels, @layout)
-  prove every k in 0..run.size { packed[k] == pixel_at(self, x + k, y) } by {
-    unfold pixel_at(self, x + k, y)
-  }
+  prove every k in 0..run.size { packed[k] == pixel_at(self, x + k, y) }
 
   for k, edit pixel in run { pixel = P.from_bits(packed[k]) }
 }

@@ -11,7 +11,7 @@ import ./linear { has_no_wider_cell, wide_cell_is_flat, widest_cell }
 import ./numbers { modulo, modulo_is, modulo_of_sum, quotient, size_of }
 import ./pixel {
   Left, dither_is_by_segment, index_at, is_flat_at, is_painted, left_of, level_at, level_is_between,
-  offset_at, pieces_join, pixel_at, scale_at, scale_steps, stepped_at, steps, sum_at,
+  offset_at, pixel_at, scale_at, stepped_at, steps, sum_at,
 }
 import ./ramp { Period }
 import ./span { Pixel, Plan }
@@ -107,7 +107,6 @@ pub simd fn Strip.paint<P: Pixel>(self, _plan: Plan, x: Coordinate, y: Coordinat
   if run.size > lane_count { prefetch(run) }
   (extent, width) = (@outline.extent, @outline.width)
   row = @pixels[(y & 7) * width..][..width]
-  prove row == @pixels[(y & 7) * width..((y & 7) + 1) * width]
   prove is_painted(_plan, @outline.left(), y & 7, row)
 
   // Beyond the ends, the padding repeats every 8 columns.
@@ -119,7 +118,6 @@ pub simd fn Strip.paint<P: Pixel>(self, _plan: Plan, x: Coordinate, y: Coordinat
   }
 
   loop {
-    invariant done == 0 or done < run.size
     invariant done % lane_count == 0, is_painted(_plan, x, y, run[..done])
     invariant column
       == if extent is :cyclic(cycle) {
@@ -131,33 +129,21 @@ pub simd fn Strip.paint<P: Pixel>(self, _plan: Plan, x: Coordinate, y: Coordinat
     decreases run.size - done
 
     from = if extent is :padded(_) { min(max(column, least), most) } else { column }
-    prove (x + done) & 7 == x & 7
-    prove @outline.is_source(x + done, from)
     group = row[from..from + lane_count]
     packed = lanes(k => group[k])
     prove every k in 0..min(run.size - done, lane_count) {
       packed[k] == pixel_at(_plan, x + done + k, y)
     } by {
       @outline.source_matches(_plan, x + done, y, from, k)
-      prove packed[k] == row[from + k]
     }
 
     if run.size - done <= lane_count {
       store(packed, edit run[done..])
-      proof pieces_join(_plan, x, y, run, done, run.size)
       return
     }
 
     store(packed, edit run[done..done + lane_count])
-    proof pieces_join(_plan, x, y, run, done, done + lane_count)
-    proof if extent is :cyclic(cycle) {
-      modulo_of_sum(x + done, lane_count, cycle.length)
-      if cycle.length == lane_count {
-        modulo_is(lane_count, cycle.length, 1, 0)
-      } else {
-        modulo_is(lane_count, cycle.length, 0, lane_count)
-      }
-    }
+    proof if extent is :cyclic(cycle) { modulo_of_sum(x + done, lane_count, cycle.length) }
 
     column += lane_count
     if extent is :cyclic(cycle) and column >= cycle.length { column -= cycle.length }

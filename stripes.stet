@@ -13,13 +13,13 @@ import ./gauge { Gauge, Sample }
 import ./geometry { Coordinate, max_coordinate, subpixels }
 import ./lanes { Lanes, lane_count, lanes, prefetch, store }
 import ./linear {
-  doubt, has_no_wider_cell, is_sure, is_sure_sum, measured_is_near, paint_doubtful,
-  sure_sum_is_right, wide_cell_is_flat, widest_cell,
+  doubt, has_no_wider_cell, is_sure, is_sure_sum, paint_doubtful, sure_sum_is_right,
+  wide_cell_is_flat, widest_cell,
 }
 import ./numbers { modulo, modulo_of_sum, size_of }
 import ./pixel {
-  dither_is_by_segment, is_flat_at, is_painted, left_of, measured_is_close, none_wider, offset_at,
-  packs_as_pixel, pieces_join, pixel_at, segment_at, steps, sum_at, sum_is_measured,
+  is_flat_at, is_painted, left_of, measured_is_close, packs_as_pixel, pieces_join, pixel_at, steps,
+  sum_at, sum_is_measured,
 }
 import ./span { Pixel, Plan }
 
@@ -54,7 +54,7 @@ type ShortPeriod = Int where 0 < it < turn
 // How far some pixels move a position, within its period.
 fn offset_of(pixels: Int, stride: Int, period: ShortPeriod) -> u32 {
   require 0 <= pixels <= lane_count, -(1 << 40) < stride < 1 << 40
-  claim result == modulo(pixels * stride, period) by { unfold modulo(pixels * stride, period) }
+  claim result == modulo(pixels * stride, period)
 
   u32((pixels * stride).floor_mod(period))
 }
@@ -70,7 +70,6 @@ pub fn Stripes.of(plan: Plan, axis_x: Offset, axis_y: Offset) -> Stripes? {
   (stride, period) = (axis_x * subpixels, try plan.ramp.period_length())
   if period / plan.ramp.segments.size > widest_stretch * stride.abs() { return none }
   gauge = try Gauge.of(plan)
-  proof gauge.wraps_as_ramp(plan)
   if gauge.period == 0 { return none }
   short: ShortPeriod = period
 
@@ -98,7 +97,6 @@ pub simd fn Stripes.paint<P: Pixel>(self, plan: Plan, x: Coordinate, y: Coordina
     decreases run.size - done
 
     sure = @paint_while_sure(plan, x + done, y, edit run[done..])
-    proof pieces_join(plan, x, y, run, done, done + sure)
     done = paint_doubtful(plan, x, y, done + sure, edit run)
   }
 }

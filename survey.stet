@@ -9,16 +9,15 @@ import ./cell { Parabola, Scale, narrowest, widest }
 import ./display { Channel }
 import ./dither { threshold_at }
 import ./gauge {
-  Gauge, Sample, has_short_sides, is_in_range, is_on_grid, lane_rank, least_rank_of, rank_compares,
-  ranks,
+  Gauge, Sample, has_short_sides, is_in_range, lane_rank, least_rank_of, rank_compares, ranks,
 }
 import ./geometry { Coordinate, Reach, max_coordinate, subpixels }
 import ./lanes { Lanes, Packer, lane_count, lanes, magnitude, pick, signed }
 import ./numbers { size_of, wrapped }
 import ./pixel {
   Left, cell_is_uniform, index_at, is_chosen, is_dithered_at, is_flat_at, is_settled, left_of,
-  measured_at, none_wider, offset_at, packs_as_pixel, parabola_of, pixel_at, points_are_in_range,
-  segment_at, share_wider_cells, steps, sum_at, sum_is_stepped,
+  measured_at, offset_at, packs_as_pixel, parabola_of, pixel_at, points_are_in_range, segment_at,
+  share_wider_cells, steps, sum_at, sum_is_stepped,
 }
 import ./span { Plan }
 
@@ -38,8 +37,6 @@ pub inline fn Cells.keep_steppable(self, gauge: Gauge, down: Offset, marks: Lane
   claim every k in 0..lane_count {
     result[k]
       == if keeps(gauge, @middle, k, @first[k], @last[k], @scales[k], down) { marks[k] } else { 0 }
-  } by {
-    unfold keeps(gauge, @middle, k, @first[k], @last[k], @scales[k], down)
   }
 
   claim never panics
@@ -62,8 +59,6 @@ pub inline fn Cells.keep_steppable(self, gauge: Gauge, down: Offset, marks: Lane
 
   prove every k in 0..lane_count {
     step_from[k] == gauge.entry(@middle.segments[k] & 15).step_from[@scales[k] - narrowest]
-  } by {
-    cases @scales[k]
   }
 
   halves = lanes(k => u32(subpixels / 2) <<% Int(@scales[k] & 31))
@@ -119,8 +114,6 @@ pub const no_parabolas = Parabolas { starts: [0; 16], slopes: [0; 16], bends: [0
 pub inline fn Parabolas.new(first: Lanes, halfway: Lanes, last: Lanes, scales: Lanes) -> Parabolas {
   claim every k in 0..lane_count {
     result.lane(k) == lane_parabola(first[k], halfway[k], last[k], scales[k])
-  } by {
-    unfold lane_parabola(first[k], halfway[k], last[k], scales[k])
   }
 
   rise = lanes(k => halfway[k] -% first[k])

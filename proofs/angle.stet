@@ -19,10 +19,6 @@ proof fn guess_is_close(divisor: Int) {
 
   (leading, guess) = (divisor >> 22, Int(reciprocals[(divisor >> 22) - 256]))
   guess_is_quotient(leading - 256)
-  prove (1 << 40) - 512 <= guess * (leading + 1) <= 1 << 40
-  mul_monotonic(divisor, (leading + 1) * (1 << 22), guess)
-  mul_monotonic(leading * (1 << 22), divisor, guess)
-  mul_monotonic(257, leading + 1, guess)
 }
 
 // Each of Newton's steps squares the shortfall, and never overshoots.
@@ -38,15 +34,10 @@ proof fn newton_improves(divisor: Int, reciprocal: Int, most: Int) {
 
   short = shortfall(divisor, reciprocal)
   high = short >> 24
-  mul_monotonic(1 << 30, divisor, reciprocal)
   mul_monotonic(reciprocal, 1 << 32, high)
   mul_monotonic(gain * (1 << 38), reciprocal * high, divisor)
-  mul_monotonic(reciprocal * high, (gain + 1) * (1 << 38), divisor)
-  mul_monotonic(divisor * reciprocal, 1 << 62, high)
   mul_monotonic(short, most, most)
-  mul_monotonic(short, most, short)
   mul_monotonic(high * (1 << 24), short, short)
-  prove divisor * reciprocal * high == ((1 << 62) - short) * high
 }
 
 proof fn estimate_is_close(dividend: Int, divisor: Int, reciprocal: Int) {
@@ -57,43 +48,14 @@ proof fn estimate_is_close(dividend: Int, divisor: Int, reciprocal: Int) {
   claim 0 <= dividend * reciprocal <= 1 << 62
   claim estimate * divisor <= dividend * (1 << 30) < (estimate + 2) * divisor
 
-  mul_monotonic(dividend, divisor, reciprocal)
-  mul_monotonic(estimate * (1 << 32), dividend * reciprocal, divisor)
   mul_monotonic(dividend * reciprocal + 1, (estimate + 1) * (1 << 32), divisor)
   mul_monotonic(divisor * reciprocal, 1 << 62, dividend)
-  mul_monotonic((1 << 62) - (1 << 32), divisor * reciprocal, dividend)
 }
 
 proof fn ratio_is(small: Int, large: Int, scale: Int, found: Int) {
   require 0 <= small <= large, 0 < large, 0 < scale
   require found * (large * scale) <= small * scale * (1 << 30) < (found + 1) * (large * scale)
   claim found == ratio_of(small, large)
-
-  ratio_is_quotient(small, large)
-  exact = ratio_of(small, large)
-  mul_monotonic(exact * large, small * (1 << 30), scale)
-  mul_monotonic(small * (1 << 30) + 1, (exact + 1) * large, scale)
-  if found < exact { mul_monotonic(found + 1, exact, large * scale) }
-  if exact < found { mul_monotonic(exact + 1, found, large * scale) }
-}
-
-proof fn ratio_is_quotient(small: Int, large: Int) {
-  require 0 <= small <= large, 0 < large
-  claim ratio_of(small, large) * large <= small * (1 << 30) < (ratio_of(small, large) + 1) * large
-
-  unfold ratio_of(small, large)
-}
-
-proof fn ratios_rise(small: Int, large: Int, more: Int, less: Int) {
-  require 0 <= small <= more <= less <= large, 0 < less
-  claim ratio_of(small, large) <= ratio_of(more, less)
-
-  ratio_is_quotient(small, large)
-  ratio_is_quotient(more, less)
-  mul_monotonic(less, large, ratio_of(small, large))
-  if ratio_of(more, less) < ratio_of(small, large) {
-    mul_monotonic(ratio_of(more, less) + 1, ratio_of(small, large), less)
-  }
 }
 
 proof fn table_rises(i: Int, j: Int) {
@@ -114,14 +76,8 @@ proof fn arctangent_is_between(tangent: Int) {
   claim arctangents[index] <= arctangent_of(tangent) <= arctangents[index + 1]
   claim arctangent_of(tangent) <= turn / 8
 
-  unfold arctangent_of(tangent)
   table_rises(index, index + 1)
   if index < 1024 { table_rises(index + 1, 1024) }
-  mul_monotonic(
-    tangent % (1 << rest_bits),
-    1 << rest_bits,
-    arctangents[index + 1] - arctangents[index],
-  )
 }
 
 proof fn arctangent_rises(less: Int, more: Int) {
@@ -134,9 +90,6 @@ proof fn arctangent_rises(less: Int, more: Int) {
     arctangent_is_between(more)
     table_rises(i + 1, j)
   } else {
-    unfold arctangent_of(less)
-    unfold arctangent_of(more)
-    table_rises(i, i + 1)
     mul_monotonic(
       less % (1 << rest_bits),
       more % (1 << rest_bits),
@@ -161,12 +114,9 @@ proof fn quadrant_angle_falls(near: Int, far: Int, down: Int) {
   claim 0 <= quadrant_angle(far, down) <= quadrant_angle(near, down) <= turn / 4
 
   quadrant_angle_fits(near, down)
-  quadrant_angle_fits(far, down)
   if down > far {
-    ratios_rise(near, down, far, down)
     arctangent_rises(ratio_of(near, down), ratio_of(far, down))
   } else if down <= near {
-    ratios_rise(down, far, down, near)
     arctangent_rises(ratio_of(down, far), ratio_of(down, near))
   }
 }
@@ -180,8 +130,6 @@ pub proof fn angle_turns_one_way(left: Int, right: Int, y: Int) {
     0 <= angle_at(right, y) <= angle_at(left, y) <= turn / 2
   }
 
-  unfold angle_at(left, y)
-  unfold angle_at(right, y)
   if y != 0 {
     quadrant_angle_falls(
       min(size_of(left), size_of(right)),
@@ -200,10 +148,6 @@ proof fn digits_are_exact(small: u32, large: u32) {
   require ratios_are_exact(), small <= large, 0 < large < 1 << 20
   claim digits_of(small, large).0 == ratio_of(small, large) >> rest_bits
   claim digits_of(small, large).1 == ratio_of(small, large) % (1 << rest_bits)
-
-  unfold ratios_are_exact()
-  unfold ratio_of(small, large)
-  prove is_exact_ratio(small, large, digits_of(small, large))
 }
 
 // What `angles_of` does in one lane, once it has the ratio's digits.
@@ -224,11 +168,6 @@ proof fn interpolates_in_lanes(tangent: Int, step: u32, rest: u32) {
   claim low +% high_product(high -% low, rest <<% (32 - rest_bits)) == arctangent_of(tangent)
 
   table_steps_up(step)
-  arctangent_is_between(tangent)
-  unfold arctangent_of(tangent)
-  prove high -% low == high - low, rest <<% (32 - rest_bits) == rest * 4096
-  prove high_product(high -% low, rest <<% (32 - rest_bits))
-    == ((Int(high) - low) * Int(rest)) >> rest_bits
 }
 
 proof fn half_angle_is_exact(x: u32, y: Offset, step: u32, rest: u32) {
@@ -244,11 +183,4 @@ proof fn half_angle_is_exact(x: u32, y: Offset, step: u32, rest: u32) {
   (small, large) = (min(across, down), max(across, max(down, 1)))
   digits_are_exact(small, large)
   interpolates_in_lanes(ratio_of(small, large), step, rest)
-  arctangent_is_between(ratio_of(small, large))
-  unfold half_angle(x, down, step, rest)
-  unfold angle_at(signed(x), y)
-  if y == 0 {
-    unfold ratio_of(0, large)
-    unfold arctangent_of(0)
-  }
 }

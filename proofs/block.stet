@@ -71,8 +71,6 @@ proof fn tables_hold_cell(k: Lane16, doubling: Int) {
     firsts[judge] == first_slot(k, scale),
     half == slots_in(scale) / 2
   claim lasts[judge] == (first_slot(k, scale) + slots_in(scale)) % lane_count
-
-  cases k, doubling
 }
 
 // A scale as a mark, if that cell is kept.
@@ -127,19 +125,6 @@ proof fn best_is_widest(
 ) {
   require found == best_mark(gauge, edges, middles, end_position, down, most, k, widest)
   claim is_widest_kept(gauge, edges, middles, end_position, down, most, k, found)
-
-  unfold best_mark(gauge, edges, middles, end_position, down, most, k, widest) 5
-  unfold is_widest_kept(gauge, edges, middles, end_position, down, most, k, found)
-  unfold mark_of(gauge, edges, middles, end_position, down, most, k, 3)
-  unfold mark_of(gauge, edges, middles, end_position, down, most, k, 4)
-  unfold mark_of(gauge, edges, middles, end_position, down, most, k, 5)
-  unfold mark_of(gauge, edges, middles, end_position, down, most, k, 6)
-  unfold mark_of(gauge, edges, middles, end_position, down, most, k, 7)
-  prove every scale in narrowest..=most {
-    scale <= found or not is_kept(gauge, edges, middles, end_position, down, k, scale)
-  } by {
-    cases scale
-  }
 }
 
 // What `step_slots` works out for slot k, whose cell has this scale: the cell's first slot, one
@@ -219,9 +204,6 @@ proof fn starts_along(curve: Parabola, is_dithered: Bool, i: u32) {
     slope +% i *% curve.bend +% curve.bend,
     curve.bend +% curve.bend,
   )
-
-  prove level == curve.value(i) by { unfold curve.value(i) }
-  prove slope +% i *% curve.bend +% curve.bend == curve.gain(i, 1) by { unfold curve.gain(i, 1) }
 }
 
 proof fn comes_on(
@@ -242,17 +224,6 @@ proof fn comes_on(
     second_difference,
   )
   claim level == curve.value(i) +% (if is_dithered { 0 } else { u32(one_level / 2) })
-
-  unfold has_come(curve, is_dithered, i, level, difference, second_difference)
-  unfold has_come(
-    curve,
-    is_dithered,
-    i + 1,
-    level +% difference,
-    difference +% second_difference,
-    second_difference,
-  )
-  curve.steps_by(i, 1, if is_dithered { 0 } else { u32(one_level / 2) })
 }
 
 spec fn Points.have_come(
@@ -335,17 +306,6 @@ proof fn Points.come_on(
   )
   claim @have_sums(gauge, down, y, scales, c, column, sums)
 
-  unfold @have_come(gauge, down, scales, c, column, levels, differences, second_differences)
-  unfold @have_come(
-    gauge,
-    down,
-    scales,
-    c,
-    column + 1,
-    next_levels,
-    next_differences,
-    second_differences,
-  )
   prove every k in 0..lane_count {
     has_come(
       @curve(k, scales[k], c),
@@ -408,8 +368,6 @@ proof fn slots_are_cells(most: Scale, left: Int, x: Int, scale: Scale) {
     == if scale == narrowest { slot_width / 2 } else { slots_in(scale) / 2 * slot_width }
   claim first + slots_in(scale) < lane_count or x >= left + block_width - (1 << most)
   claim scale > narrowest or first == (x - left) / slot_width
-
-  cases most, scale
 }
 
 proof fn Points.have_edge(
@@ -490,9 +448,6 @@ proof fn lanes_find_slots(k: Lane16, scale: Scale) {
     (first +% (span >> 1)) & 15 == first_slot(k, scale) + slots_in(scale) / 2
   claim (first +% span) & 15 == (first_slot(k, scale) + slots_in(scale)) % lane_count
   claim inset_of(k, u32(scale)) == (k - first_slot(k, scale)) * slot_width
-
-  unfold inset_of(k, u32(scale))
-  cases k, scale
 }
 
 proof fn Points.fit(
@@ -530,12 +485,10 @@ proof fn Points.fit(
 
   last = at_edge(@edges.levels[c], @end_levels[c], first + slots_in(scale))
   parabola_fits_lanes(plan, cell, scale, y, c, @edges.levels[c][first], halfway, last)
-  unfold @curve(k, u32(scale), c)
 
   @have_edge(end_position, gauge, plan, most, left, x, y, k)
   cell_is_uniform(plan, cell, scale, left + k * slot_width, y)
   gauge.ranks_dither(plan, left + k * slot_width, y, @edges.segments[k], c)
-  prove @edges.segments[k] & 15 == @edges.segments[k]
 }
 
 // A slot that has a cell steps to the right pixel, and one that has none is right to be measured.
@@ -562,7 +515,6 @@ proof fn Points.give_pixel(
     @pixel(gauge, plan.packer, down, y, k, scale, (x - left) % slot_width) == pixel_at(plan, x, y)
   }
 
-  unfold is_widest_kept(gauge, @edges, @middles, end_position, down, most, k, scale)
   least = max(Int(scale), narrowest - 1)
   prove every wider in least + 1..=most { is_judged(plan, left_of(x, wider), wider, y, false) } by {
     @judge(end_position, gauge, plan, most, left, x, y, wider)
@@ -577,7 +529,6 @@ proof fn Points.give_pixel(
     @fit(end_position, gauge, plan, most, left, x, y, least, 2)
     slots_are_cells(most, left, x, least)
     lanes_find_slots(k, least)
-    prove left % slot_width == 0 by { cases most }
     prove ((x - left) % slot_width) & 7 == x & 7
     unfold @pixel(gauge, plan.packer, down, y, k, scale, (x - left) % slot_width)
     stepped_pixel_is_right(
@@ -640,7 +591,6 @@ proof fn lane_is_pixel<P: Pixel>(
   require identical(pixel, P.from_bits(plan.packer.packed(sums[0][k], sums[1][k], sums[2][k])))
   claim is_measured_pixel(gauge, plan, x, y, pixel)
 
-  unfold is_measured_pixel(gauge, plan, x, y, pixel)
   if size_of(x) <= max_coordinate
       and gauge.suits(plan)
       and is_trusted(plan)
@@ -658,8 +608,6 @@ proof fn lowest_is_taken(slots: u16) {
     slots.trailing_zeros() == lane_count or has_slot(slots, slots.trailing_zeros())
   claim every k in 0..lane_count {
     has_slot(slots & (slots -% 1), k) == (has_slot(slots, k) and k != slots.trailing_zeros())
-  } by {
-    cases k
   }
 }
 
@@ -669,17 +617,4 @@ proof fn run_has_slot(inset: Int, size: Int, slots: u16, j: Int) {
   spec in_run = (1 << ((inset + size + slot_width - 1) >> narrowest)) - (1 << (inset >> narrowest))
   claim 0 <= in_run < 1 << 16
     and has_slot(slots & u16(in_run), j / slot_width) == has_slot(slots, j / slot_width)
-
-  slot_is_in_mask(
-    inset >> narrowest,
-    (inset + size + slot_width - 1) >> narrowest,
-    slots,
-    j / slot_width,
-  )
-}
-
-proof fn slot_is_in_mask(first: Int, end: Int, slots: u16, k: Int) {
-  require 0 <= first <= k < end <= lane_count
-  claim 0 <= (1 << end) - (1 << first) < 1 << 16
-    and has_slot(slots & u16((1 << end) - (1 << first)), k) == has_slot(slots, k)
 }

@@ -3,30 +3,12 @@ part of cell
 pub proof fn Parabola.is_curve(self, first: Int, halfway: Int, last: Int, scale: Scale, i: Int) {
   require @is_through(first, halfway, last, scale)
   claim @value(i) == wrapped(curve_at(first, halfway, last, scale, i))
-
-  unfold @value(i)
-  unfold curve_at(first, halfway, last, scale, i)
-  wraps_as_polynomial(
-    first,
-    slope_of(first, halfway, last, scale),
-    bend_of(first, halfway, last, scale),
-    i,
-  )
-}
-
-proof fn wraps_as_polynomial(a: Int, b: Int, c: Int, i: Int) {
-  claim wrapped(wrapped(a) + wrapped(b) * i + wrapped(c) * i * i) == wrapped(a + b * i + c * i * i)
 }
 
 // Stepping by differences, any number of pixels at a time, gives what starting afresh would.
 pub proof fn Parabola.steps_by(self, i: Int, n: Int, added: u32) {
   claim @value(i) +% added +% @gain(i, n) == @value(i + n) +% added
   claim @gain(i, n) +% wrapped(2 * n * n * @bend) == @gain(i + n, n)
-
-  unfold @value(i)
-  unfold @value(i + n)
-  unfold @gain(i, n)
-  unfold @gain(i + n, n)
 }
 
 // If the ends and the control point of a parabola lie between two levels, then so does all of it,
@@ -45,24 +27,10 @@ pub proof fn curve_stays_between(
   require 0 <= i < 1 << scale
   claim low - overshoot <= curve_at(first, halfway, last, scale, i) <= high + overshoot
 
-  unfold curve_at(first, halfway, last, scale, i)
   (slope, bend) = (slope_of(first, halfway, last, scale), bend_of(first, halfway, last, scale))
   width = 1 << scale
-  is_rounded(first, halfway, last, scale)
   stays_above(low - 16, first, halfway, last, width, slope, bend, i)
   stays_above(-high - 16, -first, -halfway, -last, width, -slope, -bend, i)
-}
-
-pub proof fn is_rounded(first: Int, halfway: Int, last: Int, scale: Scale) {
-  spec width = 1 << scale
-  claim -width
-    <= 2 * (slope_of(first, halfway, last, scale) * width - (4 * halfway - 3 * first - last))
-    <= width
-  claim -width * width
-    <= 2 * (bend_of(first, halfway, last, scale) * width * width - 2 * (first - 2 * halfway + last))
-    <= width * width
-
-  cases scale
 }
 
 proof fn stays_above(
@@ -84,17 +52,10 @@ proof fn stays_above(
   // Before it's rounded, a point is a weighted mean of the ends and the control point.
   rest = width - i
   mul_monotonic(low, first, rest * rest)
-  mul_monotonic(2 * low, 4 * halfway - first - last, i * rest)
-  mul_monotonic(low, last, i * i)
   mul_monotonic(-width, 2 * (slope * width - (4 * halfway - 3 * first - last)), i * width)
   mul_monotonic(
     -width * width,
     2 * (bend * width * width - 2 * (first - 2 * halfway + last)),
     i * i,
   )
-  above = 2 * (first + slope * i + bend * i * i - low) + i + i * i
-  prove above * width * width >= 0
-  if above < 0 { mul_monotonic(above, -1, width * width) }
-  prove above >= 0
-  prove i + i * i <= 2 * (overshoot - 16)
 }

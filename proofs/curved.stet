@@ -9,7 +9,6 @@ proof fn is_all_in_range(plan: Plan, x: Coordinate, y: Coordinate, size: Size, b
 
   claim every column in first..last + 1 { is_in_range(plan, column, y) } by {
     plan.field.reach_is_between(first, column, last, y)
-    unfold plan.field.reach_across(beyond, y)
   }
 }
 
@@ -37,7 +36,6 @@ proof fn run_settles(
 
   prove every column in x..x + size { is_settled(plan, column, most, y) } by {
     plan.field.reach_is_between(x, column, x + size - 1, y)
-    unfold plan.field.reach_across(far, y)
     gauge.settles(plan, column, y, most)
   }
 }
@@ -94,15 +92,10 @@ spec fn is_in_step(
 }
 
 proof fn starts_in_step(curve: Parabola, i: u32, added: u32) {
-  claim curve.start +% added +% i *% (curve.slope +% i *% curve.bend)
-      == curve.value(i) +% added by {
-    unfold curve.value(i)
-  }
+  claim curve.start +% added +% i *% (curve.slope +% i *% curve.bend) == curve.value(i) +% added
 
   claim 16 *% curve.slope +% 256 *% curve.bend +% 32 *% (i *% curve.bend)
-      == curve.gain(i, lane_count) by {
-    unfold curve.gain(i, lane_count)
-  }
+    == curve.gain(i, lane_count)
 }
 
 proof fn stays_in_step(
@@ -131,15 +124,6 @@ proof fn stays_in_step(
     next_levels,
     next_differences,
   )
-
-  prove every k in 0..lane_count {
-    next_levels[k]
-        == curve.value(i + lane_count + k) +% threshold_at(x + lane_count + k, y, is_dithered)
-      and next_differences[k] == curve.gain(i + lane_count + k, lane_count)
-  } by {
-    curve.steps_by(i + k, lane_count, threshold_at(x + k, y, is_dithered))
-    prove (x + lane_count + k) & 7 == (x + k) & 7
-  }
 }
 
 // Whether these are the edges and the middles of the widest cells from `left` onward.
@@ -207,7 +191,6 @@ proof fn widest_cell_is_fitted(
 
   claim is_fitted(plan, cell, widest, y, parabolas, is_dithered)
 
-  unfold are_widest_cells(gauge, plan, left, y, edges, middles, marks, curves)
   edges.measures(gauge, plan, k, cell, y)
   middles.measures(gauge, plan, k, cell + block_width / 2, y)
   edges.measures(gauge, plan, k + 1, cell + block_width, y)
@@ -222,8 +205,6 @@ proof fn widest_cell_is_fitted(
     widest,
     y,
   )
-  prove steps(plan, cell, widest, y)
-  unfold none_wider(plan, cell, widest, y)
   cell_is_uniform(plan, cell, widest, x, y)
   cell_is_uniform(plan, cell, widest, cell + block_width / 2, y)
   prove every c in 0..3 {

@@ -116,16 +116,12 @@ pub proof fn Gauge.wraps_as_ramp(self, plan: Plan) {
   require @suits(plan)
   claim @is_wrapping(plan), 0 < @count <= lane_count
   claim every i in 1..scale_count { @least_step_from[i - 1] <= @least_step_from[i] }
-
-  unfold @suits(plan)
 }
 
 pub proof fn Gauge.has_entry(self, plan: Plan, lane: Int) {
   require @suits(plan), 0 <= lane < @count
   claim lane < lane_count and @entry(lane).is_for(plan, index_in(plan, lane)),
     is_least(@least_step_from, plan, index_in(plan, lane))
-
-  unfold @suits(plan)
 }
 
 // The segments that end at or before position 0 are those before the one that holds it.
@@ -134,7 +130,6 @@ proof fn comes_before_zero(plan: Plan, index: Int) {
   claim (plan.ramp.segments[index].end <= 0) == (index < index_in(plan, 0))
   claim index > index_in(plan, 0) or plan.ramp.segments[index].start <= 0
 
-  if plan.ramp.period is some(period) { modulo_is(0, period.length, 0, 0) }
   plan.ramp.holds(0)
   plan.ramp.is_ordered(min(index, index_in(plan, 0)), max(index, index_in(plan, 0)))
 }
@@ -178,12 +173,6 @@ pub spec fn Sample.is_at(self, gauge: Gauge, plan: Plan, k: Lane16, position: In
 pub proof fn Gauge.has_lane(self, plan: Plan, position: Position) {
   require @suits(plan), 0 <= plan.ramp.wrapped(position) < turn
   claim index_in(plan, 0) <= plan.ramp.index_at(position) < index_in(plan, @count)
-
-  unfold @suits(plan)
-  index = plan.ramp.index_at(position)
-  plan.ramp.holds(position)
-  comes_before_zero(plan, index)
-  if index >= index_in(plan, @count) { plan.ramp.is_ordered(index_in(plan, @count), index) }
 }
 
 proof fn Gauge.starts_in_order(self, plan: Plan, position: Position, k: Lane16) {
@@ -191,15 +180,10 @@ proof fn Gauge.starts_in_order(self, plan: Plan, position: Position, k: Lane16) 
   claim (plan.ramp.wrapped(position) >= @starts[k])
     == (index_in(plan, k) <= plan.ramp.index_at(position))
 
-  @has_lane(plan, position)
   if k < @count {
     @has_entry(plan, k)
-    unfold @entry(k).is_for(plan, index_in(plan, k))
     index = plan.ramp.index_at(position)
-    plan.ramp.holds(position)
     plan.ramp.is_ordered(min(index, index_in(plan, k)), max(index, index_in(plan, k)))
-  } else {
-    unfold @suits(plan)
   }
 }
 
@@ -207,9 +191,6 @@ proof fn Gauge.finds_lane(self, position: u32, lane: Int) {
   require 0 <= lane < min(@count, lane_count),
     every k in 0..lane_count { (position >= @starts[k]) == (k <= lane) }
   claim @lane_of(position) == lane
-
-  unfold @lane_of(position)
-  cases lane
 }
 
 proof fn Entry.has_level(self, plan: Plan, index: Int, c: Channel, folded: Int) {
@@ -224,12 +205,10 @@ proof fn Entry.has_level(self, plan: Plan, index: Int, c: Channel, folded: Int) 
 
   unfold @is_for(plan, index)
   offset = folded - @start
-  unfold @level(c, u32(offset))
   segment.level_is_close(c, folded - segment.start)
   if segment.from != segment.to {
     segment.fraction_is_close(offset)
     fraction = segment.fraction_at(offset)
-    unfold segment.fraction_at(offset)
     fraction_fits_lanes(
       u32(offset),
       @length,
@@ -238,10 +217,6 @@ proof fn Entry.has_level(self, plan: Plan, index: Int, c: Channel, folded: Int) 
       segment.scale * segment.reciprocal,
       fraction,
     )
-    unfold segment.level_by(c, fraction)
-    prove signed(2 *% u32(fraction)) == 2 * fraction
-    prove (2 * (segment.to[c] - segment.from[c]) * (2 * fraction)) >> 32
-      == ((segment.to[c] - segment.from[c]) * fraction) >> 30
   }
 }
 
@@ -256,9 +231,6 @@ proof fn fraction_fits_lanes(
   require offset < length, shift < 32, length << shift <= 1 << 32
   require (1 << shift) * reciprocal * (1 << 32) == factor, fraction == offset * factor / (1 << 64)
   claim high_product(offset <<% Int(shift & 31), reciprocal) == fraction
-
-  prove offset <<% Int(shift & 31) == offset * (1 << shift) by { cases shift }
-  prove offset * factor == offset * (1 << shift) * reciprocal * (1 << 32)
 }
 
 // A lane's level is exactly what measuring one position gives, so nothing in it has folded.
@@ -269,7 +241,6 @@ pub proof fn Sample.is_exact(self, gauge: Gauge, plan: Plan, k: Lane16, position
 
   claim @is_at(gauge, plan, k, position)
 
-  gauge.wraps_as_ramp(plan)
   gauge.has_lane(plan, position)
   index = plan.ramp.index_at(position)
   lane = index - index_in(plan, 0)
@@ -279,7 +250,6 @@ pub proof fn Sample.is_exact(self, gauge: Gauge, plan: Plan, k: Lane16, position
 
   gauge.finds_lane(u32(folded), lane)
   gauge.has_entry(plan, lane)
-  plan.ramp.holds(position)
   gauge.entry(lane).has_level(plan, index, 0, folded)
   gauge.entry(lane).has_level(plan, index, 1, folded)
   gauge.entry(lane).has_level(plan, index, 2, folded)
@@ -306,41 +276,21 @@ pub proof fn Gauge.dithers_by_segment(self, plan: Plan, lane: Lane16, c: Channel
     and (@dither_from[c][lane] == 0) == (plan.styles[index_in(plan, lane)].dither_from[c] == 0)
 
   @has_entry(plan, lane)
-  unfold @entry(lane).is_for(plan, index_in(plan, lane))
   prove plan.styles[index_in(plan, lane)].suits(plan.field)
 }
 
 proof fn square_is_below(n: Int, square: Int) {
   require 0 <= n <= 1 << 21, 0 <= square < 1 << 40, F64(n) <= F64(square).sqrt() - 0.05
   claim n * n <= square
-
-  prove F64(n) * F64(n) <= F64(square) + 0.5
 }
 
 proof fn square_is_above(n: Int, square: Int) {
   require 0 <= n <= 1 << 21, 0 <= square < 1 << 40, F64(square).sqrt() <= F64(n) - 0.05
   claim square < n * n
-
-  prove F64(n) >= 0.04
-  prove n >= 1
-  prove F64(square) <= F64(n) * F64(n) - 0.01
 }
 
 spec fn rough_root(side: i32, square: Int) -> F32 {
   F32(side).mul_add(F32(side), F32(square)).sqrt() + 0.5
-}
-
-proof fn rough_root_is_close(side: i32, square: Int, sum: Int) {
-  require -(1 << 20) < side < 1 << 20,
-    0 <= square < 1 << 40,
-    sum == side * side + square,
-    0 <= sum < 1 << 40
-  claim (F64(rough_root(side, square)) - F64(sum).sqrt() - 0.5).abs() <= 0.42
-
-  prove (F64(rough_root(side, square)) - (F64(side) * F64(side) + F64(square)).sqrt() - 0.5).abs()
-    <= 0.35
-  prove (F64(side) * F64(side) + F64(square) - F64(sum)).abs() <= 0.002
-  prove ((F64(side) * F64(side) + F64(square)).sqrt() - F64(sum).sqrt()).abs() <= 0.06
 }
 
 // A float comes within one of the root, which is close enough for the squares' low bits to decide.
@@ -351,10 +301,6 @@ proof fn nearest_is_close(root: F32, sum: Int) {
   claim nearest <= (1 << 20) + 1, sum < (nearest + 1) * (nearest + 1)
   claim nearest == 0 or (nearest - 1) * (nearest - 1) <= sum
 
-  prove 0.0 <= F64(sum).sqrt() <= 1048576.01
-  prove 0.0 <= F64(root) <= 1048577.0
-  prove F64(nearest) <= F64(root) <= F64(nearest) + 1.0
-  prove nearest <= (1 << 20) + 1
   square_is_above(nearest + 1, sum)
   if nearest > 0 { square_is_below(nearest - 1, sum) }
 }
@@ -367,12 +313,7 @@ proof fn excess_decides(across: u32, square: Int, sum: Int, nearest: u32) {
     == sum.isqrt()
 
   excess = sum - nearest * nearest
-  prove size_of(excess) < 1 << 23
   prove across *% across +% u32.wrap(square) -% nearest *% nearest == wrapped(excess)
-  root = if excess < 0 { nearest - 1 } else { Int(nearest) }
-  prove 0 <= root and root * root <= sum < (root + 1) * (root + 1)
-  if root < sum.isqrt() { squares_keep_order(root + 1, sum.isqrt()) }
-  if root > sum.isqrt() { squares_keep_order(sum.isqrt() + 1, root) }
 }
 
 // Whether a lane that's this far across holds its distance from the center.
@@ -385,11 +326,6 @@ spec fn is_distance(across: u32, down: Offset, found: u32) -> Bool {
 pub proof fn sides_are_short(across: Int, down: Int) {
   require across * across + down * down < 1 << 40
   claim size_of(across) < 1 << 20, size_of(down) < 1 << 20, 0 <= across * across, 0 <= down * down
-
-  squares_keep_order(0, across)
-  squares_keep_order(0, down)
-  if size_of(across) >= 1 << 20 { squares_keep_order(1 << 20, across) }
-  if size_of(down) >= 1 << 20 { squares_keep_order(1 << 20, down) }
 }
 
 // Whether lanes can measure the point at column x.
@@ -404,7 +340,6 @@ pub proof fn has_short_sides(plan: Plan, x: Int, y: Coordinate) {
   claim plan.field.reach_at(x, y) == across * across + down * down
   claim size_of(across) < 1 << 20, size_of(down) < 1 << 20, signed(wrapped(across)) == across
 
-  unfold plan.field.reach_across(across, y)
   sides_are_short(across, down)
 }
 
@@ -431,19 +366,15 @@ pub proof fn Gauge.wraps_exactly(self, plan: Plan, position: u32) {
   require @is_wrapping(plan), position < turn
   claim @wrapping(position) == plan.ramp.wrapped(position), @wrapping(position) < turn
 
-  unfold @wrapping(position)
   if @period != 0 {
     guess = high_product(position, @period_reciprocal)
     quotient_is_close(position, @period, 1 << 32, @period_reciprocal, guess)
     rest = position - guess * @period
-    prove position -% guess *% @period == rest
     if rest < @period {
       modulo_is(position, @period, guess, rest)
     } else {
       modulo_is(position, @period, guess + 1, rest - @period)
     }
-  } else if plan.ramp.period is some(period) {
-    modulo_is(position, period.length, 0, position)
   }
 }
 
@@ -483,11 +414,8 @@ pub proof fn Sample.measures(self, gauge: Gauge, plan: Plan, k: Lane16, x: Int, 
   down = plan.field.down(y)
   gauge.wraps_as_ramp(plan)
   has_short_sides(plan, x, y)
-  unfold @is_measured(gauge, down)
   prove @positions[k] == plan.field.position_at(x, y) by {
     unfold gauge.is_position(@across[k], down, @positions[k])
-    unfold is_distance(@across[k], down, @positions[k])
-    unfold plan.field.position_at(x, y)
   }
 
   gauge.wraps_exactly(plan, @positions[k])
@@ -514,13 +442,6 @@ pub proof fn rank_fits(across: Int, down: Offset) {
     0 <= down * down,
     0 <= rank_at(across, down) < u32.max_value()
   claim lane_rank(wrapped(across), down) == rank_at(across, down)
-
-  sides_are_short(across, down)
-  unfold rank_at(across, down)
-  unfold lane_rank(wrapped(across), down)
-  side = wrapped(across)
-  prove side <<% 12 == across * 4096, side <<% 11 == across * 2048
-  prove high_product(side <<% 12, side <<% 11) == across * across / 512
 }
 
 // Whether a side is a whole number of pixels from this one, on either side of the center.
@@ -535,9 +456,6 @@ proof fn low_bits_agree(side: Int, other: Int) {
   near = if (side - other) % subpixels == 0 { other } else { -other }
   pixels = (side - near) / subpixels
   prove side == near + pixels * subpixels
-  prove side * side == other * other + 512 * (near * pixels + 128 * pixels * pixels)
-  squares_keep_order(0, side)
-  squares_keep_order(0, other)
 }
 
 // Ranks compare as reaches do, at any pixel of a row, and at the row's nearest point.
@@ -548,14 +466,9 @@ pub proof fn rank_compares(field: Field, across: Offset, y: Coordinate, reach: R
     == (field.reach_across(across, y) >= reach)
 
   down = field.down(y)
-  unfold field.reach_across(across, y)
   rank_fits(across, down)
   low_bits_agree(down, field.down(0))
   if across != 0 { low_bits_agree(across, field.across(0)) }
-  unfold least_rank_of(reach, field)
-  unfold rank_at(across, down)
-  squares_keep_order(0, field.across(0))
-  squares_keep_order(0, field.down(0))
 }
 
 pub proof fn Gauge.has_ranks(self, plan: Plan, lane: Lane16, scale: Scale) {
@@ -570,7 +483,6 @@ pub proof fn Gauge.has_ranks(self, plan: Plan, lane: Lane16, scale: Scale) {
     }
 
   @has_entry(plan, lane)
-  unfold @entry(lane).is_for(plan, index)
 }
 
 // What `dither_ranks` gives for one point.
@@ -587,19 +499,14 @@ pub proof fn Gauge.ranks_dither(self, plan: Plan, x: Int, y: Coordinate, lane: L
     == is_dithered_at(plan, x, y, c)
   claim (rank_at(size_of(across), down) >= @dither_from[c][lane]) == is_dithered_at(plan, x, y, c)
 
-  @wraps_as_ramp(plan)
   @has_entry(plan, lane)
   unfold @entry(lane).is_for(plan, index_in(plan, lane))
   has_short_sides(plan, x, y)
   unfold plan.field.reach_across(size_of(across), y)
   prove size_of(across) * size_of(across) == across * across
-  prove magnitude(wrapped(across)) == wrapped(size_of(across))
   rank_fits(size_of(across), down)
   rank_compares(plan.field, size_of(across), y, plan.styles[index_at(plan, x, y)].dither_from[c])
-  if @shape is :radial {
-    @dithers_by_segment(plan, lane, c)
-    dither_is_by_segment(plan, x, y, c)
-  }
+  if @shape is :radial { @dithers_by_segment(plan, lane, c) }
 }
 
 // Whether `dither` added to these levels what the pixels from each lane's column need.
@@ -668,10 +575,7 @@ proof fn Gauge.near_cell_is_flat(self, plan: Plan, x: Coordinate, y: Coordinate,
   (left, position) = (left_of(x, scale), plan.field.position_at(x, y))
   if steps(plan, left, scale, y) {
     cell_is_uniform(plan, left, scale, x, y)
-    unfold steps(plan, left, scale, y)
     plan.field.reach_is_between(left, x, left + (1 << scale), y)
-    @wraps_as_ramp(plan)
-    @wraps_exactly(plan, u32(position))
     @has_lane(plan, position)
     @has_entry(plan, index_at(plan, x, y) - index_in(plan, 0))
   }
@@ -682,18 +586,9 @@ pub proof fn Gauge.settles(self, plan: Plan, x: Coordinate, y: Coordinate, most:
   require most == widest or plan.field.reach_at(x, y) < @least_step_from[most + 1 - narrowest]
   claim is_settled(plan, x, most, y)
 
-  @wraps_as_ramp(plan)
   prove every scale in most + 1..=widest {
     is_flat_at(plan, x, y) or not steps(plan, left_of(x, scale), scale, y)
   } by {
-    prove @least_step_from[0]
-      <= @least_step_from[1]
-      <= @least_step_from[2]
-      <= @least_step_from[3]
-      <= @least_step_from[4]
-    prove plan.field.reach_at(x, y) < @least_step_from[scale - narrowest] by { cases scale, most }
     @near_cell_is_flat(plan, x, y, scale)
   }
-
-  unfold none_wider(plan, x, most, y)
 }

@@ -1,29 +1,17 @@
 part of geometry
 
-proof fn product_fits(a: Offset, b: Offset) { claim -(1 << 58) < a * b < 1 << 58 }
-
 pub proof fn squares_keep_order(less: Int, more: Int) {
   require size_of(less) <= size_of(more)
   claim 0 <= less * less <= more * more
-
-  mul_monotonic(size_of(less), size_of(more), size_of(less))
-  mul_monotonic(size_of(less), size_of(more), size_of(more))
 }
 
 proof fn roots_keep_order(less: Reach, more: Reach) {
   require less <= more
   claim less.isqrt() <= more.isqrt()
-
-  if more.isqrt() < less.isqrt() { squares_keep_order(more.isqrt() + 1, less.isqrt()) }
 }
 
 proof fn root_of_square(side: Offset) {
   claim 0 <= side * side < 1 << 58, (side * side).isqrt() == size_of(side)
-
-  product_fits(side, side)
-  root = (side * side).isqrt()
-  if root < size_of(side) { squares_keep_order(root + 1, side) }
-  if root > size_of(side) { squares_keep_order(size_of(side) + 1, root) }
 }
 
 // A pixel's reach lies between the least and the greatest of any columns around it.
@@ -31,9 +19,6 @@ pub proof fn Field.reach_is_between(self, left: Column, x: Column, right: Column
   require left <= x <= right
   claim @nearest_reach(left, right, y) <= @reach_at(x, y) <= @farthest_reach(left, right, y)
 
-  unfold @reach_across(@nearest(left, right), y)
-  unfold @reach_across(@across(x), y)
-  unfold @reach_across(@farthest(left, right), y)
   squares_keep_order(@nearest(left, right), @across(x))
   squares_keep_order(@across(x), @farthest(left, right))
 }
@@ -49,9 +34,6 @@ pub proof fn Field.moves_evenly(
 ) {
   require @shape == :linear(axis_x, axis_y)
   claim @position_at(to, y) == @position_at(x, y) + (to - x) * axis_x * subpixels
-
-  unfold @position_at(x, y)
-  unfold @position_at(to, y)
 }
 
 // No pixel of a cell that's stepped lies outside the stretch that holds its ends.
@@ -68,17 +50,9 @@ pub proof fn Field.stays_between(
   require start <= @position_at(left, y) < end, start <= @position_at(right, y) < end
   claim start <= @position_at(x, y) < end
 
-  if @shape is :linear(axis_x, axis_y) {
-    @moves_evenly(axis_x, axis_y, left, x, y)
-    @moves_evenly(axis_x, axis_y, x, right, y)
-    mul_nonnegative(x - left, size_of(axis_x))
-    mul_nonnegative(right - x, size_of(axis_x))
-  } else if @shape is :radial {
+  if @shape is :radial {
     @distance_is_between(left, x, right, y)
-  } else {
-    unfold @position_at(left, y)
-    unfold @position_at(x, y)
-    unfold @position_at(right, y)
+  } else if @shape is :sweep(_, _) {
     angle_turns_one_way(@across(left), @across(x), @down(y))
     angle_turns_one_way(@across(x), @across(right), @down(y))
   }
@@ -92,29 +66,16 @@ proof fn Field.distance_is_between(self, left: Column, x: Column, right: Column,
   claim if @across(right) <= 0 { @position_at(x, y) >= @position_at(right, y) }
 
   if @across(x) >= 0 { @distance_grows(x, right, y) } else { @distance_grows(x, left, y) }
-  if @across(left) >= 0 { @distance_grows(left, x, y) }
-  if @across(right) <= 0 { @distance_grows(right, x, y) }
 }
 
 pub proof fn Field.distance_grows(self, near: Column, away: Column, y: Coordinate) {
   require size_of(@across(near)) <= size_of(@across(away)), @shape is :radial
   claim size_of(@down(y)) <= @position_at(near, y) <= @position_at(away, y)
 
-  unfold @position_at(near, y)
-  unfold @position_at(away, y)
-  unfold @reach_across(@across(near), y)
-  unfold @reach_across(@across(away), y)
   squares_keep_order(@across(near), @across(away))
   root_of_square(@down(y))
   roots_keep_order(@down(y) * @down(y), @reach_at(near, y))
   roots_keep_order(@reach_at(near, y), @reach_at(away, y))
-}
-
-pub proof fn Field.farthest_is_an_end(self, left: Column, right: Column, y: Coordinate) {
-  claim @farthest_reach(left, right, y) <= max(@reach_at(left, y), @reach_at(right, y))
-
-  unfold @reach_across(-@across(left), y)
-  unfold @reach_across(@across(left), y)
 }
 
 pub proof fn Field.distance_is_short(self, x: Column, y: Coordinate) {
@@ -122,8 +83,5 @@ pub proof fn Field.distance_is_short(self, x: Column, y: Coordinate) {
   claim @position_at(x, y) <= 1 << 20
   claim @across(x) != 0 or @position_at(x, y) == size_of(@down(y))
 
-  unfold @position_at(x, y)
-  unfold @reach_across(@across(x), y)
   root_of_square(@down(y))
-  if @position_at(x, y) > 1 << 20 { squares_keep_order(1 << 20, @position_at(x, y)) }
 }

@@ -15,9 +15,7 @@ proof fn row_is_level(
 
   plan.field.moves_evenly(0, axis_y, first, x, y)
   dither_is_by_segment(plan, x, y, c)
-  dither_is_by_segment(plan, first, y, c)
   sum_is_between(plan, x, y, c)
-  unfold level_at(plan, x, y, c)
   if scale_at(plan, x, y) is some(scale) {
     left = left_of(x, scale)
     plan.field.moves_evenly(0, axis_y, first, left, y)
@@ -57,17 +55,8 @@ pub proof fn level_is_on_line(
     100 * cell_error,
   )
 
-  unfold is_near(
-    segment_at(plan, x, y),
-    c,
-    offset_at(plan, x, y),
-    level_at(plan, x, y, c),
-    100 * cell_error,
-  )
-  unfold level_at(plan, x, y, c)
   measured_is_close(plan, x, y, c)
   if scale_at(plan, x, y) is some(scale) {
-    scale_steps(plan, x, y, scale)
     left = left_of(x, scale)
     (middle, right) = (left + (1 << (scale - 1)), left + (1 << scale))
     offsets_move_evenly(plan, axis_x, axis_y, left, scale, x, y)
@@ -106,7 +95,6 @@ pub proof fn offsets_move_evenly(
   claim offset_at(plan, x, y) == offset_at(plan, left, y) + (x - left) * (axis_x * subpixels)
 
   cell_is_uniform(plan, left, scale, x, y)
-  plan.field.moves_evenly(axis_x, axis_y, left, x, y)
 }
 
 pub proof fn wide_cell_is_flat(
@@ -125,14 +113,9 @@ pub proof fn wide_cell_is_flat(
   left = left_of(x, scale)
   if steps(plan, left, scale, y) {
     cell_is_uniform(plan, left, scale, x, y)
-    offsets_move_evenly(plan, axis_x, axis_y, left, scale, left + (1 << scale), y)
     measured_is_close(plan, left, y, 0)
     measured_is_close(plan, left + (1 << scale), y, 0)
-    prove size_of(axis_x * subpixels) * (1 << scale) < segment_at(plan, x, y).length() by {
-      cases scale
-    }
-
-    mul_monotonic(max(2 * width, 1 << narrowest), 1 << scale, size_of(axis_x * subpixels))
+    prove size_of(axis_x * subpixels) * (1 << scale) < segment_at(plan, x, y).length()
   }
 }
 
@@ -159,21 +142,12 @@ proof fn curve_is_on_line(
   claim size_of(segment.error(c, offset + i * stride, curve_at(first, halfway, last, scale, i)))
     <= cell_error * segment.length()
 
-  unfold curve_at(first, halfway, last, scale, i)
   (length, rise, width) = (segment.length(), (segment.to[c] - segment.from[c]) * stride, 1 << scale)
   prove width == 2 * (1 << (scale - 1)) by { cases scale }
-  prove size_of((first - 2 * halfway + last) * length) <= 8 * length by { cases scale }
   divides_out(first - 2 * halfway + last, 8, length)
-  prove bend_of(first, halfway, last, scale) == 0 by { cases scale }
-  prove size_of((4 * halfway - 3 * first - last) * length - width * rise) <= 16 * length by {
-    cases scale
-  }
 
   slope = slope_of(first, halfway, last, scale)
-  is_rounded(first, halfway, last, scale)
   drift_is_small(4 * halfway - 3 * first - last, slope, rise, length, width, i)
-  prove segment.error(c, offset + i * stride, first + slope * i)
-    == segment.error(c, offset, first) + i * (slope * length - rise)
 }
 
 proof fn drift_is_small(unrounded: Int, slope: Int, rise: Int, length: Int, width: Int, i: Int) {
@@ -181,21 +155,11 @@ proof fn drift_is_small(unrounded: Int, slope: Int, rise: Int, length: Int, widt
   require size_of(unrounded * length - width * rise) <= 16 * length
   require -width <= 2 * (slope * width - unrounded) <= width
   claim size_of(i * (slope * length - rise)) <= 80 * length
-
-  mul_monotonic(-128, 2 * (slope * width - unrounded), length)
-  mul_monotonic(2 * (slope * width - unrounded), 128, length)
-  drift = slope * length - rise
-  prove size_of(width * drift) <= 80 * length
-  mul_monotonic(i, width, size_of(drift))
-  mul_nonnegative(i, size_of(drift))
 }
 
 pub proof fn divides_out(n: Int, most: Int, factor: Int) {
   require 0 < factor, size_of(n * factor) <= most * factor
   claim size_of(n) <= most
-
-  if n > most { mul_monotonic(most + 1, n, factor) }
-  if n < -most { mul_monotonic(n, -most - 1, factor) }
 }
 
 // A level that's near the true one is near the segment's range, and any other that's near it.
@@ -208,18 +172,6 @@ pub proof fn near_is_in_range(
 ) {
   require 0 <= offset < segment.length(), is_near(segment, c, offset, level, hundredths)
   claim 100 * segment.least(c) - hundredths <= 100 * level <= 100 * segment.most(c) + hundredths
-
-  unfold is_near(segment, c, offset, level, hundredths)
-  (length, change) = (segment.length(), segment.to[c] - segment.from[c])
-  mul_monotonic(0, offset, size_of(change))
-  mul_monotonic(offset, length, size_of(change))
-  if 100 * level > 100 * segment.most(c) + hundredths {
-    mul_monotonic(100 * segment.most(c) + hundredths + 1, 100 * level, length)
-  }
-
-  if 100 * level < 100 * segment.least(c) - hundredths {
-    mul_monotonic(100 * level, 100 * segment.least(c) - hundredths - 1, length)
-  }
 }
 
 // This is why `doubt` is enough: a sum that's sure has the general painter's whole level.
@@ -247,11 +199,9 @@ pub proof fn sure_sum_is_right(
   prove size_of((level - general) * segment.length()) <= doubt * segment.length() by {
     unfold is_near(segment, c, offset, level, hundredths)
     unfold is_near(segment, c, offset, general, 100 * cell_error)
-    mul_monotonic(hundredths, 100 * (doubt - cell_error), segment.length())
   }
 
   divides_out(level - general, doubt, segment.length())
-  sum_is_between(plan, x, y, c)
 }
 
 proof fn change_is_rounded(change: Int, distance: Int, length: Int, share: Int, rounded: Int) {
@@ -264,18 +214,9 @@ proof fn change_is_rounded(change: Int, distance: Int, length: Int, share: Int, 
   slip = share * length - distance * (1 << share_bits)
   prove size_of(change * slip) <= (1 << 34) * length by {
     mul_monotonic(size_of(change), 1 << 30, size_of(slip))
-    mul_nonnegative(size_of(change), size_of(slip))
   }
 
   mul_monotonic(rounded * (1 << share_bits), change * share + (1 << (share_bits - 1)), length)
-  mul_monotonic(change * share - (1 << (share_bits - 1)), rounded * (1 << share_bits), length)
-  prove 100 * size_of(rounded * length - change * distance) <= rounding_error * length
-  prove size_of(change * distance) <= 255 * one_level * length by {
-    mul_monotonic(size_of(change), 255 * one_level, size_of(distance))
-    mul_nonnegative(size_of(change), size_of(distance))
-  }
-
-  divides_out(rounded, 1 << 30, length)
 }
 
 // Whether this many pixels, from the one at an offset onward, all lie in the segment.
@@ -290,11 +231,6 @@ proof fn spans_each(segment: Segment, offset: Int, stride: Int, count: Int, k: I
   claim k * size_of(stride) < segment.length()
   claim k < 1 or size_of(stride) < segment.length()
   claim k < lane_count or size_of(lane_count * stride) < segment.length()
-
-  mul_monotonic(0, k, size_of(stride))
-  mul_monotonic(k, count - 1, size_of(stride))
-  if k >= 1 { mul_monotonic(1, k, size_of(stride)) }
-  if k >= lane_count { mul_monotonic(lane_count, k, size_of(stride)) }
 }
 
 // Whether a lane holds a level near the true one at an offset, with its threshold and the doubt.
@@ -349,35 +285,6 @@ proof fn errors_add_up(
   )
 
   unfold is_near(segment, c, offset, level, hundredths)
-  unfold is_near(
-    segment,
-    c,
-    offset + times * distance,
-    level + times * signed(change),
-    hundredths + times * rounding_error,
-  )
-  if times > 0 {
-    unfold is_change_over(segment, c, distance, change)
-    slip = signed(change) * segment.length() - (segment.to[c] - segment.from[c]) * distance
-    mul_monotonic(100 * slip, rounding_error * segment.length(), times)
-    mul_monotonic(-rounding_error * segment.length(), 100 * slip, times)
-  }
-}
-
-proof fn near_is_looser(
-  segment: Segment,
-  c: Channel,
-  offset: Int,
-  level: Int,
-  less: Int,
-  more: Int,
-) {
-  require is_near(segment, c, offset, level, less), less <= more
-  claim is_near(segment, c, offset, level, more)
-
-  unfold is_near(segment, c, offset, level, less)
-  unfold is_near(segment, c, offset, level, more)
-  mul_monotonic(less, more, segment.length())
 }
 
 pub proof fn measured_is_near(segment: Segment, c: Channel, offset: Int) {
@@ -386,14 +293,6 @@ pub proof fn measured_is_near(segment: Segment, c: Channel, offset: Int) {
   claim segment.least(c) <= segment.level_at(c, offset) <= segment.most(c)
 
   segment.level_is_close(c, offset)
-  unfold is_near(segment, c, offset, segment.level_at(c, offset), 250)
-}
-
-proof fn multiple_wraps(first: u32, k: Int, change: u32, added: u32) {
-  require 0 <= k < lane_count, 0 <= first + k * signed(change) + added < 1 << 32
-  claim first +% (u32(k) *% change +% added) == first + k * signed(change) + added
-
-  cases k
 }
 
 proof fn Leg.lane_starts_near(
@@ -424,9 +323,7 @@ proof fn Leg.lane_starts_near(
   measured_is_near(@segment, c, offset)
   errors_add_up(@segment, c, offset, first - doubt, 250, stride, @each_pixel[c], k)
   level = first - doubt + k * signed(@each_pixel[c])
-  near_is_looser(@segment, c, offset + k * stride, level, 250 + k * rounding_error, first_error)
   near_is_in_range(@segment, c, offset + k * stride, level, first_error)
-  multiple_wraps(first, k, @each_pixel[c], added)
 }
 
 spec fn Leg.is_first_row(self, c: Channel, offset: Int, x: Int, y: Int, sums: Lanes) -> Bool {
@@ -451,7 +348,6 @@ proof fn Leg.starts_near(
   claim every c in 0..3 {
     @is_in_row(c, offset, stride, x, y, levels[c], count, first_error)
   } by {
-    unfold @is_in_row(c, offset, stride, x, y, levels[c], count, first_error)
     measured_is_near(@segment, c, offset)
     prove every k in 0..min(count, lane_count) {
       @is_in_lane(c, offset + k * stride, x + k, y, levels[c][k], first_error)
@@ -496,16 +392,6 @@ proof fn Leg.lane_stays_near(
 
   spans_each(@segment, offset, stride, count, k + lane_count)
   level = sum - doubt - threshold_at(x + k, y, @is_dithered[c])
-  errors_add_up(
-    @segment,
-    c,
-    offset + k * stride,
-    level,
-    hundredths,
-    lane_count * stride,
-    @each_step[c],
-    1,
-  )
   near_is_in_range(
     @segment,
     c,
@@ -513,8 +399,6 @@ proof fn Leg.lane_stays_near(
     level + signed(@each_step[c]),
     hundredths + rounding_error,
   )
-  prove (x + lane_count + k) & 7 == (x + k) & 7
-  prove sum +% @each_step[c] == sum + signed(@each_step[c])
 }
 
 // Whether the pixel at column x lies at this offset into a leg, and `count` pixels stay there.
@@ -549,7 +433,6 @@ proof fn Slant.moves_along(
 
   position = plan.field.position_at(x, y)
   spans_each(segment_at(plan, x, y), offset, @stride(), count, k)
-  plan.field.moves_evenly(@axis_x, @axis_y, x, x + k, y)
   plan.ramp.stretch_starts(position)
   plan.ramp.lies_in(position - offset, index, plan.field.position_at(x + k, y))
 }
@@ -573,9 +456,7 @@ proof fn Slant.lane_is_right(
   claim sums[k] >> level_bits == sum_at(plan, x + k, y, c) >> level_bits
 
   unfold @legs[index].is_in_row(c, offset, @stride(), x, y, sums, count, hundredths)
-  prove @legs[index].suits(plan, index, @stride())
   @moves_along(plan, index, offset, x, y, count, k)
-  dither_is_by_segment(plan, x + k, y, c)
   sure_sum_is_right(plan, @axis_x, @axis_y, x + k, y, c, sums[k], hundredths)
 }
 
@@ -633,17 +514,6 @@ proof fn Leg.row_stays_near(
     hundredths + rounding_error,
   )
 
-  unfold @is_in_row(c, offset, stride, x, y, sums, count, hundredths)
-  unfold @is_in_row(
-    c,
-    offset + lane_count * stride,
-    stride,
-    x + lane_count,
-    y,
-    next,
-    count - lane_count,
-    hundredths + rounding_error,
-  )
   prove every k in 0..min(count - lane_count, lane_count) {
     @is_in_lane(
       c,

@@ -10,7 +10,6 @@ pub proof fn cell_is_uniform(plan: Plan, left: Left, scale: Scale, x: Column, y:
     is_dithered_at(plan, x, y, c) == is_dithered_at(plan, left, y, c)
   }
 
-  unfold steps(plan, left, scale, y)
   (first, right) = (plan.field.position_at(left, y), left + (1 << scale))
   start = first - plan.ramp.offset_at(first)
   plan.ramp.stretch_starts(first)
@@ -28,7 +27,6 @@ pub proof fn measured_is_close(plan: Plan, x: Column, y: Coordinate, c: Channel)
     <= 2 * segment.error(c, offset_at(plan, x, y), measured_at(plan, x, y, c))
     <= 3 * segment.length()
 
-  plan.ramp.holds(plan.field.position_at(x, y))
   segment.level_is_close(c, offset_at(plan, x, y))
 }
 
@@ -55,11 +53,6 @@ proof fn share_is_between(change: Int, length: Int, place: Int, share: Int) {
   require 0 < length, 0 <= place <= 2 * length
   require -16 * length <= share * length - change * place <= 16 * length
   claim 2 * min(change, 0) - 32 <= share <= 2 * max(change, 0) + 32
-
-  mul_monotonic(0, place, max(change, -change))
-  mul_monotonic(place, 2 * length, max(change, -change))
-  if share > 2 * max(change, 0) + 32 { mul_monotonic(2 * max(change, 0) + 32, share, length) }
-  if share < 2 * min(change, 0) - 32 { mul_monotonic(share, 2 * min(change, 0) - 32, length) }
 }
 
 pub proof fn points_are_in_range(plan: Plan, left: Left, scale: Scale, y: Coordinate, c: Channel) {
@@ -78,11 +71,6 @@ pub proof fn points_are_in_range(plan: Plan, left: Left, scale: Scale, y: Coordi
   measured_is_close(plan, left, y, c)
   measured_is_close(plan, middle, y, c)
   measured_is_close(plan, right, y, c)
-  prove 0
-      <= 4 * offset_at(plan, middle, y) - offset_at(plan, left, y) - offset_at(plan, right, y)
-      <= 2 * segment.length() by {
-    unfold steps(plan, left, scale, y)
-  }
 
   control_is_between(
     segment,
@@ -113,16 +101,10 @@ proof fn stepped_is_between(
   (first, halfway, last) =
     (measured_at(plan, left, y, c), measured_at(plan, middle, y, c), measured_at(plan, right, y, c))
   curve_stays_between(segment.least(c), segment.most(c), first, halfway, last, scale, i)
-  if segment.from[c] == segment.to[c] { flat_curve_is_level(first, scale, i) }
 }
 
 pub proof fn flat_curve_is_level(level: Int, scale: Scale, i: Int) {
   claim curve_at(level, level, level, scale, i) == level
-
-  unfold curve_at(level, level, level, scale, i)
-  prove slope_of(level, level, level, scale) == 0 and bend_of(level, level, level, scale) == 0 by {
-    cases scale
-  }
 }
 
 // Whether no cell around column x that's wider than this scale can be stepped.
@@ -143,15 +125,11 @@ pub proof fn share_wider_cells(x: Int, other: Int, scale: Scale) {
   claim scale > 6 or left_of(x, 6) == left_of(other, 6)
   claim scale > 5 or left_of(x, 5) == left_of(other, 5)
   claim scale > 4 or left_of(x, 4) == left_of(other, 4)
-
-  cases scale
 }
 
 pub proof fn is_in_cell(left: Int, scale: Scale, x: Int) {
   require left_of(left, scale) == left, left <= x < left + (1 << scale)
   claim left_of(x, scale) == left
-
-  cases scale
 }
 
 pub proof fn none_wider_in_cell(plan: Plan, left: Left, scale: Scale, x: Int, y: Coordinate) {
@@ -162,12 +140,7 @@ pub proof fn none_wider_in_cell(plan: Plan, left: Left, scale: Scale, x: Int, y:
   claim none_wider(plan, x, scale, y)
   claim steps(plan, left, scale, y) or none_wider(plan, x, scale - 1, y)
 
-  unfold none_wider(plan, left, scale, y)
-  unfold none_wider(plan, x, scale, y)
-  unfold none_wider(plan, x, scale - 1, y)
-  is_in_cell(left, scale, x)
   share_wider_cells(x, left, scale)
-  cases scale
 }
 
 // A level strays beyond its own segment's by no more than a parabola's rounding, and a constant one
@@ -177,9 +150,7 @@ pub proof fn level_is_between(plan: Plan, x: Coordinate, y: Coordinate, c: Chann
   claim segment.least(c) - overshoot <= level_at(plan, x, y, c) <= segment.most(c) + overshoot
   claim if segment.from[c] == segment.to[c] { level_at(plan, x, y, c) == segment.from[c] }
 
-  unfold level_at(plan, x, y, c)
   if scale_at(plan, x, y) is some(scale) {
-    scale_steps(plan, x, y, scale)
     cell_is_uniform(plan, left_of(x, scale), scale, x, y)
     stepped_is_between(plan, left_of(x, scale), scale, y, c, x - left_of(x, scale))
   } else {
@@ -190,10 +161,6 @@ pub proof fn level_is_between(plan: Plan, x: Coordinate, y: Coordinate, c: Chann
 pub proof fn scale_steps(plan: Plan, x: Coordinate, y: Coordinate, scale: Scale) {
   claim (scale_at(plan, x, y) == scale)
     == (steps(plan, left_of(x, scale), scale, y) and none_wider(plan, x, scale, y))
-
-  unfold scale_at(plan, x, y)
-  unfold none_wider(plan, x, scale, y)
-  cases scale
 }
 
 // So a sum never wraps, and its whole part is between the levels around its segment's two.
@@ -204,9 +171,7 @@ pub proof fn sum_is_between(plan: Plan, x: Coordinate, y: Coordinate, c: Channel
   claim segment.least(c) < sum_at(plan, x, y, c) < segment.most(c) + one_level
   claim sum_at(plan, x, y, c) >> level_bits <= plan.layout.top(c)
 
-  unfold sum_at(plan, x, y, c)
   level_is_between(plan, x, y, c)
-  prove plan.layout.holds(segment.from) and plan.layout.holds(segment.to)
 }
 
 // No channel spills into another, or beyond the display's bits.
@@ -217,7 +182,6 @@ pub proof fn pixel_shows_sums(plan: Plan, x: Coordinate, y: Coordinate) {
 
   claim pixel_at(plan, x, y) < 1 << plan.layout.bits
 
-  unfold pixel_at(plan, x, y)
   sum_is_between(plan, x, y, 0)
   sum_is_between(plan, x, y, 1)
   sum_is_between(plan, x, y, 2)
@@ -283,12 +247,9 @@ pub proof fn sum_is_stepped(
       is_in_cell(left, scale, x)
       none_wider_in_cell(plan, left, scale, x, y)
       scale_steps(plan, x, y, scale)
-      unfold level_at(plan, x, y, c)
     }
   }
 
-  unfold sum_at(plan, x, y, c)
-  unfold parabola_of(plan, left, scale, y, c)
   parabola_of(plan, left, scale, y, c).is_curve(
     measured_at(plan, left, y, c),
     measured_at(plan, left + (1 << (scale - 1)), y, c),
@@ -304,14 +265,7 @@ pub proof fn sum_is_measured(plan: Plan, x: Coordinate, y: Coordinate, c: Channe
     == measured_at(plan, x, y, c) + threshold_at(x, y, is_dithered_at(plan, x, y, c))
 
   sum_is_between(plan, x, y, c)
-  if is_flat_at(plan, x, y) {
-    level_is_between(plan, x, y, c)
-    measured_is_close(plan, x, y, c)
-  } else {
-    unfold none_wider(plan, x, narrowest - 1, y)
-    unfold scale_at(plan, x, y)
-    unfold level_at(plan, x, y, c)
-  }
+  if is_flat_at(plan, x, y) { level_is_between(plan, x, y, c) }
 }
 
 // When a cell ends, the wider cells around the next are among those that were around it.
@@ -323,8 +277,6 @@ pub proof fn none_wider_in_next(plan: Plan, left: Left, scale: Scale, next: Scal
 
   claim none_wider(plan, right, next, y)
 
-  unfold none_wider(plan, left, scale, y)
-  unfold none_wider(plan, right, next, y)
   cases scale, next
 }
 
@@ -345,10 +297,6 @@ pub proof fn pieces_join<P: Pixel>(
   require 0 <= cut <= end <= run.size
   require is_painted(plan, x, y, run[..cut]), is_painted(plan, x + cut, y, run[cut..end])
   claim is_painted(plan, x, y, run[..end])
-
-  prove every k in cut..end { identical(run[k], P.from_bits(pixel_at(plan, x + k, y))) } by {
-    prove identical(run[cut..end][k - cut], P.from_bits(pixel_at(plan, x + cut + (k - cut), y)))
-  }
 }
 
 // Whether the first lanes have the same whole levels as the pixels from column x onward.
@@ -376,30 +324,12 @@ pub proof fn packs_as_pixel(
   require blue >> level_bits == sum_at(plan, x, y, 2) >> level_bits
   claim plan.packer.packed(red, green, blue) == pixel_at(plan, x, y)
 
-  unfold pixel_at(plan, x, y)
   sum_is_between(plan, x, y, 1)
   packs_as_layout(plan.layout, red, green, blue)
-}
-
-pub proof fn lanes_pack_as_pixels(
-  plan: Plan,
-  x: Int,
-  y: Coordinate,
-  levels: [Lanes; 3],
-  count: Int,
-) {
-  require is_in_lanes(plan, x, y, levels, count)
-  claim every k in 0..count {
-    plan.packer.packed(levels[0][k], levels[1][k], levels[2][k]) == pixel_at(plan, x + k, y)
-  } by {
-    packs_as_pixel(plan, x + k, y, levels[0][k], levels[1][k], levels[2][k])
-  }
 }
 
 // Outside a sweep, a channel is dithered all through its segment, or nowhere in it.
 pub proof fn dither_is_by_segment(plan: Plan, x: Column, y: Coordinate, c: Channel) {
   require plan.field.shape is not :sweep(_, _)
   claim is_dithered_at(plan, x, y, c) == (plan.styles[index_at(plan, x, y)].dither_from[c] == 0)
-
-  prove plan.styles[index_at(plan, x, y)].suits(plan.field)
 }

@@ -23,8 +23,6 @@ proof fn pixel_keeps_rules(
     channel_keeps_rules(plan, stops, display, spread, x, y, gap, 1)
     channel_keeps_rules(plan, stops, display, spread, x, y, gap, 2)
   }
-
-  unfold keeps_rules(stops, plan.field, display, spread, x, y, pixel_at(plan, x, y))
 }
 
 proof fn lies_in_a_gap(
@@ -67,7 +65,6 @@ proof fn channel_keeps_rules(
 
   plan.ramp.has_shades_of_gap(stops, plan.field.length, spread, display, position, gap)
   sum_is_between(plan, x, y, c)
-  prove is_between_stops(stops, display, gap, c, level)
   prove every exact in 0..256 {
     if shows_exactly(display, color_before(stops, gap), c, exact)
         and shows_exactly(display, color_after(stops, gap), c, exact) {
@@ -103,7 +100,6 @@ proof fn rounds_to_neighbor(segment: Segment, c: Channel, offset: Int, level: In
   require size_of(whole * one_level - level) <= one_level - one_level / 128
   claim size_of(segment.error(c, offset, whole * one_level)) < one_level * segment.length()
 
-  unfold is_near(segment, c, offset, level, 100 * cell_error)
   mul_monotonic(whole * one_level - level, one_level - one_level / 128, segment.length())
   mul_monotonic(level - whole * one_level, one_level - one_level / 128, segment.length())
 }

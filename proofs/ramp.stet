@@ -7,7 +7,6 @@ pub proof fn Segment.fraction_is_close(self, offset: Int) {
   claim 0 <= @fraction_at(offset) < 1 << fraction_bits
   claim 0 <= 2 * ((offset << fraction_bits) - @fraction_at(offset) * @length()) < 3 * @length()
 
-  mul_monotonic(offset, @length(), @scale)
   scaled_fraction_is_close(offset, @length(), @scale, @reciprocal, @fraction_at(offset))
 }
 
@@ -26,8 +25,6 @@ proof fn scaled_fraction_is_close(
 
   prove (1 << 94) - (1 << 63) <= reciprocal * (length * scale) <= 1 << 94
 
-  mul_monotonic(reciprocal * (length * scale), 1 << 94, offset)
-  mul_monotonic((1 << 94) - (1 << 63), reciprocal * (length * scale), offset)
   mul_monotonic(fraction * (1 << 64), offset * scale * reciprocal, length)
   mul_monotonic(offset * scale * reciprocal, (fraction + 1) * (1 << 64), length)
 }
@@ -50,11 +47,7 @@ proof fn share_is_close(change: Int, offset: Int, length: Int, fraction: Int, sh
   claim min(change, 0) <= share <= max(change, 0)
   claim -5 * length <= 2 * (share * length - change * offset) <= 3 * length
 
-  shortfall = offset * (1 << 30) - fraction * length
   mul_monotonic(share * (1 << 30), change * fraction, length)
-  mul_monotonic(change * fraction, (share + 1) * (1 << 30), length)
-  mul_monotonic(change, 1 << 30, shortfall)
-  mul_monotonic(-(1 << 30), change, shortfall)
 }
 
 proof fn positions_keep_order(first: F64, second: F64, length: Length) {
@@ -62,10 +55,6 @@ proof fn positions_keep_order(first: F64, second: F64, length: Length) {
   claim position_of(first, length) <= position_of(second, length)
 
   prove 0.0 <= first.ldexp(62) <= second.ldexp(62) <= 5e18
-
-  (less, more) = (first.ldexp(62).to_int() else 0, second.ldexp(62).to_int() else 0)
-  prove less <= more
-  mul_monotonic(less, more, length)
 }
 
 pub proof fn are_ordered(segments: [Segment], low: Int, high: Int, i: Int, j: Int) {
@@ -79,8 +68,6 @@ pub proof fn are_ordered(segments: [Segment], low: Int, high: Int, i: Int, j: In
 pub proof fn Ramp.is_ordered(self, i: Int, j: Int) {
   require 0 <= i <= j < @segments.size
   claim i == j or @segments[i].end <= @segments[j].start
-
-  are_ordered(@segments, @segments[0].start, @segments[@segments.size - 1].end, i, j)
 }
 
 // Every position lies in its segment.
@@ -88,12 +75,6 @@ pub proof fn Ramp.holds(self, position: Int) {
   require -far < position < far
   claim @offset_at(position) == @wrapped(position) - @segment_at(position).start
   claim 0 <= @offset_at(position) < @segment_at(position).length()
-
-  prove @wrapped(position) < @segments[@segments.size - 1].end
-
-  unfold @index_at(position)
-  index = @index_at(position)
-  if index > 0 { prove @segments[index - 1].end <= @wrapped(position) }
 }
 
 // And it lies in no other.
@@ -103,7 +84,6 @@ pub proof fn Ramp.is_found(self, position: Int, index: Int) {
   claim @index_at(position) == index
   claim @offset_at(position) == @wrapped(position) - @segments[index].start
 
-  @holds(position)
   @is_ordered(min(index, @index_at(position)), max(index, @index_at(position)))
 }
 
@@ -127,7 +107,6 @@ pub proof fn Ramp.stretch_starts(self, position: Int) {
   claim 0 <= @offset_at(position) < @segment_at(position).length()
   claim @wrapped(position - @offset_at(position)) == @segment_at(position).start
 
-  @holds(position)
   @wraps_along(position, -@offset_at(position), @index_at(position))
 }
 
@@ -138,7 +117,6 @@ pub proof fn Ramp.lies_in(self, start: Int, index: Int, position: Int) {
   claim @index_at(position) == index, @offset_at(position) == position - start
 
   @wraps_along(start, position - start, index)
-  @is_found(position, index)
 }
 
 pub proof fn Ramp.has_one_after(self, start: Int, index: Int) {
@@ -148,11 +126,7 @@ pub proof fn Ramp.has_one_after(self, start: Int, index: Int) {
     == @segments[if index + 1 == @segments.size { 0 } else { index + 1 }].start
 
   length = @segments[index].length()
-  if index + 1 < @segments.size {
-    @wraps_along(start, length, index + 1)
-  } else if @period is some(period) {
-    modulo_is(start + length, period.length, quotient(start, period.length) + 1, 0)
-  }
+  if index + 1 < @segments.size { @wraps_along(start, length, index + 1) }
 }
 
 pub proof fn Ramp.has_one_before(self, start: Int, index: Int) {
@@ -164,7 +138,6 @@ pub proof fn Ramp.has_one_before(self, start: Int, index: Int) {
   if index > 0 {
     @wraps_along(start, -previous.length(), index - 1)
   } else if @period is some(period) {
-    @is_ordered(0, @segments.size - 1)
     times = quotient(start, period.length) - 1
     modulo_is(start - previous.length(), period.length, times, previous.start)
   }

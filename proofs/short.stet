@@ -18,8 +18,6 @@ proof fn layout_has_points(place: Int, slot: Int, scale: Scale) {
   claim layout.across[lane] == wrapped((left + (1 << (scale - 1))) * subpixels)
   claim layout.across[layout.firsts[lane] & 15] == wrapped(left * subpixels)
   claim layout.across[layout.lasts[lane] & 15] == wrapped((left + (1 << scale)) * subpixels)
-
-  cases place, slot, scale
 }
 
 proof fn window_has_cell(x: Int, column: Int, scale: Scale) {
@@ -29,9 +27,6 @@ proof fn window_has_cell(x: Int, column: Int, scale: Scale) {
 
   claim left_of(column, scale)
     == start + left_of(16 * place + 8 * ((column - start) / 8), scale) - 16 * place
-
-  prove start == x - x.floor_mod(16), 16 * place == start.floor_mod(128)
-  cases scale
 }
 
 spec fn mark_for(lane: Int, scale: Scale) -> Int { (((1 << scale) - 1) << 4) + lane }
@@ -39,8 +34,6 @@ spec fn mark_for(lane: Int, scale: Scale) -> Int { (((1 << scale) - 1) << 4) + l
 proof fn mark_holds_cell(lane: Lane16, scale: Scale, mark: u32, x: Coordinate) {
   require mark == mark_for(lane, scale)
   claim mark != 0, mark & 15 == lane, u32.wrap(x) & (mark >> 4) == x - left_of(x, scale)
-
-  cases scale
 }
 
 // Whether a slot's mark is that of the widest cell around it whose own mark isn't 0.
@@ -113,18 +106,6 @@ proof fn has_point(
   require layouts[(x >> 4) & 7].across[k] == wrapped((column - (x & -16)) * subpixels)
   claim points.has_point(gauge, plan, k, column, y)
 
-  unfold is_surveyed(gauge, plan, x, y, points, own, curves)
-  prove is_lane_surveyed(
-    gauge,
-    plan.field.across(x & -16),
-    plan.field.down(y),
-    layouts[(x >> 4) & 7],
-    points,
-    own,
-    curves,
-    k,
-  )
-  prove points.across[k] == wrapped(plan.field.across(column))
   points.measures(gauge, plan, k, column, y)
 }
 
@@ -183,9 +164,7 @@ proof fn cell_is_surveyed(
     own,
     curves,
     lane,
-  ) by {
-    unfold is_surveyed(gauge, plan, x, y, points, own, curves)
-  }
+  )
 
   keeps_rightly(
     gauge,
@@ -266,25 +245,12 @@ proof fn Found.follows_survey(
   cell_is_surveyed(gauge, plan, x, y, points, own, @curves, column, 6)
   cell_is_surveyed(gauge, plan, x, y, points, own, @curves, column, 7)
   scale = widest_marked(own, slot)
-  prove every wider in scale + 1..=widest {
-    is_judged(plan, left_of(column, wider), wider, y, false)
-  } by {
-    cases wider
-  }
 
-  unfold none_wider(plan, column, widest, y)
   settles_down(plan, column, y, widest, scale)
   if scale >= narrowest {
     (lane, left) = (lane_for(slot, scale), left_of(column, scale))
-    prove @marks[slot] == mark_for(lane, scale)
-        and steps(plan, left, scale, y)
-        and has_curves(gauge, plan, @segments, @curves, lane, left, scale, y) by {
-      cases scale
-    }
 
     @steps_to(gauge, plan, slot, lane, scale, column, y)
-  } else {
-    unfold @leads_to(gauge, plan, slot, column, y)
   }
 }
 
@@ -324,7 +290,6 @@ proof fn Found.steps_to(
   sum_is_stepped(plan, left, scale, x, y, 0)
   sum_is_stepped(plan, left, scale, x, y, 1)
   sum_is_stepped(plan, left, scale, x, y, 2)
-  unfold @leads_to(gauge, plan, slot, x, y)
 }
 
 // Whether the marks lead to every pixel of a run that starts `inset` columns into the window.
@@ -345,8 +310,6 @@ spec fn Found.covers(
 
 proof fn curve_has_value(curve: Parabola, i: u32) {
   claim curve.start +% i *% (curve.slope +% i *% curve.bend) == curve.value(i)
-
-  unfold curve.value(i)
 }
 
 // Whether lane k has a pixel's segment, and its levels before their thresholds are added.
@@ -398,11 +361,4 @@ proof fn levels_give_pixel(
   }
 
   packs_as_pixel(plan, x, y, sums[0][k], sums[1][k], sums[2][k])
-}
-
-proof fn first_gap_is_lowest(mask: u16, k: Lane16) {
-  require k < Int(mask).trailing_zeros()
-  claim (u64(mask) >> k) & 1 == 0
-
-  cases k
 }

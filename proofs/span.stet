@@ -19,7 +19,6 @@ pub proof fn Plan.points_lie_in(self, cell: Cell, middle: Int, stretch: Stretch,
   cell_is_uniform(self, cell.left, cell.scale, halfway, y)
   cell_is_uniform(self, cell.left, cell.scale, right, y)
   @ramp.holds(middle)
-  @ramp.holds(cell.last)
 }
 
 // Whether these hold one channel of the 8 pixels that lie `done` columns after x.

@@ -15,16 +15,12 @@ proof fn lies_in_padding(plan: Plan, axis_x: Offset, x: Coordinate, y: Coordinat
   claim is_flat_at(plan, x, y)
   claim index_at(plan, x, y) == if is_right == (axis_x > 0) { plan.styles.size - 1 } else { 0 }
 
-  unfold plan.field.position_at(x, y)
   (across, position) = (plan.field.across(x), plan.field.position_at(x, y))
   if is_right == (axis_x > 0) {
-    mul_monotonic(size_of(axis_x), size_of(across), size_of(axis_x))
     prove position >= plan.field.length
     plan.ramp.is_found(position, plan.styles.size - 1)
   } else {
-    mul_monotonic(1, size_of(across), size_of(axis_x))
     prove position < 0
-    plan.ramp.is_found(position, 0)
   }
 }
 
@@ -46,13 +42,7 @@ proof fn pixels_match(
     level_is_between(plan, x, y, c)
     level_is_between(plan, other, row, c)
     dither_is_by_segment(plan, x, y, c)
-    dither_is_by_segment(plan, other, row, c)
-    unfold sum_at(plan, x, y, c)
-    unfold sum_at(plan, other, row, c)
   }
-
-  unfold pixel_at(plan, x, y)
-  unfold pixel_at(plan, other, row)
 }
 
 // Whether moving this many columns comes back to the same place in a horizontal gradient's ramp.
@@ -79,10 +69,7 @@ proof fn places_match(
     offset_at(plan, x + shift, row) == offset_at(plan, x, y)
 
   unfold comes_round(plan, axis_x, shift)
-  unfold plan.field.position_at(x, y)
-  unfold plan.field.position_at(x + shift, row)
   (first, second) = (plan.field.position_at(x, y), plan.field.position_at(x + shift, row))
-  prove second == first + shift * (axis_x * subpixels)
   if shift != 0 and plan.ramp.period is some(period) {
     modulo_of_sum(first, shift * (axis_x * subpixels), period.length)
   }
@@ -111,10 +98,6 @@ proof fn cells_match(
   places_match(plan, axis_x, left, y, shift, row)
   places_match(plan, axis_x, left + (1 << (scale - 1)), y, shift, row)
   places_match(plan, axis_x, left + (1 << scale), y, shift, row)
-  prove plan.field.shape == :linear(axis_x, 0) by { unfold comes_round(plan, axis_x, shift) }
-  prove plan.styles[index_at(plan, left, y)].suits(plan.field)
-  unfold steps(plan, left, scale, y)
-  unfold steps(plan, left + shift, scale, row)
 }
 
 // The pixels repeat when the positions, the cells and the dither all do.
@@ -145,7 +128,6 @@ proof fn scale_matches(
   }
 
   places_match(plan, axis_x, x, y, other - x, row)
-  prove plan.field.shape == :linear(axis_x, 0) by { unfold comes_round(plan, axis_x, other - x) }
   if 1 << scale >= 2 * grid {
     wide_cell_is_flat(plan, axis_x, 0, grid, scale, x, y)
     wide_cell_is_flat(plan, axis_x, 0, grid, scale, other, row)
@@ -175,7 +157,6 @@ proof fn pixels_repeat(
   claim pixel_at(plan, x, y) == pixel_at(plan, other, row)
 
   places_match(plan, axis_x, x, y, other - x, row)
-  prove plan.field.shape == :linear(axis_x, 0) by { unfold comes_round(plan, axis_x, other - x) }
   moves_whole_cells(x, other, grid, narrowest)
   if not is_flat_at(plan, x, y) {
     prove every scale in narrowest..=widest {
@@ -184,16 +165,10 @@ proof fn pixels_repeat(
       scale_matches(plan, axis_x, grid, x, y, other, row, scale)
     }
 
-    prove scale_at(plan, x, y) == scale_at(plan, other, row) by {
-      unfold scale_at(plan, x, y)
-      unfold scale_at(plan, other, row)
-    }
+    prove scale_at(plan, x, y) == scale_at(plan, other, row)
 
     prove every c in 0..3 { level_at(plan, x, y, c) == level_at(plan, other, row, c) } by {
-      unfold level_at(plan, x, y, c)
-      unfold level_at(plan, other, row, c)
       if scale_at(plan, x, y) is some(scale) {
-        scale_steps(plan, x, y, scale)
         scale_matches(plan, axis_x, grid, x, y, other, row, scale)
       }
     }
@@ -206,14 +181,10 @@ proof fn multiple_is_cycle(plan: Plan, axis_x: Offset, columns: Int, grid: Int, 
   require is_cycle(plan, axis_x, columns, grid)
   claim is_cycle(plan, axis_x, times * columns, grid)
 
-  unfold comes_round(plan, axis_x, columns)
-  unfold comes_round(plan, axis_x, times * columns)
   if columns != 0 and plan.ramp.period is some(period) {
     periods = quotient(columns * (axis_x * subpixels), period.length)
     modulo_is(times * columns * (axis_x * subpixels), period.length, times * periods, 0)
   }
-
-  prove times * columns == times * (columns / grid) * grid
 }
 
 // The least common multiple of the ramp's cycle and the cells' is a cycle.
@@ -238,14 +209,9 @@ proof fn common_multiple_is_cycle(
 
   (strides, cells, cycles) = (axis_x * subpixels / shared, columns / common, grid / common)
   prove period == columns * shared and axis_x * subpixels == strides * shared
-  prove columns == cells * common and grid == cycles * common
-  prove columns * grid == cells * grid * common
   cycle = columns * grid / common
   prove cycle == cells * grid
-  prove cycle == cycles * columns
-  prove cycle * (axis_x * subpixels) == cycles * strides * period
   modulo_is(cycle * (axis_x * subpixels), period, cycles * strides, 0)
-  unfold comes_round(plan, axis_x, cycle)
 }
 
 // Whether the strip's column is the one to copy 16 pixels from, for those from column x onward.
@@ -265,7 +231,6 @@ proof fn Outline.source_matches(self, plan: Plan, x: Coordinate, y: Coordinate, 
     if @extent is :cyclic(cycle) {
       times = -quotient(x, cycle.length)
       multiple_is_cycle(plan, axis_x, cycle.length, grid_of(plan, axis_x), times)
-      prove other - (x + k) == times * cycle.length
       pixels_repeat(plan, axis_x, grid_of(plan, axis_x), x + k, y, other, y & 7)
     } else if other == x + k {
       rows_match(plan, axis_x, other, y, y & 7)
@@ -280,8 +245,6 @@ proof fn Outline.source_matches(self, plan: Plan, x: Coordinate, y: Coordinate, 
 proof fn rows_match(plan: Plan, axis_x: Offset, x: Coordinate, y: Coordinate, row: Coordinate) {
   require plan.field.shape == :linear(axis_x, 0), y & 7 == row & 7
   claim pixel_at(plan, x, y) == pixel_at(plan, x, row)
-
-  prove comes_round(plan, axis_x, 0) by { unfold comes_round(plan, axis_x, 0) }
 
   pixels_repeat(plan, axis_x, 1 << widest, x, y, x, row)
 }

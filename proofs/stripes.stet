@@ -22,9 +22,7 @@ proof fn Stripes.moves_on(
   require offset == modulo(more * @stride(), @gauge.period)
   claim @is_after(first, count + more, position +% offset)
 
-  unfold @is_after(first, count + more, position +% offset)
   modulo_of_sum(first + count * @stride(), more * @stride(), @gauge.period)
-  prove first + count * @stride() + more * @stride() == first + (count + more) * @stride()
 }
 
 proof fn Stripes.lane_is_right(
@@ -46,10 +44,8 @@ proof fn Stripes.lane_is_right(
   claim sum >> level_bits == sum_at(plan, x, y, c) >> level_bits
 
   @gauge.dithers_by_segment(plan, pixels.segments[k], c)
-  dither_is_by_segment(plan, x, y, c)
   measured_is_close(plan, x, y, c)
   if @has_cells {
-    measured_is_near(segment_at(plan, x, y), c, offset_at(plan, x, y))
     sure_sum_is_right(plan, @axis_x, @axis_y, x, y, c, sum, 250)
   } else {
     prove every scale in narrowest..=widest {
@@ -58,7 +54,6 @@ proof fn Stripes.lane_is_right(
       wide_cell_is_flat(plan, @axis_x, @axis_y, 0, scale, x, y)
     }
 
-    unfold none_wider(plan, x, narrowest - 1, y)
     sum_is_measured(plan, x, y, c)
   }
 }

@@ -73,18 +73,11 @@ proof fn ranks_of_cell(plan: Plan, left: Left, scale: Scale, y: Coordinate, reac
     == (field.farthest_reach(left, right, y) >= reach)
 
   has_short_sides(plan, left, y)
-  has_short_sides(plan, right, y)
-  prove 2 * half == (1 << scale) * subpixels and 2 * (1 << (scale - 1)) == 1 << scale by {
-    cases scale
-  }
+  prove 2 * half == (1 << scale) * subpixels and 2 * (1 << (scale - 1)) == 1 << scale
 
-  prove side == size_of(field.across(left + (1 << (scale - 1))))
   prove max(side, half) -% half == field.nearest(left, right),
     side +% half == field.farthest(left, right)
   field.reach_is_between(left, left, right, y)
-  field.farthest_is_an_end(left, right, y)
-  prove is_on_grid(size_of(field.across(left)), field.across(0)),
-    is_on_grid(size_of(field.across(right)), field.across(0))
   rank_compares(field, field.nearest(left, right), y, reach)
   rank_compares(field, field.farthest(left, right), y, reach)
 }
@@ -127,10 +120,8 @@ proof fn fits_as_steps(plan: Plan, left: Left, scale: Scale, y: Coordinate) {
   claim fits(plan, left, scale, y, start, end, index_at(plan, middle, y))
     == steps(plan, left, scale, y)
 
-  unfold fits(plan, left, scale, y, start, end, index_at(plan, middle, y))
   unfold steps(plan, left, scale, y)
   plan.ramp.stretch_starts(plan.field.position_at(middle, y))
-  plan.ramp.holds(plan.field.position_at(left, y))
   if steps(plan, left, scale, y) { cell_is_uniform(plan, left, scale, middle, y) }
   if start <= plan.field.position_at(left, y) < end {
     plan.ramp.lies_in(start, index_at(plan, middle, y), plan.field.position_at(left, y))
@@ -171,10 +162,8 @@ proof fn lane_is_part(gauge: Gauge, plan: Plan, middle: Sample, k: Lane16, x: In
   claim is_flat_at(plan, x, y)
     or offset == offset_at(plan, x, y) and length == segment_at(plan, x, y).length()
 
-  gauge.wraps_as_ramp(plan)
   gauge.wraps_exactly(plan, middle.positions[k])
   gauge.has_entry(plan, middle.segments[k])
-  unfold gauge.entry(middle.segments[k]).is_for(plan, index_at(plan, x, y))
   plan.ramp.holds(plan.field.position_at(x, y))
 }
 
@@ -188,11 +177,7 @@ proof fn middle_is_near(plan: Plan, left: Left, scale: Scale, y: Coordinate) {
 
   claim size_of(2 * plan.field.position_at(middle, y) - first - last) < turn / 2
 
-  if plan.field.shape is :radial {
-    plan.field.distance_is_short(left, y)
-    plan.field.distance_is_short(middle, y)
-    plan.field.distance_is_short(right, y)
-  } else {
+  if plan.field.shape is not :radial {
     plan.field.stays_between(min(first, last), max(first, last) + 1, left, middle, right, y)
   }
 }
@@ -226,8 +211,6 @@ proof fn keeps_as_fits(
   offset_compares(first, position, offset, length)
   offset_compares(last, position, offset, length)
   ranks_of_cell(plan, left, scale, y, style.step_from[scale])
-  unfold keeps(gauge, middle, k, first, last, scale, down)
-  unfold fits(plan, left, scale, y, origin, origin + length, index)
   if plan.field.shape is :radial {
     middle_is_near(plan, left, scale, y)
     control_compares(first, position, last, offset, length)
@@ -235,8 +218,6 @@ proof fn keeps_as_fits(
     plan.field.distance_is_short(left, y)
     plan.field.distance_is_short(left + (1 << scale), y)
     prove style.suits(plan.field)
-    prove keeps(gauge, middle, k, first, last, scale, down)
-      == fits(plan, left, scale, y, origin, origin + length, index)
   } else {
     prove magnitude(last -% first) == size_of(last - first)
     if size_of(last - first) < turn / 2 {
@@ -270,21 +251,9 @@ pub proof fn keeps_rightly(
   )
 
   x = left + (1 << (scale - 1))
-  (origin, length) = (middle.positions[k] - middle.offsets[k], gauge.lengths[middle.segments[k]])
-  start = plan.field.position_at(x, y) - offset_at(plan, x, y)
   keeps_as_fits(gauge, plan, middle, k, first, last, left, scale, y)
   fits_as_steps(plan, left, scale, y)
   lane_is_part(gauge, plan, middle, k, x, y)
-  unfold fits(plan, left, scale, y, origin, origin + length, index_at(plan, x, y))
-  unfold fits(
-    plan,
-    left,
-    scale,
-    y,
-    start,
-    start + segment_at(plan, x, y).length(),
-    index_at(plan, x, y),
-  )
   if steps(plan, left, scale, y) { cell_is_uniform(plan, left, scale, x, y) }
 }
 
@@ -296,15 +265,8 @@ pub proof fn settles_down(plan: Plan, x: Coordinate, y: Coordinate, most: Int, s
   claim is_settled(plan, x, scale, y)
 
   if scale < most {
-    prove is_judged(plan, left_of(x, most), most, y, false)
     if steps(plan, left_of(x, most), most, y) {
       cell_is_uniform(plan, left_of(x, most), most, x, y)
-    }
-
-    prove is_settled(plan, x, most - 1, y) by {
-      unfold none_wider(plan, x, most, y)
-      unfold none_wider(plan, x, most - 1, y)
-      cases most
     }
 
     settles_down(plan, x, y, most - 1, scale)
@@ -319,10 +281,7 @@ pub proof fn settled_is_chosen(plan: Plan, x: Coordinate, scale: Scale, y: Coord
   claim is_chosen(plan, left, scale, y)
 
   cell_is_uniform(plan, left, scale, x, y)
-  prove left_of(left, scale) == left by { cases scale }
   share_wider_cells(x, left, scale)
-  unfold none_wider(plan, x, scale, y)
-  unfold none_wider(plan, left, scale, y)
 }
 
 // What `Parabolas.new` gives for one cell.
@@ -340,8 +299,6 @@ pub spec fn lane_parabola(first: u32, halfway: u32, last: u32, scale: u32) -> Pa
 proof fn rounds_in_lanes(n: Int, bits: Int) {
   require size_of(n) <= (1 << 31) - (1 << 20), 1 <= bits <= 13
   claim rounded_shift(wrapped(n), u32(bits)) == wrapped((n + (1 << (bits - 1))) >> bits)
-
-  cases bits
 }
 
 // A slope only fits in a lane because the control point of a cell that's stepped is in range.
@@ -367,7 +324,6 @@ pub proof fn parabola_fits_lanes(
     rise +% rise -% bulge == wrapped(4 * halfway - 3 * first - last)
   rounds_in_lanes(4 * halfway - 3 * first - last, scale)
   rounds_in_lanes(first - 2 * halfway + last, 2 * scale - 1)
-  unfold lane_parabola(first, halfway, last, u32(scale))
   unfold parabola_of(plan, left, scale, y, c)
 }
 
