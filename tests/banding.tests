@@ -42,6 +42,25 @@ test "a slow ramp is still dithered when it has a stop at every pixel" {
   for left in 0..248 by 13 { expect has_true_mean(scene, left, 0) }
 }
 
+// A ramp between two colors, as a table of evenly spaced stops that are each rounded to 8 bits.
+fn table_of(from: Int, to: Int, count: Int) -> List<Stop> {
+  List.filled_by(count, i => {
+    at = F64(i) / F64(count - 1)
+    color = [16, 8, 0].sum(shift => {
+      (first, last) = (F64((from >> shift) & 255), F64((to >> shift) & 255))
+      (first + (last - first) * at).round().to_int_clamped() << shift
+    })
+
+    Stop { at, color }
+  })
+}
+
+test "a slow channel of a table is dithered beside a fast one" {
+  // Blue's bands are 50 pixels wide, and it's the same at most pairs of neighboring stops.
+  scene = across(100.0, table_of(0x00_00_40, 0x00_ff_50, each(2, 32, 64, 256)), :rgb(5, 6, 5))
+  for left in 0..92 by 7 { expect has_true_mean(scene, left, 0) }
+}
+
 test "dither starts where bands are two pixels wide" {
   black_to_white = stops([(0.0, 0), (1.0, 0xff_ff_ff)])
   expect not is_speckled(across(29.9, black_to_white, :gray(4)), 0, 0, 30)
