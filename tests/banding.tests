@@ -192,3 +192,56 @@ test "wide bands are dithered away, and narrow ones get no speckle" (_seed: u64)
     }
   }
 }
+
+// A table whose middle crosses the origin, with channels that move at very different speeds.
+fn any_table_scene() -> Scene {
+  from = Sim.below(1 << 24)
+  changes = List.filled_by(3, _ => Sim.below(sim.one_of([4, 32, 256])))
+  to = from ^ ((changes[0] << 16) | (changes[1] << 8) | changes[2])
+  (length, degrees) = (F64(sim.one_of([30, 60, 120, 30 + Sim.below(400)])), F64(Sim.below(360)))
+  Scene {
+    stops: table_of(from, to, sim.one_of([16, 64, 256, 2 + Sim.below(300)])),
+    geometry: sim.one_of([
+      Geometry.linear(toward(degrees, -length / 2.0), toward(degrees, length / 2.0)),
+      :radial(toward(degrees, -length / 2.0), length),
+      :sweep(toward(degrees, -length), degrees - 30.0, degrees + 30.0),
+    ]),
+    display: any_display(),
+    spread: sim.one_of(Spread.all),
+  }
+}
+
+// The levels of the stops within some pixels of column x in row 0, and of one more on each side.
+fn Scene.stops_around(self, x: Int, pixels: F64) -> List<List<F64>> {
+  t = @place(x, 0).0
+  each_pixel = (@place(x + 1, 0).0 - t).hypot(@place(x, 1).0 - t)
+  reach = pixels * each_pixel + 1.0 / F64(@stops.size - 1)
+  @stops.filter(stop => (stop.at - t).abs() <= reach).map(stop => @levels_of(stop.color))
+}
+
+fn range_of(levels: [F64]) -> F64 {
+  (levels.max() else panic("there's a level")) - (levels.min() else panic("there's a level"))
+}
+
+test "a wide band is dithered away however many stops lie in it" (_seed: u64) {
+  scene = any_table_scene()
+  trace(scene)
+  all = scene.stops.map(stop => scene.levels_of(stop.color))
+  rows = slid_rows(scene, 8)
+  for x in 0..8 {
+    near = scene.stops_around(x, 5.0)
+    for c, (least, most) in scene.true_levels(x, 0) {
+      changes = range_of(all.map(levels => levels[c])) > 0.0
+      if not changes or range_of(near.map(levels => levels[c])) > 0.999 { continue }
+
+      leeway = if scene.geometry is :linear(_, _) { 1.0 / 128.0 } else { 1.0 / 128.0 + 1.0 / 32.0 }
+      mean = rows.map(row => F64(row[x][c])).sum() / 64.0
+      expect least - leeway - 0.0001 <= mean <= most + leeway + 0.0001
+    }
+  }
+}
+
+test "a fast table has no speckle, even where neighboring stops are the same" {
+  scene = across(each(9.0, 13.0), table_of(0, 0x80_80_80, each(2, 256, 1000)), :gray(4))
+  expect not is_speckled(scene, 0, 0, 9)
+}
