@@ -19,7 +19,8 @@
 - The first and last colors fill the room between their stops and the gradient's ends, in every repeat.
 - A sweep starts again at its first angle after one turn, whatever its spread. The pixel at its very center counts as lying to the right.
 - A sweep's bands widen as they go out, so its dither starts at some distance from the center.
-- In a ramp, a channel that doesn't change is dithered only where one that changes is.
+- Where a channel moves by less than one level across several stops, as in a table of colors, its speed is judged across them all. A hard edge in that channel ends the stretch.
+- Otherwise, a channel that doesn't change between two stops is dithered only where one that changes is.
 - The dither's pattern is fixed to the pixels' coordinates, and doesn't move with the gradient.
 - Colors are opaque. They're mixed and dithered as they're encoded, with no gamma correction.
 - A gray display shows each stop's brightness, by the weights of Rec. 601.

@@ -3,9 +3,10 @@
 // A threshold is added to a level before its fraction is dropped. It never moves a position, so it
 // can't carry color across an edge, and it's less than one level, so it can't change a whole one.
 
-import ./display { one_level }
+import ./display { Channel, one_level }
 import ./geometry { Field, Reach, unreachable }
 import ./lanes { Lanes, lane_count, lanes }
+import ./ramp { Segment }
 
 // Bands that are narrower than this many pixels aren't seen as stripes.
 const visible_band = 2.0
@@ -97,6 +98,45 @@ pub inline fn lane_thresholds(x: Int, y: Int, is_dithered: Bool) -> Lanes {
 
   place = place_of(x, y, is_dithered)
   lanes(k => thresholds[place + k])
+}
+
+// For each segment, the slopes that say how wide its channels' bands are. Its own may mislead,
+// since a table of 8-bit colors climbs by short steps and rests between them. So neighbors that
+// together move a channel by less than one level share a slope in it.
+pub fn band_slopes(segments: [Segment]) -> List<[F64; 3]> {
+  claim result.size == segments.size
+  claim never panics
+  claim terminates
+
+  var slopes = List.filled(segments.size, [0.0; 3])
+  for channel in 0..3 {
+    var first: Size = 0
+    while first < segments.size {
+      decreases segments.size - first
+
+      (count, slope) = first_band(segments[first..], channel)
+      for edit shared in slopes[first..first + count] { shared[channel] = slope }
+      first += count
+    }
+  }
+
+  slopes
+}
+
+// How many segments share the first one's slope, and what that is.
+fn first_band(segments: [Segment], channel: Channel) -> (Size, F64) {
+  require segments.size > 0
+  claim 0 < result.0 <= segments.size
+
+  (from, to) = (segments[0].from[channel], segments[0].to[channel])
+  var least = min(from, to), most = max(from, to), count: Size = 1
+  while count < segments.size and segments[count - 1].runs_into(segments[count], channel) {
+    next = segments[count].to[channel]
+    if max(most, next) - min(least, next) >= one_level { break }
+    (least, most, count) = (min(least, next), max(most, next), count + 1)
+  }
+
+  (count, F64(most - least) / F64(one_level) / F64(segments[count - 1].end - segments[0].start))
 }
 
 // For each of a segment's channels, given their slopes, the least reach at which it's dithered.

@@ -114,6 +114,11 @@ pub fn Segment.slope(self, channel: Channel) -> F64 {
   F64((@to[channel] - @from[channel]).abs()) / F64(one_level) / F64(@length())
 }
 
+// Whether a channel goes on into the next segment with no hard edge, and neither is padding.
+pub fn Segment.runs_into(self, next: Segment, channel: Channel) -> Bool {
+  @to[channel] == next.from[channel] and @start != -far and next.end != far
+}
+
 // Takes remainders without dividing, by Barrett's method.
 pub type Period {
   pub readonly length: Int,

@@ -12,7 +12,7 @@ part proofs/span
 
 import ./cell { Cell, Parabola, Scale, narrowest, widest }
 import ./display { Channel, Display, Layout, layout_of, level_bits }
-import ./dither { dither_reaches, eight_thresholds, threshold, threshold_at }
+import ./dither { band_slopes, dither_reaches, eight_thresholds, threshold, threshold_at }
 import ./geometry { Coordinate, Field, Reach, max_coordinate, unreachable }
 import ./lanes { Packer }
 import ./pixel {
@@ -63,11 +63,10 @@ pub spec fn Style.suits(self, field: Field) -> Bool {
     and (field.shape is not :linear(_, _) or every scale in 0..=widest { @step_from[scale] == 0 })
 }
 
-fn Style.new(segment: Segment, field: Field) -> Style {
+fn Style.new(segment: Segment, band_slope: [F64; 3], field: Field) -> Style {
   claim result.suits(field)
 
-  slopes = [segment.slope(0), segment.slope(1), segment.slope(2)]
-  steepest = max(slopes[0], max(slopes[1], slopes[2]))
+  steepest = max(segment.slope(0), max(segment.slope(1), segment.slope(2)))
   var step_from: [Reach; widest + 1] = [0; widest + 1]
   if steepest > 0.0 and field.shape is not :linear(_, _) {
     for scale in narrowest..=widest {
@@ -75,7 +74,7 @@ fn Style.new(segment: Segment, field: Field) -> Style {
     }
   }
 
-  Style { dither_from: dither_reaches(slopes, field), step_from }
+  Style { dither_from: dither_reaches(band_slope, field), step_from }
 }
 
 // All that painting needs to know, worked out beforehand.
@@ -99,7 +98,8 @@ pub fn Plan.new(field: Field, take ramp: Ramp, display: Display) -> Plan {
   claim result.field == field, identical(result.ramp, ramp), result.layout == layout_of(display)
   claim never panics
 
-  styles = ramp.segments.map(segment => Style(segment, field))
+  slopes = band_slopes(ramp.segments)
+  styles = List.filled_by(slopes.size, i => Style(ramp.segments[i], slopes[i], field))
   layout = layout_of(display)
   Plan { field, ramp, styles, layout, packer: Packer(layout) }
 }

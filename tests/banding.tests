@@ -129,10 +129,38 @@ fn speeds_at(scene: Scene, x: F64, y: F64) -> List<F64>? {
     change = (right[c] - left[c]).hypot(down[c] - up[c])
     kink = (left[c] + right[c] - 2.0 * level).hypot(up[c] + down[c] - 2.0 * level)
     if kink > change / 200.0 { return none }
-    speeds.push(change / (2.0 * step))
+    speeds.push(speed_across_stops(scene, c, x, y) else (change / (2.0 * step)))
   }
 
   speeds
+}
+
+// A channel that keeps within one level on both sides of a stop, or of a reflection, makes one band
+// of them. This is its speed across that band, if a point lies in one. The scene has three stops.
+fn speed_across_stops(scene: Scene, c: Int, x: F64, y: F64) -> F64? {
+  t = scene.fold(scene.place_of(x, y).0)
+  if not (0.0 <= t <= 1.0) { return none }
+
+  levels = scene.stops.map(stop => scene.levels_of(stop.color)[c])
+  (length, is_mirrored) = (scene.length_at(x, y), scene.spread is :reflect)
+  if range_of(levels) < 0.999 {
+    return range_of(levels) / if is_mirrored { 2.0 * length } else { length }
+  }
+
+  if is_mirrored and t > 0.5 and range_of(levels[1..]) < 0.999 {
+    return range_of(levels[1..]) / length
+  }
+
+  none
+}
+
+// How many pixels long the gradient is, along the line or the circle through a point.
+fn Scene.length_at(self, x: F64, y: F64) -> F64 {
+  match @geometry {
+    :linear(from, to) => (to.x - from.x).hypot(to.y - from.y)
+    :radial(_, radius) => radius
+    :sweep(center, from, to) => (x - center.x).hypot(y - center.y) * (to - from).abs().to_radians()
+  }
 }
 
 // A scene whose bands near the origin are about two pixels wide, or else of any width.
@@ -214,8 +242,7 @@ fn any_table_scene() -> Scene {
 // The levels of the stops within some pixels of column x in row 0, and of one more on each side.
 fn Scene.stops_around(self, x: Int, pixels: F64) -> List<List<F64>> {
   t = @place(x, 0).0
-  each_pixel = (@place(x + 1, 0).0 - t).hypot(@place(x, 1).0 - t)
-  reach = pixels * each_pixel + 1.0 / F64(@stops.size - 1)
+  reach = pixels / @length_at(F64(x) + 0.5, 0.5) + 1.0 / F64(@stops.size - 1)
   @stops.filter(stop => (stop.at - t).abs() <= reach).map(stop => @levels_of(stop.color))
 }
 

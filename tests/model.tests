@@ -69,7 +69,7 @@ pub fn Scene.place(self, x: Int, y: Int) -> (F64, F64) { @place_of(F64(x) + 0.5,
 // The true levels at any point.
 pub fn Scene.levels_near(self, px: F64, py: F64) -> List<F64> { @levels_at(@place_of(px, py).0) }
 
-fn Scene.place_of(self, px: F64, py: F64) -> (F64, F64) {
+pub fn Scene.place_of(self, px: F64, py: F64) -> (F64, F64) {
   match @geometry {
     :linear(from, to) => {
       (dx, dy) = (to.x - from.x, to.y - from.y)

@@ -9,8 +9,15 @@ const one_level = 1 << 22
 const turn = 360 << 22
 const far = 1 << 60
 
-// The positions in start..end, over which the levels move evenly from `from` to `to`.
-data Segment { start: Int, end: Int, from: [Int; 3], to: [Int; 3] }
+// The positions in start..end, over which the levels move evenly from `from` to `to`. The dither
+// goes by `band_slopes`.
+data Segment {
+  start: Int,
+  end: Int,
+  from: [Int; 3],
+  to: [Int; 3],
+  band_slopes: [F64; 3] = [0.0; 3],
+}
 
 type Shape = linear(Int, Int) | radial | sweep(Int, Bool)
 
@@ -63,6 +70,18 @@ fn Plain.new(scene: Scene) -> Plain {
     }
   }
 
+  for c in 0..3 {
+    var done = 0
+    for band in bands_of(segments, c) {
+      width = band.sum(s => s.end - s.start)
+      for edit s in segments[done..done + band.size] {
+        s.band_slopes[c] = F64(height(band, c)) / F64(one_level) / F64(width)
+      }
+
+      done += band.size
+    }
+  }
+
   period: Int? = match scene.spread {
     :pad => none
     :repeat => length
@@ -70,6 +89,26 @@ fn Plain.new(scene: Scene) -> Plain {
   }
 
   Plain { x: whole(origin.x * 256.0), y: whole(origin.y * 256.0), shape, length, period, segments }
+}
+
+// Each takes segments until one would bring a hard edge, padding or a whole level of change.
+fn bands_of(segments: [Segment], c: Int) -> List<List<Segment>> {
+  var bands = List<List<Segment>>(), band = [segments[0]].list()
+  for s in segments[1..] {
+    has_edge = band[band.size - 1].to[c] != s.from[c]
+    if has_edge or band[0].start == -far or s.end == far or height(band + [s], c) >= one_level {
+      bands.push(replace(edit band, []))
+    }
+
+    band.push(s)
+  }
+
+  bands + [band]
+}
+
+fn height(band: [Segment], c: Int) -> Int {
+  levels = band.flat_map(s => [s.from[c], s.to[c]].list()).sorted()
+  levels[levels.size - 1] - levels[0]
 }
 
 fn depths_of(display: Display) -> [Int; 3] {
@@ -145,12 +184,12 @@ fn squared(distance: F64) -> Int { (distance * distance).ceil().to_int_clamped(0
 
 // The least squared distance from the origin at which a channel is dithered.
 fn Plain.dither_from(self, segment: Segment, c: Int) -> Int {
-  if segment.slope(c) == 0.0 {
-    moving = [0, 1, 2].filter(other => segment.slope(other) > 0.0)
+  if segment.band_slopes[c] == 0.0 {
+    moving = [0, 1, 2].filter(other => segment.band_slopes[other] > 0.0)
     return moving.map(other => @dither_from(segment, other)).min() else 0
   }
 
-  band = 1.0 / segment.slope(c)
+  band = 1.0 / segment.band_slopes[c]
   match @shape {
     :linear(_, _) => if band >= 512.0 * F64(@length).sqrt() { 0 } else { far }
     :radial => if band >= 512.0 { 0 } else { far }
