@@ -272,3 +272,13 @@ test "a fast table has no speckle, even where neighboring stops are the same" {
   scene = across(each(9.0, 13.0), table_of(0, 0x80_80_80, each(2, 256, 1000)), :gray(4))
   expect not is_speckled(scene, 0, 0, 9)
 }
+
+test "a table of blues has no bands on a gray display" {
+  // Each stop is 0.114 of a level brighter than the last, so a level takes 66 pixels.
+  scene = across(1920.0, table_of(0, 0x00_00_ff, 256), :gray(8))
+  for left in 0..1912 by 29 {
+    total = List.filled_by(8, y => scene.row(left, y, 8).sum(pixel => Int(pixel))).sum()
+    truth = 0.114 * 255.0 * F64(left + 4) / 1920.0
+    expect (F64(total) / 64.0 - truth).abs() < 0.05
+  }
+}

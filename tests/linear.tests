@@ -52,3 +52,16 @@ test "bad geometry is refused" {
     :gray(1),
   ) fails :out_of_range
 }
+
+test "a gray pixel is next to the true brightness of colored stops" {
+  // Their brightnesses are 1.482 and 3.42.
+  scene = Scene {
+    stops: stops([(0.0, 13), (1.0, 30)]),
+    geometry: across(1000.0),
+    display: :gray(8),
+  }
+
+  for x, pixel in scene.row(0, each(0..8), 1000) {
+    expect (F64(pixel) - 0.114 * (13.0 + 17.0 * (F64(x) + 0.5) / 1000.0)).abs() < 1.0
+  }
+}
