@@ -91,6 +91,7 @@ pub proof fn Layout.packs_apart(self, red: u32, green: u32, blue: u32) {
 
 pub fn shade_of(color: Color, display: Display) -> Shade {
   claim layout_of(display).holds(result)
+  claim every channel in 0..3 { is_true_level(display, color, channel, result[channel]) }
   claim never panics
 
   (red, green, blue) = (u8(color >> 16), u8.wrap(color >> 8), u8.wrap(color))
@@ -148,16 +149,27 @@ spec fn is_shown_as(level: Int, depth: Depth, value: u8) -> Bool {
   2 * (value * top - level * 255).abs() < top or value == repeated
 }
 
+// What one of a display's channels should show of a color, from 0 to 255,000, and its depth.
+spec fn wanted(display: Display, color: Color, channel: Channel) -> (Int, Depth) {
+  values = [color / 65_536, color / 256 % 256, color % 256]
+  match display {
+    :rgb(red, green, blue) => (1000 * values[channel], [red, green, blue][channel])
+    :gray(depth) if channel == 2 => (299 * values[0] + 587 * values[1] + 114 * values[2], depth)
+    :gray(depth) => (0, depth)
+  }
+}
+
 // Whether a display shows one channel of a color exactly, by this level.
 pub spec fn shows_exactly(display: Display, color: Color, channel: Channel, level: Int) -> Bool {
-  values = [u8(color / 65_536), u8(color / 256 % 256), u8(color % 256)]
-  (depth, value) = match display {
-    :rgb(red, green, blue) => ([red, green, blue][channel], values[channel])
-    :gray(bits) => (bits, luma(values[0], values[1], values[2]))
-  }
+  (value, depth) = wanted(display, color, channel)
+  value % 1000 == 0 and 0 <= level < 1 << depth and is_shown_as(level, depth, u8(value / 1000))
+}
 
-  if display is :gray(_) and channel < 2 { return level == 0 }
-  0 <= level < 1 << depth and is_shown_as(level, depth, value)
+// A color keeps all its fraction of a level, for dither to spread, unless it's shown exactly.
+spec fn is_true_level(display: Display, color: Color, channel: Channel, level: Level) -> Bool {
+  (value, depth) = wanted(display, color, channel)
+  level == value * ((1 << depth) - 1) * one_level / 255_000
+    or level % one_level == 0 and shows_exactly(display, color, channel, level / one_level)
 }
 
 pub proof fn exact_is_whole(display: Display, color: Color, channel: Channel, level: Int) {

@@ -50,17 +50,18 @@ pub fn Scene.any_exact_color(self) -> (Int, u32) {
 pub fn Scene.levels_of(self, color: Int) -> List<F64> {
   (red, green, blue) = (color / 65_536, color / 256 % 256, color % 256)
   match @display {
-    :rgb(r, g, b) => [true_level(red, r), true_level(green, g), true_level(blue, b)]
-    :gray(depth) => [true_level((299 * red + 587 * green + 114 * blue + 500) / 1000, depth)]
+    :rgb(r, g, b) => [true_level(F64(red), r), true_level(F64(green), g), true_level(F64(blue), b)]
+    :gray(depth) => [true_level(F64(299 * red + 587 * green + 114 * blue) / 1000.0, depth)]
   }
 }
 
-fn true_level(value: Int, depth: Int) -> F64 {
+fn true_level(value: F64, depth: Int) -> F64 {
   top = F64((1 << depth) - 1)
-  exact = F64(value) * top / 255.0
+  exact = value * top / 255.0
   level = exact.round()
   repeated = level.to_int_clamped().to_radix(2, depth).repeat(8)[..8].parse_digits(2)
-  if (level * 255.0 / top).round() == F64(value) or repeated == u64(value) { level } else { exact }
+  is_shown = (level * 255.0 / top).round() == value or repeated.map(n => F64(n)) == value
+  if is_shown { level } else { exact }
 }
 
 // How far along the gradient a pixel's center is, and how far the package may be from that.
