@@ -23,4 +23,4 @@
 - Otherwise, a channel that doesn't change between two stops is dithered only where one that changes is.
 - The dither's pattern is fixed to the pixels' coordinates, and doesn't move with the gradient.
 - Colors are opaque. They're mixed and dithered as they're encoded, with no gamma correction.
-- A gray display shows each stop's brightness, by the weights of Rec. 601.
+- A gray display shows each stop's brightness, by the weights of Rec. 601. That isn't rounded, so a constant color that lies between two grays is speckled, even at 8 bits.

@@ -99,16 +99,17 @@ pub fn shade_of(color: Color, display: Display) -> Shade {
     :rgb(red_depth, green_depth, blue_depth) => {
       [level_of(red, red_depth), level_of(green, green_depth), level_of(blue, blue_depth)]
     }
-    :gray(depth) => [0, 0, level_of(luma(red, green, blue), depth)]
+    :gray(depth) => [0, 0, gray_level(red, green, blue, depth)]
   }
 }
 
-// The brightness of a color, by the weights of Rec. 601.
-fn luma(red: u8, green: u8, blue: u8) -> u8 {
-  claim if red == green and green == blue { result == red }
-  claim -500 < 1000 * result - (299 * red + 587 * green + 114 * blue) <= 500
+// A color's brightness, by the weights of Rec. 601. It's only a whole level if it's exactly a gray
+// that the display can show.
+fn gray_level(red: u8, green: u8, blue: u8, depth: Depth) -> Level {
+  thousandths = 299 * Int(red) + 587 * Int(green) + 114 * Int(blue)
+  if thousandths % 1000 == 0 { return level_of(u8(thousandths / 1000), depth) }
 
-  u8((299 * Int(red) + 587 * Int(green) + 114 * Int(blue) + 500) / 1000)
+  thousandths * ((1 << depth) - 1) * one_level / 255_000
 }
 
 // A value that the display can show gets a whole level, which leaves nothing for dither to spread.

@@ -32,7 +32,7 @@ test "any other value keeps its fraction of a level" {
 
 test "a shade has the channels in order" {
   expect shade_of(0xff_00_08, :rgb(5, 6, 5)) == [31 * one_level, 0, one_level]
-  expect shade_of(0x00_ff_00, :gray(8)) == [0, 0, 150 * one_level]
+  expect shade_of(0x00_ff_00, :gray(8)) == [0, 0, 149_685 * one_level / 1000]
 }
 
 expect layout_of(:rgb(5, 6, 5)).pack(31, 0, 1) == 0xf801

@@ -122,7 +122,11 @@ fn shade(color: Int, display: Display) -> [Int; 3] {
   (red, green, blue) = (color / 65_536, color / 256 % 256, color % 256)
   match display {
     :rgb(r, g, b) => [level_of(red, r), level_of(green, g), level_of(blue, b)]
-    :gray(depth) => [0, 0, level_of((299 * red + 587 * green + 114 * blue + 500) / 1000, depth)]
+    :gray(depth) => {
+      brightness = 299 * red + 587 * green + 114 * blue
+      exact = brightness * ((1 << depth) - 1) * one_level / 255_000
+      [0, 0, if brightness % 1000 == 0 { level_of(brightness / 1000, depth) } else { exact }]
+    }
   }
 }
 
