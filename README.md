@@ -31,9 +31,9 @@ fn main() {
 | `spread` | What lies beyond the ends: `:pad`, `:repeat` or `:reflect` |
 | `run` | A slice of u8, u16 or u32, with one item for each pixel |
 
-The pixel at (0, 0) has its center at the point (0.5, 0.5), and y grows downward. Points and radii are rounded to 1/256 of a pixel. So that the arithmetic fits in 64 bits, coordinates, radii and angles have to be within 1,000,000 of 0.
+The pixel at (0, 0) has its center at the point (0.5, 0.5), and y grows downward. Points and radii are rounded to 1/256 of a pixel, and angles to about a four-millionth of a degree. That can tilt a very short linear gradient, so set its two points well apart if its direction matters. So that the arithmetic fits in 64 bits, coordinates, radii and angles have to be within 1,000,000 of 0.
 
-`Painter` fails with `BadStops` or `BadGeometry` if it's given no stops, stops that are out of order, a number that's out of range or a gradient with no length. `fill` panics if the run leaves that range, or if its items have fewer bits than `pixel_bits()`.
+`Painter` fails with `BadStops` or `BadGeometry` if it's given no stops, stops that are out of order, a position, coordinate, radius or angle that's out of range, or a gradient with no length. `fill` panics if the run leaves that range, or if its items have fewer bits than `pixel_bits()`. Colors and depths have ranged types, so one that's out of range, such as a color with an alpha byte, panics in your own code. Check outside input with `Color.of` and `Depth.of`.
 
 ## The demo and the benchmarks
     stet build demo/main.stet -o tmp/demo && tmp/demo     # saves gradients.bmp
@@ -70,7 +70,7 @@ The rules are numbered as in NOTES.md. They're proved of what `fill` writes, by 
 - **Split runs (rule 1).** Two runs of a row agree wherever they overlap. A u8 or u16 run gets the same values as a u32 one.
 - **Hard edges (rule 2).** Each channel of a pixel keeps within the whole levels around those of the two stops that its center lies between, or of the one stop that it lies beyond. So it takes nothing from across an edge. No channel wraps from black to white, or spills into the next.
 - **No speckle (rule 3).** If the display shows a channel of those stops exactly, by the same level, the pixel has that level.
-- **True colors (rule 5), for linear gradients.** Each channel is less than one level from the straight line between the two stops.
+- **True colors (rule 5).** A stop's color, or on a gray display its brightness, keeps its fraction of a level. One that the display shows exactly counts as that level. In a linear gradient, each channel of a pixel is less than one level from the straight line between the two stops.
 - **No crash (rule 6).** `Painter` and `fill` always finish, and never panic. The exceptions are the two misuses of `fill` above, which are checked on every call. `fill` never allocates, which the compiler checks for native code.
 - **What's accepted.** Stops that are missing, out of range or out of order are refused. Good ones are accepted with any geometry that's in range and spans 0.004 of a pixel across or down, or 0.000001 degrees. Its points, radius and angles are only rounded, to the nearest unit.
 
@@ -89,7 +89,7 @@ The proofs stop in these places.
 Generated scenes are compared with a model in floats (tests/model.tests), with a version that measures every pixel (span.tests), and with a plain version that says exactly what each pixel is (tests/plain.tests).
 - Every method gives exactly the plain version's pixels, as u8, u16 and u32, and each kind of gradient gets its quick method.
 - Rules 1 to 3 are tested as well as proved, on sweeps too, and rule 1 up to the longest run that there can be.
-- Where a channel's true bands are over two pixels wide, it averages to its true level across the dither's 64 places. Where they're narrower, it has the nearest level (rule 4). The widths are measured on the model, and a curved gradient is allowed about 1/32 of a level more.
+- Where a channel's true bands are over two pixels wide, it averages to its true level across the dither's 64 places. Where they're narrower, it has the nearest level (rule 4). The widths are measured on the model, and a curved gradient is allowed about 1/32 of a level more. Those scenes have three stops. In generated tables of up to 300, bands of 10 pixels or more average to their true level too.
 - A pixel is less than one level from the true color, plus 1/32 of a level in a radial or sweeping gradient (rule 5). The true color is taken within 1/128 of a pixel of its center, or in a sweep within 0.000006 degrees.
 - `fill` never divides (rule 6). test/never_divides.stet reads all the machine code that a fill can reach. It needs objdump and x86-64, and is skipped without them.
 - Bad geometry is refused, and each refusal has the right failure.
