@@ -143,11 +143,11 @@ fn speed_across_stops(scene: Scene, c: Int, x: F64, y: F64) -> F64? {
 
   levels = scene.stops.map(stop => scene.levels_of(stop.color)[c])
   (length, is_mirrored) = (scene.length_at(x, y), scene.spread is :reflect)
-  if range_of(levels) < 0.999 {
+  if is_within_a_level(levels) {
     return range_of(levels) / if is_mirrored { 2.0 * length } else { length }
   }
 
-  if is_mirrored and t > 0.5 and range_of(levels[1..]) < 0.999 {
+  if is_mirrored and t > 0.5 and is_within_a_level(levels[1..]) {
     return range_of(levels[1..]) / length
   }
 
@@ -198,6 +198,18 @@ fn toward(degrees: F64, distance: F64) -> Point {
 test "wide bands are dithered away, and narrow ones get no speckle" (_seed: u64) {
   scene = any_banded_scene()
   trace(scene)
+  expect_dither_by_band(scene)
+}
+
+test "a band that's just under one level high is judged whole" {
+  expect_dither_by_band(Scene {
+    stops: stops([(0.0, 0xa2_00_dc), (0.5, 0xa2_00_dc), (1.0, 0x9a_28_b8)]),
+    geometry: :sweep(point(5.722_656_25, 0.300_781_25), 173.0, 213.0),
+    display: :gray(4),
+  })
+}
+
+fn expect_dither_by_band(scene: Scene) {
   rows = slid_rows(scene, 20)
   for x in 0..20 {
     speeds = speeds_at(scene, F64(x) + 0.5, 0.5) else continue
@@ -250,6 +262,9 @@ fn range_of(levels: [F64]) -> F64 {
   (levels.max() else panic("there's a level")) - (levels.min() else panic("there's a level"))
 }
 
+// Stops' levels are multiples of 1/255,000, so this margin only takes up the floats' rounding.
+fn is_within_a_level(levels: [F64]) -> Bool { range_of(levels) < 1.0 - 1e-6 }
+
 test "a wide band is dithered away however many stops lie in it" (_seed: u64) {
   scene = any_table_scene()
   trace(scene)
@@ -259,7 +274,7 @@ test "a wide band is dithered away however many stops lie in it" (_seed: u64) {
     near = scene.stops_around(x, 5.0)
     for c, (least, most) in scene.true_levels(x, 0) {
       changes = range_of(all.map(levels => levels[c])) > 0.0
-      if not changes or range_of(near.map(levels => levels[c])) > 0.999 { continue }
+      if not changes or not is_within_a_level(near.map(levels => levels[c])) { continue }
 
       leeway = if scene.geometry is :linear(_, _) { 1.0 / 128.0 } else { 1.0 / 128.0 + 1.0 / 32.0 }
       mean = rows.map(row => F64(row[x][c])).sum() / 64.0
