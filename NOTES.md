@@ -1,21 +1,25 @@
 # Notes
 
 ## Open questions about the spec
-- **Is a constant color that the display can't show speckled?** The spec only exempts one that it can show. It is speckled here, or a visible step would appear where a slow ramp runs into its padding.
-- **Which 8-bit colors can a display "show exactly"?** Hardware widens a level to 8 bits by scaling and rounding, or by repeating its bits, and the two sometimes differ by one. Both results count as exact.
-- **How slow is a slow ramp?** Here it's one whose bands would be two or more pixels wide, judged for each channel.
-- **Should a constant channel be speckled in a fast ramp?** Here it gets the nearest level. So where the ramp meets a constant color, which is dithered, that channel can step by up to half a level. Dithering it would hide the step, but put speckle in a fast ramp.
-- **Is 1/256 of a pixel fine enough?** Distances are rounded to it too, so a very steep radial ramp misses rule 5. One from black to white in a pixel's width can be about 1.5 levels out at 8 bits, and a narrower one more. A linear gradient that's one pixel long can also be tilted by 2 pixels in 1,000. A finer unit would need a smaller range of coordinates.
+There are none.
 
 ## Rules that must always hold
+Rules 1 to 6 hold for blending as they do for filling. There, the color is the blended result.
 1. A pixel gets the same value however its row is split into runs.
 2. Two stops at one position make a hard edge, and no pixel on one side takes any color from the other.
 3. A stretch of constant color that the display can show exactly has no speckle.
 4. A slow ramp shows no bands, and a fast one has no speckle.
-5. Every pixel is one of the two levels next to the gradient's true color there, give or take a small fraction of a level.
-6. Filling a run never divides or allocates, and no gradient that was accepted can make it crash.
+5. Every pixel is one of the two levels next to the gradient's true color there, give or take a small fraction of a level. The true color is taken within 1/128 of a pixel of the pixel's center, after the geometry is rounded.
+6. Painting a run never divides or allocates, and no gradient that was accepted can make it crash.
+7. Where the gradient is clear or the coverage is 0, blending leaves every bit of the pixel as it was.
+8. With opaque stops and full coverage, blending gives exactly the levels that filling gives, whatever was there.
 
 ## Other rules
+- A constant color that the display can't show is dithered.
+- The display shows an 8-bit value exactly if a level widens to it, either by scaling and rounding or by repeating its bits.
+- A ramp is slow where its bands would be two or more pixels wide, judged for each channel.
+- A constant channel in a fast ramp gets the nearest level.
+- Geometry and distances are rounded to 1/256 of a pixel.
 - A pixel whose center is exactly on a hard edge takes the color that comes next, going the way that the gradient goes. That holds in a mirrored copy too, so stripes keep their widths.
 - Of three or more stops at one position, only the first and the last are seen.
 - The first and last colors fill the room between their stops and the gradient's ends, in every repeat.
@@ -25,5 +29,14 @@
 - Where a channel moves by less than one level across several stops, as in a table of colors, its speed is judged across them all. A hard edge in that channel ends the stretch.
 - Otherwise, a channel that doesn't change between two stops is dithered only where one that changes is.
 - The dither's pattern is fixed to the pixels' coordinates, and doesn't move with the gradient.
-- Colors are opaque. They're mixed and dithered as they're encoded, with no gamma correction.
+- Colors are mixed, blended and dithered as they're encoded, with no gamma correction.
 - A gray display shows each stop's brightness, by the weights of Rec. 601. That isn't rounded, so a constant color that lies between two grays is speckled, even at 8 bits.
+
+## Opacity and blending
+- A stop's opacity goes from 0 (clear) to 255 (opaque), and is 255 if it's left out. One that's out of range is treated like a color that is.
+- Between stops, opacity is mixed in a straight line, and so is each color times its opacity. Hard edges and spreads apply to opacity too.
+- Filling ignores what the run held, and shows translucent stops as over black.
+- Coverage goes from 0 to 255, for a whole run or for each pixel, and is 255 if it's left out. A list of coverage whose length isn't the run's is a misuse, which panics before any pixel is written.
+- A pixel's strength is its opacity times its coverage, each as a fraction of 255. A channel's true result is the gradient's color times the strength, plus the old level times the rest.
+- It's the result that's dithered. Its bands are judged as if all pixels had this one's old value and coverage, by the rules above for constant channels and tables of colors.
+- Blending ignores and keeps the bits above those that the display uses.
