@@ -3,6 +3,9 @@
 // A color as 0xRRGGBB.
 pub type Color = Int where 0 <= it <= 0xff_ff_ff
 
+// How much a color hides what's behind it, from 0 (clear) to 255 (opaque).
+pub type Opacity = Int where 0 <= it <= 255
+
 // The number of bits in one channel.
 pub type Depth = Int where 1 <= it <= 8
 

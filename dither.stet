@@ -11,6 +11,10 @@ import ./ramp { Segment }
 // Bands that are narrower than this many pixels aren't seen as stripes.
 const visible_band = 2.0
 
+// Two shades that are truly the same can be this far apart, since each is rounded twice. Opaque
+// ones that differ are further apart.
+const shade_rounding = 1
+
 // Each row of the 8 by 8 Bayer matrix, repeated so that 16 in a row can be read from any column.
 // They come after a row that rounds to the nearest level.
 const row_size = 24
@@ -136,6 +140,7 @@ fn first_band(segments: [Segment], channel: Channel) -> (Size, F64) {
     (least, most, count) = (min(least, next), max(most, next), count + 1)
   }
 
+  if most - least <= shade_rounding { return (count, 0.0) }
   (count, F64(most - least) / F64(one_level) / F64(segments[count - 1].end - segments[0].start))
 }
 

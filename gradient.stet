@@ -18,6 +18,7 @@ import ./strip { Outline, Strip }
 import ./stripes { Stripes }
 
 pub type Color = display.Color
+pub type Opacity = display.Opacity
 pub type Depth = display.Depth
 pub type Display = display.Display
 pub type Stop = ramp.Stop
@@ -146,7 +147,7 @@ internal spec fn Painter.is_proved(self) -> Bool { is_proved(@plan) }
 pub fn Painter.pixel_bits(self) -> Int { @plan.layout.bits }
 
 // Fills `run` with the pixels of row y, from column x onward. Its items may be u8, u16 or u32, and
-// have to be wide enough for the display.
+// have to be wide enough for the display. Translucent stops are shown as over black.
 pub fn Painter.fill<P: span.Pixel>(self, x: Coordinate, y: Coordinate, edit run: [P]) {
   require @pixel_bits() <= P.bits
   require x + run.size <= max_coordinate + 1

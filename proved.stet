@@ -3,8 +3,7 @@
 part proofs/proved
 
 import ./display {
-  Channel, Color, Display, exact_is_whole, layout_of, level_bits, one_level, shade_of,
-  shows_exactly,
+  Channel, Display, exact_is_whole, layout_of, level_bits, one_level, shade_of, shows_exactly,
 }
 import ./geometry { Coordinate, Field, Geometry, is_paintable, max_coordinate }
 import ./gradient { Painter }
@@ -149,16 +148,16 @@ spec fn keeps_rules_in_gap(
   }
 }
 
-spec fn color_before(stops: [Stop], gap: Int) -> Color {
+spec fn stop_before(stops: [Stop], gap: Int) -> Stop {
   require stops.size > 0, 0 <= gap <= stops.size
 
-  stops[max(gap - 1, 0)].color
+  stops[max(gap - 1, 0)]
 }
 
-spec fn color_after(stops: [Stop], gap: Int) -> Color {
+spec fn stop_after(stops: [Stop], gap: Int) -> Stop {
   require stops.size > 0, 0 <= gap <= stops.size
 
-  stops[min(gap, stops.size - 1)].color
+  stops[min(gap, stops.size - 1)]
 }
 
 // Rule 2. A channel is no further out than the whole levels around those of its own two stops, so
@@ -172,21 +171,25 @@ spec fn is_between_stops(
 ) -> Bool {
   require stops.size > 0, 0 <= gap <= stops.size
 
-  (from, to) =
-    (shade_of(color_before(stops, gap), display)[c], shade_of(color_after(stops, gap), display)[c])
+  (from, to) = (stop_before(stops, gap).shade(display)[c], stop_after(stops, gap).shade(display)[c])
   min(from, to) - one_level < level * one_level < max(from, to) + one_level
 }
 
-// Rule 3. If the display shows both stops' values by one level, that's the pixel's level.
+// Rule 3. If the display shows both stops' values by one level, that's the pixel's level. For
+// translucent stops, rule 2 says as much.
 spec fn has_no_speckle(stops: [Stop], display: Display, gap: Int, c: Channel, level: Int) -> Bool {
   require stops.size > 0, 0 <= gap <= stops.size
 
   every exact in 0..256 {
-    if shows_exactly(display, color_before(stops, gap), c, exact)
-        and shows_exactly(display, color_after(stops, gap), c, exact) {
+    if is_shown_by(stop_before(stops, gap), display, c, exact)
+        and is_shown_by(stop_after(stops, gap), display, c, exact) {
       level == exact
     }
   }
+}
+
+spec fn is_shown_by(stop: Stop, display: Display, c: Channel, level: Int) -> Bool {
+  stop.opacity == 255 and shows_exactly(display, stop.color, c, level)
 }
 
 // Rule 5. A channel is less than one level from the straight line between its two stops.
@@ -202,8 +205,7 @@ spec fn is_next_to_true_level(
 ) -> Bool {
   require are_in_order(stops), 0 <= gap <= stops.size
 
-  (from, to) =
-    (shade_of(color_before(stops, gap), display)[c], shade_of(color_after(stops, gap), display)[c])
+  (from, to) = (stop_before(stops, gap).shade(display)[c], stop_after(stops, gap).shade(display)[c])
   (start, end) = (gap_start(stops, field.length, 0, gap), gap_end(stops, field.length, 0, gap))
   along = place_of(position, field.length, spread) - start
   from == to

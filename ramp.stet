@@ -5,11 +5,24 @@
 
 part proofs/ramp
 
-import ./display { Channel, Color, Display, Layout, Level, Shade, layout_of, one_level, shade_of }
+import ./display {
+  Channel, Color, Display, Layout, Level, Opacity, Shade, channels, layout_of, one_level, shade_of,
+}
 import ./numbers { modulo, modulo_is, quotient, quotient_is_close, size_of }
 
 // A color, and where it lies, from 0 at the gradient's start to 1 at its end.
-pub data Stop { at: F64, color: Color }
+pub data Stop { at: F64, color: Color, opacity: Opacity = 255 }
+
+// A stop's color times its opacity, which is how it looks over black. It's these that are mixed, so
+// a clear stop's color never shows.
+internal fn Stop.shade(self, display: Display) -> Shade {
+  claim every c in 0..3 { result[c] == shade_of(@color, display)[c] * @opacity / 255 }
+  claim layout_of(display).holds(result)
+  claim never panics
+
+  full = shade_of(@color, display)
+  channels(c => full[c] * @opacity / 255)
+}
 
 // What lies beyond the gradient's ends: its end colors, more copies, or mirrored copies.
 pub type Spread = pad | repeat | reflect
@@ -252,8 +265,8 @@ spec fn has_gaps(
       any i in 0..segments.size {
         segments[i].start == gap_start(stops, length, low, gap)
           and segments[i].end == gap_end(stops, length, high, gap)
-          and segments[i].from == shade_of(stops[max(gap - 1, 0)].color, display)
-          and segments[i].to == shade_of(stops[min(gap, stops.size - 1)].color, display)
+          and segments[i].from == stops[max(gap - 1, 0)].shade(display)
+          and segments[i].to == stops[min(gap, stops.size - 1)].shade(display)
       }
     }
   }
@@ -458,15 +471,15 @@ fn segments_of(
   claim has_gaps(result, stops, length, low, high, display, stops.size + 1)
   claim never panics
 
-  var segments = List<Segment>(), start = low, from = shade_of(stops[0].color, display)
+  var segments = List<Segment>(), start = low, from = stops[0].shade(display)
   segments.reserve(stops.size + 1)
   for i, stop in stops {
     invariant start == gap_start(stops, length, low, i)
-    invariant from == shade_of(stops[max(i - 1, 0)].color, display)
+    invariant from == stops[max(i - 1, 0)].shade(display)
     invariant has_gaps(segments, stops, length, low, high, display, i)
     invariant if segments.is_empty() { start == low } else { covers(segments, low, start) }
 
-    (end, to) = (position_of(stop.at, length), shade_of(stop.color, display))
+    (end, to) = (position_of(stop.at, length), stop.shade(display))
     proof if i > 0 { positions_keep_order(stops[i - 1].at, stop.at, length) }
     if start < end { segments.push(Segment(start, end, from, to)) }
     (start, from) = (end, to)

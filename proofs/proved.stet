@@ -66,13 +66,13 @@ proof fn channel_keeps_rules(
   plan.ramp.has_shades_of_gap(stops, plan.field.length, spread, display, position, gap)
   sum_is_between(plan, x, y, c)
   prove every exact in 0..256 {
-    if shows_exactly(display, color_before(stops, gap), c, exact)
-        and shows_exactly(display, color_after(stops, gap), c, exact) {
+    if is_shown_by(stop_before(stops, gap), display, c, exact)
+        and is_shown_by(stop_after(stops, gap), display, c, exact) {
       level == exact
     }
   } by {
-    exact_is_whole(display, color_before(stops, gap), c, exact)
-    exact_is_whole(display, color_after(stops, gap), c, exact)
+    exact_is_whole(display, stop_before(stops, gap).color, c, exact)
+    exact_is_whole(display, stop_after(stops, gap).color, c, exact)
   }
 
   if plan.field.shape is :linear(axis_x, axis_y) {

@@ -156,8 +156,8 @@ pub proof fn Ramp.has_shades_of_gap(
   require @follows(stops, length, spread, display), 0 <= gap <= stops.size
   require is_in_gap(position, stops, length, spread, gap)
 
-  spec before = shade_of(stops[max(gap - 1, 0)].color, display)
-  spec after = shade_of(stops[min(gap, stops.size - 1)].color, display)
+  spec before = stops[max(gap - 1, 0)].shade(display)
+  spec after = stops[min(gap, stops.size - 1)].shade(display)
   spec segment = @segment_at(position)
   claim segment.from == before and segment.to == after
     or segment.from == after and segment.to == before
@@ -191,8 +191,7 @@ pub proof fn Ramp.has_line_of_gap(
   require @follows(stops, length, spread, display), 0 < gap < stops.size
   require is_in_gap(position, stops, length, spread, gap)
 
-  spec (before, after) =
-    (shade_of(stops[gap - 1].color, display), shade_of(stops[gap].color, display))
+  spec (before, after) = (stops[gap - 1].shade(display), stops[gap].shade(display))
   spec (start, end) = (gap_start(stops, length, 0, gap), gap_end(stops, length, 0, gap))
   claim @segment_at(position).length() == end - start
   claim @segment_at(position).error(c, @offset_at(position), level)

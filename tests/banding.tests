@@ -2,7 +2,7 @@
 
 import gradient { Display, Geometry, Point, Spread, Stop }
 import sim
-import ./model { Scene, any_display, point, stops }
+import ./model { Scene, any_display, point, stops, translucent }
 
 fn across(length: F64, colors: List<Stop>, display: Display) -> Scene {
   Scene { stops: colors, geometry: :linear(point(0.0, 0.0), point(length, 0.0)), display }
@@ -75,6 +75,12 @@ test "a fast ramp has the nearest levels, even in a constant channel that the di
   }
 }
 
+test "a channel is constant if its color times its opacity is" {
+  opacity = each(60..=85)
+  fade = translucent([(0.0, 0x00_00_d2, opacity), (1.0, 0xff_00_46, 3 * opacity)])
+  expect not is_speckled(across(20.0, fade, :rgb(5, 6, 5)), 2, 0, 20)
+}
+
 test "only the slow channels of a ramp are dithered" {
   scene = across(40.0, stops([(0.0, 0x00_00_40), (1.0, 0xff_00_60)]), :rgb(5, 6, 5))
   expect [0, 1, 2].map(channel => is_speckled(scene, channel, 0, 40)) == [false, false, true]
@@ -141,7 +147,7 @@ fn speed_across_stops(scene: Scene, c: Int, x: F64, y: F64) -> F64? {
   t = scene.fold(scene.place_of(x, y).0)
   if not (0.0 <= t <= 1.0) { return none }
 
-  levels = scene.stops.map(stop => scene.levels_of(stop.color)[c])
+  levels = scene.stops.map(stop => scene.levels_of(stop)[c])
   (length, is_mirrored) = (scene.length_at(x, y), scene.spread is :reflect)
   if is_within_a_level(levels) {
     return range_of(levels) / if is_mirrored { 2.0 * length } else { length }
@@ -170,7 +176,7 @@ fn any_banded_scene() -> Scene {
   second = sim.one_of([colors[1], colors[1], colors[1] | 0x4d00, colors[0]])
   blank = across(1.0, stops([(0.0, colors[0]), (0.5, second), (1.0, colors[2])]), any_display())
   channel = Sim.below(blank.depths().size)
-  levels = (blank.levels_of(second)[channel] - blank.levels_of(colors[0])[channel]).abs()
+  levels = range_of(blank.stops[..2].map(stop => blank.levels_of(stop)[channel]))
   band = sim.one_of([1.9, 2.1, F64(150 + Sim.below(100)) / 100.0, F64(1 + Sim.below(200)) / 10.0])
   length = (2.0 * levels * band).clamp(4.0, 1500.0)
 
@@ -255,7 +261,7 @@ fn any_table_scene() -> Scene {
 fn Scene.stops_around(self, x: Int, pixels: F64) -> List<List<F64>> {
   t = @place(x, 0).0
   reach = pixels / @length_at(F64(x) + 0.5, 0.5) + 1.0 / F64(@stops.size - 1)
-  @stops.filter(stop => (stop.at - t).abs() <= reach).map(stop => @levels_of(stop.color))
+  @stops.filter(stop => (stop.at - t).abs() <= reach).map(stop => @levels_of(stop))
 }
 
 fn range_of(levels: [F64]) -> F64 {
@@ -268,7 +274,7 @@ fn is_within_a_level(levels: [F64]) -> Bool { range_of(levels) < 1.0 - 1e-6 }
 test "a wide band is dithered away however many stops lie in it" (_seed: u64) {
   scene = any_table_scene()
   trace(scene)
-  all = scene.stops.map(stop => scene.levels_of(stop.color))
+  all = scene.stops.map(stop => scene.levels_of(stop))
   rows = slid_rows(scene, 8)
   for x in 0..8 {
     near = scene.stops_around(x, 5.0)

@@ -78,6 +78,13 @@ test "any scene is exact" (_seed: u64) {
   expect is_exact(scene, x, y, 200)
 }
 
+test "any scene of translucent stops is exact" (_seed: u64) {
+  (opaque, x, y) = any_scene(200)
+  scene = opaque.with_any_opacities()
+  trace((scene, x, y))
+  expect is_exact(scene, x, y, 200)
+}
+
 test "linear widgets are exact" (_seed: u64) {
   expect is_any_widget_exact((x, y, span) => {
     (a, b) = (any_distance(span) * any_sign(), any_distance(span) * any_sign())

@@ -1,5 +1,5 @@
-import gradient { Geometry, Painter }
-import ./model { Scene, point, stops }
+import gradient { Geometry, Opacity, Painter }
+import ./model { Scene, point, stops, translucent }
 
 fn across(length: F64) -> Geometry { :linear(point(0.0, 0.0), point(length, 0.0)) }
 
@@ -13,6 +13,20 @@ test "a ramp is sampled at the centers of pixels" {
   expect scene.row(-1, 0, 6) == [0, 10, 30, 50, 70, 80]
   expect Scene { ..scene, spread: :repeat }.row(-1, 9, 6) == [70, 10, 30, 50, 70, 10]
   expect Scene { ..scene, spread: :reflect }.row(-1, 9, 6) == [10, 10, 30, 50, 70, 70]
+}
+
+test "a fade is filled as over black, and its clear stop's color never shows" {
+  scene = Scene {
+    stops: translucent([(0.0, 0xff_00_00, 255), (1.0, 0x00_00_ff, 0)]),
+    geometry: :linear(point(0.5, 0.0), point(5.5, 0.0)),
+    display: :rgb(8, 8, 8),
+  }
+
+  expect scene.row(0, 0, 6) == [0xff_00_00, 0xcc_00_00, 0x99_00_00, 0x66_00_00, 0x33_00_00, 0]
+}
+
+test "an opacity goes from 0 to 255" {
+  expect [-1, 0, 255, 256].filter_map(n => Opacity.of(n)) == [0, 255]
 }
 
 test "diagonal stripes haven't drifted a million pixels away" {

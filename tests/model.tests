@@ -9,6 +9,11 @@ pub fn point(x: F64, y: F64) -> Point { Point { x, y } }
 
 pub fn stops(pairs: [(F64, Int)]) -> List<Stop> { pairs.map(((at, color)) => Stop { at, color }) }
 
+// Each has a position, a color and an opacity.
+pub fn translucent(triples: [(F64, Int, Int)]) -> List<Stop> {
+  triples.map(((at, color, opacity)) => Stop { at, color, opacity })
+}
+
 // What the package paints.
 pub fn Scene.row(self, x: Int, y: Int, size: Size) -> List<u32> {
   var run = List.filled(size, u32(0xdead_beef))
@@ -47,12 +52,17 @@ pub fn Scene.any_exact_color(self) -> (Int, u32) {
 }
 
 // A color in the display's levels, with fractions.
-pub fn Scene.levels_of(self, color: Int) -> List<F64> {
+fn Scene.color_levels(self, color: Int) -> List<F64> {
   (red, green, blue) = (color / 65_536, color / 256 % 256, color % 256)
   match @display {
     :rgb(r, g, b) => [true_level(F64(red), r), true_level(F64(green), g), true_level(F64(blue), b)]
     :gray(depth) => [true_level(F64(299 * red + 587 * green + 114 * blue) / 1000.0, depth)]
   }
+}
+
+// The true levels where a stop lies. Those between two stops are on the straight line.
+pub fn Scene.levels_of(self, stop: Stop) -> List<F64> {
+  @color_levels(stop.color).map(level => level * F64(stop.opacity) / 255.0)
 }
 
 fn true_level(value: F64, depth: Int) -> F64 {
@@ -99,12 +109,11 @@ pub fn Scene.fold(self, t: F64) -> F64 {
 
 fn Scene.levels_at(self, t: F64) -> List<F64> {
   folded = @fold(t)
-  next = @stops.find_where(stop => stop.at > folded)
-    else return @levels_of(@stops[@stops.size - 1].color)
+  next = @stops.find_where(stop => stop.at > folded) else return @levels_of(@stops[@stops.size - 1])
 
-  if next == 0 { return @levels_of(@stops[0].color) }
+  if next == 0 { return @levels_of(@stops[0]) }
   (before, after) = (@stops[next - 1], @stops[next])
-  (from, to) = (@levels_of(before.color), @levels_of(after.color))
+  (from, to) = (@levels_of(before), @levels_of(after))
   share = (folded - before.at) / (after.at - before.at)
   List.filled_by(from.size, c => from[c] + (to[c] - from[c]) * share)
 }
@@ -124,7 +133,7 @@ pub fn Scene.true_levels(self, x: Int, y: Int) -> List<(F64, F64)> {
         is_near_multiple(t - stop.at, 2.0, margin) or is_near_multiple(t + stop.at, 2.0, margin)
     }
 
-    if is_near { candidates.push(@levels_of(stop.color)) }
+    if is_near { candidates.push(@levels_of(stop)) }
   }
 
   List.filled_by(@depths().size, c => {
@@ -172,6 +181,15 @@ pub fn any_display() -> Display {
     :rgb(depths[0], depths[1], depths[2]),
     :gray(depths[0]),
   ])
+}
+
+// A number from 0 to 255, which is often at one end or next to it.
+pub fn any_strength() -> Int {
+  sim.one_of([0, 255, 255, sim.one_of([1, 254]), Sim.below(256), Sim.below(256), Sim.below(256)])
+}
+
+pub fn Scene.with_any_opacities(self) -> Scene {
+  Scene { ..self, stops: @stops.map(stop => Stop { ..stop, opacity: any_strength() }) }
 }
 
 // A scene, and the start of a run in it. Most lie near the origin, and some reach the limits.

@@ -1,7 +1,8 @@
 // The plain version, which says exactly what each pixel is. It works out one pixel at a time, it
 // divides wherever it likes, and it shares no code with the package.
 
-import gradient { Display }
+import arrays
+import gradient { Display, Stop }
 import math { tau }
 import ./model { Scene }
 
@@ -50,10 +51,10 @@ fn Plain.new(scene: Scene) -> Plain {
   }
 
   (low, high) = if scene.spread is :pad { (-far, far) } else { (0, length) }
-  var segments = List<Segment>(), start = low, from = shade(scene.stops[0].color, scene.display)
+  var segments = List<Segment>(), start = low, from = shade(scene.stops[0], scene.display)
   for stop in scene.stops {
     end = Int((i128(whole(stop.at.ldexp(62).floor())) * length + (1 << 61)) >> 62)
-    to = shade(stop.color, scene.display)
+    to = shade(stop, scene.display)
     if start < end { segments.push(Segment { start, end, from, to }) }
     (start, from) = (end, to)
   }
@@ -74,8 +75,9 @@ fn Plain.new(scene: Scene) -> Plain {
     var done = 0
     for band in bands_of(segments, c) {
       width = band.sum(s => s.end - s.start)
+      rise = if height(band, c) > 1 { height(band, c) } else { 0 }  // 1 is only rounding.
       for edit s in segments[done..done + band.size] {
-        s.band_slopes[c] = F64(height(band, c)) / F64(one_level) / F64(width)
+        s.band_slopes[c] = F64(rise) / F64(one_level) / F64(width)
       }
 
       done += band.size
@@ -118,7 +120,11 @@ fn depths_of(display: Display) -> [Int; 3] {
   }
 }
 
-fn shade(color: Int, display: Display) -> [Int; 3] {
+fn shade(stop: Stop, display: Display) -> [Int; 3] {
+  arrays.map(opaque_shade(stop.color, display), level => level * stop.opacity / 255)
+}
+
+fn opaque_shade(color: Int, display: Display) -> [Int; 3] {
   (red, green, blue) = (color / 65_536, color / 256 % 256, color % 256)
   match display {
     :rgb(r, g, b) => [level_of(red, r), level_of(green, g), level_of(blue, b)]

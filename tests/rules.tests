@@ -16,6 +16,15 @@ test "a pixel is the same however its row is split" (_seed: u64) {
 
 test "every pixel is a level next to the true color" (_seed: u64) {
   (scene, x, y) = any_scene(200)
+  expect_true_levels(scene, x, y)
+}
+
+test "translucent stops are filled as over black" (_seed: u64) {
+  (scene, x, y) = any_scene(200)
+  expect_true_levels(scene.with_any_opacities(), x, y)
+}
+
+fn expect_true_levels(scene: Scene, x: Int, y: Int) {
   trace((scene, x, y))
 
   // Stepping along a curve may add 1/32 of a level.
