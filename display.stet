@@ -83,6 +83,22 @@ pub inline fn Layout.pack(self, red: u32, green: u32, blue: u32) -> u32 {
   (red <<% @red_shift) | (green <<% @green_shift) | blue
 }
 
+// The same as `unpack`, for code that runs.
+pub inline fn Layout.level(self, pixel: u32, channel: Channel) -> u32 {
+  claim result == @unpack(pixel, channel)
+
+  (low, high) = match channel {
+    0 => (@red_shift, @bits)
+    1 => (@green_shift, @red_shift)
+    else => (0, @green_shift)
+  }
+
+  (pixel >> low) & ((u32(1) << (high - low)) - 1)
+}
+
+// A pixel without the bits that the display uses.
+pub inline fn Layout.spare_bits(self, pixel: u32) -> u32 { pixel & (u32.max_value() <<% @bits) }
+
 // Levels that fit their channels don't spill into each other, or beyond the pixel.
 pub proof fn Layout.packs_apart(self, red: u32, green: u32, blue: u32) {
   require red <= @top(0), green <= @top(1), blue <= @top(2)

@@ -9,7 +9,7 @@ import ./lanes { Lanes, lane_count, lanes }
 import ./ramp { Segment }
 
 // Bands that are narrower than this many pixels aren't seen as stripes.
-const visible_band = 2.0
+pub const visible_band = 2.0
 
 // Two shades that are truly the same can be this far apart, since each is rounded twice. Opaque
 // ones that differ are further apart.

@@ -346,6 +346,20 @@ pub fn Field.wider_from(self, positions: F64, pixels: F64) -> Reach {
   }
 }
 
+// How many pixels wide one position is. In a sweep, that's at one subpixel from the center.
+pub fn Field.position_width(self) -> F64 {
+  match @shape {
+    :linear(_, _) => 1.0 / F64(subpixels) / F64(@length).sqrt()
+    :radial => 1.0 / F64(subpixels)
+    :sweep(_, _) => tau / F64(turn) / F64(subpixels)
+  }
+}
+
+// How many times as wide as that it is at a pixel.
+pub inline fn Field.widening(self, x: Column, y: Coordinate) -> F32 {
+  if @shape is :sweep(_, _) { F32(@reach(x, y)).sqrt() } else { 1.0 }
+}
+
 fn reach_of(distance: F64) -> Reach { (distance * distance).ceil().to_int_clamped(0, unreachable) }
 
 inline fn offset(pixel: Column, origin: Subpixel) -> Offset {

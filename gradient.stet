@@ -1,10 +1,13 @@
-// Fills runs of pixels with linear, radial and sweeping gradients, dithered where bands would show.
+// Fills runs of pixels with linear, radial and sweeping gradients, or blends those over them, and
+// dithers where bands would show.
 
 pub module
 
 must not panic
 
 import ./angle { Offset, ratios_are_exact }
+import ./band { Judge }
+import ./blend
 import ./curved
 import ./display
 import ./gauge { Gauge }
@@ -31,8 +34,9 @@ pub type BadGeometry = geometry.BadGeometry
 
 pub const max_coordinate = geometry.max_coordinate
 
-// One gradient, prepared for one display. Filling doesn't change it, so runs can come in any order.
-pub type Painter { plan: span.Plan, method: Method }
+// One gradient, prepared for one display. Painting doesn't change it, so runs can come in any
+// order.
+pub type Painter { plan: span.Plan, method: Method, judge: Judge }
   claim @method.suits(@plan)
 
 // The quickest way to paint a gradient. They all give the pixels that `general` does.
@@ -135,7 +139,8 @@ pub fn Painter.new(
   field = geometry.Field(shape)
   plan = span.Plan(field, ramp.Ramp(stops, field.length, spread, target), target)
   method = method_for(plan)
-  Painter { plan, method }
+  judge = Judge(plan)
+  Painter { plan, method, judge }
 }
 
 // What the claims say of a painter.
@@ -157,4 +162,19 @@ pub fn Painter.fill<P: span.Pixel>(self, x: Coordinate, y: Coordinate, edit run:
   claim never allocates
 
   @method.paint(@plan, x, y, edit run)
+}
+
+// Blends the gradient over the pixels that `run` holds, which are as for `fill`. Coverage goes from
+// 0 to 255, and weakens it as opacity does. Bits that the display doesn't use are kept.
+pub fn Painter.blend<P: span.Pixel>(
+  self,
+  x: Coordinate,
+  y: Coordinate,
+  edit run: [P],
+  coverage: u8 = 255,
+) {
+  require @pixel_bits() <= P.bits
+  require x + run.size <= max_coordinate + 1
+
+  blend.paint(@judge, @plan, x, y, coverage, edit run)
 }

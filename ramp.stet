@@ -54,12 +54,14 @@ const fraction_bits = 30
 // A share of a segment, from none of it to all.
 pub type Fraction = Int where 0 <= it <= 1 << fraction_bits
 
-// The positions in start..end, over which the shade moves evenly from `from` to `to`.
+// The positions in start..end, over which the shade and the opacity move evenly.
 pub type Segment {
   pub readonly start: Bound,
   pub readonly end: Bound,
   pub readonly from: Shade,
   pub readonly to: Shade,
+  pub readonly from_opacity: Opacity,
+  pub readonly to_opacity: Opacity,
   // These two divide by the segment's length with two multiplications.
   pub readonly scale: u64,
   pub readonly reciprocal: u64,
@@ -70,14 +72,33 @@ pub type Segment {
   claim 1 << 62 <= (@end - @start) * @scale < 1 << 63
   claim @reciprocal == (1 << (64 + fraction_bits)) / ((@end - @start) * @scale)
 
-fn Segment.new(start: Bound, end: Bound, from: Shade, to: Shade) -> Segment {
+// What lies at one end of a segment.
+pub data Ink { shade: Shade, opacity: Opacity }
+
+internal fn Stop.ink(self, display: Display) -> Ink {
+  Ink { shade: @shade(display), opacity: @opacity }
+}
+
+pub inline fn Segment.first(self) -> Ink { Ink { shade: @from, opacity: @from_opacity } }
+pub inline fn Segment.last(self) -> Ink { Ink { shade: @to, opacity: @to_opacity } }
+
+fn Segment.new(start: Bound, end: Bound, first: Ink, last: Ink) -> Segment {
   require start < end
-  claim result.start == start, result.end == end, result.from == from, result.to == to
+  claim result.start == start, result.end == end, result.first() == first, result.last() == last
   claim never panics
 
   shift = 63 - (end - start).bit_width()
   reciprocal = u64((i128(1) << (64 + fraction_bits)) / ((end - start) << shift))
-  Segment { start, end, from, to, scale: u64(1) << shift, reciprocal }
+  Segment {
+    start,
+    end,
+    from: first.shade,
+    to: last.shade,
+    from_opacity: first.opacity,
+    to_opacity: last.opacity,
+    scale: u64(1) << shift,
+    reciprocal,
+  }
 }
 
 pub inline fn Segment.length(self) -> Int { @end - @start }
@@ -248,7 +269,7 @@ pub spec fn gap_end(stops: [Stop], length: Length, high: Int, gap: Int) -> Int {
   if gap == stops.size { high } else { position_of(stops[gap].at, length) }
 }
 
-// Whether each gap that isn't empty is a segment, with the shades of its own two stops.
+// Whether each gap that isn't empty is a segment, with the inks of its own two stops.
 spec fn has_gaps(
   segments: [Segment],
   stops: [Stop],
@@ -265,8 +286,8 @@ spec fn has_gaps(
       any i in 0..segments.size {
         segments[i].start == gap_start(stops, length, low, gap)
           and segments[i].end == gap_end(stops, length, high, gap)
-          and segments[i].from == stops[max(gap - 1, 0)].shade(display)
-          and segments[i].to == stops[min(gap, stops.size - 1)].shade(display)
+          and segments[i].first() == stops[max(gap - 1, 0)].ink(display)
+          and segments[i].last() == stops[min(gap, stops.size - 1)].ink(display)
       }
     }
   }
@@ -329,15 +350,15 @@ fn with_mirror_image(forward: [Segment], length: Length) -> List<Segment> {
   List.filled_by(2 * forward.size, i => {
     if i < forward.size { return forward[i] }
     segment = forward[2 * forward.size - 1 - i]
-    Segment(2 * length - segment.end, 2 * length - segment.start, segment.to, segment.from)
+    Segment(2 * length - segment.end, 2 * length - segment.start, segment.last(), segment.first())
   })
 }
 
 spec fn Segment.mirrors(self, other: Segment, length: Int) -> Bool {
   @start == 2 * length - other.end
     and @end == 2 * length - other.start
-    and @from == other.to
-    and @to == other.from
+    and @first() == other.last()
+    and @last() == other.first()
 }
 
 // Where a position lies in the gradient itself, once its repeats are taken away.
@@ -471,15 +492,15 @@ fn segments_of(
   claim has_gaps(result, stops, length, low, high, display, stops.size + 1)
   claim never panics
 
-  var segments = List<Segment>(), start = low, from = stops[0].shade(display)
+  var segments = List<Segment>(), start = low, from = stops[0].ink(display)
   segments.reserve(stops.size + 1)
   for i, stop in stops {
     invariant start == gap_start(stops, length, low, i)
-    invariant from == stops[max(i - 1, 0)].shade(display)
+    invariant from == stops[max(i - 1, 0)].ink(display)
     invariant has_gaps(segments, stops, length, low, high, display, i)
     invariant if segments.is_empty() { start == low } else { covers(segments, low, start) }
 
-    (end, to) = (position_of(stop.at, length), stop.shade(display))
+    (end, to) = (position_of(stop.at, length), stop.ink(display))
     proof if i > 0 { positions_keep_order(stops[i - 1].at, stop.at, length) }
     if start < end { segments.push(Segment(start, end, from, to)) }
     (start, from) = (end, to)

@@ -27,7 +27,12 @@ type PixelBits = Int where 8 <= it <= 32
 // A type that a frame buffer keeps its pixels in.
 pub trait Pixel: Plain {
   const bits: PixelBits
+
   from_bits(packed: u32) -> Self uses nothing
+    claim never panics
+    claim terminates
+
+  to_bits(self) -> u32 uses nothing
     claim never panics
     claim terminates
 }
@@ -35,16 +40,19 @@ pub trait Pixel: Plain {
 u8 is Pixel {
   bits = 8
   fn from_bits(packed: u32) -> u8 { u8.wrap(packed) }
+  fn to_bits(self) -> u32 { self }
 }
 
 u16 is Pixel {
   bits = 16
   fn from_bits(packed: u32) -> u16 { u16.wrap(packed) }
+  fn to_bits(self) -> u32 { self }
 }
 
 u32 is Pixel {
   bits = 32
   fn from_bits(packed: u32) -> u32 { packed }
+  fn to_bits(self) -> u32 { self }
 }
 
 // How far a parabola may stray from the true color, in the display's levels.

@@ -3,7 +3,17 @@
 import gradient { Display, Geometry, Painter, Point, Spread, Stop }
 import sim
 
-pub data Scene { stops: List<Stop>, geometry: Geometry, display: Display, spread: Spread = :pad }
+// With a backdrop it's blended, and without one it's filled.
+pub data Scene {
+  stops: List<Stop>,
+  geometry: Geometry,
+  display: Display,
+  spread: Spread = :pad,
+  backdrop: Backdrop? = none,
+}
+
+// What every pixel held, and its coverage.
+pub data Backdrop { pixel: u32, coverage: u8 = 255 }
 
 pub fn point(x: F64, y: F64) -> Point { Point { x, y } }
 
@@ -16,10 +26,17 @@ pub fn translucent(triples: [(F64, Int, Int)]) -> List<Stop> {
 
 // What the package paints.
 pub fn Scene.row(self, x: Int, y: Int, size: Size) -> List<u32> {
-  var run = List.filled(size, u32(0xdead_beef))
-  Painter(@stops, @geometry, @display, @spread).fill(x, y, edit run)
+  var run = List.filled(size, @backdrop?.pixel else 0xdead_beef)
+  if @backdrop is some(backdrop) {
+    @painter().blend(x, y, edit run, backdrop.coverage)
+  } else {
+    @painter().fill(x, y, edit run)
+  }
+
   run
 }
+
+pub fn Scene.painter(self) -> Painter { Painter(@stops, @geometry, @display, @spread) }
 
 pub fn Scene.depths(self) -> List<Int> {
   match @display {
@@ -62,7 +79,12 @@ fn Scene.color_levels(self, color: Int) -> List<F64> {
 
 // The true levels where a stop lies. Those between two stops are on the straight line.
 pub fn Scene.levels_of(self, stop: Stop) -> List<F64> {
-  @color_levels(stop.color).map(level => level * F64(stop.opacity) / 255.0)
+  backdrop = @backdrop else Backdrop { pixel: 0 }
+  strength = F64(stop.opacity) / 255.0 * F64(backdrop.coverage) / 255.0
+  (color, under) = (@color_levels(stop.color), @unpack(backdrop.pixel))
+
+  // It's written so that a color over itself comes out exact.
+  List.filled_by(color.size, c => F64(under[c]) + (color[c] - F64(under[c])) * strength)
 }
 
 fn true_level(value: F64, depth: Int) -> F64 {
@@ -190,6 +212,14 @@ pub fn any_strength() -> Int {
 
 pub fn Scene.with_any_opacities(self) -> Scene {
   Scene { ..self, stops: @stops.map(stop => Stop { ..stop, opacity: any_strength() }) }
+}
+
+// The scene blended over something. It's sometimes left opaque.
+pub fn Scene.over_any_backdrop(self) -> Scene {
+  white = (1 << @depths().sum()) - 1
+  pixel = u32(sim.one_of([0, white, Sim.below(white + 1), Sim.below(white + 1)]))
+  scene = if Sim.below(4) == 0 { self } else { @with_any_opacities() }
+  Scene { ..scene, backdrop: Backdrop { pixel, coverage: u8(any_strength()) } }
 }
 
 // A scene, and the start of a run in it. Most lie near the origin, and some reach the limits.

@@ -24,6 +24,11 @@ test "translucent stops are filled as over black" (_seed: u64) {
   expect_true_levels(scene.with_any_opacities(), x, y)
 }
 
+test "every blended pixel is a level next to the true result" (_seed: u64) {
+  (scene, x, y) = any_scene(200)
+  expect_true_levels(scene.over_any_backdrop(), x, y)
+}
+
 fn expect_true_levels(scene: Scene, x: Int, y: Int) {
   trace((scene, x, y))
 

@@ -1,0 +1,46 @@
+// Blends a gradient over the pixels that a run holds.
+//
+// Each pixel is measured where it lies, and mixed with what's under it. It's dithered only then.
+
+import ./band { Judge, Site, is_dithered }
+import ./display { channels, level_bits }
+import ./dither { threshold }
+import ./geometry { Coordinate, max_coordinate }
+import ./mix { mixed, pulls }
+import ./span { Pixel, Plan }
+
+pub simd fn paint<P: Pixel>(
+  judge: Judge,
+  plan: Plan,
+  x: Coordinate,
+  y: Coordinate,
+  coverage: u8,
+  edit run: [P],
+) {
+  require x + run.size <= max_coordinate + 1
+
+  for k, edit pixel in run {
+    pixel = P.from_bits(blended(judge, plan, x + k, y, pixel.to_bits(), coverage))
+  }
+}
+
+fn blended(
+  judge: Judge,
+  plan: Plan,
+  x: Coordinate,
+  y: Coordinate,
+  old_pixel: u32,
+  coverage: u32,
+) -> u32 {
+  (index, offset) = plan.ramp.place(plan.field.position(x, y))
+  (segment, layout) = (plan.ramp.segments[index], plan.layout)
+  under = channels(c => layout.level(old_pixel, c))
+  site = Site { index, under, coverage, pace: judge.pace_at(plan, x, y) }
+  levels = channels(c => {
+    (from, to) = pulls(segment, c, under[c])
+    level = mixed(from, to, u32(segment.fraction(offset)), under[c], coverage)
+    (level +% threshold(x, y, is_dithered(plan, site, c))) >> level_bits
+  })
+
+  layout.spare_bits(old_pixel) | layout.pack(levels[0], levels[1], levels[2])
+}
