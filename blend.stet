@@ -9,18 +9,34 @@ import ./geometry { Coordinate, max_coordinate }
 import ./mix { mixed, pulls }
 import ./span { Pixel, Plan }
 
+// How much of each pixel of a run is covered, from 0 to 255.
+pub type Coverage = even(u8) | masked([u8])
+
+pub inline fn Coverage.suits(self, size: Size) -> Bool {
+  if self is :masked(mask) { mask.size == size } else { true }
+}
+
+pub inline fn Coverage.at(self, k: Size) -> u8 {
+  require if self is :masked(mask) { k < mask.size }
+
+  match self {
+    :even(all) => all
+    :masked(mask) => mask[k]
+  }
+}
+
 pub simd fn paint<P: Pixel>(
   judge: Judge,
   plan: Plan,
   x: Coordinate,
   y: Coordinate,
-  coverage: u8,
+  coverage: Coverage,
   edit run: [P],
 ) {
-  require x + run.size <= max_coordinate + 1
+  require x + run.size <= max_coordinate + 1, coverage.suits(run.size)
 
   for k, edit pixel in run {
-    pixel = P.from_bits(blended(judge, plan, x + k, y, pixel.to_bits(), coverage))
+    pixel = P.from_bits(blended(judge, plan, x + k, y, pixel.to_bits(), coverage.at(k)))
   }
 }
 

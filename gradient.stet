@@ -176,5 +176,20 @@ pub fn Painter.blend<P: span.Pixel>(
   require @pixel_bits() <= P.bits
   require x + run.size <= max_coordinate + 1
 
-  blend.paint(@judge, @plan, x, y, coverage, edit run)
+  blend.paint(@judge, @plan, x, y, :even(coverage), edit run)
+}
+
+// The same, with a coverage for each pixel.
+pub fn Painter.blend_masked<P: span.Pixel>(
+  self,
+  x: Coordinate,
+  y: Coordinate,
+  edit run: [P],
+  mask: [u8],
+) {
+  require @pixel_bits() <= P.bits
+  require x + run.size <= max_coordinate + 1
+  require mask.size == run.size
+
+  blend.paint(@judge, @plan, x, y, :masked(mask), edit run)
 }

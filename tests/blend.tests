@@ -27,6 +27,13 @@ test "a pixel's strength is its opacity times its coverage" {
   expect run == [0x83; 3]
 }
 
+test "each pixel can have a coverage of its own" {
+  var run = [u8(0x64); 3]
+  Painter(translucent([(0.0, 0xff_ff_ff, 255)]), anywhere, :gray(8))
+    .blend_masked(0, 0, edit run, [0, 51, 255])
+  expect run == [0x64, 0x83, 0xff]
+}
+
 test "opacity has hard edges, and spreads" {
   edge = translucent([(0.5, 0x00_ff_00, 0), (0.5, 0x00_00_ff, 255)])
   (spread, beyond) =
