@@ -3,7 +3,7 @@
 // Each pixel is measured where it lies, and mixed with what's under it. It's dithered only then.
 
 import ./band { Judge, Site, is_dithered }
-import ./display { channels, level_bits }
+import ./display { Layout, channels, level_bits }
 import ./dither { threshold }
 import ./geometry { Coordinate, max_coordinate }
 import ./mix { mixed, pulls }
@@ -23,6 +23,12 @@ pub inline fn Coverage.at(self, k: Size) -> u8 {
     :even(all) => all
     :masked(mask) => mask[k]
   }
+}
+
+pub inline fn Coverage.part(self, from: Size, to: Size) -> Coverage {
+  require from <= to, if self is :masked(mask) { to <= mask.size }
+
+  if self is :masked(mask) { :masked(mask[from..to]) } else { self }
 }
 
 pub simd fn paint<P: Pixel>(
@@ -59,4 +65,14 @@ fn blended(
   })
 
   layout.spare_bits(old_pixel) | layout.pack(levels[0], levels[1], levels[2])
+}
+
+// Gives the filled levels to each pixel that's fully covered.
+pub simd fn cover<P: Pixel>(layout: Layout, filled: [P], coverage: Coverage, edit run: [P]) {
+  require filled.size == run.size, coverage.suits(run.size)
+
+  for k, edit pixel in run {
+    covered = P.from_bits(layout.spare_bits(pixel.to_bits()) | filled[k].to_bits())
+    pixel = if coverage.at(k) == 255 { covered } else { pixel }
+  }
 }

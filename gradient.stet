@@ -7,7 +7,7 @@ must not panic
 
 import ./angle { Offset, ratios_are_exact }
 import ./band { Judge }
-import ./blend
+import ./blend { Coverage }
 import ./curved
 import ./display
 import ./gauge { Gauge }
@@ -36,7 +36,7 @@ pub const max_coordinate = geometry.max_coordinate
 
 // One gradient, prepared for one display. Painting doesn't change it, so runs can come in any
 // order.
-pub type Painter { plan: span.Plan, method: Method, judge: Judge }
+pub type Painter { plan: span.Plan, method: Method, judge: Judge, is_opaque: Bool }
   claim @method.suits(@plan)
 
 // The quickest way to paint a gradient. They all give the pixels that `general` does.
@@ -140,7 +140,7 @@ pub fn Painter.new(
   plan = span.Plan(field, ramp.Ramp(stops, field.length, spread, target), target)
   method = method_for(plan)
   judge = Judge(plan)
-  Painter { plan, method, judge }
+  Painter { plan, method, judge, is_opaque: stops.all(stop => stop.opacity == 255) }
 }
 
 // What the claims say of a painter.
@@ -176,7 +176,7 @@ pub fn Painter.blend<P: span.Pixel>(
   require @pixel_bits() <= P.bits
   require x + run.size <= max_coordinate + 1
 
-  blend.paint(@judge, @plan, x, y, :even(coverage), edit run)
+  @blend_by(x, y, :even(coverage), edit run)
 }
 
 // The same, with a coverage for each pixel.
@@ -191,5 +191,33 @@ pub fn Painter.blend_masked<P: span.Pixel>(
   require x + run.size <= max_coordinate + 1
   require mask.size == run.size
 
-  blend.paint(@judge, @plan, x, y, :masked(mask), edit run)
+  @blend_by(x, y, :masked(mask), edit run)
+}
+
+// An opaque gradient is filled this many pixels at a time, and then copied over the run.
+const piece_size = 256
+
+// A fill's parabolas stray a little from the levels that a blend measures. So where nothing of the
+// old pixel is left, an opaque gradient takes the fill's own.
+inline fn Painter.blend_by<P: span.Pixel>(
+  self,
+  x: Coordinate,
+  y: Coordinate,
+  coverage: Coverage,
+  edit run: [P],
+) {
+  require @pixel_bits() <= P.bits, x + run.size <= max_coordinate + 1, coverage.suits(run.size)
+
+  if not (@is_opaque and coverage is :even(255)) {
+    blend.paint(@judge, @plan, x, y, coverage, edit run)
+  }
+
+  if not @is_opaque or coverage is :even(0..=254) { return }
+  var filled = [P.from_bits(0); piece_size], done: Size = 0
+  while done < run.size {
+    end = min(done + piece_size, run.size)
+    @fill(x + done, y, edit filled[..end - done])
+    blend.cover(@plan.layout, filled[..end - done], coverage.part(done, end), edit run[done..end])
+    done = end
+  }
 }

@@ -81,6 +81,27 @@ test "a pixel is left alone where the gradient is clear or the coverage is 0" (_
   }
 }
 
+test "an opaque glow at full coverage is exactly its fill" (_seed: u64) {
+  painter = glow(Stop { at: 1.0, color: 0x14_1e_50 })
+  var filled = List.filled(320, u16(0)), blended = any_photo(320).pixels.map(bits => u16.wrap(bits))
+  painter.fill(0, 100, edit filled)
+  painter.blend(0, 100, edit blended)
+  expect blended == filled
+}
+
+test "opaque stops give the fill's levels wherever the coverage is full" (_seed: u64) {
+  ((scene, x, y), photo) = (any_scene(600), any_photo(600))
+  trace((scene, x, y))
+  (painter, filled) = (scene.painter(), scene.row(x, y, 600))
+  spare = u32.max_value() <<% painter.pixel_bits()
+  var even = copy photo.pixels
+  painter.blend(x, y, edit even)
+  for k, masked in photo.blended_whole(painter, x, y) {
+    expect even[k] == filled[k] | (photo.pixels[k] & spare)
+    if photo.mask[k] == 255 { expect masked == even[k] }
+  }
+}
+
 test "pixels of each width are blended alike" (_seed: u64) {
   ((scene, x, y), photo) = (any_blend(100), any_photo(100))
   painter = scene.painter()
