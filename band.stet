@@ -7,7 +7,7 @@ import ./display { Channel }
 import ./dither { visible_band }
 import ./geometry { Coordinate }
 import ./mix { one_pull, pulls }
-import ./ramp { Segment }
+import ./ramp { Segment, far }
 import ./span { Plan }
 
 // A height is how far a blend moves a channel, as a difference of pulls times the coverage.
@@ -44,17 +44,135 @@ type Speed = constant | slow | fast
 pub fn is_dithered(plan: Plan, site: Site, channel: Channel) -> Bool {
   proved require site.index < plan.ramp.segments.size
 
-  segment = plan.ramp.segments[site.index]
-  own = speed(segment, site, channel)
+  own = Trace(plan, site, channel).speed(site.index)
   if own is not :constant { return own is :slow }
 
-  others = [speed(segment, site, (channel + 1) % 3), speed(segment, site, (channel + 2) % 3)]
-  others.has(:slow) or not others.has(:fast)
+  next = Trace(plan, site, (channel + 1) % 3).speed(site.index)
+  last = Trace(plan, site, (channel + 2) % 3).speed(site.index)
+  next is :slow or last is :slow or next is :constant and last is :constant
 }
 
-fn speed(segment: Segment, site: Site, c: Channel) -> Speed {
-  (from, to) = pulls(segment, c, site.under[c])
-  height = height_of(from, to, site.coverage)
-  if height == 0.0 { return :constant }
-  if height <= F32(segment.length()) * site.pace { :slow } else { :fast }
+// One channel of the blend along the whole ramp, if every pixel were like this one.
+data Trace { segments: [Segment], channel: Channel, under: u32, coverage: u32, pace: F32 }
+
+inline fn Trace.new(plan: Plan, site: Site, channel: Channel) -> Trace {
+  Trace {
+    segments: plan.ramp.segments,
+    channel,
+    under: site.under[channel],
+    coverage: site.coverage,
+    pace: site.pace,
+  }
+}
+
+// The segments from `first` to `last`, and the least and the most pull in them.
+data Band { first: Size, last: Size, least: i32, most: i32 } where first <= last
+
+inline fn Band.joined(self, other: Band) -> Band {
+  Band {
+    first: min(@first, other.first),
+    last: max(@last, other.last),
+    least: min(@least, other.least),
+    most: max(@most, other.most),
+  }
+}
+
+inline fn Trace.speed(self, index: Size) -> Speed {
+  proved require index < @segments.size
+
+  band = @band_around(index)
+  if @height(band) == 0.0 { return :constant }
+  if @height(band) <= @slow_height(band) { :slow } else { :fast }
+}
+
+// As in a fill, neighbors that together move less than a level are judged together, and a rest goes
+// with the step before it. A fill counts them off from the start of the ramp, which would take too
+// long for each pixel, so here they're gathered from the pixel's own segment outward.
+inline fn Trace.band_around(self, index: Size) -> Band {
+  proved require index < @segments.size
+  claim result.last < @segments.size
+
+  var band = @piece(index)
+  while @height(band) == 0.0 {
+    decreases band.first
+
+    band = band.joined(@before(band) else break)
+  }
+
+  while not @is_sure_to_show(band) {
+    decreases @segments.size - band.last
+
+    wider = band.joined(@after(band) else break)
+    if @height(wider) >= F32(one_height) { break }
+    band = wider
+  }
+
+  var widest = band
+  while not @is_sure_to_show(band) {
+    decreases widest.first
+
+    previous = @before(widest) else return widest
+    widest = widest.joined(previous)
+    if @height(widest) >= F32(one_height) { break }
+    if @height(previous) > 0.0 { band = widest }
+  }
+
+  band
+}
+
+inline fn Trace.piece(self, index: Size) -> Band {
+  proved require index < @segments.size
+
+  (from, to) = @pulls(index)
+  Band { first: index, last: index, least: min(from, to), most: max(from, to) }
+}
+
+// The piece on one side of a band, if the two could be judged together.
+inline fn Trace.before(self, band: Band) -> Band? {
+  proved require band.last < @segments.size
+
+  if band.first == 0 or not @runs_on(band.first - 1) { return none }
+  @if_low(@piece(band.first - 1))
+}
+
+inline fn Trace.after(self, band: Band) -> Band? {
+  proved require band.last < @segments.size
+
+  if band.last + 1 == @segments.size or not @runs_on(band.last) { return none }
+  @if_low(@piece(band.last + 1))
+}
+
+inline fn Trace.if_low(self, piece: Band) -> Band? {
+  if @height(piece) < F32(one_height) { piece } else { none }
+}
+
+// Whether a segment goes on into the next with no hard edge, and neither is padding.
+inline fn Trace.runs_on(self, index: Size) -> Bool {
+  proved require index + 1 < @segments.size
+
+  @segments[index].start != -far
+    and @segments[index + 1].end != far
+    and height_of(@pulls(index).1, @pulls(index + 1).0, @coverage) == 0.0
+}
+
+inline fn Trace.pulls(self, index: Size) -> (i32, i32) {
+  proved require index < @segments.size
+
+  pulls(@segments[index], @channel, @under)
+}
+
+inline fn Trace.height(self, band: Band) -> F32 { height_of(band.least, band.most, @coverage) }
+
+// The most that a band of this width could move, and still be slow.
+inline fn Trace.slow_height(self, band: Band) -> F32 {
+  proved require band.last < @segments.size
+
+  F32(@segments[band.last].end - @segments[band.first].start) * @pace
+}
+
+// Whether it's so wide that no more neighbors could make it fast.
+inline fn Trace.is_sure_to_show(self, band: Band) -> Bool {
+  proved require band.last < @segments.size
+
+  @height(band) > 0.0 and @slow_height(band) >= F32(one_height)
 }

@@ -2,7 +2,7 @@
 
 import gradient { Display, Geometry, Point, Spread, Stop }
 import sim
-import ./model { Scene, any_display, point, stops, translucent }
+import ./model { Backdrop, Scene, any_display, any_strength, point, stops, translucent }
 
 fn across(length: F64, colors: List<Stop>, display: Display) -> Scene {
   Scene { stops: colors, geometry: :linear(point(0.0, 0.0), point(length, 0.0)), display }
@@ -170,11 +170,12 @@ fn Scene.length_at(self, x: F64, y: F64) -> F64 {
 }
 
 // A scene whose bands near the origin are about two pixels wide, or else of any width.
-fn any_banded_scene() -> Scene {
+fn any_banded_scene(is_blended: Bool = false) -> Scene {
   colors =
     List.filled_by(3, _ => Sim.below(1 << 24) & sim.one_of([0xff_ff_ff, 0xff_ff_ff, 0xff_00_ff]))
   second = sim.one_of([colors[1], colors[1], colors[1] | 0x4d00, colors[0]])
-  blank = across(1.0, stops([(0.0, colors[0]), (0.5, second), (1.0, colors[2])]), any_display())
+  filled = across(1.0, stops([(0.0, colors[0]), (0.5, second), (1.0, colors[2])]), any_display())
+  blank = if is_blended { filled.over_any_backdrop() } else { filled }
   channel = Sim.below(blank.depths().size)
   levels = range_of(blank.stops[..2].map(stop => blank.levels_of(stop)[channel]))
   band = sim.one_of([1.9, 2.1, F64(150 + Sim.below(100)) / 100.0, F64(1 + Sim.below(200)) / 10.0])
@@ -203,6 +204,12 @@ fn toward(degrees: F64, distance: F64) -> Point {
 
 test "wide bands are dithered away, and narrow ones get no speckle" (_seed: u64) {
   scene = any_banded_scene()
+  trace(scene)
+  expect_dither_by_band(scene)
+}
+
+test "a blend is dithered by the bands of its result" (_seed: u64) {
+  scene = any_banded_scene(is_blended: true)
   trace(scene)
   expect_dither_by_band(scene)
 }
@@ -271,16 +278,42 @@ fn range_of(levels: [F64]) -> F64 {
 // Stops' levels are multiples of 1/255,000, so this margin only takes up the floats' rounding.
 fn is_within_a_level(levels: [F64]) -> Bool { range_of(levels) < 1.0 - 1e-6 }
 
+// Whether a place in a table lies in a constant stretch, with no step of under a level at its ends.
+fn is_constant_at(levels: [F64], t: F64) -> Bool {
+  at = (t * F64(levels.size - 1)).floor().to_int_clamped(0, levels.size - 2)
+  here = levels[at]
+  ends = [
+    levels[..at].last_where(level => level != here),
+    levels[at..].first_where(level => level != here),
+  ]
+  levels[at + 1] == here
+    and not ends.any(end => end is some(level) and is_within_a_level([here, level]))
+}
+
 test "a wide band is dithered away however many stops lie in it" (_seed: u64) {
-  scene = any_table_scene()
+  expect_no_wide_band(any_table_scene())
+}
+
+test "so is a wide band of a blend, whose opacity may be a table too" (_seed: u64) {
+  scene = any_table_scene().over_any_backdrop()
+  opacities = table_of(any_strength(), any_strength(), scene.stops.size)
+  faded =
+    List.filled_by(opacities.size, i => Stop { ..scene.stops[i], opacity: opacities[i].color })
+  expect_no_wide_band(Scene { ..scene, stops: faded })
+}
+
+fn expect_no_wide_band(scene: Scene) {
   trace(scene)
   all = scene.stops.map(stop => scene.levels_of(stop))
   rows = slid_rows(scene, 8)
   for x in 0..8 {
     near = scene.stops_around(x, 5.0)
     for c, (least, most) in scene.true_levels(x, 0) {
-      changes = range_of(all.map(levels => levels[c])) > 0.0
-      if not changes or not is_within_a_level(near.map(levels => levels[c])) { continue }
+      if not is_within_a_level(near.map(levels => levels[c])) { continue }
+      if least != least.round()
+          and is_constant_at(all.map(levels => levels[c]), scene.place(x, 0).0) {
+        continue
+      }
 
       leeway = if scene.geometry is :linear(_, _) { 1.0 / 128.0 } else { 1.0 / 128.0 + 1.0 / 32.0 }
       mean = rows.map(row => F64(row[x][c])).sum() / 64.0
@@ -302,4 +335,64 @@ test "a table of blues has no bands on a gray display" {
     truth = 0.114 * 255.0 * F64(left + 4) / 1920.0
     expect (F64(total) / 64.0 - truth).abs() < 0.05
   }
+}
+
+fn Scene.over(self, pixel: u32, coverage: u8 = 255) -> Scene {
+  Scene { ..self, backdrop: Backdrop { pixel, coverage } }
+}
+
+// From clear black to opaque black, with each opacity rounded.
+fn scrim_of(count: Int) -> List<Stop> {
+  table_of(0, 0xff, count).map(stop => Stop { at: stop.at, color: 0, opacity: stop.color })
+}
+
+test "a scrim is dithered over the levels that it moves slowly" {
+  // Over level 10, its bands are exactly two pixels wide.
+  (scene, under) = (across(20.0, scrim_of(2), :gray(4)), each(1..16))
+  expect is_speckled(scene.over(u32(under)), 0, 0, 20) == (under <= 10)
+}
+
+test "a fast ramp is dithered where its coverage makes it slow" {
+  scene = across(20.0, stops([(0.0, 0), (1.0, 0xff_ff_ff)]), :gray(4))
+  coverage = each(u8(1), 100, 170, 171, 254, 255)
+  expect is_speckled(scene.over(7, coverage), 0, 0, 20) == (coverage <= 170)
+}
+
+test "a table of opacities is dithered as its two ends would be" {
+  (count, under) = (each(2, 16, 64, 256, 1000), each(1, 5, 9, 11, 15))
+  scene = across(20.0, scrim_of(count), :gray(4)).over(u32(under))
+  expect is_speckled(scene, 0, 0, 20) == (under < 10)
+}
+
+test "coverage can join a table's whole steps into a slow band" {
+  // Blue steps by a level every 25 pixels, in a quarter of a pixel, and green is fast.
+  scene = across(50.0, table_of(0x00_00_41, 0x00_ff_43, 200), :rgb(8, 8, 8)).over(0x10_10_10, 128)
+  for left in 0..42 by 7 { expect has_true_mean(scene, left, 0) }
+  expect is_speckled(scene, 2, 0, 10) and not is_speckled(scene, 1, 0, 50)
+}
+
+test "a blend's constant channel is dithered where one that changes is, or if none does" {
+  (color, is_dithered) =
+    each((0x00_00_0c, true), (0x20_00_0c, true), (0xff_00_0c, false), (0xff_10_0c, true))
+  ramp = table_of(0x00_00_0c, color, each(2, 100))
+  expect is_speckled(across(20.0, ramp, :rgb(5, 6, 5)).over(0xffff, 200), 2, 0, 20) == is_dithered
+}
+
+test "a channel that's constant after a step of over a level gets the nearest, in a fast table" {
+  // Red goes from 218 to 219.14 at the middle, where its color and its opacity both step.
+  colors = table_of(0xda_24_1d, 0xdb_84_93, 256)
+  faded = colors.map(stop => Stop { ..stop, opacity: if stop.at < 0.5 { 255 } else { 254 } })
+  expect not is_speckled(across(30.0, faded, :rgb(8, 8, 8)).over(0xff_ff_ff), 0, 0, 30)
+}
+
+test "a hard edge ends the stretch that a blend is judged across" {
+  // The second ramp moves half a level in half a pixel, and the first one is slow.
+  (edge, at) = (each(0x10, 0x11), 100.25 / 100.75)
+  ramps = translucent([
+    (0.0, 0, 0),
+    (at, 0xff_ff_ff, 0x10),
+    (at, 0xff_ff_ff, edge),
+    (1.0, 0xff_ff_ff, 0x90),
+  ])
+  expect is_speckled(across(100.75, ramps, :gray(1)).over(0), 0, 100, 1) == (edge == 0x10)
 }
