@@ -1,41 +1,42 @@
-// Judges where a blend is dithered.
+// Finds the band that a blended pixel lies in, and whether it's wide enough to need dither.
 //
 // dither.stet does that beforehand for a fill. A blend's bands depend on what's under each pixel,
-// and on its coverage, so they're judged as it's painted.
+// and on its coverage, so they're found as it's painted.
 
-import ./display { Channel }
-import ./dither { visible_band }
-import ./geometry { Coordinate }
-import ./mix { one_pull, pulls }
+import ./display { Channel, level_bits }
+import ./lanes { signed }
 import ./ramp { Segment, far }
 import ./span { Plan }
 
+// A pull is how far a color would move the level under it, at full coverage. It's counted in 255ths
+// of a level, so that an opacity needs no division, with this many bits of fraction.
+const pull_bits = 14
+
+// The pulls at a segment's two ends.
+pub inline fn pulls(segment: Segment, c: Channel, under: u32) -> (i32, i32) {
+  (
+    pull_of(u32(segment.from[c]), u32(segment.from_opacity), under),
+    pull_of(u32(segment.to[c]), u32(segment.to_opacity), under),
+  )
+}
+
+inline fn pull_of(color: u32, opacity: u32, under: u32) -> i32 {
+  signed(color -% (color >> (level_bits - pull_bits)) -% under *% (opacity <<% pull_bits))
+}
+
 // A height is how far a blend moves a channel, as a difference of pulls times the coverage.
-const one_height = 255 * one_pull
+pub const one_height = (255 * 255) << pull_bits
 
 // Two pulls that are truly the same can be this far apart.
 const pull_rounding = 2
 
-inline fn height_of(from: i32, to: i32, coverage: u32) -> F32 {
+pub inline fn height_of(from: i32, to: i32, coverage: u32) -> F32 {
   rise = max(to -% from, from -% to)
   F32(if rise > pull_rounding { rise } else { 0 }) * F32(i32.wrap(coverage))
 }
 
-// What judging needs to know of a gradient, worked out beforehand.
-pub type Judge { pace: F32 }
-
-pub fn Judge.new(plan: Plan) -> Judge {
-  // A band that's exactly wide enough has to count, whichever way the floats round.
-  narrowest = visible_band * 0.999_996
-  Judge { pace: F32(F64(one_height) * plan.field.position_width() / narrowest) }
-}
-
-// The most height for each position that's still slow at a pixel.
-pub inline fn Judge.pace_at(self, plan: Plan, x: Coordinate, y: Coordinate) -> F32 {
-  @pace * plan.field.widening(x, y)
-}
-
-// What one pixel is judged by. `index` is its segment, and `under` has its old levels.
+// What one pixel is judged by. `index` is its segment, and `under` has its old levels. Its pace is
+// the most height for each position that's still slow there.
 pub data Site { index: Size, under: [u32; 3], coverage: u32, pace: F32 }
 
 type Speed = constant | slow | fast

@@ -1,12 +1,10 @@
 // Blends a gradient over the pixels that a run holds.
-//
-// Each pixel is measured where it lies, and mixed with what's under it. It's dithered only then.
 
-import ./band { Judge, Site, is_dithered }
-import ./display { Layout, channels, level_bits }
-import ./dither { threshold }
+import ./batch { Batch, batch_size }
+import ./display { Layout }
 import ./geometry { Coordinate, max_coordinate }
-import ./mix { mixed, pulls }
+import ./judge { Judge }
+import ./lanes { prefetch, prefetch_ahead }
 import ./span { Pixel, Plan }
 
 // How much of each pixel of a run is covered, from 0 to 255.
@@ -41,30 +39,24 @@ pub simd fn paint<P: Pixel>(
 ) {
   require x + run.size <= max_coordinate + 1, coverage.suits(run.size)
 
-  for k, edit pixel in run {
-    pixel = P.from_bits(blended(judge, plan, x + k, y, pixel.to_bits(), coverage.at(k)))
+  prefetch(run)
+  var batch = Batch { y }, done: Size = 0
+  while done < run.size {
+    count = min(run.size - done, batch_size)
+    for i in 0..batch_size by 512 / P.bits { prefetch_ahead(run, done + i) }
+    edit piece = run[done..done + count]
+    batch.x = x + done
+    batch.count = count
+    for k in 0..count { batch.pixels[k] = piece[k].to_bits() }
+    match coverage.part(done, done + count) {
+      :even(all) => for k in 0..count { batch.coverages[k] = all }
+      :masked(mask) => for k in 0..count { batch.coverages[k] = mask[k] }
+    }
+
+    batch.blend(judge, plan)
+    for k in 0..count { piece[k] = P.from_bits(batch.blended[k]) }
+    done += count
   }
-}
-
-fn blended(
-  judge: Judge,
-  plan: Plan,
-  x: Coordinate,
-  y: Coordinate,
-  old_pixel: u32,
-  coverage: u32,
-) -> u32 {
-  (index, offset) = plan.ramp.place(plan.field.position(x, y))
-  (segment, layout) = (plan.ramp.segments[index], plan.layout)
-  under = channels(c => layout.level(old_pixel, c))
-  site = Site { index, under, coverage, pace: judge.pace_at(plan, x, y) }
-  levels = channels(c => {
-    (from, to) = pulls(segment, c, under[c])
-    level = mixed(from, to, u32(segment.fraction(offset)), under[c], coverage)
-    (level +% threshold(x, y, is_dithered(plan, site, c))) >> level_bits
-  })
-
-  layout.spare_bits(old_pixel) | layout.pack(levels[0], levels[1], levels[2])
 }
 
 // Gives the filled levels to each pixel that's fully covered.

@@ -93,11 +93,13 @@ pub inline fn Layout.level(self, pixel: u32, channel: Channel) -> u32 {
     else => (0, @green_shift)
   }
 
-  (pixel >> low) & ((u32(1) << (high - low)) - 1)
+  (pixel & ~(u32.max_value() <<% (high & 31))) >> low
 }
 
 // A pixel without the bits that the display uses.
-pub inline fn Layout.spare_bits(self, pixel: u32) -> u32 { pixel & (u32.max_value() <<% @bits) }
+pub inline fn Layout.spare_bits(self, pixel: u32) -> u32 {
+  pixel & (u32.max_value() <<% (@bits & 31))
+}
 
 // Levels that fit their channels don't spill into each other, or beyond the pixel.
 pub proof fn Layout.packs_apart(self, red: u32, green: u32, blue: u32) {

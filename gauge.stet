@@ -188,7 +188,7 @@ pub inline fn Gauge.measure(self, across: Lanes, down: Offset) -> Sample {
   claim result.is_measured(self, down)
   claim never panics
 
-  positions = @positions(across, down)
+  positions = positions_of(@shape, across, down)
   @sample(across, positions, @wrap(positions))
 }
 
@@ -201,7 +201,7 @@ pub inline fn Gauge.measure_two(self, one: Lanes, other: Lanes, down: Offset) ->
   claim result.1.is_measured(self, down)
   claim never panics
 
-  (first, second) = (@positions(one, down), @positions(other, down))
+  (first, second) = (positions_of(@shape, one, down), positions_of(@shape, other, down))
   (first_wrapped, second_wrapped) = (@wrap(first), @wrap(second))
   (@sample(one, first, first_wrapped), @sample(other, second, second_wrapped))
 }
@@ -284,10 +284,11 @@ pub inline fn Gauge.dither(
   sums
 }
 
-inline fn Gauge.positions(self, across: Lanes, down: Offset) -> Lanes {
-  claim every k in 0..lane_count { @is_position(across[k], down, result[k]) }
+// Where 16 points of a radial or sweeping gradient lie along it.
+pub inline fn positions_of(shape: Shape, across: Lanes, down: Offset) -> Lanes {
+  claim every k in 0..lane_count { is_position(shape, across[k], down, result[k]) }
 
-  :sweep(start, is_clockwise) = @shape else return distances(across, down)
+  :sweep(start, is_clockwise) = shape else return distances(across, down)
   angles = angles_of(across, down)
   swept = if is_clockwise {
     lanes(k => angles[k] -% u32(start))

@@ -355,11 +355,6 @@ pub fn Field.position_width(self) -> F64 {
   }
 }
 
-// How many times as wide as that it is at a pixel.
-pub inline fn Field.widening(self, x: Column, y: Coordinate) -> F32 {
-  if @shape is :sweep(_, _) { F32(@reach(x, y)).sqrt() } else { 1.0 }
-}
-
 fn reach_of(distance: F64) -> Reach { (distance * distance).ceil().to_int_clamped(0, unreachable) }
 
 inline fn offset(pixel: Column, origin: Subpixel) -> Offset {

@@ -6,12 +6,12 @@ pub module
 must not panic
 
 import ./angle { Offset, ratios_are_exact }
-import ./band { Judge }
 import ./blend { Coverage }
 import ./curved
 import ./display
 import ./gauge { Gauge }
 import ./geometry
+import ./judge { Judge }
 import ./lanes { lane_count }
 import ./linear { Slant }
 import ./pixel { is_painted }

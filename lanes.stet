@@ -10,11 +10,18 @@ import ./span { Pixel }
 pub const lane_count = 16
 
 pub type Lanes = [u32; lane_count]
+pub type Floats = [F32; lane_count]
 
 pub inline fn lanes(value_in: fn(Lane16) -> u32) -> Lanes {
   claim every k in 0..lane_count { result[k] == value_in(k) }
 
   var values = [u32(0); lane_count]
+  for k in 0..lane_count { values[k] = value_in(k) }
+  values
+}
+
+pub inline fn floats(value_in: fn(Lane16) -> F32) -> Floats {
+  var values = [F32(0.0); lane_count]
   for k in 0..lane_count { values[k] = value_in(k) }
   values
 }

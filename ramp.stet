@@ -8,6 +8,7 @@ part proofs/ramp
 import ./display {
   Channel, Color, Display, Layout, Level, Opacity, Shade, channels, layout_of, one_level, shade_of,
 }
+import ./lanes { high_product }
 import ./numbers { modulo, modulo_is, quotient, quotient_is_close, size_of }
 
 // A color, and where it lies, from 0 at the gradient's start to 1 at its end.
@@ -111,6 +112,12 @@ pub inline fn Segment.fraction(self, offset: Int) -> Fraction {
 
   proof @fraction_is_close(offset)
   Int((u64(offset) * @scale).mul_high(@reciprocal))
+}
+
+// Nearly the same, in 32 bits, for a lane whose offset may be nonsense.
+pub inline fn Segment.lane_fraction(self, offset: Int) -> u32 {
+  upper = u32.wrap((u64.wrap(offset) <<% (@scale.trailing_zeros() & 63)) >> 31)
+  high_product(upper, u32.wrap(@reciprocal >> 1))
 }
 
 pub spec fn Segment.fraction_at(self, offset: Int) -> Int {

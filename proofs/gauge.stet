@@ -343,10 +343,10 @@ pub proof fn has_short_sides(plan: Plan, x: Int, y: Coordinate) {
   sides_are_short(across, down)
 }
 
-// What `positions` finds for one point.
-spec fn Gauge.is_position(self, across: u32, down: Offset, found: u32) -> Bool {
+// What `positions_of` finds for one point.
+pub spec fn is_position(shape: Shape, across: u32, down: Offset, found: u32) -> Bool {
   opaque
-  :sweep(start, is_clockwise) = @shape else return is_distance(across, down, found)
+  :sweep(start, is_clockwise) = shape else return is_distance(across, down, found)
   angle = angle_at(signed(across), down)
   not ratios_are_exact()
     or size_of(signed(across)) >= 1 << 20
@@ -381,7 +381,7 @@ pub proof fn Gauge.wraps_exactly(self, plan: Plan, position: u32) {
 pub spec fn Sample.is_measured(self, gauge: Gauge, down: Offset) -> Bool {
   opaque
   every k in 0..lane_count {
-    gauge.is_position(@across[k], down, @positions[k])
+    is_position(gauge.shape, @across[k], down, @positions[k])
       and @is_of(gauge, k, gauge.wrapping(@positions[k]))
   }
 }
@@ -415,7 +415,7 @@ pub proof fn Sample.measures(self, gauge: Gauge, plan: Plan, k: Lane16, x: Int, 
   gauge.wraps_as_ramp(plan)
   has_short_sides(plan, x, y)
   prove @positions[k] == plan.field.position_at(x, y) by {
-    unfold gauge.is_position(@across[k], down, @positions[k])
+    unfold is_position(gauge.shape, @across[k], down, @positions[k])
   }
 
   gauge.wraps_exactly(plan, @positions[k])

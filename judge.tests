@@ -1,0 +1,102 @@
+import sim
+import ./geometry { Geometry }
+import ./mix { mixed }
+import ./ramp { Ramp, Spread, Stop }
+import ./tests/model { Backdrop, Scene, any_display, any_scene, any_strength, point }
+
+fn plan_of(scene: Scene) -> Plan {
+  field = Field(scene.geometry)
+  Plan(field, Ramp(scene.stops, field.length, scene.spread, scene.display), scene.display)
+}
+
+fn Judge.site(self, plan: Plan, x: Int, y: Int, backdrop: Backdrop) -> Site {
+  Site {
+    index: plan.ramp.locate(plan.field.position(x, y)).index,
+    under: channels(c => plan.layout.level(backdrop.pixel, c)),
+    coverage: backdrop.coverage,
+    pace: @paces(plan.field, x, y)[0],
+  }
+}
+
+// The plain version, which blends one pixel, and always looks for its bands.
+fn Judge.plain_pixel(self, plan: Plan, x: Int, y: Int, backdrop: Backdrop) -> u32 {
+  site = @site(plan, x, y, backdrop)
+  segment = plan.ramp.segments[site.index]
+  fraction = segment.lane_fraction(plan.ramp.place(plan.field.position(x, y)).1)
+  levels = channels(c => {
+    level = mixed(segment, c, fraction, site.coverage, site.under[c])
+    (level + threshold(x, y, is_dithered(plan, site, c))) >> level_bits
+  })
+
+  plan.layout.pack(levels[0], levels[1], levels[2])
+}
+
+// Each of its channels, and its opacity, wanders by steps of its own size and rests between them.
+fn any_table(count: Int) -> List<Stop> {
+  var values = List.filled_by(4, _ => any_strength())
+  habits = List.filled_by(4, _ => (sim.one_of([0, 1, 1, 3, 40]), sim.one_of([1, 2, 6, 30])))
+  List.filled_by(count, i => {
+    for c, (step, rarity) in habits {
+      if Sim.below(rarity) == 0 {
+        values[c] = (values[c] + step * sim.one_of([1, 1, -1])).clamp(0, 255)
+      }
+    }
+
+    color = (values[0] << 16) | (values[1] << 8) | values[2]
+    Stop { at: F64(i) / F64(count - 1), color, opacity: values[3] }
+  })
+}
+
+test "the shortcuts give every pixel what its bands do" (_seed: u64) {
+  (drawn, left, row) = any_scene(150)
+  (center, length) = (point(70.0, 0.0), F64(1 + Sim.below(200)))
+  table = Scene {
+    ..drawn,
+    stops: any_table(2 + Sim.below(120)),
+    geometry: sim.one_of([
+      Geometry.linear(center, point(70.0 + length, 9.0)),
+      :radial(center, length),
+      :sweep(center, 0.0, length),
+    ]),
+  }
+
+  (scene, x, y) = sim.one_of([(drawn.with_any_opacities(), left, row), (table, 0, Sim.below(40))])
+  trace((scene, x, y))
+  (plan, painter) = (plan_of(scene), scene.painter())
+  judge = Judge(plan)
+  under = List.filled_by(150, _ => u32(Sim.below(1 << painter.pixel_bits())))
+  mask = List.filled_by(150, _ => u8(any_strength()))
+  var run = copy under
+  painter.blend_masked(x, y, edit run, mask)
+  for k, pixel in run {
+    if mask[k] == 255 and scene.stops.all(stop => stop.opacity == 255) {
+      expect pixel == scene.row(x + k, y, 1)[0]
+    } else {
+      expect pixel
+        == judge.plain_pixel(plan, x + k, y, Backdrop { pixel: under[k], coverage: mask[k] })
+    }
+  }
+}
+
+test "over black, a table whose stops are two pixels apart is judged just as its fill is" (
+  _seed: u64,
+) {
+  count = 2 + Sim.below(60)
+  radius = F64(count - 1) * F64(201 + Sim.below(300)) / 100.0
+  scene = Scene {
+    stops: any_table(count),
+    geometry: :radial(point(0.0, 0.5), radius),
+    display: any_display(),
+    spread: sim.one_of(Spread.all),
+  }
+
+  trace(scene)
+  plan = plan_of(scene)
+  judge = Judge(plan)
+  for x in 0..10 * count by 2 {
+    site = judge.site(plan, x, 0, Backdrop { pixel: 0 })
+    for c, reach in plan.styles[site.index].dither_from {
+      expect is_dithered(plan, site, c) == (reach == 0)
+    }
+  }
+}
