@@ -35,6 +35,60 @@ pub inline fn height_of(from: i32, to: i32, coverage: u32) -> F32 {
   F32(if rise > pull_rounding { rise } else { 0 }) * F32(i32.wrap(coverage))
 }
 
+// The segments from `first` to `last`.
+pub data Span { first: Size, last: Size }
+
+// For each segment and channel, the rest that it lies in, or else just itself. In a rest, neither
+// the channel nor the opacity changes. A table can have thousands of stops in one, so it's crossed
+// whole.
+pub type Rests { spans: List<[Span; 3]> }
+
+pub fn Rests.new(segments: [Segment]) -> Rests {
+  var spans = List.filled_by(segments.size, i => [Span { first: i, last: i }; 3])
+  for c in 0..3 {
+    for i in 1..segments.size {
+      if rests_into(segments[i - 1], segments[i], c) { spans[i][c].first = spans[i - 1][c].first }
+    }
+
+    for i in reverse 1..segments.size {
+      if spans[i][c].first < i { spans[i - 1][c].last = spans[i][c].last }
+    }
+  }
+
+  Rests { spans }
+}
+
+inline fn rests_into(segment: Segment, next: Segment, c: Channel) -> Bool {
+  segment.runs_into(next, c)
+    and segment.to_opacity == next.from_opacity
+    and is_still(segment, c)
+    and is_still(next, c)
+}
+
+inline fn is_still(segment: Segment, c: Channel) -> Bool {
+  segment.from[c] == segment.to[c] and segment.from_opacity == segment.to_opacity
+}
+
+// The segments around one in which all three channels rest, or else just that one.
+inline fn Rests.shared(self, index: Size) -> Span {
+  [red, green, blue] = @spans[index]
+  Span {
+    first: max(red.first, max(green.first, blue.first)),
+    last: min(red.last, min(green.last, blue.last)),
+  }
+}
+
+// The least width of any band that holds a segment, unless that moves a whole level by itself. Such
+// a band has the rest that the segment lies in, or that follows it.
+pub fn Rests.least_width(self, segments: [Segment], index: Size) -> Int {
+  (segment, own) = (segments[index], @shared(index))
+  is_followed = segments.get(index + 1) is some(next)
+    and segment.to_opacity == next.from_opacity
+    and [0, 1, 2].all(c => segment.runs_into(next, c) and is_still(next, c))
+  last = if is_followed { @shared(index + 1).last } else { index }
+  segments[last].end - segments[own.first].start
+}
+
 // What one pixel is judged by. `index` is its segment, and `under` has its old levels. Its pace is
 // the most height for each position that's still slow there.
 pub data Site { index: Size, under: [u32; 3], coverage: u32, pace: F32 }
@@ -42,23 +96,31 @@ pub data Site { index: Size, under: [u32; 3], coverage: u32, pace: F32 }
 type Speed = constant | slow | fast
 
 // A constant channel is dithered where one that changes is, or if none does.
-pub fn is_dithered(plan: Plan, site: Site, channel: Channel) -> Bool {
+pub fn is_dithered(plan: Plan, rests: Rests, site: Site, channel: Channel) -> Bool {
   proved require site.index < plan.ramp.segments.size
 
-  own = Trace(plan, site, channel).speed(site.index)
+  own = Trace(plan, rests, site, channel).speed(site.index)
   if own is not :constant { return own is :slow }
 
-  next = Trace(plan, site, (channel + 1) % 3).speed(site.index)
-  last = Trace(plan, site, (channel + 2) % 3).speed(site.index)
+  next = Trace(plan, rests, site, (channel + 1) % 3).speed(site.index)
+  last = Trace(plan, rests, site, (channel + 2) % 3).speed(site.index)
   next is :slow or last is :slow or next is :constant and last is :constant
 }
 
 // One channel of the blend along the whole ramp, if every pixel were like this one.
-data Trace { segments: [Segment], channel: Channel, under: u32, coverage: u32, pace: F32 }
+data Trace {
+  segments: [Segment],
+  rests: [[Span; 3]],
+  channel: Channel,
+  under: u32,
+  coverage: u32,
+  pace: F32,
+}
 
-inline fn Trace.new(plan: Plan, site: Site, channel: Channel) -> Trace {
+inline fn Trace.new(plan: Plan, rests: Rests, site: Site, channel: Channel) -> Trace {
   Trace {
     segments: plan.ramp.segments,
+    rests: rests.spans,
     channel,
     under: site.under[channel],
     coverage: site.coverage,
@@ -121,11 +183,12 @@ inline fn Trace.band_around(self, index: Size) -> Band {
   band
 }
 
+// One segment, or the whole rest that it lies in.
 inline fn Trace.piece(self, index: Size) -> Band {
   proved require index < @segments.size
 
-  (from, to) = @pulls(index)
-  Band { first: index, last: index, least: min(from, to), most: max(from, to) }
+  ((from, to), span) = (@pulls(index), @rests[index][@channel])
+  Band { first: span.first, last: span.last, least: min(from, to), most: max(from, to) }
 }
 
 // The piece on one side of a band, if the two could be judged together.

@@ -39,11 +39,11 @@ pub fn Batch.blend(edit self, judge: Judge, plan: Plan) {
   var stretch = plan.ramp.locate(@positions[0]), done: Count = 0
   while done < @count {
     stretch = plan.ramp.locate_near(stretch, @positions[done])
-    smooth_from = judge.smooth_from[stretch.index]
+    smooth_from = judge.limits[stretch.index].smooth_from
     done = if @paces[done] >= smooth_from {
       @blend_smooth(plan, stretch, smooth_from, done)
     } else {
-      @blend_judged(plan, stretch, smooth_from, done)
+      @blend_judged(judge, plan, stretch, smooth_from, done)
     }
   }
 }
@@ -94,6 +94,7 @@ simd fn Batch.blend_smooth(
 // The same for up to 16 that aren't sure to be.
 simd fn Batch.blend_judged(
   edit self,
+  judge: Judge,
   plan: Plan,
   stretch: Stretch,
   smooth_from: F32,
@@ -110,7 +111,7 @@ simd fn Batch.blend_judged(
   }
 
   levels = @levels(plan.ramp.segments[stretch.index], stretch, sites.under, at)
-  @put(plan, at, sites.dither(plan, levels))
+  @put(plan, at, sites.dither(judge, plan, levels))
   at + sites.count
 }
 

@@ -2,7 +2,7 @@
 // asked about the rest.
 
 import masks
-import ./band { Site, height_of, is_dithered, one_height, pulls }
+import ./band { Rests, Site, height_of, is_dithered, one_height, pulls }
 import ./display { Layout, channels, level_bits, one_level }
 import ./dither { lane_thresholds, threshold, visible_band }
 import ./geometry { Column, Coordinate, Field }
@@ -13,8 +13,14 @@ import ./span { Plan }
 // What judging needs to know of a gradient, worked out beforehand.
 pub type Judge {
   pace: F32,  // In a sweep, this is at one subpixel from the center.
-  // For each segment, the least pace at which it's dithered whatever lies under it.
-  pub readonly smooth_from: List<F32>,
+  rests: Rests,
+  pub readonly limits: List<Limits>,  // For each segment.
+}
+
+// The least paces at which a segment's bands are wide enough to show.
+pub data Limits {
+  wide_from: F32,    // Where it moves a channel by less than a level.
+  smooth_from: F32,  // Whatever lies under it.
 }
 
 pub fn Judge.new(plan: Plan) -> Judge {
@@ -22,16 +28,25 @@ pub fn Judge.new(plan: Plan) -> Judge {
   narrowest = visible_band * 0.999_996
   pace = F32(F64(one_height) * plan.field.position_width() / narrowest)
 
-  // No band is steeper than the steepest segment. One that's wide enough is no steeper than itself.
   segments = plan.ramp.segments
-  var smooth_from = segments.map(segment => highest(segment, plan.layout) / F32(segment.length()))
-  var steepest = F32(0.0)
-  for slope in smooth_from { steepest = max(steepest, slope) }
-  for i, edit slope in smooth_from {
-    slope = min(max(slope, F32(one_height) / F32(segments[i].length())), steepest)
+  rests = Rests(segments)
+  var limits = List<Limits>(), steepest = F32(0.0)
+  limits.reserve(segments.size)
+  for i, segment in segments {
+    height = highest(segment, plan.layout)
+    slope = height / F32(segment.length())
+    wide_from = F32(one_height) / F32(rests.least_width(segments, i))
+    limits.push(Limits {
+      wide_from,
+      smooth_from: if height < F32(one_height) { wide_from } else { slope },
+    })
+
+    steepest = max(steepest, slope)
   }
 
-  Judge { pace, smooth_from }
+  // No band is steeper than the steepest segment.
+  for edit limit in limits { limit.smooth_from = min(limit.smooth_from, steepest) }
+  Judge { pace, rests, limits }
 }
 
 // The most that a segment can move any channel, which is over black or over white.
@@ -75,10 +90,10 @@ inline fn Sites.at(self, k: masks.Lane16) -> Site {
 }
 
 // Adds its threshold to each level that's dithered, and a half to the others.
-pub inline fn Sites.dither(self, plan: Plan, levels: [Lanes; 3]) -> [Lanes; 3] {
+pub inline fn Sites.dither(self, judge: Judge, plan: Plan, levels: [Lanes; 3]) -> [Lanes; 3] {
   proved require @index < plan.ramp.segments.size
 
-  segment = plan.ramp.segments[@index]
+  (segment, wide_from) = (plan.ramp.segments[@index], judge.limits[@index].wide_from)
   var heights = [floats(_ => 0.0); 3]
   for c in 0..3 {
     heights[c] = floats(k => {
@@ -94,12 +109,13 @@ pub inline fn Sites.dither(self, plan: Plan, levels: [Lanes; 3]) -> [Lanes; 3] {
   for c in 0..3 {
     dithered = lanes(k => levels[c][k] +% added[k])
     nearest = lanes(k => levels[c][k] +% u32(one_level / 2))
-    sums[c] = lanes(k => if heights[c][k] <= slow_heights[k] { dithered[k] } else { nearest[k] })
+    sums[c] =
+      lanes(k => if is_slow(heights[c][k], slow_heights[k]) { dithered[k] } else { nearest[k] })
 
     // Most pixels get the same level either way, and needn't be asked about.
     doubts[c] = masks.bitmask_x16(k => {
       matters = dithered[k] >> level_bits != nearest[k] >> level_bits
-      matters & (not is_plain(heights[c][k], tallest[k], slow_heights[k]))
+      matters & (not is_plain(heights[c][k], tallest[k], slow_heights[k], @paces[k] >= wide_from))
     })
   }
 
@@ -107,16 +123,20 @@ pub inline fn Sites.dither(self, plan: Plan, levels: [Lanes; 3]) -> [Lanes; 3] {
   for c in 0..3 {
     for k in 0..@count {
       if (doubts[c] >> k) & 1 == 0 { continue }
-      sums[c][k] = levels[c][k] +% threshold(@x + k, @y, is_dithered(plan, @at(k), c))
+      sums[c][k] = levels[c][k] +% threshold(@x + k, @y, is_dithered(plan, judge.rests, @at(k), c))
     }
   }
 
   sums
 }
 
-// Whether a channel's own segment settles its dither, as it would its whole band. `tallest` is the
-// greatest of the three channels' heights.
-inline fn is_plain(height: F32, tallest: F32, slow_height: F32) -> Bool {
-  is_wide = slow_height >= F32(one_height)
-  (height >= F32(one_height)) | (is_wide & ((height > 0.0) | (tallest <= slow_height)))
+// Whether a channel's own segment settles its dither, as it would its whole band. If it's constant
+// there, it does so unless another channel is fast.
+inline fn is_plain(height: F32, tallest: F32, slow_height: F32, is_wide: Bool) -> Bool {
+  (height >= F32(one_height)) | (is_wide & ((height > 0.0) | is_slow(tallest, slow_height)))
+}
+
+// What it then says.
+inline fn is_slow(height: F32, slow_height: F32) -> Bool {
+  (height < F32(one_height)) | (height <= slow_height)
 }

@@ -25,7 +25,7 @@ fn Judge.plain_pixel(self, plan: Plan, x: Int, y: Int, backdrop: Backdrop) -> u3
   fraction = segment.lane_fraction(plan.ramp.place(plan.field.position(x, y)).1)
   levels = channels(c => {
     level = mixed(segment, c, fraction, site.coverage, site.under[c])
-    (level + threshold(x, y, is_dithered(plan, site, c))) >> level_bits
+    (level + threshold(x, y, is_dithered(plan, @rests, site, c))) >> level_bits
   })
 
   plan.layout.pack(levels[0], levels[1], levels[2])
@@ -96,7 +96,7 @@ test "over black, a table whose stops are two pixels apart is judged just as its
   for x in 0..10 * count by 2 {
     site = judge.site(plan, x, 0, Backdrop { pixel: 0 })
     for c, reach in plan.styles[site.index].dither_from {
-      expect is_dithered(plan, site, c) == (reach == 0)
+      expect is_dithered(plan, judge.rests, site, c) == (reach == 0)
     }
   }
 }

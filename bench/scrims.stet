@@ -94,6 +94,7 @@ fn main() {
   photo.time("vignette, 16 stops", eased(16), :radial(center, 1100.0))
   photo.time("vignette, 256 stops", eased(256), :radial(center, 1100.0))
   photo.time("vertical, a stop in each row", eased(1081), down)
+  photo.time("slanted, 2,000 stops", eased(2000), diagonal)
   photo.time("radial, far from its center", scrim, :radial(Point { x: -9000.0, y: 0.0 }, 12_000.0))
   photo.time("opaque", opaque, diagonal)
   photo.time("opaque, masked", opaque, diagonal, is_masked: true)
