@@ -41,16 +41,32 @@ pub data Span { first: Size, last: Size }
 // For each segment and channel, the rest that it lies in, or else just itself. In a rest, neither
 // the channel nor the opacity changes. A table can have thousands of stops in one, so it's crossed
 // whole.
-pub type Rests { spans: List<[Span; 3]> }
+pub type Rests { pub readonly spans: List<[Span; 3]> }
+  claim are_around(@spans)
+
+spec fn are_around(spans: [[Span; 3]]) -> Bool {
+  every i in 0..spans.size {
+    every c in 0..3 { spans[i][c].first <= i <= spans[i][c].last < spans.size }
+  }
+}
 
 pub fn Rests.new(segments: [Segment]) -> Rests {
+  claim result.spans.size == segments.size
+  claim never panics
+
   var spans = List.filled_by(segments.size, i => [Span { first: i, last: i }; 3])
   for c in 0..3 {
+    invariant are_around(spans)
+
     for i in 1..segments.size {
+      invariant are_around(spans)
+
       if rests_into(segments[i - 1], segments[i], c) { spans[i][c].first = spans[i - 1][c].first }
     }
 
     for i in reverse 1..segments.size {
+      invariant are_around(spans)
+
       if spans[i][c].first < i { spans[i - 1][c].last = spans[i][c].last }
     }
   }
@@ -71,6 +87,8 @@ inline fn is_still(segment: Segment, c: Channel) -> Bool {
 
 // The segments around one in which all three channels rest, or else just that one.
 inline fn Rests.shared(self, index: Size) -> Span {
+  proved require index < @spans.size
+
   [red, green, blue] = @spans[index]
   Span {
     first: max(red.first, max(green.first, blue.first)),
@@ -81,6 +99,8 @@ inline fn Rests.shared(self, index: Size) -> Span {
 // The least width of any band that holds a segment, unless that moves a whole level by itself. Such
 // a band has the rest that the segment lies in, or that follows it.
 pub fn Rests.least_width(self, segments: [Segment], index: Size) -> Int {
+  proved require index < segments.size, segments.size == @spans.size
+
   (segment, own) = (segments[index], @shared(index))
   is_followed = segments.get(index + 1) is some(next)
     and segment.to_opacity == next.from_opacity
@@ -97,7 +117,9 @@ type Speed = constant | slow | fast
 
 // A constant channel is dithered where one that changes is, or if none does.
 pub fn is_dithered(plan: Plan, rests: Rests, site: Site, channel: Channel) -> Bool {
-  proved require site.index < plan.ramp.segments.size
+  proved require site.index < plan.ramp.segments.size, rests.spans.size == plan.ramp.segments.size
+  claim never panics
+  claim terminates
 
   own = Trace(plan, rests, site, channel).speed(site.index)
   if own is not :constant { return own is :slow }
@@ -108,19 +130,22 @@ pub fn is_dithered(plan: Plan, rests: Rests, site: Site, channel: Channel) -> Bo
 }
 
 // One channel of the blend along the whole ramp, if every pixel were like this one.
-data Trace {
+type Trace {
   segments: [Segment],
-  rests: [[Span; 3]],
+  rests: read Rests,
   channel: Channel,
   under: u32,
   coverage: u32,
   pace: F32,
 }
+  claim @rests.spans.size == @segments.size
 
 inline fn Trace.new(plan: Plan, rests: Rests, site: Site, channel: Channel) -> Trace {
+  proved require rests.spans.size == plan.ramp.segments.size
+
   Trace {
     segments: plan.ramp.segments,
-    rests: rests.spans,
+    rests,
     channel,
     under: site.under[channel],
     coverage: site.coverage,
@@ -157,12 +182,14 @@ inline fn Trace.band_around(self, index: Size) -> Band {
 
   var band = @piece(index)
   while @height(band) == 0.0 {
+    invariant band.last < @segments.size
     decreases band.first
 
     band = band.joined(@before(band) else break)
   }
 
   while not @is_sure_to_show(band) {
+    invariant band.last < @segments.size
     decreases @segments.size - band.last
 
     wider = band.joined(@after(band) else break)
@@ -172,6 +199,7 @@ inline fn Trace.band_around(self, index: Size) -> Band {
 
   var widest = band
   while not @is_sure_to_show(band) {
+    invariant band.last < @segments.size, widest.last < @segments.size
     decreases widest.first
 
     previous = @before(widest) else return widest
@@ -187,7 +215,7 @@ inline fn Trace.band_around(self, index: Size) -> Band {
 inline fn Trace.piece(self, index: Size) -> Band {
   proved require index < @segments.size
 
-  ((from, to), span) = (@pulls(index), @rests[index][@channel])
+  ((from, to), span) = (@pulls(index), @rests.spans[index][@channel])
   Band { first: span.first, last: span.last, least: min(from, to), most: max(from, to) }
 }
 

@@ -37,11 +37,15 @@ pub simd fn paint<P: Pixel>(
   coverage: Coverage,
   edit run: [P],
 ) {
-  require x + run.size <= max_coordinate + 1, coverage.suits(run.size)
+  proved require judge.suits(plan), x + run.size <= max_coordinate + 1, coverage.suits(run.size)
+  claim never panics
+  claim terminates
 
   prefetch(run)
   var batch = Batch { y }, done: Size = 0
   while done < run.size {
+    decreases run.size - done
+
     count = min(run.size - done, batch_size)
     for i in 0..batch_size by 512 / P.bits { prefetch_ahead(run, done + i) }
     edit piece = run[done..done + count]
@@ -62,6 +66,8 @@ pub simd fn paint<P: Pixel>(
 // Gives the filled levels to each pixel that's fully covered.
 pub simd fn cover<P: Pixel>(layout: Layout, filled: [P], coverage: Coverage, edit run: [P]) {
   require filled.size == run.size, coverage.suits(run.size)
+  claim never panics
+  claim terminates
 
   for k, edit pixel in run {
     covered = P.from_bits(layout.spare_bits(pixel.to_bits()) | filled[k].to_bits())

@@ -37,7 +37,7 @@ pub const max_coordinate = geometry.max_coordinate
 // One gradient, prepared for one display. Painting doesn't change it, so runs can come in any
 // order.
 pub type Painter { plan: span.Plan, method: Method, judge: Judge, is_opaque: Bool }
-  claim @method.suits(@plan)
+  claim @method.suits(@plan), @judge.suits(@plan)
 
 // The quickest way to paint a gradient. They all give the pixels that `general` does.
 type Method =
@@ -175,6 +175,9 @@ pub fn Painter.blend<P: span.Pixel>(
 ) {
   require @pixel_bits() <= P.bits
   require x + run.size <= max_coordinate + 1
+  claim never panics
+  claim terminates
+  claim never allocates
 
   @blend_by(x, y, :even(coverage), edit run)
 }
@@ -190,6 +193,9 @@ pub fn Painter.blend_masked<P: span.Pixel>(
   require @pixel_bits() <= P.bits
   require x + run.size <= max_coordinate + 1
   require mask.size == run.size
+  claim never panics
+  claim terminates
+  claim never allocates
 
   @blend_by(x, y, :masked(mask), edit run)
 }
@@ -206,7 +212,11 @@ inline fn Painter.blend_by<P: span.Pixel>(
   coverage: Coverage,
   edit run: [P],
 ) {
-  require @pixel_bits() <= P.bits, x + run.size <= max_coordinate + 1, coverage.suits(run.size)
+  proved require @pixel_bits() <= P.bits,
+    x + run.size <= max_coordinate + 1,
+    coverage.suits(run.size)
+  claim never panics
+  claim terminates
 
   if not (@is_opaque and coverage is :even(255)) {
     blend.paint(@judge, @plan, x, y, coverage, edit run)
@@ -215,6 +225,8 @@ inline fn Painter.blend_by<P: span.Pixel>(
   if not @is_opaque or coverage is :even(0..=254) { return }
   var filled = [P.from_bits(0); piece_size], done: Size = 0
   while done < run.size {
+    decreases run.size - done
+
     end = min(done + piece_size, run.size)
     @fill(x + done, y, edit filled[..end - done])
     blend.cover(@plan.layout, filled[..end - done], coverage.part(done, end), edit run[done..end])

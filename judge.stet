@@ -17,6 +17,10 @@ pub type Judge {
   pub readonly limits: List<Limits>,  // For each segment.
 }
 
+pub spec fn Judge.suits(self, plan: Plan) -> Bool {
+  @rests.spans.size == plan.ramp.segments.size and @limits.size == plan.ramp.segments.size
+}
+
 // The least paces at which a segment's bands are wide enough to show.
 pub data Limits {
   wide_from: F32,    // Where it moves a channel by less than a level.
@@ -24,6 +28,9 @@ pub data Limits {
 }
 
 pub fn Judge.new(plan: Plan) -> Judge {
+  claim result.suits(plan)
+  claim never panics
+
   // A band that's exactly wide enough has to count, whichever way the floats round.
   narrowest = visible_band * 0.999_996
   pace = F32(F64(one_height) * plan.field.position_width() / narrowest)
@@ -91,7 +98,7 @@ inline fn Sites.at(self, k: masks.Lane16) -> Site {
 
 // Adds its threshold to each level that's dithered, and a half to the others.
 pub inline fn Sites.dither(self, judge: Judge, plan: Plan, levels: [Lanes; 3]) -> [Lanes; 3] {
-  proved require @index < plan.ramp.segments.size
+  proved require judge.suits(plan), @index < plan.ramp.segments.size
 
   (segment, wide_from) = (plan.ramp.segments[@index], judge.limits[@index].wide_from)
   var heights = [floats(_ => 0.0); 3]

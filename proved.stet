@@ -67,6 +67,28 @@ pub fn fill_each_type(
   }
 }
 
+// These calls have the blends proved for each type.
+pub fn blend_each_type(
+  painter: Painter,
+  x: Coordinate,
+  y: Coordinate,
+  mask: [u8],
+  coverage: u8,
+  edit narrow: [u8],
+  edit middle: [u16],
+  edit wide: [u32],
+) {
+  require narrow.size == mask.size, middle.size == mask.size, wide.size == mask.size
+  require x + mask.size <= max_coordinate + 1, painter.pixel_bits() <= 8
+
+  painter.blend(x, y, edit narrow, coverage)
+  painter.blend(x, y, edit middle, coverage)
+  painter.blend(x, y, edit wide, coverage)
+  painter.blend_masked(x, y, edit narrow, mask)
+  painter.blend_masked(x, y, edit middle, mask)
+  painter.blend_masked(x, y, edit wide, mask)
+}
+
 // Rules 2, 3 and 5, for every pixel of any run.
 pub fn prepare_and_fill(
   stops: [Stop],

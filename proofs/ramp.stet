@@ -143,7 +143,7 @@ pub proof fn Ramp.has_one_before(self, start: Int, index: Int) {
   }
 }
 
-// A position between two stops lies in a segment that has those two shades.
+// A position between two stops lies in a segment that has those two inks.
 pub proof fn Ramp.has_shades_of_gap(
   self,
   stops: [Stop],
@@ -156,18 +156,20 @@ pub proof fn Ramp.has_shades_of_gap(
   require @follows(stops, length, spread, display), 0 <= gap <= stops.size
   require is_in_gap(position, stops, length, spread, gap)
 
-  spec before = stops[max(gap - 1, 0)].shade(display)
-  spec after = stops[min(gap, stops.size - 1)].shade(display)
+  spec before = stops[max(gap - 1, 0)].ink(display)
+  spec after = stops[min(gap, stops.size - 1)].ink(display)
   spec segment = @segment_at(position)
-  claim segment.from == before and segment.to == after
-    or segment.from == after and segment.to == before
+  claim segment.first() == before and segment.last() == after
+    or segment.first() == after and segment.last() == before
 
   (low, high) = if spread is :pad { (-far, far) } else { (0, length) }
   (start, end) = (gap_start(stops, length, low, gap), gap_end(stops, length, high, gap))
   prove start <= folded(position, length, spread) < end
-  prove @segments.any(s => s.start == start and s.end == end and s.from == before and s.to == after)
+  prove @segments.any(
+    s => s.start == start and s.end == end and s.first() == before and s.last() == after
+  )
   index = @segments.find_where(
-    s => s.start == start and s.end == end and s.from == before and s.to == after
+    s => s.start == start and s.end == end and s.first() == before and s.last() == after
   ) else 0
   if @wrapped(position) == folded(position, length, spread) {
     @is_found(position, index)
@@ -191,16 +193,18 @@ pub proof fn Ramp.has_line_of_gap(
   require @follows(stops, length, spread, display), 0 < gap < stops.size
   require is_in_gap(position, stops, length, spread, gap)
 
-  spec (before, after) = (stops[gap - 1].shade(display), stops[gap].shade(display))
+  spec (before, after) = (stops[gap - 1].ink(display), stops[gap].ink(display))
   spec (start, end) = (gap_start(stops, length, 0, gap), gap_end(stops, length, 0, gap))
   claim @segment_at(position).length() == end - start
   claim @segment_at(position).error(c, @offset_at(position), level)
-    == (level - before[c]) * (end - start)
-      - (after[c] - before[c]) * (place_of(position, length, spread) - start)
+    == (level - before.shade[c]) * (end - start)
+      - (after.shade[c] - before.shade[c]) * (place_of(position, length, spread) - start)
 
-  prove @segments.any(s => s.start == start and s.end == end and s.from == before and s.to == after)
+  prove @segments.any(
+    s => s.start == start and s.end == end and s.first() == before and s.last() == after
+  )
   index = @segments.find_where(
-    s => s.start == start and s.end == end and s.from == before and s.to == after
+    s => s.start == start and s.end == end and s.first() == before and s.last() == after
   ) else 0
   if @wrapped(position) == folded(position, length, spread) {
     @is_found(position, index)
@@ -208,6 +212,6 @@ pub proof fn Ramp.has_line_of_gap(
   } else {
     @is_found(position, @segments.size - 1 - index)
     prove @offset_at(position) == end - place_of(position, length, spread)
-    prove @segment_at(position).from == after, @segment_at(position).to == before
+    prove @segment_at(position).first() == after, @segment_at(position).last() == before
   }
 }
