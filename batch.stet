@@ -131,6 +131,7 @@ simd fn Batch.blend_judged(
   proved require judge.suits(plan),
     @starts_piece(plan, stretch, at),
     not (@paces[at] >= smooth_from)
+  proved require identical(smooth_from, judge.limits[stretch.index].smooth_from)
   claim at < result <= @count
   claim never panics
   claim terminates

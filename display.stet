@@ -85,7 +85,7 @@ pub inline fn Layout.pack(self, red: u32, green: u32, blue: u32) -> u32 {
 
 // The same as `unpack`, for code that runs.
 pub inline fn Layout.level(self, pixel: u32, channel: Channel) -> u32 {
-  claim result == @unpack(pixel, channel)
+  claim result == @unpack(pixel, channel), result <= @top(channel)
 
   (low, high) = match channel {
     0 => (@red_shift, @bits)
@@ -108,6 +108,15 @@ pub proof fn Layout.packs_apart(self, red: u32, green: u32, blue: u32) {
   spec pixel = @pack(red, green, blue)
   claim @unpack(pixel, 0) == red, @unpack(pixel, 1) == green, @unpack(pixel, 2) == blue
   claim pixel < 1 << @bits
+}
+
+// A pixel's spare bits and its levels keep out of each other's way.
+pub proof fn Layout.joins_apart(self, pixel: u32, levels: u32) {
+  require levels < 1 << @bits
+
+  spec joined = @spare_bits(pixel) | levels
+  claim @spare_bits(joined) == @spare_bits(pixel)
+  claim every c in 0..3 { @unpack(joined, c) == @unpack(levels, c) }
 }
 
 pub fn shade_of(color: Color, display: Display) -> Shade {

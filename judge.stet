@@ -1,12 +1,14 @@
 // Dithers a blend, 16 pixels at a time. Most are settled by their own segment, and band.stet is
 // asked about the rest.
 
-import masks
+import masks { Lane16 }
+import ./angle { Offset }
 import ./band { Rests, Site, height_of, is_dithered, one_height, pulls }
-import ./display { Layout, channels, level_bits, one_level }
-import ./dither { lane_thresholds, threshold, visible_band }
-import ./geometry { Column, Coordinate, Field }
+import ./display { Channel, Layout, channels, level_bits, one_level }
+import ./dither { lane_thresholds, threshold, threshold_at, visible_band }
+import ./geometry { Column, Coordinate, Field, max_column }
 import ./lanes { Floats, Lanes, floats, lane_count, lanes, signed }
+import ./numbers { wrapped }
 import ./ramp { Segment }
 import ./span { Plan }
 
@@ -61,19 +63,62 @@ fn highest(segment: Segment, layout: Layout) -> F32 {
   var most = F32(0.0)
   for c in 0..3 {
     for under in [0, layout.level(u32.max_value(), c)] {
-      (from, to) = pulls(segment, c, under)
-      most = max(most, height_of(from, to, 255))
+      most = max(most, own_height(segment, c, under, 255))
     }
   }
 
   most
 }
 
+pub spec fn Judge.pace_at(self, field: Field, x: Column, y: Coordinate) -> F32 {
+  opaque
+  if field.shape is not :sweep(_, _) { return @pace }
+  @pace * distance(wrapped(field.across(x)), field.down(y))
+}
+
+inline fn distance(across: u32, down: Offset) -> F32 {
+  (F32(signed(across)) * F32(signed(across)) + F32(down) * F32(down)).sqrt()
+}
+
+// Whether a channel of a pixel is dithered.
+pub spec fn Judge.dithers(self, plan: Plan, site: Site, c: Channel) -> Bool {
+  opaque
+  if not @suits(plan) or site.index >= plan.ramp.segments.size { return false }
+  (segment, limits) = (plan.ramp.segments[site.index], @limits[site.index])
+  if site.pace >= limits.smooth_from { return true }
+
+  heights = [
+    own_height(segment, 0, site.under[0], site.coverage),
+    own_height(segment, 1, site.under[1], site.coverage),
+    own_height(segment, 2, site.under[2], site.coverage),
+  ]
+  (tallest, slow_height) =
+    (max(heights[0], max(heights[1], heights[2])), F32(segment.length()) * site.pace)
+  if is_plain(heights[c], tallest, slow_height, site.pace >= limits.wide_from) {
+    is_slow(heights[c], slow_height)
+  } else {
+    is_dithered(plan, @rests, site, c)
+  }
+}
+
+pub proof fn Judge.dithers_smooth(self, plan: Plan, site: Site, c: Channel) {
+  require @suits(plan), site.index < @limits.size, site.pace >= @limits[site.index].smooth_from
+  claim @dithers(plan, site, c)
+}
+
+inline fn own_height(segment: Segment, c: Channel, under: u32, coverage: u32) -> F32 {
+  (from, to) = pulls(segment, c, under)
+  height_of(from, to, coverage)
+}
+
 // The paces of 16 pixels, from column x onward.
 pub inline fn Judge.paces(self, field: Field, x: Column, y: Coordinate) -> Floats {
+  require x + lane_count <= max_column
+  claim every k in 0..lane_count { identical(result[k], @pace_at(field, x + k, y)) }
+
   if field.shape is not :sweep(_, _) { return floats(_ => @pace) }
-  (across, down) = (field.lanes_across(x, 1), F32(field.down(y)))
-  floats(k => @pace * (F32(signed(across[k])) * F32(signed(across[k])) + down * down).sqrt())
+  (across, down) = (field.lanes_across(x, 1), field.down(y))
+  floats(k => @pace * distance(across[k], down))
 }
 
 // Sixteen pixels from column x onward, of which the first `count` lie in the segment at `index`.
@@ -87,7 +132,7 @@ pub data Sites {
   paces: Floats,
 }
 
-inline fn Sites.at(self, k: masks.Lane16) -> Site {
+pub inline fn Sites.at(self, k: Lane16) -> Site {
   Site {
     index: @index,
     under: channels(c => @under[c][k]),
@@ -99,14 +144,21 @@ inline fn Sites.at(self, k: masks.Lane16) -> Site {
 // Adds its threshold to each level that's dithered, and a half to the others.
 pub inline fn Sites.dither(self, judge: Judge, plan: Plan, levels: [Lanes; 3]) -> [Lanes; 3] {
   proved require judge.suits(plan), @index < plan.ramp.segments.size
+  proved require every k in 0..@count { not (@paces[k] >= judge.limits[@index].smooth_from) }
+  claim every c in 0..3 {
+    every k in 0..@count { @is_right(judge, plan, c, k, levels[c][k], result[c][k]) }
+  }
 
   (segment, wide_from) = (plan.ramp.segments[@index], judge.limits[@index].wide_from)
   var heights = [floats(_ => 0.0); 3]
   for c in 0..3 {
-    heights[c] = floats(k => {
-      (from, to) = pulls(segment, c, @under[c][k])
-      height_of(from, to, @coverages[k])
-    })
+    invariant every b in 0..c {
+      every k in 0..lane_count {
+        identical(heights[b][k], own_height(segment, b, @under[b][k], @coverages[k]))
+      }
+    }
+
+    heights[c] = floats(k => own_height(segment, c, @under[c][k], @coverages[k]))
   }
 
   slow_heights = floats(k => F32(segment.length()) * @paces[k])
@@ -114,6 +166,16 @@ pub inline fn Sites.dither(self, judge: Judge, plan: Plan, levels: [Lanes; 3]) -
   added = lane_thresholds(@x, @y, true)
   var sums = [lanes(_ => 0); 3], doubts = [u16(0); 3]
   for c in 0..3 {
+    invariant every b in 0..c {
+      every k in 0..@count { (doubts[b] >> k) & 1 == 0 or @is_in_doubt(judge, plan, b, k) }
+    }
+
+    invariant every b in 0..c {
+      every k in 0..@count {
+        (doubts[b] >> k) & 1 != 0 or @is_right(judge, plan, b, k, levels[b][k], sums[b][k])
+      }
+    }
+
     dithered = lanes(k => levels[c][k] +% added[k])
     nearest = lanes(k => levels[c][k] +% u32(one_level / 2))
     sums[c] =
@@ -124,17 +186,61 @@ pub inline fn Sites.dither(self, judge: Judge, plan: Plan, levels: [Lanes; 3]) -
       matters = dithered[k] >> level_bits != nearest[k] >> level_bits
       matters & (not is_plain(heights[c][k], tallest[k], slow_heights[k], @paces[k] >= wide_from))
     })
+
+    prove every k in 0..@count {
+      if (doubts[c] >> k) & 1 == 0 {
+        @is_right(judge, plan, c, k, levels[c][k], sums[c][k])
+      } else {
+        @is_in_doubt(judge, plan, c, k)
+      }
+    } by {
+      unfold judge.dithers(plan, @at(k), c)
+    }
   }
 
   if doubts[0] | doubts[1] | doubts[2] == 0 { return sums }
   for c in 0..3 {
+    invariant every b in 0..3 {
+      every j in 0..@count {
+        b >= c and (doubts[b] >> j) & 1 != 0
+          or @is_right(judge, plan, b, j, levels[b][j], sums[b][j])
+      }
+    }
+
     for k in 0..@count {
+      invariant every b in 0..3 {
+        every j in 0..@count {
+          (b > c or b == c and j >= k) and (doubts[b] >> j) & 1 != 0
+            or @is_right(judge, plan, b, j, levels[b][j], sums[b][j])
+        }
+      }
+
       if (doubts[c] >> k) & 1 == 0 { continue }
       sums[c][k] = levels[c][k] +% threshold(@x + k, @y, is_dithered(plan, judge.rests, @at(k), c))
     }
   }
 
   sums
+}
+
+// Whether a lane's sum has the whole level that it should.
+pub spec fn Sites.is_right(
+  self,
+  judge: Judge,
+  plan: Plan,
+  c: Channel,
+  k: Lane16,
+  level: u32,
+  sum: u32,
+) -> Bool {
+  sum >> level_bits
+    == (level +% threshold_at(@x + k, @y, judge.dithers(plan, @at(k), c))) >> level_bits
+}
+
+spec fn Sites.is_in_doubt(self, judge: Judge, plan: Plan, c: Channel, k: Lane16) -> Bool {
+  require judge.suits(plan), @index < plan.ramp.segments.size
+
+  judge.dithers(plan, @at(k), c) == is_dithered(plan, judge.rests, @at(k), c)
 }
 
 // Whether a channel's own segment settles its dither, as it would its whole band. If it's constant

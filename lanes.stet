@@ -21,6 +21,8 @@ pub inline fn lanes(value_in: fn(Lane16) -> u32) -> Lanes {
 }
 
 pub inline fn floats(value_in: fn(Lane16) -> F32) -> Floats {
+  claim every k in 0..lane_count { identical(result[k], value_in(k)) }
+
   var values = [F32(0.0); lane_count]
   for k in 0..lane_count { values[k] = value_in(k) }
   values

@@ -2,9 +2,12 @@
 //
 // This runs in lanes, which is why its arithmetic wraps.
 
+part proofs/mix
+
 import ./display { Channel, level_bits, one_level }
 import ./lanes { high_product, signed }
-import ./ramp { Segment }
+import ./numbers { size_of }
+import ./ramp { Ink, Segment }
 
 // The bits of fraction that an opacity has between stops.
 const opacity_bits = 20

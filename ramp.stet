@@ -76,7 +76,16 @@ pub type Segment {
 // What lies at one end of a segment.
 pub data Ink { shade: Shade, opacity: Opacity }
 
+// Whether its shade is no brighter than its opacity allows.
+pub spec fn Ink.fits(self, layout: Layout) -> Bool {
+  opaque
+  every c in 0..3 { 255 * @shade[c] <= layout.top(c) * one_level * @opacity }
+}
+
 internal fn Stop.ink(self, display: Display) -> Ink {
+  claim result.shade == @shade(display), result.opacity == @opacity
+  claim result.fits(layout_of(display))
+
   Ink { shade: @shade(display), opacity: @opacity }
 }
 
@@ -258,6 +267,8 @@ spec fn all_fit(segments: [Segment], layout: Layout, length: Int) -> Bool {
   every i in 0..segments.size {
     layout.holds(segments[i].from)
       and layout.holds(segments[i].to)
+      and segments[i].first().fits(layout)
+      and segments[i].last().fits(layout)
       and (segments[i].from == segments[i].to
         or 0 <= segments[i].start and segments[i].length() <= length)
   }

@@ -215,3 +215,33 @@ pub proof fn Ramp.has_line_of_gap(
     prove @segment_at(position).first() == after, @segment_at(position).last() == before
   }
 }
+
+// A lane's fraction falls short of the true one by no more than 4 parts in 2^30.
+pub proof fn Segment.lane_fraction_is_close(self, offset: Int) {
+  require 0 <= offset < @length()
+  claim @lane_fraction(offset) < 1 << fraction_bits
+  claim 0 <= (offset << fraction_bits) - @lane_fraction(offset) * @length() <= 4 * @length()
+
+  @fraction_is_close(offset)
+  shift = 63 - @length().bit_width()
+  shift_is_scale(u64(offset), @scale, shift)
+  prove @reciprocal <= 1 << 32
+  prove @lane_fraction(offset) == (((offset * @scale) >> 31) * (@reciprocal >> 1)) >> 32
+  halves_are_close(offset * @scale, @reciprocal, @fraction_at(offset), @lane_fraction(offset))
+  mul_monotonic(@lane_fraction(offset), @fraction_at(offset), @length())
+  mul_monotonic(@fraction_at(offset) - 2, @lane_fraction(offset), @length())
+}
+
+proof fn shift_is_scale(offset: u64, scale: u64, shift: Int) {
+  require 0 <= shift < 63, scale == 1 << shift, offset * scale < 1 << 63
+  claim offset <<% (scale.trailing_zeros() & 63) == offset * scale
+
+  cases shift
+}
+
+proof fn halves_are_close(scaled: Int, reciprocal: Int, exact: Int, rough: Int) {
+  require 0 <= scaled < 1 << 63, 0 <= reciprocal <= 1 << 32
+  require exact == scaled * reciprocal / (1 << 64),
+    rough == ((scaled >> 31) * (reciprocal >> 1)) >> 32
+  claim exact - 2 <= rough <= exact
+}
