@@ -2,9 +2,14 @@
 //
 // Each pixel is measured where it lies, and mixed with what's under it. It's dithered only then.
 
+part proofs/batch
+
 import masks
-import ./dither { lane_thresholds }
-import ./gauge { positions_of, range }
+import ./band { Site }
+import ./blended { blended_at, blended_level, packs_as_blend, site_at }
+import ./display { Channel, Layout, level_bits }
+import ./dither { lane_thresholds, threshold_at }
+import ./gauge { is_proved, position_is_exact, positions_of, range }
 import ./geometry { Coordinate, Field, max_coordinate, subpixels }
 import ./judge { Judge, Sites }
 import ./lanes { Lanes, added_lanes, floats, lane_count, lanes }
@@ -35,86 +40,122 @@ pub data Batch {
 
 pub fn Batch.blend(edit self, judge: Judge, plan: Plan) {
   proved require judge.suits(plan), @count > 0, @x + @count <= max_coordinate + 1
+  claim if is_proved(plan) and @has_coverages() { @has_blended(judge, plan, @count) }
   claim never panics
   claim terminates
 
-  @measure(judge, plan.field)
+  @measure(judge, plan)
   var stretch = plan.ramp.locate(@positions[0]), done: Count = 0
   while done < @count {
-    invariant plan.ramp.is_stretch(stretch), @x == old @x, @count == old @count
+    invariant plan.ramp.is_stretch(stretch), @x == old @x, @count == old @count, done <= @count
+    invariant if is_proved(plan) and @has_coverages() {
+      @is_ready(judge, plan) and @has_blended(judge, plan, done)
+    }
+
     decreases @count - done
 
     stretch = plan.ramp.locate_near(stretch, @positions[done])
-    smooth_from = judge.limits[stretch.index].smooth_from
-    done = if @paces[done] >= smooth_from {
-      @blend_smooth(plan, stretch, smooth_from, done)
+    done = if @paces[done] >= judge.limits[stretch.index].smooth_from {
+      @blend_smooth(judge, plan, stretch, done)
     } else {
-      @blend_judged(judge, plan, stretch, smooth_from, done)
+      @blend_judged(judge, plan, stretch, done)
     }
   }
 }
 
-simd fn Batch.measure(edit self, judge: Judge, field: Field) {
+simd fn Batch.measure(edit self, judge: Judge, plan: Plan) {
   proved require @x + @count <= max_coordinate + 1
+  claim if is_proved(plan) { @is_placed(plan.field, @count) }
+  claim @is_paced(judge, plan.field, @count)
   claim never panics
   claim terminates
 
-  (x, y, count) = (@x, @y, @count)
+  (field, x, y, count) = (plan.field, @x, @y, @count)
   if field.shape is :linear(axis_x, axis_y) {
     var position = field.along(axis_x, axis_y, x, y)
     for k in 0..count {
-      invariant position == field.position_at(x + k, y)
+      invariant position == field.position_at(x + k, y), @is_placed(field, k)
 
       proof field.moves_evenly(axis_x, axis_y, x + k, x + k + 1, y)
       @positions[k] = position
       position += axis_x * subpixels
     }
   } else if field.reaches(x, x + batch_size, y).1 <= range * range {
-    for at in 0..count by lane_count {
+    var at: Size = 0
+    while at < count {
+      invariant at % lane_count == 0, if is_proved(plan) { @is_placed(field, min(at, count)) }
+
       found = positions_of(field.shape, field.lanes_across(x + at, 1), field.down(y))
+      prove every k in 0..lane_count {
+        not is_proved(plan) or found[k] == field.position_at(x + at + k, y)
+      } by {
+        field.reach_is_between(x, x + at + k, x + batch_size, y)
+        if is_proved(plan) { position_is_exact(plan, x + at + k, y, found[k]) }
+      }
+
       for k in 0..lane_count { @positions[at + k] = found[k] }
+      at += lane_count
     }
   } else {
     for k in 0..count { @positions[k] = field.position(x + k, y) }
   }
 
-  for at in 0..count by lane_count {
-    paces = judge.paces(field, x + at, y)
-    for k in 0..lane_count { @paces[at + k] = paces[k] }
-  }
-}
+  var paced: Size = 0
+  while paced < count {
+    invariant paced % lane_count == 0, @is_paced(judge, field, min(paced, count))
 
-spec fn Batch.starts_piece(self, plan: Plan, stretch: Stretch, first: Count) -> Bool {
-  @x + @count <= max_coordinate + 1
-    and first < @count
-    and plan.ramp.is_stretch(stretch)
-    and stretch.has(@positions[first])
+    paces = judge.paces(field, x + paced, y)
+    for k in 0..lane_count { @paces[paced + k] = paces[k] }
+    paced += lane_count
+  }
 }
 
 // Blends pixels from `first` onward, while they lie in a stretch and are sure to be dithered.
 // Returns where it stopped.
 simd fn Batch.blend_smooth(
   edit self,
+  judge: Judge,
   plan: Plan,
   stretch: Stretch,
-  smooth_from: F32,
   first: Count,
 ) -> Count {
-  proved require @starts_piece(plan, stretch, first), @paces[first] >= smooth_from
+  proved require judge.suits(plan), @starts_piece(plan, stretch, first)
+  proved require @paces[first] >= judge.limits[stretch.index].smooth_from
   claim first < result <= @count
+  claim if @is_ready(judge, plan) and (old self).has_blended(judge, plan, first) {
+    @has_blended(judge, plan, result)
+  }
+
   claim never panics
   claim terminates
 
+  spec is_covered = @is_ready(judge, plan) and @has_blended(judge, plan, first)
   (segment, count) = (plan.ramp.segments[stretch.index], @count)
+  smooth_from = judge.limits[stretch.index].smooth_from
   added = lane_thresholds(@x + first, @y, true)
   var at = first
   loop {
-    invariant first <= at < count, @positions == old @positions, identical(@paces, old @paces)
+    invariant first <= at < count, (at - first) % lane_count == 0
+    invariant if is_covered { @has_blended(judge, plan, at) }
     decreases count - at
 
-    @put(plan, at, added_lanes(@levels(segment, stretch, @under(plan, at), at), [added; 3]))
-    size = @count_alike(stretch, smooth_from, true, at)
-    if size < lane_count or at + lane_count >= count { return min(at + size, count) }
+    under = @under(plan.layout, at)
+    sums = added_lanes(@levels(plan.layout, segment, stretch.start, under, at), [added; 3])
+    @put(plan, at, sums)
+    size = min(@count_alike(stretch, smooth_from, true, at), count - at)
+    prove every k in 0..size {
+      not is_covered
+        or @blended[at + k]
+          == blended_at(judge, plan, @x + at + k, @y, @pixels[at + k], @coverages[at + k])
+    } by {
+      prove (@x + at + k) & 7 == (@x + first + k) & 7
+      judge.dithers_smooth(plan, @site(plan.layout, stretch.index, at + k))
+      if is_covered {
+        @gives_pixel(judge, plan, stretch, at + k, [sums[0][k], sums[1][k], sums[2][k]])
+      }
+    }
+
+    if size < lane_count or at + lane_count == count { return at + size }
     at += lane_count
   }
 }
@@ -125,30 +166,45 @@ simd fn Batch.blend_judged(
   judge: Judge,
   plan: Plan,
   stretch: Stretch,
-  smooth_from: F32,
-  at: Count,
+  first: Count,
 ) -> Count {
-  proved require judge.suits(plan),
-    @starts_piece(plan, stretch, at),
-    not (@paces[at] >= smooth_from)
-  proved require identical(smooth_from, judge.limits[stretch.index].smooth_from)
-  claim at < result <= @count
+  proved require judge.suits(plan), @starts_piece(plan, stretch, first)
+  proved require not (@paces[first] >= judge.limits[stretch.index].smooth_from)
+  claim first < result <= @count
+  claim if @is_ready(judge, plan) and (old self).has_blended(judge, plan, first) {
+    @has_blended(judge, plan, result)
+  }
+
   claim never panics
   claim terminates
 
+  smooth_from = judge.limits[stretch.index].smooth_from
   sites = Sites {
-    x: @x + at,
+    x: @x + first,
     y: @y,
     index: stretch.index,
-    count: min(@count_alike(stretch, smooth_from, false, at), @count - at),
-    under: @under(plan, at),
-    coverages: lanes(k => @coverages[at + k]),
-    paces: floats(k => @paces[at + k]),
+    count: min(@count_alike(stretch, smooth_from, false, first), @count - first),
+    under: @under(plan.layout, first),
+    coverages: lanes(k => @coverages[first + k]),
+    paces: floats(k => @paces[first + k]),
   }
 
-  levels = @levels(plan.ramp.segments[stretch.index], stretch, sites.under, at)
-  @put(plan, at, sites.dither(judge, plan, levels))
-  at + sites.count
+  levels =
+    @levels(plan.layout, plan.ramp.segments[stretch.index], stretch.start, sites.under, first)
+  sums = sites.dither(judge, plan, levels)
+  @put(plan, first, sums)
+  prove every k in 0..sites.count {
+    not @is_ready(judge, plan)
+      or @blended[first + k]
+        == blended_at(judge, plan, @x + first + k, @y, @pixels[first + k], @coverages[first + k])
+  } by {
+    prove identical(sites.at(k), @site(plan.layout, stretch.index, first + k))
+    if @is_ready(judge, plan) {
+      @gives_pixel(judge, plan, stretch, first + k, [sums[0][k], sums[1][k], sums[2][k]])
+    }
+  }
+
+  first + sites.count
 }
 
 // How many in a row, of the next 16 pixels, lie in a stretch and are smooth or else aren't.
@@ -170,34 +226,42 @@ inline fn Batch.count_alike(
   (outside | unlike).trailing_zeros()
 }
 
-spec fn Batch.is_alike(self, stretch: Stretch, smooth_from: F32, is_smooth: Bool, k: Int) -> Bool {
-  require 0 <= k < room
-
-  stretch.has(@positions[k]) and (@paces[k] >= smooth_from) == is_smooth
-}
-
 // The old levels of the next 16 pixels.
-inline fn Batch.under(self, plan: Plan, at: Count) -> [Lanes; 3] {
-  var levels = [lanes(_ => 0); 3]
-  for c in 0..3 {
-    levels[c] = lanes(k => plan.layout.level(@pixels[at + k], c))
-  }
+inline fn Batch.under(self, layout: Layout, at: Count) -> [Lanes; 3] {
+  claim @has_under(layout, at, result)
 
+  var levels = [lanes(_ => 0); 3]
+  for c in 0..3 { levels[c] = lanes(k => layout.level(@pixels[at + k], c)) }
   levels
 }
 
-// Their blended levels, as far as they lie in a stretch of this segment.
+// Their blended levels, as far as they lie in a segment that starts at this position.
 inline fn Batch.levels(
   self,
+  _layout: Layout,
   segment: Segment,
-  stretch: Stretch,
+  start: Int,
   under: [Lanes; 3],
   at: Count,
 ) -> [Lanes; 3] {
-  fractions = lanes(k => segment.lane_fraction(@positions[at + k] -% stretch.start))
+  proved require @has_under(_layout, at, under)
+  claim every c in 0..3 {
+    every k in 0..lane_count { result[c][k] == @level(_layout, segment, start, c, at + k) }
+  }
+
+  fractions = lanes(k => segment.lane_fraction(@positions[at + k] -% start))
   var levels = [lanes(_ => 0); 3]
   for c in 0..3 {
+    invariant every b in 0..c {
+      every k in 0..lane_count { levels[b][k] == @level(_layout, segment, start, b, at + k) }
+    }
+
     levels[c] = lanes(k => mixed(segment, c, fractions[k], @coverages[at + k], under[c][k]))
+    prove every k in 0..lane_count {
+      levels[c][k] == @level(_layout, segment, start, c, at + k)
+    } by {
+      unfold @level(_layout, segment, start, c, at + k)
+    }
   }
 
   levels
@@ -205,6 +269,13 @@ inline fn Batch.levels(
 
 // The levels have had their thresholds added.
 inline fn Batch.put(edit self, plan: Plan, at: Count, levels: [Lanes; 3]) {
+  claim every k in 0..at { @blended[k] == (old @blended)[k] }
+  claim every k in 0..lane_count {
+    @blended[at + k]
+      == plan.layout.spare_bits(@pixels[at + k])
+        | plan.packer.packed(levels[0][k], levels[1][k], levels[2][k])
+  }
+
   packed = plan.packer.pack(levels)
   pixels = lanes(k => plan.layout.spare_bits(@pixels[at + k]) | packed[k])
   for k in 0..lane_count { @blended[at + k] = pixels[k] }

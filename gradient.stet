@@ -5,11 +5,11 @@ pub module
 
 must not panic
 
-import ./angle { Offset, ratios_are_exact }
+import ./angle { Offset }
 import ./blend { Coverage }
 import ./curved
 import ./display
-import ./gauge { Gauge }
+import ./gauge { Gauge, is_proved }
 import ./geometry
 import ./judge { Judge }
 import ./lanes { lane_count }
@@ -57,11 +57,6 @@ spec fn Method.suits(self, plan: span.Plan) -> Bool {
     :curved(gauge) => gauge.suits(plan) and plan.field.shape is not :linear(_, _)
     :general => true
   }
-}
-
-// The proof for a sweep that's painted in lanes supposes that their ratios are exact.
-spec fn is_proved(plan: span.Plan) -> Bool {
-  plan.field.shape is not :sweep(_, _) or ratios_are_exact()
 }
 
 fn method_for(plan: span.Plan) -> Method {

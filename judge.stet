@@ -101,9 +101,9 @@ pub spec fn Judge.dithers(self, plan: Plan, site: Site, c: Channel) -> Bool {
   }
 }
 
-pub proof fn Judge.dithers_smooth(self, plan: Plan, site: Site, c: Channel) {
+pub proof fn Judge.dithers_smooth(self, plan: Plan, site: Site) {
   require @suits(plan), site.index < @limits.size, site.pace >= @limits[site.index].smooth_from
-  claim @dithers(plan, site, c)
+  claim every c in 0..3 { @dithers(plan, site, c) }
 }
 
 inline fn own_height(segment: Segment, c: Channel, under: u32, coverage: u32) -> F32 {

@@ -2,7 +2,6 @@
 
 part proofs/proved
 
-import ./blended
 import ./display {
   Channel, Display, exact_is_whole, layout_of, level_bits, one_level, shade_of, shows_exactly,
 }

@@ -386,6 +386,11 @@ pub spec fn Sample.is_measured(self, gauge: Gauge, down: Offset) -> Bool {
   }
 }
 
+// The proof for a sweep that's painted in lanes supposes that their ratios are exact.
+pub spec fn is_proved(plan: Plan) -> Bool {
+  plan.field.shape is not :sweep(_, _) or ratios_are_exact()
+}
+
 // Whether the proofs cover a curved gradient's lanes.
 pub spec fn is_trusted(plan: Plan) -> Bool {
   plan.field.shape is :radial or plan.field.shape is :sweep(_, _) and ratios_are_exact()
@@ -406,18 +411,22 @@ pub spec fn Sample.has_point(
     and @is_at(gauge, plan, k, plan.field.position_at(x, y))
 }
 
+pub proof fn position_is_exact(plan: Plan, x: Int, y: Coordinate, found: u32) {
+  require is_trusted(plan), is_in_range(plan, x, y)
+  require is_position(plan.field.shape, wrapped(plan.field.across(x)), plan.field.down(y), found)
+  claim found == plan.field.position_at(x, y)
+
+  has_short_sides(plan, x, y)
+  unfold is_position(plan.field.shape, wrapped(plan.field.across(x)), plan.field.down(y), found)
+}
+
 pub proof fn Sample.measures(self, gauge: Gauge, plan: Plan, k: Lane16, x: Int, y: Coordinate) {
   require gauge.suits(plan), is_trusted(plan), @is_measured(gauge, plan.field.down(y))
   require is_in_range(plan, x, y) and @across[k] == wrapped(plan.field.across(x))
   claim @has_point(gauge, plan, k, x, y)
 
-  down = plan.field.down(y)
   gauge.wraps_as_ramp(plan)
-  has_short_sides(plan, x, y)
-  prove @positions[k] == plan.field.position_at(x, y) by {
-    unfold is_position(gauge.shape, @across[k], down, @positions[k])
-  }
-
+  position_is_exact(plan, x, y, @positions[k])
   gauge.wraps_exactly(plan, @positions[k])
   @is_exact(gauge, plan, k, plan.field.position_at(x, y))
 }
