@@ -115,8 +115,25 @@ pub proof fn Layout.joins_apart(self, pixel: u32, levels: u32) {
   require levels < 1 << @bits
 
   spec joined = @spare_bits(pixel) | levels
-  claim @spare_bits(joined) == @spare_bits(pixel)
+  claim @spare_bits(joined) == @spare_bits(pixel), joined % (1 << @bits) == levels
   claim every c in 0..3 { @unpack(joined, c) == @unpack(levels, c) }
+}
+
+proof fn Layout.spare_bits_are_upper(self, pixel: u32) {
+  claim @spare_bits(pixel) == (pixel >> @bits) * (1 << @bits)
+
+  cases @bits
+}
+
+// A pixel that has a narrow one's spare bits is as narrow.
+pub proof fn Layout.stays_narrow(self, pixel: u32, other: u32, width: Int) {
+  require @spare_bits(pixel) == @spare_bits(other), @bits <= width <= 32, pixel < 1 << width
+  claim pixel >> @bits == other >> @bits, other < 1 << width
+
+  @spare_bits_are_upper(pixel)
+  @spare_bits_are_upper(other)
+  prove pixel >> @bits == other >> @bits
+  cases @bits, width
 }
 
 pub fn shade_of(color: Color, display: Display) -> Shade {

@@ -7,6 +7,7 @@ must not panic
 
 import ./angle { Offset }
 import ./blend { Coverage }
+import ./blended { blend_shows_levels, blended_at }
 import ./curved
 import ./display
 import ./gauge { Gauge, is_proved }
@@ -14,7 +15,7 @@ import ./geometry
 import ./judge { Judge }
 import ./lanes { lane_count }
 import ./linear { Slant }
-import ./pixel { is_painted }
+import ./pixel { is_painted, pixel_at }
 import ./ramp
 import ./span
 import ./strip { Outline, Strip }
@@ -126,6 +127,10 @@ pub fn Painter.new(
 
   claim if succeeds { result.field().follows(shape) }
   claim if succeeds { result.prepared().is_for(stops, target, spread) }
+  claim if succeeds {
+    result.has_opaque_stops() == stops.all(stop => stop.opacity == 255)
+  }
+
   claim if ramp.are_in_order(stops) and geometry.Field(shape) returns _ { succeeds }
   claim if ramp.are_in_order(stops) and geometry.is_paintable(shape) { succeeds }
   claim never panics
@@ -142,6 +147,25 @@ pub fn Painter.new(
 internal spec fn Painter.prepared(self) -> span.Plan { @plan }
 internal spec fn Painter.field(self) -> geometry.Field { @plan.field }
 internal spec fn Painter.is_proved(self) -> Bool { is_proved(@plan) }
+internal spec fn Painter.judging(self) -> Judge { @judge }
+internal spec fn Painter.has_opaque_stops(self) -> Bool { @is_opaque }
+
+// What a blend makes of a pixel.
+internal spec fn Painter.over<P: span.Pixel>(
+  self,
+  x: Int,
+  y: Coordinate,
+  pixel: P,
+  coverage: u8,
+) -> P {
+  P.from_bits(
+    if @is_opaque and coverage == 255 {
+      @plan.layout.spare_bits(pixel.to_bits()) | pixel_at(@plan, x, y)
+    } else {
+      blended_at(@judge, @plan, x, y, pixel.to_bits(), coverage)
+    }
+  )
+}
 
 // How many bits of each pixel are used.
 pub fn Painter.pixel_bits(self) -> Int { @plan.layout.bits }
@@ -170,6 +194,10 @@ pub fn Painter.blend<P: span.Pixel>(
 ) {
   require @pixel_bits() <= P.bits
   require x + run.size <= max_coordinate + 1
+  claim if is_proved(@plan) {
+    every k in 0..run.size { identical(run[k], @over(x + k, y, (old run)[k], coverage)) }
+  }
+
   claim never panics
   claim terminates
   claim never allocates
@@ -188,6 +216,10 @@ pub fn Painter.blend_masked<P: span.Pixel>(
   require @pixel_bits() <= P.bits
   require x + run.size <= max_coordinate + 1
   require mask.size == run.size
+  claim if is_proved(@plan) {
+    every k in 0..run.size { identical(run[k], @over(x + k, y, (old run)[k], mask[k])) }
+  }
+
   claim never panics
   claim terminates
   claim never allocates
@@ -210,6 +242,12 @@ inline fn Painter.blend_by<P: span.Pixel>(
   proved require @pixel_bits() <= P.bits,
     x + run.size <= max_coordinate + 1,
     coverage.suits(run.size)
+  claim if is_proved(@plan) {
+    every k in 0..run.size {
+      identical(run[k], @over(x + k, y, (old run)[k], coverage.at(k)))
+    }
+  }
+
   claim never panics
   claim terminates
 
@@ -218,13 +256,41 @@ inline fn Painter.blend_by<P: span.Pixel>(
   }
 
   if not @is_opaque or coverage is :even(0..=254) { return }
-  var filled = [P.from_bits(0); piece_size], done: Size = 0
+  spec mixed = run
+  var filled = [u32(0); piece_size], done: Size = 0
   while done < run.size {
+    invariant done <= run.size, blend.is_unchanged(mixed, run, done)
+    invariant if is_proved(@plan) {
+      every k in 0..done {
+        identical(run[k], @over(x + k, y, (old run)[k], coverage.at(k)))
+      }
+    }
+
     decreases run.size - done
 
     end = min(done + piece_size, run.size)
     @fill(x + done, y, edit filled[..end - done])
     blend.cover(@plan.layout, filled[..end - done], coverage.part(done, end), edit run[done..end])
+    prove every k in done..end {
+      not is_proved(@plan) or identical(run[k], @over(x + k, y, (old run)[k], coverage.at(k)))
+    } by {
+      before = (old run)[k].to_bits()
+      blend_shows_levels(@judge, @plan, x + k, y, before, coverage.at(k))
+      @plan.layout.stays_narrow(
+        before,
+        blended_at(@judge, @plan, x + k, y, before, coverage.at(k)),
+        P.bits,
+      )
+      if is_proved(@plan) {
+        prove filled[k - done] == pixel_at(@plan, x + k, y)
+        prove @plan.layout.spare_bits(mixed[k].to_bits()) == @plan.layout.spare_bits(before)
+        prove identical(
+          run[k],
+          blend.covered(@plan.layout, filled[k - done], coverage.at(k), mixed[k]),
+        )
+      }
+    }
+
     done = end
   }
 }

@@ -1,7 +1,8 @@
 // The rules in NOTES.md, in terms of a user's own stops, and proved of the calls that a user makes.
 
-part proofs/proved
+part proved_blends, proofs/proved
 
+import ./blended { blend_shows_levels }
 import ./display {
   Channel, Display, exact_is_whole, layout_of, level_bits, one_level, shade_of, shows_exactly,
 }
@@ -65,28 +66,6 @@ pub fn fill_each_type(
   } by {
     pixel_shows_sums(painter.prepared(), x + k, y)
   }
-}
-
-// These calls have the blends proved for each type.
-pub fn blend_each_type(
-  painter: Painter,
-  x: Coordinate,
-  y: Coordinate,
-  mask: [u8],
-  coverage: u8,
-  edit narrow: [u8],
-  edit middle: [u16],
-  edit wide: [u32],
-) {
-  require narrow.size == mask.size, middle.size == mask.size, wide.size == mask.size
-  require x + mask.size <= max_coordinate + 1, painter.pixel_bits() <= 8
-
-  painter.blend(x, y, edit narrow, coverage)
-  painter.blend(x, y, edit middle, coverage)
-  painter.blend(x, y, edit wide, coverage)
-  painter.blend_masked(x, y, edit narrow, mask)
-  painter.blend_masked(x, y, edit middle, mask)
-  painter.blend_masked(x, y, edit wide, mask)
 }
 
 // Rules 2, 3 and 5, for every pixel of any run.

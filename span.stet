@@ -29,10 +29,12 @@ pub trait Pixel: Plain {
   const bits: PixelBits
 
   from_bits(packed: u32) -> Self uses nothing
+    claim packed >= 1 << Self.bits or result.to_bits() == packed
     claim never panics
     claim terminates
 
   to_bits(self) -> u32 uses nothing
+    claim result < 1 << Self.bits
     claim never panics
     claim terminates
 }
