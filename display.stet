@@ -125,6 +125,20 @@ proof fn Layout.spare_bits_are_upper(self, pixel: u32) {
   cases @bits
 }
 
+// A pixel is nothing but its levels and its spare bits.
+pub proof fn Layout.is_all_there_is(self, pixel: u32, other: u32) {
+  require @spare_bits(pixel) == @spare_bits(other)
+  require every c in 0..3 { @unpack(pixel, c) == @unpack(other, c) }
+  claim pixel == other
+
+  @repacks(pixel)
+  @repacks(other)
+}
+
+proof fn Layout.repacks(self, pixel: u32) {
+  claim pixel == @spare_bits(pixel) | @pack(@level(pixel, 0), @level(pixel, 1), @level(pixel, 2))
+}
+
 // A pixel that has a narrow one's spare bits is as narrow.
 pub proof fn Layout.stays_narrow(self, pixel: u32, other: u32, width: Int) {
   require @spare_bits(pixel) == @spare_bits(other), @bits <= width <= 32, pixel < 1 << width

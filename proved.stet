@@ -1,14 +1,16 @@
 // The rules in NOTES.md, in terms of a user's own stops, and proved of the calls that a user makes.
 
-part proved_blends, proofs/proved
+part proved_blends, proofs/proved, proofs/proved_blends
 
-import ./blended { blend_shows_levels }
+import ./blended { blend_shows_levels, blended_at, level_is_true, most_error }
 import ./display {
   Channel, Display, exact_is_whole, layout_of, level_bits, one_level, shade_of, shows_exactly,
 }
 import ./geometry { Coordinate, Field, Geometry, is_paintable, max_coordinate }
 import ./gradient { Painter }
+import ./judge { Judge }
 import ./linear { level_is_on_line, cell_error, is_near }
+import ./mix { fine, line, line_is_between, result_of }
 import ./numbers { size_of }
 import ./pixel {
   level_at, offset_at, pixel_at, pixel_shows_sums, segment_at, sum_at, sum_is_between,

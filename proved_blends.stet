@@ -131,3 +131,123 @@ pub fn fill_and_blend(
 
   painter
 }
+
+// Rules 2, 3, 5 and 7, for every pixel of any run.
+pub fn prepare_and_blend(
+  stops: [Stop],
+  shape: Geometry,
+  target: Display,
+  spread: Spread,
+  x: Coordinate,
+  y: Coordinate,
+  edit run: [u32],
+  mask: [u8],
+) -> Painter {
+  require x + run.size <= max_coordinate + 1, mask.size == run.size
+  claim if are_in_order(stops) and is_paintable(shape) { succeeds }
+  claim if succeeds { result.field().follows(shape) }
+  claim if succeeds and result.is_proved() {
+    every k in 0..run.size {
+      keeps_blend_rules(stops, result.field(), target, spread, x + k, y, Change {
+        before: (old run)[k],
+        coverage: mask[k],
+        after: run[k],
+      })
+    }
+  }
+
+  painter = Painter(stops, shape, target, spread)
+  painter.blend_masked(x, y, edit run, mask)
+  prove every k in 0..run.size {
+    keeps_blend_rules(
+      stops,
+      painter.field(),
+      target,
+      spread,
+      x + k,
+      y,
+      change_by(painter, x + k, y, (old run)[k], mask[k]),
+    )
+  } by {
+    blend_keeps_rules(painter, stops, target, spread, x + k, y, (old run)[k], mask[k])
+  }
+
+  painter
+}
+
+// What a blend did to one pixel.
+spec data Change { before: u32, coverage: u8, after: u32 }
+
+// Its spare bits are kept. Under rule 8 it's a filled pixel, and keeps the rules as those do.
+spec fn keeps_blend_rules(
+  stops: [Stop],
+  field: Field,
+  display: Display,
+  spread: Spread,
+  x: Coordinate,
+  y: Coordinate,
+  change: Change,
+) -> Bool {
+  opaque
+  (position, bits) = (field.position_at(x, y), layout_of(display).bits)
+  are_in_order(stops)
+    and change.after >> bits == change.before >> bits
+    and (change.coverage > 0 or change.after == change.before)
+    and if change.coverage == 255 and stops.all(stop => stop.opacity == 255) {
+      keeps_rules(stops, field, display, spread, x, y, u32(change.after % (1 << bits)))
+    } else {
+      (any gap in 0..=stops.size { is_in_gap(position, stops, field.length, spread, gap) })
+        and every gap in 0..=stops.size {
+          if is_in_gap(position, stops, field.length, spread, gap) {
+            blends_in_gap(display, spot_in(stops, field, spread, position, gap), change)
+          }
+        }
+    }
+}
+
+// A place that's `along` positions from one stop, on the way to another that's `length` from it.
+spec data Spot { from: Stop, to: Stop, along: Int, length: Int }
+
+// Before the first stop or after the last, it's as if it were on that stop.
+spec fn spot_in(stops: [Stop], field: Field, spread: Spread, position: Int, gap: Int) -> Spot {
+  require are_in_order(stops), 0 <= gap <= stops.size
+
+  (from, to) = (stop_before(stops, gap), stop_after(stops, gap))
+  if gap == 0 or gap == stops.size { return Spot { from, to, along: 0, length: 1 } }
+  (start, end) = (gap_start(stops, field.length, 0, gap), gap_end(stops, field.length, 0, gap))
+  Spot { from, to, along: place_of(position, field.length, spread) - start, length: end - start }
+}
+
+// Rule 7, and the others for each channel.
+spec fn blends_in_gap(display: Display, spot: Spot, change: Change) -> Bool {
+  is_clear = spot.from.opacity * (spot.length - spot.along) + spot.to.opacity * spot.along == 0
+  (not is_clear or change.after == change.before)
+    and every c in 0..3 { blends_channel(display, spot, change, c) }
+}
+
+// A true result has this many parts in a level, which keeps it whole.
+const parts = 255 * 255 * one_level
+
+spec fn blends_channel(display: Display, spot: Spot, change: Change, c: Channel) -> Bool {
+  (under, level) =
+    (layout_of(display).unpack(change.before, c), layout_of(display).unpack(change.after, c))
+  from = true_result(spot.from, display, c, change.coverage, under)
+  to = true_result(spot.to, display, c, change.coverage, under)
+
+  // Rule 2. It's no further out than the whole levels around the results of its own two stops.
+  is_between = min(from, to) - parts < level * parts < max(from, to) + parts
+
+  // Rule 3. If those are the same whole level, that's the pixel's level.
+  is_clean = from != to or from % parts != 0 or level * parts == from
+
+  // Rule 5. It's less than one level from the straight line between them.
+  is_true =
+    size_of((level * parts - from) * spot.length - (to - from) * spot.along) < parts * spot.length
+  is_between and is_clean and is_true
+}
+
+// The stop's color times the strength, plus the old level times the rest.
+spec fn true_result(stop: Stop, display: Display, c: Channel, coverage: Int, under: Int) -> Int {
+  strength = stop.opacity * coverage
+  shade_of(stop.color, display)[c] * strength + under * one_level * (255 * 255 - strength)
+}

@@ -103,19 +103,3 @@ proof fn rounds_to_neighbor(segment: Segment, c: Channel, offset: Int, level: In
   mul_monotonic(whole * one_level - level, one_level - one_level / 128, segment.length())
   mul_monotonic(level - whole * one_level, one_level - one_level / 128, segment.length())
 }
-
-proof fn keeps_spare_bits(
-  painter: Painter,
-  x: Coordinate,
-  y: Coordinate,
-  pixel: u32,
-  coverage: u8,
-) {
-  claim painter.over(x, y, pixel, coverage) >> painter.pixel_bits() == pixel >> painter.pixel_bits()
-
-  (plan, after) = (painter.prepared(), painter.over(x, y, pixel, coverage))
-  pixel_shows_sums(plan, x, y)
-  plan.layout.joins_apart(pixel, pixel_at(plan, x, y))
-  blend_shows_levels(painter.judging(), plan, x, y, pixel, coverage)
-  plan.layout.stays_narrow(after, pixel, 32)
-}

@@ -195,7 +195,12 @@ pub proof fn Ramp.has_line_of_gap(
 
   spec (before, after) = (stops[gap - 1].ink(display), stops[gap].ink(display))
   spec (start, end) = (gap_start(stops, length, 0, gap), gap_end(stops, length, 0, gap))
-  claim @segment_at(position).length() == end - start
+  spec (segment, along) = (@segment_at(position), place_of(position, length, spread) - start)
+  claim segment.length() == end - start
+  claim segment.first() == before and segment.last() == after and @offset_at(position) == along
+    or segment.first() == after
+      and segment.last() == before
+      and @offset_at(position) == end - start - along
   claim @segment_at(position).error(c, @offset_at(position), level)
     == (level - before.shade[c]) * (end - start)
       - (after.shade[c] - before.shade[c]) * (place_of(position, length, spread) - start)
