@@ -1,6 +1,19 @@
-// Fills the longest run that there can be, whole and in pieces, and checks that they agree.
+// Fills and blends the longest run that there can be, whole and in pieces, and checks that they
+// agree.
 
 import gradient { Geometry, Painter, Point, Spread, Stop, max_coordinate }
+
+// The two rows start out the same.
+fn blends_agree(painter: Painter, edit whole: [u16], edit pieces: [u16]) -> Bool {
+  mask = List.filled_by(whole.size, k => u8.wrap(k * 7))
+  painter.blend_masked(-max_coordinate, -41, edit whole, mask)
+  for at in 0..pieces.size by 37 {
+    end = min(at + 37, pieces.size)
+    painter.blend_masked(at - max_coordinate, -41, edit pieces[at..end], mask[at..end])
+  }
+
+  whole == pieces
+}
 
 fn main() -> u8 {
   (corner, center) = (Point { x: -1e6, y: -1e6 }, Point { x: 0.25, y: 3.0 })
@@ -16,6 +29,7 @@ fn main() -> u8 {
     Stop { at: 1.0, color: 0xa04878 },
   ]
 
+  fading = stops.map(stop => Stop { ..stop, opacity: stop.color % 256 })
   var whole = List.filled(2 * max_coordinate + 1, u16(0)), pieces = List.filled(whole.size, u16(1))
   for shape in shapes {
     for spread in Spread.all {
@@ -27,6 +41,16 @@ fn main() -> u8 {
 
       if whole != pieces {
         Log.line("the pieces differ from the whole row, for {shape} with {spread}")
+        return 1
+      }
+
+      if not blends_agree(painter, edit whole, edit pieces)
+          or not blends_agree(
+            Painter(fading, shape, :rgb(5, 6, 5), spread),
+            edit whole,
+            edit pieces,
+          ) {
+        Log.line("the blended pieces differ from the whole row, for {shape} with {spread}")
         return 1
       }
     }

@@ -1,5 +1,5 @@
-// Builds a program that fills runs, and looks for a division in all the machine code that a fill
-// can reach, in the copy for each kind of processor.
+// Builds a program that fills and blends runs, and looks for a division in all the machine code
+// that those can reach, in the copy for each kind of processor.
 
 import exec
 import io
@@ -62,7 +62,7 @@ fn divisions_in(names: [Text], routines: Map<Text, Routine>) -> List<Text> {
   names.flat_map(name => routines[name].divisions.map(line => "{name}: {line}"))
 }
 
-// If a fill doesn't seem to reach each of these, the listing has been misread.
+// If painting doesn't seem to reach each of these, the listing has been misread.
 const painters: List<Text> = [
   "span.Plan.paint",
   "linear.paint_vertical",
@@ -71,6 +71,11 @@ const painters: List<Text> = [
   "stripes.Stripes.paint",
   "short.paint",
   "block.paint",
+  "blend.cover",
+  "batch.Batch.measure",
+  "batch.Batch.blend_smooth",
+  "batch.Batch.blend_judged",
+  "band.is_dithered",
 ]
 
 fn main() -> u8 {
@@ -86,7 +91,7 @@ fn main() -> u8 {
   filling = reached_from("fills.fill_each_type#", routines)
   for painter in painters {
     if not filling.any(name => name.starts_with("{painter}#")) {
-      Log.line("found no way from a fill to {painter}")
+      Log.line("found no way from a fill or a blend to {painter}")
       return 1
     }
   }
@@ -97,7 +102,7 @@ fn main() -> u8 {
   }
 
   divisions = divisions_in(filling, routines)
-  for division in divisions { Log.line("a fill can divide, in {division}") }
+  for division in divisions { Log.line("a fill or a blend can divide, in {division}") }
   u8(not divisions.is_empty())
 }
 

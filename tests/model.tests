@@ -38,6 +38,16 @@ pub fn Scene.row(self, x: Int, y: Int, size: Size) -> List<u32> {
 
 pub fn Scene.painter(self) -> Painter { Painter(@stops, @geometry, @display, @spread) }
 
+// A blend measures every pixel, unless it takes the fill's levels.
+pub fn Scene.is_curve_stepped(self) -> Bool {
+  @geometry is not :linear(_, _)
+    and if @backdrop is some(backdrop) {
+      backdrop.coverage == 255 and @stops.all(stop => stop.opacity == 255)
+    } else {
+      true
+    }
+}
+
 pub fn Scene.depths(self) -> List<Int> {
   match @display {
     :rgb(red, green, blue) => [red, green, blue]

@@ -33,7 +33,7 @@ fn expect_true_levels(scene: Scene, x: Int, y: Int) {
   trace((scene, x, y))
 
   // Stepping along a curve may add 1/32 of a level.
-  leeway = if scene.geometry is :linear(_, _) { 1.0 } else { 1.0 + 1.0 / 32.0 }
+  leeway = if not scene.is_curve_stepped() { 1.0 } else { 1.0 + 1.0 / 32.0 }
   for i, pixel in scene.row(x, y, 200) {
     levels = scene.unpack(pixel)
     for channel, (least, most) in scene.true_levels(x + i, y) {

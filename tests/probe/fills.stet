@@ -1,4 +1,5 @@
-// A program that fills runs of each type, for test/never_divides.stet to read the machine code of.
+// A program that fills and blends runs of each type, for test/never_divides.stet to read the
+// machine code of.
 
 import gradient { Geometry, Painter, Point, Stop }
 
@@ -8,6 +9,13 @@ simd fn fill_each_type(painter: Painter, x: Int, y: Int, size: Size) -> Int {
   painter.fill(x, y, edit narrow[..size])
   painter.fill(x, y, edit middle[..size])
   painter.fill(x, y, edit wide[..size])
+  painter.blend(x, y, edit narrow[..size], u8.wrap(x))
+  painter.blend(x, y, edit middle[..size], u8.wrap(x))
+  painter.blend(x, y, edit wide[..size], u8.wrap(x))
+  mask = narrow
+  painter.blend_masked(x, y, edit narrow[..size], mask[..size])
+  painter.blend_masked(x, y, edit middle[..size], mask[..size])
+  painter.blend_masked(x, y, edit wide[..size], mask[..size])
   narrow[size / 2] + Int(middle[size / 2]) + wide[size / 2]
 }
 
@@ -15,7 +23,10 @@ simd fn fill_each_type(painter: Painter, x: Int, y: Int, size: Size) -> Int {
 fn main() {
   (from, to) = (any_point(), any_point())
   shapes: List<Geometry> = [:linear(from, to), :radial(from, to.x), :sweep(from, to.x, to.y)]
-  stops = [Stop { at: 0.0, color: 0 }, Stop { at: 1.0, color: 0xffffff }]
+  stops = [
+    Stop { at: 0.0, color: 0 },
+    Stop { at: 1.0, color: 0xffffff, opacity: 254 + Random.below(2) },
+  ]
   for shape in shapes {
     painter = Painter(stops, shape, :rgb(3, 3, 2))
     Console.print(
