@@ -1,4 +1,5 @@
-// Paints five gradients on each of four displays, and saves them side by side as a BMP picture.
+// Paints five gradients and two blends on each of four displays, and saves them side by side as a
+// BMP picture.
 
 import gradient { Display, Painter, Point, Stop }
 import io
@@ -36,6 +37,24 @@ fn painters_for(display: Display) -> List<Painter> {
   ]
 }
 
+// A scrim that darkens the lower part of a picture, and a glow that fades out from its middle.
+fn overlays_for(display: Display) -> (Painter, Painter) {
+  night = [Stop { at: 0.0, color: 0, opacity: 0 }, Stop { at: 1.0, color: 0x000a1e, opacity: 230 }]
+  light = [Stop { at: 0.2, color: 0xfff0c8 }, Stop { at: 1.0, color: 0, opacity: 0 }]
+  (
+    Painter(night, :linear(Point { x: 0.0, y: 40.0 }, Point { x: 0.0, y: 180.0 }), display),
+    Painter(light, :radial(Point { x: 120.0, y: 90.0 }, 120.0), display),
+  )
+}
+
+// One row of slanted slats with soft edges.
+fn slats(y: Int) -> List<u8> {
+  List.filled_by(
+    tile_width,
+    x => u8((((x + y / 2).floor_mod(40) - 20).abs() * 51 - 204).clamp(0, 255)),
+  )
+}
+
 // The blue, green and red that a display shows for a pixel.
 fn shown(pixel: u16, display: Display) -> [u8; 3] {
   match display {
@@ -66,11 +85,20 @@ fn main() {
   var pixels = List<u8>(), run = [u16(0); tile_width]
   for display in displays {
     painters = painters_for(display)
+    (scrim, glow) = overlays_for(display)
     for y in 0..tile_height {
       for painter in painters {
         painter.fill(0, y, edit run)
         for pixel in run { pixels.extend(shown(pixel, display)) }
       }
+
+      painters[2].fill(0, y, edit run)
+      scrim.blend(0, y, edit run)
+      for pixel in run { pixels.extend(shown(pixel, display)) }
+
+      painters[3].fill(0, y, edit run)
+      glow.blend_masked(0, y, edit run, slats(y))
+      for pixel in run { pixels.extend(shown(pixel, display)) }
     }
   }
 
