@@ -3,7 +3,7 @@
 // dither.stet does that beforehand for a fill. A blend's bands depend on what's under each pixel,
 // and on its coverage, so they're found as it's painted.
 
-import ./display { Channel, level_bits }
+import ./display { Channel, Layout, level_bits }
 import ./lanes { signed }
 import ./ramp { Segment, far }
 import ./span { Plan }
@@ -33,6 +33,19 @@ const pull_rounding = 2
 pub inline fn height_of(from: i32, to: i32, coverage: u32) -> F32 {
   rise = max(to -% from, from -% to)
   F32(if rise > pull_rounding { rise } else { 0 }) * F32(i32.wrap(coverage))
+}
+
+// The most that a segment can move any channel, which is over black or over white.
+pub inline fn highest(segment: Segment, layout: Layout) -> F32 {
+  thickening = (segment.to_opacity - segment.from_opacity) << level_bits
+  var most = 0
+  for c in 0..3 {
+    over_black = 255 * (segment.to[c] - segment.from[c])
+    over_white = over_black - layout.level(u32.max_value(), c) * thickening
+    most = max(most, max(over_black.abs(), over_white.abs()))
+  }
+
+  F32((255 * most) >> (level_bits - pull_bits))
 }
 
 // The segments from `first` to `last`.
@@ -75,10 +88,10 @@ pub fn Rests.new(segments: [Segment]) -> Rests {
 }
 
 inline fn rests_into(segment: Segment, next: Segment, c: Channel) -> Bool {
-  segment.runs_into(next, c)
-    and segment.to_opacity == next.from_opacity
-    and is_still(segment, c)
+  is_still(segment, c)
     and is_still(next, c)
+    and segment.runs_into(next, c)
+    and segment.to_opacity == next.from_opacity
 }
 
 inline fn is_still(segment: Segment, c: Channel) -> Bool {
@@ -98,13 +111,15 @@ inline fn Rests.shared(self, index: Size) -> Span {
 
 // The least width of any band that holds a segment, unless that moves a whole level by itself. Such
 // a band has the rest that the segment lies in, or that follows it.
-pub fn Rests.least_width(self, segments: [Segment], index: Size) -> Int {
+pub inline fn Rests.least_width(self, segments: [Segment], index: Size) -> Int {
   proved require index < segments.size, segments.size == @spans.size
 
   (segment, own) = (segments[index], @shared(index))
   is_followed = segments.get(index + 1) is some(next)
     and segment.to_opacity == next.from_opacity
-    and [0, 1, 2].all(c => segment.runs_into(next, c) and is_still(next, c))
+    and next.from == next.to
+    and next.from_opacity == next.to_opacity
+    and [0, 1, 2].all(c => segment.runs_into(next, c))
   last = if is_followed { @shared(index + 1).last } else { index }
   segments[last].end - segments[own.first].start
 }

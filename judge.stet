@@ -3,8 +3,8 @@
 
 import masks { Lane16 }
 import ./angle { Offset }
-import ./band { Rests, Site, height_of, is_dithered, one_height, pulls }
-import ./display { Channel, Layout, channels, level_bits, one_level }
+import ./band { Rests, Site, height_of, highest, is_dithered, one_height, pulls }
+import ./display { Channel, channels, level_bits, one_level }
 import ./dither { lane_thresholds, threshold, threshold_at, visible_band }
 import ./geometry { Column, Coordinate, Field, max_column }
 import ./lanes { Floats, Lanes, floats, lane_count, lanes, signed }
@@ -56,18 +56,6 @@ pub fn Judge.new(plan: Plan) -> Judge {
   // No band is steeper than the steepest segment.
   for edit limit in limits { limit.smooth_from = min(limit.smooth_from, steepest) }
   Judge { pace, rests, limits }
-}
-
-// The most that a segment can move any channel, which is over black or over white.
-fn highest(segment: Segment, layout: Layout) -> F32 {
-  var most = F32(0.0)
-  for c in 0..3 {
-    for under in [0, layout.level(u32.max_value(), c)] {
-      most = max(most, own_height(segment, c, under, 255))
-    }
-  }
-
-  most
 }
 
 pub spec fn Judge.pace_at(self, field: Field, x: Column, y: Coordinate) -> F32 {
