@@ -39,4 +39,6 @@ Rules 1 to 6 hold for blending as they do for filling. There, the color is the b
 - Coverage goes from 0 to 255, for a whole run or for each pixel, and is 255 if it's left out. A list of coverage whose length isn't the run's is a misuse, which panics before any pixel is written.
 - A pixel's strength is its opacity times its coverage, each as a fraction of 255. A channel's true result is the gradient's color times the strength, plus the old level times the rest.
 - It's the result that's dithered. Its bands are judged as if all pixels had this one's old value and coverage, by the rules above for constant channels and tables of colors.
+- A fill groups a table's stops from the start of the ramp, and a blend groups them outward from each pixel's own two. They can only disagree where stops are less than two pixels apart.
+- Rule 8 is about a gradient whose stops are all opaque. A blend of any other is measured at every pixel, so over black, or between two opaque stops, a few pixels can take the other of their two levels than they do in a fill.
 - Blending ignores and keeps the bits above those that the display uses.

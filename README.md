@@ -1,5 +1,5 @@
 # gradient
-Fills runs of pixels with linear, radial and sweeping gradients. It steps through a color ramp by integer differences, and adds an 8 by 8 ordered dither only where the display would show bands.
+Fills runs of pixels with linear, radial and sweeping gradients, or blends translucent ones over them. It steps through a color ramp by integer differences, and adds an 8 by 8 ordered dither only where the display would show bands.
 
 Add it to a project with `stet add DIR paint/gradient`, where DIR is this folder.
 
@@ -25,7 +25,7 @@ fn main() {
 
 | Argument | What it can be |
 |-|-|
-| `stops` | One or more, in order, each with a position from 0 to 1 and a color as 0xRRGGBB |
+| `stops` | One or more, in order, each with a position from 0 to 1, a color as 0xRRGGBB, and an opacity from 0 to 255, which is 255 if it's left out |
 | `shape` | `:linear(from, to)`, `:radial(center, radius)` or `:sweep(center, from, to)`. A sweep's angles are in degrees, clockwise from the right, and it goes counterclockwise if `to` is the smaller |
 | `target` | `:rgb(red, green, blue)` or `:gray(bits)`, with 1 to 8 bits in a channel. Blue takes a pixel's lowest bits, then green, and then red |
 | `spread` | What lies beyond the ends: `:pad`, `:repeat` or `:reflect` |
@@ -33,14 +33,37 @@ fn main() {
 
 The pixel at (0, 0) has its center at the point (0.5, 0.5), and y grows downward. Points and radii are rounded to 1/256 of a pixel, and angles to about a four-millionth of a degree. That can tilt a very short linear gradient, so set its two points well apart if its direction matters. So that the arithmetic fits in 64 bits, coordinates, radii and angles have to be within 1,000,000 of 0.
 
-`Painter` fails with `BadStops` or `BadGeometry` if it's given no stops, stops that are out of order, a position, coordinate, radius or angle that's out of range, or a gradient with no length. `fill` panics if the run leaves that range, or if its items have fewer bits than `pixel_bits()`. Colors and depths have ranged types, so one that's out of range, such as a color with an alpha byte, panics in your own code. Check outside input with `Color.of` and `Depth.of`.
+`Painter` fails with `BadStops` or `BadGeometry` if it's given no stops, stops that are out of order, a position, coordinate, radius or angle that's out of range, or a gradient with no length. Filling or blending panics if the run leaves that range, if its items have fewer bits than `pixel_bits()`, or if a mask's length isn't the run's. That's before any pixel is written. Colors, opacities and depths have ranged types, so one that's out of range, such as a color with an alpha byte, panics in your own code. Check outside input with `Color.of`, `Opacity.of` and `Depth.of`.
+
+## Blending
+```stet
+import paint/gradient { Painter, Point, Stop }
+
+fn main() {
+  stops = [Stop { at: 0.0, color: 0, opacity: 0 }, Stop { at: 1.0, color: 0, opacity: 128 }]
+  (top, bottom) = (Point { x: 0.0, y: 0.0 }, Point { x: 0.0, y: 240.0 })
+  scrim = Painter(stops, :linear(top, bottom), :rgb(5, 6, 5))
+
+  var row = [u16(0xffff); 320]  // A row of the photo.
+  scrim.blend(0, 200, edit row)
+
+  var letter = [u16(0xffff); 3]  // What's under the soft edge of a letter.
+  scrim.blend_masked(40, 200, edit letter, [0, 128, 255])
+  Console.print("{row[0].hex(4)} {letter[0].hex(4)} {letter[1].hex(4)}")  // 9492 ffff c658
+}
+```
+
+`blend(x, y, edit run, coverage = 255)` paints over the pixels that the run holds, and `blend_masked(x, y, edit run, mask)` takes a coverage for each of them. A coverage is a u8, and weakens the gradient as opacity does. The result is dithered once, at the end, where its own bands would show. Bits above `pixel_bits()`, such as an alpha byte, are kept.
+
+`fill` ignores what the run held, and shows translucent stops as over black.
 
 ## The demo and the benchmarks
     stet build demo/main.stet -o tmp/demo && tmp/demo     # saves gradients.bmp
     stet build bench/interface.stet -o tmp/interface && tmp/interface
     stet build bench/main.stet -o tmp/bench && tmp/bench
+    stet build bench/scrims.stet -o tmp/scrims && tmp/scrims
 
-The demo paints five gradients on four displays. The first benchmark paints an animated interface of 1920 by 1080 pixels, with a background, 300 widgets, lettering and a color scale. The second times one gradient at a time, in RGB565. These times are from one core of a 2.3 GHz server.
+The demo paints five gradients and two blends on four displays. The first benchmark paints an animated interface of 1920 by 1080 pixels, with a background, 300 widgets, lettering and a color scale. The second times one gradient at a time, in RGB565. These times are from one core of a 2.3 GHz server.
 
 | | With AVX-512 | With AVX2 |
 |-|-|-|
@@ -50,7 +73,22 @@ The demo paints five gradients on four displays. The first benchmark paints an a
 | A pixel where stops are a few pixels apart | 1.3 to 4.4 ns | 1.8 to 7.7 ns |
 | A run of 5 pixels, linear or sweeping | 15 or 76 ns | 21 or 90 ns |
 
-Preparing a gradient of a few stops takes under 1 µs and 3 KB. A horizontal one also paints 8 rows beforehand, which takes up to 64 KB, and about 5 µs for a smooth one that crosses the screen.
+The third blends over a whole screen of noise. These times are from one core of a 2.1 GHz server, where fills take about 1.4 times as long as they do above. RGB565 and RGB888 take about the same.
+
+| A blend of 1920 by 1080 pixels | With AVX-512 | With AVX2 |
+|-|-|-|
+| A linear scrim, with or without a mask | 4.4 ms | 7 ms |
+| A vertical one, with up to a stop in each row | 4.6 ms | 7 ms |
+| A radial vignette, of 2 or 16 stops | 4.9 or 6.6 ms | 7.3 or 9 ms |
+| A sweep | 9.5 ms | 14 ms |
+| A slanted or radial table of 256 stops | 11 or 20 ms | 17 or 28 ms |
+| A slanted table with a stop in each pixel | 80 ms | 120 ms |
+| Opaque stops at full coverage | 1.0 ms | 1.8 ms |
+| A masked run of 5 pixels | 160 ns | 220 ns |
+
+Where stops are less than two pixels apart and the blend may be fast, a pixel looks at the stops around it. That takes 50 to 250 ns with 256 stops across 200 pixels, and more if they're denser.
+
+Preparing a gradient of a few stops takes about 1 µs and 3 KB. A horizontal one also paints 8 rows beforehand, which takes up to 64 KB, and about 5 µs for a smooth one that crosses the screen.
 
 ## How it paints
 span.stet is the general painter. It cuts a row into cells of 8 to 128 pixels, and steps along a parabola in each. The others give exactly its pixels, 16 at a time.
@@ -65,25 +103,40 @@ span.stet is the general painter. It cuts a row into cells of 8 to 128 pixels, a
 
 The general painter takes the few linear pixels whose rounding is in doubt. It also takes a radial or sweeping gradient that has over 16 segments between its stops, sweeps more than one turn, or is painted nearly 4,000 pixels or more from its center. Those take about 0.6 ns a pixel if they're smooth, and 13 ns if they're busy.
 
+A blend has no cells. batch.stet measures each pixel, mix.stet mixes it with what's under it, and judge.stet and band.stet decide its dither. With opaque stops, a fully covered pixel is filled instead.
+
 ## What's proved
-The rules are numbered as in NOTES.md. They're proved of what `fill` writes, by every method, for any gradient and for runs of u8, u16 and u32. proved.stet states them, pixel.stet says what each pixel is, and proofs/ has the lemmas.
+The rules are numbered as in NOTES.md.
+
+### Filling
+These are proved of what `fill` writes, by every method, for any gradient and for runs of u8, u16 and u32. proved.stet states them, pixel.stet says what each pixel is, and proofs/ has the lemmas. A translucent stop's levels are its color's times its opacity.
 - **Split runs (rule 1).** Two runs of a row agree wherever they overlap. A u8 or u16 run gets the same values as a u32 one.
 - **Hard edges (rule 2).** Each channel of a pixel keeps within the whole levels around those of the two stops that its center lies between, or of the one stop that it lies beyond. So it takes nothing from across an edge. No channel wraps from black to white, or spills into the next.
-- **No speckle (rule 3).** If the display shows a channel of those stops exactly, by the same level, the pixel has that level.
+- **No speckle (rule 3).** If those stops are opaque, and the display shows a channel of them exactly, by the same level, the pixel has that level.
 - **True colors (rule 5).** A stop's color, or on a gray display its brightness, keeps its fraction of a level. One that the display shows exactly counts as that level. In a linear gradient, each channel of a pixel is less than one level from the straight line between the two stops.
 - **No crash (rule 6).** `Painter` and `fill` always finish, and never panic. The exceptions are the two misuses of `fill` above, which are checked on every call. `fill` never allocates, which the compiler checks for native code.
 - **What's accepted.** Stops that are missing, out of range or out of order are refused. Good ones are accepted with any geometry that's in range and spans 0.004 of a pixel across or down, or 0.000001 degrees. Its points, radius and angles are only rounded, to the nearest unit.
 
-The proofs stop in these places.
-- **For a sweep, rules 1 to 3 suppose that a division in floats is exact** (`ratios` in angle.stet). The prover can't follow it, so slow/every_ratio.stet tries every pair that it can be given. The tests only try a sample, so run that after any change to it. It takes about 3 minutes on 4 cores:
+### Blending
+These are proved of what `blend` and `blend_masked` write, for any gradient, old pixels and coverage, and for runs of u8, u16 and u32. proved_blends.stet states them, and blended.stet says what each pixel is. A stop's true result is its color times its strength, plus the old level times the rest.
+- **Split runs (rule 1).** A pixel's new value depends only on its place, its old value and its coverage. It makes no difference how the coverage is given, or how wide the run's items are.
+- **Hard edges (rule 2).** Each channel keeps within the whole levels around the true results of the two stops that the pixel's center lies between, or of the one stop that it lies beyond.
+- **No speckle (rule 3).** If those results are the same whole level, the pixel has that level.
+- **True results (rule 5).** Each channel is less than one level from the straight line between those results, in every shape. The exception is a fully covered pixel of opaque stops, which has what's proved of a fill.
+- **No crash (rule 6).** A blend always finishes, never allocates and never panics. The exceptions are the three misuses, which are checked at the start of every call.
+- **Clear pixels (rule 7).** Where the opacity or the coverage is 0, every bit of the pixel is kept. Bits that the display doesn't use are always kept.
+- **Opaque stops (rule 8).** If all the stops are opaque, a fully covered pixel has exactly the levels that `fill` gives.
+
+### Where the proofs stop
+- **For a sweep, all that's said of its pixels supposes that a division in floats is exact** (`ratios` in angle.stet). The prover can't follow it, so slow/every_ratio.stet tries every pair that it can be given. The tests only try a sample, so run that after any change to it. It takes about 3 minutes on 4 cores:
 
       stet build slow/every_ratio.stet -o tmp/every_ratio && tmp/every_ratio
 
 - **Where a pixel's center lies** is worked out by the package's own formulas, in `Field.position_at`. That those are the true projection, distance and angle is only tested.
-- **Between its stops,** how near a radial or sweeping gradient is to its true color is only tested.
-- **Which pixels are dithered, and by what pattern (rule 4),** is only tested.
+- **Between its stops,** how near a radial or sweeping fill is to its true color is only tested.
+- **Which pixels are dithered, and by what pattern (rule 4),** is only tested, in fills and in blends.
 
-`stet prove` takes about 8 minutes on 4 cores the first time, and about one after a small edit.
+`stet prove` takes about 10 minutes on 4 cores the first time, and about one after a small edit.
 
 ## What's tested
 Generated scenes are compared with a model in floats (tests/model.tests), with a version that measures every pixel (span.tests), and with a plain version that says exactly what each pixel is (tests/plain.tests).
@@ -91,5 +144,7 @@ Generated scenes are compared with a model in floats (tests/model.tests), with a
 - Rules 1 to 3 are tested as well as proved, on sweeps too, and rule 1 up to the longest run that there can be.
 - Where a channel's true bands are over two pixels wide, it averages to its true level across the dither's 64 places. Where they're narrower, it has the nearest level (rule 4). The widths are measured on the model, and a curved gradient is allowed about 1/32 of a level more. Those scenes have three stops. In generated tables of up to 300, bands of 10 pixels or more average to their true level too.
 - A pixel is less than one level from the true color, plus 1/32 of a level in a radial or sweeping gradient (rule 5). The true color is taken within 1/128 of a pixel of its center, or in a sweep within 0.000006 degrees.
-- `fill` never divides (rule 6). test/never_divides.stet reads all the machine code that a fill can reach. It needs objdump and x86-64, and is skipped without them.
-- Bad geometry is refused, and each refusal has the right failure.
+- A blend is dithered by the bands of its result (rule 4). That's tested on the same scenes and tables as a fill is, with generated opacities, old values and coverages. Its shortcuts give exactly the pixels of a version that always looks for the bands (judge.tests). Over black, a radial table whose stops are over two pixels apart is judged exactly as its fill is.
+- Rules 1, 3, 5, 7 and 8 are tested on blends as well as proved, on sweeps too, and rule 1 up to the longest run that there can be.
+- Filling and blending never divide (rule 6). test/never_divides.stet reads all the machine code that they can reach. It needs objdump and x86-64, and is skipped without them.
+- Bad geometry is refused, and each refusal has the right failure. Each misuse of a blend panics.
