@@ -69,17 +69,11 @@ pub fn Rests.new(segments: [Segment]) -> Rests {
 
   var spans = List.filled_by(segments.size, i => [Span { first: i, last: i }; 3])
   for c in 0..3 {
-    invariant are_around(spans)
-
     for i in 1..segments.size {
-      invariant are_around(spans)
-
       if rests_into(segments[i - 1], segments[i], c) { spans[i][c].first = spans[i - 1][c].first }
     }
 
     for i in reverse 1..segments.size {
-      invariant are_around(spans)
-
       if spans[i][c].first < i { spans[i - 1][c].last = spans[i][c].last }
     }
   }

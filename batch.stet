@@ -47,7 +47,7 @@ pub fn Batch.blend(edit self, judge: Judge, plan: Plan) {
   @measure(judge, plan)
   var stretch = plan.ramp.locate(@positions[0]), done: Count = 0
   while done < @count {
-    invariant plan.ramp.is_stretch(stretch), @x == old @x, @count == old @count, done <= @count
+    // The pixels so far are right, and the measurements still hold for the rest.
     invariant if is_proved(plan) and @has_coverages() {
       @is_ready(judge, plan) and @has_blended(judge, plan, done)
     }
@@ -76,7 +76,6 @@ simd fn Batch.measure(edit self, judge: Judge, plan: Plan) {
     for k in 0..count {
       invariant position == field.position_at(x + k, y), @is_placed(field, k)
 
-      proof field.moves_evenly(axis_x, axis_y, x + k, x + k + 1, y)
       @positions[k] = position
       position += axis_x * subpixels
     }

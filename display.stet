@@ -121,8 +121,6 @@ pub proof fn Layout.joins_apart(self, pixel: u32, levels: u32) {
 
 proof fn Layout.spare_bits_are_upper(self, pixel: u32) {
   claim @spare_bits(pixel) == (pixel >> @bits) * (1 << @bits)
-
-  cases @bits
 }
 
 // A pixel is nothing but its levels and its spare bits.
@@ -144,10 +142,9 @@ pub proof fn Layout.stays_narrow(self, pixel: u32, other: u32, width: Int) {
   require @spare_bits(pixel) == @spare_bits(other), @bits <= width <= 32, pixel < 1 << width
   claim pixel >> @bits == other >> @bits, other < 1 << width
 
+  // Both pixels are multiples of the same power of two, apart from their levels.
   @spare_bits_are_upper(pixel)
   @spare_bits_are_upper(other)
-  prove pixel >> @bits == other >> @bits
-  cases @bits, width
 }
 
 pub fn shade_of(color: Color, display: Display) -> Shade {

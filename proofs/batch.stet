@@ -97,16 +97,6 @@ proof fn Batch.gives_pixel(
     == blended_at(judge, plan, @x + k, @y, @pixels[k], @coverages[k])
 
   plan.ramp.lies_in(stretch.start, stretch.index, @positions[k])
-  prove identical(
-    @site(plan.layout, stretch.index, k),
-    site_at(judge, plan, @x + k, @y, @pixels[k], @coverages[k]),
-  )
-  prove every c in 0..3 {
-    sums[c] >> level_bits == blended_level(judge, plan, @x + k, @y, c, @pixels[k], @coverages[k])
-  } by {
-    unfold @level(plan.layout, plan.ramp.segments[stretch.index], stretch.start, c, k)
-    unfold blended_level(judge, plan, @x + k, @y, c, @pixels[k], @coverages[k])
-  }
 
   packs_as_blend(judge, plan, @x + k, @y, @pixels[k], @coverages[k], sums)
 }

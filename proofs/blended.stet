@@ -28,9 +28,7 @@ pub proof fn level_is_true(
   mixed_is_close(segment, c, offset, coverage, under)
   result_fits(plan.layout, segment.first(), c, coverage, under)
   result_fits(plan.layout, segment.last(), c, coverage, under)
-  line_is_between(from, to, offset, segment.length())
   truth = line(from, to, offset, segment.length())
-  mul_monotonic(max(from, to), fine * one_level * plan.layout.top(c), segment.length())
   added = threshold_at(x, y, judge.dithers(plan, site_at(judge, plan, x, y, pixel, coverage), c))
   rounds_closely(
     mixed_at(plan, x, y, c, pixel, coverage),
@@ -39,7 +37,6 @@ pub proof fn level_is_true(
     segment.length(),
     plan.layout.top(c),
   )
-  unfold blended_level(judge, plan, x, y, c, pixel, coverage)
 }
 
 pub const most_error = one_level - one_level / 256
@@ -47,10 +44,6 @@ pub const most_error = one_level - one_level / 256
 proof fn result_fits(layout: Layout, ink: Ink, c: Channel, coverage: Int, under: Int) {
   require ink.fits(layout), 0 <= coverage <= 255, 0 <= under <= layout.top(c)
   claim result_of(ink, c, coverage, under) <= fine * one_level * layout.top(c)
-
-  unfold ink.fits(layout)
-  mul_monotonic(255 * ink.shade[c], layout.top(c) * one_level * ink.opacity, coverage)
-  mul_monotonic(under, layout.top(c), fine - ink.opacity * coverage)
 }
 
 // No threshold is so near to 0 or 1 that a level's small error could carry it past a neighbor.
@@ -63,8 +56,6 @@ proof fn rounds_closely(level: u32, added: u32, truth: Int, length: Int, top: In
   claim whole <= top,
     size_of(fine * one_level * whole * length - truth) <= fine * most_error * length
 
-  prove level <= one_level * top + mix_error
-  prove size_of(whole * one_level - level) <= one_level - one_level / 128
   mul_monotonic(whole * one_level - level, one_level - one_level / 128, length)
   mul_monotonic(level - whole * one_level, one_level - one_level / 128, length)
 }
@@ -95,7 +86,6 @@ pub proof fn blend_shows_levels(
   blue = blended_level(judge, plan, x, y, 2, pixel, coverage)
   plan.layout.packs_apart(red, green, blue)
   plan.layout.joins_apart(pixel, plan.layout.pack(red, green, blue))
-  unfold blended_at(judge, plan, x, y, pixel, coverage)
 }
 
 pub proof fn packs_as_blend(
@@ -117,5 +107,4 @@ pub proof fn packs_as_blend(
 
   level_is_true(judge, plan, x, y, 1, pixel, coverage)
   packs_as_layout(plan.layout, sums[0], sums[1], sums[2])
-  unfold blended_at(judge, plan, x, y, pixel, coverage)
 }

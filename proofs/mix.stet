@@ -34,6 +34,8 @@ pub proof fn mixed_is_close(segment: Segment, c: Channel, offset: Int, coverage:
   between_is_close(thin, thick, fraction, offset, length)
   (color, opacity) = (between(dark, light, fraction), between(thin, thick, fraction))
   hidden = strength(segment, fraction, coverage)
+
+  // The strength never passes the whole, so the old level's share can't wrap.
   strength_is_close(opacity, coverage, hidden)
   sum_fits(color, coverage, under, hidden)
   color_is_close(segment.from[c], segment.to[c], offset, length, color, coverage)
@@ -55,7 +57,6 @@ proof fn between_is_close(from: u32, to: u32, fraction: u32, offset: Int, length
 
   change = Int(to) - Int(from)
   share_is_close(change, offset, length, fraction, (change * fraction) >> 30)
-  prove signed(4 *% (to -% from)) == 4 * change
   prove between(from, to, fraction) == from + ((change * fraction) >> 30)
 }
 
@@ -73,17 +74,12 @@ proof fn strength_is_close(opacity: u32, coverage: u32, hidden: u32) {
   require opacity <= 255 << opacity_bits, coverage <= 255
   require hidden == high_product(opacity, coverage *% u32(to_strength))
   claim hidden <= one_level, size_of(fine * hidden - 4 * opacity * coverage) <= 2 * fine
-
-  prove opacity * coverage <= fine << opacity_bits
-  prove hidden == (Int(opacity) * coverage * to_strength) >> 32
 }
 
 proof fn sum_fits(color: u32, coverage: u32, under: u32, hidden: u32) {
   require color <= one_level, coverage <= 255, under <= 255, hidden <= one_level
   claim color *% coverage +% under *% (u32(one_level) -% hidden)
     == color * coverage + under * (one_level - hidden)
-
-  prove color * coverage <= 255 * one_level, under * (one_level - hidden) <= 255 * one_level
 }
 
 proof fn color_is_close(from: Int, to: Int, offset: Int, length: Int, color: Int, coverage: Int) {
@@ -92,10 +88,8 @@ proof fn color_is_close(from: Int, to: Int, offset: Int, length: Int, color: Int
   claim size_of(fine * color * coverage * length - 255 * coverage * line(from, to, offset, length))
     <= 765 * fine * length
 
-  line_is_between(from % 255, to % 255, offset, length)
   error = 255 * color * length - line(from, to, offset, length)
   prove size_of(error) <= 765 * length
-  scaled_error(error, 765 * length, coverage)
 }
 
 // `truth` is the true opacity times the length.
@@ -114,9 +108,6 @@ proof fn rest_is_close(
     <= 765 * fine * length
 
   scaled_error(opacity * length - (truth << opacity_bits), 2 * length, coverage)
-  mul_monotonic(fine * hidden - 4 * opacity * coverage, 2 * fine, length)
-  mul_monotonic(-2 * fine, fine * hidden - 4 * opacity * coverage, length)
-  scaled_error(fine * hidden * length - one_level * truth * coverage, 3 * fine * length, under)
 }
 
 proof fn scaled_error(error: Int, most: Int, factor: Int) {

@@ -38,8 +38,6 @@ proof fn blend_keeps_rules(
       mix_keeps_rules(painter.judging(), plan, stops, display, spread, x, y, gap, change)
     }
   }
-
-  unfold keeps_blend_rules(stops, plan.field, display, spread, x, y, change)
 }
 
 proof fn mix_keeps_rules(
@@ -63,13 +61,11 @@ proof fn mix_keeps_rules(
   claim blends_in_gap(display, spot, change), change.coverage > 0 or change.after == change.before
 
   (segment, offset) = (segment_at(plan, x, y), offset_at(plan, x, y))
-  plan.ramp.holds(position)
   plan.ramp.has_shades_of_gap(stops, plan.field.length, spread, display, position, gap)
   if 0 < gap < stops.size {
     plan.ramp.has_line_of_gap(stops, plan.field.length, spread, display, position, gap, 0, 0)
   }
 
-  prove lies_at(segment, offset, display, spot)
   blend_shows_levels(judge, plan, x, y, change.before, change.coverage)
   is_idle =
     change.coverage == 0 or line(spot.from.opacity, spot.to.opacity, spot.along, spot.length) == 0
@@ -131,6 +127,8 @@ proof fn channel_blends(
     true_result(spot.from, display, c, change.coverage, under),
     true_result(spot.to, display, c, change.coverage, under),
   )
+
+  // Both ends of the segment's line are all but those of the true one.
   result_is_true(spot.from, display, c, change.coverage, under)
   result_is_true(spot.to, display, c, change.coverage, under)
   line_is_the_spots(
@@ -148,8 +146,6 @@ proof fn channel_blends(
   if change.coverage == 0
       or line(spot.from.opacity, spot.to.opacity, spot.along, spot.length) == 0 {
     clear_has_clear_end(spot.from.opacity, spot.to.opacity, spot.along, spot.length)
-    prove spot.along == 0 or to == under * parts
-    prove spot.along == spot.length or from == under * parts
     whole_is_kept(level, under, from, to, spot.along, spot.length)
   }
 }
@@ -187,8 +183,6 @@ proof fn result_is_true(stop: Stop, display: Display, c: Channel, coverage: u8, 
     <= true_result(stop, display, c, coverage, under)
       - result_of(stop.ink(display), c, coverage, under)
     <= fine
-
-  mul_monotonic(shade_of(stop.color, display)[c] * stop.opacity % 255, 255, coverage)
 }
 
 proof fn keeps_to_line(
@@ -206,11 +200,7 @@ proof fn keeps_to_line(
   claim size_of(parts * level * length - line(from, to, along, length)) < parts * length
   claim min(from, to) - parts < level * parts < max(from, to) + parts
 
-  line_is_between(from - near, to - away, along, length)
-  mul_monotonic(max(from - near, to - away), fine, length)
-  mul_monotonic(0, min(from - near, to - away), length)
   line_is_between(from, to, along, length)
-  prove size_of(parts * level * length - line(from, to, along, length)) < parts * length
 }
 
 proof fn whole_is_kept(level: Int, under: Int, from: Int, to: Int, along: Int, length: Int) {

@@ -164,7 +164,6 @@ pub proof fn Ramp.has_shades_of_gap(
 
   (low, high) = if spread is :pad { (-far, far) } else { (0, length) }
   (start, end) = (gap_start(stops, length, low, gap), gap_end(stops, length, high, gap))
-  prove start <= folded(position, length, spread) < end
   prove @segments.any(
     s => s.start == start and s.end == end and s.first() == before and s.last() == after
   )
@@ -231,17 +230,12 @@ pub proof fn Segment.lane_fraction_is_close(self, offset: Int) {
   shift = 63 - @length().bit_width()
   shift_is_scale(u64(offset), @scale, shift)
   prove @reciprocal <= 1 << 32
-  prove @lane_fraction(offset) == (((offset * @scale) >> 31) * (@reciprocal >> 1)) >> 32
   halves_are_close(offset * @scale, @reciprocal, @fraction_at(offset), @lane_fraction(offset))
-  mul_monotonic(@lane_fraction(offset), @fraction_at(offset), @length())
-  mul_monotonic(@fraction_at(offset) - 2, @lane_fraction(offset), @length())
 }
 
 proof fn shift_is_scale(offset: u64, scale: u64, shift: Int) {
   require 0 <= shift < 63, scale == 1 << shift, offset * scale < 1 << 63
   claim offset <<% (scale.trailing_zeros() & 63) == offset * scale
-
-  cases shift
 }
 
 proof fn halves_are_close(scaled: Int, reciprocal: Int, exact: Int, rough: Int) {
