@@ -348,7 +348,9 @@ pub fn Ramp.new(stops: [Stop], length: Length, spread: Spread, display: Display)
     }
     :reflect => {
       forward = segments_of(stops, length, 0, length, display)
-      Ramp { segments: with_mirror_image(forward, length), period: Period(2 * length) }
+      segments = with_mirror_image(forward, length)
+      proof mirror_image_fits(forward, segments, layout_of(display), length)
+      Ramp { segments, period: Period(2 * length) }
     }
   }
 }

@@ -65,6 +65,21 @@ pub proof fn are_ordered(segments: [Segment], low: Int, high: Int, i: Int, j: In
   if i < j { are_ordered(segments, low, high, i, j - 1) }
 }
 
+proof fn mirror_image_fits(forward: [Segment], both: [Segment], layout: Layout, length: Int) {
+  require covers(forward, 0, length),
+    all_fit(forward, layout, length),
+    both.size == 2 * forward.size
+  require every i in 0..forward.size { both[i] == forward[i] }
+  require every i in 0..both.size { both[both.size - 1 - i].mirrors(both[i], length) }
+  claim all_fit(both, layout, length)
+
+  prove every i in forward.size..both.size {
+    both[i].mirrors(forward[both.size - 1 - i], length) and forward[both.size - 1 - i].end <= length
+  } by {
+    are_ordered(forward, 0, length, both.size - 1 - i, forward.size - 1)
+  }
+}
+
 pub proof fn Ramp.is_ordered(self, i: Int, j: Int) {
   require 0 <= i <= j < @segments.size
   claim i == j or @segments[i].end <= @segments[j].start
