@@ -1,7 +1,6 @@
 // The plain version, which says exactly what each pixel is. It works out one pixel at a time, it
 // divides wherever it likes, and it shares no code with the package.
 
-import arrays
 import gradient { Display, Stop }
 import math { tau }
 import ./model { Scene }
@@ -121,7 +120,9 @@ fn depths_of(display: Display) -> [Int; 3] {
 }
 
 fn shade(stop: Stop, display: Display) -> [Int; 3] {
-  arrays.map(opaque_shade(stop.color, display), level => level * stop.opacity / 255)
+  var levels = opaque_shade(stop.color, display)
+  for edit level in levels { level = level * stop.opacity / 255 }
+  levels
 }
 
 fn opaque_shade(color: Int, display: Display) -> [Int; 3] {
