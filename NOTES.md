@@ -13,6 +13,8 @@ Rules 1 to 6 hold for blending as they do for filling. There, the color is the b
 6. Painting a run never divides or allocates, and no gradient that was accepted can make it crash.
 7. Where the gradient is clear or the coverage is 0, blending leaves every bit of the pixel as it was.
 8. With opaque stops and full coverage, blending gives exactly the levels that filling gives, whatever was there.
+9. Each pixel of a packed run gets the value that the same fill or blend gives it unpacked.
+10. A packed run changes no bit outside its own pixels, even in a byte that it shares with others.
 
 ## Other rules
 - A constant color that the display can't show is dithered.
@@ -42,3 +44,11 @@ Rules 1 to 6 hold for blending as they do for filling. There, the color is the b
 - A fill groups a table's stops from the start of the ramp, and a blend groups them outward from each pixel's own two. They can only disagree where stops are less than two pixels apart.
 - Rule 8 is about a gradient whose stops are all opaque. A blend of any other is measured at every pixel, so over black, or between two opaque stops, a few pixels can take the other of their two levels than they do in a fill.
 - Blending ignores and keeps the bits above those that the display uses.
+
+## Packed rows
+- They're for any display whose pixels have 1, 2 or 4 bits in all, gray or color.
+- Column 0 begins a byte, and so does every 8th, 4th or 2nd column on either side of it. A run may start and end anywhere in a byte.
+- The caller's bytes start with the one that holds the run's first pixel, and may go on past its last. A run of no pixels needs no bytes, wherever it starts.
+- A byte's leftmost pixel is in its highest bits, unless the caller asks for the lowest. A pixel's own bits keep their order either way.
+- A list of coverage has one value for each pixel of the run, starting with its first.
+- Any other display, too few bytes, or a list of coverage of the wrong length is a misuse, which panics before any pixel is written. That holds for a run of no pixels too.
