@@ -15,6 +15,7 @@ import ./geometry
 import ./judge { Judge }
 import ./lanes { lane_count }
 import ./linear { Slant }
+import ./packed { Packing, is_packable }
 import ./pixel { is_painted, pixel_at }
 import ./ramp
 import ./span
@@ -30,6 +31,7 @@ pub type Spread = ramp.Spread
 pub type Point = geometry.Point
 pub type Geometry = geometry.Geometry
 pub type Coordinate = geometry.Coordinate
+pub type PixelOrder = packed.PixelOrder
 pub type BadStops = ramp.BadStops
 pub type BadGeometry = geometry.BadGeometry
 
@@ -293,4 +295,42 @@ inline fn Painter.blend_by<P: span.Pixel>(
 
     done = end
   }
+}
+
+// A packed run is painted this many pixels at a time, with a byte for each.
+const packed_piece_size = 1024
+
+// Fills `count` pixels of row y, from column x onward, on a display that keeps 8, 4 or 2 of them in
+// each byte. `bytes` starts with the one that holds column x. No other pixel in them is changed.
+pub fn Painter.fill_packed(
+  self,
+  x: Coordinate,
+  y: Coordinate,
+  count: Size,
+  edit bytes: [u8],
+  order: PixelOrder = :highest_first,
+) {
+  require is_packable(@pixel_bits())
+  require x + count <= max_coordinate + 1
+  require @packing(order).fits(@packing(order).slot_of(x), count, bytes.size)
+  claim never panics
+  claim terminates
+  claim never allocates
+
+  packing = @packing(order)
+  var pixels = [u8(0); packed_piece_size], done: Size = 0
+  while done < count {
+    decreases count - done
+
+    edit piece = pixels[..min(count - done, packed_piece_size)]
+    @fill(x + done, y, edit piece)
+    packing.write(piece, packing.slot_of(x) + done, edit bytes)
+    done += piece.size
+  }
+}
+
+inline fn Painter.packing(self, order: PixelOrder) -> Packing {
+  require is_packable(@pixel_bits())
+
+  Packing { bits: @pixel_bits(), order }
 }
