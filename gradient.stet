@@ -329,6 +329,75 @@ pub fn Painter.fill_packed(
   }
 }
 
+// Blends the gradient over packed pixels, which are as for `fill_packed`.
+pub fn Painter.blend_packed(
+  self,
+  x: Coordinate,
+  y: Coordinate,
+  count: Size,
+  edit bytes: [u8],
+  coverage: u8 = 255,
+  order: PixelOrder = :highest_first,
+) {
+  require is_packable(@pixel_bits())
+  require x + count <= max_coordinate + 1
+  require @packing(order).fits(@packing(order).slot_of(x), count, bytes.size)
+  claim never panics
+  claim terminates
+  claim never allocates
+
+  @blend_packed_by(x, y, count, :even(coverage), order, edit bytes)
+}
+
+// The same, with a coverage for each pixel.
+pub fn Painter.blend_packed_masked(
+  self,
+  x: Coordinate,
+  y: Coordinate,
+  count: Size,
+  edit bytes: [u8],
+  mask: [u8],
+  order: PixelOrder = :highest_first,
+) {
+  require is_packable(@pixel_bits())
+  require x + count <= max_coordinate + 1
+  require @packing(order).fits(@packing(order).slot_of(x), count, bytes.size)
+  require mask.size == count
+  claim never panics
+  claim terminates
+  claim never allocates
+
+  @blend_packed_by(x, y, count, :masked(mask), order, edit bytes)
+}
+
+fn Painter.blend_packed_by(
+  self,
+  x: Coordinate,
+  y: Coordinate,
+  count: Size,
+  coverage: Coverage,
+  order: PixelOrder,
+  edit bytes: [u8],
+) {
+  proved require is_packable(@pixel_bits()), x + count <= max_coordinate + 1, coverage.suits(count)
+  proved require @packing(order).fits(@packing(order).slot_of(x), count, bytes.size)
+  claim never panics
+  claim terminates
+
+  packing = @packing(order)
+  var pixels = [u8(0); packed_piece_size], done: Size = 0
+  while done < count {
+    decreases count - done
+
+    end = min(done + packed_piece_size, count)
+    edit piece = pixels[..end - done]
+    packing.read(bytes, packing.slot_of(x) + done, edit piece)
+    @blend_by(x + done, y, coverage.part(done, end), edit piece)
+    packing.write(piece, packing.slot_of(x) + done, edit bytes)
+    done = end
+  }
+}
+
 inline fn Painter.packing(self, order: PixelOrder) -> Packing {
   require is_packable(@pixel_bits())
 

@@ -25,6 +25,17 @@ pub inline fn Packing.fits(self, first: Size, count: Size, byte_count: Size) -> 
   count == 0 or (first + count) * @bits <= 8 * byte_count
 }
 
+// Gets the pixels in the slots from `first` onward.
+pub fn Packing.read(self, bytes: [u8], first: Size, edit pixels: [u8]) {
+  require (first + pixels.size) * @bits <= 8 * bytes.size
+
+  match @bits {
+    1 => read_by<8>(@order, bytes, first, edit pixels)
+    2 => read_by<4>(@order, bytes, first, edit pixels)
+    else => read_by<2>(@order, bytes, first, edit pixels)
+  }
+}
+
 // Puts the pixels in the slots from `first` onward.
 pub fn Packing.write(self, pixels: [u8], first: Size, edit bytes: [u8]) {
   require (first + pixels.size) * @bits <= 8 * bytes.size
@@ -37,6 +48,15 @@ pub fn Packing.write(self, pixels: [u8], first: Size, edit bytes: [u8]) {
 }
 
 // From here on, a byte holds n pixels. That's a constant, so dividing by it is only a shift.
+simd fn read_by<n>(order: PixelOrder, bytes: [u8], first: Size, edit pixels: [u8]) {
+  require first + pixels.size <= n * bytes.size
+
+  (from, to) = whole_bytes<n>(first, pixels.size)
+  read_each<n>(order, bytes, first, edit pixels[..from])
+  unpack<n>(order, bytes[(first + from) / n..(first + to) / n], edit pixels[from..to])
+  read_each<n>(order, bytes, first + to, edit pixels[to..])
+}
+
 simd fn write_by<n>(order: PixelOrder, pixels: [u8], first: Size, edit bytes: [u8]) {
   require first + pixels.size <= n * bytes.size
 
@@ -52,12 +72,28 @@ inline fn whole_bytes<n>(first: Size, count: Size) -> (Size, Size) {
   (from, count - (count - from) % n)
 }
 
+inline fn read_each<n>(order: PixelOrder, bytes: [u8], first: Size, edit pixels: [u8]) {
+  require first + pixels.size <= n * bytes.size
+
+  for k, edit pixel in pixels {
+    pixel = picked<n>(order, bytes[(first + k) / n], (first + k) % n)
+  }
+}
+
 inline fn write_each<n>(order: PixelOrder, pixels: [u8], first: Size, edit bytes: [u8]) {
   require first + pixels.size <= n * bytes.size
 
   for k, pixel in pixels {
     (at, place) = ((first + k) / n, (first + k) % n)
     bytes[at] = (bytes[at] & ~placed<n>(order, 0xff, place)) | placed<n>(order, pixel, place)
+  }
+}
+
+inline fn unpack<n>(order: PixelOrder, bytes: [u8], edit pixels: [u8]) {
+  require pixels.size == n * bytes.size
+
+  for at, byte in bytes {
+    for place in 0..n { pixels[at * n + place] = picked<n>(order, byte, place) }
   }
 }
 
@@ -71,7 +107,14 @@ inline fn pack<n>(order: PixelOrder, pixels: [u8], edit bytes: [u8]) {
   }
 }
 
-// A byte with nothing in it but one pixel. Places are counted from the left.
+// One of a byte's pixels. Their places are counted from the left.
+inline fn picked<n>(order: PixelOrder, byte: u8, place: Int) -> u8 {
+  require 0 <= place < n
+
+  (byte >> shift_of<n>(order, place)) & top<n>()
+}
+
+// A byte with nothing in it but one pixel.
 inline fn placed<n>(order: PixelOrder, pixel: u8, place: Int) -> u8 {
   require 0 <= place < n
 

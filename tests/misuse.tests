@@ -42,11 +42,22 @@ test "pixels have to be wide enough for the display" {
   expect is_refused(:rgb(3, 3, blue), 0, each(none, 3)) == (blue > 2)
 }
 
-fn is_packed_refused(display: Display, x: Int, count: Int, byte_count: Size) -> Bool {
+type Call = fill | blend | masked(Size)
+
+// Each call, for a run of this many pixels.
+fn calls(count: Size) -> List<Call> { [:fill, :blend, :masked(count)] }
+
+fn Call.is_refused(self, display: Display, x: Int, count: Size, byte_count: Size) -> Bool {
   sim.allow_panics(1)
   tasks.isolated(() => {
     var bytes = List.filled(byte_count, u8(0x64))
-    white(display).fill_packed(x, 0, count, edit bytes)
+    match self {
+      :fill => white(display).fill_packed(x, 0, count, edit bytes)
+      :blend => white(display).blend_packed(x, 0, count, edit bytes)
+      :masked(size) =>
+        white(display).blend_packed_masked(x, 0, count, edit bytes, List.filled(size, u8(255)))
+    }
+
     false
   }) catch tasks.StopReport(_) {
     true
@@ -65,7 +76,8 @@ test "packed pixels have to have 1, 2 or 4 bits" {
     (:rgb(5, 6, 5), false),
   )
 
-  expect is_packed_refused(display, 0, each(0, 8), 16) == not is_packable
+  count = each(0, 8)
+  expect each(calls(count)).is_refused(display, 0, count, 16) == not is_packable
 }
 
 test "a packed run needs every byte that one of its pixels is in" {
@@ -83,10 +95,16 @@ test "a packed run needs every byte that one of its pixels is in" {
   )
 
   byte_count = each(0..=3)
-  expect is_packed_refused(:gray(bits), x, count, byte_count) == (byte_count < needed)
+  expect each(calls(count)).is_refused(:gray(bits), x, count, byte_count) == (byte_count < needed)
 }
 
 test "a packed run has to keep to the plane" {
   left_over = each(2, 3)
-  expect is_packed_refused(:gray(1), max_coordinate + 1 - left_over, 3, 2) == (left_over < 3)
+  expect each(calls(3)).is_refused(:gray(1), max_coordinate + 1 - left_over, 3, 2)
+    == (left_over < 3)
+}
+
+test "a packed run's mask has one coverage for each pixel" {
+  size = each(0, 1, 7, 8, 9, 16)
+  expect Call.masked(size).is_refused(:gray(1), each(0, 3), 8, 2) == (size != 8)
 }

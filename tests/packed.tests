@@ -3,7 +3,7 @@
 import gradient { Display, Geometry, Painter, PixelOrder }
 import random
 import sim
-import ./model { Scene, any_scene, point, stops, translucent }
+import ./model { Scene, any_scene, any_strength, point, stops, translucent }
 
 const displays: List<Display> = [
   :gray(1),
@@ -53,6 +53,22 @@ fn Run.fills_as_unpacked(self, painter: Painter) -> Bool {
     painter.pixel_bits(),
     (edit bytes) => painter.fill_packed(@x, @y, @count, edit bytes, @order),
     (edit pixels) => painter.fill(@x, @y, edit pixels),
+  )
+}
+
+fn Run.blends_as_unpacked(self, painter: Painter, coverage: u8) -> Bool {
+  @agrees(
+    painter.pixel_bits(),
+    (edit bytes) => painter.blend_packed(@x, @y, @count, edit bytes, coverage, @order),
+    (edit pixels) => painter.blend(@x, @y, edit pixels, coverage),
+  )
+}
+
+fn Run.masks_as_unpacked(self, painter: Painter, mask: [u8]) -> Bool {
+  @agrees(
+    painter.pixel_bits(),
+    (edit bytes) => painter.blend_packed_masked(@x, @y, @count, edit bytes, mask, @order),
+    (edit pixels) => painter.blend_masked(@x, @y, edit pixels, mask),
   )
 }
 
@@ -134,12 +150,34 @@ test "a run that starts or ends inside a byte keeps its neighbors" {
   expect bytes == expected
 }
 
+test "a packed blend is weakened by opacity or by coverage" {
+  var darkened: [u8; 2] = [0xf5, 0xa0], lightened: [u8; 2] = [0xf5, 0xa0]
+  solid(0, :gray(4), opacity: 51).blend_packed(0, 0, 4, edit darkened)
+  expect darkened == [0xc4, 0x80]
+
+  solid(0xff_ff_ff, :gray(4)).blend_packed(0, 0, 4, edit lightened, 51)
+  expect lightened == [0xf7, 0xb3]
+}
+
+test "each packed pixel can have a coverage of its own" {
+  var bytes: [u8; 2] = [0x00, 0x55]
+  solid(0xff_ff_ff, :gray(4)).blend_packed_masked(0, 0, 4, edit bytes, [17, 51, 255, 51])
+  expect bytes == [0x13, 0xf7]
+}
+
+test "a mask starts with the run's first pixel, and not with its byte" {
+  var bytes: [u8; 2] = [0x00, 0x00]
+  solid(0xff_ff_ff, :gray(1)).blend_packed_masked(6, 0, 4, edit bytes, [255, 0, 0, 255])
+  expect bytes == [0x02, 0x40]
+}
+
 test "short runs are right from every place in a byte" {
   (painter, order) = (glow(each(displays)), each(PixelOrder.all))
   for x in 296..304 {
     for count in 0..=25 {
       run = Run { x, y: 200, count, order, bytes: noise(14, x * count) }
       expect run.fills_as_unpacked(painter)
+      expect run.masks_as_unpacked(painter, noise(count, x))
     }
   }
 }
@@ -149,10 +187,18 @@ test "a packed screen has the unpacked one's pixels" {
   for y in 0..480 {
     run = Run { x: 0, y, count: 800, order, bytes: noise(100 * painter.pixel_bits(), y) }
     expect run.fills_as_unpacked(painter)
+    expect run.blends_as_unpacked(painter, u8.wrap(y))
+    expect run.masks_as_unpacked(painter, noise(800, 480 + y))
   }
 }
 
 test "any packed fill has the unpacked one's pixels" (_seed: u64) {
   (painter, run) = any_run()
   expect run.fills_as_unpacked(painter)
+}
+
+test "any packed blend has the unpacked one's pixels" (_seed: u64) {
+  (painter, run) = any_run()
+  expect run.blends_as_unpacked(painter, u8(any_strength()))
+  expect run.masks_as_unpacked(painter, List.filled_by(run.count, _ => u8(any_strength())))
 }
