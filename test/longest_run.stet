@@ -1,5 +1,5 @@
 // Fills and blends the longest run that there can be, whole and in pieces, and checks that they
-// agree.
+// agree. Then it does the same packed and unpacked.
 
 import gradient { Geometry, Painter, Point, Spread, Stop, max_coordinate }
 
@@ -13,6 +13,23 @@ fn blends_agree(painter: Painter, edit whole: [u16], edit pieces: [u16]) -> Bool
   }
 
   whole == pieces
+}
+
+// It's filled, and then blended over that. The first column begins a byte, and so does the last.
+fn packed_agrees(painter: Painter) -> Bool {
+  (size, bits) = (2 * max_coordinate + 1, painter.pixel_bits())
+  mask = List.filled_by(size, k => u8.wrap(k * 7))
+  var pixels = List.filled(size, u8(0)), bytes = List.filled((size * bits).ceil_div(8), u8(0))
+  painter.fill(-max_coordinate, 900, edit pixels)
+  painter.fill_packed(-max_coordinate, 900, size, edit bytes)
+  painter.blend(-max_coordinate, 5, edit pixels, 99)
+  painter.blend_packed(-max_coordinate, 5, size, edit bytes, 99)
+  painter.blend_masked(-max_coordinate, -41, edit pixels, mask)
+  painter.blend_packed_masked(-max_coordinate, -41, size, edit bytes, mask)
+
+  var expected = List.filled(bytes.size, u8(0))
+  for k, pixel in pixels { expected[k * bits / 8] |= pixel << (8 - bits - k * bits % 8) }
+  bytes == expected
 }
 
 fn main() -> u8 {
@@ -51,6 +68,13 @@ fn main() -> u8 {
             edit pieces,
           ) {
         Log.line("the blended pieces differ from the whole row, for {shape} with {spread}")
+        return 1
+      }
+    }
+
+    for bits in [1, 2, 4] {
+      if not packed_agrees(Painter(fading, shape, :gray(bits), :reflect)) {
+        Log.line("the packed row differs from the unpacked one, for {shape} with {bits} bits")
         return 1
       }
     }

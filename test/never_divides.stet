@@ -76,6 +76,8 @@ const painters: List<Text> = [
   "batch.Batch.blend_smooth",
   "batch.Batch.blend_judged",
   "band.is_dithered",
+  "packed.read_by",
+  "packed.write_by",
 ]
 
 fn main() -> u8 {

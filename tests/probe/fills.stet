@@ -1,7 +1,7 @@
-// A program that fills and blends runs of each type, for test/never_divides.stet to read the
-// machine code of.
+// A program that fills and blends runs of each type, and packed ones, for test/never_divides.stet
+// to read the machine code of.
 
-import gradient { Geometry, Painter, Point, Stop }
+import gradient { Display, Geometry, Painter, PixelOrder, Point, Stop }
 
 // It's `simd` so that it stays a function of its own, apart from the preparing.
 simd fn fill_each_type(painter: Painter, x: Int, y: Int, size: Size) -> Int {
@@ -16,6 +16,13 @@ simd fn fill_each_type(painter: Painter, x: Int, y: Int, size: Size) -> Int {
   painter.blend_masked(x, y, edit narrow[..size], mask[..size])
   painter.blend_masked(x, y, edit middle[..size], mask[..size])
   painter.blend_masked(x, y, edit wide[..size], mask[..size])
+  if painter.pixel_bits() <= 4 {
+    order: PixelOrder = if x < y { :highest_first } else { :lowest_first }
+    painter.fill_packed(x, y, size, edit narrow, order)
+    painter.blend_packed(x, y, size, edit narrow, u8.wrap(x), order)
+    painter.blend_packed_masked(x, y, size, edit narrow, mask[..size], order)
+  }
+
   narrow[size / 2] + Int(middle[size / 2]) + wide[size / 2]
 }
 
@@ -28,7 +35,13 @@ fn main() {
     Stop { at: 1.0, color: 0xffffff, opacity: 254 + Random.below(2) },
   ]
   for shape in shapes {
-    painter = Painter(stops, shape, :rgb(3, 3, 2))
+    display: Display = if Random.below(2) == 0 {
+      :rgb(3, 3, 2)
+    } else {
+      :gray(1 << Random.below(3))
+    }
+
+    painter = Painter(stops, shape, display)
     Console.print(
       "{fill_each_type(painter, Random.below(999), Random.below(999), Random.below(999))}"
     )
