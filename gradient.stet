@@ -313,6 +313,7 @@ pub fn Painter.fill_packed(
   require is_packable(@pixel_bits())
   require x + count <= max_coordinate + 1
   require @packing(order).fits(@packing(order).slot_of(x), count, bytes.size)
+  claim @is_packed_fill(x, y, count, order, old bytes, bytes)
   claim never panics
   claim terminates
   claim never allocates
@@ -320,12 +321,14 @@ pub fn Painter.fill_packed(
   packing = @packing(order)
   var pixels = [u8(0); packed_piece_size], done: Size = 0
   while done < count {
+    invariant done <= count, @is_packed_fill(x, y, done, order, old bytes, bytes)
     decreases count - done
 
-    edit piece = pixels[..min(count - done, packed_piece_size)]
+    end = min(done + packed_piece_size, count)
+    edit piece = pixels[..end - done]
     @fill(x + done, y, edit piece)
     packing.write(piece, packing.slot_of(x) + done, edit bytes)
-    done += piece.size
+    done = end
   }
 }
 
@@ -342,6 +345,7 @@ pub fn Painter.blend_packed(
   require is_packable(@pixel_bits())
   require x + count <= max_coordinate + 1
   require @packing(order).fits(@packing(order).slot_of(x), count, bytes.size)
+  claim @is_packed_blend(x, y, count, :even(coverage), order, old bytes, bytes)
   claim never panics
   claim terminates
   claim never allocates
@@ -363,6 +367,7 @@ pub fn Painter.blend_packed_masked(
   require x + count <= max_coordinate + 1
   require @packing(order).fits(@packing(order).slot_of(x), count, bytes.size)
   require mask.size == count
+  claim @is_packed_blend(x, y, count, :masked(mask), order, old bytes, bytes)
   claim never panics
   claim terminates
   claim never allocates
@@ -381,12 +386,14 @@ fn Painter.blend_packed_by(
 ) {
   proved require is_packable(@pixel_bits()), x + count <= max_coordinate + 1, coverage.suits(count)
   proved require @packing(order).fits(@packing(order).slot_of(x), count, bytes.size)
+  claim @is_packed_blend(x, y, count, coverage, order, old bytes, bytes)
   claim never panics
   claim terminates
 
   packing = @packing(order)
   var pixels = [u8(0); packed_piece_size], done: Size = 0
   while done < count {
+    invariant done <= count, @is_packed_blend(x, y, done, coverage, order, old bytes, bytes)
     decreases count - done
 
     end = min(done + packed_piece_size, count)
@@ -402,4 +409,44 @@ inline fn Painter.packing(self, order: PixelOrder) -> Packing {
   require is_packable(@pixel_bits())
 
   Packing { bits: @pixel_bits(), order }
+}
+
+// Whether a packed run's first pixels are filled, and nothing else has changed.
+internal spec fn Painter.is_packed_fill(
+  self,
+  x: Coordinate,
+  y: Coordinate,
+  count: Size,
+  order: PixelOrder,
+  before: [u8],
+  bytes: [u8],
+) -> Bool {
+  require is_packable(@pixel_bits())
+
+  (packing, first) = (@packing(order), @packing(order).slot_of(x))
+  packing.keeps_rest(before, bytes, first, first + count)
+    and (not is_proved(@plan) or every k in 0..count {
+      packing.pixel(bytes, first + k) == packing.narrowed(u8.wrap(pixel_at(@plan, x + k, y)))
+    })
+}
+
+// The same for a blend.
+internal spec fn Painter.is_packed_blend(
+  self,
+  x: Coordinate,
+  y: Coordinate,
+  count: Size,
+  coverage: Coverage,
+  order: PixelOrder,
+  before: [u8],
+  bytes: [u8],
+) -> Bool {
+  require is_packable(@pixel_bits()), if coverage is :masked(mask) { count <= mask.size }
+
+  (packing, first) = (@packing(order), @packing(order).slot_of(x))
+  packing.keeps_rest(before, bytes, first, first + count)
+    and (not is_proved(@plan) or every k in 0..count {
+      packing.pixel(bytes, first + k)
+        == packing.narrowed(@over(x + k, y, packing.pixel(before, first + k), coverage.at(k)))
+    })
 }

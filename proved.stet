@@ -1,19 +1,21 @@
 // The rules in NOTES.md, in terms of a user's own stops, and proved of the calls that a user makes.
 
-part proved_blends, proofs/proved, proofs/proved_blends
+part proved_blends, proved_packed, proofs/proved, proofs/proved_blends, proofs/proved_packed
 
+import ./blend { Coverage }
 import ./blended { blend_shows_levels, blended_at, level_is_true, most_error }
 import ./display {
   Channel, Display, exact_is_whole, layout_of, level_bits, one_level, shade_of, shows_exactly,
 }
 import ./geometry { Coordinate, Field, Geometry, is_paintable, max_coordinate }
-import ./gradient { Painter }
+import ./gradient { Painter, PixelOrder }
 import ./judge { Judge }
 import ./linear { level_is_on_line, cell_error, is_near }
 import ./mix { fine, line, line_is_between, result_of }
 import ./numbers { size_of }
+import ./packed { PackedBits, Packing }
 import ./pixel {
-  level_at, offset_at, pixel_at, pixel_shows_sums, segment_at, sum_at, sum_is_between,
+  is_painted, level_at, offset_at, pixel_at, pixel_shows_sums, segment_at, sum_at, sum_is_between,
 }
 import ./ramp {
   Length, Position, Segment, Spread, Stop, are_in_order, far, folded, gap_end, gap_start, is_in_gap,
