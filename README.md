@@ -57,11 +57,41 @@ fn main() {
 
 `fill` ignores what the run held, and shows translucent stops as over black.
 
+## Packed rows
+E-paper and small OLED panels keep 8, 4 or 2 pixels in each byte. These calls paint such bytes, for any display whose pixels have 1, 2 or 4 bits in all.
+
+```stet
+import paint/gradient { Painter, Point, Stop }
+
+fn main() {
+  stops = [Stop { at: 0.0, color: 0x000000 }, Stop { at: 1.0, color: 0xffffff }]
+  (left, right) = (Point { x: 0.0, y: 0.0 }, Point { x: 800.0, y: 0.0 })
+  fade = Painter(stops, :linear(left, right), :gray(1))
+
+  var frame = List.filled(100 * 480, u8(0))  // A row of 800 pixels takes 100 bytes.
+  for y in 0..480 { fade.fill_packed(0, y, 800, edit frame[100 * y..]) }
+
+  // Blend 10 pixels from column 403, which is in byte 50 of its row.
+  shadow = Painter([Stop { at: 0.0, color: 0 }], :linear(left, right), :gray(1))
+  shadow.blend_packed(403, 0, 10, edit frame[50..])
+  Console.print("{frame[50].hex(2)} {frame[51].hex(2)} {frame[52].hex(2)}")  // 40 05 55
+}
+```
+
+- `fill_packed(x, y, count, edit bytes, order = :highest_first)`
+- `blend_packed(x, y, count, edit bytes, coverage = 255, order = :highest_first)`
+- `blend_packed_masked(x, y, count, edit bytes, mask, order = :highest_first)`
+
+Each gives `count` pixels the values that the unpacked call would, and changes no others. `bytes` starts with the one that holds column x, and may go on past the run. Column 0 begins a byte. A byte's leftmost pixel is in its highest bits, or with `order: :lowest_first` in its lowest. A mask has one coverage for each pixel.
+
+They panic, before any pixel is written, if the display is of any other depth, the run leaves the range of coordinates, there are too few bytes, or a mask's length isn't `count`.
+
 ## The demo and the benchmarks
     stet build demo/main.stet -o tmp/demo && tmp/demo     # saves gradients.bmp
     stet build bench/interface.stet -o tmp/interface && tmp/interface
     stet build bench/main.stet -o tmp/bench && tmp/bench
     stet build bench/scrims.stet -o tmp/scrims && tmp/scrims
+    stet build bench/panel.stet -o tmp/panel && tmp/panel
 
 The demo paints five gradients and two blends on four displays. The first benchmark paints an animated interface of 1920 by 1080 pixels, with a background, 300 widgets, lettering and a color scale. The second times one gradient at a time, in RGB565. These times are from one core of a 2.3 GHz server.
 
@@ -88,6 +118,15 @@ The third blends over a whole screen of noise. These times are from one core of 
 
 Where stops are less than two pixels apart and the blend may be fast, a pixel looks at the stops around it. That takes 50 to 250 ns with 256 stops across 200 pixels, and more if they're denser.
 
+The fourth paints a packed screen of 800 by 480 pixels, of 1 to 4 bits. These times are from one core of a 2.0 GHz server. Packing takes about 0.03 ms of a fill, and up to 0.1 ms of a blend.
+
+| A packed screen of 800 by 480 | With AVX-512 | With AVX2 |
+|-|-|-|
+| A vertical or a slanted fill | 0.05 or 0.11 ms | 0.06 or 0.21 ms |
+| A radial fill | 0.35 to 0.45 ms | 0.6 to 0.8 ms |
+| A sweeping fill | 0.2 to 0.3 ms | 0.35 to 0.5 ms |
+| A linear, radial or sweeping blend | 0.7, 0.9 or 1.5 ms | 1.2, 1.4 or 2.3 ms |
+
 Preparing a gradient of a few stops takes about 1 µs and 3 KB. A horizontal one also paints 8 rows beforehand, which takes up to 64 KB, and about 5 µs for a smooth one that crosses the screen.
 
 ## How it paints
@@ -104,6 +143,8 @@ span.stet is the general painter. It cuts a row into cells of 8 to 128 pixels, a
 The general painter takes the few linear pixels whose rounding is in doubt. It also takes a radial or sweeping gradient that has over 16 segments between its stops, sweeps more than one turn, or is painted nearly 4,000 pixels or more from its center. Those take about 0.6 ns a pixel if they're smooth, and 13 ns if they're busy.
 
 A blend has no cells. batch.stet measures each pixel, mix.stet mixes it with what's under it, and judge.stet and band.stet decide its dither. With opaque stops, a fully covered pixel is filled instead.
+
+A packed run is painted 1,024 pixels at a time on the stack, with a byte for each, by the unpacked code. packed.stet moves them in and out of the caller's bytes.
 
 ## What's proved
 The rules are numbered as in NOTES.md.
@@ -127,6 +168,12 @@ These are proved of what `blend` and `blend_masked` write, for any gradient, old
 - **Clear pixels (rule 7).** Where the opacity or the coverage is 0, every bit of the pixel is kept. Bits that the display doesn't use are always kept.
 - **Opaque stops (rule 8).** If all the stops are opaque, a fully covered pixel has exactly the levels that `fill` gives.
 
+### Packed rows
+These are proved of all three packed calls, for each depth and order, and for runs that start and end anywhere in a byte. proved_packed.stet states them.
+- **The same pixels (rule 9).** Each pixel of the run gets the value that the unpacked call gives it, from the same old value and coverage. So what's proved above holds of packed pixels too.
+- **Other pixels (rule 10).** Every bit outside the run is kept.
+- **No crash (rule 6).** They always finish, never allocate and never panic. The exceptions are the four misuses, which are checked at the start of every call. Bytes that reach the run's last pixel are always enough.
+
 ### Where the proofs stop
 - **For a sweep, all that's said of its pixels supposes that a division in floats is exact** (`ratios` in angle.stet). The prover can't follow it, so slow/every_ratio.stet tries every pair that it can be given. The tests only try a sample, so run that after any change to it. It takes about 3 minutes on 4 cores:
 
@@ -146,5 +193,6 @@ Generated scenes are compared with a model in floats (tests/model.tests), with a
 - A pixel is less than one level from the true color, plus 1/32 of a level in a radial or sweeping gradient (rule 5). The true color is taken within 1/128 of a pixel of its center, or in a sweep within 0.000006 degrees.
 - A blend is dithered by the bands of its result (rule 4). That's tested on the same scenes and tables as a fill is, with generated opacities, old values and coverages. Its shortcuts give exactly the pixels of a version that always looks for the bands (judge.tests). Over black, a radial table whose stops are over two pixels apart is judged exactly as its fill is.
 - Rules 1, 3, 5, 7 and 8 are tested on blends as well as proved, on sweeps too, and rule 1 up to the longest run that there can be.
-- Filling and blending never divide (rule 6). test/never_divides.stet reads all the machine code that they can reach. It needs objdump and x86-64, and is skipped without them.
-- Bad geometry is refused, and each refusal has the right failure. Each misuse of a blend panics.
+- Rules 9 and 10 are tested as well as proved, on sweeps too, and up to the longest run that there can be.
+- Filling and blending never divide, packed or not (rule 6). test/never_divides.stet reads all the machine code that they can reach. It needs objdump and x86-64, and is skipped without them.
+- Bad geometry is refused, and each refusal has the right failure. Each misuse of a blend or a packed run panics.
