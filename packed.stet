@@ -147,8 +147,6 @@ inline fn write_each<n>(order: PixelOrder, pixels: [u8], first: Size, edit bytes
   claim is_written(n, order, pixels, first, old bytes, bytes)
 
   for k, pixel in pixels {
-    invariant is_written(n, order, pixels[..k], first, old bytes, bytes)
-
     (at, place) = ((first + k) / n, (first + k) % n)
     bytes[at] = replaced<n>(order, bytes[at], place, pixel)
   }
@@ -159,8 +157,6 @@ inline fn unpack<n>(order: PixelOrder, bytes: [u8], edit pixels: [u8]) {
   claim every k in 0..pixels.size { pixels[k] == pixel_in(n, order, bytes, k) }
 
   for at, byte in bytes {
-    invariant every k in 0..at * n { pixels[k] == pixel_in(n, order, bytes, k) }
-
     for place in 0..n { pixels[at * n + place] = picked<n>(order, byte, place) }
   }
 }
@@ -169,11 +165,7 @@ inline fn pack<n>(order: PixelOrder, pixels: [u8], edit bytes: [u8]) {
   require pixels.size == n * bytes.size
   claim every k in 0..pixels.size { pixel_in(n, order, bytes, k) == pixels[k] % (1 << (8 / n)) }
 
-  for at in 0..bytes.size {
-    invariant every k in 0..at * n { pixel_in(n, order, bytes, k) == pixels[k] % (1 << (8 / n)) }
-
-    bytes[at] = joined<n>(order, pixels[at * n..at * n + n])
-  }
+  for at in 0..bytes.size { bytes[at] = joined<n>(order, pixels[at * n..at * n + n]) }
 }
 
 inline fn joined<n>(order: PixelOrder, pixels: [u8]) -> u8 {
