@@ -147,24 +147,24 @@ A blend has no cells. batch.stet measures each pixel, mix.stet mixes it with wha
 A packed run is painted 1,024 pixels at a time on the stack, with a byte for each, by the unpacked code. packed.stet moves them in and out of the caller's bytes.
 
 ## What's proved
-The rules are numbered as in NOTES.md.
+The rules are numbered as in NOTES.md. A level is one of the steps that a display's channel can show, so a channel of 5 bits has 32. The list at the end of this section says what the proofs leave out.
 
 ### Filling
 These are proved of what `fill` writes, by every method, for any gradient and for runs of u8, u16 and u32. proved.stet states them, pixel.stet says what each pixel is, and proofs/ has the lemmas. A translucent stop's levels are its color's times its opacity.
 - **Split runs (rule 1).** Two runs of a row agree wherever they overlap. A u8 or u16 run gets the same values as a u32 one.
-- **Hard edges (rule 2).** Each channel of a pixel keeps within the whole levels around those of the two stops that its center lies between, or of the one stop that it lies beyond. So it takes nothing from across an edge. No channel wraps from black to white, or spills into the next.
-- **No speckle (rule 3).** If those stops are opaque, and the display shows a channel of them exactly, by the same level, the pixel has that level.
-- **True colors (rule 5).** A stop's color, or on a gray display its brightness, keeps its fraction of a level. One that the display shows exactly counts as that level. In a linear gradient, each channel of a pixel is less than one level from the straight line between the two stops.
-- **No crash (rule 6).** `Painter` and `fill` always finish, and never panic. The exceptions are the two misuses of `fill` above, which are checked on every call. `fill` never allocates, which the compiler checks for native code.
+- **Hard edges (rule 2).** Each channel of a pixel stays in the range of the two stops that its center lies between, rounded outward to whole levels, whatever lies across an edge. Before the first stop or after the last, only that stop counts. No channel wraps from black to white, or spills into the next.
+- **No speckle (rule 3).** If those stops are opaque, and the display shows a channel of both exactly, as the same level, the pixel has that level. A translucent stop can be speckled even if the display shows its color over black exactly.
+- **True colors (rule 5).** In a linear gradient, each channel of a pixel is less than one level from the straight line between its two stops. That's measured from their own colors, or on a gray display their brightness, with no rounding to a level unless the display shows them exactly.
+- **No crash (rule 6).** `Painter` and `fill` always finish. They never panic, unless a run leaves the range of coordinates or its items are too narrow, which is checked on every call. `fill` never allocates, which the compiler checks for native code.
 - **What's accepted.** Stops that are missing, out of range or out of order are refused. Good ones are accepted with any geometry that's in range and spans 0.004 of a pixel across or down, or 0.000001 degrees. Its points, radius and angles are only rounded, to the nearest unit.
 
 ### Blending
-These are proved of what `blend` and `blend_masked` write, for any gradient, old pixels and coverage, and for runs of u8, u16 and u32. proved_blends.stet states them, and blended.stet says what each pixel is. A stop's true result is its color times its strength, plus the old level times the rest.
+These are proved of what `blend` and `blend_masked` write, for any gradient, old pixels and coverage, and for runs of u8, u16 and u32. proved_blends.stet states them, and blended.stet says what each pixel is. A stop's true result is what blending it alone would give with no rounding: its color, weighted by its opacity times the coverage, over the old level.
 - **Split runs (rule 1).** A pixel's new value depends only on its place, its old value and its coverage. It makes no difference how the coverage is given, or how wide the run's items are.
-- **Hard edges (rule 2).** Each channel keeps within the whole levels around the true results of the two stops that the pixel's center lies between, or of the one stop that it lies beyond.
+- **Hard edges (rule 2).** As in a fill, each channel stays in the range of its own two stops' true results, rounded outward to whole levels.
 - **No speckle (rule 3).** If those results are the same whole level, the pixel has that level.
 - **True results (rule 5).** Each channel is less than one level from the straight line between those results, in every shape. The exception is a fully covered pixel of opaque stops, which has what's proved of a fill.
-- **No crash (rule 6).** A blend always finishes, never allocates and never panics. The exceptions are the three misuses, which are checked at the start of every call.
+- **No crash (rule 6).** A blend always finishes and never allocates. It only panics where `fill` would, or if a mask has the wrong length, which is checked at the start of every call.
 - **Clear pixels (rule 7).** Where the opacity or the coverage is 0, every bit of the pixel is kept. Bits that the display doesn't use are always kept.
 - **Opaque stops (rule 8).** If all the stops are opaque, a fully covered pixel has exactly the levels that `fill` gives.
 
@@ -172,16 +172,17 @@ These are proved of what `blend` and `blend_masked` write, for any gradient, old
 These are proved of all three packed calls, for each depth and order, and for runs that start and end anywhere in a byte. proved_packed.stet states them.
 - **The same pixels (rule 9).** Each pixel of the run gets the value that the unpacked call gives it, from the same old value and coverage. So what's proved above holds of packed pixels too.
 - **Other pixels (rule 10).** Every bit outside the run is kept.
-- **No crash (rule 6).** They always finish, never allocate and never panic. The exceptions are the four misuses, which are checked at the start of every call. Bytes that reach the run's last pixel are always enough.
+- **No crash (rule 6).** They always finish and never allocate. They only panic for a wrong display, a run that's out of range, too few bytes or a mask of the wrong length, which are checked at the start of every call. Bytes that reach the run's last pixel are always enough.
 
 ### Where the proofs stop
-- **For a sweep, all that's said of its pixels supposes that a division in floats is exact** (`ratios` in angle.stet). The prover can't follow it, so slow/every_ratio.stet tries every pair that it can be given. The tests only try a sample, so run that after any change to it. It takes about 3 minutes on 4 cores:
+- **A sweep's pixels are proved on one assumption:** that `ratios` in angle.stet, which works in floats, gives exact quotients. The prover can't follow it, so slow/every_ratio.stet tries every pair of numbers that it can be given. The tests only try a sample, so run that after any change to it. It takes about 3 minutes on 4 cores:
 
       stet build slow/every_ratio.stet -o tmp/every_ratio && tmp/every_ratio
 
 - **Where a pixel's center lies** is worked out by the package's own formulas, in `Field.position_at`. That those are the true projection, distance and angle is only tested.
-- **Between its stops,** how near a radial or sweeping fill is to its true color is only tested.
-- **Which pixels are dithered, and by what pattern (rule 4),** is only tested, in fills and in blends.
+- **A radial or sweeping fill** is proved to stay in its two stops' range, and from black to white that's every level. How near it is to its true color within that range is only tested.
+- **Which pixels are dithered, and by what pattern (rule 4),** is only tested, in fills and in blends. So is which of its two nearest levels a pixel gets. In a channel of 1 bit those are the only two, so there any shade between off and fully on rests on the tests.
+- **How long a call takes** isn't proved, only that it ends.
 
 `stet prove` takes about 10 minutes on 4 cores the first time, and about one after a small edit.
 
