@@ -1,0 +1,81 @@
+// A blend over a fill has the right shade, although the fill is already speckled.
+
+import gradient { Display, Geometry, Painter }
+import ./model { Backdrop, Scene, point, stops, translucent }
+
+fn across(length: F64) -> Geometry { :linear(point(0.0, 0.0), point(length, 0.0)) }
+
+fn solid(color: Int, display: Display, opacity: Int = 255) -> Scene {
+  Scene { stops: translucent([(0.0, color, opacity)]), geometry: across(1.0), display }
+}
+
+// The 8 by 8 pixels from a corner onward, a row at a time.
+fn Scene.block(self, left: Int, top: Int) -> List<u32> {
+  List.filled_by(8, y => @row(left, top + y, 8)).flat_map(row => row)
+}
+
+fn blended(painter: Painter, left: Int, top: Int, under: [u32], coverage: u8 = 255) -> List<u32> {
+  var block = copy under
+  for y in 0..8 {
+    painter.blend(left, top + y, edit block[8 * y..8 * y + 8], coverage)
+  }
+
+  block
+}
+
+test "a shadow or a light changes a 1-bit gray by its strength" {
+  (color, opacity, coverage, least, most) = each(
+    (0, 0, u8(255), 32, 32),
+    (0, 32, 255, 24, 31),
+    (0, 64, 255, 20, 27),
+    (0, 128, 255, 12, 19),
+    (0, 192, 255, 4, 11),
+    (0, 255, 128, 12, 19),
+    (0xff_ff_ff, 128, 255, 45, 52),
+  )
+
+  (left, top) = each((0, 0), (792, 472), (-8, -16))
+  (paper, shadow) = (solid(0x80_80_80, :gray(1)), solid(color, :gray(1), opacity).painter())
+  white = blended(shadow, left, top, paper.block(left, top), coverage).count(pixel => pixel == 1)
+  expect least <= white <= most
+
+  var bytes = [u8(0); 8]
+  for y in 0..8 {
+    paper.painter().fill_packed(left, top + y, 8, edit bytes[y..])
+    shadow.blend_packed(left, top + y, 8, edit bytes[y..], coverage)
+  }
+
+  expect bytes.sum(byte => byte.count_ones()) == white
+}
+
+test "a shadow over a filled fade has no bands" {
+  (display, length) =
+    each((Display.gray(1), 800), (:gray(2), 800), (:gray(4), 800), (:rgb(5, 6, 5), 1920))
+  fade = Scene {
+    stops: stops([(0.0, 0), (1.0, 0xff_ff_ff)]),
+    geometry: across(F64(length)),
+    display,
+  }
+
+  shadow = solid(0, display, opacity: 128).painter()
+  for left in 0..length by 8 {
+    block = blended(shadow, left, 0, fade.block(left, 0))
+    for c, level in fade.levels_near(F64(left + 4), 4.0) {
+      mean = F64(block.sum(pixel => fade.unpack(pixel)[c])) / 64.0
+      expect (mean - level * 127.0 / 255.0).abs() <= 0.1
+    }
+  }
+}
+
+test "a shadow over 1-bit white has its own shade" {
+  shadow = Scene { ..solid(0, :gray(1), opacity: 64), backdrop: Backdrop { pixel: 1 } }
+  expect 47 <= shadow.block(each(0, -8, 800), each(0, 8)).count(pixel => pixel == 1) <= 49
+}
+
+test "an opaque blend has the fill's pattern, over any bytes" (before: [u8; 2]) {
+  for y, expected in [u8(0x55), 0xaa] {
+    var bytes = before
+    solid(0x80_80_80, :gray(1)).painter().blend_packed(0, y, 16, edit bytes)
+    expect bytes == [expected; 2]
+  }
+}
