@@ -1,7 +1,8 @@
 // A blend over a fill has the right shade, although the fill is already speckled.
 
-import gradient { Display, Geometry, Painter }
-import ./model { Backdrop, Scene, point, stops, translucent }
+import gradient { Display, Geometry, Painter, Stop }
+import sim
+import ./model { Backdrop, Scene, any_scene, any_strength, point, stops, translucent }
 
 fn across(length: F64) -> Geometry { :linear(point(0.0, 0.0), point(length, 0.0)) }
 
@@ -77,5 +78,31 @@ test "an opaque blend has the fill's pattern, over any bytes" (before: [u8; 2]) 
     var bytes = before
     solid(0x80_80_80, :gray(1)).painter().blend_packed(0, y, 16, edit bytes)
     expect bytes == [expected; 2]
+  }
+}
+
+// Each channel's mean has to be within 1/16 of a level of the mean of its true results. The scene
+// has one color.
+fn expect_true_shade(scene: Scene, left: Int, top: Int, under: [u32], coverage: u8) {
+  block = blended(scene.painter(), left, top, under, coverage)
+  truths = under.map(pixel => {
+    Scene { ..scene, backdrop: Backdrop { pixel, coverage } }.levels_of(scene.stops[0])
+  })
+
+  for c in 0..scene.depths().size {
+    shown = block.sum(pixel => scene.unpack(pixel)[c])
+    expect (F64(shown) - truths.sum(levels => levels[c])).abs() / 64.0 <= 1.0 / 16.0
+  }
+}
+
+test "any color over a fill of any other has the right shade in every block" (_seed: u64) {
+  (drawn, x, y) = any_scene(8)
+  (left, top) = (min(x & -8, 999_992), min(y & -8, 999_992))
+  for _ in 0..8 {
+    paper = solid(Sim.below(1 << 24), drawn.display, any_strength())
+    (color, opacity, coverage) = (Sim.below(1 << 24), any_strength(), u8(any_strength()))
+    ink = Scene { ..drawn, stops: drawn.stops.map(stop => Stop { ..stop, color, opacity }) }
+    trace((paper, ink, coverage, left, top))
+    expect_true_shade(ink, left, top, paper.block(left, top), coverage)
   }
 }
