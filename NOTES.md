@@ -30,7 +30,7 @@ Rules 1 to 6 hold for blending as they do for filling. There, the color is the b
 - A sweep's bands widen as they go out, so its dither starts at some distance from the center.
 - Where a channel moves by less than one level across several stops, as in a table of colors, its speed is judged across them all. A hard edge in that channel ends the stretch.
 - Otherwise, a channel that doesn't change between two stops is dithered only where one that changes is.
-- The dither's pattern is fixed to the pixels' coordinates, and doesn't move with the gradient.
+- Filling and blending each have a pattern of dither. Both are fixed to the pixels' coordinates, and don't move with the gradient.
 - Colors are mixed, blended and dithered as they're encoded, with no gamma correction.
 - A gray display shows each stop's brightness, by the weights of Rec. 601. That isn't rounded, so a constant color that lies between two grays is speckled, even at 8 bits.
 
@@ -40,9 +40,11 @@ Rules 1 to 6 hold for blending as they do for filling. There, the color is the b
 - Filling ignores what the run held, and shows translucent stops as over black.
 - Coverage goes from 0 to 255, for a whole run or for each pixel, and is 255 if it's left out. A list of coverage whose length isn't the run's is a misuse, which panics before any pixel is written.
 - A pixel's strength is its opacity times its coverage, each as a fraction of 255. A channel's true result is the gradient's color times the strength, plus the old level times the rest.
+- One color blended over a fill of one color has the right shade. In each aligned block of 8 by 8 pixels, each channel's mean is within 1/16 of a level of the mean of its true results.
+- A blend's pattern is a fine, even speckle over a flat background. Under rule 8, a pixel has the fill's pattern instead.
 - It's the result that's dithered. Its bands are judged as if all pixels had this one's old value and coverage, by the rules above for constant channels and tables of colors.
 - A fill groups a table's stops from the start of the ramp, and a blend groups them outward from each pixel's own two. They can only disagree where stops are less than two pixels apart.
-- Rule 8 is about a gradient whose stops are all opaque. A blend of any other is measured at every pixel, so over black, or between two opaque stops, a few pixels can take the other of their two levels than they do in a fill.
+- Rule 8 is about a gradient whose stops are all opaque. A blend of any other has the blend's pattern throughout. So over black, or between two opaque stops, it has the fill's shade but not its pixels.
 - Blending ignores and keeps the bits above those that the display uses.
 
 ## Packed rows

@@ -49,13 +49,15 @@ fn main() {
 
   var letter = [u16(0xffff); 3]  // What's under the soft edge of a letter.
   scrim.blend_masked(40, 200, edit letter, [0, 128, 255])
-  Console.print("{row[0].hex(4)} {letter[0].hex(4)} {letter[1].hex(4)}")  // 9492 ffff c658
+  Console.print("{row[0].hex(4)} {letter[0].hex(4)} {letter[1].hex(4)}")  // 9492 ffff ce59
 }
 ```
 
 `blend(x, y, edit run, coverage = 255)` paints over the pixels that the run holds, and `blend_masked(x, y, edit run, mask)` takes a coverage for each of them. A coverage is a u8, and weakens the gradient as opacity does. The result is dithered once, at the end, where its own bands would show. Bits above `pixel_bits()`, such as an alpha byte, are kept.
 
 `fill` ignores what the run held, and shows translucent stops as over black.
+
+A blend has its own pattern of dither, so it gets the right shade over a fill. **A blend over another blend may not,** since those share a pattern. Black of opacity 64 over white leaves 75% white at 1 bit, however often it's blended, so a fade-out by repeated weak blends never reaches black. Instead, start each frame from the original picture, by filling it again or copying it, and blend once with a coverage that grows to 255. Where two shadows overlap, blend them as one, with a mask that combines their coverages.
 
 ## Packed rows
 E-paper and small OLED panels keep 8, 4 or 2 pixels in each byte. These calls paint such bytes, for any display whose pixels have 1, 2 or 4 bits in all.
@@ -193,6 +195,7 @@ Generated scenes are compared with a model in floats (tests/model.tests), with a
 - Where a channel's true bands are over two pixels wide, it averages to its true level across the dither's 64 places. Where they're narrower, it has the nearest level (rule 4). The widths are measured on the model, and a curved gradient is allowed about 1/32 of a level more. Those scenes have three stops. In generated tables of up to 300, bands of 10 pixels or more average to their true level too.
 - A pixel is less than one level from the true color, plus 1/32 of a level in a radial or sweeping gradient (rule 5). The true color is taken within 1/128 of a pixel of its center, or in a sweep within 0.000006 degrees.
 - A blend is dithered by the bands of its result (rule 4). That's tested on the same scenes and tables as a fill is, with generated opacities, old values and coverages. Its shortcuts give exactly the pixels of a version that always looks for the bands (judge.tests). Over black, a radial table whose stops are over two pixels apart is judged exactly as its fill is.
+- One color blended over a fill of one color is within 1/16 of a level of its true mean in each block (tests/shadows.tests). That's tested on generated colors, and on the two patterns for every pair of shades (dither.tests). Over a flat background, every row, column and small square of a block has about its share of the speckle.
 - Rules 1, 3, 5, 7 and 8 are tested on blends as well as proved, on sweeps too, and rule 1 up to the longest run that there can be.
 - Rules 9 and 10 are tested as well as proved, on sweeps too, and up to the longest run that there can be.
 - Filling and blending never divide, packed or not (rule 6). test/never_divides.stet reads all the machine code that they can reach. It needs objdump and x86-64, and is skipped without them.

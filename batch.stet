@@ -8,7 +8,7 @@ import masks
 import ./band { Site }
 import ./blended { blended_at, blended_level, packs_as_blend, site_at }
 import ./display { Channel, Layout, level_bits }
-import ./dither { lane_thresholds, threshold_at }
+import ./dither { blend_lane_thresholds, blend_threshold_at }
 import ./gauge { is_proved, position_is_exact, positions_of, range }
 import ./geometry { Coordinate, Field, max_coordinate, subpixels }
 import ./judge { Judge, Sites }
@@ -131,7 +131,7 @@ simd fn Batch.blend_smooth(
   spec is_covered = @is_ready(judge, plan) and @has_blended(judge, plan, first)
   (segment, count) = (plan.ramp.segments[stretch.index], @count)
   smooth_from = judge.limits[stretch.index].smooth_from
-  added = lane_thresholds(@x + first, @y, true)
+  added = blend_lane_thresholds(@x + first, @y)
   var at = first
   loop {
     invariant first <= at < count, (at - first) % lane_count == 0

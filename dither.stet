@@ -15,21 +15,53 @@ pub const visible_band = 2.0
 // ones that differ are further apart.
 const shade_rounding = 1
 
-// Each row of the 8 by 8 Bayer matrix, repeated so that 16 in a row can be read from any column.
-// They come after a row that rounds to the nearest level.
-const row_size = 24
-const thresholds: [u32; 9 * row_size] = bayer_thresholds()
+// The order in which the pixels of an 8 by 8 block take the higher of their two levels.
+type Pattern = [[Rank; 8]; 8]
+type Rank = Int where 0 <= it < 64
 
-fn bayer_thresholds() -> [u32; 9 * row_size] {
-  var rows = [u32(one_level / 2); 9 * row_size]
+// A fill's is the Bayer matrix.
+fn bayer_pattern() -> Pattern {
+  var ranks: Pattern = [[0; 8]; 8]
   for y in 0..8 {
-    for x in 0..row_size {
+    for x in 0..8 {
       var rank = 0
       for bit in 0..3 {
         rank = 4 * rank + 2 * (((x ^ y) >> bit) & 1) + ((y >> bit) & 1)
       }
 
-      rows[(y + 1) * row_size + x] = u32((2 * rank + 1) * one_level / 128)
+      ranks[y][x] = rank
+    }
+  }
+
+  ranks
+}
+
+// A blend usually lies over a fill, and has to treat the pixels that were rounded up there just as
+// it does the others. So its pattern takes a fair share of each, whatever the two shades are. This
+// one was found by swapping ranks at random, for that and for an even speckle. dither.tests and
+// tests/shadows.tests check both.
+const blend_pattern: Pattern = [
+  [26, 41, 5, 21, 9, 59, 30, 50],
+  [6, 46, 25, 56, 49, 23, 10, 35],
+  [16, 52, 13, 32, 1, 37, 44, 62],
+  [39, 27, 43, 63, 15, 54, 19, 3],
+  [58, 8, 20, 29, 40, 7, 48, 31],
+  [22, 53, 47, 4, 57, 24, 34, 11],
+  [36, 0, 33, 17, 51, 12, 61, 45],
+  [55, 14, 60, 42, 28, 38, 2, 18],
+]
+
+// Each row of a pattern, repeated so that 16 in a row can be read from any column. They come after
+// a row that rounds to the nearest level.
+const row_size = 24
+const thresholds: [u32; 9 * row_size] = thresholds_of(bayer_pattern())
+const blend_thresholds: [u32; 9 * row_size] = thresholds_of(blend_pattern)
+
+fn thresholds_of(pattern: Pattern) -> [u32; 9 * row_size] {
+  var rows = [u32(one_level / 2); 9 * row_size]
+  for y in 0..8 {
+    for x in 0..row_size {
+      rows[(y + 1) * row_size + x] = u32((2 * pattern[y][x % 8] + 1) * one_level / 128)
     }
   }
 
@@ -45,7 +77,7 @@ spec fn is_safe_threshold(added: u32) -> Bool {
   one_level / 128 <= added <= one_level - one_level / 128
 }
 
-// What to add to a channel at a pixel. Without dither, it rounds to the nearest level.
+// What a fill adds to a channel at a pixel. Without dither, it rounds to the nearest level.
 pub spec fn threshold_at(x: Int, y: Int, is_dithered: Bool) -> u32 {
   claim is_safe_threshold(result)
 
@@ -102,6 +134,30 @@ pub inline fn lane_thresholds(x: Int, y: Int, is_dithered: Bool) -> Lanes {
 
   place = place_of(x, y, is_dithered)
   lanes(k => thresholds[place + k])
+}
+
+// What a blend adds.
+pub spec fn blend_threshold_at(x: Int, y: Int, is_dithered: Bool) -> u32 {
+  claim is_safe_threshold(result)
+
+  if is_dithered { blend_threshold_of(x & 7, y & 7) } else { u32(one_level / 2) }
+}
+
+spec fn blend_threshold_of(column: Int, row: Int) -> u32 {
+  opaque
+
+  require 0 <= column < 8, 0 <= row < 8
+  claim is_safe_threshold(result)
+
+  blend_thresholds[(row + 1) * row_size + column]
+}
+
+// The same for 16 dithered pixels, from x onward.
+pub inline fn blend_lane_thresholds(x: Int, y: Int) -> Lanes {
+  claim every k in 0..lane_count { result[k] == blend_threshold_at(x + k, y, true) }
+
+  place = place_of(x, y, true)
+  lanes(k => blend_thresholds[place + k])
 }
 
 // For each segment, the slopes that say how wide its channels' bands are. Its own may mislead,

@@ -8,3 +8,40 @@ test "half a level makes a checkerboard" {
   (x, y) = (each(0..8), each(0..8))
   expect (one_level / 2 + Int(threshold(x, y, true))) / one_level == (x + y) % 2
 }
+
+// A block's thresholds in a blend, a row at a time.
+fn blend_block(left: Int, top: Int) -> List<Int> {
+  List.filled_by(64, i => Int(blend_lane_thresholds(left, top + i / 8)[i % 8]))
+}
+
+test "so has a blend's tile" {
+  expect blend_block(each(-13, 0, 5), each(-8, 3)).sorted()
+    == List.filled_by(64, rank => rank * one_level / 64 + one_level / 128)
+}
+
+// The least and the most by which a blend can round up more of some pixels than it should, when it
+// gives them all one result. The worst results are those at a threshold, or just short of one.
+fn error_range(added: [Int]) -> (Int, Int) {
+  var least = 0, most = 0
+  for rank in 0..64 {
+    edge = rank * one_level / 64 + one_level / 128
+    for fraction in [edge - 1, edge] {
+      error = added.sum(own => (fraction + own) / one_level * one_level - fraction)
+      (least, most) = (min(least, error), max(most, error))
+    }
+  }
+
+  (least, most)
+}
+
+test "over every shade of a fill, every blend is within 3 pixels of right in a block" {
+  (shade, block) = (each(0..=64) * one_level / 64, blend_block(0, 0))
+  var higher = List<Int>(), lower = List<Int>()
+  for i, added in block {
+    is_higher = shade + Int(threshold(i % 8, i / 8, true)) >= one_level
+    if is_higher { higher.push(added) } else { lower.push(added) }
+  }
+
+  (high, low) = (error_range(higher), error_range(lower))
+  expect -3 * one_level <= high.0 + low.0 and high.1 + low.1 <= 3 * one_level
+}

@@ -25,7 +25,9 @@ fn Judge.plain_pixel(self, plan: Plan, x: Int, y: Int, backdrop: Backdrop) -> u3
   fraction = segment.lane_fraction(plan.ramp.place(plan.field.position(x, y)).1)
   levels = channels(c => {
     level = mixed(segment, c, fraction, site.coverage, site.under[c])
-    (level + threshold(x, y, is_dithered(plan, @rests, site, c))) >> level_bits
+    is_speckled = is_dithered(plan, @rests, site, c)
+    (level + if is_speckled { blend_lane_thresholds(x, y)[0] } else { u32(one_level / 2) })
+      >> level_bits
   })
 
   plan.layout.pack(levels[0], levels[1], levels[2])

@@ -89,7 +89,11 @@ proof fn Batch.gives_pixel(
     sums[c] >> level_bits
       == (
         @level(plan.layout, plan.ramp.segments[stretch.index], stretch.start, c, k)
-          +% threshold_at(@x + k, @y, judge.dithers(plan, @site(plan.layout, stretch.index, k), c))
+          +% blend_threshold_at(
+            @x + k,
+            @y,
+            judge.dithers(plan, @site(plan.layout, stretch.index, k), c),
+          )
       ) >> level_bits
   }
 

@@ -106,3 +106,22 @@ test "any color over a fill of any other has the right shade in every block" (_s
     expect_true_shade(ink, left, top, paper.block(left, top), coverage)
   }
 }
+
+// A block is evenly speckled if each part of it has about its share of the white pixels.
+test "a blend over a flat background is a fine, even speckle" {
+  shadow = Scene { ..solid(0, :gray(1), each(0..256)), backdrop: Backdrop { pixel: 1 } }
+  rows = List.filled_by(16, y => shadow.row(-3, y - 5, 16))
+  share = shadow.levels_of(shadow.stops[0])[0]
+  for (width, height, leeway) in [
+    (8, 8, 0.51),
+    (4, 4, 2.2),
+    (2, 2, 1.5),
+    (8, 1, 1.4),
+    (1, 8, 1.4),
+  ] {
+    for i in 0..64 {
+      white = rows[i / 8..][..height].sum(row => row[i % 8..][..width].count(pixel => pixel == 1))
+      expect (F64(white) - share * F64(width * height)).abs() <= leeway
+    }
+  }
+}
