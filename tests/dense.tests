@@ -1,0 +1,45 @@
+// Blends of tables whose stops are a pixel or less apart. bench/tables.stet times them.
+
+import gradient { Display, Stop }
+import ./model { Backdrop, Scene, point }
+
+// Evenly spaced stops, which are each given as a color and an opacity.
+fn table_of(count: Int, ink_of: fn(Int) -> (Int, Int)) -> List<Stop> {
+  List.filled_by(count, i => {
+    (color, opacity) = ink_of(i)
+    Stop { at: F64(i) / F64(count - 1), color, opacity }
+  })
+}
+
+test "stripes have the nearest levels between their opacities" {
+  (display, pixel, expected) = each(
+    (Display.rgb(8, 8, 8), u32(0xff_80_00), u32(0xb9_5d_00)),
+    (:gray(8), 0x8d, 0x66),
+    (:gray(4), 0xf, 0xb),
+  )
+
+  stripes = Scene {
+    stops: table_of(1921, i => (0, if i % 4 < 2 { 40 } else { 100 })),
+    geometry: :linear(point(0.0, 0.0), point(1920.0, 0.0)),
+    display,
+    backdrop: Backdrop { pixel },
+  }
+
+  row = stripes.row(0, each(0..8), 1920)
+  for x in 1..1920 by 2 { expect row[x] == expected }
+}
+
+test "tight rings are the same whole or in runs of 1, 5 or 37" {
+  rings = Scene {
+    stops: table_of(256, i => (i * 0x01_01_01, 255)),
+    geometry: :radial(point(960.0, 540.0), 4.0),
+    display: :rgb(5, 6, 5),
+    spread: :repeat,
+    backdrop: Backdrop { pixel: 0x8410, coverage: 40 },
+  }
+
+  (painter, size) = (rings.painter(), each(1, 5, 37))
+  var row = List.filled(1920, u32(0x8410))
+  for x in 0..1920 by size { painter.blend(x, 100, edit row[x..min(x + size, 1920)], 40) }
+  expect row == rings.row(0, 100, 1920)
+}
