@@ -3,6 +3,7 @@
 // dither.stet does that beforehand for a fill. A blend's bands depend on what's under each pixel,
 // and on its coverage, so they're found as it's painted.
 
+import cost
 import ./display { Channel, Layout, level_bits }
 import ./lanes { signed }
 import ./ramp { Segment, far }
@@ -128,7 +129,9 @@ type Speed = constant | slow | fast
 pub fn is_dithered(plan: Plan, rests: Rests, site: Site, channel: Channel) -> Bool {
   proved require site.index < plan.ramp.segments.size, rests.spans.size == plan.ramp.segments.size
   claim never panics
-  claim terminates
+
+  // Whatever the stops and the pixel are, doubling a table adds only a few steps.
+  claim cost.steps() <= 10 + 6 * plan.ramp.segments.size.bit_width()
 
   own = Trace(plan, rests, site, channel).speed(site.index)
   if own is not :constant { return own is :slow }

@@ -5,6 +5,7 @@
 
 part proofs/ramp
 
+import cost
 import ./display {
   Channel, Color, Display, Layout, Level, Opacity, Shade, channels, layout_of, one_level, shade_of,
 }
@@ -436,7 +437,7 @@ pub inline fn Ramp.place(self, position: Position) -> (Size, Int) {
   claim result.0 == @index_at(position), result.1 == @offset_at(position)
   claim 0 <= result.1 < @segments[result.0].length()
   claim never panics
-  claim terminates
+  claim cost.steps() <= 100
 
   wrapped = @wrap(position)
 
