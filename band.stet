@@ -4,9 +4,9 @@
 // and on its coverage, so they're found as it's painted.
 
 import cost
-import ./display { Channel, Layout, level_bits }
+import ./display { Channel, Layout, level_bits, one_level }
 import ./lanes { signed }
-import ./ramp { Segment, far }
+import ./ramp { Ink, Segment, far }
 import ./span { Plan }
 
 // A pull is how far a color would move the level under it, at full coverage. It's counted in 255ths
@@ -15,13 +15,11 @@ const pull_bits = 14
 
 // The pulls at a segment's two ends.
 pub inline fn pulls(segment: Segment, c: Channel, under: u32) -> (i32, i32) {
-  (
-    pull_of(u32(segment.from[c]), u32(segment.from_opacity), under),
-    pull_of(u32(segment.to[c]), u32(segment.to_opacity), under),
-  )
+  (pull_of(segment.first(), c, under), pull_of(segment.last(), c, under))
 }
 
-inline fn pull_of(color: u32, opacity: u32, under: u32) -> i32 {
+inline fn pull_of(ink: Ink, c: Channel, under: u32) -> i32 {
+  (color, opacity) = (u32(ink.shade[c]), u32(ink.opacity))
   signed(color -% (color >> (level_bits - pull_bits)) -% under *% (opacity <<% pull_bits))
 }
 
@@ -49,74 +47,102 @@ pub inline fn highest(segment: Segment, layout: Layout) -> F32 {
   F32((255 * most) >> (level_bits - pull_bits))
 }
 
-// The segments from `first` to `last`.
-pub data Span { first: Size, last: Size }
+// How far a rest goes on one side of a segment. It goes to the segment `sure`, whatever lies under
+// it. But a color and an opacity can change together so as to cancel out over one level, as black
+// does over black. Over that level, it goes on to `furthest`.
+data Extent { sure: Size, under: u32, furthest: Size }
 
-// For each segment and channel, the rest that it lies in, or else just itself. In a rest, neither
-// the channel nor the opacity changes. A table can have thousands of stops in one, so it's crossed
-// whole.
-pub type Rests { pub readonly spans: List<[Span; 3]> }
-  claim are_around(@spans)
-
-spec fn are_around(spans: [[Span; 3]]) -> Bool {
-  every i in 0..spans.size {
-    every c in 0..3 { spans[i][c].first <= i <= spans[i][c].last < spans.size }
-  }
+inline fn Extent.over(self, under: u32) -> Size {
+  if under == @under { @furthest } else { @sure }
 }
 
+// What lies around a segment in one channel. A rest is where a blend doesn't move the channel. It
+// can have any number of stops.
+data Surroundings { rest_before: Extent, rest_after: Extent }
+
+// For each segment and channel.
+pub type Rests { around: List<[Surroundings; 3]> }
+  claim every i in 0..@around.size {
+    every c in 0..3 { @around[i][c].surrounds(i, @around.size) }
+  }
+
+spec fn Surroundings.surrounds(self, index: Int, count: Int) -> Bool {
+  max(@rest_before.sure, @rest_before.furthest) <= index
+    and index <= min(@rest_after.sure, @rest_after.furthest)
+    and max(@rest_after.sure, @rest_after.furthest) < count
+}
+
+pub fn Rests.size(self) -> Size { @around.size }
+
 pub fn Rests.new(segments: [Segment]) -> Rests {
-  claim result.spans.size == segments.size
+  claim result.size() == segments.size
   claim never panics
 
-  var spans = List.filled_by(segments.size, i => [Span { first: i, last: i }; 3])
+  var around = List.filled_by(segments.size, i => {
+    alone = Extent { sure: i, under: 0, furthest: i }
+    [Surroundings { rest_before: alone, rest_after: alone }; 3]
+  })
+
   for c in 0..3 {
     for i in 1..segments.size {
-      if rests_into(segments[i - 1], segments[i], c) { spans[i][c].first = spans[i - 1][c].first }
+      (segment, previous, known) = (segments[i], segments[i - 1], around[i - 1][c])
+      if is_padding(previous) or is_padding(segment) { continue }
+      inks = [segment.first(), previous.last(), previous.first()]
+      around[i][c].rest_before = known.rest_before.extended(i, inks, c)
     }
 
     for i in reverse 1..segments.size {
-      if spans[i][c].first < i { spans[i - 1][c].last = spans[i][c].last }
+      (segment, next, known) = (segments[i - 1], segments[i], around[i][c])
+      if is_padding(segment) or is_padding(next) { continue }
+      inks = [segment.last(), next.first(), next.last()]
+      around[i - 1][c].rest_after = known.rest_after.extended(i - 1, inks, c)
     }
   }
 
-  Rests { spans }
+  Rests { around }
 }
 
-inline fn rests_into(segment: Segment, next: Segment, c: Channel) -> Bool {
-  is_still(segment, c)
-    and is_still(next, c)
-    and segment.runs_into(next, c)
-    and segment.to_opacity == next.from_opacity
-}
+inline fn is_padding(segment: Segment) -> Bool { segment.start == -far or segment.end == far }
 
-inline fn is_still(segment: Segment, c: Channel) -> Bool {
-  segment.from[c] == segment.to[c] and segment.from_opacity == segment.to_opacity
-}
-
-// The segments around one in which all three channels rest, or else just that one.
-inline fn Rests.shared(self, index: Size) -> Span {
-  proved require index < @spans.size
-
-  [red, green, blue] = @spans[index]
-  Span {
-    first: max(red.first, max(green.first, blue.first)),
-    last: min(red.last, min(green.last, blue.last)),
+// Given a segment's extent, this is that of its neighbor at `index`. The inks are at the neighbor's
+// near end, and at both ends of the segment.
+inline fn Extent.extended(self, index: Size, inks: [Ink; 3], c: Channel) -> Extent {
+  other = if inks[1].opacity != inks[0].opacity { inks[1] } else { inks[2] }
+  is_even = other.opacity == inks[0].opacity
+  under = if is_even { 0 } else { canceling_level(inks[0], other, c) }
+  if not (is_level(inks[0], inks[1], c, under) and is_level(inks[1], inks[2], c, under)) {
+    return Extent { sure: index, under, furthest: index }
   }
+
+  if is_even { self } else { Extent { sure: index, under, furthest: @over(under) } }
+}
+
+// The only level over which two inks of different opacities could give the same result.
+fn canceling_level(ink: Ink, other: Ink, c: Channel) -> u32 {
+  require ink.opacity != other.opacity
+
+  thickening = (other.opacity - ink.opacity).abs() * one_level
+  u32(min((255 * (other.shade[c] - ink.shade[c]).abs() + thickening / 2) / thickening, 255))
+}
+
+inline fn is_level(ink: Ink, other: Ink, c: Channel, under: u32) -> Bool {
+  height_of(pull_of(ink, c, under), pull_of(other, c, under), 1) == 0.0
 }
 
 // The least width of any band that holds a segment, unless that moves a whole level by itself. Such
 // a band has the rest that the segment lies in, or that follows it.
 pub inline fn Rests.least_width(self, segments: [Segment], index: Size) -> Int {
-  proved require index < segments.size, segments.size == @spans.size
+  proved require index < segments.size, segments.size == @size()
 
-  (segment, own) = (segments[index], @shared(index))
-  is_followed = segments.get(index + 1) is some(next)
-    and segment.to_opacity == next.from_opacity
-    and next.from == next.to
-    and next.from_opacity == next.to_opacity
-    and [0, 1, 2].all(c => segment.runs_into(next, c))
-  last = if is_followed { @shared(index + 1).last } else { index }
-  segments[last].end - segments[own.first].start
+  (segment, [red, green, blue]) = (segments[index], @around[index])
+  first = if segment.first() == segment.last() {
+    max(red.rest_before.sure, max(green.rest_before.sure, blue.rest_before.sure))
+  } else {
+    index
+  }
+
+  last = min(red.rest_after.sure, min(green.rest_after.sure, blue.rest_after.sure))
+  segments[last].end - segments[first].start
 }
 
 // What one pixel is judged by. `index` is its segment, and `under` has its old levels. Its pace is
@@ -127,7 +153,7 @@ type Speed = constant | slow | fast
 
 // A constant channel is dithered where one that changes is, or if none does.
 pub fn is_dithered(plan: Plan, rests: Rests, site: Site, channel: Channel) -> Bool {
-  proved require site.index < plan.ramp.segments.size, rests.spans.size == plan.ramp.segments.size
+  proved require site.index < plan.ramp.segments.size, rests.size() == plan.ramp.segments.size
   claim never panics
 
   // Whatever the stops and the pixel are, doubling a table adds only a few steps.
@@ -150,10 +176,10 @@ type Trace {
   coverage: u32,
   pace: F32,
 }
-  claim @rests.spans.size == @segments.size
+  claim @rests.size() == @segments.size
 
 inline fn Trace.new(plan: Plan, rests: Rests, site: Site, channel: Channel) -> Trace {
-  proved require rests.spans.size == plan.ramp.segments.size
+  proved require rests.size() == plan.ramp.segments.size
 
   Trace {
     segments: plan.ramp.segments,
@@ -223,12 +249,24 @@ inline fn Trace.band_around(self, index: Size) -> Band {
   band
 }
 
+inline fn Trace.around(self, index: Size) -> read Surroundings {
+  proved require index < @segments.size
+
+  @rests.around[index][@channel]
+}
+
 // One segment, or the whole rest that it lies in.
 inline fn Trace.piece(self, index: Size) -> Band {
   proved require index < @segments.size
 
-  ((from, to), span) = (@pulls(index), @rests.spans[index][@channel])
-  Band { first: span.first, last: span.last, least: min(from, to), most: max(from, to) }
+  (from, to) = @pulls(index)
+  var band = Band { first: index, last: index, least: min(from, to), most: max(from, to) }
+  if @height(band) == 0.0 {
+    band.first = @around(index).rest_before.over(@under)
+    band.last = @around(index).rest_after.over(@under)
+  }
+
+  band
 }
 
 // The piece on one side of a band, if the two could be judged together.

@@ -20,7 +20,7 @@ pub type Judge {
 }
 
 pub spec fn Judge.suits(self, plan: Plan) -> Bool {
-  @rests.spans.size == plan.ramp.segments.size and @limits.size == plan.ramp.segments.size
+  @rests.size() == plan.ramp.segments.size and @limits.size == plan.ramp.segments.size
 }
 
 // The least paces at which a segment's bands are wide enough to show.
