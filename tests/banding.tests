@@ -214,6 +214,15 @@ test "a blend is dithered by the bands of its result" (_seed: u64) {
   expect_dither_by_band(scene)
 }
 
+test "a blend's rounding can tip a level that all but touches a threshold" {
+  expect_dither_by_band(Scene {
+    stops: translucent([(0.0, 0x59_5d_00, 242), (0.5, 0x35_00_00, 31), (1.0, 0, 0)]),
+    geometry: :linear(point(-88.726_562_5, 0.0), point(266.179_687_5, 0.0)),
+    display: :rgb(5, 6, 5),
+    backdrop: Backdrop { pixel: 0x6de0 },
+  })
+}
+
 test "a band that's just under one level high is judged whole" {
   expect_dither_by_band(Scene {
     stops: stops([(0.0, 0xa2_00_dc), (0.5, 0xa2_00_dc), (1.0, 0x9a_28_b8)]),
@@ -224,6 +233,9 @@ test "a band that's just under one level high is judged whole" {
 
 fn expect_dither_by_band(scene: Scene) {
   rows = slid_rows(scene, 20)
+
+  // A blend's arithmetic is proved to be this close.
+  rounding = if scene.backdrop is none { 0.0001 } else { 1.0 / 2048.0 }
   for x in 0..20 {
     speeds = speeds_at(scene, F64(x) + 0.5, 0.5) else continue
     for c, truth in scene.levels_near(F64(x) + 0.5, 0.5) {
@@ -238,9 +250,9 @@ fn expect_dither_by_band(scene: Scene) {
 
       shown = rows.map(row => F64(row[x][c]))
       if band > 2.02 {
-        expect (shown.sum() / 64.0 - truth).abs() <= 1.0 / 128.0 + curve_error + 0.0001
+        expect (shown.sum() / 64.0 - truth).abs() <= 1.0 / 128.0 + curve_error + rounding
       } else if band < 1.98 {
-        expect shown.all(level => (level - truth).abs() <= 0.5 + curve_error + 0.0001)
+        expect shown.all(level => (level - truth).abs() <= 0.5 + curve_error + rounding)
       }
     }
   }
