@@ -47,6 +47,9 @@ pub inline fn highest(segment: Segment, layout: Layout) -> F32 {
   F32((255 * most) >> (level_bits - pull_bits))
 }
 
+// The segments from `first` to `last`.
+data Span { first: Size, last: Size }
+
 // How far a rest goes on one side of a segment. It goes to the segment `sure`, whatever lies under
 // it. But a color and an opacity can change together so as to cancel out over one level, as black
 // does over black. Over that level, it goes on to `furthest`.
@@ -56,9 +59,9 @@ inline fn Extent.over(self, under: u32) -> Size {
   if under == @under { @furthest } else { @sure }
 }
 
-// What lies around a segment in one channel. A rest is where a blend doesn't move the channel. It
-// can have any number of stops.
-data Surroundings { rest_before: Extent, rest_after: Extent }
+// What lies around a segment in one channel. A rest is where a blend doesn't move the channel, and
+// a stretch is where it has no hard edge. Either can have any number of stops.
+data Surroundings { rest_before: Extent, rest_after: Extent, stretch: Span }
 
 // For each segment and channel.
 pub type Rests { around: List<[Surroundings; 3]> }
@@ -67,9 +70,9 @@ pub type Rests { around: List<[Surroundings; 3]> }
   }
 
 spec fn Surroundings.surrounds(self, index: Int, count: Int) -> Bool {
-  max(@rest_before.sure, @rest_before.furthest) <= index
-    and index <= min(@rest_after.sure, @rest_after.furthest)
-    and max(@rest_after.sure, @rest_after.furthest) < count
+  max(@rest_before.sure, max(@rest_before.furthest, @stretch.first)) <= index
+    and index <= min(@rest_after.sure, min(@rest_after.furthest, @stretch.last))
+    and max(@rest_after.sure, max(@rest_after.furthest, @stretch.last)) < count
 }
 
 pub fn Rests.size(self) -> Size { @around.size }
@@ -80,7 +83,7 @@ pub fn Rests.new(segments: [Segment]) -> Rests {
 
   var around = List.filled_by(segments.size, i => {
     alone = Extent { sure: i, under: 0, furthest: i }
-    [Surroundings { rest_before: alone, rest_after: alone }; 3]
+    [Surroundings { rest_before: alone, rest_after: alone, stretch: Span { first: i, last: i } }; 3]
   })
 
   for c in 0..3 {
@@ -89,6 +92,7 @@ pub fn Rests.new(segments: [Segment]) -> Rests {
       if is_padding(previous) or is_padding(segment) { continue }
       inks = [segment.first(), previous.last(), previous.first()]
       around[i][c].rest_before = known.rest_before.extended(i, inks, c)
+      if is_same(inks[0], inks[1], c) { around[i][c].stretch.first = known.stretch.first }
     }
 
     for i in reverse 1..segments.size {
@@ -96,6 +100,7 @@ pub fn Rests.new(segments: [Segment]) -> Rests {
       if is_padding(segment) or is_padding(next) { continue }
       inks = [segment.last(), next.first(), next.last()]
       around[i - 1][c].rest_after = known.rest_after.extended(i - 1, inks, c)
+      if is_same(inks[0], inks[1], c) { around[i - 1][c].stretch.last = known.stretch.last }
     }
   }
 
@@ -103,6 +108,10 @@ pub fn Rests.new(segments: [Segment]) -> Rests {
 }
 
 inline fn is_padding(segment: Segment) -> Bool { segment.start == -far or segment.end == far }
+
+inline fn is_same(ink: Ink, other: Ink, c: Channel) -> Bool {
+  ink.shade[c] == other.shade[c] and ink.opacity == other.opacity
+}
 
 // Given a segment's extent, this is that of its neighbor at `index`. The inks are at the neighbor's
 // near end, and at both ends of the segment.
@@ -213,37 +222,70 @@ inline fn Trace.speed(self, index: Size) -> Speed {
 
 // As in a fill, neighbors that together move less than a level are judged together, and a rest goes
 // with the step before it. A fill counts them off from the start of the ramp, which would take too
-// long for each pixel, so here they're gathered from the pixel's own segment outward.
+// long for each pixel, so here they're gathered from the pixel's own segment outward. Rests are
+// crossed whole, so there's only a search where stops are less than two pixels apart.
 inline fn Trace.band_around(self, index: Size) -> Band {
   proved require index < @segments.size
   claim result.last < @segments.size
+  claim cost.steps() <= 2 * @segments.size.bit_width()
 
   var band = @piece(index)
-  while @height(band) == 0.0 {
-    invariant band.last < @segments.size
-    decreases band.first
+  if @height(band) >= F32(one_height) { return band }
 
-    band = band.joined(@before(band) else break)
+  band.last = @around(index).rest_after.over(@under)
+  if @height(band) == 0.0 {
+    band.first = @around(index).rest_before.over(@under)
+    band = band.joined(@before(band) else @after(band) else return band)
   }
 
-  while not @is_sure_to_show(band) {
+  band = @widened(band, is_forward: true)
+  is_sample = band.last - index >= sample_size and band.last < @around(index).stretch.last
+  band.last = @around(band.last).rest_after.over(@under)
+  if @is_sure_to_show(band) or is_sample and @height(band) >= F32(one_height / 2) { return band }
+  @widened_back(band)
+}
+
+// Where a table goes on to move a whole level, this many segments and half a level tell its speed.
+const sample_size = 7
+
+inline fn Trace.widened_back(self, band: Band) -> Band {
+  proved require band.last < @segments.size
+  claim result.last < @segments.size
+  claim cost.steps() <= @segments.size.bit_width()
+
+  var widest = @widened(band, is_forward: false)
+  if @height(@piece(widest.first)) > 0.0 { return widest }
+
+  // It starts in a rest, which is left out if that goes with a step that doesn't fit.
+  rest = @around(widest.first)
+  widest.first = rest.rest_before.over(@under)
+  step = @before(widest) else return widest
+  @if_low(widest.joined(step))
+    else Band { ..widest, first: min(rest.rest_after.over(@under) + 1, band.first) }
+}
+
+// Adds neighbors on one side, while they keep within a level. There can be any number, so it only
+// looks at the last of each stride, and its strides double.
+inline fn Trace.widened(self, core: Band, is_forward: Bool) -> Band {
+  proved require core.last < @segments.size
+  claim result.last < @segments.size
+  claim cost.steps() <= @segments.size.bit_width()
+
+  stretch = @around(if is_forward { core.last } else { core.first }).stretch
+  var band = core
+  for scale in 0..@segments.size.bit_width() {
     invariant band.last < @segments.size
-    decreases @segments.size - band.last
 
-    wider = band.joined(@after(band) else break)
-    if @height(wider) >= F32(one_height) { break }
-    band = wider
-  }
+    if @is_sure_to_show(band) { break }
+    stride = 1 << scale
+    next = if is_forward {
+      min(band.last + stride, stretch.last)
+    } else {
+      max(band.first - stride, stretch.first)
+    }
 
-  var widest = band
-  while not @is_sure_to_show(band) {
-    invariant band.last < @segments.size, widest.last < @segments.size
-    decreases widest.first
-
-    previous = @before(widest) else return widest
-    widest = widest.joined(previous)
-    if @height(widest) >= F32(one_height) { break }
-    if @height(previous) > 0.0 { band = widest }
+    if band.first <= next <= band.last { break }
+    band = @if_low(band.joined(@piece(next))) else break
   }
 
   band
@@ -255,21 +297,14 @@ inline fn Trace.around(self, index: Size) -> read Surroundings {
   @rests.around[index][@channel]
 }
 
-// One segment, or the whole rest that it lies in.
 inline fn Trace.piece(self, index: Size) -> Band {
   proved require index < @segments.size
 
   (from, to) = @pulls(index)
-  var band = Band { first: index, last: index, least: min(from, to), most: max(from, to) }
-  if @height(band) == 0.0 {
-    band.first = @around(index).rest_before.over(@under)
-    band.last = @around(index).rest_after.over(@under)
-  }
-
-  band
+  Band { first: index, last: index, least: min(from, to), most: max(from, to) }
 }
 
-// The piece on one side of a band, if the two could be judged together.
+// The segment on one side of a band, if the two could be judged together.
 inline fn Trace.before(self, band: Band) -> Band? {
   proved require band.last < @segments.size
 
@@ -284,8 +319,9 @@ inline fn Trace.after(self, band: Band) -> Band? {
   @if_low(@piece(band.last + 1))
 }
 
-inline fn Trace.if_low(self, piece: Band) -> Band? {
-  if @height(piece) < F32(one_height) { piece } else { none }
+// The band, if it moves less than a level. A search waits on this, and integers are quicker.
+inline fn Trace.if_low(self, band: Band) -> Band? {
+  if Int(band.most -% band.least) * Int(@coverage) < one_height { band } else { none }
 }
 
 // Whether a segment goes on into the next with no hard edge, and neither is padding.

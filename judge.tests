@@ -106,3 +106,40 @@ test "over black, a table whose stops are two pixels apart is judged just as its
     }
   }
 }
+
+test "a slow table is dithered throughout, however its stops crowd or its values jitter" (
+  _seed: u64,
+) {
+  blank = Scene { stops: [], geometry: :radial(point(0.0, 0.0), 1.0), display: any_display() }
+  deepest = blank.depths().max() else panic("there's a channel")
+
+  // In steps of opacity. Its result rises by under a level in 10 pixels, and jitters by half of
+  // one.
+  (rise, jitter) = (Sim.below(1 << min(11 - deepest, 7)), (1 << min(8 - deepest, 6)) / 2)
+  (color, least) = (Sim.below(1 << 24), Sim.below(256 - rise - jitter))
+
+  // No two stops share a position, since a hard edge would end the stretch.
+  count = sim.one_of([100, 1000, 2 + Sim.below(3000)])
+  var places = List.filled_by(count, i => sim.one_of([i * 25_600 / count, Sim.below(25_600)]))
+  places.sort()
+  places.dedup()
+  jitters = sim.one_of([0, jitter])
+  stops = places.map(place => {
+    opacity = least + rise * place / 25_600 + Sim.below(jitters + 1)
+    Stop { at: F64(place) / 25_600.0, color, opacity }
+  })
+
+  geometry = sim.one_of([
+    Geometry.linear(point(0.0, 0.0), point(96.0, 9.0)),
+    :radial(point(-4.0, 3.0), 100.0),
+    :sweep(point(48.0, 300.0), -100.0, -80.0),
+  ])
+
+  plan = plan_of(Scene { ..blank, stops, geometry, spread: sim.one_of(Spread.all) })
+  judge = Judge(plan)
+  for x in 8..88 {
+    pixel = u32(Sim.below(1 << plan.layout.bits))
+    site = judge.site(plan, x, 0, Backdrop { pixel, coverage: sim.one_of([u8(200), 128, 40]) })
+    for c in 0..3 { expect is_dithered(plan, judge.rests, site, c) }
+  }
+}

@@ -231,6 +231,16 @@ test "a band that's just under one level high is judged whole" {
   })
 }
 
+test "so is a blend's, where it goes on into a mirrored copy near a sweep's center" {
+  expect_dither_by_band(Scene {
+    stops: translucent([(0.0, 0, 0), (0.5, 0x26_00_00, 31), (1.0, 0xdf_00_05, 255)]),
+    geometry: :sweep(point(17.457_031_25, 0.0), 170.0, 210.0),
+    display: :rgb(5, 6, 5),
+    spread: :reflect,
+    backdrop: Backdrop { pixel: 0xffff },
+  })
+}
+
 fn expect_dither_by_band(scene: Scene) {
   rows = slid_rows(scene, 20)
 

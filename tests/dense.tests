@@ -43,3 +43,40 @@ test "tight rings are the same whole or in runs of 1, 5 or 37" {
   for x in 0..1920 by size { painter.blend(x, 100, edit row[x..min(x + size, 1920)], 40) }
   expect row == rings.row(0, 100, 1920)
 }
+
+test "a slow scrim of thousands of stops has no bands" {
+  scrim = Scene {
+    stops: table_of(4096, i => (0, 255 * i / 4095)),
+    geometry: :linear(point(0.0, 0.0), point(800.0, 0.0)),
+    display: :gray(4),
+    backdrop: Backdrop { pixel: 0xf },
+  }
+
+  var errors = List.filled(100, 0.0)
+  for y in 0..8 {
+    for x, pixel in scrim.row(0, y, 800) {
+      errors[x / 8] += (F64(pixel) - scrim.levels_near(F64(x) + 0.5, F64(y) + 0.5)[0]) / 64.0
+    }
+  }
+
+  expect errors.all(error => error.abs() <= 0.1)
+}
+
+test "a fast table that repeats tightly has the nearest levels" {
+  count = each(64, 256, 1000)
+  rings = Scene {
+    stops: table_of(count, i => (255 * i / (count - 1) * 0x01_01_01, 255)),
+    geometry: :radial(point(0.0, 0.0), 4.0),
+    display: :rgb(5, 6, 5),
+    spread: :repeat,
+    backdrop: Backdrop { pixel: 0x8410, coverage: 40 },
+  }
+
+  y = each(0..8)
+  for x, pixel in rings.row(0, y, 200) {
+    levels = rings.unpack(pixel)
+    for c, (least, most) in rings.true_levels(x, y) {
+      expect least - 0.501 <= F64(levels[c]) <= most + 0.501
+    }
+  }
+}
