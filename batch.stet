@@ -7,8 +7,8 @@ part proofs/batch
 import masks
 import ./band { Site }
 import ./blended { blended_at, blended_level, packs_as_blend, site_at }
-import ./display { Channel, Layout, level_bits }
-import ./dither { blend_lane_thresholds, blend_threshold_at }
+import ./display { Channel, Layout, channels, level_bits, one_level }
+import ./dither { blend_lane_thresholds, blend_threshold, blend_threshold_at }
 import ./gauge { is_proved, position_is_exact, positions_of, range }
 import ./geometry { Coordinate, Field, max_coordinate, subpixels }
 import ./judge { Judge, Sites }
@@ -57,6 +57,8 @@ pub fn Batch.blend(edit self, judge: Judge, plan: Plan) {
     stretch = plan.ramp.locate_near(stretch, @positions[done])
     done = if @paces[done] >= judge.limits[stretch.index].smooth_from {
       @blend_smooth(judge, plan, stretch, done)
+    } else if not stretch.has(@positions[done + 1]) {
+      @blend_alone(judge, plan, stretch, done)
     } else {
       @blend_judged(judge, plan, stretch, done)
     }
@@ -204,6 +206,51 @@ simd fn Batch.blend_judged(
   }
 
   first + sites.count
+}
+
+// The same for one whose neighbor lies in another stretch, as most do in a dense table. Lanes would
+// only slow it down.
+inline fn Batch.blend_alone(
+  edit self,
+  judge: Judge,
+  plan: Plan,
+  stretch: Stretch,
+  k: Count,
+) -> Count {
+  proved require judge.suits(plan), @starts_piece(plan, stretch, k)
+  proved require not (@paces[k] >= judge.limits[stretch.index].smooth_from)
+  claim result == k + 1
+  claim if @is_ready(judge, plan) and (old self).has_blended(judge, plan, k) {
+    @has_blended(judge, plan, result)
+  }
+
+  (segment, pixel) = (plan.ramp.segments[stretch.index], @pixels[k])
+  site = Site {
+    index: stretch.index,
+    under: channels(c => plan.layout.level(pixel, c)),
+    coverage: @coverages[k],
+    pace: @paces[k],
+  }
+
+  fraction = segment.lane_fraction(@positions[k] -% stretch.start)
+  added = blend_threshold(@x + k, @y)
+  var sums = [u32(0); 3]
+  for c in 0..3 {
+    invariant every b in 0..c { @is_sum(judge, plan, stretch, k, b, sums[b]) }
+
+    level = mixed(segment, c, fraction, site.coverage, site.under[c])
+    (dithered, nearest) = (level +% added, level +% u32(one_level / 2))
+    matters = dithered >> level_bits != nearest >> level_bits
+    sums[c] = if matters and judge.verdict(plan, site, c) { dithered } else { nearest }
+    prove @is_sum(judge, plan, stretch, k, c, sums[c]) by {
+      prove identical(site, @site(plan.layout, stretch.index, k))
+      unfold @level(plan.layout, segment, stretch.start, c, k)
+    }
+  }
+
+  proof if @is_ready(judge, plan) { @gives_pixel(judge, plan, stretch, k, sums) }
+  @blended[k] = plan.layout.spare_bits(pixel) | plan.packer.pack_one(sums[0], sums[1], sums[2])
+  k + 1
 }
 
 // How many in a row, of the next 16 pixels, lie in a stretch and are smooth or else aren't.

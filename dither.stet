@@ -152,7 +152,14 @@ spec fn blend_threshold_of(column: Int, row: Int) -> u32 {
   blend_thresholds[(row + 1) * row_size + column]
 }
 
-// The same for 16 dithered pixels, from x onward.
+// The same for a pixel that's dithered.
+pub inline fn blend_threshold(x: Int, y: Int) -> u32 {
+  claim result == blend_threshold_at(x, y, true)
+
+  blend_thresholds[place_of(x, y, true)]
+}
+
+// The same for 16, from x onward.
 pub inline fn blend_lane_thresholds(x: Int, y: Int) -> Lanes {
   claim every k in 0..lane_count { result[k] == blend_threshold_at(x + k, y, true) }
 

@@ -94,6 +94,25 @@ pub proof fn Judge.dithers_smooth(self, plan: Plan, site: Site) {
   claim every c in 0..3 { @dithers(plan, site, c) }
 }
 
+// `dithers`, for code that runs, at a pixel that isn't sure to be.
+pub inline fn Judge.verdict(self, plan: Plan, site: Site, c: Channel) -> Bool {
+  proved require @suits(plan), site.index < plan.ramp.segments.size
+  proved require not (site.pace >= @limits[site.index].smooth_from)
+  claim result == @dithers(plan, site, c)
+
+  (segment, is_wide) = (plan.ramp.segments[site.index], site.pace >= @limits[site.index].wide_from)
+  height = own_height(segment, c, site.under[c], site.coverage)
+  slow_height = F32(segment.length()) * site.pace
+  if height >= F32(one_height) { return height <= slow_height }
+  if is_wide {
+    heights = channels(b => own_height(segment, b, site.under[b], site.coverage))
+    tallest = max(heights[0], max(heights[1], heights[2]))
+    if is_plain(height, tallest, slow_height, is_wide) { return is_slow(height, slow_height) }
+  }
+
+  is_dithered(plan, @rests, site, c)
+}
+
 inline fn own_height(segment: Segment, c: Channel, under: u32, coverage: u32) -> F32 {
   (from, to) = pulls(segment, c, under)
   height_of(from, to, coverage)

@@ -77,11 +77,15 @@ pub inline fn Packer.pack(self, levels: [Lanes; 3]) -> Lanes {
     result[k] == @packed(levels[0][k], levels[1][k], levels[2][k])
   }
 
-  lanes(k => {
-    (red, green) = (levels[0][k] >> Int(@red_drop), levels[1][k] >> Int(@green_drop))
-    upper = green ^ ((red ^ green) & @above_green)
-    (upper & @above_blue) | (levels[2][k] >> level_bits)
-  })
+  lanes(k => @pack_one(levels[0][k], levels[1][k], levels[2][k]))
+}
+
+pub inline fn Packer.pack_one(self, red: u32, green: u32, blue: u32) -> u32 {
+  claim result == @packed(red, green, blue)
+
+  (high, middle) = (red >> Int(@red_drop), green >> Int(@green_drop))
+  upper = middle ^ ((high ^ middle) & @above_green)
+  (upper & @above_blue) | (blue >> level_bits)
 }
 
 pub spec fn Packer.packed(self, red: u32, green: u32, blue: u32) -> u32 {

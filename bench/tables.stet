@@ -26,8 +26,13 @@ fn Job.time(self) -> F64 {
 // Whether a job takes at most some times as long as another, each at its best.
 fn is_within(name: Str, job: Job, times: F64, other: Job) -> Bool {
   var best = F64.infinity(), other_best = F64.infinity()
-  for _ in 0..25 {
+  deadline = Clock.monotonic() + 5s
+  var rounds = 0
+
+  // A busy spell can hide a job's best time, so it isn't given up on until the deadline.
+  while rounds < 25 or best > times * other_best and Clock.monotonic() < deadline {
     (best, other_best) = (min(best, job.time()), min(other_best, other.time()))
+    rounds += 1
   }
 
   Console.print("{name}: {best.to_fixed(0)} ns a pixel, beside {other_best.to_fixed(0)}")

@@ -75,6 +75,23 @@ spec fn Batch.site(self, layout: Layout, index: Size, k: Int) -> Site {
   }
 }
 
+// Whether a sum has the whole level that a pixel should, if it lies in this stretch.
+spec fn Batch.is_sum(
+  self,
+  judge: Judge,
+  plan: Plan,
+  stretch: Stretch,
+  k: Count,
+  c: Channel,
+  sum: u32,
+) -> Bool {
+  require @starts_piece(plan, stretch, k)
+
+  level = @level(plan.layout, plan.ramp.segments[stretch.index], stretch.start, c, k)
+  is_dithered = judge.dithers(plan, @site(plan.layout, stretch.index, k), c)
+  sum >> level_bits == (level +% blend_threshold_at(@x + k, @y, is_dithered)) >> level_bits
+}
+
 // Sums that have the right whole levels give a pixel, if it lies in the stretch that they're for.
 proof fn Batch.gives_pixel(
   self,
@@ -85,18 +102,7 @@ proof fn Batch.gives_pixel(
   sums: [u32; 3],
 ) {
   require @starts_piece(plan, stretch, k), @is_ready(judge, plan)
-  require every c in 0..3 {
-    sums[c] >> level_bits
-      == (
-        @level(plan.layout, plan.ramp.segments[stretch.index], stretch.start, c, k)
-          +% blend_threshold_at(
-            @x + k,
-            @y,
-            judge.dithers(plan, @site(plan.layout, stretch.index, k), c),
-          )
-      ) >> level_bits
-  }
-
+  require every c in 0..3 { @is_sum(judge, plan, stretch, k, c, sums[c]) }
   claim plan.layout.spare_bits(@pixels[k]) | plan.packer.packed(sums[0], sums[1], sums[2])
     == blended_at(judge, plan, @x + k, @y, @pixels[k], @coverages[k])
 
