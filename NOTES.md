@@ -47,6 +47,7 @@ Rules 1 to 6 hold for blending as they do for filling. There, the color is the b
 - There, a blend judges speed from a sample. It looks ahead by strides of 1, 2, 4 and more stops, while the channel keeps within a level, and then back in the same way. It doesn't look back if it stopped at a whole level after at least 7 stops and half a level. Any hard edge in the channel's color or in the opacity ends the search.
 - So a slow table is dithered however many stops it has. A fast one may be too, if it leaves a level and comes back within one stride.
 - Rule 8 is about a gradient whose stops are all opaque. A blend of any other has the blend's pattern throughout. So over black, or between two opaque stops, it has the fill's shade but not its pixels.
+- No background, coverage or table makes a blended pixel take longer than README.md says.
 - Blending ignores and keeps the bits above those that the display uses.
 
 ## Packed rows

@@ -57,7 +57,7 @@ fn main() {
 
 `fill` ignores what the run held, and shows translucent stops as over black.
 
-A blend has its own pattern of dither, so it gets the right shade over a fill. **A blend over another blend may not,** since those share a pattern. Black of opacity 64 over white leaves 75% white at 1 bit, however often it's blended, so a fade-out by repeated weak blends never reaches black. Instead, start each frame from the original picture, by filling it again or copying it, and blend once with a coverage that grows to 255. Where two shadows overlap, blend them as one, with a mask that combines their coverages.
+A blend has its own pattern of dither, so it gets the right shade over a fill. **A blend over another blend may not,** since those share a pattern. Black of opacity 64 over white leaves 75% white at 1 bit, however often it's blended, so a fade-out by repeated weak blends never reaches black. Instead, start each frame from the original picture, by filling it again or copying it, and blend once with a coverage that grows to 255. Where two shadows of one color overlap, blend them as one, with a mask that combines their coverages.
 
 ## Packed rows
 E-paper and small OLED panels keep 8, 4 or 2 pixels in each byte. These calls paint such bytes, for any display whose pixels have 1, 2 or 4 bits in all.
@@ -94,6 +94,8 @@ They panic, before any pixel is written, if the display is of any other depth, t
     stet build bench/main.stet -o tmp/bench && tmp/bench
     stet build bench/scrims.stet -o tmp/scrims && tmp/scrims
     stet build bench/panel.stet -o tmp/panel && tmp/panel
+    stet build bench/worst.stet -o tmp/worst && tmp/worst
+    stet build bench/tables.stet -o tmp/tables && tmp/tables
 
 The demo paints five gradients and two blends on four displays. The first benchmark paints an animated interface of 1920 by 1080 pixels, with a background, 300 widgets, lettering and a color scale. The second times one gradient at a time, in RGB565. These times are from one core of a 2.3 GHz server.
 
@@ -118,9 +120,20 @@ The third blends over a whole screen of noise. These times are from one core of 
 | Opaque stops at full coverage | 1.0 ms | 1.8 ms |
 | A masked run of 5 pixels | 160 ns | 220 ns |
 
-Where stops are less than two pixels apart and the blend may be fast, a pixel looks at the stops around it. That takes 50 to 250 ns with 256 stops across 200 pixels, and more if they're denser.
+Where stops are less than two pixels apart and the blend may be fast, a pixel samples the stops around it. Stripes with a stop in each pixel take about 35 ns a pixel over any background, and rings of 256 stops in 4 pixels take 120 ns, or 3.5 times their fill. bench/tables.stet times those.
 
-The fourth paints a packed screen of 800 by 480 pixels, of 1 to 4 bits. These times are from one core of a 2.0 GHz server. Packing takes about 0.03 ms of a fill, and up to 0.1 ms of a blend.
+**The most that a blended pixel takes** depends only on the number of stops, and not on their spacing, the background or the coverage. bench/worst.stet times the slowest case that's known, in which a table is squeezed into a pixel or two and the background is chosen against the dither. These times are from one core of a server that blends a linear scrim in 2.7 ms, with AVX-512 or AVX2, and in runs of any length.
+
+| Stops | The slowest pixel that's known | At most |
+|-|-|-|
+| Up to 256 | 0.7 µs | 2 µs |
+| Up to 4,096 | 1.0 µs | 3 µs |
+| Up to 65,536 | 2.3 µs | 6 µs |
+| Up to a million | 5.2 µs | 12 µs |
+
+Beyond that, allow 2 µs more for each doubling, which is mostly spent waiting for memory.
+
+bench/panel.stet paints a packed screen of 800 by 480 pixels, of 1 to 4 bits. These times are from one core of a 2.0 GHz server. Packing takes about 0.03 ms of a fill, and up to 0.1 ms of a blend.
 
 | A packed screen of 800 by 480 | With AVX-512 | With AVX2 |
 |-|-|-|
@@ -144,7 +157,7 @@ span.stet is the general painter. It cuts a row into cells of 8 to 128 pixels, a
 
 The general painter takes the few linear pixels whose rounding is in doubt. It also takes a radial or sweeping gradient that has over 16 segments between its stops, sweeps more than one turn, or is painted nearly 4,000 pixels or more from its center. Those take about 0.6 ns a pixel if they're smooth, and 13 ns if they're busy.
 
-A blend has no cells. batch.stet measures each pixel, mix.stet mixes it with what's under it, and judge.stet and band.stet decide its dither. With opaque stops, a fully covered pixel is filled instead.
+A blend has no cells. batch.stet measures each pixel, mix.stet mixes it with what's under it, and judge.stet and band.stet decide its dither. dither.stet has both patterns. With opaque stops, a fully covered pixel is filled instead.
 
 A packed run is painted 1,024 pixels at a time on the stack, with a byte for each, by the unpacked code. packed.stet moves them in and out of the caller's bytes.
 
@@ -167,6 +180,7 @@ These are proved of what `blend` and `blend_masked` write, for any gradient, old
 - **No speckle (rule 3).** If those results are the same whole level, the pixel has that level.
 - **True results (rule 5).** Each channel is less than one level from the straight line between those results, in every shape. The exception is a fully covered pixel of opaque stops, which has what's proved of a fill.
 - **No crash (rule 6).** A blend always finishes and never allocates. It only panics where `fill` would, or if a mask has the wrong length, which is checked at the start of every call.
+- **No walk along the stops.** Finding a pixel's two stops takes at most 100 steps in any table. Finding whether a channel's bands would show takes at most 10, and 6 more for each doubling of the table, over any old pixel and coverage. A step is about one pass of a loop. ramp.stet and band.stet state these.
 - **Clear pixels (rule 7).** Where the opacity or the coverage is 0, every bit of the pixel is kept. Bits that the display doesn't use are always kept.
 - **Opaque stops (rule 8).** If all the stops are opaque, a fully covered pixel has exactly the levels that `fill` gives.
 
@@ -184,7 +198,7 @@ These are proved of all three packed calls, for each depth and order, and for ru
 - **Where a pixel's center lies** is worked out by the package's own formulas, in `Field.position_at`. That those are the true projection, distance and angle is only tested.
 - **A radial or sweeping fill** is proved to stay in its two stops' range, and from black to white that's every level. How near it is to its true color within that range is only tested.
 - **Which pixels are dithered, and by what pattern (rule 4),** is only tested, in fills and in blends. So is which of its two nearest levels a pixel gets. In a channel of 1 bit those are the only two, so there any shade between off and fully on rests on the tests.
-- **How long a call takes** isn't proved, only that it ends.
+- **How long a call takes** isn't proved, only that it ends, and how many steps those two searches take. The times above are measured.
 
 `stet prove` takes about 10 minutes on 4 cores the first time, and about one after a small edit.
 
@@ -194,9 +208,10 @@ Generated scenes are compared with a model in floats (tests/model.tests), with a
 - Rules 1 to 3 are tested as well as proved, on sweeps too, and rule 1 up to the longest run that there can be.
 - Where a channel's true bands are over two pixels wide, it averages to its true level across the dither's 64 places. Where they're narrower, it has the nearest level (rule 4). The widths are measured on the model, and a curved gradient is allowed about 1/32 of a level more. Those scenes have three stops. In generated tables of up to 300, bands of 10 pixels or more average to their true level too.
 - A pixel is less than one level from the true color, plus 1/32 of a level in a radial or sweeping gradient (rule 5). The true color is taken within 1/128 of a pixel of its center, or in a sweep within 0.000006 degrees.
-- A blend is dithered by the bands of its result (rule 4). That's tested on the same scenes and tables as a fill is, with generated opacities, old values and coverages. Its shortcuts give exactly the pixels of a version that always looks for the bands (judge.tests). Over black, a radial table whose stops are over two pixels apart is judged exactly as its fill is.
+- A blend is dithered by the bands of its result (rule 4). That's tested on the same scenes and tables as a fill is, with generated opacities, old values and coverages. Its shortcuts give exactly the pixels of a version that always looks for the bands (judge.tests). Over black, a radial table whose stops are over two pixels apart is judged as its fill is, unless a band is within 0.00001 of two pixels wide. A slow table of up to 3,000 stops is dithered throughout, however they crowd or jitter.
 - One color blended over a fill of one color is within 1/16 of a level of its true mean in each block (tests/shadows.tests). That's tested on generated colors, and on the two patterns for every pair of shades (dither.tests). Over a flat background, every row, column and small square of a block has about its share of the speckle.
 - Rules 1, 3, 5, 7 and 8 are tested on blends as well as proved, on sweeps too, and rule 1 up to the longest run that there can be.
 - Rules 9 and 10 are tested as well as proved, on sweeps too, and up to the longest run that there can be.
 - Filling and blending never divide, packed or not (rule 6). test/never_divides.stet reads all the machine code that they can reach. It needs objdump and x86-64, and is skipped without them.
+- Fine stripes take at most three times as long over a color that they don't move in some channel as over one that they do, and tight rings blend in at most five times their fill (test/blend_time.stet).
 - Bad geometry is refused, and each refusal has the right failure. Each misuse of a blend or a packed run panics.
