@@ -38,6 +38,7 @@ Rules 1 to 6 hold for blending as they do for filling. There, the color is the b
 - A stop's opacity goes from 0 (clear) to 255 (opaque), and is 255 if it's left out. One that's out of range is treated like a color that is.
 - Between stops, opacity is mixed in a straight line, and so is each color times its opacity. Hard edges and spreads apply to opacity too.
 - Filling ignores what the run held, and shows translucent stops as over black.
+- A translucent color is shown exactly only where its true result is a whole level. So FF0000 of opacity 198 is speckled over black in RGB565, although C60000 isn't.
 - Coverage goes from 0 to 255, for a whole run or for each pixel, and is 255 if it's left out. A list of coverage whose length isn't the run's is a misuse, which panics before any pixel is written.
 - A pixel's strength is its opacity times its coverage, each as a fraction of 255. A channel's true result is the gradient's color times the strength, plus the old level times the rest.
 - One color blended over a fill of one color has the right shade. In each aligned block of 8 by 8 pixels, each channel's mean is within 1/16 of a level of the mean of its true results.

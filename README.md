@@ -142,7 +142,7 @@ bench/panel.stet paints a packed screen of 800 by 480 pixels, of 1 to 4 bits. Th
 | A sweeping fill | 0.2 to 0.3 ms | 0.35 to 0.5 ms |
 | A linear, radial or sweeping blend | 0.7, 0.9 or 1.5 ms | 1.2, 1.4 or 2.3 ms |
 
-Preparing a gradient of a few stops takes about 1 µs and 3 KB. A horizontal one also paints 8 rows beforehand, which takes up to 64 KB, and about 5 µs for a smooth one that crosses the screen.
+Preparing a gradient of a few stops takes about 1 µs and 3 KB. A horizontal one also paints 8 rows beforehand, which takes up to 64 KB, and about 5 µs for a smooth one that crosses the screen. Preparing allocates, so firmware with no C library can't use this package.
 
 ## How it paints
 span.stet is the general painter. It cuts a row into cells of 8 to 128 pixels, and steps along a parabola in each. The others give exactly its pixels, 16 at a time.

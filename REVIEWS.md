@@ -1,4 +1,5 @@
 # Reviews
+The bugs below have been fixed, and the owner has answered the questions. NOTES.md and README.md say what holds today.
 
 ## 2027-01-07, at e717c92
 One bug was found, and it's about time. No pixel was found that NOTES.md rules out.

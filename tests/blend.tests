@@ -80,3 +80,15 @@ test "a color over itself is unchanged, whatever its opacity and coverage" (_see
     .blend(-100, Sim.below(100), edit run, u8(any_strength()))
   expect run == [0x8410; 200]
 }
+
+test "a translucent color is only clean where its true result is a whole level" {
+  (color, opacity, reds) = each((0xc6_00_00, 255, 1), (0xff_00_00, 198, 2))
+  scene = Scene {
+    stops: translucent([(0.0, color, opacity)]),
+    geometry: anywhere,
+    display: :rgb(5, 6, 5),
+    backdrop: Backdrop { pixel: 0 },
+  }
+
+  expect Set.of(List.filled_by(8, y => scene.row(0, y, 8)).flat_map(row => row)).size == reds
+}
