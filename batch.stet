@@ -236,15 +236,12 @@ inline fn Batch.blend_alone(
   added = blend_threshold(@x + k, @y)
   var sums = [u32(0); 3]
   for c in 0..3 {
-    invariant every b in 0..c { @is_sum(judge, plan, stretch, k, b, sums[b]) }
-
     level = mixed(segment, c, fraction, site.coverage, site.under[c])
     (dithered, nearest) = (level +% added, level +% u32(one_level / 2))
     matters = dithered >> level_bits != nearest >> level_bits
     sums[c] = if matters and judge.verdict(plan, site, c) { dithered } else { nearest }
     prove @is_sum(judge, plan, stretch, k, c, sums[c]) by {
       prove identical(site, @site(plan.layout, stretch.index, k))
-      unfold @level(plan.layout, segment, stretch.start, c, k)
     }
   }
 
