@@ -180,7 +180,6 @@ These are proved of what `blend` and `blend_masked` write, for any gradient, old
 - **No speckle (rule 3).** If those results are the same whole level, the pixel has that level.
 - **True results (rule 5).** Each channel is less than one level from the straight line between those results, in every shape. The exception is a fully covered pixel of opaque stops, which has what's proved of a fill.
 - **No crash (rule 6).** A blend always finishes and never allocates. It only panics where `fill` would, or if a mask has the wrong length, which is checked at the start of every call.
-- **No walk along the stops.** Finding a pixel's two stops takes at most 100 steps in any table. Finding whether a channel's bands would show takes at most 10, and 6 more for each doubling of the table, over any old pixel and coverage. A step is about one pass of a loop. ramp.stet and band.stet state these.
 - **Clear pixels (rule 7).** Where the opacity or the coverage is 0, every bit of the pixel is kept. Bits that the display doesn't use are always kept.
 - **Opaque stops (rule 8).** If all the stops are opaque, a fully covered pixel has exactly the levels that `fill` gives.
 
@@ -198,7 +197,7 @@ These are proved of all three packed calls, for each depth and order, and for ru
 - **Where a pixel's center lies** is worked out by the package's own formulas, in `Field.position_at`. That those are the true projection, distance and angle is only tested.
 - **A radial or sweeping fill** is proved to stay in its two stops' range, and from black to white that's every level. How near it is to its true color within that range is only tested.
 - **Which pixels are dithered, and by what pattern (rule 4),** is only tested, in fills and in blends. So is which of its two nearest levels a pixel gets. In a channel of 1 bit those are the only two, so there any shade between off and fully on rests on the tests.
-- **How long a call takes** isn't proved, only that it ends, and how many steps those two searches take. The times above are measured.
+- **How long a call takes** isn't proved, only that it ends. The times above are measured.
 
 `stet prove` takes about 10 minutes on 4 cores the first time, and about one after a small edit.
 
@@ -213,5 +212,5 @@ Generated scenes are compared with a model in floats (tests/model.tests), with a
 - Rules 1, 3, 5, 7 and 8 are tested on blends as well as proved, on sweeps too, and rule 1 up to the longest run that there can be.
 - Rules 9 and 10 are tested as well as proved, on sweeps too, and up to the longest run that there can be.
 - Filling and blending never divide, packed or not (rule 6). test/never_divides.stet reads all the machine code that they can reach. It needs objdump and x86-64, and is skipped without them.
-- Fine stripes take at most three times as long over a color that they don't move in some channel as over one that they do, and tight rings blend in at most five times their fill (test/blend_time.stet).
+- Fine stripes take at most three times as long over a color that they don't move in some channel as over one that they do, and tight rings blend in at most five times their fill. None of 400 generated tables of 4,096 stops takes over 75 times as long as the stripes, which is about the limit above (test/blend_time.stet).
 - Bad geometry is refused, and each refusal has the right failure. Each misuse of a blend or a packed run panics.

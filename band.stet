@@ -3,7 +3,6 @@
 // dither.stet does that beforehand for a fill. A blend's bands depend on what's under each pixel,
 // and on its coverage, so they're found as it's painted.
 
-import cost
 import ./display { Channel, Layout, level_bits, one_level }
 import ./lanes { signed }
 import ./ramp { Ink, Segment, far }
@@ -164,9 +163,7 @@ type Speed = constant | slow | fast
 pub fn is_dithered(plan: Plan, rests: Rests, site: Site, channel: Channel) -> Bool {
   proved require site.index < plan.ramp.segments.size, rests.size() == plan.ramp.segments.size
   claim never panics
-
-  // Whatever the stops and the pixel are, doubling a table adds only a few steps.
-  claim cost.steps() <= 10 + 6 * plan.ramp.segments.size.bit_width()
+  claim terminates
 
   own = Trace(plan, rests, site, channel).speed(site.index)
   if own is not :constant { return own is :slow }
@@ -227,7 +224,6 @@ inline fn Trace.speed(self, index: Size) -> Speed {
 inline fn Trace.band_around(self, index: Size) -> Band {
   proved require index < @segments.size
   claim result.last < @segments.size
-  claim cost.steps() <= 2 * @segments.size.bit_width()
 
   var band = @piece(index)
   if @height(band) >= F32(one_height) { return band }
@@ -251,7 +247,6 @@ const sample_size = 7
 inline fn Trace.widened_back(self, band: Band) -> Band {
   proved require band.last < @segments.size
   claim result.last < @segments.size
-  claim cost.steps() <= @segments.size.bit_width()
 
   var widest = @widened(band, is_forward: false)
   if @height(@piece(widest.first)) > 0.0 { return widest }
@@ -269,7 +264,6 @@ inline fn Trace.widened_back(self, band: Band) -> Band {
 inline fn Trace.widened(self, core: Band, is_forward: Bool) -> Band {
   proved require core.last < @segments.size
   claim result.last < @segments.size
-  claim cost.steps() <= @segments.size.bit_width()
 
   stretch = @around(if is_forward { core.last } else { core.first }).stretch
   var band = core

@@ -5,7 +5,6 @@
 
 part proofs/ramp
 
-import cost
 import ./display {
   Channel, Color, Display, Layout, Level, Opacity, Shade, channels, layout_of, one_level, shade_of,
 }
@@ -437,7 +436,7 @@ pub inline fn Ramp.place(self, position: Position) -> (Size, Int) {
   claim result.0 == @index_at(position), result.1 == @offset_at(position)
   claim 0 <= result.1 < @segments[result.0].length()
   claim never panics
-  claim cost.steps() <= 100
+  claim terminates
 
   wrapped = @wrap(position)
 

@@ -1,7 +1,8 @@
 // Times blends of dense tables beside other painting, and fails if one takes too long. They take
 // turns, so that a slow or busy machine weighs on both alike.
 
-import gradient { Display, Painter, Point, Stop }
+import gradient { Display, Geometry, Painter, Point, Spread, Stop }
+import random { Rng }
 
 // Some rows of a screen, blended over one flat color, or filled if there's no coverage.
 data Job { painter: Painter, width: Size, height: Size, under: u32, coverage: u8? = 255 }
@@ -76,12 +77,61 @@ fn rings_are_quick() -> Bool {
   is_within("rings", blend, 5.0, Job { ..blend, coverage: none })
 }
 
+fn one_of<T: Plain>(edit rng: Rng, choices: [T]) -> T { choices[rng.below(choices.size)] }
+
+// A table of 4,096 stops. Each channel, and the opacity, stays still, flickers or climbs, from a
+// value that's often the background's.
+fn any_table(edit rng: Rng) -> Job {
+  values = List.filled_by(4, _ => one_of(edit rng, [0, 128, 255, 1 + rng.below(254)]))
+  habits = List.filled_by(4, _ => (one_of(edit rng, [0, 0, 1, 60]), one_of(edit rng, [1, 2, 4096])))
+  stops = List.filled_by(4096, i => {
+    ink = List.filled_by(4, c => {
+      (step, period) = habits[c]
+      (values[c] + if period == 4096 { step * i / 4095 } else { step * (i / period % 2) }) % 256
+    })
+
+    Stop { at: F64(i) / 4095.0, color: (ink[0] << 16) | (ink[1] << 8) | ink[2], opacity: ink[3] }
+  })
+
+  length = one_of(edit rng, [1.3, 4.1, 97.0, 4095.0, 12_000.0])
+  start = Point { x: -length / 2.0, y: -1.0 }
+  shape = one_of(edit rng, [
+    Geometry.linear(start, Point { x: length / 2.0, y: length / 9.0 }),
+    :radial(start, length),
+    :sweep(Point { x: 120.0, y: 3000.0 }, -90.0, length / 50.0 - 90.0),
+  ])
+
+  display = one_of(edit rng, [Display.rgb(8, 8, 8), :rgb(5, 6, 5), :gray(8), :gray(4)])
+  own = (values[0] << 16) | (values[1] << 8) | values[2]
+  Job {
+    painter: Painter(stops, shape, display, one_of(edit rng, [Spread.repeat, :reflect])),
+    width: 240,
+    height: 240,
+    under: u32(one_of(edit rng, [0, 0xff_ff_ff, own, rng.below(1 << 24)])),
+    coverage: one_of(edit rng, [u8(255), 128, 40]),
+  }
+}
+
+// README.md's limit for such a table is about 75 times what a pixel of the stripes takes.
+fn any_table_is_quick() -> Bool {
+  var rng = random.new(1), slowest = any_table(edit rng), most = 0.0
+  for _ in 0..400 {
+    job = any_table(edit rng)
+    time = min(job.time(), job.time())
+    if time > most { (slowest, most) = (job, time) }
+  }
+
+  usual = stripes(1920, 1080, false, :rgb(8, 8, 8), 0xff_80_01)
+  is_within("the slowest of 400 tables", slowest, 75.0, usual)
+}
+
 fn main() -> u8 {
   verdicts = [
     stripes_are_quick(1920, 1080, is_down: false),
     stripes_are_quick(3840, 2160, is_down: false),
     stripes_are_quick(1920, 1080, is_down: true),
     rings_are_quick(),
+    any_table_is_quick(),
   ]
 
   u8(verdicts.has(false))
