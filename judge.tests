@@ -2,12 +2,8 @@ import sim
 import ./geometry { Geometry }
 import ./mix { mixed }
 import ./ramp { Ramp, Spread, Stop }
-import ./tests/model { Backdrop, Scene, any_display, any_scene, any_strength, point }
-
-fn plan_of(scene: Scene) -> Plan {
-  field = Field(scene.geometry)
-  Plan(field, Ramp(scene.stops, field.length, scene.spread, scene.display), scene.display)
-}
+import ./tests/model { Backdrop, Scene, any_display, any_scene, any_strength, point, table_of }
+import ./tests/plans { plan_of }
 
 fn Judge.site(self, plan: Plan, x: Int, y: Int, backdrop: Backdrop) -> Site {
   Site {
@@ -18,8 +14,8 @@ fn Judge.site(self, plan: Plan, x: Int, y: Int, backdrop: Backdrop) -> Site {
   }
 }
 
-// The plain version, which blends one pixel, and always looks for its bands.
-fn Judge.plain_pixel(self, plan: Plan, x: Int, y: Int, backdrop: Backdrop) -> u32 {
+// A pixel that's blended with no shortcuts, by always searching for its bands.
+fn Judge.searched_pixel(self, plan: Plan, x: Int, y: Int, backdrop: Backdrop) -> u32 {
   site = @site(plan, x, y, backdrop)
   segment = plan.ramp.segments[site.index]
   fraction = segment.lane_fraction(plan.ramp.place(plan.field.position(x, y)).1)
@@ -37,15 +33,14 @@ fn Judge.plain_pixel(self, plan: Plan, x: Int, y: Int, backdrop: Backdrop) -> u3
 fn any_table(count: Int) -> List<Stop> {
   var values = List.filled_by(4, _ => any_strength())
   habits = List.filled_by(4, _ => (sim.one_of([0, 1, 1, 3, 40]), sim.one_of([1, 2, 6, 30])))
-  List.filled_by(count, i => {
+  table_of(count, _ => {
     for c, (step, rarity) in habits {
       if Sim.below(rarity) == 0 {
         values[c] = (values[c] + step * sim.one_of([1, 1, -1])).clamp(0, 255)
       }
     }
 
-    color = (values[0] << 16) | (values[1] << 8) | values[2]
-    Stop { at: F64(i) / F64(count - 1), color, opacity: values[3] }
+    ((values[0] << 16) | (values[1] << 8) | values[2], values[3])
   })
 }
 
@@ -75,7 +70,7 @@ test "the shortcuts give every pixel what its bands do" (_seed: u64) {
       expect pixel == scene.row(x + k, y, 1)[0]
     } else {
       expect pixel
-        == judge.plain_pixel(plan, x + k, y, Backdrop { pixel: under[k], coverage: mask[k] })
+        == judge.searched_pixel(plan, x + k, y, Backdrop { pixel: under[k], coverage: mask[k] })
     }
   }
 }

@@ -1,9 +1,10 @@
 import ./display { one_level }
 import ./tests/model { Scene, any_scene, point, stops }
+import ./tests/plans { plan_of }
 
-// The plain version, which measures every pixel. For each channel it gives the least and the
-// greatest level that stepping may come to. A flat channel has no leeway, and nor does an edge.
-fn Plan.plain_levels(self, x: Int, y: Int, is_linear: Bool) -> List<(Int, Int)> {
+// Measures a pixel by itself. For each channel it gives the least and the greatest level that
+// stepping may come to. A flat channel has no leeway, and nor does an edge.
+fn Plan.measured_levels(self, x: Int, y: Int, is_linear: Bool) -> List<(Int, Int)> {
   position = @field.position(x, y)
   stretch = @ramp.locate(position)
   segment = @ramp.segments[stretch.index]
@@ -21,12 +22,11 @@ fn Plan.plain_levels(self, x: Int, y: Int, is_linear: Bool) -> List<(Int, Int)> 
   })
 }
 
-fn agrees_with_plain(scene: Scene, x: Int, y: Int, size: Size) -> Bool {
-  field = Field(scene.geometry)
-  plan = Plan(field, Ramp(scene.stops, field.length, scene.spread, scene.display), scene.display)
+fn agrees_with_measuring(scene: Scene, x: Int, y: Int, size: Size) -> Bool {
+  plan = plan_of(scene)
   for i, pixel in scene.row(x, y, size) {
     levels = scene.unpack(pixel)
-    allowed = plan.plain_levels(x + i, y, scene.geometry is :linear(_, _))
+    allowed = plan.measured_levels(x + i, y, scene.geometry is :linear(_, _))
     for c, (least, most) in allowed.last_items(levels.size) {
       if not (least <= levels[c] <= most) { return false }
     }
@@ -38,7 +38,7 @@ fn agrees_with_plain(scene: Scene, x: Int, y: Int, size: Size) -> Bool {
 test "stepping agrees with measuring every pixel" (_seed: u64) {
   (scene, x, y) = any_scene(300)
   trace((scene, x, y))
-  expect agrees_with_plain(scene, x, y, 300)
+  expect agrees_with_measuring(scene, x, y, 300)
 }
 
 test "stepping finds a small disk in the middle of a cell" {
@@ -48,7 +48,7 @@ test "stepping finds a small disk in the middle of a cell" {
     display: :gray(1),
   }
 
-  for y in -2..=2 { expect agrees_with_plain(disk, 0, y, 128) }
+  for y in -2..=2 { expect agrees_with_measuring(disk, 0, y, 128) }
   expect disk.row(0, 0, 128).count(pixel => pixel == 1) == 3
 }
 
@@ -60,7 +60,7 @@ test "stepping keeps up with the bends around a center" {
     display: :rgb(8, 8, 8),
   }
 
-  for y in [0, 1, -2, 5, 17, -40, 81, 120] { expect agrees_with_plain(scene, -130, y, 400) }
+  for y in [0, 1, -2, 5, 17, -40, 81, 120] { expect agrees_with_measuring(scene, -130, y, 400) }
 }
 
 // A sweep of several turns has room for a parabola that leaps the seam.
@@ -71,5 +71,5 @@ test "stepping doesn't cross a sweep's seam" {
     display: :gray(8),
   }
 
-  for y in [30, 300, 3000] { expect agrees_with_plain(scene, 0, y, 128) }
+  for y in [30, 300, 3000] { expect agrees_with_measuring(scene, 0, y, 128) }
 }

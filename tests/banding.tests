@@ -2,25 +2,21 @@
 
 import gradient { Display, Geometry, Point, Spread, Stop }
 import sim
-import ./model { Backdrop, Scene, any_display, any_strength, point, stops, translucent }
-
-fn across(length: F64, colors: List<Stop>, display: Display) -> Scene {
-  Scene { stops: colors, geometry: :linear(point(0.0, 0.0), point(length, 0.0)), display }
+import ./model {
+  Backdrop, Scene, any_display, any_strength, horizontal, point, stops, table_of, translucent,
 }
 
-// The mean of an 8 by 8 tile has to lie among its true levels, to the nearest 64th of a level.
+// The mean of an 8 by 8 block has to lie among its true levels, to the nearest 64th of a level.
 fn has_true_mean(scene: Scene, left: Int, top: Int) -> Bool {
+  block = scene.block(left, top)
   scene.depths().size.all_below(channel => {
-    var total = 0, least = 255.0, most = 0.0
-    for y in top..top + 8 {
-      for i, pixel in scene.row(left, y, 8) {
-        total += scene.unpack(pixel)[channel]
-        (low, high) = scene.true_levels(left + i, y)[channel]
-        (least, most) = (min(least, low), max(most, high))
-      }
+    var least = 255.0, most = 0.0
+    for i in 0..64 {
+      (low, high) = scene.true_levels(left + i % 8, top + i / 8)[channel]
+      (least, most) = (min(least, low), max(most, high))
     }
 
-    64.0 * least - 0.5 <= F64(total) <= 64.0 * most + 0.5
+    least - 1.0 / 128.0 <= scene.mean(block, channel) <= most + 1.0 / 128.0
   })
 }
 
@@ -32,43 +28,44 @@ fn is_speckled(scene: Scene, channel: Int, left: Int, size: Size) -> Bool {
 
 test "a slow ramp averages to its true color, where rounding would be half a level out" {
   display = each(Display.rgb(5, 6, 5), :rgb(3, 3, 2), :rgb(8, 8, 8), :gray(1), :gray(4))
-  scene = across(800.0, stops([(0.0, 0x20_30_58), (1.0, 0x2c_3a_50)]), display)
+  scene = horizontal(800.0, stops([(0.0, 0x20_30_58), (1.0, 0x2c_3a_50)]), display)
   for left in -40..840 by 37 { expect has_true_mean(scene, left, left % 5) }
 }
 
 test "a slow ramp is still dithered when it has a stop at every pixel" {
-  many = List.filled_by(256, i => Stop { at: F64(i) / 255.0, color: i * 0x01_01_01 })
-  scene = across(255.0, many, :gray(2))
+  many = table_of(256, i => (i * 0x01_01_01, 255))
+  scene = horizontal(255.0, many, :gray(2))
   for left in 0..248 by 13 { expect has_true_mean(scene, left, 0) }
 }
 
 // A ramp between two colors, as a table of evenly spaced stops that are each rounded to 8 bits.
-fn table_of(from: Int, to: Int, count: Int) -> List<Stop> {
-  List.filled_by(count, i => {
+fn color_table(from: Int, to: Int, count: Int) -> List<Stop> {
+  table_of(count, i => {
     at = F64(i) / F64(count - 1)
     color = [16, 8, 0].sum(shift => {
       (first, last) = (F64((from >> shift) & 255), F64((to >> shift) & 255))
       (first + (last - first) * at).round().to_int_clamped() << shift
     })
 
-    Stop { at, color }
+    (color, 255)
   })
 }
 
 test "a slow channel of a table is dithered beside a fast one" {
   // Blue's bands are 50 pixels wide, and it's the same at most pairs of neighboring stops.
-  scene = across(100.0, table_of(0x00_00_40, 0x00_ff_50, each(2, 32, 64, 256)), :rgb(5, 6, 5))
+  scene =
+    horizontal(100.0, color_table(0x00_00_40, 0x00_ff_50, each(2, 32, 64, 256)), :rgb(5, 6, 5))
   for left in 0..92 by 7 { expect has_true_mean(scene, left, 0) }
 }
 
 test "dither starts where bands are two pixels wide" {
   black_to_white = stops([(0.0, 0), (1.0, 0xff_ff_ff)])
-  expect not is_speckled(across(29.9, black_to_white, :gray(4)), 0, 0, 30)
-  expect is_speckled(across(30.1, black_to_white, :gray(4)), 0, 0, 30)
+  expect not is_speckled(horizontal(29.9, black_to_white, :gray(4)), 0, 0, 30)
+  expect is_speckled(horizontal(30.1, black_to_white, :gray(4)), 0, 0, 30)
 }
 
 test "a fast ramp has the nearest levels, even in a constant channel that the display can't show" {
-  scene = across(40.0, stops([(0.0, 0x00_ff_0c), (1.0, 0xff_00_0c)]), :rgb(5, 6, 5))
+  scene = horizontal(40.0, stops([(0.0, 0x00_ff_0c), (1.0, 0xff_00_0c)]), :rgb(5, 6, 5))
   for x, pixel in scene.row(0, each(0..8), 40) {
     levels = scene.unpack(pixel)
     for c, (least, _) in scene.true_levels(x, 0) { expect (F64(levels[c]) - least).abs() <= 0.5 }
@@ -78,16 +75,16 @@ test "a fast ramp has the nearest levels, even in a constant channel that the di
 test "a channel is constant if its color times its opacity is" {
   opacity = each(60..=85)
   fade = translucent([(0.0, 0x00_00_d2, opacity), (1.0, 0xff_00_46, 3 * opacity)])
-  expect not is_speckled(across(20.0, fade, :rgb(5, 6, 5)), 2, 0, 20)
+  expect not is_speckled(horizontal(20.0, fade, :rgb(5, 6, 5)), 2, 0, 20)
 }
 
 test "only the slow channels of a ramp are dithered" {
-  scene = across(40.0, stops([(0.0, 0x00_00_40), (1.0, 0xff_00_60)]), :rgb(5, 6, 5))
+  scene = horizontal(40.0, stops([(0.0, 0x00_00_40), (1.0, 0xff_00_60)]), :rgb(5, 6, 5))
   expect [0, 1, 2].map(channel => is_speckled(scene, channel, 0, 40)) == [false, false, true]
 }
 
 test "a fast ramp stays clean between two slow ones" {
-  scene = across(
+  scene = horizontal(
     200.0,
     stops([(0.0, 0), (0.45, 0x20_20_20), (0.5, 0xe0_e0_e0), (1.0, 0xff_ff_ff)]),
     :gray(4),
@@ -174,7 +171,8 @@ fn any_banded_scene(is_blended: Bool = false) -> Scene {
   colors =
     List.filled_by(3, _ => Sim.below(1 << 24) & sim.one_of([0xff_ff_ff, 0xff_ff_ff, 0xff_00_ff]))
   second = sim.one_of([colors[1], colors[1], colors[1] | 0x4d00, colors[0]])
-  filled = across(1.0, stops([(0.0, colors[0]), (0.5, second), (1.0, colors[2])]), any_display())
+  filled =
+    horizontal(1.0, stops([(0.0, colors[0]), (0.5, second), (1.0, colors[2])]), any_display())
   blank = if is_blended { filled.over_any_backdrop() } else { filled }
   channel = Sim.below(blank.depths().size)
   levels = range_of(blank.stops[..2].map(stop => blank.levels_of(stop)[channel]))
@@ -275,7 +273,7 @@ fn any_table_scene() -> Scene {
   to = from ^ ((changes[0] << 16) | (changes[1] << 8) | changes[2])
   (length, degrees) = (F64(sim.one_of([30, 60, 120, 30 + Sim.below(400)])), F64(Sim.below(360)))
   Scene {
-    stops: table_of(from, to, sim.one_of([16, 64, 256, 2 + Sim.below(300)])),
+    stops: color_table(from, to, sim.one_of([16, 64, 256, 2 + Sim.below(300)])),
     geometry: sim.one_of([
       Geometry.linear(toward(degrees, -length / 2.0), toward(degrees, length / 2.0)),
       :radial(toward(degrees, -length / 2.0), length),
@@ -318,7 +316,7 @@ test "a wide band is dithered away however many stops lie in it" (_seed: u64) {
 
 test "so is a wide band of a blend, whose opacity may be a table too" (_seed: u64) {
   scene = any_table_scene().over_any_backdrop()
-  opacities = table_of(any_strength(), any_strength(), scene.stops.size)
+  opacities = color_table(any_strength(), any_strength(), scene.stops.size)
   faded =
     List.filled_by(opacities.size, i => Stop { ..scene.stops[i], opacity: opacities[i].color })
   expect_no_wide_band(Scene { ..scene, stops: faded })
@@ -345,50 +343,46 @@ fn expect_no_wide_band(scene: Scene) {
 }
 
 test "a fast table has no speckle, even where neighboring stops are the same" {
-  scene = across(each(9.0, 13.0), table_of(0, 0x80_80_80, each(2, 256, 1000)), :gray(4))
+  scene = horizontal(each(9.0, 13.0), color_table(0, 0x80_80_80, each(2, 256, 1000)), :gray(4))
   expect not is_speckled(scene, 0, 0, 9)
 }
 
 test "a table of blues has no bands on a gray display" {
   // Each stop is 0.114 of a level brighter than the last, so a level takes 66 pixels.
-  scene = across(1920.0, table_of(0, 0x00_00_ff, 256), :gray(8))
+  scene = horizontal(1920.0, color_table(0, 0x00_00_ff, 256), :gray(8))
   for left in 0..1912 by 29 {
-    total = List.filled_by(8, y => scene.row(left, y, 8).sum(pixel => Int(pixel))).sum()
     truth = 0.114 * 255.0 * F64(left + 4) / 1920.0
-    expect (F64(total) / 64.0 - truth).abs() < 0.05
+    expect (scene.mean(scene.block(left, 0), 0) - truth).abs() < 0.05
   }
-}
-
-fn Scene.over(self, pixel: u32, coverage: u8 = 255) -> Scene {
-  Scene { ..self, backdrop: Backdrop { pixel, coverage } }
 }
 
 // From clear black to opaque black, with each opacity rounded.
 fn scrim_of(count: Int) -> List<Stop> {
-  table_of(0, 0xff, count).map(stop => Stop { at: stop.at, color: 0, opacity: stop.color })
+  color_table(0, 0xff, count).map(stop => Stop { at: stop.at, color: 0, opacity: stop.color })
 }
 
 test "a scrim is dithered over the levels that it moves slowly" {
   // Over level 10, its bands are exactly two pixels wide.
-  (scene, under) = (across(20.0, scrim_of(2), :gray(4)), each(1..16))
+  (scene, under) = (horizontal(20.0, scrim_of(2), :gray(4)), each(1..16))
   expect is_speckled(scene.over(u32(under)), 0, 0, 20) == (under <= 10)
 }
 
 test "a fast ramp is dithered where its coverage makes it slow" {
-  scene = across(20.0, stops([(0.0, 0), (1.0, 0xff_ff_ff)]), :gray(4))
+  scene = horizontal(20.0, stops([(0.0, 0), (1.0, 0xff_ff_ff)]), :gray(4))
   coverage = each(u8(1), 100, 170, 171, 254, 255)
   expect is_speckled(scene.over(7, coverage), 0, 0, 20) == (coverage <= 170)
 }
 
 test "a table of opacities is dithered as its two ends would be" {
   (count, under) = (each(2, 16, 64, 256, 1000), each(1, 5, 9, 11, 15))
-  scene = across(20.0, scrim_of(count), :gray(4)).over(u32(under))
+  scene = horizontal(20.0, scrim_of(count), :gray(4)).over(u32(under))
   expect is_speckled(scene, 0, 0, 20) == (under < 10)
 }
 
 test "coverage can join a table's whole steps into a slow band" {
   // Blue steps by a level every 25 pixels, in a quarter of a pixel, and green is fast.
-  scene = across(50.0, table_of(0x00_00_41, 0x00_ff_43, 200), :rgb(8, 8, 8)).over(0x10_10_10, 128)
+  scene =
+    horizontal(50.0, color_table(0x00_00_41, 0x00_ff_43, 200), :rgb(8, 8, 8)).over(0x10_10_10, 128)
   for left in 0..42 by 7 { expect has_true_mean(scene, left, 0) }
   expect is_speckled(scene, 2, 0, 10) and not is_speckled(scene, 1, 0, 50)
 }
@@ -396,15 +390,16 @@ test "coverage can join a table's whole steps into a slow band" {
 test "a blend's constant channel is dithered where one that changes is, or if none does" {
   (color, is_dithered) =
     each((0x00_00_0c, true), (0x20_00_0c, true), (0xff_00_0c, false), (0xff_10_0c, true))
-  ramp = table_of(0x00_00_0c, color, each(2, 100))
-  expect is_speckled(across(20.0, ramp, :rgb(5, 6, 5)).over(0xffff, 200), 2, 0, 20) == is_dithered
+  ramp = color_table(0x00_00_0c, color, each(2, 100))
+  expect is_speckled(horizontal(20.0, ramp, :rgb(5, 6, 5)).over(0xffff, 200), 2, 0, 20)
+    == is_dithered
 }
 
 test "a channel that's constant after a step of over a level gets the nearest, in a fast table" {
   // Red goes from 218 to 219.14 at the middle, where its color and its opacity both step.
-  colors = table_of(0xda_24_1d, 0xdb_84_93, 256)
+  colors = color_table(0xda_24_1d, 0xdb_84_93, 256)
   faded = colors.map(stop => Stop { ..stop, opacity: if stop.at < 0.5 { 255 } else { 254 } })
-  expect not is_speckled(across(30.0, faded, :rgb(8, 8, 8)).over(0xff_ff_ff), 0, 0, 30)
+  expect not is_speckled(horizontal(30.0, faded, :rgb(8, 8, 8)).over(0xff_ff_ff), 0, 0, 30)
 }
 
 test "a hard edge ends the stretch that a blend is judged across" {
@@ -416,5 +411,5 @@ test "a hard edge ends the stretch that a blend is judged across" {
     (at, 0xff_ff_ff, edge),
     (1.0, 0xff_ff_ff, 0x90),
   ])
-  expect is_speckled(across(100.75, ramps, :gray(1)).over(0), 0, 100, 1) == (edge == 0x10)
+  expect is_speckled(horizontal(100.75, ramps, :gray(1)).over(0), 0, 100, 1) == (edge == 0x10)
 }

@@ -2,12 +2,10 @@
 
 import gradient { Display, Geometry, Painter, Spread }
 import sim
-import ./model { Backdrop, Scene, any_geometry, any_strength, point, translucent }
-
-const anywhere: Geometry = :linear(point(0.0, 0.0), point(1.0, 0.0))
+import ./model { Backdrop, Scene, across, any_geometry, any_strength, point, solid, translucent }
 
 test "a translucent black darkens every pixel alike, and keeps its alpha byte" {
-  painter = Painter(translucent([(0.0, 0, 51)]), anywhere, :rgb(8, 8, 8))
+  painter = solid(0, :rgb(8, 8, 8), opacity: 51).painter()
   alpha = each(u32(0), 0xab_00_00_00)
   var run = [alpha | 0xff_64_32; 21]
   painter.blend(0, each(0..8), edit run)
@@ -17,20 +15,19 @@ test "a translucent black darkens every pixel alike, and keeps its alpha byte" {
 test "a fade has no fringe of its clear stop's color" {
   fade = translucent([(0.0, 0xff_00_00, 255), (1.0, 0x00_00_ff, 0)])
   var run = [u32(0xff_ff_ff); 6]
-  Painter(fade, :linear(point(0.5, 0.0), point(5.5, 0.0)), :rgb(8, 8, 8)).blend(0, 0, edit run)
+  Painter(fade, across(0.5, 5.5), :rgb(8, 8, 8)).blend(0, 0, edit run)
   expect run == [0xff_00_00, 0xff_33_33, 0xff_66_66, 0xff_99_99, 0xff_cc_cc, 0xff_ff_ff]
 }
 
 test "a pixel's strength is its opacity times its coverage" {
   var run = [u8(0x64); 3]
-  Painter(translucent([(0.0, 0xff_ff_ff, 85)]), anywhere, :gray(8)).blend(0, 0, edit run, 153)
+  solid(0xff_ff_ff, :gray(8), opacity: 85).painter().blend(0, 0, edit run, 153)
   expect run == [0x83; 3]
 }
 
 test "each pixel can have a coverage of its own" {
   var run = [u8(0x64); 3]
-  Painter(translucent([(0.0, 0xff_ff_ff, 255)]), anywhere, :gray(8))
-    .blend_masked(0, 0, edit run, [0, 51, 255])
+  solid(0xff_ff_ff, :gray(8)).painter().blend_masked(0, 0, edit run, [0, 51, 255])
   expect run == [0x64, 0x83, 0xff]
 }
 
@@ -39,8 +36,7 @@ test "opacity has hard edges, and spreads" {
   (spread, beyond) =
     each((Spread.pad, [0x1f, 0x1f]), (:repeat, [0x1234, 0x1f]), (:reflect, [0x1f, 0x1234]))
   var run = [u16(0x1234); 16]
-  Painter(edge, :linear(point(0.0, 0.0), point(8.0, 0.0)), :rgb(5, 6, 5), spread)
-    .blend(0, 0, edit run)
+  Painter(edge, across(0.0, 8.0), :rgb(5, 6, 5), spread).blend(0, 0, edit run)
   expect run.map(pixel => Int(pixel))
     == ([0x1234, 0x1f].list() + beyond).flat_map(pixel => List.filled(4, pixel))
 }
@@ -57,9 +53,9 @@ fn scrim(height: F64) -> Scene {
 test "a slow scrim averages to its true color in every block" {
   (scene, left) = (scrim(400.0), each(0, 8, 16))
   for top in 0..400 by 8 {
-    block = List.filled_by(8, y => scene.row(left, top + y, 8)).flat_map(row => row)
+    block = scene.block(left, top)
     for c, white in [31.0, 63.0, 31.0] {
-      mean = F64(block.sum(pixel => scene.unpack(pixel)[c])) / 64.0
+      mean = scene.mean(block, c)
       expect (mean - white * (1.0 - 128.0 / 255.0 * F64(top + 4) / 400.0)).abs() <= 0.1
       if top == 200 and c == 0 { expect (mean - 23.06).abs() <= 0.1 }
     }
@@ -83,12 +79,5 @@ test "a color over itself is unchanged, whatever its opacity and coverage" (_see
 
 test "a translucent color is only clean where its true result is a whole level" {
   (color, opacity, reds) = each((0xc6_00_00, 255, 1), (0xff_00_00, 198, 2))
-  scene = Scene {
-    stops: translucent([(0.0, color, opacity)]),
-    geometry: anywhere,
-    display: :rgb(5, 6, 5),
-    backdrop: Backdrop { pixel: 0 },
-  }
-
-  expect Set.of(List.filled_by(8, y => scene.row(0, y, 8)).flat_map(row => row)).size == reds
+  expect Set.of(solid(color, :rgb(5, 6, 5), opacity).over(0).block(0, 0)).size == reds
 }

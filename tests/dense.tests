@@ -1,15 +1,7 @@
 // Blends of tables whose stops are a pixel or less apart. bench/tables.stet times them.
 
 import gradient { Display, Stop }
-import ./model { Backdrop, Scene, point }
-
-// Evenly spaced stops, which are each given as a color and an opacity.
-fn table_of(count: Int, ink_of: fn(Int) -> (Int, Int)) -> List<Stop> {
-  List.filled_by(count, i => {
-    (color, opacity) = ink_of(i)
-    Stop { at: F64(i) / F64(count - 1), color, opacity }
-  })
-}
+import ./model { Backdrop, Scene, horizontal, point, table_of }
 
 test "stripes have the nearest levels between their opacities" {
   (display, pixel, expected) = each(
@@ -18,14 +10,8 @@ test "stripes have the nearest levels between their opacities" {
     (:gray(4), 0xf, 0xb),
   )
 
-  stripes = Scene {
-    stops: table_of(1921, i => (0, if i % 4 < 2 { 40 } else { 100 })),
-    geometry: :linear(point(0.0, 0.0), point(1920.0, 0.0)),
-    display,
-    backdrop: Backdrop { pixel },
-  }
-
-  row = stripes.row(0, each(0..8), 1920)
+  stripes = table_of(1921, i => (0, if i % 4 < 2 { 40 } else { 100 }))
+  row = horizontal(1920.0, stripes, display).over(pixel).row(0, each(0..8), 1920)
   for x in 1..1920 by 2 { expect row[x] == expected }
 }
 
@@ -45,21 +31,11 @@ test "tight rings are the same whole or in runs of 1, 5 or 37" {
 }
 
 test "a slow scrim of thousands of stops has no bands" {
-  scrim = Scene {
-    stops: table_of(4096, i => (0, 255 * i / 4095)),
-    geometry: :linear(point(0.0, 0.0), point(800.0, 0.0)),
-    display: :gray(4),
-    backdrop: Backdrop { pixel: 0xf },
+  scrim = horizontal(800.0, table_of(4096, i => (0, 255 * i / 4095)), :gray(4)).over(0xf)
+  for left in 0..800 by 8 {
+    truth = List.filled_by(8, x => scrim.levels_near(F64(left + x) + 0.5, 0.5)[0]).sum() / 8.0
+    expect (scrim.mean(scrim.block(left, 0), 0) - truth).abs() <= 0.1
   }
-
-  var errors = List.filled(100, 0.0)
-  for y in 0..8 {
-    for x, pixel in scrim.row(0, y, 800) {
-      errors[x / 8] += (F64(pixel) - scrim.levels_near(F64(x) + 0.5, F64(y) + 0.5)[0]) / 64.0
-    }
-  }
-
-  expect errors.all(error => error.abs() <= 0.1)
 }
 
 test "a fast table that repeats tightly has the nearest levels" {

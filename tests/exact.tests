@@ -2,13 +2,13 @@
 
 import gradient { Display, Geometry, Painter, Spread, Stop }
 import sim
-import ./model { Scene, any_display, any_scene, point, stops }
+import ./model { Scene, across, any_display, any_scene, point, stops, table_of }
 import ./plain { plain_row }
 
 // The run is painted in each type of pixel that's wide enough.
 fn is_exact(scene: Scene, x: Int, y: Int, size: Size) -> Bool {
   expected = plain_row(scene, x, y, size)
-  painter = Painter(scene.stops, scene.geometry, scene.display, scene.spread)
+  painter = scene.painter()
   var wide = List.filled(size, u32(7))
   painter.fill(x, y, edit wide)
   if painter.pixel_bits() <= 16 {
@@ -88,9 +88,9 @@ test "any scene of translucent stops is exact" (_seed: u64) {
 test "linear widgets are exact" (_seed: u64) {
   expect is_any_widget_exact((x, y, span) => {
     (a, b) = (any_distance(span) * any_sign(), any_distance(span) * any_sign())
-    (across, down) =
+    (right, down) =
       sim.one_of([(a, 0.0), (a, 0.0), (0.0, b), (a, b), (a, b), (a, a), (b / 256.0, b)])
-    :linear(point(x, y), point(x + across, y + down))
+    :linear(point(x, y), point(x + right, y + down))
   })
 }
 
@@ -107,10 +107,10 @@ test "sweeping widgets are exact" (_seed: u64) {
 }
 
 test "a ramp whose every level lies on a threshold is exact" {
-  (across, down) = each((255.0, 0.0), (-255.0, 0.0), (127.5, 127.5), (8160.0, 8160.0))
+  (right, down) = each((255.0, 0.0), (-255.0, 0.0), (127.5, 127.5), (8160.0, 8160.0))
   scene = Scene {
     stops: stops([(0.0, 0), (1.0, 0xff_ff_ff)]),
-    geometry: :linear(point(0.0, 0.5), point(across, 0.5 + down)),
+    geometry: :linear(point(0.0, 0.5), point(right, 0.5 + down)),
     display: :rgb(8, 8, 8),
     spread: each(Spread.all),
   }
@@ -119,7 +119,7 @@ test "a ramp whose every level lies on a threshold is exact" {
 }
 
 test "a color scale of 256 stops is exact" {
-  scale = List.filled_by(256, i => Stop { at: F64(i) / 255.0, color: i * i * 251 })
+  scale = table_of(256, i => (i * i * 251, 255))
   scene = Scene {
     stops: scale,
     geometry: :linear(point(3.0, 0.0), each(point(515.0, 0.0), point(515.0, 256.0))),
@@ -134,7 +134,7 @@ test "a horizontal gradient is exact at its ends, beyond them and at the edge of
     each((0.5, 7.0), (3.0, -1980.0), (-8.0, 2100.0), (999_900.0, 100.0), (-999_990.0, -9.5))
   scene = Scene {
     stops: stops([(0.0, 0x12_34_56), (0.0, 0xff_00_00), (1.0, 0x00_80_ff), (1.0, 0x65_43_21)]),
-    geometry: :linear(point(from, 0.0), point(from + length, 0.0)),
+    geometry: across(from, from + length),
     display: :rgb(5, 6, 5),
   }
 
@@ -196,7 +196,7 @@ test "curved gradients are exact on both sides of the range that lanes can measu
 test "ramps are exact whether or not their segments fit in lanes" {
   (count, center) = (each(15..=18), point(0.0, 0.0))
   scene = Scene {
-    stops: List.filled_by(count, i => Stop { at: F64(i) / F64(count - 1), color: i * 0x0d_07_0b }),
+    stops: table_of(count, i => (i * 0x0d_07_0b, 255)),
     geometry: each(
       :radial(center, 90.0),
       :sweep(center, 0.0, 360.0),

@@ -1,12 +1,10 @@
 import gradient { Geometry, Opacity, Painter }
-import ./model { Scene, point, stops, translucent }
-
-fn across(length: F64) -> Geometry { :linear(point(0.0, 0.0), point(length, 0.0)) }
+import ./model { Scene, across, point, stops, translucent }
 
 test "a ramp is sampled at the centers of pixels" {
   scene = Scene {
     stops: stops([(0.0, 0), (1.0, 0x50_50_50)]),
-    geometry: across(4.0),
+    geometry: across(0.0, 4.0),
     display: :gray(8),
   }
 
@@ -18,7 +16,7 @@ test "a ramp is sampled at the centers of pixels" {
 test "a fade is filled as over black, and its clear stop's color never shows" {
   scene = Scene {
     stops: translucent([(0.0, 0xff_00_00, 255), (1.0, 0x00_00_ff, 0)]),
-    geometry: :linear(point(0.5, 0.0), point(5.5, 0.0)),
+    geometry: across(0.5, 5.5),
     display: :rgb(8, 8, 8),
   }
 
@@ -42,7 +40,7 @@ test "diagonal stripes haven't drifted a million pixels away" {
 }
 
 test "pixels of each width get the same values" {
-  painter = Painter(stops([(0.0, 0xff_00_00), (1.0, 0x00_80_ff)]), across(90.0), :rgb(3, 3, 2))
+  painter = Painter(stops([(0.0, 0xff_00_00), (1.0, 0x00_80_ff)]), across(0.0, 90.0), :rgb(3, 3, 2))
   var narrow = [u8(0); 99], middle = [u16(0); 99], wide = [u32(0); 99]
   painter.fill(-3, 0, edit narrow)
   painter.fill(-3, 0, edit middle)
@@ -53,16 +51,19 @@ test "pixels of each width get the same values" {
 }
 
 test "an empty run is allowed" {
-  expect Scene { stops: stops([(0.0, 0)]), geometry: across(1.0), display: :gray(1) }.row(5, 5, 0)
-    == []
+  expect Scene { stops: stops([(0.0, 0)]), geometry: across(0.0, 1.0), display: :gray(1) }.row(
+    5,
+    5,
+    0,
+  ) == []
 }
 
 test "bad geometry is refused" {
   black = stops([(0.0, 0)])
-  expect Painter(black, across(each(0.0, 0.001)), :gray(1)) fails :empty
+  expect Painter(black, across(0.0, each(0.0, 0.001)), :gray(1)) fails :empty
   expect Painter(
     black,
-    across(each(1_000_001.0, F64.nan(), -F64.infinity())),
+    across(0.0, each(1_000_001.0, F64.nan(), -F64.infinity())),
     :gray(1),
   ) fails :out_of_range
 }
@@ -71,7 +72,7 @@ test "a gray pixel is next to the true brightness of colored stops" {
   // Their brightnesses are 1.482 and 3.42.
   scene = Scene {
     stops: stops([(0.0, 13), (1.0, 30)]),
-    geometry: across(1000.0),
+    geometry: across(0.0, 1000.0),
     display: :gray(8),
   }
 

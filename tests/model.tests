@@ -1,4 +1,5 @@
-// A slow, plain painter in floats, which shares no code with the package, and scenes to try it on.
+// Scenes for the tests to paint, and a model in floats of their true colors. The model shares no
+// code with the package.
 
 import gradient { Display, Geometry, Painter, Point, Spread, Stop }
 import sim
@@ -24,6 +25,31 @@ pub fn translucent(triples: [(F64, Int, Int)]) -> List<Stop> {
   triples.map(((at, color, opacity)) => Stop { at, color, opacity })
 }
 
+// Evenly spaced stops, which are each given as a color and an opacity.
+pub fn table_of(count: Int, ink_of: fn(Int) -> (Int, Int)) -> List<Stop> {
+  List.filled_by(count, i => {
+    (color, opacity) = ink_of(i)
+    Stop { at: F64(i) / F64(count - 1), color, opacity }
+  })
+}
+
+// A linear gradient from one column to another.
+pub fn across(from: F64, to: F64) -> Geometry { :linear(point(from, 0.0), point(to, 0.0)) }
+
+// A scene whose gradient goes to the right from column 0.
+pub fn horizontal(length: F64, colors: List<Stop>, display: Display) -> Scene {
+  Scene { stops: colors, geometry: across(0.0, length), display }
+}
+
+pub fn solid(color: Int, display: Display, opacity: Int = 255) -> Scene {
+  horizontal(1.0, translucent([(0.0, color, opacity)]), display)
+}
+
+// The scene blended over a flat background.
+pub fn Scene.over(self, pixel: u32, coverage: u8 = 255) -> Scene {
+  Scene { ..self, backdrop: Backdrop { pixel, coverage } }
+}
+
 // What the package paints.
 pub fn Scene.row(self, x: Int, y: Int, size: Size) -> List<u32> {
   var run = List.filled(size, @backdrop?.pixel else 0xdead_beef)
@@ -34,6 +60,11 @@ pub fn Scene.row(self, x: Int, y: Int, size: Size) -> List<u32> {
   }
 
   run
+}
+
+// The 8 by 8 pixels from a corner onward, a row at a time.
+pub fn Scene.block(self, left: Int, top: Int) -> List<u32> {
+  List.filled_by(8, y => @row(left, top + y, 8)).flat_map(row => row)
 }
 
 pub fn Scene.painter(self) -> Painter { Painter(@stops, @geometry, @display, @spread) }
@@ -64,6 +95,11 @@ pub fn Scene.unpack(self, pixel: u32) -> List<Int> {
 
   if rest != 0 { panic("the pixel has bits that the display doesn't use") }
   levels
+}
+
+// A channel's mean level in some pixels.
+pub fn Scene.mean(self, pixels: [u32], channel: Int) -> F64 {
+  F64(pixels.sum(pixel => @unpack(pixel)[channel])) / F64(pixels.size)
 }
 
 // A color that the display can show exactly, and the pixel that shows it.

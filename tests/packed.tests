@@ -3,7 +3,7 @@
 import gradient { Display, Geometry, Painter, PixelOrder }
 import random
 import sim
-import ./model { Scene, any_scene, any_strength, point, stops, translucent }
+import ./model { Scene, across, any_scene, any_strength, point, solid, stops, translucent }
 
 const displays: List<Display> = [
   :gray(1),
@@ -14,14 +14,8 @@ const displays: List<Display> = [
   :rgb(1, 1, 2),
 ]
 
-fn across(from: F64, to: F64) -> Geometry { :linear(point(from, 0.0), point(to, 0.0)) }
-
 fn black_to_white(from: F64, to: F64, display: Display) -> Painter {
   Painter(stops([(0.0, 0), (1.0, 0xff_ff_ff)]), across(from, to), display)
-}
-
-fn solid(color: Int, display: Display, opacity: Int = 255) -> Painter {
-  Painter(translucent([(0.0, color, opacity)]), across(0.0, 1.0), display)
 }
 
 // Every pixel in the bytes, from the left. It cuts up their binary digits, and shifts nothing.
@@ -40,11 +34,11 @@ fn unpacked(bytes: [u8], bits: Int, order: PixelOrder) -> List<u8> {
 data Run { x: Int, y: Int, count: Size, order: PixelOrder, bytes: List<u8> }
 
 // Whether one call leaves in the bytes what the other leaves in their unpacked pixels.
-fn Run.agrees(self, bits: Int, packed: fn(edit [u8]), plain: fn(edit [u8])) -> Bool {
+fn Run.agrees(self, bits: Int, packed_call: fn(edit [u8]), unpacked_call: fn(edit [u8])) -> Bool {
   var bytes = copy @bytes, expected = unpacked(@bytes, bits, @order)
   first = @x.floor_mod(8 / bits)
-  packed(edit bytes)
-  plain(edit expected[first..first + @count])
+  packed_call(edit bytes)
+  unpacked_call(edit expected[first..first + @count])
   unpacked(bytes, bits, @order) == expected
 }
 
@@ -133,12 +127,12 @@ test "the bytes start with the run's first pixel, and may go on past its last" {
 test "a packed dither is fixed to the pixels' coordinates" {
   (y, expected) = each((0, u8(0x55)), (1, 0xaa))
   var bytes = [u8(0); 2]
-  solid(0x80_80_80, :gray(1)).fill_packed(each(0, -8), y, 16, edit bytes)
+  solid(0x80_80_80, :gray(1)).painter().fill_packed(each(0, -8), y, 16, edit bytes)
   expect bytes == [expected; 2]
 }
 
 test "a run that starts or ends inside a byte keeps its neighbors" {
-  (black, x) = (solid(0, :gray(1)), each(3, -5))
+  (black, x) = (solid(0, :gray(1)).painter(), each(3, -5))
   (count, order, expected) = each(
     (7, PixelOrder.highest_first, [u8(0xe0), 0x3f]),
     (7, :lowest_first, [0x07, 0xfc]),
@@ -152,22 +146,22 @@ test "a run that starts or ends inside a byte keeps its neighbors" {
 
 test "a packed blend is weakened by opacity or by coverage" {
   var darkened: [u8; 2] = [0xf5, 0xa0], lightened: [u8; 2] = [0xf5, 0xa0]
-  solid(0, :gray(4), opacity: 51).blend_packed(0, 0, 4, edit darkened)
+  solid(0, :gray(4), opacity: 51).painter().blend_packed(0, 0, 4, edit darkened)
   expect darkened == [0xc4, 0x80]
 
-  solid(0xff_ff_ff, :gray(4)).blend_packed(0, 0, 4, edit lightened, 51)
+  solid(0xff_ff_ff, :gray(4)).painter().blend_packed(0, 0, 4, edit lightened, 51)
   expect lightened == [0xf7, 0xb3]
 }
 
 test "each packed pixel can have a coverage of its own" {
   var bytes: [u8; 2] = [0x00, 0x55]
-  solid(0xff_ff_ff, :gray(4)).blend_packed_masked(0, 0, 4, edit bytes, [17, 51, 255, 51])
+  solid(0xff_ff_ff, :gray(4)).painter().blend_packed_masked(0, 0, 4, edit bytes, [17, 51, 255, 51])
   expect bytes == [0x13, 0xf7]
 }
 
 test "a mask starts with the run's first pixel, and not with its byte" {
   var bytes: [u8; 2] = [0x00, 0x00]
-  solid(0xff_ff_ff, :gray(1)).blend_packed_masked(6, 0, 4, edit bytes, [255, 0, 0, 255])
+  solid(0xff_ff_ff, :gray(1)).painter().blend_packed_masked(6, 0, 4, edit bytes, [255, 0, 0, 255])
   expect bytes == [0x02, 0x40]
 }
 

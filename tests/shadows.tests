@@ -2,18 +2,7 @@
 
 import gradient { Display, Geometry, Painter, Stop }
 import sim
-import ./model { Backdrop, Scene, any_scene, any_strength, point, stops, translucent }
-
-fn across(length: F64) -> Geometry { :linear(point(0.0, 0.0), point(length, 0.0)) }
-
-fn solid(color: Int, display: Display, opacity: Int = 255) -> Scene {
-  Scene { stops: translucent([(0.0, color, opacity)]), geometry: across(1.0), display }
-}
-
-// The 8 by 8 pixels from a corner onward, a row at a time.
-fn Scene.block(self, left: Int, top: Int) -> List<u32> {
-  List.filled_by(8, y => @row(left, top + y, 8)).flat_map(row => row)
-}
+import ./model { Scene, any_scene, any_strength, horizontal, solid, stops }
 
 fn blended(painter: Painter, left: Int, top: Int, under: [u32], coverage: u8 = 255) -> List<u32> {
   var block = copy under
@@ -52,24 +41,18 @@ test "a shadow or a light changes a 1-bit gray by its strength" {
 test "a shadow over a filled fade has no bands" {
   (display, length) =
     each((Display.gray(1), 800), (:gray(2), 800), (:gray(4), 800), (:rgb(5, 6, 5), 1920))
-  fade = Scene {
-    stops: stops([(0.0, 0), (1.0, 0xff_ff_ff)]),
-    geometry: across(F64(length)),
-    display,
-  }
-
+  fade = horizontal(F64(length), stops([(0.0, 0), (1.0, 0xff_ff_ff)]), display)
   shadow = solid(0, display, opacity: 128).painter()
   for left in 0..length by 8 {
     block = blended(shadow, left, 0, fade.block(left, 0))
     for c, level in fade.levels_near(F64(left + 4), 4.0) {
-      mean = F64(block.sum(pixel => fade.unpack(pixel)[c])) / 64.0
-      expect (mean - level * 127.0 / 255.0).abs() <= 0.1
+      expect (fade.mean(block, c) - level * 127.0 / 255.0).abs() <= 0.1
     }
   }
 }
 
 test "a shadow over 1-bit white has its own shade" {
-  shadow = Scene { ..solid(0, :gray(1), opacity: 64), backdrop: Backdrop { pixel: 1 } }
+  shadow = solid(0, :gray(1), opacity: 64).over(1)
   expect 47 <= shadow.block(each(0, -8, 800), each(0, 8)).count(pixel => pixel == 1) <= 49
 }
 
@@ -85,13 +68,9 @@ test "an opaque blend has the fill's pattern, over any bytes" (before: [u8; 2]) 
 // has one color.
 fn expect_true_shade(scene: Scene, left: Int, top: Int, under: [u32], coverage: u8) {
   block = blended(scene.painter(), left, top, under, coverage)
-  truths = under.map(pixel => {
-    Scene { ..scene, backdrop: Backdrop { pixel, coverage } }.levels_of(scene.stops[0])
-  })
-
+  truths = under.map(pixel => scene.over(pixel, coverage).levels_of(scene.stops[0]))
   for c in 0..scene.depths().size {
-    shown = block.sum(pixel => scene.unpack(pixel)[c])
-    expect (F64(shown) - truths.sum(levels => levels[c])).abs() / 64.0 <= 1.0 / 16.0
+    expect (scene.mean(block, c) - truths.sum(levels => levels[c]) / 64.0).abs() <= 1.0 / 16.0
   }
 }
 
@@ -109,7 +88,7 @@ test "any color over a fill of any other has the right shade in every block" (_s
 
 // A block is evenly speckled if each part of it has about its share of the white pixels.
 test "a blend over a flat background is a fine, even speckle" {
-  shadow = Scene { ..solid(0, :gray(1), each(0..256)), backdrop: Backdrop { pixel: 1 } }
+  shadow = solid(0, :gray(1), each(0..256)).over(1)
   rows = List.filled_by(16, y => shadow.row(-3, y - 5, 16))
   share = shadow.levels_of(shadow.stops[0])[0]
   for (width, height, leeway) in [
