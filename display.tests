@@ -15,7 +15,7 @@ test "a value that the display can show is a whole level" {
   }
 }
 
-test "any other value keeps its fraction of a level" {
+test "a value that the display can't show keeps its fraction of a level" {
   depth = each(1..=8)
   top = (1 << depth) - 1
   var shown = Set<u8>()

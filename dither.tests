@@ -1,10 +1,10 @@
-test "a tile has each of 64 evenly spaced thresholds once" {
+test "a fill's block has each of 64 evenly spaced thresholds once" {
   (left, top) = (each(-13, 0, 5), each(-8, 3))
   found = List.filled_by(64, i => Int(threshold(left + i % 8, top + i / 8, true)))
   expect found.sorted() == List.filled_by(64, rank => rank * one_level / 64 + one_level / 128)
 }
 
-test "half a level makes a checkerboard" {
+test "half a level makes a checkerboard in a fill" {
   (x, y) = (each(0..8), each(0..8))
   expect (one_level / 2 + Int(threshold(x, y, true))) / one_level == (x + y) % 2
 }
@@ -14,7 +14,7 @@ fn blend_block(left: Int, top: Int) -> List<Int> {
   List.filled_by(64, i => Int(blend_lane_thresholds(left, top + i / 8)[i % 8]))
 }
 
-test "so has a blend's tile" {
+test "a blend's block has each of 64 evenly spaced thresholds once" {
   expect blend_block(each(-13, 0, 5), each(-8, 3)).sorted()
     == List.filled_by(64, rank => rank * one_level / 64 + one_level / 128)
 }

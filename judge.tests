@@ -44,7 +44,7 @@ fn any_table(count: Int) -> List<Stop> {
   })
 }
 
-test "the shortcuts give every pixel what its bands do" (_seed: u64) {
+test "a blend's shortcuts give every pixel what its bands do" (_seed: u64) {
   (drawn, left, row) = any_scene(150)
   (center, length) = (point(70.0, 0.0), F64(1 + Sim.below(200)))
   table = Scene {

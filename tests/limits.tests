@@ -26,7 +26,7 @@ test "extreme gradients keep their true colors" {
   expect_true_colors(scene)
 }
 
-test "and so do their blends" {
+test "blends of extreme gradients keep their true colors" {
   expect_true_colors(Scene {
     stops: translucent([
       (0.0, 0xff_00_ff, 255),

@@ -1,4 +1,4 @@
-// The rules in NOTES.md, on generated scenes.
+// The rules in NOTES.md, for fills of generated scenes. Rule 4 is in banding.tests.
 
 import sim
 import ./model { Scene, any_scene, stops }
@@ -24,12 +24,7 @@ test "translucent stops are filled as over black" (_seed: u64) {
   expect_true_levels(scene.with_any_opacities(), x, y)
 }
 
-test "every blended pixel is a level next to the true result" (_seed: u64) {
-  (scene, x, y) = any_scene(200)
-  expect_true_levels(scene.over_any_backdrop(), x, y)
-}
-
-fn expect_true_levels(scene: Scene, x: Int, y: Int) {
+pub fn expect_true_levels(scene: Scene, x: Int, y: Int) {
   trace((scene, x, y))
 
   // Stepping along a curve may add 1/32 of a level.

@@ -29,7 +29,7 @@ test "the spread fills the rest of the turn" {
   expect ring(Scene { ..wheel(0.0, 90.0), spread: :reflect }) == [0, 40, 80, 40, 0, 40, 80, 40]
 }
 
-test "the seam is a clean edge" {
+test "a sweep's seam is a clean edge" {
   (from, lean) = each((45.0, 1), (90.0, 0), (135.0, -1))
   for y in 40..400 by 9 {
     run = wheel(from, from + 360.0).row(lean * y - 10, y, 21)

@@ -1,8 +1,12 @@
-// The rules in NOTES.md, for blends over varied pixels with varied coverage.
+// The rules in NOTES.md, for blends over any pixels with any coverage. Rule 4 is in
+// blend_banding.tests.
 
 import gradient { Painter, Stop }
 import sim
-import ./model { Backdrop, Scene, any_scene, any_strength, point, translucent }
+import ./model {
+  Backdrop, Scene, any_geometry, any_scene, any_strength, point, table_of, translucent,
+}
+import ./rules { expect_true_levels }
 
 // What a run holds, with random spare bits too, and each pixel's coverage.
 data Photo { pixels: List<u32>, mask: List<u8> }
@@ -45,10 +49,25 @@ fn glow(last: Stop) -> Painter {
   )
 }
 
-test "a glow is the same whole or in runs of 1, 5 or 37" (_seed: u64) {
+test "a glow blends the same whole or in runs of 1, 5 or 37" (_seed: u64) {
   (painter, photo) = (glow(Stop { at: 1.0, color: 0, opacity: 0 }), any_photo(320))
   whole = photo.blended_whole(painter, 0, 100)
   for size in [1, 5, 37] { expect photo.blended(painter, 0, 100, () => size) == whole }
+}
+
+test "tight rings blend the same whole or in runs of 1, 5 or 37" {
+  rings = Scene {
+    stops: table_of(256, i => (i * 0x01_01_01, 255)),
+    geometry: :radial(point(960.0, 540.0), 4.0),
+    display: :rgb(5, 6, 5),
+    spread: :repeat,
+    backdrop: Backdrop { pixel: 0x8410, coverage: 40 },
+  }
+
+  (painter, size) = (rings.painter(), each(1, 5, 37))
+  var row = List.filled(1920, u32(0x8410))
+  for x in 0..1920 by size { painter.blend(x, 100, edit row[x..min(x + size, 1920)], 40) }
+  expect row == rings.row(0, 100, 1920)
 }
 
 test "a blended pixel is the same however its row is split" (_seed: u64) {
@@ -64,6 +83,19 @@ test "no pixel depends on its neighbors or its spare bits, and those are kept" (
     backdrop = Backdrop { pixel: photo.pixels[k] & used, coverage: photo.mask[k] }
     expect pixel == Scene { ..scene, backdrop }.row(x, y, 50)[k] | (photo.pixels[k] & ~used)
   }
+}
+
+test "a color over itself is unchanged, whatever its opacity and coverage" (_seed: u64) {
+  fade = translucent([0.0, 0.3, 0.3, 1.0].map(at => (at, 0x84_82_84, any_strength())))
+  var run = [u16(0x8410); 200]
+  Painter(fade, any_geometry(100), :rgb(5, 6, 5))
+    .blend(-100, Sim.below(100), edit run, u8(any_strength()))
+  expect run == [0x8410; 200]
+}
+
+test "every blended pixel is a level next to the true result" (_seed: u64) {
+  (scene, x, y) = any_scene(200)
+  expect_true_levels(scene.over_any_backdrop(), x, y)
 }
 
 test "a pixel is left alone where the gradient is clear or the coverage is 0" (_seed: u64) {

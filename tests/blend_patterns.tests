@@ -1,4 +1,5 @@
-// A blend over a fill has the right shade, although the fill is already speckled.
+// Which pattern a blend has. Its own is even, and gives the right shade over a fill that's already
+// speckled.
 
 import gradient { Display, Geometry, Painter, Stop }
 import sim
