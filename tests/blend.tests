@@ -1,7 +1,7 @@
 // Blends whose pixels are known.
 
 import gradient { Painter, Spread }
-import ./model { across, solid, translucent }
+import ./model { Scene, across, horizontal, solid, translucent }
 
 test "a translucent black darkens every pixel alike, and keeps its alpha byte" {
   painter = solid(0, :rgb(8, 8, 8), opacity: 51).painter()
@@ -38,6 +38,24 @@ test "opacity has hard edges, and spreads" {
   Painter(edge, across(0.0, 8.0), :rgb(5, 6, 5), spread).blend(0, 0, edit run)
   expect run.map(pixel => Int(pixel))
     == ([0x1234, 0x1f].list() + beyond).flat_map(pixel => List.filled(4, pixel))
+}
+
+test "a blended pixel on a hard edge takes what comes next, in a mirrored copy too" {
+  stripes = Scene {
+    stops: translucent([(0.5, 0, 0), (0.5, 0, 51)]),
+    geometry: across(4.5, 0.5),
+    display: :gray(8),
+    spread: :reflect,
+  }
+
+  expect stripes.over(0x64).row(0, 0, 12)
+    == [0x50, 0x50, 0x50, 0x64, 0x64, 0x64, 0x64, 0x50, 0x50, 0x50, 0x50, 0x64]
+}
+
+test "of three stops at one position, a blend shows only the first and the last" {
+  edge = translucent([(0.5, 0xff_00_00, 51), (0.5, 0x00_ff_00, 255), (0.5, 0x00_00_ff, 204)])
+  expect horizontal(4.0, edge, :rgb(8, 8, 8)).over(0xab_64_64_64).row(0, 0, 4)
+    == [0xab_83_50_50, 0xab_83_50_50, 0xab_14_14_e0, 0xab_14_14_e0]
 }
 
 test "a translucent color is only clean where its true result is a whole level" {

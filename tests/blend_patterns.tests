@@ -57,12 +57,26 @@ test "a shadow over 1-bit white has its own shade" {
   expect 47 <= shadow.block(each(0, -8, 800), each(0, 8)).count(pixel => pixel == 1) <= 49
 }
 
+test "a blend's pattern is fixed to the pixels' coordinates" {
+  (shadow, corner) = (solid(0, :gray(1), opacity: 128).painter(), each(0, -8))
+  var bytes = [u8(0xff); 8]
+  for y in 0..8 { shadow.blend_packed(corner, corner + y, 8, edit bytes[y..]) }
+  expect bytes == [0x45, 0x59, 0x57, 0xb4, 0x8a, 0x6a, 0xab, 0xb4]
+}
+
 test "an opaque blend has the fill's pattern, over any bytes" (before: [u8; 2]) {
   for y, expected in [u8(0x55), 0xaa] {
     var bytes = before
     solid(0x80_80_80, :gray(1)).painter().blend_packed(0, y, 16, edit bytes)
     expect bytes == [expected; 2]
   }
+}
+
+test "an opaque blend has its own pattern wherever the coverage is short of full" {
+  mask = List.filled_by(16, x => if x < 8 { u8(255) } else { 254 })
+  var bytes = [u8(0); 2]
+  solid(0x80_80_80, :gray(1)).painter().blend_packed_masked(0, 0, 16, edit bytes, mask)
+  expect bytes == [0x55, 0x45]
 }
 
 // Each channel's mean has to be within 1/16 of a level of the mean of its true results. The scene

@@ -1,5 +1,5 @@
 import gradient { Geometry, Opacity, Painter }
-import ./model { Scene, across, point, stops, translucent }
+import ./model { Scene, across, point, solid, stops, translucent }
 
 test "a ramp is sampled at the centers of pixels" {
   scene = Scene {
@@ -68,6 +68,20 @@ test "bad geometry is refused" {
   ) fails :out_of_range
 }
 
+test "a hard edge is placed after its points are rounded to 1/256 of a pixel" {
+  (from, to, expected) =
+    each((2.501, 12.501, [u32(0), 0, 1, 1, 1]), (2.503, 12.503, [0, 0, 0, 1, 1]))
+  edge = stops([(0.0, 0), (0.0, 0xff_ff_ff)])
+  expect Scene { stops: edge, geometry: across(from, to), display: :gray(1) }.row(0, 0, 5)
+    == expected.list()
+}
+
+test "a gradient is refused only if its length rounds to nothing" {
+  edge = stops([(0.0, 0), (0.0, 0xff_ff_ff)])
+  expect Painter(edge, across(0.0, 0.002), :gray(1)) succeeds
+  expect Painter(edge, across(0.0, 0.0019), :gray(1)) fails :empty
+}
+
 test "a gray pixel is next to the true brightness of colored stops" {
   // Their brightnesses are 1.482 and 3.42.
   scene = Scene {
@@ -79,4 +93,9 @@ test "a gray pixel is next to the true brightness of colored stops" {
   for x, pixel in scene.row(0, each(0..8), 1000) {
     expect (F64(pixel) - 0.114 * (13.0 + 17.0 * (F64(x) + 0.5) / 1000.0)).abs() < 1.0
   }
+}
+
+test "a constant color that lies between two grays is speckled, even at 8 bits" {
+  block = solid(0x00_ff_00, :gray(8)).block(each(0, 8, -800), each(0, -8, 472))
+  expect block.count(pixel => pixel == 0x96) == 44 and block.count(pixel => pixel == 0x95) == 20
 }

@@ -114,6 +114,18 @@ test "a pixel's own bits keep their order" {
   expect bytes == [0xe4, 0xff]
 }
 
+test "a packed color pixel has red in its highest bit, in either order" {
+  colors = [0xff_00_00, 0x00_ff_00, 0x00_00_ff, 0x00_aa_00]
+  edges = List.filled_by(8, i => (F64((i + 1) / 2) / 4.0, colors[i / 2]))
+  painter = Painter(stops(edges), across(0.0, 4.0), :rgb(1, 2, 1))
+  var bytes = [u8(0x5a); 2]
+  painter.fill_packed(0, 0, 4, edit bytes)
+  expect bytes == [0x86, 0x14]
+
+  painter.fill_packed(0, 0, 4, edit bytes, :lowest_first)
+  expect bytes == [0x68, 0x41]
+}
+
 test "the bytes start with the run's first pixel, and may go on past its last" {
   ramp = black_to_white(0.5, 15.5, :gray(4))
   var row = [u8(0); 8], part: [u8; 3] = [0x00, 0x00, 0x5a]

@@ -1,5 +1,5 @@
 import gradient { Painter }
-import ./model { Scene, point, stops }
+import ./model { Scene, point, stops, translucent }
 
 fn wheel(from: F64, to: F64) -> Scene {
   Scene {
@@ -27,6 +27,14 @@ test "the spread fills the rest of the turn" {
   expect ring(wheel(0.0, 90.0)) == [0, 40, 80, 80, 80, 80, 80, 80]
   expect ring(Scene { ..wheel(0.0, 90.0), spread: :repeat }) == [0, 40, 0, 40, 0, 40, 0, 40]
   expect ring(Scene { ..wheel(0.0, 90.0), spread: :reflect }) == [0, 40, 80, 40, 0, 40, 80, 40]
+}
+
+test "the pixel at a sweep's very center counts as lying to the right" {
+  scene = wheel(-90.0, 270.0)
+  expect scene.row(-1, 0, 3) == [0x3c, 0x14, 0x14]
+
+  shadow = Scene { ..scene, stops: translucent([(0.0, 0, 0), (1.0, 0, 204)]) }
+  expect shadow.over(0x64).row(-1, 0, 3) == [0x28, 0x50, 0x50]
 }
 
 test "a sweep's seam is a clean edge" {
