@@ -1,8 +1,11 @@
 import sim
+import ./dither { band_slopes }
 import ./geometry { Geometry }
 import ./mix { mixed }
 import ./ramp { Ramp, Spread, Stop }
-import ./tests/model { Backdrop, Scene, any_display, any_scene, any_strength, point, table_of }
+import ./tests/model {
+  Backdrop, Scene, any_display, any_scene, any_strength, point, table_of, translucent,
+}
 import ./tests/plans { plan_of }
 
 fn Judge.site(self, plan: Plan, x: Int, y: Int, backdrop: Backdrop) -> Site {
@@ -92,13 +95,43 @@ test "over black, a table whose stops are two pixels apart is judged just as its
   judge = Judge(plan)
   for x in 0..10 * count by 2 {
     site = judge.site(plan, x, 0, Backdrop { pixel: 0 })
-
-    // A blend judges in floats, so it may also dither a band that's all but two pixels wide.
-    widths = channels(c => 1.0 / plan.ramp.segments[site.index].slope(c) / 256.0)
-    if widths.any(width => 1.999_99 < width < 2.0) { continue }
     for c, reach in plan.styles[site.index].dither_from {
+      if may_differ(plan, site.index, c) { continue }
       expect is_dithered(plan, judge.rests, site, c) == (reach == 0)
     }
+  }
+}
+
+// A blend judges in floats, so it may also dither a radial band that's all but two pixels wide. A
+// constant channel then goes with that one, unless a slow one has it dithered anyway.
+fn may_differ(plan: Plan, index: Size, c: Channel) -> Bool {
+  is_borderline = channels(b => 1.999_99 < 1.0 / plan.ramp.segments[index].slope(b) / 256.0 < 2.0)
+  if is_borderline[c] { return true }
+
+  is_borderline.has(true)
+    and band_slopes(plan.ramp.segments)[index][c] == 0.0
+    and plan.styles[index].dither_from[c] != 0
+}
+
+test "a band that's all but two pixels wide only sways its own channel, and a constant one" {
+  // Red's bands are 1.9999999 pixels wide. Green is fast or slow, and blue is constant.
+  (green, in_fill, swayed) = each(
+    (0xff, [false, false, false], [true, false, true]),
+    (0x40, [false, true, true], [true, false, false]),
+  )
+
+  plan = plan_of(Scene {
+    stops: translucent([(0.0, 0, 254), (1.0, 0xfe_00_00 | (green << 8), 254)]),
+    geometry: :radial(point(0.0, 0.5), 506.007_812_5),
+    display: :rgb(8, 8, 8),
+  })
+
+  judge = Judge(plan)
+  site = judge.site(plan, 100, 0, Backdrop { pixel: 0 })
+  for c, reach in plan.styles[site.index].dither_from {
+    expect (reach == 0) == in_fill[c]
+    expect (is_dithered(plan, judge.rests, site, c) != in_fill[c]) == swayed[c]
+    expect may_differ(plan, site.index, c) == swayed[c]
   }
 }
 
