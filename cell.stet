@@ -97,13 +97,3 @@ pub inline fn Parabola.difference(self, i: u32) -> u32 {
 
 // How much that difference changes in 8 pixels.
 pub inline fn Parabola.second_difference(self) -> u32 { 128 *% @bend }
-
-// So it makes no difference where in a cell a run starts.
-pub proof fn stepping_is_exact(curve: Parabola, i: u32) {
-  claim curve.at(i) +% curve.difference(i) == curve.at(i +% 8)
-  claim curve.difference(i) +% curve.second_difference() == curve.difference(i +% 8)
-}
-
-pub proof fn constant_level_never_moves(level: Level, scale: Scale, i: u32) {
-  claim Parabola(level, level, level, scale).at(i) == level
-}

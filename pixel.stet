@@ -10,7 +10,7 @@ import ./cell {
 import ./display { Channel, level_bits, one_level }
 import ./dither { threshold_at }
 import ./geometry { Column, Coordinate, max_coordinate }
-import ./lanes { Lanes, lane_count, packs_as_layout }
+import ./lanes { packs_as_layout }
 import ./numbers { wrapped }
 import ./ramp { Segment }
 import ./span { Pixel, Plan }

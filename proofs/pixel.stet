@@ -299,18 +299,6 @@ pub proof fn pieces_join<P: Pixel>(
   claim is_painted(plan, x, y, run[..end])
 }
 
-// Whether the first lanes have the same whole levels as the pixels from column x onward.
-pub spec fn is_in_lanes(plan: Plan, x: Int, y: Coordinate, levels: [Lanes; 3], count: Int) -> Bool {
-  -max_coordinate <= x
-    and x + count <= max_coordinate + 1
-    and count <= lane_count
-    and every c in 0..3 {
-      every k in 0..count {
-        levels[c][k] >> level_bits == sum_at(plan, x + k, y, c) >> level_bits
-      }
-    }
-}
-
 pub proof fn packs_as_pixel(
   plan: Plan,
   x: Coordinate,
