@@ -9,7 +9,7 @@ import ./band { Site }
 import ./blended { blended_at, blended_level, packs_as_blend, site_at }
 import ./display { Channel, Layout, channels, level_bits, one_level }
 import ./dither { blend_lane_thresholds, blend_threshold, blend_threshold_at }
-import ./gauge { is_proved, position_is_exact, positions_of, range }
+import ./gauge { has_exact_ratios, position_is_exact, positions_of, range }
 import ./geometry { Coordinate, Field, max_coordinate, subpixels }
 import ./judge { Judge, Sites }
 import ./lanes { Lanes, added_lanes, floats, lane_count, lanes }
@@ -40,7 +40,7 @@ pub data Batch {
 
 pub fn Batch.blend(edit self, judge: Judge, plan: Plan) {
   proved require judge.suits(plan), @count > 0, @x + @count <= max_coordinate + 1
-  claim if is_proved(plan) and @has_coverages() { @has_blended(judge, plan, @count) }
+  claim if has_exact_ratios(plan) and @has_coverages() { @has_blended(judge, plan, @count) }
   claim never panics
   claim terminates
 
@@ -48,7 +48,7 @@ pub fn Batch.blend(edit self, judge: Judge, plan: Plan) {
   var stretch = plan.ramp.locate(@positions[0]), done: Count = 0
   while done < @count {
     // The pixels so far are right, and the measurements still hold for the rest.
-    invariant if is_proved(plan) and @has_coverages() {
+    invariant if has_exact_ratios(plan) and @has_coverages() {
       @is_ready(judge, plan) and @has_blended(judge, plan, done)
     }
 
@@ -67,7 +67,7 @@ pub fn Batch.blend(edit self, judge: Judge, plan: Plan) {
 
 simd fn Batch.measure(edit self, judge: Judge, plan: Plan) {
   proved require @x + @count <= max_coordinate + 1
-  claim if is_proved(plan) { @is_placed(plan.field, @count) }
+  claim if has_exact_ratios(plan) { @is_placed(plan.field, @count) }
   claim @is_paced(judge, plan.field, @count)
   claim never panics
   claim terminates
@@ -84,14 +84,15 @@ simd fn Batch.measure(edit self, judge: Judge, plan: Plan) {
   } else if field.reaches(x, x + batch_size, y).1 <= range * range {
     var at: Size = 0
     while at < count {
-      invariant at % lane_count == 0, if is_proved(plan) { @is_placed(field, min(at, count)) }
+      invariant at % lane_count == 0,
+        if has_exact_ratios(plan) { @is_placed(field, min(at, count)) }
 
       found = positions_of(field.shape, field.lanes_across(x + at, 1), field.down(y))
       prove every k in 0..lane_count {
-        not is_proved(plan) or found[k] == field.position_at(x + at + k, y)
+        not has_exact_ratios(plan) or found[k] == field.position_at(x + at + k, y)
       } by {
         field.reach_is_between(x, x + at + k, x + batch_size, y)
-        if is_proved(plan) { position_is_exact(plan, x + at + k, y, found[k]) }
+        if has_exact_ratios(plan) { position_is_exact(plan, x + at + k, y, found[k]) }
       }
 
       for k in 0..lane_count { @positions[at + k] = found[k] }

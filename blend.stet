@@ -3,7 +3,7 @@
 import ./batch { Batch, batch_size }
 import ./blended { blended_at }
 import ./display { Layout }
-import ./gauge { is_proved }
+import ./gauge { has_exact_ratios }
 import ./geometry { Coordinate, max_coordinate }
 import ./judge { Judge }
 import ./lanes { prefetch, prefetch_ahead }
@@ -67,7 +67,7 @@ pub simd fn paint<P: Pixel>(
   edit run: [P],
 ) {
   proved require judge.suits(plan), x + run.size <= max_coordinate + 1, coverage.suits(run.size)
-  claim if is_proved(plan) {
+  claim if has_exact_ratios(plan) {
     is_blended(judge, plan, x, y, coverage, old run, run, run.size)
   }
 
@@ -78,7 +78,10 @@ pub simd fn paint<P: Pixel>(
   var batch = Batch { y }, done: Size = 0
   while done < run.size {
     invariant done <= run.size, batch.y == y, is_unchanged(old run, run, done)
-    invariant if is_proved(plan) { is_blended(judge, plan, x, y, coverage, old run, run, done) }
+    invariant if has_exact_ratios(plan) {
+      is_blended(judge, plan, x, y, coverage, old run, run, done)
+    }
+
     decreases run.size - done
 
     count = min(run.size - done, batch_size)

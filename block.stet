@@ -10,7 +10,7 @@ import ./angle { Offset }
 import ./cell { Parabola, Scale, narrowest, widest }
 import ./display { Channel, channels, one_level }
 import ./dither { lane_thresholds, threshold, threshold_at }
-import ./gauge { Gauge, Sample, is_in_range, is_trusted }
+import ./gauge { Gauge, Sample, is_in_range, has_exact_ratios }
 import ./geometry { Column, Coordinate, max_coordinate, subpixels }
 import ./lanes { Lanes, Packer, lane_count, lanes, pick, store }
 import ./numbers { size_of, wrapped }
@@ -42,7 +42,7 @@ pub spec fn is_ready(
   y: Coordinate,
   size: Int,
 ) -> Bool {
-  is_trusted(plan)
+  has_exact_ratios(plan)
     and can_survey(gauge, plan, x, y, size)
     and every column in x..x + size { is_settled(plan, column, most, y) }
 }

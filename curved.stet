@@ -7,7 +7,9 @@ import ./block { block_width }
 import ./cell { Cell, Parabola, Scale, narrowest, widest }
 import ./display { channels }
 import ./dither { lane_thresholds, threshold_at }
-import ./gauge { Gauge, Sample, has_short_sides, is_in_range, is_trusted, range, rank_at, rank_of }
+import ./gauge {
+  Gauge, Sample, has_short_sides, is_in_range, has_exact_ratios, range, rank_at, rank_of,
+}
 import ./geometry { Coordinate, max_coordinate, subpixels }
 import ./lanes {
   Lanes, Packer, added_lanes, lane_count, lanes, pick, prefetch, prefetch_ahead, store,
@@ -31,7 +33,7 @@ const wide = 6
 pub fn paint<P: Pixel>(gauge: Gauge, plan: Plan, x: Coordinate, y: Coordinate, edit run: [P]) {
   require x + run.size <= max_coordinate + 1
   proved require gauge.suits(plan), plan.field.shape is not :linear(_, _)
-  claim if is_trusted(plan) { is_painted(plan, x, y, run) }
+  claim if has_exact_ratios(plan) { is_painted(plan, x, y, run) }
   claim terminates
 
   // The run's cells may stick out of it.
@@ -49,7 +51,7 @@ pub fn paint<P: Pixel>(gauge: Gauge, plan: Plan, x: Coordinate, y: Coordinate, e
     proof run_settles(gauge, plan, x, y, run.size, far, narrowest - 1)
     var done: Size = 0
     while done < run.size {
-      invariant done <= run.size, if is_trusted(plan) { is_painted(plan, x, y, run[..done]) }
+      invariant done <= run.size, if has_exact_ratios(plan) { is_painted(plan, x, y, run[..done]) }
 
       end = min(done + lane_count, run.size)
       measure_each(gauge, plan, x + done, y, edit run[done..end])
@@ -67,7 +69,7 @@ pub fn paint<P: Pixel>(gauge: Gauge, plan: Plan, x: Coordinate, y: Coordinate, e
     proof run_settles(gauge, plan, x, y, run.size, far, most)
     var done: Size = 0
     while done < run.size {
-      invariant done <= run.size, if is_trusted(plan) { is_painted(plan, x, y, run[..done]) }
+      invariant done <= run.size, if has_exact_ratios(plan) { is_painted(plan, x, y, run[..done]) }
       decreases run.size - done
 
       at = x + done
@@ -94,7 +96,7 @@ simd fn measure_each<P: Pixel>(
   require run.size <= lane_count
   proved require can_survey(gauge, plan, x, y, run.size),
     is_all_settled(plan, x, y, run.size, narrowest - 1)
-  claim if is_trusted(plan) { is_painted(plan, x, y, run) }
+  claim if has_exact_ratios(plan) { is_painted(plan, x, y, run) }
 
   (across, down) = (plan.field.lanes_across(x, 1), plan.field.down(y))
   pixels = gauge.measure(across, down)
@@ -105,7 +107,7 @@ simd fn measure_each<P: Pixel>(
     lane_thresholds(x, y, true),
   )
   prove every k in 0..run.size {
-    not is_trusted(plan)
+    not has_exact_ratios(plan)
       or plan.packer.packed(sums[0][k], sums[1][k], sums[2][k]) == pixel_at(plan, x + k, y)
   } by {
     pixels.gives_pixel(gauge, plan, k, x + k, y, sums)
@@ -193,7 +195,7 @@ simd fn paint_widest_cells<P: Pixel>(
 ) {
   require (x & (block_width - 1)) + run.size <= 15 * block_width
   proved require run.size > 0, can_survey(gauge, plan, x, y, run.size)
-  claim if is_trusted(plan) { is_painted(plan, x, y, run) }
+  claim if has_exact_ratios(plan) { is_painted(plan, x, y, run) }
   claim terminates
 
   (left, down) = (x & -block_width, plan.field.down(y))
@@ -254,7 +256,7 @@ simd fn paint_widest_cells<P: Pixel>(
       segment: Lane16 = Int(middles.segments[cell])
       is_dithered = channels(c => rank >= gauge.dither_from[c][segment])
       step(plan.packer, parabolas, is_dithered, at & (block_width - 1), at, y, edit run[done..end])
-      proof if is_trusted(plan) {
+      proof if has_exact_ratios(plan) {
         widest_cell_is_fitted(
           gauge, plan, left, y, edges, middles, marks, curves, cell, at, parabolas, is_dithered,
         )
@@ -271,7 +273,7 @@ simd fn paint_widest_cells<P: Pixel>(
       }
     }
 
-    proof if is_trusted(plan) { pieces_join(plan, x, y, run, done, end) }
+    proof if has_exact_ratios(plan) { pieces_join(plan, x, y, run, done, end) }
     if end == run.size { return }
     done = end
   }

@@ -10,7 +10,7 @@ import ./blend { Coverage }
 import ./blended { blend_shows_levels, blended_at }
 import ./curved
 import ./display
-import ./gauge { Gauge, is_proved }
+import ./gauge { Gauge, has_exact_ratios }
 import ./geometry
 import ./judge { Judge }
 import ./lanes { lane_count }
@@ -82,7 +82,7 @@ fn method_for(plan: span.Plan) -> Method {
 }
 
 fn Method.paint_strip(self, plan: span.Plan, outline: Outline) -> Strip {
-  proved require @suits(plan), is_proved(plan), outline.suits(plan)
+  proved require @suits(plan), has_exact_ratios(plan), outline.suits(plan)
   claim result.suits(plan)
 
   (left, width) = (outline.left(), outline.width)
@@ -103,7 +103,7 @@ inline fn Method.paint<P: span.Pixel>(
 ) {
   require x + run.size <= max_coordinate + 1
   proved require @suits(plan)
-  claim if is_proved(plan) { is_painted(plan, x, y, run) }
+  claim if has_exact_ratios(plan) { is_painted(plan, x, y, run) }
 
   match self {
     :general => plan.paint(x, y, edit run)
@@ -148,7 +148,7 @@ pub fn Painter.new(
 // What the claims say of a painter.
 internal spec fn Painter.prepared(self) -> span.Plan { @plan }
 internal spec fn Painter.field(self) -> geometry.Field { @plan.field }
-internal spec fn Painter.is_proved(self) -> Bool { is_proved(@plan) }
+internal spec fn Painter.has_exact_ratios(self) -> Bool { has_exact_ratios(@plan) }
 internal spec fn Painter.judging(self) -> Judge { @judge }
 internal spec fn Painter.has_opaque_stops(self) -> Bool { @is_opaque }
 
@@ -177,7 +177,7 @@ pub fn Painter.pixel_bits(self) -> Int { @plan.layout.bits }
 pub fn Painter.fill<P: span.Pixel>(self, x: Coordinate, y: Coordinate, edit run: [P]) {
   require @pixel_bits() <= P.bits
   require x + run.size <= max_coordinate + 1
-  claim if is_proved(@plan) { is_painted(@plan, x, y, run) }
+  claim if has_exact_ratios(@plan) { is_painted(@plan, x, y, run) }
   claim never panics
   claim terminates
   claim never allocates
@@ -196,7 +196,7 @@ pub fn Painter.blend<P: span.Pixel>(
 ) {
   require @pixel_bits() <= P.bits
   require x + run.size <= max_coordinate + 1
-  claim if is_proved(@plan) {
+  claim if has_exact_ratios(@plan) {
     every k in 0..run.size { identical(run[k], @over(x + k, y, (old run)[k], coverage)) }
   }
 
@@ -218,7 +218,7 @@ pub fn Painter.blend_masked<P: span.Pixel>(
   require @pixel_bits() <= P.bits
   require x + run.size <= max_coordinate + 1
   require mask.size == run.size
-  claim if is_proved(@plan) {
+  claim if has_exact_ratios(@plan) {
     every k in 0..run.size { identical(run[k], @over(x + k, y, (old run)[k], mask[k])) }
   }
 
@@ -244,7 +244,7 @@ inline fn Painter.blend_by<P: span.Pixel>(
   proved require @pixel_bits() <= P.bits,
     x + run.size <= max_coordinate + 1,
     coverage.suits(run.size)
-  claim if is_proved(@plan) {
+  claim if has_exact_ratios(@plan) {
     every k in 0..run.size {
       identical(run[k], @over(x + k, y, (old run)[k], coverage.at(k)))
     }
@@ -262,7 +262,7 @@ inline fn Painter.blend_by<P: span.Pixel>(
   var filled = [u32(0); piece_size], done: Size = 0
   while done < run.size {
     invariant done <= run.size, blend.is_unchanged(mixed, run, done)
-    invariant if is_proved(@plan) {
+    invariant if has_exact_ratios(@plan) {
       every k in 0..done {
         identical(run[k], @over(x + k, y, (old run)[k], coverage.at(k)))
       }
@@ -274,7 +274,8 @@ inline fn Painter.blend_by<P: span.Pixel>(
     @fill(x + done, y, edit filled[..end - done])
     blend.cover(@plan.layout, filled[..end - done], coverage.part(done, end), edit run[done..end])
     prove every k in done..end {
-      not is_proved(@plan) or identical(run[k], @over(x + k, y, (old run)[k], coverage.at(k)))
+      not has_exact_ratios(@plan)
+        or identical(run[k], @over(x + k, y, (old run)[k], coverage.at(k)))
     } by {
       before = (old run)[k].to_bits()
       blend_shows_levels(@judge, @plan, x + k, y, before, coverage.at(k))
@@ -283,7 +284,7 @@ inline fn Painter.blend_by<P: span.Pixel>(
         blended_at(@judge, @plan, x + k, y, before, coverage.at(k)),
         P.bits,
       )
-      if is_proved(@plan) {
+      if has_exact_ratios(@plan) {
         prove filled[k - done] == pixel_at(@plan, x + k, y)
         prove @plan.layout.spare_bits(mixed[k].to_bits()) == @plan.layout.spare_bits(before)
         prove identical(
@@ -425,7 +426,7 @@ internal spec fn Painter.is_packed_fill(
 
   (packing, first) = (@packing(order), @packing(order).slot_of(x))
   packing.keeps_rest(before, bytes, first, first + count)
-    and (not is_proved(@plan) or every k in 0..count {
+    and (not has_exact_ratios(@plan) or every k in 0..count {
       packing.pixel(bytes, first + k) == packing.narrowed(u8.wrap(pixel_at(@plan, x + k, y)))
     })
 }
@@ -445,7 +446,7 @@ internal spec fn Painter.is_packed_blend(
 
   (packing, first) = (@packing(order), @packing(order).slot_of(x))
   packing.keeps_rest(before, bytes, first, first + count)
-    and (not is_proved(@plan) or every k in 0..count {
+    and (not has_exact_ratios(@plan) or every k in 0..count {
       packing.pixel(bytes, first + k)
         == packing.narrowed(@over(x + k, y, packing.pixel(before, first + k), coverage.at(k)))
     })

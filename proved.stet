@@ -34,7 +34,7 @@ pub fn fill_two_runs<P: Pixel>(
 ) {
   require painter.pixel_bits() <= P.bits
   require x + run.size <= max_coordinate + 1, other_x + other.size <= max_coordinate + 1
-  claim if painter.is_proved() {
+  claim if painter.has_exact_ratios() {
     every column in max(x, other_x)..min(x + run.size, other_x + other.size) {
       identical(run[column - x], other[column - other_x])
     }
@@ -55,7 +55,7 @@ pub fn fill_each_type(
   edit wide: [u32],
 ) {
   require narrow.size == wide.size, middle.size == wide.size, x + wide.size <= max_coordinate + 1
-  claim if painter.is_proved() {
+  claim if painter.has_exact_ratios() {
     every k in 0..wide.size {
       (painter.pixel_bits() > 8 or narrow[k] == wide[k])
         and (painter.pixel_bits() > 16 or middle[k] == wide[k])
@@ -85,7 +85,7 @@ pub fn prepare_and_fill(
   require x + run.size <= max_coordinate + 1
   claim if are_in_order(stops) and is_paintable(shape) { succeeds }
   claim if succeeds { result.field().follows(shape) }
-  claim if succeeds and result.is_proved() {
+  claim if succeeds and result.has_exact_ratios() {
     every k in 0..run.size {
       keeps_rules(stops, result.field(), target, spread, x + k, y, run[k])
     }

@@ -16,7 +16,7 @@ pub fn blend_two_runs<P: Pixel>(
 ) {
   require painter.pixel_bits() <= P.bits, mask.size == run.size, other_mask.size == other.size
   require x + run.size <= max_coordinate + 1, other_x + other.size <= max_coordinate + 1
-  claim if painter.is_proved() {
+  claim if painter.has_exact_ratios() {
     every column in max(x, other_x)..min(x + run.size, other_x + other.size) {
       (k, j) = (column - x, column - other_x)
       if identical((old run)[k], (old other)[j]) and mask[k] == other_mask[j] {
@@ -42,7 +42,7 @@ pub fn blend_both_ways<P: Pixel>(
 ) {
   require painter.pixel_bits() <= P.bits, x + run.size <= max_coordinate + 1
   require other.size == run.size, mask.size == run.size
-  claim if painter.is_proved() {
+  claim if painter.has_exact_ratios() {
     every k in 0..run.size {
       if identical((old run)[k], (old other)[k]) and mask[k] == coverage {
         identical(run[k], other[k])
@@ -65,7 +65,7 @@ pub fn blend_each_type(
   coverage: u8,
 ) {
   require narrow.size == wide.size, middle.size == wide.size, x + wide.size <= max_coordinate + 1
-  claim if painter.is_proved() {
+  claim if painter.has_exact_ratios() {
     every k in 0..wide.size {
       (painter.pixel_bits() > 8 or (old narrow)[k] != (old wide)[k] or narrow[k] == wide[k])
         and (painter.pixel_bits() > 16 or (old middle)[k] != (old wide)[k] or middle[k] == wide[k])
@@ -111,7 +111,7 @@ pub fn fill_and_blend(
   mask: [u8],
 ) -> Painter {
   require filled.size == run.size, mask.size == run.size, x + run.size <= max_coordinate + 1
-  claim if succeeds and result.is_proved() and stops.all(stop => stop.opacity == 255) {
+  claim if succeeds and result.has_exact_ratios() and stops.all(stop => stop.opacity == 255) {
     every k in 0..run.size {
       if mask[k] == 255 { run[k] % (1 << layout_of(target).bits) == filled[k] }
     }
@@ -146,7 +146,7 @@ pub fn prepare_and_blend(
   require x + run.size <= max_coordinate + 1, mask.size == run.size
   claim if are_in_order(stops) and is_paintable(shape) { succeeds }
   claim if succeeds { result.field().follows(shape) }
-  claim if succeeds and result.is_proved() {
+  claim if succeeds and result.has_exact_ratios() {
     every k in 0..run.size {
       keeps_blend_rules(stops, result.field(), target, spread, x + k, y, Change {
         before: (old run)[k],

@@ -13,7 +13,7 @@ pub fn fill_packed_and_not(
   require is_allowed(painter.pixel_bits(), x, run.size, bytes.size)
 
   spec row = Row { bits: painter.pixel_bits(), order, x }
-  claim if painter.is_proved() { row.holds(bytes, run) }
+  claim if painter.has_exact_ratios() { row.holds(bytes, run) }
   claim row.keeps_others(old bytes, bytes, run.size)
   claim never panics
 
@@ -34,7 +34,7 @@ pub fn blend_packed_and_not(
   require is_allowed(painter.pixel_bits(), x, run.size, bytes.size)
 
   spec row = Row { bits: painter.pixel_bits(), order, x }
-  claim if painter.is_proved() and row.holds(old bytes, old run) { row.holds(bytes, run) }
+  claim if painter.has_exact_ratios() and row.holds(old bytes, old run) { row.holds(bytes, run) }
   claim row.keeps_others(old bytes, bytes, run.size)
   claim never panics
 
@@ -55,7 +55,7 @@ pub fn mask_packed_and_not(
   require is_allowed(painter.pixel_bits(), x, run.size, bytes.size), mask.size == run.size
 
   spec row = Row { bits: painter.pixel_bits(), order, x }
-  claim if painter.is_proved() and row.holds(old bytes, old run) { row.holds(bytes, run) }
+  claim if painter.has_exact_ratios() and row.holds(old bytes, old run) { row.holds(bytes, run) }
   claim row.keeps_others(old bytes, bytes, run.size)
   claim never panics
 

@@ -11,7 +11,7 @@ import masks { Lane16 }
 import ./angle { Offset }
 import ./cell { Parabola, Scale, narrowest, widest }
 import ./dither { lane_thresholds, threshold_at }
-import ./gauge { Gauge, Sample, index_in, is_in_range, is_trusted }
+import ./gauge { Gauge, Sample, index_in, is_in_range, has_exact_ratios }
 import ./geometry { Coordinate, max_coordinate, subpixels }
 import ./lanes { Lanes, lane_count, lanes, pick, store }
 import ./numbers { size_of, wrapped }
@@ -78,7 +78,7 @@ fn lane_at(start: Int, column: Int) -> u32 {
 pub simd fn paint<P: Pixel>(gauge: Gauge, plan: Plan, x: Coordinate, y: Coordinate, edit run: [P]) {
   require (x & 15) + run.size <= window
   proved require x + run.size <= max_coordinate + 1
-  claim if is_trusted(plan) and can_survey(gauge, plan, x, y, run.size) {
+  claim if has_exact_ratios(plan) and can_survey(gauge, plan, x, y, run.size) {
     is_painted(plan, x, y, run)
   }
 
@@ -121,7 +121,7 @@ pub simd fn paint<P: Pixel>(gauge: Gauge, plan: Plan, x: Coordinate, y: Coordina
   }
 
   prove x & -16 == x - (x & 15)
-  spec is_covered = is_trusted(plan) and can_survey(gauge, plan, x, y, run.size)
+  spec is_covered = has_exact_ratios(plan) and can_survey(gauge, plan, x, y, run.size)
   prove if is_covered {
     every column in x..x + run.size {
       found.leads_to(gauge, plan, (column - (x & -16)) / 8, column, y)

@@ -342,7 +342,7 @@ spec fn Points.serve(
   y: Coordinate,
 ) -> Bool {
   down = plan.field.down(y)
-  is_trusted(plan)
+  has_exact_ratios(plan)
     and can_survey(gauge, plan, x, y, 1)
     and left_of(left, most) == left
     and left <= x < left + block_width
@@ -558,7 +558,7 @@ spec fn is_measured_pixel<P: Pixel>(
   opaque
   not (size_of(x) <= max_coordinate
       and gauge.suits(plan)
-      and is_trusted(plan)
+      and has_exact_ratios(plan)
       and is_in_range(plan, x, y)
       and is_settled(plan, x, narrowest - 1, y))
     or identical(pixel, P.from_bits(pixel_at(plan, x, y)))
@@ -593,7 +593,7 @@ proof fn lane_is_pixel<P: Pixel>(
 
   if size_of(x) <= max_coordinate
       and gauge.suits(plan)
-      and is_trusted(plan)
+      and has_exact_ratios(plan)
       and is_in_range(plan, x, y)
       and is_settled(plan, x, narrowest - 1, y) {
     sample.gives_pixel(gauge, plan, k, x, y, sums)

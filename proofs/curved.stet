@@ -178,7 +178,7 @@ proof fn widest_cell_is_fitted(
 ) {
   spec cell = left + k * block_width
 
-  require is_trusted(plan),
+  require has_exact_ratios(plan),
     can_survey(gauge, plan, x, y, 1),
     are_widest_cells(gauge, plan, left, y, edges, middles, marks, curves)
   require 0 <= k < 15, marks[k] != 0, left % block_width == 0, cell <= x < cell + block_width

@@ -386,14 +386,10 @@ pub spec fn Sample.is_measured(self, gauge: Gauge, down: Offset) -> Bool {
   }
 }
 
-// The proof for a sweep that's painted in lanes supposes that their ratios are exact.
-pub spec fn is_proved(plan: Plan) -> Bool {
+// What the claims about pixels suppose. Only a sweep takes ratios, so for any other gradient this
+// is simply true.
+pub spec fn has_exact_ratios(plan: Plan) -> Bool {
   plan.field.shape is not :sweep(_, _) or ratios_are_exact()
-}
-
-// Whether the proofs cover a curved gradient's lanes.
-pub spec fn is_trusted(plan: Plan) -> Bool {
-  plan.field.shape is :radial or plan.field.shape is :sweep(_, _) and ratios_are_exact()
 }
 
 // Whether a lane holds the point at column x.
@@ -412,7 +408,7 @@ pub spec fn Sample.has_point(
 }
 
 pub proof fn position_is_exact(plan: Plan, x: Int, y: Coordinate, found: u32) {
-  require is_trusted(plan), is_in_range(plan, x, y)
+  require plan.field.shape is not :linear(_, _), has_exact_ratios(plan), is_in_range(plan, x, y)
   require is_position(plan.field.shape, wrapped(plan.field.across(x)), plan.field.down(y), found)
   claim found == plan.field.position_at(x, y)
 
@@ -421,7 +417,8 @@ pub proof fn position_is_exact(plan: Plan, x: Int, y: Coordinate, found: u32) {
 }
 
 pub proof fn Sample.measures(self, gauge: Gauge, plan: Plan, k: Lane16, x: Int, y: Coordinate) {
-  require gauge.suits(plan), is_trusted(plan), @is_measured(gauge, plan.field.down(y))
+  require plan.field.shape is not :linear(_, _)
+  require gauge.suits(plan), has_exact_ratios(plan), @is_measured(gauge, plan.field.down(y))
   require is_in_range(plan, x, y) and @across[k] == wrapped(plan.field.across(x))
   claim @has_point(gauge, plan, k, x, y)
 
@@ -548,7 +545,8 @@ pub proof fn Sample.gives_pixel(
   y: Coordinate,
   sums: [Lanes; 3],
 ) {
-  require gauge.suits(plan), is_trusted(plan), @is_measured(gauge, plan.field.down(y))
+  require plan.field.shape is not :linear(_, _)
+  require gauge.suits(plan), has_exact_ratios(plan), @is_measured(gauge, plan.field.down(y))
   require is_in_range(plan, x, y),
     @across[k] == wrapped(plan.field.across(x)),
     is_settled(plan, x, narrowest - 1, y)

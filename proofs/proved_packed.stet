@@ -43,12 +43,12 @@ proof fn Row.fills_alike(
     @x + run.size <= max_coordinate + 1
   require run.size == 0 or @first() + run.size <= @packing().per_byte() * bytes.size
   require painter.is_packed_fill(@x, y, run.size, @order, before, bytes)
-  require if painter.is_proved() { is_painted(painter.prepared(), @x, y, run) }
+  require if painter.has_exact_ratios() { is_painted(painter.prepared(), @x, y, run) }
   claim @keeps_others(before, bytes, run.size)
-  claim if painter.is_proved() { @holds(bytes, run) }
+  claim if painter.has_exact_ratios() { @holds(bytes, run) }
 
   @others_are_the_rest(before, bytes, run.size)
-  if painter.is_proved() {
+  if painter.has_exact_ratios() {
     prove every k in 0..run.size { @pixel(bytes, @x + k) == Int(run[k]) } by {
       @column_is_slot(bytes, @x + k)
       pixel_shows_sums(painter.prepared(), @x + k, y)
@@ -71,15 +71,15 @@ proof fn Row.blends_alike(
     @x + run.size <= max_coordinate + 1
   require under.size == run.size, coverage.suits(run.size)
   require painter.is_packed_blend(@x, y, run.size, coverage, @order, before, bytes)
-  require if painter.is_proved() {
+  require if painter.has_exact_ratios() {
     every k in 0..run.size { run[k] == painter.over(@x + k, y, under[k], coverage.at(k)) }
   }
 
   claim @keeps_others(before, bytes, run.size)
-  claim if painter.is_proved() and @holds(before, under) { @holds(bytes, run) }
+  claim if painter.has_exact_ratios() and @holds(before, under) { @holds(bytes, run) }
 
   @others_are_the_rest(before, bytes, run.size)
-  if painter.is_proved() and @holds(before, under) {
+  if painter.has_exact_ratios() and @holds(before, under) {
     prove every k in 0..run.size { @pixel(bytes, @x + k) == Int(run[k]) } by {
       @column_is_slot(before, @x + k)
       @column_is_slot(bytes, @x + k)

@@ -100,7 +100,8 @@ proof fn has_point(
   column: Int,
 ) {
   require gauge.suits(plan),
-    is_trusted(plan),
+    plan.field.shape is not :linear(_, _),
+    has_exact_ratios(plan),
     is_surveyed(gauge, plan, x, y, points, own, curves),
     is_in_range(plan, column, y)
   require layouts[(x >> 4) & 7].across[k] == wrapped((column - (x & -16)) * subpixels)
@@ -136,7 +137,7 @@ proof fn cell_is_surveyed(
   column: Coordinate,
   scale: Scale,
 ) {
-  require is_trusted(plan),
+  require has_exact_ratios(plan),
     can_survey(gauge, plan, column, y, 1),
     is_surveyed(gauge, plan, x, y, points, own, curves)
   require x & -16 <= column < (x & -16) + window
@@ -228,7 +229,7 @@ proof fn Found.follows_survey(
   own: Lanes,
   column: Coordinate,
 ) {
-  require is_trusted(plan),
+  require has_exact_ratios(plan),
     can_survey(gauge, plan, column, y, 1),
     is_surveyed(gauge, plan, x, y, points, own, @curves)
   require x & -16 <= column < (x & -16) + window, @segments == points.segments
@@ -302,7 +303,7 @@ spec fn Found.covers(
   y: Coordinate,
   size: Int,
 ) -> Bool {
-  is_trusted(plan)
+  has_exact_ratios(plan)
     and can_survey(gauge, plan, x, y, size)
     and 0 <= inset <= window - size
     and every k in 0..size { @leads_to(gauge, plan, (inset + k) / 8, x + k, y) }
