@@ -3,6 +3,8 @@
 // A threshold is added to a level before its fraction is dropped. It never moves a position, so it
 // can't carry color across an edge, and it's less than one level, so it can't change a whole one.
 
+part proofs/dither
+
 import ./display { Channel, one_level }
 import ./geometry { Field, Reach, unreachable }
 import ./lanes { Lanes, lane_count, lanes }
@@ -91,20 +93,6 @@ spec fn threshold_of(column: Int, row: Int) -> u32 {
   claim is_safe_threshold(result)
 
   thresholds[(row + 1) * row_size + column]
-}
-
-proof fn rows_repeat(x: Int, y: Int, is_dithered: Bool, k: Int) {
-  require 0 <= k < lane_count,
-    Int.min_value() <= x <= Int.max_value(),
-    Int.min_value() <= y <= Int.max_value()
-  claim thresholds[place_of(x, y, is_dithered) + k] == threshold_at(x + k, y, is_dithered)
-
-  if is_dithered { table_repeats((x & 7) + k, y & 7) }
-}
-
-proof fn table_repeats(column: Int, row: Int) {
-  require 0 <= column < row_size, 0 <= row < 8
-  claim thresholds[(row + 1) * row_size + column] == thresholds[(row + 1) * row_size + column % 8]
 }
 
 pub inline fn threshold(x: Int, y: Int, is_dithered: Bool) -> u32 {

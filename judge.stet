@@ -1,6 +1,8 @@
 // Dithers a blend, 16 pixels at a time. Most are settled by their own segment, and band.stet is
 // asked about the rest.
 
+part proofs/judge
+
 import masks { Lane16 }
 import ./angle { Offset }
 import ./band { Rests, Site, height_of, highest, is_dithered, one_height, pulls }
@@ -87,11 +89,6 @@ pub spec fn Judge.dithers(self, plan: Plan, site: Site, c: Channel) -> Bool {
   } else {
     is_dithered(plan, @rests, site, c)
   }
-}
-
-pub proof fn Judge.dithers_smooth(self, plan: Plan, site: Site) {
-  require @suits(plan), site.index < @limits.size, site.pace >= @limits[site.index].smooth_from
-  claim every c in 0..3 { @dithers(plan, site, c) }
 }
 
 // `dithers`, for code that runs, at a pixel that isn't sure to be.

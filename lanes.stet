@@ -3,6 +3,8 @@
 // Some lanes may lie beyond a run's end, or in a cell that's rejected. They hold nonsense that's
 // never stored, which is why arithmetic on lanes wraps.
 
+part proofs/lanes
+
 import masks { Lane16 }
 import ./display { Layout, level_bits }
 import ./span { Pixel }
@@ -92,15 +94,6 @@ pub spec fn Packer.packed(self, red: u32, green: u32, blue: u32) -> u32 {
   opaque
   (high, middle) = (red >> Int(@red_drop), green >> Int(@green_drop))
   ((middle ^ ((high ^ middle) & @above_green)) & @above_blue) | (blue >> level_bits)
-}
-
-// It gives the layout's own pixel, if green fits its bits.
-pub proof fn packs_as_layout(layout: Layout, red: u32, green: u32, blue: u32) {
-  require green >> level_bits <= layout.top(1)
-  claim Packer(layout).packed(red, green, blue)
-    == layout.pack(red >> level_bits, green >> level_bits, blue >> level_bits)
-
-  unfold layout.top(1)
 }
 
 // Fills a run of up to 16 pixels from the first lanes.
