@@ -12,7 +12,7 @@ import ./gauge {
 }
 import ./geometry { Coordinate, max_coordinate, subpixels }
 import ./lanes {
-  Lanes, Packer, added_lanes, lane_count, lanes, pick, prefetch, prefetch_ahead, store,
+  Lanes, Packer, added_lanes, lane_count, lanes, pick, prefetch, prefetch_lines_ahead, store,
 }
 import ./numbers { size_of, wrapped }
 import ./pixel {
@@ -237,7 +237,7 @@ simd fn paint_widest_cells<P: Pixel>(
     invariant done < run.size, done == max(left + cell * block_width - x, 0)
 
     (at, end) = (x + done, min(run.size, left + (cell + 1) * block_width - x))
-    for i in 0..block_width by 512 / P.bits { prefetch_ahead(run, done + i) }
+    prefetch_lines_ahead(run, done, block_width)
     if marks[cell] == 0 {
       prove every column in at..x + end { none_wider(plan, column, widest, y) }
 

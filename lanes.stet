@@ -106,13 +106,17 @@ pub inline fn store<P: Pixel>(packed: Lanes, edit run: [P]) {
   run.copy_from(pixels[..run.size])
 }
 
+const cache_line_bytes = 64
+
+inline fn pixels_per_line<P: Pixel>() -> Int { 8 * cache_line_bytes / P.bits }
+
 // How many pixels are asked for before they're painted.
 const lookahead = 512
 
 // A widget's rows are far apart in memory, so the processor doesn't see them coming. Asking for the
 // start of a run lets it arrive while the colors are worked out.
 pub inline fn prefetch<P: Pixel>(run: [P]) {
-  (line, end) = (512 / P.bits, min(run.size, lookahead))
+  (line, end) = (pixels_per_line<P>(), min(run.size, lookahead))
   var at: Size = 0
   while at < end {
     decreases end - at
@@ -125,4 +129,9 @@ pub inline fn prefetch<P: Pixel>(run: [P]) {
 // A long run keeps asking as it goes. Past its end is most likely the next row.
 pub inline fn prefetch_ahead<P: Pixel>(run: [P], done: Size) {
   if run.size > lookahead { run.prefetch(done + lookahead) }
+}
+
+// The same for each cache line of the next `count` pixels.
+pub inline fn prefetch_lines_ahead<P: Pixel>(run: [P], done: Size, count: u8) {
+  for i in 0..count by pixels_per_line<P>() { prefetch_ahead(run, done + i) }
 }
