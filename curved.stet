@@ -10,7 +10,7 @@ import ./dither { lane_thresholds, threshold_at }
 import ./gauge {
   Gauge, Sample, has_short_sides, is_in_range, has_exact_ratios, range, rank_at, rank_of,
 }
-import ./geometry { Coordinate, max_coordinate, subpixels }
+import ./geometry { Coordinate, Reach, max_coordinate, subpixels }
 import ./lanes {
   Lanes, Packer, added_lanes, lane_count, lanes, pick, prefetch, prefetch_lines_ahead, store,
 }
@@ -30,6 +30,14 @@ import ./survey {
 // A short run is likely to lie inside one cell of this scale or more.
 const wide = 6
 
+// A block measures twice to survey its cells, which is wasted where none can be stepped. That's a
+// large share of a run that takes four measurements or fewer, so such a run skips the survey.
+const longest_measured_run = 4 * lane_count
+
+// Lanes measure 16 edges at once, and those have one fewer cells between them.
+const cells_at_once = lane_count - 1
+
+// Every way gives the same pixels, so the choice between them is only about speed.
 pub fn paint<P: Pixel>(gauge: Gauge, plan: Plan, x: Coordinate, y: Coordinate, edit run: [P]) {
   require x + run.size <= max_coordinate + 1
   proved require gauge.suits(plan), plan.field.shape is not :linear(_, _)
@@ -46,44 +54,101 @@ pub fn paint<P: Pixel>(gauge: Gauge, plan: Plan, x: Coordinate, y: Coordinate, e
   }
 
   proof is_all_in_range(plan, x, y, run.size, beyond)
-  if run.size <= 64 and reach < gauge.least_step_from[0] {
-    // It's so near the center that no cell can be stepped.
+  if run.size <= longest_measured_run and reach < gauge.least_step_from[0] {
     proof run_settles(gauge, plan, x, y, run.size, far, narrowest - 1)
-    var done: Size = 0
-    while done < run.size {
-      invariant done <= run.size, if has_exact_ratios(plan) { is_painted(plan, x, y, run[..done]) }
+    paint_near_center(gauge, plan, x, y, edit run)
+  } else if short.fits(x, run.size) {
+    proof run_settles(gauge, plan, x, y, run.size, far, gauge.widest_at(reach))
+    paint_short(gauge, plan, reach, x, y, edit run)
+  } else {
+    proof run_settles(gauge, plan, x, y, run.size, far, gauge.widest_at(reach))
+    paint_long(gauge, plan, reach, x, y, edit run)
+  }
+}
 
-      end = min(done + lane_count, run.size)
-      measure_each(gauge, plan, x + done, y, edit run[done..end])
+// Paints a run that's so near the center that no cell can be stepped.
+inline fn paint_near_center<P: Pixel>(
+  gauge: Gauge,
+  plan: Plan,
+  x: Coordinate,
+  y: Coordinate,
+  edit run: [P],
+) {
+  proved require can_survey(gauge, plan, x, y, run.size),
+    is_all_settled(plan, x, y, run.size, narrowest - 1)
+  claim if has_exact_ratios(plan) { is_painted(plan, x, y, run) }
+  claim terminates
+
+  var done: Size = 0
+  while done < run.size {
+    invariant done <= run.size, if has_exact_ratios(plan) { is_painted(plan, x, y, run[..done]) }
+
+    end = min(done + lane_count, run.size)
+    measure_each(gauge, plan, x + done, y, edit run[done..end])
+    done = end
+  }
+}
+
+// Paints a run that fits short.stet's window. `reach` is that of its farther end.
+inline fn paint_short<P: Pixel>(
+  gauge: Gauge,
+  plan: Plan,
+  reach: Reach,
+  x: Coordinate,
+  y: Coordinate,
+  edit run: [P],
+) {
+  proved require short.fits(x, run.size), can_survey(gauge, plan, x, y, run.size)
+  proved require is_all_settled(plan, x, y, run.size, gauge.widest_at(reach))
+  claim if has_exact_ratios(plan) { is_painted(plan, x, y, run) }
+  claim terminates
+
+  if reach < gauge.least_step_from[wide - narrowest]
+      or not paint_in_wide_cell(plan, gauge.widest_at(reach), x, y, edit run) {
+    short.paint(gauge, plan, x, y, edit run)
+  }
+}
+
+// Paints any other run, by the widest cells while enough of it is left, and then by blocks.
+inline fn paint_long<P: Pixel>(
+  gauge: Gauge,
+  plan: Plan,
+  reach: Reach,
+  x: Coordinate,
+  y: Coordinate,
+  edit run: [P],
+) {
+  proved require can_survey(gauge, plan, x, y, run.size)
+  proved require is_all_settled(plan, x, y, run.size, gauge.widest_at(reach))
+  claim if has_exact_ratios(plan) { is_painted(plan, x, y, run) }
+  claim terminates
+
+  prefetch(run)
+  most = gauge.widest_at(reach)
+  var done: Size = 0
+  while done < run.size {
+    invariant done <= run.size, if has_exact_ratios(plan) { is_painted(plan, x, y, run[..done]) }
+    decreases run.size - done
+
+    at = x + done
+    if is_worth_trying_widest(run.size - done, most) {
+      end = min(run.size, done + cells_at_once * block_width - (at & (block_width - 1)))
+      paint_widest_cells(gauge, plan, at, y, edit run[done..end])
+      done = end
+    } else {
+      end = min(run.size, done + block_width - (at & ((1 << most) - 1)))
+      block.paint(gauge, plan, most, at, y, edit run[done..end])
       done = end
     }
-  } else if (x & 15) + run.size <= short.window {
-    proof run_settles(gauge, plan, x, y, run.size, far, gauge.widest_at(reach))
-    if reach < gauge.least_step_from[wide - narrowest]
-        or not paint_in_wide_cell(plan, gauge.widest_at(reach), x, y, edit run) {
-      short.paint(gauge, plan, x, y, edit run)
-    }
-  } else {
-    prefetch(run)
-    most = gauge.widest_at(reach)
-    proof run_settles(gauge, plan, x, y, run.size, far, most)
-    var done: Size = 0
-    while done < run.size {
-      invariant done <= run.size, if has_exact_ratios(plan) { is_painted(plan, x, y, run[..done]) }
-      decreases run.size - done
-
-      at = x + done
-      if run.size - done > (if most == widest { 2 } else { 4 }) * block_width {
-        end = min(run.size, done + 15 * block_width - (at & (block_width - 1)))
-        paint_widest_cells(gauge, plan, at, y, edit run[done..end])
-        done = end
-      } else {
-        end = min(run.size, done + block_width - (at & ((1 << most) - 1)))
-        block.paint(gauge, plan, most, at, y, edit run[done..end])
-        done = end
-      }
-    }
   }
+}
+
+// Trying the widest cells takes as much measuring as one block does, and each cell that fails is
+// still painted as a block. So it only pays if a few blocks are left. If `most` rules those cells
+// out, only flat segments can have them, which is less likely, and so it takes twice as many.
+inline fn is_worth_trying_widest(pixels_left: Size, most: Scale) -> Bool {
+  blocks_to_pay = if most == widest { 2 } else { 4 }
+  pixels_left > blocks_to_pay * block_width
 }
 
 simd fn measure_each<P: Pixel>(
@@ -193,7 +258,7 @@ simd fn paint_widest_cells<P: Pixel>(
   y: Coordinate,
   edit run: [P],
 ) {
-  require (x & (block_width - 1)) + run.size <= 15 * block_width
+  require (x & (block_width - 1)) + run.size <= cells_at_once * block_width
   proved require run.size > 0, can_survey(gauge, plan, x, y, run.size)
   claim if has_exact_ratios(plan) { is_painted(plan, x, y, run) }
   claim terminates
@@ -218,7 +283,7 @@ simd fn paint_widest_cells<P: Pixel>(
   var curves = [no_parabolas; 3]
   for c in 0..3 {
     invariant every b in 0..c {
-      every k in 0..15 {
+      every k in 0..cells_at_once {
         curves[b].lane(k) == lane_parabola(
           edges.levels[b][k],
           middles.levels[b][k],
@@ -233,7 +298,7 @@ simd fn paint_widest_cells<P: Pixel>(
 
   prove left == x - (x & (block_width - 1)), left % block_width == 0
   var done: Size = 0
-  for cell in 0..15 {
+  for cell in 0..cells_at_once {
     invariant done < run.size, done == max(left + cell * block_width - x, 0)
 
     (at, end) = (x + done, min(run.size, left + (cell + 1) * block_width - x))

@@ -25,7 +25,10 @@ import ./survey {
   parabola_fits_lanes, settled_is_chosen, settles_down,
 }
 
-pub const window = 32
+const window = 32
+
+// Whether a run lies in one window, which starts at the multiple of 16 that's at or before x.
+pub inline fn fits(x: Coordinate, size: Size) -> Bool { (x & 15) + size <= window }
 
 const scales: Lanes = [3, 3, 3, 3, 4, 4, 5, 5, 6, 6, 7, 7, 7, 7, 7, 7]
 const parents: Lanes = [4, 4, 5, 5, 6, 7, 8, 9, 10, 11, 10, 11, 12, 13, 14, 15]
@@ -74,9 +77,8 @@ fn lane_at(start: Int, column: Int) -> u32 {
   0
 }
 
-// The window starts at the multiple of 16 that's at or before x.
 pub simd fn paint<P: Pixel>(gauge: Gauge, plan: Plan, x: Coordinate, y: Coordinate, edit run: [P]) {
-  require (x & 15) + run.size <= window
+  require fits(x, run.size)
   proved require x + run.size <= max_coordinate + 1
   claim if has_exact_ratios(plan) and can_survey(gauge, plan, x, y, run.size) {
     is_painted(plan, x, y, run)

@@ -146,12 +146,12 @@ spec fn are_widest_cells(
         and middles.across[k]
           == wrapped(plan.field.across(left + block_width / 2) + k * block_width * subpixels)
     })
-    and (every k in 0..15 {
+    and (every k in 0..cells_at_once {
       marks[k] == 0
         or keeps(gauge, middles, k, edges.positions[k], edges.positions[k + 1], widest, down)
     })
     and every c in 0..3 {
-      every k in 0..15 {
+      every k in 0..cells_at_once {
         curves[c].lane(k) == lane_parabola(
           edges.levels[c][k],
           middles.levels[c][k],
@@ -181,7 +181,10 @@ proof fn widest_cell_is_fitted(
   require has_exact_ratios(plan),
     can_survey(gauge, plan, x, y, 1),
     are_widest_cells(gauge, plan, left, y, edges, middles, marks, curves)
-  require 0 <= k < 15, marks[k] != 0, left % block_width == 0, cell <= x < cell + block_width
+  require 0 <= k < cells_at_once,
+    marks[k] != 0,
+    left % block_width == 0,
+    cell <= x < cell + block_width
   require every c in 0..3 {
     parabolas[c] == curves[c].lane(k)
       and is_dithered[c]
