@@ -8,7 +8,7 @@ import masks
 import ./band { Site }
 import ./blended { blended_at, blended_level, packs_as_blend, site_at }
 import ./display { Channel, Layout, channels, level_bits, one_level }
-import ./dither { blend_lane_thresholds, blend_threshold, blend_threshold_at }
+import ./dither { lane_thresholds, threshold, threshold_at }
 import ./gauge { has_exact_ratios, position_is_exact, positions_of, range }
 import ./geometry { Coordinate, Field, max_coordinate, subpixels }
 import ./judge { Judge, Sites }
@@ -134,7 +134,7 @@ simd fn Batch.blend_smooth(
   spec is_covered = @is_ready(judge, plan) and @has_blended(judge, plan, first)
   (segment, count) = (plan.ramp.segments[stretch.index], @count)
   smooth_from = judge.limits[stretch.index].smooth_from
-  added = blend_lane_thresholds(@x + first, @y)
+  added = lane_thresholds(:blend, @x + first, @y, true)
   var at = first
   loop {
     invariant first <= at < count, (at - first) % lane_count == 0
@@ -234,7 +234,7 @@ inline fn Batch.blend_alone(
   }
 
   fraction = segment.lane_fraction(@positions[k] -% stretch.start)
-  added = blend_threshold(@x + k, @y)
+  added = threshold(:blend, @x + k, @y, true)
   var sums = [u32(0); 3]
   for c in 0..3 {
     level = mixed(segment, c, fraction, site.coverage, site.under[c])

@@ -5,7 +5,7 @@ part proofs/blended
 
 import ./band { Site }
 import ./display { Channel, Layout, level_bits, one_level }
-import ./dither { blend_threshold_at }
+import ./dither { threshold_at }
 import ./geometry { Coordinate, max_coordinate }
 import ./judge { Judge }
 import ./lanes { packs_as_layout }
@@ -45,7 +45,8 @@ pub spec fn blended_level(
 ) -> u32 {
   opaque
   is_dithered = judge.dithers(plan, site_at(judge, plan, x, y, pixel, coverage), c)
-  (mixed_at(plan, x, y, c, pixel, coverage) +% blend_threshold_at(x, y, is_dithered)) >> level_bits
+  (mixed_at(plan, x, y, c, pixel, coverage) +% threshold_at(:blend, x, y, is_dithered))
+    >> level_bits
 }
 
 pub spec fn mixed_at(

@@ -225,7 +225,7 @@ inline fn step_slots(
 
   var columns = [lanes(_ => 0); slot_width]
   for column in 0..slot_width {
-    added = threshold(column, y, true)
+    added = threshold(:fill, column, y, true)
     var sums = [lanes(_ => 0); 3]
     for c in 0..3 {
       invariant every b in 0..3 {
@@ -385,7 +385,7 @@ simd fn measure_slots<P: Pixel>(
   claim terminates
 
   (origin, down) = (u32.wrap(plan.field.across(left)), plan.field.down(y))
-  added = lane_thresholds(0, y, true)
+  added = lane_thresholds(:fill, 0, y, true)
   var rest = slots
   while rest != 0 {
     invariant every k in 0..lane_count { has_slot(slots, k) or not has_slot(rest, k) }
@@ -416,14 +416,14 @@ simd fn measure_slots<P: Pixel>(
     var both = [P.from_bits(0); lane_count]
     for k in 0..lane_count { both[k] = P.from_bits(packed[k]) }
     prove every k in 0..slot_width { is_measured_pixel(gauge, plan, left + a + k, y, both[k]) } by {
-      prove added[k] == threshold_at(left + a + k, y, true)
+      prove added[k] == threshold_at(:fill, left + a + k, y, true)
       lane_is_pixel(gauge, plan, sample, sums, k, left + a + k, y, both[k])
     }
 
     prove every k in 0..slot_width {
       is_measured_pixel(gauge, plan, left + b + k, y, both[slot_width + k])
     } by {
-      prove added[slot_width + k] == threshold_at(left + b + k, y, true)
+      prove added[slot_width + k] == threshold_at(:fill, left + b + k, y, true)
       prove identical(both[slot_width + k], P.from_bits(packed[slot_width + k]))
       lane_is_pixel(
         gauge,

@@ -169,7 +169,7 @@ simd fn measure_each<P: Pixel>(
     pixels.levels,
     pixels.segments,
     gauge.dither_ranks(across, down),
-    lane_thresholds(x, y, true),
+    lane_thresholds(:fill, x, y, true),
   )
   prove every k in 0..run.size {
     not has_exact_ratios(plan)
@@ -371,7 +371,7 @@ inline fn step<P: Pixel>(
     }
 
     (start, slope, bend) = (curves[c].start, curves[c].slope, curves[c].bend)
-    added = lane_thresholds(x, y, is_dithered[c])
+    added = lane_thresholds(:fill, x, y, is_dithered[c])
     bent = lanes(k => i[k] *% bend)
     levels[c] = lanes(k => start +% added[k] +% i[k] *% (slope +% bent[k]))
     differences[c] = lanes(k => 16 *% slope +% 256 *% bend +% 32 *% bent[k])

@@ -1,22 +1,20 @@
-test "a fill's block has each of 64 evenly spaced thresholds once" {
-  (left, top) = (each(-13, 0, 5), each(-8, 3))
-  found = List.filled_by(64, i => Int(threshold(left + i % 8, top + i / 8, true)))
+// The 8 by 8 thresholds from a corner onward, a row at a time.
+fn thresholds_from(pattern: Pattern, left: Int, top: Int) -> List<Int> {
+  List.filled_by(64, i => Int(lane_thresholds(pattern, left, top + i / 8, true)[i % 8]))
+}
+
+test "a block of either pattern has each of 64 evenly spaced thresholds once" {
+  (pattern, left, top) = (each(Pattern.all), each(-13, 0, 5), each(-8, 3))
+  found = thresholds_from(pattern, left, top)
   expect found.sorted() == List.filled_by(64, rank => rank * one_level / 64 + one_level / 128)
+  for i, added in found {
+    expect threshold(pattern, left + i % 8, top + i / 8, true) == added
+  }
 }
 
 test "half a level makes a checkerboard in a fill" {
   (x, y) = (each(0..8), each(0..8))
-  expect (one_level / 2 + Int(threshold(x, y, true))) / one_level == (x + y) % 2
-}
-
-// A block's thresholds in a blend, a row at a time.
-fn blend_block(left: Int, top: Int) -> List<Int> {
-  List.filled_by(64, i => Int(blend_lane_thresholds(left, top + i / 8)[i % 8]))
-}
-
-test "a blend's block has each of 64 evenly spaced thresholds once" {
-  expect blend_block(each(-13, 0, 5), each(-8, 3)).sorted()
-    == List.filled_by(64, rank => rank * one_level / 64 + one_level / 128)
+  expect (one_level / 2 + Int(threshold(:fill, x, y, true))) / one_level == (x + y) % 2
 }
 
 // The least and the most by which a blend can round up more of some pixels than it should, when it
@@ -35,10 +33,10 @@ fn error_range(added: [Int]) -> (Int, Int) {
 }
 
 test "over every shade of a fill, every blend is within 3 pixels of right in a block" {
-  (shade, block) = (each(0..=64) * one_level / 64, blend_block(0, 0))
+  (shade, block) = (each(0..=64) * one_level / 64, thresholds_from(:blend, 0, 0))
   var higher = List<Int>(), lower = List<Int>()
   for i, added in block {
-    is_higher = shade + Int(threshold(i % 8, i / 8, true)) >= one_level
+    is_higher = shade + Int(threshold(:fill, i % 8, i / 8, true)) >= one_level
     if is_higher { higher.push(added) } else { lower.push(added) }
   }
 

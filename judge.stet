@@ -7,7 +7,7 @@ import masks { Lane16 }
 import ./angle { Offset }
 import ./band { Rests, Site, height_of, highest, is_dithered, one_height, pulls }
 import ./display { Channel, channels, level_bits, one_level }
-import ./dither { blend_lane_thresholds, blend_threshold_at, visible_band }
+import ./dither { lane_thresholds, threshold_at, visible_band }
 import ./geometry { Column, Coordinate, Field, max_column }
 import ./lanes { Floats, Lanes, floats, lane_count, lanes, signed }
 import ./numbers { wrapped }
@@ -167,7 +167,7 @@ pub inline fn Sites.dither(self, judge: Judge, plan: Plan, levels: [Lanes; 3]) -
 
   slow_heights = floats(k => F32(segment.length()) * @paces[k])
   tallest = floats(k => max(heights[0][k], max(heights[1][k], heights[2][k])))
-  added = blend_lane_thresholds(@x, @y)
+  added = lane_thresholds(:blend, @x, @y, true)
   var sums = [lanes(_ => 0); 3], doubts = [u16(0); 3]
   for c in 0..3 {
     invariant every b in 0..c {
@@ -239,7 +239,7 @@ pub spec fn Sites.is_right(
   sum: u32,
 ) -> Bool {
   sum >> level_bits
-    == (level +% blend_threshold_at(@x + k, @y, judge.dithers(plan, @at(k), c))) >> level_bits
+    == (level +% threshold_at(:blend, @x + k, @y, judge.dithers(plan, @at(k), c))) >> level_bits
 }
 
 spec fn Sites.is_in_doubt(self, judge: Judge, plan: Plan, c: Channel, k: Lane16) -> Bool {

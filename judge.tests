@@ -25,7 +25,7 @@ fn Judge.searched_pixel(self, plan: Plan, x: Int, y: Int, backdrop: Backdrop) ->
   levels = channels(c => {
     level = mixed(segment, c, fraction, site.coverage, site.under[c])
     is_speckled = is_dithered(plan, @rests, site, c)
-    (level + if is_speckled { blend_lane_thresholds(x, y)[0] } else { u32(one_level / 2) })
+    (level + if is_speckled { lane_thresholds(:blend, x, y, true)[0] } else { u32(one_level / 2) })
       >> level_bits
   })
 

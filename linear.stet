@@ -46,12 +46,13 @@ pub simd fn paint_vertical<P: Pixel>(
     invariant every b in 0..c {
       every k in 0..lane_count {
         levels[b][k]
-          == measured_at(plan, x, y, b) + threshold_at(x + k, y, is_dithered_at(plan, x, y, b))
+          == measured_at(plan, x, y, b)
+            + threshold_at(:fill, x + k, y, is_dithered_at(plan, x, y, b))
       }
     }
 
     level = u32(segment.level(c, fraction))
-    added = lane_thresholds(x, y, style.dither_from[c] == 0)
+    added = lane_thresholds(:fill, x, y, style.dither_from[c] == 0)
     levels[c] = lanes(k => level +% added[k])
   }
 
@@ -412,7 +413,7 @@ inline fn Leg.levels(self, offset: Int, x: Int, y: Int) -> [Lanes; 3] {
   var levels = [lanes(_ => 0); 3]
   for c in 0..3 {
     first = u32(@segment.level(c, fraction) + doubt)
-    added = lane_thresholds(x, y, @is_dithered[c])
+    added = lane_thresholds(:fill, x, y, @is_dithered[c])
     levels[c] = lanes(k => first +% (u32(k) *% @each_pixel[c] +% added[k]))
   }
 

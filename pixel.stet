@@ -33,7 +33,7 @@ pub spec fn pixel_at(plan: Plan, x: Int, y: Coordinate) -> u32 {
 pub spec fn sum_at(plan: Plan, x: Int, y: Coordinate, c: Channel) -> u32 {
   opaque
   if not (-max_coordinate <= x <= max_coordinate) { return 0 }
-  wrapped(level_at(plan, x, y, c) + threshold_at(x, y, is_dithered_at(plan, x, y, c)))
+  wrapped(level_at(plan, x, y, c) + threshold_at(:fill, x, y, is_dithered_at(plan, x, y, c)))
 }
 
 pub spec fn is_dithered_at(plan: Plan, x: Column, y: Coordinate, c: Channel) -> Bool {

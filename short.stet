@@ -239,8 +239,12 @@ inline fn Found.paint<P: Pixel>(
     }
   }
 
-  sums =
-    gauge.dither(levels, segments, gauge.dither_ranks(across, down), lane_thresholds(x, y, true))
+  sums = gauge.dither(
+    levels,
+    segments,
+    gauge.dither_ranks(across, down),
+    lane_thresholds(:fill, x, y, true),
+  )
   prove every k in 0..run.size {
     not is_covered
       or plan.packer.packed(sums[0][k], sums[1][k], sums[2][k]) == pixel_at(plan, x + k, y)

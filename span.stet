@@ -255,7 +255,7 @@ inline fn Plan.step<P: Pixel>(
       unfold parabola_of(self, cell.left, cell.scale, y, c)
     }
 
-    added = eight_thresholds(x, y, reach >= @styles[stretch.index].dither_from[c])
+    added = eight_thresholds(:fill, x, y, reach >= @styles[stretch.index].dither_from[c])
     for k in 0..8 {
       invariant every j in 0..k {
         levels[c][j] == curve.value(x + j - cell.left) +% added[j]
@@ -368,7 +368,7 @@ inline fn Plan.paint_each<P: Pixel>(
     reach = @field.reach(x + k, y)
     for c in 0..3 {
       proof sum_is_measured(self, x + k, y, c)
-      added = threshold(x + k, y, reach >= style.dither_from[c])
+      added = threshold(:fill, x + k, y, reach >= style.dither_from[c])
       levels[c][k] = u32.wrap(segment.level(c, fraction)) +% added
     }
   }

@@ -11,7 +11,7 @@ fn Plan.measured_levels(self, x: Int, y: Int, is_linear: Bool) -> List<(Int, Int
   List.filled_by(3, c => {
     (from, to) = (segment.from[c], segment.to[c])
     level = from + Int(i128(to - from) * (position - stretch.start) / (stretch.end - stretch.start))
-    added = Int(threshold(x, y, @field.reach(x, y) >= @styles[stretch.index].dither_from[c]))
+    added = Int(threshold(:fill, x, y, @field.reach(x, y) >= @styles[stretch.index].dither_from[c]))
 
     // A distance or an angle is rounded to a whole position, and so are the parabola's points.
     curve_error = if is_linear { 0.0 } else { 1.0 / 32.0 + 1.25 * segment.slope(c) }

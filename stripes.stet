@@ -122,7 +122,7 @@ inline fn Stripes.paint_while_sure<P: Pixel>(
     @moves_on(plan, start, 0, k, first, @lane_offsets[k])
   }
 
-  added = lane_thresholds(x, y, true)
+  added = lane_thresholds(:fill, x, y, true)
   while done < run.size {
     invariant done <= run.size, is_painted(plan, x, y, run[..done])
     invariant done == run.size

@@ -89,7 +89,7 @@ spec fn Batch.is_sum(
 
   level = @level(plan.layout, plan.ramp.segments[stretch.index], stretch.start, c, k)
   is_dithered = judge.dithers(plan, @site(plan.layout, stretch.index, k), c)
-  sum >> level_bits == (level +% blend_threshold_at(@x + k, @y, is_dithered)) >> level_bits
+  sum >> level_bits == (level +% threshold_at(:blend, @x + k, @y, is_dithered)) >> level_bits
 }
 
 // Sums that have the right whole levels give a pixel, if it lies in the stretch that they're for.

@@ -30,7 +30,7 @@ pub proof fn level_is_true(
   result_fits(plan.layout, segment.last(), c, coverage, under)
   truth = line(from, to, offset, segment.length())
   added =
-    blend_threshold_at(x, y, judge.dithers(plan, site_at(judge, plan, x, y, pixel, coverage), c))
+    threshold_at(:blend, x, y, judge.dithers(plan, site_at(judge, plan, x, y, pixel, coverage), c))
   rounds_closely(
     mixed_at(plan, x, y, c, pixel, coverage),
     added,

@@ -263,7 +263,7 @@ spec fn Points.have_sums(
   every k in 0..lane_count {
     sums[k]
       == @curve(k, scales[k], c).value(inset_of(k, scales[k]) + column)
-        +% threshold_at(column, y, @is_dithered(gauge, down, k, c))
+        +% threshold_at(:fill, column, y, @is_dithered(gauge, down, k, c))
   }
 }
 
@@ -288,7 +288,7 @@ proof fn Points.come_on(
       and next_differences[k] == differences[k] +% second_differences[k]
       and sums[k]
         == if @is_dithered(gauge, down, k, c) {
-          levels[k] +% threshold_at(column, y, true)
+          levels[k] +% threshold_at(:fill, column, y, true)
         } else {
           levels[k]
         }
@@ -317,7 +317,7 @@ proof fn Points.come_on(
     )
       and sums[k]
         == @curve(k, scales[k], c).value(inset_of(k, scales[k]) + column)
-          +% threshold_at(column, y, @is_dithered(gauge, down, k, c))
+          +% threshold_at(:fill, column, y, @is_dithered(gauge, down, k, c))
   } by {
     comes_on(
       @curve(k, scales[k], c),
@@ -584,7 +584,7 @@ proof fn lane_is_pixel<P: Pixel>(
       sample.segments[k],
       sample.across[k],
       plan.field.down(y),
-      threshold_at(x, y, true),
+      threshold_at(:fill, x, y, true),
     )
   }
 

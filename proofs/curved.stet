@@ -86,7 +86,7 @@ spec fn is_in_step(
   differences: Lanes,
 ) -> Bool {
   every k in 0..lane_count {
-    levels[k] == curve.value(i + k) +% threshold_at(x + k, y, is_dithered)
+    levels[k] == curve.value(i + k) +% threshold_at(:fill, x + k, y, is_dithered)
       and differences[k] == curve.gain(i + k, lane_count)
   }
 }

@@ -558,7 +558,7 @@ pub proof fn Sample.gives_pixel(
       @segments[k],
       @across[k],
       plan.field.down(y),
-      threshold_at(x, y, true),
+      threshold_at(:fill, x, y, true),
     )
   }
 

@@ -11,7 +11,7 @@ proof fn row_is_level(
 ) {
   require plan.field.shape == :linear(0, axis_y)
   claim sum_at(plan, x, y, c)
-    == measured_at(plan, first, y, c) + threshold_at(x, y, is_dithered_at(plan, first, y, c))
+    == measured_at(plan, first, y, c) + threshold_at(:fill, x, y, is_dithered_at(plan, first, y, c))
 
   plan.field.moves_evenly(0, axis_y, first, x, y)
   dither_is_by_segment(plan, x, y, c)
@@ -185,7 +185,7 @@ pub proof fn sure_sum_is_right(
   sum: u32,
   hundredths: Int,
 ) {
-  spec level = sum - doubt - threshold_at(x, y, is_dithered_at(plan, x, y, c))
+  spec level = sum - doubt - threshold_at(:fill, x, y, is_dithered_at(plan, x, y, c))
 
   require plan.field.shape == :linear(axis_x, axis_y), is_sure_sum(sum)
   require hundredths <= 100 * (doubt - cell_error)
@@ -243,7 +243,7 @@ spec fn Leg.is_in_lane(
   sum: u32,
   hundredths: Int,
 ) -> Bool {
-  is_near(@segment, c, offset, sum - doubt - threshold_at(x, y, @is_dithered[c]), hundredths)
+  is_near(@segment, c, offset, sum - doubt - threshold_at(:fill, x, y, @is_dithered[c]), hundredths)
 }
 
 spec fn Leg.is_in_row(
@@ -309,7 +309,7 @@ proof fn Leg.lane_starts_near(
   require @steps_by(stride), spans(@segment, offset, stride, count), 0 <= k < min(count, lane_count)
   require first == @segment.level_at(c, offset) + doubt
 
-  spec added = threshold_at(x + k, y, @is_dithered[c])
+  spec added = threshold_at(:fill, x + k, y, @is_dithered[c])
   claim @is_in_lane(
     c,
     offset + k * stride,
@@ -330,7 +330,7 @@ spec fn Leg.is_first_row(self, c: Channel, offset: Int, x: Int, y: Int, sums: La
   every k in 0..lane_count {
     sums[k]
       == wrapped(@segment.level_at(c, offset) + doubt)
-        +% (u32(k) *% @each_pixel[c] +% threshold_at(x + k, y, @is_dithered[c]))
+        +% (u32(k) *% @each_pixel[c] +% threshold_at(:fill, x + k, y, @is_dithered[c]))
   }
 }
 
@@ -391,7 +391,7 @@ proof fn Leg.lane_stays_near(
   )
 
   spans_each(@segment, offset, stride, count, k + lane_count)
-  level = sum - doubt - threshold_at(x + k, y, @is_dithered[c])
+  level = sum - doubt - threshold_at(:fill, x + k, y, @is_dithered[c])
   near_is_in_range(
     @segment,
     c,

@@ -167,7 +167,7 @@ pub proof fn scale_steps(plan: Plan, x: Coordinate, y: Coordinate, scale: Scale)
 pub proof fn sum_is_between(plan: Plan, x: Coordinate, y: Coordinate, c: Channel) {
   spec segment = segment_at(plan, x, y)
   claim sum_at(plan, x, y, c)
-    == level_at(plan, x, y, c) + threshold_at(x, y, is_dithered_at(plan, x, y, c))
+    == level_at(plan, x, y, c) + threshold_at(:fill, x, y, is_dithered_at(plan, x, y, c))
   claim segment.least(c) < sum_at(plan, x, y, c) < segment.most(c) + one_level
   claim sum_at(plan, x, y, c) >> level_bits <= plan.layout.top(c)
 
@@ -236,7 +236,7 @@ pub proof fn sum_is_stepped(
   require is_chosen(plan, left, scale, y), left <= x < left + (1 << scale)
   claim sum_at(plan, x, y, c)
     == parabola_of(plan, left, scale, y, c).value(x - left)
-      +% threshold_at(x, y, is_dithered_at(plan, left, y, c))
+      +% threshold_at(:fill, x, y, is_dithered_at(plan, left, y, c))
 
   cell_is_uniform(plan, left, scale, x, y)
   prove level_at(plan, x, y, c) == stepped_at(plan, left, scale, y, c, x - left) by {
@@ -262,7 +262,7 @@ pub proof fn sum_is_stepped(
 pub proof fn sum_is_measured(plan: Plan, x: Coordinate, y: Coordinate, c: Channel) {
   require none_wider(plan, x, narrowest - 1, y) or is_flat_at(plan, x, y)
   claim sum_at(plan, x, y, c)
-    == measured_at(plan, x, y, c) + threshold_at(x, y, is_dithered_at(plan, x, y, c))
+    == measured_at(plan, x, y, c) + threshold_at(:fill, x, y, is_dithered_at(plan, x, y, c))
 
   sum_is_between(plan, x, y, c)
   if is_flat_at(plan, x, y) { level_is_between(plan, x, y, c) }

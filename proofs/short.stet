@@ -215,7 +215,7 @@ spec fn Found.leads_to(
     and every c in 0..3 {
       sum_at(plan, x, y, c)
         == @curves[c].lane(lane).value(u32.wrap(x) & (mark >> 4))
-          +% threshold_at(x, y, is_dithered_at(plan, x, y, c))
+          +% threshold_at(:fill, x, y, is_dithered_at(plan, x, y, c))
     }
 }
 
@@ -326,7 +326,8 @@ spec fn has_levels(
   segments[k] < min(gauge.count, lane_count)
     and index_in(plan, segments[k]) == index_at(plan, x, y)
     and every c in 0..3 {
-      sum_at(plan, x, y, c) == levels[c][k] +% threshold_at(x, y, is_dithered_at(plan, x, y, c))
+      sum_at(plan, x, y, c)
+        == levels[c][k] +% threshold_at(:fill, x, y, is_dithered_at(plan, x, y, c))
     }
 }
 
@@ -351,7 +352,7 @@ proof fn levels_give_pixel(
       segments[k],
       wrapped(plan.field.across(x)),
       plan.field.down(y),
-      threshold_at(x, y, true),
+      threshold_at(:fill, x, y, true),
     )
   }
 

@@ -39,7 +39,7 @@ spec fn Plan.has_stepped(
   second_difference == curve.second_difference() and every k in 0..8 {
     levels[k]
         == curve.value(x + done + k - cell.left)
-          +% threshold_at(x + done + k, y, is_dithered_at(self, cell.left, y, c))
+          +% threshold_at(:fill, x + done + k, y, is_dithered_at(self, cell.left, y, c))
       and differences[k] == curve.gain(x + done + k - cell.left, 8)
   }
 }
@@ -70,13 +70,13 @@ proof fn Plan.steps_on(
   prove every k in 0..8 {
     next_levels[k]
         == curve.value(x + done + 8 + k - cell.left)
-          +% threshold_at(x + done + 8 + k, y, is_dithered_at(self, cell.left, y, c))
+          +% threshold_at(:fill, x + done + 8 + k, y, is_dithered_at(self, cell.left, y, c))
       and next_differences[k] == curve.gain(x + done + 8 + k - cell.left, 8)
   } by {
     curve.steps_by(
       x + done + k - cell.left,
       8,
-      threshold_at(x + done + k, y, is_dithered_at(self, cell.left, y, c)),
+      threshold_at(:fill, x + done + k, y, is_dithered_at(self, cell.left, y, c)),
     )
     prove (x + done + 8 + k) & 7 == (x + done + k) & 7
   }

@@ -38,7 +38,7 @@ proof fn Stripes.lane_is_right(
   require @suits(plan), pixels.is_at(@gauge, plan, k, plan.field.position_at(x, y))
   require sum
     == pixels.levels[c][k]
-      +% threshold_at(x, y, @gauge.dither_from[c][pixels.segments[k]] == 0)
+      +% threshold_at(:fill, x, y, @gauge.dither_from[c][pixels.segments[k]] == 0)
       +% u32(if @has_cells { doubt } else { 0 })
   require not @has_cells or is_sure_sum(sum)
   claim sum >> level_bits == sum_at(plan, x, y, c) >> level_bits

@@ -337,9 +337,9 @@ pub spec fn stepped_pixel(
   y: Int,
 ) -> u32 {
   packer.packed(
-    curves[0].value(i) +% threshold_at(x, y, is_dithered[0]),
-    curves[1].value(i) +% threshold_at(x, y, is_dithered[1]),
-    curves[2].value(i) +% threshold_at(x, y, is_dithered[2]),
+    curves[0].value(i) +% threshold_at(:fill, x, y, is_dithered[0]),
+    curves[1].value(i) +% threshold_at(:fill, x, y, is_dithered[1]),
+    curves[2].value(i) +% threshold_at(:fill, x, y, is_dithered[2]),
   )
 }
 
