@@ -5,24 +5,26 @@ part proofs/judge
 
 import masks { Lane16 }
 import ./angle { Offset }
-import ./band { Rests, Site, height_of, highest, is_dithered, one_height, pulls }
+import ./band { Site, is_dithered }
 import ./display { Channel, channels, level_bits, one_level }
 import ./dither { lane_thresholds, threshold_at, visible_band }
 import ./geometry { Column, Coordinate, Field, max_column }
 import ./lanes { Floats, Lanes, floats, lane_count, lanes, signed }
 import ./numbers { wrapped }
+import ./pull { height_of, highest, one_height, pulls }
 import ./ramp { Segment }
 import ./span { Plan }
+import ./surroundings { Surroundings }
 
 // What judging needs to know of a gradient, worked out beforehand.
 pub type Judge {
   pace: F32,  // In a sweep, this is at one subpixel from the center.
-  rests: Rests,
+  surroundings: Surroundings,
   pub readonly limits: List<Limits>,  // For each segment.
 }
 
 pub spec fn Judge.suits(self, plan: Plan) -> Bool {
-  @rests.size() == plan.ramp.segments.size and @limits.size == plan.ramp.segments.size
+  @surroundings.size() == plan.ramp.segments.size and @limits.size == plan.ramp.segments.size
 }
 
 // The least paces at which a segment's bands are wide enough to show.
@@ -40,13 +42,13 @@ pub fn Judge.new(plan: Plan) -> Judge {
   pace = F32(F64(one_height) * plan.field.position_width() / narrowest)
 
   segments = plan.ramp.segments
-  rests = Rests(segments)
+  surroundings = Surroundings(segments)
   var limits = List<Limits>(), steepest = F32(0.0)
   limits.reserve(segments.size)
   for i, segment in segments {
     height = highest(segment, plan.layout)
     slope = height / F32(segment.length())
-    wide_from = F32(one_height) / F32(rests.least_width(segments, i))
+    wide_from = F32(one_height) / F32(surroundings.least_width(segments, i))
     limits.push(Limits {
       wide_from,
       smooth_from: if height < F32(one_height) { wide_from } else { slope },
@@ -57,7 +59,7 @@ pub fn Judge.new(plan: Plan) -> Judge {
 
   // No band is steeper than the steepest segment.
   for edit limit in limits { limit.smooth_from = min(limit.smooth_from, steepest) }
-  Judge { pace, rests, limits }
+  Judge { pace, surroundings, limits }
 }
 
 pub spec fn Judge.pace_at(self, field: Field, x: Column, y: Coordinate) -> F32 {
@@ -87,7 +89,7 @@ pub spec fn Judge.dithers(self, plan: Plan, site: Site, c: Channel) -> Bool {
   if is_plain(heights[c], tallest, slow_height, site.pace >= limits.wide_from) {
     is_slow(heights[c], slow_height)
   } else {
-    is_dithered(plan, @rests, site, c)
+    is_dithered(plan, @surroundings, site, c)
   }
 }
 
@@ -107,7 +109,7 @@ pub inline fn Judge.verdict(self, plan: Plan, site: Site, c: Channel) -> Bool {
     if is_plain(height, tallest, slow_height, is_wide) { return is_slow(height, slow_height) }
   }
 
-  is_dithered(plan, @rests, site, c)
+  is_dithered(plan, @surroundings, site, c)
 }
 
 inline fn own_height(segment: Segment, c: Channel, under: u32, coverage: u32) -> F32 {
@@ -220,7 +222,7 @@ pub inline fn Sites.dither(self, judge: Judge, plan: Plan, levels: [Lanes; 3]) -
       }
 
       if (doubts[c] >> k) & 1 == 0 { continue }
-      is_speckled = is_dithered(plan, judge.rests, @at(k), c)
+      is_speckled = is_dithered(plan, judge.surroundings, @at(k), c)
       sums[c][k] = levels[c][k] +% if is_speckled { added[k] } else { u32(one_level / 2) }
     }
   }
@@ -245,7 +247,7 @@ pub spec fn Sites.is_right(
 spec fn Sites.is_in_doubt(self, judge: Judge, plan: Plan, c: Channel, k: Lane16) -> Bool {
   require judge.suits(plan), @index < plan.ramp.segments.size
 
-  judge.dithers(plan, @at(k), c) == is_dithered(plan, judge.rests, @at(k), c)
+  judge.dithers(plan, @at(k), c) == is_dithered(plan, judge.surroundings, @at(k), c)
 }
 
 // Whether a channel's own segment settles its dither, as it would its whole band. If it's constant

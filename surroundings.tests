@@ -11,7 +11,7 @@ fn stairs() -> Ramp {
 }
 
 test "a rest ends where its channel or the opacity changes" {
-  around = Rests(stairs().segments).around
+  around = Surroundings(stairs().segments).around
   expect around.map(all => all[0].rest_before.sure) == [0, 0, 0, 0, 0, 5, 5]
   expect around.map(all => all[0].rest_after.sure) == [3, 3, 3, 3, 6, 6, 6]
   expect around.map(all => all[2].rest_before.sure) == [0, 0, 0, 3, 3, 5, 5]
@@ -36,7 +36,7 @@ test "over any level, a rest ends where a walk along the stops finds the result 
 ) {
   level = sim.one_of([0, 255, Sim.below(256)])
   segments = any_canceling_ramp(level).segments
-  rests = Rests(segments)
+  surroundings = Surroundings(segments)
   for under in [level, max(level - 1, 0), min(level + 1, 255), Sim.below(256)] {
     // Each segment's true results at both ends, less the old level, in 255ths of a level.
     results = segments.map(segment => {
@@ -57,14 +57,15 @@ test "over any level, a rest ends where a walk along the stops finds the result 
         last += 1
       }
 
-      expect rests.around[i][2].rest_before.over(u32(under)) == first
-      expect rests.around[i][2].rest_after.over(u32(under)) == last
+      expect surroundings.around[i][2].rest_before.over(u32(under)) == first
+      expect surroundings.around[i][2].rest_after.over(u32(under)) == last
     }
   }
 }
 
 test "a step's band is at least as wide as it and the rest that follows" {
   segments = stairs().segments
-  rests = Rests(segments)
-  expect List.filled_by(7, i => rests.least_width(segments, i)) == [20, 20, 20, 10, 30, 20, 20]
+  surroundings = Surroundings(segments)
+  expect List.filled_by(7, i => surroundings.least_width(segments, i))
+    == [20, 20, 20, 10, 30, 20, 20]
 }
