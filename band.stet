@@ -5,7 +5,7 @@
 
 import ./display { Channel }
 import ./pull { height_of, one_height, pulls }
-import ./ramp { Segment, far }
+import ./ramp { Segment, is_either_padding }
 import ./span { Plan }
 import ./surroundings { Neighborhood, Surroundings }
 
@@ -179,8 +179,7 @@ inline fn Trace.if_low(self, band: Band) -> Band? {
 inline fn Trace.runs_on(self, index: Size) -> Bool {
   proved require index + 1 < @segments.size
 
-  @segments[index].start != -far
-    and @segments[index + 1].end != far
+  not is_either_padding(@segments[index], @segments[index + 1])
     and height_of(@pulls(index).1, @pulls(index + 1).0, @coverage) == 0.0
 }
 

@@ -164,9 +164,15 @@ pub fn Segment.slope(self, channel: Channel) -> F64 {
   F64((@to[channel] - @from[channel]).abs()) / F64(one_level) / F64(@length())
 }
 
-// Whether a channel goes on into the next segment with no hard edge, and neither is padding.
+// Padding is the flat segment that reaches out from each end of a padded ramp. No band goes on into
+// it, or out of it.
+pub inline fn is_either_padding(segment: Segment, next: Segment) -> Bool {
+  segment.start == -far or next.end == far
+}
+
+// Whether a fill's channel goes on into the next segment with no hard edge, and neither is padding.
 pub fn Segment.runs_into(self, next: Segment, channel: Channel) -> Bool {
-  @to[channel] == next.from[channel] and @start != -far and next.end != far
+  @to[channel] == next.from[channel] and not is_either_padding(self, next)
 }
 
 // Takes remainders without dividing, by Barrett's method.

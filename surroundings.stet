@@ -3,7 +3,7 @@
 
 import ./display { Channel, one_level }
 import ./pull { height_of, pull_of }
-import ./ramp { Ink, Segment, far }
+import ./ramp { Ink, Segment, is_either_padding }
 
 // The segments from `first` to `last`, which have no hard edge between them.
 pub data Chain { first: Size, last: Size }
@@ -47,7 +47,7 @@ pub fn Surroundings.new(segments: [Segment]) -> Surroundings {
   for c in 0..3 {
     for i in 1..segments.size {
       (segment, previous, known) = (segments[i], segments[i - 1], around[i - 1][c])
-      if is_padding(previous) or is_padding(segment) { continue }
+      if is_either_padding(previous, segment) { continue }
       inks = [segment.first(), previous.last(), previous.first()]
       around[i][c].rest_before = known.rest_before.extended(i, inks, c)
       if is_same(inks[0], inks[1], c) { around[i][c].chain.first = known.chain.first }
@@ -55,7 +55,7 @@ pub fn Surroundings.new(segments: [Segment]) -> Surroundings {
 
     for i in reverse 1..segments.size {
       (segment, next, known) = (segments[i - 1], segments[i], around[i][c])
-      if is_padding(segment) or is_padding(next) { continue }
+      if is_either_padding(segment, next) { continue }
       inks = [segment.last(), next.first(), next.last()]
       around[i - 1][c].rest_after = known.rest_after.extended(i - 1, inks, c)
       if is_same(inks[0], inks[1], c) { around[i - 1][c].chain.last = known.chain.last }
@@ -64,8 +64,6 @@ pub fn Surroundings.new(segments: [Segment]) -> Surroundings {
 
   Surroundings { around }
 }
-
-inline fn is_padding(segment: Segment) -> Bool { segment.start == -far or segment.end == far }
 
 inline fn is_same(ink: Ink, other: Ink, c: Channel) -> Bool {
   ink.shade[c] == other.shade[c] and ink.opacity == other.opacity

@@ -1,5 +1,5 @@
 import sim
-import ./ramp { Ramp, Spread, Stop }
+import ./ramp { Ramp, Spread, Stop, far }
 
 // Blue steps after the third stop, and the opacity after the fifth. Stops are 10 positions apart.
 fn stairs() -> Ramp {
