@@ -76,31 +76,49 @@ inline fn Trace.speed(self, index: Size) -> Speed {
 
 // As in a fill, neighbors that together move less than a level are judged together, and a rest goes
 // with the step before it. A fill counts them off from the start of the ramp, which would take too
-// long for each pixel, so here they're gathered from the pixel's own segment outward. Rests are
-// crossed whole, so there's only a search where stops are less than two pixels apart.
+// long for each pixel. So here they're gathered from the pixel's own segment, first ahead and then
+// back, and the result may be only a sample of the band. Rests are crossed whole, so there's only a
+// search where stops are less than two pixels apart.
 inline fn Trace.band_around(self, index: Size) -> Band {
   proved require index < @segments.size
   claim result.last < @segments.size
 
-  var band = @piece(index)
-  if @height(band) >= F32(one_height) { return band }
+  own = @piece(index)
+  if @height(own) >= F32(one_height) { return own }
 
-  band.last = @around(index).rest_after.over(@under)
-  if @height(band) == 0.0 {
-    band.first = @around(index).rest_before.over(@under)
-    band = band.joined(@before(band) else @after(band) else return band)
+  var core = @with_rest_after(own)
+  if @height(core) == 0.0 {
+    core.first = @around(index).rest_before.over(@under)
+    core = core.joined(@before(core) else @after(core) else return core)
   }
 
-  band = @widened(band, is_forward: true)
-  is_sample = band.last - index >= sample_size and band.last < @around(index).chain.last
-  band.last = @around(band.last).rest_after.over(@under)
-  if @is_sure_to_show(band) or is_sample and @height(band) >= F32(one_height / 2) { return band }
-  @widened_back(band)
+  ahead = @widened(core, is_forward: true)
+  band = @with_rest_after(ahead)
+  if @is_sure_to_show(band) or @is_fair_sample(index, ahead) { band } else { @widened_back(band) }
 }
 
-// Where a table goes on to move a whole level, this many segments and half a level tell its speed.
+inline fn Trace.with_rest_after(self, band: Band) -> Band {
+  proved require band.last < @segments.size
+  claim result.last < @segments.size
+
+  Band { ..band, last: @around(band.last).rest_after.over(@under) }
+}
+
+// The fewest segments ahead that can tell a table's speed.
 const sample_size = 7
 
+// Whether what lies ahead of a segment tells its speed, so that there's no need to look back. It
+// has to have enough segments and half a level, and to have stopped at a whole level, and not an
+// edge.
+inline fn Trace.is_fair_sample(self, index: Size, ahead: Band) -> Bool {
+  proved require index < @segments.size
+
+  ahead.last - index >= sample_size
+    and ahead.last < @around(index).chain.last
+    and @height(ahead) >= F32(one_height / 2)
+}
+
+// Adds the neighbors before a band, and settles where its first rest belongs.
 inline fn Trace.widened_back(self, band: Band) -> Band {
   proved require band.last < @segments.size
   claim result.last < @segments.size
