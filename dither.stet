@@ -1,21 +1,12 @@
-// Ordered dither, and where it's needed.
+// The two patterns of ordered dither. band.stet says where they're needed.
 //
 // A threshold is added to a level before its fraction is dropped. It never moves a position, so it
 // can't carry color across an edge, and it's less than one level, so it can't change a whole one.
 
 part proofs/dither
 
-import ./display { Channel, one_level }
-import ./geometry { Field, Reach, unreachable }
+import ./display { one_level }
 import ./lanes { Lanes, lane_count, lanes }
-import ./ramp { Segment }
-
-// Bands that are narrower than this many pixels aren't seen as stripes.
-pub const visible_band = 2.0
-
-// Two shades that are truly the same can be this far apart, since each is rounded twice. Opaque
-// ones that differ are further apart.
-const shade_rounding = 1
 
 // Fills and blends each have their own.
 pub type Pattern = fill | blend
@@ -129,65 +120,4 @@ pub inline fn lane_thresholds(pattern: Pattern, x: Int, y: Int, is_dithered: Boo
 
   place = place_of(pattern, x, y, is_dithered)
   lanes(k => thresholds[place + k])
-}
-
-// For each segment, the slopes that say how wide its channels' bands are. Its own may mislead,
-// since a table of 8-bit colors climbs by short steps and rests between them. So neighbors that
-// together move a channel by less than one level share a slope in it.
-pub fn band_slopes(segments: [Segment]) -> List<[F64; 3]> {
-  claim result.size == segments.size
-  claim never panics
-  claim terminates
-
-  var slopes = List.filled(segments.size, [0.0; 3])
-  for channel in 0..3 {
-    var first: Size = 0
-    while first < segments.size {
-      decreases segments.size - first
-
-      (count, slope) = first_band(segments[first..], channel)
-      for edit shared in slopes[first..first + count] { shared[channel] = slope }
-      first += count
-    }
-  }
-
-  slopes
-}
-
-// How many segments share the first one's slope, and what that is.
-fn first_band(segments: [Segment], channel: Channel) -> (Size, F64) {
-  require segments.size > 0
-  claim 0 < result.0 <= segments.size
-
-  (from, to) = (segments[0].from[channel], segments[0].to[channel])
-  var least = min(from, to), most = max(from, to), count: Size = 1
-  while count < segments.size and segments[count - 1].runs_into(segments[count], channel) {
-    next = segments[count].to[channel]
-    if max(most, next) - min(least, next) >= one_level { break }
-    (least, most, count) = (min(least, next), max(most, next), count + 1)
-  }
-
-  if most - least <= shade_rounding { return (count, 0.0) }
-  (count, F64(most - least) / F64(one_level) / F64(segments[count - 1].end - segments[0].start))
-}
-
-// For each of a segment's channels, given their slopes, the least reach at which it's dithered.
-pub fn dither_reaches(slopes: [F64; 3], field: Field) -> [Reach; 3] {
-  claim field.shape is :sweep(_, _)
-    or every c in 0..3 { result[c] == 0 or result[c] == unreachable }
-
-  var reaches: [Reach; 3] = [0; 3], nearest: Reach? = none
-  for channel in 0..3 {
-    if slopes[channel] == 0.0 { continue }
-    reaches[channel] = field.wider_from(1.0 / slopes[channel], visible_band)
-    nearest = min(nearest else unreachable, reaches[channel])
-  }
-
-  // A constant channel makes no bands, so it's only dithered where there's speckle anyway. But a
-  // flat segment always is, or a step would show where a slow one runs into it.
-  for channel in 0..3 {
-    if slopes[channel] == 0.0 { reaches[channel] = nearest else 0 }
-  }
-
-  reaches
 }

@@ -5,9 +5,9 @@ part proofs/judge
 
 import masks { Lane16 }
 import ./angle { Offset }
-import ./band { Site, is_dithered }
+import ./band { Site, is_dithered, visible_band }
 import ./display { Channel, channels, level_bits, one_level }
-import ./dither { lane_thresholds, threshold_at, visible_band }
+import ./dither { lane_thresholds, threshold_at }
 import ./geometry { Column, Coordinate, Field, max_column }
 import ./lanes { Floats, Lanes, floats, lane_count, lanes, signed }
 import ./numbers { wrapped }

@@ -1,5 +1,5 @@
 import sim
-import ./dither { band_slopes }
+import ./band { band_slopes }
 import ./geometry { Geometry }
 import ./mix { mixed }
 import ./ramp { Ramp, Spread, Stop }

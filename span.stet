@@ -10,9 +10,10 @@
 
 part proofs/span
 
+import ./band { band_slopes, dither_reaches }
 import ./cell { Cell, Parabola, Scale, narrowest, widest }
 import ./display { Channel, Display, Layout, layout_of, level_bits }
-import ./dither { band_slopes, dither_reaches, eight_thresholds, threshold, threshold_at }
+import ./dither { eight_thresholds, threshold, threshold_at }
 import ./geometry { Coordinate, Field, Reach, max_coordinate, unreachable }
 import ./lanes { Packer }
 import ./pixel {
