@@ -85,8 +85,14 @@ pub data Site { index: Size, under: [u32; 3], coverage: u32, pace: F32 }
 
 type Speed = constant | slow | fast
 
-// A constant channel is dithered where one that changes is, or if none does.
-pub fn is_dithered(plan: Plan, surroundings: Surroundings, site: Site, channel: Channel) -> Bool {
+// Whether a blended pixel's channel is dithered, by a search for its band. A constant channel is
+// dithered where one that changes is, or if none does.
+pub fn is_dithered_by_search(
+  plan: Plan,
+  surroundings: Surroundings,
+  site: Site,
+  channel: Channel,
+) -> Bool {
   proved require site.index < plan.ramp.segments.size,
     surroundings.size() == plan.ramp.segments.size
   claim never panics

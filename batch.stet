@@ -151,7 +151,7 @@ simd fn Batch.blend_smooth(
           == blended_at(judge, plan, @x + at + k, @y, @pixels[at + k], @coverages[at + k])
     } by {
       prove (@x + at + k) & 7 == (@x + first + k) & 7
-      judge.dithers_smooth(plan, @site(plan.layout, stretch.index, at + k))
+      judge.smooth_is_dithered(plan, @site(plan.layout, stretch.index, at + k))
       if is_covered {
         @gives_pixel(judge, plan, stretch, at + k, [sums[0][k], sums[1][k], sums[2][k]])
       }
@@ -240,7 +240,7 @@ inline fn Batch.blend_alone(
     level = mixed(segment, c, fraction, site.coverage, site.under[c])
     (dithered, nearest) = (level +% added, level +% u32(one_level / 2))
     matters = dithered >> level_bits != nearest >> level_bits
-    sums[c] = if matters and judge.verdict(plan, site, c) { dithered } else { nearest }
+    sums[c] = if matters and judge.dithers_alone(plan, site, c) { dithered } else { nearest }
     prove @is_sum(judge, plan, stretch, k, c, sums[c]) by {
       prove identical(site, @site(plan.layout, stretch.index, k))
     }

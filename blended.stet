@@ -44,7 +44,7 @@ pub spec fn blended_level(
   coverage: u32,
 ) -> u32 {
   opaque
-  is_dithered = judge.dithers(plan, site_at(judge, plan, x, y, pixel, coverage), c)
+  is_dithered = judge.should_dither(plan, site_at(judge, plan, x, y, pixel, coverage), c)
   (mixed_at(plan, x, y, c, pixel, coverage) +% threshold_at(:blend, x, y, is_dithered))
     >> level_bits
 }

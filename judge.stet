@@ -1,11 +1,11 @@
-// Dithers a blend, 16 pixels at a time. Most are settled by their own segment, and band.stet is
-// asked about the rest.
+// Dithers a blend, one pixel at a time or 16. Most are settled by their own segment, and band.stet
+// searches for the bands of the rest.
 
 part proofs/judge
 
 import masks { Lane16 }
 import ./angle { Offset }
-import ./band { Site, is_dithered, visible_band }
+import ./band { Site, is_dithered_by_search, visible_band }
 import ./display { Channel, channels, level_bits, one_level }
 import ./dither { lane_thresholds, threshold_at }
 import ./geometry { Column, Coordinate, Field, max_column }
@@ -72,8 +72,9 @@ inline fn distance(across: u32, down: Offset) -> F32 {
   (F32(signed(across)) * F32(signed(across)) + F32(down) * F32(down)).sqrt()
 }
 
-// Whether a channel of a pixel is dithered.
-pub spec fn Judge.dithers(self, plan: Plan, site: Site, c: Channel) -> Bool {
+// Whether a channel of a pixel is dithered. `dithers_alone` is proved to follow this for one pixel,
+// and `Sites.dither` for 16.
+pub spec fn Judge.should_dither(self, plan: Plan, site: Site, c: Channel) -> Bool {
   opaque
   if not @suits(plan) or site.index >= plan.ramp.segments.size { return false }
   (segment, limits) = (plan.ramp.segments[site.index], @limits[site.index])
@@ -86,35 +87,50 @@ pub spec fn Judge.dithers(self, plan: Plan, site: Site, c: Channel) -> Bool {
   ]
   (tallest, slow_height) =
     (max(heights[0], max(heights[1], heights[2])), F32(segment.length()) * site.pace)
-  if is_plain(heights[c], tallest, slow_height, site.pace >= limits.wide_from) {
-    is_slow(heights[c], slow_height)
+  if needs_search(heights[c], tallest, slow_height, site.pace >= limits.wide_from) {
+    is_dithered_by_search(plan, @surroundings, site, c)
   } else {
-    is_dithered(plan, @surroundings, site, c)
+    is_slow(heights[c], slow_height)
   }
-}
-
-// `dithers`, for code that runs, at a pixel that isn't sure to be.
-pub inline fn Judge.verdict(self, plan: Plan, site: Site, c: Channel) -> Bool {
-  proved require @suits(plan), site.index < plan.ramp.segments.size
-  proved require not (site.pace >= @limits[site.index].smooth_from)
-  claim result == @dithers(plan, site, c)
-
-  (segment, is_wide) = (plan.ramp.segments[site.index], site.pace >= @limits[site.index].wide_from)
-  height = own_height(segment, c, site.under[c], site.coverage)
-  slow_height = F32(segment.length()) * site.pace
-  if height >= F32(one_height) { return height <= slow_height }
-  if is_wide {
-    heights = channels(b => own_height(segment, b, site.under[b], site.coverage))
-    tallest = max(heights[0], max(heights[1], heights[2]))
-    if is_plain(height, tallest, slow_height, is_wide) { return is_slow(height, slow_height) }
-  }
-
-  is_dithered(plan, @surroundings, site, c)
 }
 
 inline fn own_height(segment: Segment, c: Channel, under: u32, coverage: u32) -> F32 {
   (from, to) = pulls(segment, c, under)
   height_of(from, to, coverage)
+}
+
+// Whether a channel's own segment leaves its dither in doubt. It doesn't if the channel moves a
+// whole level there, or if any band there is wide. But a constant channel goes with the others, so
+// it's still in doubt if the tallest of them is fast. Any more `and` or `or` would slow the lanes
+// down.
+inline fn needs_search(height: F32, tallest: F32, slow_height: F32, is_wide: Bool) -> Bool {
+  height < F32(one_height) and not (is_wide & ((height > 0.0) | is_slow(tallest, slow_height)))
+}
+
+// What the segment says, where it needs no search.
+inline fn is_slow(height: F32, slow_height: F32) -> Bool {
+  (height < F32(one_height)) | (height <= slow_height)
+}
+
+// Whether a channel is dithered, at a lone pixel that isn't sure to be.
+pub inline fn Judge.dithers_alone(self, plan: Plan, site: Site, c: Channel) -> Bool {
+  proved require @suits(plan), site.index < plan.ramp.segments.size
+  proved require not (site.pace >= @limits[site.index].smooth_from)
+  claim result == @should_dither(plan, site, c)
+
+  (segment, is_wide) = (plan.ramp.segments[site.index], site.pace >= @limits[site.index].wide_from)
+  height = own_height(segment, c, site.under[c], site.coverage)
+  slow_height = F32(segment.length()) * site.pace
+  if needs_search(height, tallest_height(segment, site), slow_height, is_wide) {
+    is_dithered_by_search(plan, @surroundings, site, c)
+  } else {
+    is_slow(height, slow_height)
+  }
+}
+
+inline fn tallest_height(segment: Segment, site: Site) -> F32 {
+  heights = channels(c => own_height(segment, c, site.under[c], site.coverage))
+  max(heights[0], max(heights[1], heights[2]))
 }
 
 // The paces of 16 pixels, from column x onward.
@@ -190,7 +206,7 @@ pub inline fn Sites.dither(self, judge: Judge, plan: Plan, levels: [Lanes; 3]) -
     // Most pixels get the same level either way, and needn't be asked about.
     doubts[c] = masks.bitmask_x16(k => {
       matters = dithered[k] >> level_bits != nearest[k] >> level_bits
-      matters & (not is_plain(heights[c][k], tallest[k], slow_heights[k], @paces[k] >= wide_from))
+      matters & needs_search(heights[c][k], tallest[k], slow_heights[k], @paces[k] >= wide_from)
     })
 
     prove every k in 0..@count {
@@ -200,7 +216,7 @@ pub inline fn Sites.dither(self, judge: Judge, plan: Plan, levels: [Lanes; 3]) -
         @is_in_doubt(judge, plan, c, k)
       }
     } by {
-      unfold judge.dithers(plan, @at(k), c)
+      unfold judge.should_dither(plan, @at(k), c)
     }
   }
 
@@ -222,7 +238,7 @@ pub inline fn Sites.dither(self, judge: Judge, plan: Plan, levels: [Lanes; 3]) -
       }
 
       if (doubts[c] >> k) & 1 == 0 { continue }
-      is_speckled = is_dithered(plan, judge.surroundings, @at(k), c)
+      is_speckled = is_dithered_by_search(plan, judge.surroundings, @at(k), c)
       sums[c][k] = levels[c][k] +% if is_speckled { added[k] } else { u32(one_level / 2) }
     }
   }
@@ -241,22 +257,12 @@ pub spec fn Sites.is_right(
   sum: u32,
 ) -> Bool {
   sum >> level_bits
-    == (level +% threshold_at(:blend, @x + k, @y, judge.dithers(plan, @at(k), c))) >> level_bits
+    == (level +% threshold_at(:blend, @x + k, @y, judge.should_dither(plan, @at(k), c)))
+      >> level_bits
 }
 
 spec fn Sites.is_in_doubt(self, judge: Judge, plan: Plan, c: Channel, k: Lane16) -> Bool {
   require judge.suits(plan), @index < plan.ramp.segments.size
 
-  judge.dithers(plan, @at(k), c) == is_dithered(plan, judge.surroundings, @at(k), c)
-}
-
-// Whether a channel's own segment settles its dither, as it would its whole band. If it's constant
-// there, it does so unless another channel is fast.
-inline fn is_plain(height: F32, tallest: F32, slow_height: F32, is_wide: Bool) -> Bool {
-  (height >= F32(one_height)) | (is_wide & ((height > 0.0) | is_slow(tallest, slow_height)))
-}
-
-// What it then says.
-inline fn is_slow(height: F32, slow_height: F32) -> Bool {
-  (height < F32(one_height)) | (height <= slow_height)
+  judge.should_dither(plan, @at(k), c) == is_dithered_by_search(plan, judge.surroundings, @at(k), c)
 }

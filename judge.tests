@@ -24,7 +24,7 @@ fn Judge.searched_pixel(self, plan: Plan, x: Int, y: Int, backdrop: Backdrop) ->
   fraction = segment.lane_fraction(plan.ramp.place(plan.field.position(x, y)).1)
   levels = channels(c => {
     level = mixed(segment, c, fraction, site.coverage, site.under[c])
-    is_speckled = is_dithered(plan, @surroundings, site, c)
+    is_speckled = is_dithered_by_search(plan, @surroundings, site, c)
     (level + if is_speckled { lane_thresholds(:blend, x, y, true)[0] } else { u32(one_level / 2) })
       >> level_bits
   })
@@ -97,7 +97,7 @@ test "over black, a table whose stops are two pixels apart is judged just as its
     site = judge.site(plan, x, 0, Backdrop { pixel: 0 })
     for c, reach in plan.styles[site.index].dither_from {
       if may_differ(plan, site.index, c) { continue }
-      expect is_dithered(plan, judge.surroundings, site, c) == (reach == 0)
+      expect is_dithered_by_search(plan, judge.surroundings, site, c) == (reach == 0)
     }
   }
 }
@@ -130,7 +130,7 @@ test "a band that's all but two pixels wide only sways its own channel, and a co
   site = judge.site(plan, 100, 0, Backdrop { pixel: 0 })
   for c, reach in plan.styles[site.index].dither_from {
     expect (reach == 0) == in_fill[c]
-    expect (is_dithered(plan, judge.surroundings, site, c) != in_fill[c]) == swayed[c]
+    expect (is_dithered_by_search(plan, judge.surroundings, site, c) != in_fill[c]) == swayed[c]
     expect may_differ(plan, site.index, c) == swayed[c]
   }
 }
@@ -168,6 +168,8 @@ test "a slow table is dithered throughout, however its stops crowd or its values
   for x in 8..88 {
     pixel = u32(Sim.below(1 << plan.layout.bits))
     site = judge.site(plan, x, 0, Backdrop { pixel, coverage: sim.one_of([u8(200), 128, 40]) })
-    for c in 0..3 { expect is_dithered(plan, judge.surroundings, site, c) }
+    for c in 0..3 {
+      expect is_dithered_by_search(plan, judge.surroundings, site, c)
+    }
   }
 }

@@ -88,7 +88,7 @@ spec fn Batch.is_sum(
   require @starts_piece(plan, stretch, k)
 
   level = @level(plan.layout, plan.ramp.segments[stretch.index], stretch.start, c, k)
-  is_dithered = judge.dithers(plan, @site(plan.layout, stretch.index, k), c)
+  is_dithered = judge.should_dither(plan, @site(plan.layout, stretch.index, k), c)
   sum >> level_bits == (level +% threshold_at(:blend, @x + k, @y, is_dithered)) >> level_bits
 }
 

@@ -29,8 +29,12 @@ pub proof fn level_is_true(
   result_fits(plan.layout, segment.first(), c, coverage, under)
   result_fits(plan.layout, segment.last(), c, coverage, under)
   truth = line(from, to, offset, segment.length())
-  added =
-    threshold_at(:blend, x, y, judge.dithers(plan, site_at(judge, plan, x, y, pixel, coverage), c))
+  added = threshold_at(
+    :blend,
+    x,
+    y,
+    judge.should_dither(plan, site_at(judge, plan, x, y, pixel, coverage), c),
+  )
   rounds_closely(
     mixed_at(plan, x, y, c, pixel, coverage),
     added,

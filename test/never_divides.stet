@@ -75,7 +75,7 @@ const painters: List<Text> = [
   "batch.Batch.measure",
   "batch.Batch.blend_smooth",
   "batch.Batch.blend_judged",
-  "band.is_dithered",
+  "band.is_dithered_by_search",
   "packed.read_by",
   "packed.write_by",
 ]
