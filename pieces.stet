@@ -1,0 +1,111 @@
+// The calls that paint a run in pieces, through a buffer on the stack.
+
+part of gradient
+
+// An opaque gradient is filled this many pixels at a time, and then copied over the run.
+const piece_size = 256
+
+// A fill's parabolas stray a little from the levels that a blend measures. So where nothing of the
+// old pixel is left, an opaque gradient takes the fill's own.
+inline fn Painter.blend_by<P: span.Pixel>(
+  self,
+  x: Coordinate,
+  y: Coordinate,
+  coverage: Coverage,
+  edit run: [P],
+) {
+  proved require @pixel_bits() <= P.bits,
+    x + run.size <= max_coordinate + 1,
+    coverage.suits(run.size)
+  claim if has_exact_ratios(@plan) {
+    every k in 0..run.size {
+      identical(run[k], @over(x + k, y, (old run)[k], coverage.at(k)))
+    }
+  }
+
+  claim never panics
+  claim terminates
+
+  if not (@is_opaque and coverage is :even(255)) {
+    blend.paint(@judge, @plan, x, y, coverage, edit run)
+  }
+
+  if not @is_opaque or coverage is :even(0..=254) { return }
+  spec mixed = run
+  var filled = [u32(0); piece_size], done: Size = 0
+  while done < run.size {
+    invariant done <= run.size, blend.is_unchanged(mixed, run, done)
+    invariant if has_exact_ratios(@plan) {
+      every k in 0..done {
+        identical(run[k], @over(x + k, y, (old run)[k], coverage.at(k)))
+      }
+    }
+
+    decreases run.size - done
+
+    end = min(done + piece_size, run.size)
+    @fill(x + done, y, edit filled[..end - done])
+    blend.cover(@plan.layout, filled[..end - done], coverage.part(done, end), edit run[done..end])
+    prove every k in done..end {
+      not has_exact_ratios(@plan)
+        or identical(run[k], @over(x + k, y, (old run)[k], coverage.at(k)))
+    } by {
+      before = (old run)[k].to_bits()
+      blend_shows_levels(@judge, @plan, x + k, y, before, coverage.at(k))
+      @plan.layout.stays_narrow(
+        before,
+        blended_at(@judge, @plan, x + k, y, before, coverage.at(k)),
+        P.bits,
+      )
+      if has_exact_ratios(@plan) {
+        prove filled[k - done] == pixel_at(@plan, x + k, y)
+        prove @plan.layout.spare_bits(mixed[k].to_bits()) == @plan.layout.spare_bits(before)
+        prove identical(
+          run[k],
+          blend.covered(@plan.layout, filled[k - done], coverage.at(k), mixed[k]),
+        )
+      }
+    }
+
+    done = end
+  }
+}
+
+// A packed run is painted this many pixels at a time, with a byte for each.
+const packed_piece_size = 1024
+
+fn Painter.blend_packed_by(
+  self,
+  x: Coordinate,
+  y: Coordinate,
+  count: Size,
+  coverage: Coverage,
+  order: PixelOrder,
+  edit bytes: [u8],
+) {
+  proved require is_packable(@pixel_bits()), x + count <= max_coordinate + 1, coverage.suits(count)
+  proved require @packing(order).fits(@packing(order).slot_of(x), count, bytes.size)
+  claim @is_packed_blend(x, y, count, coverage, order, old bytes, bytes)
+  claim never panics
+  claim terminates
+
+  packing = @packing(order)
+  var pixels = [u8(0); packed_piece_size], done: Size = 0
+  while done < count {
+    invariant done <= count, @is_packed_blend(x, y, done, coverage, order, old bytes, bytes)
+    decreases count - done
+
+    end = min(done + packed_piece_size, count)
+    edit piece = pixels[..end - done]
+    packing.read(bytes, packing.slot_of(x) + done, edit piece)
+    @blend_by(x + done, y, coverage.part(done, end), edit piece)
+    packing.write(piece, packing.slot_of(x) + done, edit bytes)
+    done = end
+  }
+}
+
+inline fn Painter.packing(self, order: PixelOrder) -> Packing {
+  require is_packable(@pixel_bits())
+
+  Packing { bits: @pixel_bits(), order }
+}

@@ -1,0 +1,65 @@
+part of gradient
+
+// What the claims say of a painter.
+internal spec fn Painter.prepared(self) -> span.Plan { @plan }
+internal spec fn Painter.field(self) -> geometry.Field { @plan.field }
+internal spec fn Painter.has_exact_ratios(self) -> Bool { has_exact_ratios(@plan) }
+internal spec fn Painter.judging(self) -> Judge { @judge }
+internal spec fn Painter.has_opaque_stops(self) -> Bool { @is_opaque }
+
+// What a blend makes of a pixel.
+internal spec fn Painter.over<P: span.Pixel>(
+  self,
+  x: Int,
+  y: Coordinate,
+  pixel: P,
+  coverage: u8,
+) -> P {
+  P.from_bits(
+    if @is_opaque and coverage == 255 {
+      @plan.layout.spare_bits(pixel.to_bits()) | pixel_at(@plan, x, y)
+    } else {
+      blended_at(@judge, @plan, x, y, pixel.to_bits(), coverage)
+    }
+  )
+}
+
+// Whether a packed run's first pixels are filled, and nothing else has changed.
+internal spec fn Painter.is_packed_fill(
+  self,
+  x: Coordinate,
+  y: Coordinate,
+  count: Size,
+  order: PixelOrder,
+  before: [u8],
+  bytes: [u8],
+) -> Bool {
+  require is_packable(@pixel_bits())
+
+  (packing, first) = (@packing(order), @packing(order).slot_of(x))
+  packing.keeps_rest(before, bytes, first, first + count)
+    and (not has_exact_ratios(@plan) or every k in 0..count {
+      packing.pixel(bytes, first + k) == packing.narrowed(u8.wrap(pixel_at(@plan, x + k, y)))
+    })
+}
+
+// The same for a blend.
+internal spec fn Painter.is_packed_blend(
+  self,
+  x: Coordinate,
+  y: Coordinate,
+  count: Size,
+  coverage: Coverage,
+  order: PixelOrder,
+  before: [u8],
+  bytes: [u8],
+) -> Bool {
+  require is_packable(@pixel_bits()), if coverage is :masked(mask) { count <= mask.size }
+
+  (packing, first) = (@packing(order), @packing(order).slot_of(x))
+  packing.keeps_rest(before, bytes, first, first + count)
+    and (not has_exact_ratios(@plan) or every k in 0..count {
+      packing.pixel(bytes, first + k)
+        == packing.narrowed(@over(x + k, y, packing.pixel(before, first + k), coverage.at(k)))
+    })
+}
