@@ -2,9 +2,6 @@
 
 part of gradient
 
-// An opaque gradient is filled this many pixels at a time, and then copied over the run.
-const piece_size = 256
-
 // A fill's parabolas stray a little from the levels that a blend measures. So where nothing of the
 // old pixel is left, an opaque gradient takes the fill's own.
 inline fn Painter.blend_by<P: span.Pixel>(
@@ -26,47 +23,43 @@ inline fn Painter.blend_by<P: span.Pixel>(
   claim never panics
   claim terminates
 
-  if not (@is_opaque and coverage is :even(255)) {
-    blend.paint(@judge, @plan, x, y, coverage, edit run)
+  match coverage {
+    :even(255) if @is_opaque => @fill_covered(x, y, coverage, edit run)
+    :masked(_) if @is_opaque => {
+      blend.paint(@judge, @plan, x, y, coverage, edit run)
+      spec mixed = run
+      @fill_covered(x, y, coverage, edit run)
+      proof if has_exact_ratios(@plan) { @covering_ends_blend(x, y, coverage, old run, mixed, run) }
+    }
+    else => blend.paint(@judge, @plan, x, y, coverage, edit run)
   }
+}
 
-  if not @is_opaque or coverage is :even(0..=254) { return }
-  spec mixed = run
+// An opaque gradient is filled this many pixels at a time, and then copied over the run.
+const piece_size = 256
+
+// Gives the fill's levels to each pixel that's fully covered, and leaves the others alone.
+inline fn Painter.fill_covered<P: span.Pixel>(
+  self,
+  x: Coordinate,
+  y: Coordinate,
+  coverage: Coverage,
+  edit run: [P],
+) {
+  proved require x + run.size <= max_coordinate + 1, coverage.suits(run.size)
+  claim if has_exact_ratios(@plan) { @has_covered(x, y, coverage, old run, run, run.size) }
+  claim never panics
+  claim terminates
+
   var filled = [u32(0); piece_size], done: Size = 0
   while done < run.size {
-    invariant done <= run.size, blend.is_unchanged(mixed, run, done)
-    invariant if has_exact_ratios(@plan) {
-      every k in 0..done {
-        identical(run[k], @over(x + k, y, (old run)[k], coverage.at(k)))
-      }
-    }
-
+    invariant done <= run.size, blend.is_unchanged(old run, run, done)
+    invariant if has_exact_ratios(@plan) { @has_covered(x, y, coverage, old run, run, done) }
     decreases run.size - done
 
     end = min(done + piece_size, run.size)
     @fill(x + done, y, edit filled[..end - done])
     blend.cover(@plan.layout, filled[..end - done], coverage.part(done, end), edit run[done..end])
-    prove every k in done..end {
-      not has_exact_ratios(@plan)
-        or identical(run[k], @over(x + k, y, (old run)[k], coverage.at(k)))
-    } by {
-      before = (old run)[k].to_bits()
-      blend_shows_levels(@judge, @plan, x + k, y, before, coverage.at(k))
-      @plan.layout.stays_narrow(
-        before,
-        blended_at(@judge, @plan, x + k, y, before, coverage.at(k)),
-        P.bits,
-      )
-      if has_exact_ratios(@plan) {
-        prove filled[k - done] == pixel_at(@plan, x + k, y)
-        prove @plan.layout.spare_bits(mixed[k].to_bits()) == @plan.layout.spare_bits(before)
-        prove identical(
-          run[k],
-          blend.covered(@plan.layout, filled[k - done], coverage.at(k), mixed[k]),
-        )
-      }
-    }
-
     done = end
   }
 }

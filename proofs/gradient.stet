@@ -24,6 +24,56 @@ internal spec fn Painter.over<P: span.Pixel>(
   )
 }
 
+// Whether a run's first pixels have the fill's levels where they're fully covered, and are
+// otherwise as they were.
+spec fn Painter.has_covered<P: span.Pixel>(
+  self,
+  x: Int,
+  y: Coordinate,
+  coverage: Coverage,
+  before: [P],
+  run: [P],
+  count: Int,
+) -> Bool {
+  require before.size == run.size, coverage.suits(run.size), count <= run.size
+
+  every k in 0..count {
+    identical(
+      run[k],
+      blend.covered(@plan.layout, pixel_at(@plan, x + k, y), coverage.at(k), before[k]),
+    )
+  }
+}
+
+// Mixing keeps a pixel's spare bits, so it makes no difference to one that's then covered.
+proof fn Painter.covering_ends_blend<P: span.Pixel>(
+  self,
+  x: Coordinate,
+  y: Coordinate,
+  coverage: Coverage,
+  before: [P],
+  mixed: [P],
+  run: [P],
+) {
+  require @is_opaque, @pixel_bits() <= P.bits, x + run.size <= max_coordinate + 1
+  require before.size == run.size, mixed.size == run.size, coverage.suits(run.size)
+  require blend.is_blended(@judge, @plan, x, y, coverage, before, mixed, run.size)
+  require @has_covered(x, y, coverage, mixed, run, run.size)
+
+  claim every k in 0..run.size {
+    identical(run[k], @over(x + k, y, before[k], coverage.at(k)))
+  } by {
+    bits = before[k].to_bits()
+    blend_shows_levels(@judge, @plan, x + k, y, bits, coverage.at(k))
+    @plan.layout.stays_narrow(
+      bits,
+      blended_at(@judge, @plan, x + k, y, bits, coverage.at(k)),
+      P.bits,
+    )
+    prove @plan.layout.spare_bits(mixed[k].to_bits()) == @plan.layout.spare_bits(bits)
+  }
+}
+
 // Whether a packed run's first pixels are filled, and nothing else has changed.
 internal spec fn Painter.is_packed_fill(
   self,
