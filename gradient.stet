@@ -140,24 +140,13 @@ pub fn Painter.fill_packed(
 ) {
   require is_packable(@pixel_bits())
   require x + count <= max_coordinate + 1
-  require @packing(order).fits(@packing(order).slot_of(x), count, bytes.size)
+  require @has_room(x, count, bytes)
   claim @is_packed_fill(x, y, count, order, old bytes, bytes)
   claim never panics
   claim terminates
   claim never allocates
 
-  packing = @packing(order)
-  var pixels = [u8(0); packed_piece_size], done: Size = 0
-  while done < count {
-    invariant done <= count, @is_packed_fill(x, y, done, order, old bytes, bytes)
-    decreases count - done
-
-    end = min(done + packed_piece_size, count)
-    edit piece = pixels[..end - done]
-    @fill(x + done, y, edit piece)
-    packing.write(piece, packing.slot_of(x) + done, edit bytes)
-    done = end
-  }
+  @paint_packed(x, y, count, :fill, order, edit bytes)
 }
 
 // Blends the gradient over packed pixels, which are as for `fill_packed`.
@@ -172,13 +161,13 @@ pub fn Painter.blend_packed(
 ) {
   require is_packable(@pixel_bits())
   require x + count <= max_coordinate + 1
-  require @packing(order).fits(@packing(order).slot_of(x), count, bytes.size)
+  require @has_room(x, count, bytes)
   claim @is_packed_blend(x, y, count, :even(coverage), order, old bytes, bytes)
   claim never panics
   claim terminates
   claim never allocates
 
-  @blend_packed_by(x, y, count, :even(coverage), order, edit bytes)
+  @paint_packed(x, y, count, :blend(:even(coverage)), order, edit bytes)
 }
 
 // The same, with a coverage for each pixel.
@@ -193,12 +182,12 @@ pub fn Painter.blend_packed_masked(
 ) {
   require is_packable(@pixel_bits())
   require x + count <= max_coordinate + 1
-  require @packing(order).fits(@packing(order).slot_of(x), count, bytes.size)
+  require @has_room(x, count, bytes)
   require mask.size == count
   claim @is_packed_blend(x, y, count, :masked(mask), order, old bytes, bytes)
   claim never panics
   claim terminates
   claim never allocates
 
-  @blend_packed_by(x, y, count, :masked(mask), order, edit bytes)
+  @paint_packed(x, y, count, :blend(:masked(mask)), order, edit bytes)
 }

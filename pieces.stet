@@ -67,34 +67,52 @@ inline fn Painter.fill_covered<P: span.Pixel>(
 // A packed run is painted this many pixels at a time, with a byte for each.
 const packed_piece_size = 1024
 
-fn Painter.blend_packed_by(
+// What's done to a packed run's pixels.
+type Operation = fill | blend(Coverage)
+
+inline fn Painter.paint_packed(
   self,
   x: Coordinate,
   y: Coordinate,
   count: Size,
-  coverage: Coverage,
+  operation: Operation,
   order: PixelOrder,
   edit bytes: [u8],
 ) {
-  proved require is_packable(@pixel_bits()), x + count <= max_coordinate + 1, coverage.suits(count)
-  proved require @packing(order).fits(@packing(order).slot_of(x), count, bytes.size)
-  claim @is_packed_blend(x, y, count, coverage, order, old bytes, bytes)
+  proved require is_packable(@pixel_bits()), x + count <= max_coordinate + 1
+  proved require @has_room(x, count, bytes),
+    if operation is :blend(coverage) { coverage.suits(count) }
+  claim @is_packed_paint(x, y, count, operation, order, old bytes, bytes)
   claim never panics
   claim terminates
 
   packing = @packing(order)
   var pixels = [u8(0); packed_piece_size], done: Size = 0
   while done < count {
-    invariant done <= count, @is_packed_blend(x, y, done, coverage, order, old bytes, bytes)
+    invariant done <= count, @is_packed_paint(x, y, done, operation, order, old bytes, bytes)
     decreases count - done
 
-    end = min(done + packed_piece_size, count)
+    (first, end) = (packing.slot_of(x) + done, min(done + packed_piece_size, count))
     edit piece = pixels[..end - done]
-    packing.read(bytes, packing.slot_of(x) + done, edit piece)
-    @blend_by(x + done, y, coverage.part(done, end), edit piece)
-    packing.write(piece, packing.slot_of(x) + done, edit bytes)
+    match operation {
+      :fill => @fill(x + done, y, edit piece)
+      :blend(coverage) => {
+        packing.read(bytes, first, edit piece)
+        @blend_by(x + done, y, coverage.part(done, end), edit piece)
+      }
+    }
+
+    packing.write(piece, first, edit bytes)
     done = end
   }
+}
+
+// Whether the bytes reach a packed run's last pixel, which is the same in either order.
+inline fn Painter.has_room(self, x: Coordinate, count: Size, bytes: [u8]) -> Bool {
+  require is_packable(@pixel_bits())
+
+  packing = @packing(:highest_first)
+  packing.fits(packing.slot_of(x), count, bytes.size)
 }
 
 inline fn Painter.packing(self, order: PixelOrder) -> Packing {

@@ -113,3 +113,22 @@ internal spec fn Painter.is_packed_blend(
         == packing.narrowed(@over(x + k, y, packing.pixel(before, first + k), coverage.at(k)))
     })
 }
+
+// One or the other.
+spec fn Painter.is_packed_paint(
+  self,
+  x: Coordinate,
+  y: Coordinate,
+  count: Size,
+  operation: Operation,
+  order: PixelOrder,
+  before: [u8],
+  bytes: [u8],
+) -> Bool {
+  require is_packable(@pixel_bits()), if operation is :blend(:masked(mask)) { count <= mask.size }
+
+  match operation {
+    :fill => @is_packed_fill(x, y, count, order, before, bytes)
+    :blend(coverage) => @is_packed_blend(x, y, count, coverage, order, before, bytes)
+  }
+}
