@@ -6,7 +6,7 @@ part proofs/batch
 
 import masks
 import ./band { Site }
-import ./blended { blended_at, blended_level, packs_as_blend, site_at }
+import ./blended { blended_at, packs_as_blend }
 import ./display { Channel, Layout, channels, level_bits, one_level }
 import ./dither { lane_thresholds, threshold, threshold_at }
 import ./gauge { has_exact_ratios, position_is_exact, positions_of, range }

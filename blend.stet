@@ -6,7 +6,7 @@ import ./display { Layout }
 import ./gauge { has_exact_ratios }
 import ./geometry { Coordinate, max_coordinate }
 import ./judge { Judge }
-import ./lanes { prefetch, prefetch_lines_ahead }
+import ./lanes { prefetch, prefetch_ahead }
 import ./span { Pixel, Plan }
 
 // How much of each pixel of a run is covered, from 0 to 255.
@@ -85,7 +85,7 @@ pub simd fn paint<P: Pixel>(
     decreases run.size - done
 
     count = min(run.size - done, batch_size)
-    prefetch_lines_ahead(run, done, batch_size)
+    prefetch_ahead(run, done, batch_size)
     edit piece = run[done..done + count]
     batch.x = x + done
     batch.count = count

@@ -9,7 +9,7 @@ import ./dither { threshold_at }
 import ./geometry { Coordinate, max_coordinate }
 import ./judge { Judge }
 import ./lanes { packs_as_layout }
-import ./mix { fine, line, line_is_between, mix_error, mixed, mixed_is_close, result_of }
+import ./mix { fine, line, mix_error, mixed, mixed_is_close, result_of }
 import ./numbers { size_of }
 import ./pixel { index_at, offset_at, segment_at }
 import ./ramp { Ink }

@@ -10,7 +10,7 @@ import ./angle { Offset }
 import ./cell { Parabola, Scale, narrowest, widest }
 import ./display { Channel, channels, one_level }
 import ./dither { lane_thresholds, threshold, threshold_at }
-import ./gauge { Gauge, Sample, is_in_range, has_exact_ratios }
+import ./gauge { Gauge, Sample, has_exact_ratios, is_in_range }
 import ./geometry { Column, Coordinate, max_coordinate, subpixels }
 import ./lanes { Lanes, Packer, lane_count, lanes, pick, store }
 import ./numbers { size_of, wrapped }

@@ -8,11 +8,11 @@ import ./cell { Cell, Parabola, Scale, narrowest, widest }
 import ./display { channels }
 import ./dither { lane_thresholds, threshold_at }
 import ./gauge {
-  Gauge, Sample, has_short_sides, is_in_range, has_exact_ratios, range, rank_at, rank_of,
+  Gauge, Sample, has_exact_ratios, has_short_sides, is_in_range, range, rank_at, rank_of,
 }
 import ./geometry { Coordinate, Reach, max_coordinate, subpixels }
 import ./lanes {
-  Lanes, Packer, added_lanes, lane_count, lanes, pick, prefetch, prefetch_lines_ahead, store,
+  Lanes, Packer, added_lanes, lane_count, lanes, pick, prefetch, prefetch_ahead, store,
 }
 import ./numbers { size_of, wrapped }
 import ./pixel {
@@ -302,7 +302,7 @@ simd fn paint_widest_cells<P: Pixel>(
     invariant done < run.size, done == max(left + cell * block_width - x, 0)
 
     (at, end) = (x + done, min(run.size, left + (cell + 1) * block_width - x))
-    prefetch_lines_ahead(run, done, block_width)
+    prefetch_ahead(run, done, block_width)
     if marks[cell] == 0 {
       prove every column in at..x + end { none_wider(plan, column, widest, y) }
 

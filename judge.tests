@@ -2,7 +2,7 @@ import sim
 import ./band { band_slopes }
 import ./geometry { Geometry }
 import ./mix { mixed }
-import ./ramp { Ramp, Spread, Stop }
+import ./ramp { Spread, Stop }
 import ./tests/model {
   Backdrop, Scene, any_display, any_scene, any_strength, point, table_of, translucent,
 }

@@ -126,12 +126,9 @@ pub inline fn prefetch<P: Pixel>(run: [P]) {
   }
 }
 
-// A long run keeps asking as it goes. Past its end is most likely the next row.
-pub inline fn prefetch_ahead<P: Pixel>(run: [P], done: Size) {
-  if run.size > lookahead { run.prefetch(done + lookahead) }
-}
-
-// The same for each cache line of the next `count` pixels.
-pub inline fn prefetch_lines_ahead<P: Pixel>(run: [P], done: Size, count: u8) {
-  for i in 0..count by pixels_per_line<P>() { prefetch_ahead(run, done + i) }
+// A long run keeps asking as it goes, for the lines of `count` more pixels. Past its end is most
+// likely the next row.
+pub inline fn prefetch_ahead<P: Pixel>(run: [P], done: Size, count: u8 = 1) {
+  if run.size <= lookahead { return }
+  for i in 0..count by pixels_per_line<P>() { run.prefetch(done + lookahead + i) }
 }

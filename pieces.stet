@@ -1,4 +1,5 @@
-// The calls that paint a run in pieces, through a buffer on the stack.
+// What lies behind the public blends and packed calls, which paint some runs in pieces, through a
+// buffer on the stack.
 
 part of gradient
 

@@ -11,7 +11,7 @@ import masks { Lane16 }
 import ./angle { Offset }
 import ./cell { Parabola, Scale, narrowest, widest }
 import ./dither { lane_thresholds, threshold_at }
-import ./gauge { Gauge, Sample, index_in, is_in_range, has_exact_ratios }
+import ./gauge { Gauge, Sample, has_exact_ratios, index_in, is_in_range }
 import ./geometry { Coordinate, max_coordinate, subpixels }
 import ./lanes { Lanes, lane_count, lanes, pick, store }
 import ./numbers { size_of, wrapped }

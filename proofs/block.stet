@@ -558,6 +558,7 @@ spec fn is_measured_pixel<P: Pixel>(
   opaque
   not (size_of(x) <= max_coordinate
       and gauge.suits(plan)
+      and plan.field.shape is not :linear(_, _)
       and has_exact_ratios(plan)
       and is_in_range(plan, x, y)
       and is_settled(plan, x, narrowest - 1, y))
@@ -593,6 +594,7 @@ proof fn lane_is_pixel<P: Pixel>(
 
   if size_of(x) <= max_coordinate
       and gauge.suits(plan)
+      and plan.field.shape is not :linear(_, _)
       and has_exact_ratios(plan)
       and is_in_range(plan, x, y)
       and is_settled(plan, x, narrowest - 1, y) {

@@ -1,7 +1,7 @@
 // Which pattern a blend has. Its own is even, and gives the right shade over a fill that's already
 // speckled.
 
-import gradient { Display, Geometry, Painter, Stop }
+import gradient { Display, Painter, Stop }
 import sim
 import ./model { Scene, any_scene, any_strength, horizontal, solid, stops }
 

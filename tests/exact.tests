@@ -1,6 +1,6 @@
 // Every pixel is exactly the plain version's, whichever way the package paints it.
 
-import gradient { Display, Geometry, Painter, Spread, Stop }
+import gradient { Display, Geometry, Spread, Stop }
 import sim
 import ./model { Scene, across, any_display, any_scene, point, stops, table_of }
 import ./plain { plain_row }

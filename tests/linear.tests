@@ -1,4 +1,4 @@
-import gradient { Geometry, Opacity, Painter }
+import gradient { Opacity, Painter }
 import ./model { Scene, across, point, solid, stops, translucent }
 
 test "a ramp is sampled at the centers of pixels" {

@@ -1,6 +1,6 @@
 // Packed runs have the pixels of unpacked ones, and leave the rest of their bytes alone.
 
-import gradient { Display, Geometry, Painter, PixelOrder }
+import gradient { Display, Painter, PixelOrder }
 import random
 import sim
 import ./model { Scene, across, any_scene, any_strength, point, solid, stops, translucent }
