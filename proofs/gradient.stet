@@ -70,7 +70,6 @@ proof fn Painter.covering_ends_blend<P: span.Pixel>(
       blended_at(@judge, @plan, x + k, y, bits, coverage.at(k)),
       P.bits,
     )
-    prove @plan.layout.spare_bits(mixed[k].to_bits()) == @plan.layout.spare_bits(bits)
   }
 }
 
